@@ -1,0 +1,4 @@
+// What the tests of the rules and of the page share.
+import time { Date }
+
+pub fn date(text: Str) -> Date { Date.parse(text) else panic("that isn't a date") }
