@@ -1,0 +1,94 @@
+// The sample scheme. It's modeled on Norway's parental benefit, but is simpler, and isn't the law.
+import time { Date }
+import ./calendar { Span, add_days, add_months, days_a_week, weekday_from }
+
+pub const before_birth_weeks = 3
+pub const earliest_start_weeks = 12
+pub const recovery_weeks = 6
+pub const premature_weeks = 7
+pub const years_to_use = 3
+
+// Leave is counted in hundredths of a day, so a day at any percentage is exact.
+pub const whole_day = 100
+
+// How much of each day is leave, as a percentage.
+pub type Share = Int where 1 <= it <= whole_day, "Give a percentage from 1 to 100."
+
+pub type Parent = mother | partner
+
+// A lower rate of pay lasts for more days.
+pub table Rate | percent: Int | reserved_days: Int | shared_days: Int {
+  full         | 100          | 75                 | 80
+  reduced      | 80           | 95                 | 101
+}
+
+pub type Allowance = before_birth | mother | partner | shared
+
+// So many hundredths of a day of each allowance.
+pub data Amounts { before_birth: Int = 0, mother: Int = 0, partner: Int = 0, shared: Int = 0 }
+
+pub fn Amounts.of(self, allowance: Allowance) -> Int {
+  match allowance {
+    :before_birth => @before_birth
+    :mother => @mother
+    :partner => @partner
+    :shared => @shared
+  }
+}
+
+pub fn Amounts.total(self) -> Int { @before_birth + @mother + @partner + @shared }
+
+// What the scheme gives one family, for one date of birth.
+pub data Terms {
+  granted: Amounts,
+  // The first weekday of the child's life.
+  birth: Int,
+  // The days that the allowance for before the birth can pay for.
+  last_weeks: Span,
+  // The mother has to be on full leave for all of these.
+  recovery: Span,
+  // The first day on which the mother may take leave.
+  opening: Int,
+  // The first day on which nobody may.
+  expiry: Int,
+}
+
+pub fn terms(rate: Rate, due: Date, born: Date) -> Terms {
+  claim every allowance: Allowance { result.granted.of(allowance) >= 0 }
+
+  birth = weekday_from(born)
+  Terms {
+    granted: Amounts {
+      before_birth: before_birth_weeks * days_a_week * whole_day,
+      mother: rate.reserved_days * whole_day,
+      partner: rate.reserved_days * whole_day,
+      shared: (rate.shared_days + extra_days(due, born)) * whole_day,
+    },
+    birth,
+    last_weeks: Span { start: weekday_from(due) - before_birth_weeks * days_a_week, end: birth },
+    recovery: Span { start: birth, end: birth + recovery_weeks * days_a_week },
+    opening: min(weekday_from(due) - earliest_start_weeks * days_a_week, birth),
+    expiry: weekday_from(add_months(born, years_to_use * 12)),
+  }
+}
+
+// A very early birth adds the weekdays that the pregnancy was cut short by to the shared pool.
+pub fn extra_days(due: Date, born: Date) -> Int {
+  if calendar.days_between(born, due) <= premature_weeks * 7 { return 0 }
+  Span { start: weekday_from(born), end: weekday_from(due) }.length()
+}
+
+// The days on which this parent may take leave.
+pub fn Terms.window(self, parent: Parent) -> Span {
+  Span { start: if parent == :mother { @opening } else { @birth }, end: @expiry }
+}
+
+// Whether an allowance may pay for this parent's leave on this day.
+pub fn Terms.may_pay(self, allowance: Allowance, parent: Parent, day: Int) -> Bool {
+  @window(parent).has(day) and match allowance {
+    :before_birth => parent == :mother and @last_weeks.has(day)
+    :mother => parent == :mother and day >= @birth
+    :partner => parent == :partner
+    :shared => true
+  }
+}
