@@ -1,0 +1,66 @@
+// The periods that parents ask for, and where they fall once the date of birth is known.
+import time { Date }
+import ./calendar { PlanDate, Span, weekday_from }
+import ./scheme { Parent, Share }
+
+// The scheme's three years never have more weekdays than this.
+pub const max_days = 785
+
+pub type Offset = Int where 0 <= it <= max_days
+pub type Length = Int where 1 <= it <= max_days
+
+// Offsets and lengths are in weekdays.
+pub type Timing =
+  | until_birth(before_due: Offset)
+  | after_birth(offset: Offset, length: Length)
+  | fixed(first: PlanDate, last: PlanDate)
+
+pub data Period { key id: Int, parent: Parent, timing: Timing, share: Share }
+
+// A period with the days that it falls on.
+pub data Placed { key id: Int, parent: Parent, span: Span, share: Share }
+
+pub fn Placed.covers(self, parent: Parent, day: Int) -> Bool {
+  @parent == parent and @span.has(day)
+}
+
+pub fn Timing.span(self, due: Date, born: Date) -> Span {
+  birth = weekday_from(born)
+  match self {
+    :until_birth(before_due) => Span { start: weekday_from(due) - before_due, end: birth }
+    :after_birth(offset, length) => Span { start: birth + offset, end: birth + offset + length }
+    :fixed(first, last) => Span.between(first, last)
+  }
+}
+
+pub fn Period.place(self, due: Date, born: Date) -> Placed {
+  claim result.id == @id and result.parent == @parent and result.share == @share
+
+  Placed { id: @id, parent: @parent, span: @timing.span(due, born), share: @share }
+}
+
+// What happens to a period when the baby is born on `tried` in place of `planned`.
+pub proof fn only_tied_periods_move(period: Period, due: Date, planned: Date, tried: Date) {
+  spec was = period.place(due, planned).span
+  spec now = period.place(due, tried).span
+  spec shift = weekday_from(tried) - weekday_from(planned)
+  claim match period.timing {
+    :after_birth(_, _) => now.start == was.start + shift and now.end == was.end + shift
+    :until_birth(_) => now.start == was.start and now.end == weekday_from(tried)
+    :fixed(first, last) => now == was and now == Span.between(first, last)
+  }
+}
+
+// However early or late the baby is, leave that's tied to the birth never starts before it, and
+// never collides with leave that runs until it.
+pub proof fn the_birth_divides_leave(
+  lead: Offset,
+  offset: Offset,
+  length: Length,
+  due: Date,
+  born: Date,
+) {
+  spec tied = Timing.after_birth(offset, length).span(due, born)
+  claim tied.start >= weekday_from(born)
+  claim tied.within(Timing.until_birth(lead).span(due, born)).is_empty()
+}
