@@ -58,6 +58,17 @@ pub fn Span.within(self, other: Span) -> Span {
   Span { start: max(@start, other.start), end: min(@end, other.end) }
 }
 
+pub fn Span.holds(self, other: Span) -> Bool {
+  other.is_empty() or (@start <= other.start and other.end <= @end)
+}
+
+// The shortest span that holds both.
+pub fn Span.joined(self, other: Span) -> Span {
+  if other.is_empty() { return self }
+  if @is_empty() { return other }
+  Span { start: min(@start, other.start), end: max(@end, other.end) }
+}
+
 // A span between two dates has just the weekdays that fall from the first to the last.
 pub proof fn a_span_keeps_to_its_dates(first: Date, last: Date, weekday: Int) {
   claim Span.between(first, last).has(weekday)
