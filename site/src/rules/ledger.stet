@@ -1,0 +1,125 @@
+// Charges each day of leave to the allowances, in the order that the days come.
+import ./leave_days { LeaveDay, is_on_leave, was_requested }
+import ./periods { Placed }
+import ./scheme { Allowance, Amounts, Parent, Terms }
+
+// One parent's day. It's split between allowances if one of them runs out partway through it.
+pub type Charge {
+  pub readonly leave: LeaveDay,
+  pub readonly paid: Amounts,
+  pub readonly unpaid: Int,
+}
+  claim @paid.total() + @unpaid == @leave.share
+  claim @unpaid >= 0 and has_no_debt(@paid)
+
+pub data Ledger { charges: List<Charge>, left: Amounts }
+
+pub spec fn has_no_debt(amounts: Amounts) -> Bool {
+  amounts.before_birth >= 0 and amounts.mother >= 0 and amounts.partner >= 0 and amounts.shared >= 0
+}
+
+// Each day that a parent asked for has one charge, for the share that they asked for. No other day
+// has any.
+pub spec fn charges_each_day_once(ledger: Ledger, periods: [Placed]) -> Bool {
+  (every parent: Parent, day: Int {
+    ledger.charges.count(it => it.leave.parent == parent and it.leave.day == day)
+      == if is_on_leave(periods, parent, day) { 1 } else { 0 }
+  }) and (every charge in ledger.charges { was_requested(periods, charge.leave) })
+}
+
+// Whatever has gone from an allowance is in the charges, and none is overdrawn.
+pub spec fn balances(ledger: Ledger, granted: Amounts) -> Bool {
+  has_no_debt(ledger.left)
+    and ledger.left.before_birth + ledger.charges.sum(it => it.paid.before_birth)
+      == granted.before_birth
+    and ledger.left.mother + ledger.charges.sum(it => it.paid.mother) == granted.mother
+    and ledger.left.partner + ledger.charges.sum(it => it.paid.partner) == granted.partner
+    and ledger.left.shared + ledger.charges.sum(it => it.paid.shared) == granted.shared
+}
+
+// This doesn't go by `Terms.may_pay`, so that a slip there can't hide.
+pub spec fn spares_the_other_parent(charge: Charge) -> Bool {
+  match charge.leave.parent {
+    :mother => charge.paid.partner == 0
+    :partner => charge.paid.mother == 0 and charge.paid.before_birth == 0
+  }
+}
+
+// Nobody goes unpaid while there are days that could have paid them, or takes from the shared pool
+// while there are days of their own that could have.
+pub spec fn wastes_nothing(charge: Charge, terms: Terms, left: Amounts) -> Bool {
+  every allowance: Allowance {
+    if terms.may_pay(allowance, charge.leave.parent, charge.leave.day) and left.of(allowance) > 0 {
+      charge.unpaid == 0 and (allowance == :shared or charge.paid.shared == 0)
+    }
+  }
+}
+
+pub fn charge_all(periods: [Placed], terms: Terms) -> Ledger {
+  proved require has_no_debt(terms.granted)
+  claim charges_each_day_once(result, periods)
+  claim balances(result, terms.granted)
+  claim every charge in result.charges { spares_the_other_parent(charge) }
+  claim every charge in result.charges { wastes_nothing(charge, terms, result.left) }
+
+  days = leave_days.leave_days(periods)
+  var left = terms.granted, charges = List<Charge>()
+  for at, leave in days {
+    invariant every parent: Parent, day: Int {
+      charges.count(it => it.leave.parent == parent and it.leave.day == day)
+        == days[..at].count(it => it.parent == parent and it.day == day)
+    }
+
+    charges.push(charge_day(edit left, leave, terms))
+  }
+
+  Ledger { charges, left }
+}
+
+fn charge_day(edit left: Amounts, leave: LeaveDay, terms: Terms) -> Charge {
+  proved require has_no_debt(left)
+
+  (parent, day) = (leave.parent, leave.day)
+  var paid = Amounts {}, owed: Int = leave.share
+  if terms.may_pay(:before_birth, parent, day) {
+    paid.before_birth = draw(edit left.before_birth, edit owed)
+  }
+
+  if terms.may_pay(:mother, parent, day) { paid.mother = draw(edit left.mother, edit owed) }
+  if terms.may_pay(:partner, parent, day) { paid.partner = draw(edit left.partner, edit owed) }
+  if terms.may_pay(:shared, parent, day) { paid.shared = draw(edit left.shared, edit owed) }
+  Charge { leave, paid, unpaid: owed }
+}
+
+// Pays as much of what's owed as the balance allows, and returns how much that was.
+fn draw(edit balance: Int, edit owed: Int) -> Int {
+  amount = min(balance, owed)
+  balance -= amount
+  owed -= amount
+  amount
+}
+
+// What some charges come to together.
+pub data Cost { paid: Amounts = Amounts {}, unpaid: Int = 0 }
+
+pub fn Cost.total(self) -> Int { @paid.total() + @unpaid }
+
+pub fn Ledger.cost_of_period(self, id: Int) -> Cost {
+  add_up(@charges.filter(charge => charge.leave.period_id == id))
+}
+
+pub fn Ledger.cost_of_parent(self, parent: Parent) -> Cost {
+  add_up(@charges.filter(charge => charge.leave.parent == parent))
+}
+
+fn add_up(charges: [Charge]) -> Cost {
+  Cost {
+    paid: Amounts {
+      before_birth: charges.sum(it => it.paid.before_birth),
+      mother: charges.sum(it => it.paid.mother),
+      partner: charges.sum(it => it.paid.partner),
+      shared: charges.sum(it => it.paid.shared),
+    },
+    unpaid: charges.sum(it => it.unpaid),
+  }
+}
