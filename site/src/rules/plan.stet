@@ -1,0 +1,116 @@
+// All that the parents have entered. This is what's saved, and everything else is worked out from
+// it.
+import json { Json }
+import time { Date }
+import ./calendar { PlanDate }
+import ./periods { Period, Timing }
+import ./scheme { Parent, Rate, Share }
+
+// A birth can be from the end of week 22 of a pregnancy to the end of week 43.
+pub const most_days_early = 18 * 7
+pub const most_days_late = 3 * 7
+
+pub type Hours = Decimal(2)
+pub type WeeklyHours = Hours where 0 < it <= 168, "Give the hours in a week, such as 37.5."
+
+pub data Job { employer: Text = "", title: Text = "", hours: WeeklyHours = 37.5 }
+pub data Person { name: Text = "", jobs: List<Job> = [] }
+
+pub type Plan {
+  pub readonly due: PlanDate,
+  // This is none until the baby has really been born.
+  pub readonly born: PlanDate? = none,
+  pub rate: Rate = :full,
+  pub mother: Person,
+  pub partner: Person,
+  pub readonly periods: List<Period> = [],
+  pub is_example: Bool = false,
+  next_id: Int = 1,
+}
+  claim if @born is some(born) { is_possible_birth(@due, born) }
+  // Charges are traced to their periods by id, so no two periods may share one.
+  claim every later in 0..@periods.size {
+    every earlier in 0..later { @periods[earlier].id != @periods[later].id }
+  }
+  claim every period in @periods { period.id < @next_id }
+
+pub Plan is Json
+
+pub fn is_possible_birth(due: Date, born: Date) -> Bool {
+  -most_days_early <= calendar.days_between(due, born) <= most_days_late
+}
+
+pub fn Plan.new(due: PlanDate) -> Plan {
+  Plan { due, mother: Person { jobs: [Job {}] }, partner: Person { jobs: [Job {}] } }
+}
+
+// The date that the application goes by.
+pub fn Plan.birth(self) -> PlanDate { @born else @due }
+
+pub fn Plan.person(self, parent: Parent) -> edit Person {
+  match parent {
+    :mother => @mother
+    :partner => @partner
+  }
+}
+
+// Does nothing if the two dates are too far apart.
+pub fn Plan.set_dates(edit self, due: PlanDate, born: PlanDate?) {
+  if born is some(date) and not is_possible_birth(due, date) { return }
+  (@due, @born) = (due, born)
+}
+
+pub fn Plan.period(self, id: Int) -> Period? { @periods.first_where(period => period.id == id) }
+
+pub fn Plan.add_period(edit self, parent: Parent, timing: Timing, share: Share) -> ignorable Int {
+  id = @next_id
+  @periods.push(Period { id, parent, timing, share })
+  @next_id += 1
+  id
+}
+
+// Replaces the period that has the same id. If there's none, as when another tab has removed it,
+// this one is added. Returns the id that it ends up with.
+pub fn Plan.put_period(edit self, period: Period) -> ignorable Int {
+  at = @periods.find_where(other => other.id == period.id)
+    else return @add_period(period.parent, period.timing, period.share)
+
+  @periods[at] = period
+  period.id
+}
+
+pub fn Plan.remove_period(edit self, id: Int) {
+  at = @periods.find_where(period => period.id == id) else return
+  _ = @periods.remove(at)
+}
+
+// The family that a first visit shows. It has a period of each kind.
+pub fn example(due: PlanDate) -> Plan {
+  var plan = Plan(due)
+  plan.is_example = true
+  plan.mother = Person {
+    name: "Ingrid Solberg",
+    jobs: [Job { employer: "Fjordvik Sykehus", title: "Nurse", hours: 35.5 }],
+  }
+
+  plan.partner = Person {
+    name: "Jonas Haugen",
+    jobs: [
+      Job { employer: "Nordlys Arkitekter", title: "Architect", hours: 30 },
+      Job { employer: "Bryggen Fagskole", title: "Lecturer", hours: 7.5 },
+    ],
+  }
+
+  plan.add_period(:mother, :until_birth(15), 100)
+  plan.add_period(:mother, :after_birth(0, 120), 100)
+  plan.add_period(:mother, :after_birth(120, 50), 60)
+  plan.add_period(:partner, :after_birth(0, 10), 100)
+  plan.add_period(:partner, :after_birth(120, 50), 40)
+  handover = calendar.weekday_from(due) + 170
+  plan.add_period(
+    :partner,
+    :fixed(calendar.date_of(handover), calendar.date_of(handover + 39)),
+    100,
+  )
+  plan
+}
