@@ -2,6 +2,8 @@
 import time { Date }
 import ./calendar { Span }
 import ./periods { Timing }
+import ./plan { Plan }
+import ./scheme { Parent, Share }
 
 pub fn date(text: Str) -> Date { Date.parse(text) else panic("that isn't a date") }
 
@@ -10,3 +12,10 @@ pub const due_date = date("2027-06-07")
 
 pub fn dates(first: Str, last: Str) -> Span { Span.between(date(first), date(last)) }
 pub fn fixed(first: Str, last: Str) -> Timing { :fixed(date(first), date(last)) }
+
+// The periods get the ids 1, 2, 3 and so on.
+pub fn plan_with(requests: [(Parent, Timing, Share)]) -> Plan {
+  var made = Plan(due_date)
+  for (parent, timing, share) in requests { made.add_period(parent, timing, share) }
+  made
+}

@@ -29,6 +29,7 @@ pub type Plan {
 }
   claim if @born is some(born) { is_possible_birth(@due, born) }
   // Charges are traced to their periods by id, so no two periods may share one.
+  // allow(slow-guard): A plan is entered by hand, and has a few dozen periods at most.
   claim every later in 0..@periods.size {
     every earlier in 0..later { @periods[earlier].id != @periods[later].id }
   }

@@ -1,0 +1,144 @@
+// Finds the overlaps, the gaps and the other things that parents should know before they apply.
+import ./calendar { Span }
+import ./leave_days { extent, period_on }
+import ./ledger { Ledger }
+import ./periods { Placed }
+import ./scheme { Parent, Terms, whole_day }
+
+pub type Issue =
+  | asked_twice(Parent)
+  | too_early(Parent)
+  | too_late(Parent)
+  | short_recovery
+  | out_of_days(Parent)
+  | both_home
+  | nobody_home
+  | partly_covered
+
+const all_issues: List<Issue> = [
+  :asked_twice(:mother), :asked_twice(:partner), :too_early(:mother), :too_early(:partner),
+  :too_late(:mother), :too_late(:partner), :short_recovery, :out_of_days(:mother),
+  :out_of_days(:partner), :both_home, :nobody_home, :partly_covered,
+]
+
+// These break the scheme's rules. A family may have chosen any of the others on purpose.
+pub fn Issue.must_be_fixed(self) -> Bool {
+  self is :asked_twice(_) | :too_early(_) | :too_late(_) | :short_recovery
+}
+
+// An unbroken run of days that have the same issue.
+pub data Finding { issue: Issue, span: Span }
+
+// What the checks go by. `days` holds all the leave and the mother's recovery, and `unpaid` has the
+// days of leave that weren't paid in full.
+data Facts { periods: [Placed], terms: Terms, days: Span, unpaid: Set<(Parent, Int)> }
+
+// How much of this day the parent has off.
+pub fn share_on(periods: [Placed], parent: Parent, day: Int) -> Int {
+  period_on(periods, parent, day)?.share else 0
+}
+
+// How much of this day the two parents have off between them.
+pub fn cover_on(periods: [Placed], day: Int) -> Int {
+  share_on(periods, :mother, day) + share_on(periods, :partner, day)
+}
+
+fn Facts.has(self, issue: Issue, day: Int) -> Bool {
+  match issue {
+    :asked_twice(parent) => @periods.count(period => period.covers(parent, day)) > 1
+    :too_early(parent) => day < @terms.window(parent).start and share_on(@periods, parent, day) > 0
+    :too_late(parent) => day >= @terms.expiry and share_on(@periods, parent, day) > 0
+    :short_recovery => @terms.recovery.has(day) and share_on(@periods, :mother, day) < whole_day
+    :out_of_days(parent) => @terms.window(parent).has(day) and @unpaid.has((parent, day))
+    :both_home => cover_on(@periods, day) > whole_day
+    :nobody_home => @needs_cover(day) and cover_on(@periods, day) == 0
+    :partly_covered => @needs_cover(day) and 0 < cover_on(@periods, day) < whole_day
+  }
+}
+
+// A hole in the mother's recovery has an issue of its own, and the end of all leave isn't a gap.
+fn Facts.needs_cover(self, day: Int) -> Bool {
+  @terms.recovery.end <= day < min(@days.end, @terms.expiry)
+}
+
+pub spec fn is_flagged(findings: [Finding], issue: Issue, day: Int) -> Bool {
+  any finding in findings { finding.issue == issue and finding.span.has(day) }
+}
+
+pub spec fn has_leave_from(periods: [Placed], day: Int) -> Bool {
+  any period in periods { not period.span.is_empty() and day < period.span.end }
+}
+
+// An overlap or a gap is flagged on each day that has one, and on no other.
+pub spec fn flags_overlaps_and_gaps(findings: [Finding], periods: [Placed], terms: Terms) -> Bool {
+  every day: Int {
+    cover = cover_on(periods, day)
+    is_between = terms.recovery.end <= day < terms.expiry and has_leave_from(periods, day)
+    is_flagged(findings, :asked_twice(:mother), day)
+        == (periods.count(it => it.covers(:mother, day)) > 1)
+      and is_flagged(findings, :asked_twice(:partner), day)
+        == (periods.count(it => it.covers(:partner, day)) > 1)
+      and is_flagged(findings, :both_home, day) == (cover > 100)
+      and is_flagged(findings, :nobody_home, day) == (is_between and cover == 0)
+      and is_flagged(findings, :partly_covered, day) == (is_between and 0 < cover < 100)
+      and is_flagged(findings, :short_recovery, day)
+        == (terms.recovery.has(day) and share_on(periods, :mother, day) < 100)
+  }
+}
+
+pub fn check(periods: [Placed], terms: Terms, ledger: Ledger) -> List<Finding> {
+  proved require not terms.recovery.is_empty()
+  claim flags_overlaps_and_gaps(result, periods, terms)
+
+  unpaid = ledger.charges.filter(it => it.unpaid > 0).map(it => (it.leave.parent, it.leave.day))
+  days = extent(periods).joined(terms.recovery)
+  Facts { periods, terms, days, unpaid: Set.of(unpaid) }.findings()
+}
+
+// What must be fixed comes first, and then the rest, each in the order of their days.
+fn Facts.findings(self) -> List<Finding> {
+  claim every issue: Issue, day: Int {
+    is_flagged(result, issue, day) == (@days.has(day) and @has(issue, day))
+  }
+
+  var found = List<Finding>()
+  for at, next in all_issues {
+    invariant every issue: Issue, day: Int {
+      is_flagged(found, issue, day)
+        == (all_issues[..at].has(issue) and @days.has(day) and @has(issue, day))
+    }
+
+    found.append(@runs_of(next))
+  }
+
+  found.sorted_by(finding => (not finding.issue.must_be_fixed(), finding.span.start))
+}
+
+fn Facts.runs_of(self, issue: Issue) -> List<Finding> {
+  claim every run in result { run.issue == issue }
+  claim every day: Int {
+    is_flagged(result, issue, day) == (@days.has(day) and @has(issue, day))
+  }
+
+  var runs = List<Finding>(), start = @days.start
+  for today in @days.start..@days.end {
+    invariant @days.start <= start <= today
+    invariant every day: Int {
+      (is_flagged(runs, issue, day) or start <= day < today)
+        == (@days.start <= day < today and @has(issue, day))
+    }
+
+    if @has(issue, today) { continue }
+    if start < today {
+      runs.push(Finding { issue, span: Span { start, end: today } })
+    }
+
+    start = today + 1
+  }
+
+  if start < @days.end {
+    runs.push(Finding { issue, span: Span { start, end: @days.end } })
+  }
+
+  runs
+}

@@ -1,0 +1,34 @@
+// Works a plan out for one date of birth. Every figure on the page comes from an Outcome.
+import time { Date }
+import ./checks { Finding, check, flags_overlaps_and_gaps }
+import ./ledger { Ledger, balances, charge_all, charges_each_day_once, spares_the_other_parent }
+import ./periods { Placed }
+import ./plan { Plan }
+import ./scheme { Terms }
+
+// `placed` is in the order of the plan's periods.
+pub type Outcome {
+  pub readonly born: Date,
+  pub readonly terms: Terms,
+  pub readonly placed: List<Placed>,
+  pub readonly ledger: Ledger,
+  pub readonly findings: List<Finding>,
+}
+
+// Nothing is carried over from another date, so fixed periods are charged and checked afresh too.
+pub fn work_out(plan: Plan, born: Date) -> Outcome {
+  claim result.terms == scheme.terms(plan.rate, plan.due, born)
+  claim result.placed == plan.periods.map(period => period.place(plan.due, born))
+  claim charges_each_day_once(result.ledger, result.placed)
+  claim balances(result.ledger, result.terms.granted)
+  claim every charge in result.ledger.charges { spares_the_other_parent(charge) }
+  claim flags_overlaps_and_gaps(result.findings, result.placed, result.terms)
+
+  terms = scheme.terms(plan.rate, plan.due, born)
+  placed = plan.periods.map(period => period.place(plan.due, born))
+  ledger = charge_all(placed, terms)
+  findings = check(placed, terms, ledger)
+  Outcome { born, terms, placed, ledger, findings }
+}
+
+pub fn Outcome.problem_count(self) -> Int { @findings.count(it => it.issue.must_be_fixed()) }
