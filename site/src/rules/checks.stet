@@ -1,7 +1,7 @@
 // Finds the overlaps, the gaps and the other things that parents should know before they apply.
 import ./calendar { Span }
 import ./leave_days { extent, period_on }
-import ./ledger { Ledger }
+import ./ledger { Ledger, charges_each_day_once }
 import ./periods { Placed }
 import ./scheme { Parent, Terms, whole_day }
 
@@ -86,9 +86,22 @@ pub spec fn flags_overlaps_and_gaps(findings: [Finding], periods: [Placed], term
   }
 }
 
+// Nobody loses pay for a day without being told.
+pub spec fn flags_lost_pay(findings: [Finding], ledger: Ledger) -> Bool {
+  every charge in ledger.charges {
+    (parent, day) = (charge.leave.parent, charge.leave.day)
+    charge.unpaid == 0
+      or is_flagged(findings, :out_of_days(parent), day)
+      or is_flagged(findings, :too_early(parent), day)
+      or is_flagged(findings, :too_late(parent), day)
+  }
+}
+
 pub fn check(periods: [Placed], terms: Terms, ledger: Ledger) -> List<Finding> {
   proved require not terms.recovery.is_empty()
+  proved require charges_each_day_once(ledger, periods)
   claim flags_overlaps_and_gaps(result, periods, terms)
+  claim flags_lost_pay(result, ledger)
 
   unpaid = ledger.charges.filter(it => it.unpaid > 0).map(it => (it.leave.parent, it.leave.day))
   days = extent(periods).joined(terms.recovery)

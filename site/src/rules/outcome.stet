@@ -1,6 +1,6 @@
 // Works a plan out for one date of birth. Every figure on the page comes from an Outcome.
 import time { Date }
-import ./checks { Finding, check, flags_overlaps_and_gaps }
+import ./checks { Finding, check, flags_lost_pay, flags_overlaps_and_gaps }
 import ./ledger { Ledger, balances, charge_all, charges_each_day_once, spares_the_other_parent }
 import ./periods { Placed }
 import ./plan { Plan }
@@ -23,6 +23,7 @@ pub fn work_out(plan: Plan, born: Date) -> Outcome {
   claim balances(result.ledger, result.terms.granted)
   claim every charge in result.ledger.charges { spares_the_other_parent(charge) }
   claim flags_overlaps_and_gaps(result.findings, result.placed, result.terms)
+  claim flags_lost_pay(result.findings, result.ledger)
 
   terms = scheme.terms(plan.rate, plan.due, born)
   placed = plan.periods.map(period => period.place(plan.due, born))

@@ -1,0 +1,141 @@
+// Compares the rules with a slow model, which walks through real dates and pays a hundredth of a
+// day at a time. The model shares no code with the rules, and writes the scheme's numbers out
+// again.
+import ./calendar
+import ./checks { Issue }
+import ./fixtures { due_date }
+import ./periods { Timing }
+import ./scheme { Parent, Rate, Share }
+
+type Kind = until_birth | after_birth | fixed
+type Start = Int where 0 <= it <= 200
+type Days = Int where 1 <= it <= 200
+type Shift = Int where -126 <= it <= 21
+type DayOfWeek = Int where 0 <= it <= 6
+data Request { parent: Parent, kind: Kind, start: Start, days: Days, share: Share }
+type Requests = List<Request> where it.size <= 6
+
+fn plus(date: Date, days: Int) -> Date { date.plus_days(days) else panic("it's in range") }
+
+fn weekdays(first: Date, last: Date) -> List<Date> {
+  first.through(last).filter(it => it.weekday() <= 5)
+}
+
+fn Request.timing(self, due: Date) -> Timing {
+  match @kind {
+    :until_birth => :until_birth(@start)
+    :after_birth => :after_birth(@start, @days)
+    :fixed => :fixed(plus(due, @start - 40), plus(due, @start - 40 + @days))
+  }
+}
+
+fn Request.dates(self, due: Date, born: Date) -> List<Date> {
+  match @kind {
+    :until_birth => {
+      lead = weekdays(plus(due, -300), plus(due, -1)).reversed()
+      (lead[..@start] + weekdays(due, born)).filter(date => date < born)
+    }
+    :after_birth => weekdays(born, plus(born, 600))[@start..@start + @days]
+    :fixed => weekdays(plus(due, @start - 40), plus(due, @start - 40 + @days))
+  }
+}
+
+// A charge's amounts are those from before the birth, the mother, the partner, the pool and
+// nowhere.
+data Books { charges: List<(Date, Parent, List<Int>)> = [], flags: Set<(Date, Issue)> = Set() }
+
+fn model(requests: [Request], rate: Rate, due: Date, born: Date) -> Books {
+  var left = if rate == :full { [1500, 7500, 7500, 8000] } else { [1500, 9500, 9500, 10_100] }
+  if plus(born, 49) < due { left[3] += 100 * weekdays(born, plus(due, -1)).size }
+
+  var asked = Map<(Date, Parent), List<Int>>()
+  for request in requests {
+    for date in request.dates(due, born) {
+      asked.get_or_insert((date, request.parent), []).push(request.share)
+    }
+  }
+
+  last_day = asked.keys().map(it => it.0).max() else born
+  var books = Books {}
+  for date in weekdays(plus(due, -300), plus(due, 600)) {
+    var together = 0
+    for parent in Parent.all {
+      shares = asked.get((date, parent)) else []
+      share = shares.max() else 0
+      sources = sources_for(parent, date, due, born)
+      var amounts = List.filled(5, 0)
+      for _ in 0..share {
+        source = sources.first_where(it => left[it] > 0) else 4
+        amounts[source] += 1
+        if source < 4 { left[source] -= 1 }
+      }
+
+      if shares.size > 1 { books.flags.add((date, :asked_twice(parent))) }
+      if amounts[4] > 0 {
+        books.flags.add(
+          (date, if sources.is_empty() { :too_early(parent) } else { :out_of_days(parent) })
+        )
+      }
+
+      if parent == :mother and share < 100 and born <= date < plus(born, 42) {
+        books.flags.add((date, :short_recovery))
+      }
+
+      if share > 0 { books.charges.push((date, parent, amounts)) }
+      together += share
+    }
+
+    if together > 100 { books.flags.add((date, :both_home)) }
+    if together < 100 and plus(born, 42) <= date <= last_day {
+      books.flags.add((date, if together == 0 { :nobody_home } else { :partly_covered }))
+    }
+  }
+
+  books
+}
+
+fn sources_for(parent: Parent, date: Date, due: Date, born: Date) -> List<Int> {
+  if date >= born {
+    return if parent == :mother { [1, 3] } else { [2, 3] }
+  }
+
+  if parent == :partner or date < plus(due, -84) { return [] }
+  if date < plus(due, -21) { [3] } else { [0, 3] }
+}
+
+fn books_of(outcome: Outcome) -> Books {
+  var books = Books {}
+  for charge in outcome.ledger.charges {
+    paid = charge.paid
+    amounts: List<Int> = [paid.before_birth, paid.mother, paid.partner, paid.shared, charge.unpaid]
+    books.charges.push((calendar.date_of(charge.leave.day), charge.leave.parent, amounts))
+  }
+
+  for finding in outcome.findings {
+    for day in finding.span.start..finding.span.end {
+      books.flags.add((calendar.date_of(day), finding.issue))
+    }
+  }
+
+  books
+}
+
+test "the charges and the flags agree with the model" (
+  requests: Requests,
+  rate: Rate,
+  day_of_week: DayOfWeek,
+  shift: Shift,
+) {
+  set_time_limit(120s)
+  due = plus(due_date, day_of_week)
+  var plan = Plan(due)
+  plan.rate = rate
+  for request in requests {
+    plan.add_period(request.parent, request.timing(due), request.share)
+  }
+
+  actual = books_of(work_out(plan, plus(due, shift)))
+  expected = model(requests, rate, due, plus(due, shift))
+  expect actual.charges == expected.charges
+  expect actual.flags == expected.flags
+}
