@@ -1,0 +1,27 @@
+.allowances {
+  display: grid;
+  grid-template-columns: repeat(4, minmax(0, 1fr));
+  gap: 1.25rem 2rem;
+  margin: 0;
+  padding: 0;
+  list-style: none;
+}
+
+@media (max-width: 50rem) {
+  .allowances { grid-template-columns: repeat(2, minmax(0, 1fr)); column-gap: 1rem }
+}
+
+.allowance { display: grid; gap: 0.3rem; align-content: start }
+h3 { font: 600 0.85rem var(--font-sans); color: var(--tone-text); overflow-wrap: anywhere }
+.left { color: var(--muted-foreground) }
+.left strong { font: 600 1.45rem var(--font-heading); color: var(--foreground) }
+.used { font-size: 0.8rem; color: var(--muted-foreground) }
+
+/* The mask cuts the meter into a block for each week. */
+.meter {
+  height: 0.7rem;
+  background: color-mix(in srgb, var(--tone) 20%, transparent);
+  mask: linear-gradient(to left, transparent 2px, black 2px) 0 0 / calc(100% / var(--weeks));
+}
+
+.meter div { height: 100%; background: var(--tone); transition: width var(--glide) }
