@@ -1,7 +1,6 @@
 // A leave application for two parents, which charges each period to the right allowance.
 import icons { Icon }
-import ./state
-import ./views/allowances { Allowances }
+import ./views/leave_step { LeaveStep }
 
 view Page() {
   <div class="page">
@@ -13,7 +12,7 @@ view Page() {
       </hgroup>
     </header>
     <main>
-      <section class="panel"><Allowances worked={state.planned}/></section>
+      <LeaveStep/>
     </main>
   </div>
 }

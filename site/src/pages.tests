@@ -1,6 +1,6 @@
 // What the page tests share.
 import json
-import test_tabs { BrowserTab, open_blank_tab }
+import test_tabs { BrowserTab, css, open_blank_tab }
 import ./rules/fixtures { due_date }
 import ./rules/plan { Plan, example }
 
@@ -12,3 +12,14 @@ pub fn open_plan(saved: Plan) -> BrowserTab {
 }
 
 pub fn open_example() -> BrowserTab { open_plan(example(due_date)) }
+
+// Measures where things are drawn on a timeline that's `axis_days` wide, in weekdays from its left.
+pub fn days_across(tab: BrowserTab, selector: Str, axis_days: Int) -> List<(Int, Int)> {
+  track = tab.bounding_box(css(".track"))
+  scale = F64(axis_days) / track.width
+  tab.bounding_boxes(css(selector)).map(box => {
+    (nearest((box.x - track.x) * scale), nearest((box.x + box.width - track.x) * scale))
+  })
+}
+
+fn nearest(days: F64) -> Int { days.round().to_int() else panic("a box has a finite size") }

@@ -104,6 +104,16 @@ pub data Cost { paid: Amounts = Amounts {}, unpaid: Int = 0 }
 
 pub fn Cost.total(self) -> Int { @paid.total() + @unpaid }
 
+// Each allowance that pays something, in the order that they're drawn on, and then none for
+// whatever is unpaid.
+pub fn Cost.parts(self) -> List<(Allowance?, Int)> {
+  var parts = Allowance.all.map(allowance => (some(allowance), @paid.of(allowance)))
+  parts.push((none, @unpaid))
+  parts.filter(((_, amount)) => amount > 0)
+}
+
+pub fn Charge.cost(self) -> Cost { Cost { paid: @paid, unpaid: @unpaid } }
+
 pub fn Ledger.cost_of_period(self, id: Int) -> Cost {
   add_up(@charges.filter(charge => charge.leave.period_id == id))
 }

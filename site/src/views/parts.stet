@@ -1,0 +1,17 @@
+// Small pieces that several views draw.
+import icons { Icon }
+import ../rules/periods { Timing }
+import ../rules/scheme { Allowance }
+
+// The class that gives an element an allowance's color.
+pub table tone(source: Allowance?) -> Literal {
+  some(:before_birth) => "tone-before_birth"
+  some(:mother)       => "tone-mother"
+  some(:partner)      => "tone-partner"
+  some(:shared)       => "tone-shared"
+  none                => "tone-unpaid"
+}
+
+pub view TimingIcon(timing: Timing) {
+  <Icon name={if timing is :fixed(_, _) { icons.pin } else { icons.link }}/>
+}

@@ -1,0 +1,96 @@
+.timeline { --names: 4.75rem; --bar: 3.3rem; --step: 3.6rem; overflow-x: auto }
+.track { position: relative; min-width: 46rem; margin-left: var(--names); padding-top: 3.2rem }
+
+.month {
+  position: absolute;
+  top: 1.9rem;
+  bottom: 0;
+  padding-left: 0.35rem;
+  border-left: 1px solid var(--border);
+  font-size: 0.75rem;
+  color: var(--muted-foreground);
+  white-space: nowrap;
+}
+
+.lane { position: relative; height: calc(var(--rows) * var(--step) + 0.9rem) }
+
+.lane h3 {
+  position: absolute;
+  top: 1.5rem;
+  right: 100%;
+  width: var(--names);
+  padding-right: 0.4rem;
+  overflow: hidden;
+  font: 600 0.9rem var(--font-sans);
+  color: var(--tone-text);
+  text-overflow: ellipsis;
+  white-space: nowrap;
+}
+
+.bar {
+  position: absolute;
+  top: calc(var(--row) * var(--step) + 0.45rem);
+  height: var(--bar);
+  min-width: 4px;
+  transition: left var(--glide), width var(--glide), top var(--glide);
+}
+
+.face {
+  position: absolute;
+  inset: 0 1px;
+  overflow: hidden;
+  container-type: inline-size;
+  border-radius: 0.4rem;
+  background: color-mix(in srgb, var(--tone) 17%, var(--card));
+}
+
+.label {
+  display: flex;
+  align-items: center;
+  gap: 0.3rem;
+  height: 1.6rem;
+  padding-inline: 0.45rem;
+  font-size: 0.78rem;
+  font-weight: 600;
+  color: var(--tone-text);
+  white-space: nowrap;
+}
+
+.label span { overflow: hidden; text-overflow: ellipsis }
+.label :global(svg), .legend :global(svg) { flex: none; width: 0.85rem; height: 0.85rem }
+
+@container (max-width: 4.8rem) {
+  .label span { display: none }
+}
+
+@container (max-width: 1.4rem) {
+  .label { display: none }
+}
+
+.stripe { position: absolute; bottom: 0; height: max(2px, calc(var(--share) * 0.017rem)); background: var(--tone) }
+.tone-unpaid { background: repeating-linear-gradient(135deg, var(--tone) 0 2px, transparent 2px 5px) }
+
+.marker { position: absolute; top: 1.5rem; bottom: 0; pointer-events: none; transition: left var(--glide) }
+.marker.birth { margin-left: -1px; border-left: 2px solid var(--foreground) }
+.marker.due { top: 3rem; border-left: 1.5px dashed var(--muted-foreground) }
+
+.marker span {
+  position: absolute;
+  bottom: 100%;
+  left: -1.05rem;
+  display: flex;
+  align-items: center;
+  gap: 0.3rem;
+  height: 1.5rem;
+  padding-inline: 0.5rem 0.7rem;
+  border-radius: 1rem;
+  background: var(--foreground);
+  color: var(--card);
+  font-size: 0.78rem;
+  font-weight: 600;
+  white-space: nowrap;
+}
+
+.legend { display: flex; flex-wrap: wrap; gap: 0.2rem 1rem; margin: 0; padding: 0; font-size: 0.8rem; color: var(--muted-foreground) }
+.legend li { display: flex; align-items: center; gap: 0.3rem; margin: 0 }
+.swatch { width: 1.1rem; height: 0.7rem; border-radius: 2px }

@@ -1,0 +1,90 @@
+// Both parents' leave on one calendar. A bar's colors say which allowances pay for it, and their
+// height is the share of each day.
+import icons { Icon }
+import ../chart { Axis }
+import ../rules/calendar { weekday_from }
+import ../rules/outcome { Outcome }
+import ../rules/periods { Placed }
+import ../rules/scheme { Parent, whole_day }
+import ../state
+import ../words
+import ./parts { TimingIcon, tone }
+
+pub view Timeline(worked: Outcome, axis: Axis) {
+  due = state.current.due
+
+  <div class="timeline" role="group" aria-label="Timeline">
+    <div class="track">
+      <Months axis={axis}/>
+      for parent in Parent.all { <Lane worked={worked} axis={axis} parent={parent}/> }
+      if worked.born != due {
+        <div class="marker due" style.left="{axis.left(weekday_from(due))}%"></div>
+      }
+      <div class="marker birth" style.left="{axis.left(worked.terms.birth)}%">
+        <span>
+          <Icon name={icons.baby}/>
+          "{if worked.born == due and state.current.born is none { "Due" } else { "Born" }} {words.date(worked.born)}"
+        </span>
+      </div>
+    </div>
+  </div>
+}
+
+view Months(axis: Axis) {
+  for tick in axis.ticks() {
+    <div class="month" aria-hidden="true" style.left="{axis.left(tick.day)}%">
+      {tick.month}
+      if tick.year is some(year) { <b>" ’{(year % 100).zero_pad(2)}"</b> }
+    </div>
+  }
+}
+
+view Lane(worked: Outcome, axis: Axis, parent: Parent) {
+  live periods = worked.placed.filter(it => it.parent == parent and not it.span.is_empty())
+  live rows = chart.rows(@periods)
+
+  <div class="lane tone-{parent.name}" style.--rows="{(@rows.values().max() else 0) + 1}">
+    <h3>{words.name(state.current, parent)}</h3>
+    for period in @periods {
+      <div
+        class="bar"
+        data-period="{period.id}"
+        style.left="{axis.left(period.span.start)}%"
+        style.width="{axis.width(period.span)}%"
+        style.--row="{@rows.get(period.id) else 0}"
+      >
+        <BarFace worked={worked} period={period}/>
+      </div>
+    }
+  </div>
+}
+
+view BarFace(worked: Outcome, period: Placed) {
+  length = F64(period.span.length())
+
+  <div class="face">
+    <span class="label">
+      if state.current.period(period.id) is some(saved) { <TimingIcon timing={saved.timing}/> }
+      <span>
+        if period.share < whole_day { "{period.share}% · " }
+        {words.length(period.span.length())}
+      </span>
+    </span>
+    for index, stripe in chart.stripes(worked.ledger, period) key index {
+      <i
+        class="stripe {tone(stripe.source)}"
+        style.left="{stripe.from * 100.0 / length}%"
+        style.width="{(stripe.to - stripe.from) * 100.0 / length}%"
+        style.--share="{period.share}"
+      ></i>
+    }
+  </div>
+}
+
+pub view Legend() {
+  <ul class="legend" aria-label="Legend">
+    <li><Icon name={icons.link}/>"Tied to the birth"</li>
+    <li><Icon name={icons.pin}/>"Fixed dates"</li>
+    <li><i class="swatch tone-unpaid"></i>"Unpaid"</li>
+  </ul>
+}

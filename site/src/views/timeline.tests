@@ -1,0 +1,24 @@
+import test_tabs { css }
+import ../pages { days_across, open_example }
+
+with test_tabs
+
+// The example's axis runs from May 3, 2027 to April 28, 2028, and its due date is 25 weekdays in.
+const axis_days = 260
+
+test "each bar is drawn over its own days, in its parent's lane" {
+  tab = open_example()
+  expect days_across(tab, ".lane.tone-mother .bar", axis_days) == [(10, 25), (25, 145), (145, 195)]
+  expect days_across(tab, ".lane.tone-partner .bar", axis_days)
+    == [(25, 35), (145, 195), (195, 235)]
+  expect days_across(tab, ".marker.birth", axis_days) == [(25, 25)]
+  expect tab.texts(css(".marker.birth")) == ["Due 7 Jun 2027"]
+  expect tab.texts(css("[data-period='3'] .label")) == ["60% · 10 weeks"]
+}
+
+test "a bar changes color where the shared pool takes over" {
+  tab = open_example()
+  expect days_across(tab, ".stripe.tone-before_birth", axis_days) == [(10, 25)]
+  expect days_across(tab, ".stripe.tone-mother", axis_days) == [(25, 100)]
+  expect days_across(tab, ".stripe.tone-shared", axis_days) == [(100, 145), (145, 195)]
+}
