@@ -13,7 +13,7 @@
 }
 
 @media screen {
-  body { background: light-dark(#f6f2ea, #151412) }
+  html, body { background: light-dark(#f6f2ea, #151412) }
 }
 
 /* Each allowance has a color wherever it's shown, and a parent has that of their reserved days. */
@@ -54,4 +54,19 @@
 }
 
 .panel > header { display: flex; flex-wrap: wrap; align-items: center; justify-content: space-between; gap: 0.25rem 1rem }
-.panel h2 { font-size: 1.25rem; overflow-wrap: anywhere }
+.panel h2 { margin: 0; font: 600 1.35rem var(--font-heading); overflow-wrap: anywhere }
+
+.panels { display: grid; grid-template-columns: repeat(auto-fit, minmax(min(20rem, 100%), 1fr)); gap: 1rem }
+.step { display: grid; grid-template-columns: minmax(0, 1fr); gap: 1rem }
+
+.costs { display: flex; flex-wrap: wrap; gap: 0.3rem }
+
+.cost {
+  padding: 0.1rem 0.55rem;
+  border-radius: 1rem;
+  background: color-mix(in srgb, var(--tone) 16%, transparent);
+  color: var(--tone-text);
+  font-size: 0.8rem;
+  font-weight: 600;
+  white-space: nowrap;
+}

@@ -11,7 +11,7 @@ view Page() {
         <p>"A sample scheme modeled on Norway’s. These aren’t NAV’s rules, and nothing is sent."</p>
       </hgroup>
     </header>
-    <main>
+    <main class="step">
       <LeaveStep/>
     </main>
   </div>

@@ -2,8 +2,9 @@
 import time { Date }
 import zone
 import ./rules/calendar { Span, days_a_week }
+import ./rules/periods { Timing }
 import ./rules/plan { Plan }
-import ./rules/scheme { Allowance, Parent, whole_day }
+import ./rules/scheme { Allowance, Parent, Share, whole_day }
 
 pub fn date(day: Date) -> Text { zone.format("%-d %b %Y", day.start_of_day()) }
 pub fn long_date(day: Date) -> Text { zone.format("%A %-d %B %Y", day.start_of_day()) }
@@ -26,9 +27,9 @@ pub fn dates(span: Span) -> Text {
 
 // Writes hundredths with just the decimals that they need.
 pub fn number(hundredths: Int) -> Text {
-  (whole, part) = (hundredths / 100, hundredths % 100)
-  if part == 0 { return "{whole}" }
-  if part % 10 == 0 { "{whole}.{part / 10}" } else { "{whole}.{part.zero_pad(2)}" }
+  (whole, rest) = (hundredths / 100, hundredths % 100)
+  if rest == 0 { return "{whole}" }
+  if rest % 10 == 0 { "{whole}.{rest / 10}" } else { "{whole}.{rest.zero_pad(2)}" }
 }
 
 pub fn days(hundredths: Int) -> Text {
@@ -64,5 +65,31 @@ pub fn allowance(plan: Plan, which: Allowance) -> Text {
     :mother => "Reserved for {name(plan, :mother)}"
     :partner => "Reserved for {name(plan, :partner)}"
     :shared => "Shared pool"
+  }
+}
+
+// Part of one parent's cost, so it needn't say whose the reserved days are.
+pub fn part(source: Allowance?, amount: Int) -> Text {
+  kind = match source {
+    some(:before_birth) => "pre-birth"
+    some(:mother) | some(:partner) => "reserved"
+    some(:shared) => "shared"
+    none => "unpaid"
+  }
+
+  "{number(amount)} {kind} {if amount == whole_day { "day" } else { "days" }}"
+}
+
+pub fn share(percent: Share) -> Text {
+  if percent == whole_day { "full leave" } else { "{percent}% leave" }
+}
+
+pub fn timing(when: Timing) -> Text {
+  match when {
+    :until_birth(0) => "From the due date until the birth"
+    :until_birth(lead) => "From {length(lead)} before the due date until the birth"
+    :after_birth(0, weekdays) => "{length(weekdays)} from the birth"
+    :after_birth(offset, weekdays) => "{length(weekdays)}, from {length(offset)} after the birth"
+    :fixed(first, last) => "{length(Span.between(first, last).length())} on fixed dates"
   }
 }

@@ -2,7 +2,7 @@
 // it.
 import json { Json }
 import time { Date }
-import ./calendar { PlanDate }
+import ./calendar { PlanDate, Span }
 import ./periods { Period, Timing }
 import ./scheme { Parent, Rate, Share }
 
@@ -62,6 +62,12 @@ pub fn Plan.set_dates(edit self, due: PlanDate, born: PlanDate?) {
 }
 
 pub fn Plan.period(self, id: Int) -> Period? { @periods.first_where(period => period.id == id) }
+
+pub fn Plan.span_of(self, timing: Timing) -> Span { timing.span(@due, @birth()) }
+
+pub fn Plan.periods_in_order(self) -> List<Period> {
+  @periods.sorted_by(period => (@span_of(period.timing).start, Int(period.parent)))
+}
 
 pub fn Plan.add_period(edit self, parent: Parent, timing: Timing, share: Share) -> ignorable Int {
   id = @next_id

@@ -21,7 +21,7 @@ h3 { font: 600 0.85rem var(--font-sans); color: var(--tone-text); overflow-wrap:
 .meter {
   height: 0.7rem;
   background: color-mix(in srgb, var(--tone) 20%, transparent);
-  mask: linear-gradient(to left, transparent 2px, black 2px) 0 0 / calc(100% / var(--weeks));
+  mask: repeating-linear-gradient(to right, transparent 0 2px, black 2px calc(100% / var(--weeks)));
 }
 
 .meter div { height: 100%; background: var(--tone); transition: width var(--glide) }

@@ -1,7 +1,9 @@
 // The step where the parents lay out their leave.
 import ../chart { Axis }
+import ../rules/scheme { Parent }
 import ../state
 import ./allowances { Allowances }
+import ./period_list { PeriodList }
 import ./timeline { Legend, Timeline }
 
 pub view LeaveStep() {
@@ -10,4 +12,7 @@ pub view LeaveStep() {
     <Timeline worked={state.planned} axis={Axis.around([state.planned])}/>
     <Allowances worked={state.planned}/>
   </section>
+  <div class="panels">
+    for parent in Parent.all { <PeriodList parent={parent}/> }
+  </div>
 }

@@ -1,7 +1,9 @@
 // Small pieces that several views draw.
 import icons { Icon }
+import ../rules/ledger { Cost }
 import ../rules/periods { Timing }
 import ../rules/scheme { Allowance }
+import ../words
 
 // The class that gives an element an allowance's color.
 pub table tone(source: Allowance?) -> Literal {
@@ -14,4 +16,13 @@ pub table tone(source: Allowance?) -> Literal {
 
 pub view TimingIcon(timing: Timing) {
   <Icon name={if timing is :fixed(_, _) { icons.pin } else { icons.link }}/>
+}
+
+// How many days each allowance pays for.
+pub view CostChips(cost: Cost) {
+  <p class="costs">
+    for (source, amount) in cost.parts() key source {
+      <span class="cost {tone(source)}">{words.part(source, amount)}</span>
+    }
+  </p>
 }
