@@ -70,3 +70,7 @@
   font-weight: 600;
   white-space: nowrap;
 }
+
+.must-fix { --flag: light-dark(#cf2f3c, #f4717a); --flag-soft: var(--destructive-soft); --flag-text: var(--destructive) }
+.heads-up { --flag: light-dark(#e6a82e, #e9b650); --flag-soft: var(--warning-soft); --flag-text: var(--warning) }
+.findings { display: grid; gap: 0.5rem; margin: 0; padding: 0 }

@@ -1,5 +1,6 @@
 // A leave application for two parents, which charges each period to the right allowance.
 import icons { Icon }
+import widgets/tooltips { Tooltips }
 import ./views/leave_step { LeaveStep }
 
 view Page() {
@@ -14,5 +15,6 @@ view Page() {
     <main class="step">
       <LeaveStep/>
     </main>
+    <Tooltips/>
   </div>
 }

@@ -3,6 +3,7 @@ import ../chart { Axis }
 import ../rules/scheme { Parent }
 import ../state
 import ./allowances { Allowances }
+import ./findings { Checks }
 import ./period_list { PeriodList }
 import ./timeline { Legend, Timeline }
 
@@ -14,5 +15,6 @@ pub view LeaveStep() {
   </section>
   <div class="panels">
     for parent in Parent.all { <PeriodList parent={parent}/> }
+    <Checks/>
   </div>
 }

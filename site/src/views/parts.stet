@@ -1,5 +1,6 @@
 // Small pieces that several views draw.
 import icons { Icon }
+import ../rules/checks { Issue }
 import ../rules/ledger { Cost }
 import ../rules/periods { Timing }
 import ../rules/scheme { Allowance }
@@ -25,4 +26,9 @@ pub view CostChips(cost: Cost) {
       <span class="cost {tone(source)}">{words.part(source, amount)}</span>
     }
   </p>
+}
+
+// The class that gives a finding its color.
+pub fn severity(issue: Issue) -> Literal {
+  if issue.must_be_fixed() { "must-fix" } else { "heads-up" }
 }

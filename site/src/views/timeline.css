@@ -1,5 +1,5 @@
 .timeline { --names: 4.75rem; --bar: 3.3rem; --step: 3.6rem; overflow-x: auto }
-.track { position: relative; min-width: 46rem; margin-left: var(--names); padding-top: 3.2rem }
+.track { position: relative; min-width: 46rem; margin-left: var(--names); padding-block: 3.2rem 0.5rem }
 
 .month {
   position: absolute;
@@ -12,7 +12,16 @@
   white-space: nowrap;
 }
 
-.lane { position: relative; height: calc(var(--rows) * var(--step) + 0.9rem) }
+.flag {
+  position: absolute;
+  top: 3.2rem;
+  bottom: 0;
+  min-width: 3px;
+  border-bottom: 0.35rem solid var(--flag);
+  background: color-mix(in srgb, var(--flag) 20%, transparent);
+}
+
+.lane { pointer-events: none; position: relative; height: calc(var(--rows) * var(--step) + 0.9rem) }
 
 .lane h3 {
   position: absolute;
@@ -32,6 +41,7 @@
   top: calc(var(--row) * var(--step) + 0.45rem);
   height: var(--bar);
   min-width: 4px;
+  pointer-events: auto;
   transition: left var(--glide), width var(--glide), top var(--glide);
 }
 

@@ -1,6 +1,7 @@
 // Both parents' leave on one calendar. A bar's colors say which allowances pay for it, and their
 // height is the share of each day.
 import icons { Icon }
+import ../advice
 import ../chart { Axis }
 import ../rules/calendar { weekday_from }
 import ../rules/outcome { Outcome }
@@ -8,7 +9,7 @@ import ../rules/periods { Placed }
 import ../rules/scheme { Parent, whole_day }
 import ../state
 import ../words
-import ./parts { TimingIcon, tone }
+import ./parts { TimingIcon, severity, tone }
 
 pub view Timeline(worked: Outcome, axis: Axis) {
   due = state.current.due
@@ -16,6 +17,7 @@ pub view Timeline(worked: Outcome, axis: Axis) {
   <div class="timeline" role="group" aria-label="Timeline">
     <div class="track">
       <Months axis={axis}/>
+      <Flags worked={worked} axis={axis}/>
       for parent in Parent.all { <Lane worked={worked} axis={axis} parent={parent}/> }
       if worked.born != due {
         <div class="marker due" style.left="{axis.left(weekday_from(due))}%"></div>
@@ -36,6 +38,20 @@ view Months(axis: Axis) {
       {tick.month}
       if tick.year is some(year) { <b>" ’{(year % 100).zero_pad(2)}"</b> }
     </div>
+  }
+}
+
+// The list of checks says the same in words, so screen readers skip these.
+view Flags(worked: Outcome, axis: Axis) {
+  // The list is reversed so that what must be fixed is drawn on top.
+  for index, finding in worked.findings.reversed() key index {
+    <div
+      class="flag {severity(finding.issue)}"
+      aria-hidden="true"
+      data-tip="{advice.headline(state.current, finding.issue)}, {words.dates(finding.span)}"
+      style.left="{axis.left(finding.span.start)}%"
+      style.width="{axis.width(finding.span)}%"
+    ></div>
   }
 }
 

@@ -1,0 +1,37 @@
+// The list of what the checks have found.
+import icons { Icon }
+import ../advice
+import ../rules/checks { Finding }
+import ../state
+import ./parts { severity }
+
+pub view Checks() {
+  problems = state.planned.problem_count()
+
+  <section class="panel checks">
+    <header>
+      <h2>"Checks"</h2>
+      <span role="status" class="badge {if problems > 0 { "danger" } else { "success" }}">
+        if problems > 0 { "{problems} to fix" } else { "Nothing to fix" }
+      </span>
+    </header>
+    if state.planned.findings.is_empty() {
+      <p class="muted">"There are no overlaps or gaps, and every day of leave is paid."</p>
+    }
+    <ul class="findings">
+      for index, finding in state.planned.findings key index { <FindingCard finding={finding}/> }
+    </ul>
+  </section>
+}
+
+pub view FindingCard(finding: Finding) {
+  <li class="finding {severity(finding.issue)}">
+    <Icon name={if finding.issue.must_be_fixed() { icons.octagon_alert } else { icons.info }}/>
+    <div>
+      if finding.issue.must_be_fixed() { <span class="sr-only">"Must be fixed."</span> }
+      <strong>{advice.headline(state.current, finding.issue)}</strong>
+      <p class="when">{advice.when(finding)}</p>
+      <p class="muted">{advice.explanation(finding.issue)}</p>
+    </div>
+  </li>
+}
