@@ -1,0 +1,119 @@
+// A period while it's in the form, where any field may be blank or wrong.
+import time { Date }
+import ./rules/calendar { PlanDate, Span, days_a_week, weekday_from }
+import ./rules/periods { Length, Offset, Period, Timing, max_days }
+import ./rules/plan { Plan }
+import ./rules/scheme { Parent, Share, before_birth_weeks }
+
+pub table Kind | label: Str          | hint: Str {
+  after_birth  | "Tied to the birth" | "It moves with the birth, and keeps its length."
+  fixed        | "Fixed dates"       | "It stays put whenever the baby comes."
+  until_birth  | "Until the birth"   | "It starts before the due date, and ends when the baby comes."
+}
+
+// A number of weekdays, as it's typed.
+pub data Count { weeks: Text, days: Text }
+
+// Only the fields that `kind` uses are read.
+pub data Draft {
+  id: Int,
+  parent: Parent,
+  kind: Kind,
+  offset: Count,
+  length: Count,
+  lead: Count,
+  first: Date?,
+  last: Date?,
+  share: Text,
+}
+
+pub data Mistake { message: Text }
+
+// This fills in the other kinds' fields too, as near to the same days as they can get.
+pub fn Draft.of(period: Period, plan: Plan) -> Draft {
+  span = plan.span_of(period.timing)
+  length = span.length().clamp(1, max_days)
+  lead = weekday_from(plan.due) - span.start
+  var draft = Draft {
+    id: period.id,
+    parent: period.parent,
+    kind: :after_birth,
+    offset: Count.of((span.start - weekday_from(plan.birth())).clamp(0, max_days)),
+    length: Count.of(length),
+    lead: Count.of(if lead > 0 { lead } else { before_birth_weeks * days_a_week }),
+    first: span.first_date(),
+    last: calendar.date_of(span.start + length - 1),
+    share: "{period.share}",
+  }
+
+  match period.timing {
+    :after_birth(_, _) => {}
+    :until_birth(before_due) => (draft.kind, draft.lead) = (:until_birth, Count.of(before_due))
+    :fixed(first, last) => (draft.kind, draft.first, draft.last) = (:fixed, first, last)
+  }
+
+  draft
+}
+
+// Changes how the period is timed, and keeps its days where that's possible.
+pub fn Draft.switch_to(edit self, kind: Kind, plan: Plan) {
+  timing = @timing() catch _ {
+    @kind = kind
+    return
+  }
+
+  filled = Draft.of(Period { id: @id, parent: @parent, timing, share: 100 }, plan)
+  self = Draft { ..filled, kind, share: @share }
+}
+
+pub fn Draft.period(self) -> Period {
+  if @kind == :until_birth and @parent != :mother {
+    refuse("Only the mother has leave before the birth.")
+  }
+
+  timing = @timing()
+  share =
+    Share.of(@share.trim().to_int() else 0) else refuse("Give a whole percentage from 1 to 100.")
+  Period { id: @id, parent: @parent, timing, share }
+}
+
+fn Draft.timing(self) -> Timing {
+  match @kind {
+    :until_birth => :until_birth(offset_of(@lead))
+    :after_birth => :after_birth(offset_of(@offset), length_of(@length.weekdays()))
+    :fixed => {
+      (first, last) = (date_from(@first), date_from(@last))
+      if last < first { refuse("The last day can’t be before the first.") }
+      _ = length_of(Span.between(first, last).length())
+      :fixed(first, last)
+    }
+  }
+}
+
+fn offset_of(count: Count) -> Offset {
+  Offset.of(count.weekdays()) else refuse("Start within three years of the birth.")
+}
+
+fn length_of(weekdays: Int) -> Length {
+  if weekdays == 0 { refuse("A period needs at least one weekday.") }
+  Length.of(weekdays) else refuse("A period can last three years at most.")
+}
+
+fn date_from(field: Date?) -> PlanDate {
+  date = field else refuse("Give the first day and the last.")
+  PlanDate.of(date) else refuse("Give a year from 2000 to 2099.")
+}
+
+fn Count.of(weekdays: Int) -> Count {
+  Count { weeks: "{weekdays / days_a_week}", days: "{weekdays % days_a_week}" }
+}
+
+fn Count.weekdays(self) -> Int { whole_number(@weeks) * days_a_week + whole_number(@days) }
+
+fn whole_number(typed: Str) -> Int {
+  if typed.is_blank() { return 0 }
+  if typed.trim().to_int() is some(number) and u32.of(number) is not none { return number }
+  refuse("Give weeks and days as whole numbers, from 0 up.")
+}
+
+fn refuse(message: Str) -> never { fail Mistake { message } }

@@ -1,0 +1,62 @@
+import ./rules/fixtures { date, due_date, fixed }
+
+fn draft_of(timing: Timing) -> Draft {
+  Draft.of(Period { id: 1, parent: :mother, timing, share: 60 }, Plan(due_date))
+}
+
+fn mistake_in(draft: Draft) -> Text {
+  _ = draft.period() catch mistake { return mistake.message }
+  ""
+}
+
+test "a period that's opened and saved is unchanged" (offset: Offset, length: Length) {
+  for timing in [
+    Timing.after_birth(offset, length),
+    :until_birth(offset),
+    fixed("2027-07-03", "2027-08-01"),
+  ] {
+    expect draft_of(timing).period() == Period { id: 1, parent: :mother, timing, share: 60 }
+  }
+}
+
+test "a period keeps its days when it's pinned, and when it's tied again" {
+  var draft = draft_of(:after_birth(7, 5))
+  draft.length = Count { weeks: "2", days: "" }
+  draft.switch_to(:fixed, Plan(due_date))
+  expect draft.period().timing == fixed("2027-06-16", "2027-06-29")
+  draft.switch_to(:after_birth, Plan(due_date))
+  expect draft.period() == Period { id: 1, parent: :mother, timing: :after_birth(7, 10), share: 60 }
+}
+
+test "wrong numbers are explained" {
+  draft = draft_of(:after_birth(0, 5))
+  for share in ["", "0", "101", "12.5"] {
+    expect mistake_in(Draft { ..draft, share }) == "Give a whole percentage from 1 to 100."
+  }
+
+  for weeks in ["-1", "1.5", "many", "9223372036854775807"] {
+    expect mistake_in(Draft { ..draft, length: Count { weeks, days: "9" } })
+      == "Give weeks and days as whole numbers, from 0 up."
+  }
+
+  expect mistake_in(Draft { ..draft, length: Count.of(0) })
+    == "A period needs at least one weekday."
+  expect mistake_in(Draft { ..draft, length: Count.of(786) })
+    == "A period can last three years at most."
+  expect mistake_in(Draft { ..draft, offset: Count.of(786) })
+    == "Start within three years of the birth."
+}
+
+test "wrong dates are explained" {
+  draft = draft_of(fixed("2027-07-03", "2027-08-01"))
+  expect mistake_in(Draft { ..draft, last: none }) == "Give the first day and the last."
+  expect mistake_in(Draft { ..draft, last: date("2027-07-02") })
+    == "The last day can’t be before the first."
+  expect mistake_in(Draft { ..draft, last: date("2027-07-04") })
+    == "A period needs at least one weekday."
+  expect mistake_in(Draft { ..draft, first: date("0027-07-03") })
+    == "Give a year from 2000 to 2099."
+}
+
+expect mistake_in(Draft { ..draft_of(:until_birth(5)), parent: :partner })
+  == "Only the mother has leave before the birth."
