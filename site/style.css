@@ -23,6 +23,8 @@
 .tone-shared { --tone: light-dark(#4f9c7c, #66b896); --tone-text: light-dark(#256b4f, #93d5b9) }
 .tone-unpaid { --tone: light-dark(#8a847a, #938d83); --tone-text: var(--muted-foreground) }
 
+p { margin: 0 }
+
 .page { max-width: 78rem; margin: 0 auto; padding: 1.25rem clamp(0.75rem, 3vw, 2rem) 4rem }
 
 .masthead { display: flex; flex-wrap: wrap; align-items: center; gap: 0.5rem 0.9rem; margin-bottom: 1rem }
@@ -58,6 +60,9 @@
 
 .panels { display: grid; grid-template-columns: repeat(auto-fit, minmax(min(20rem, 100%), 1fr)); gap: 1rem }
 .step { display: grid; grid-template-columns: minmax(0, 1fr); gap: 1rem }
+
+button.add { height: auto; border: 1px dashed var(--tone); background: none; box-shadow: none; color: var(--tone-text); white-space: normal; overflow-wrap: anywhere }
+button.add:hover { background: var(--muted) }
 
 .costs { display: flex; flex-wrap: wrap; gap: 0.3rem }
 

@@ -1,6 +1,7 @@
 // A leave application for two parents, which charges each period to the right allowance.
 import icons { Icon }
 import widgets/tooltips { Tooltips }
+import ./views/editor { Editor }
 import ./views/leave_step { LeaveStep }
 
 view Page() {
@@ -15,6 +16,7 @@ view Page() {
     <main class="step">
       <LeaveStep/>
     </main>
+    <Editor/>
     <Tooltips/>
   </div>
 }

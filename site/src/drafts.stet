@@ -27,7 +27,9 @@ pub data Draft {
   share: Text,
 }
 
-pub data Mistake { message: Text }
+pub type Reading = valid(Period) | mistaken(message: Text)
+
+data Mistake { message: Text }
 
 // This fills in the other kinds' fields too, as near to the same days as they can get.
 pub fn Draft.of(period: Period, plan: Plan) -> Draft {
@@ -66,7 +68,11 @@ pub fn Draft.switch_to(edit self, kind: Kind, plan: Plan) {
   self = Draft { ..filled, kind, share: @share }
 }
 
-pub fn Draft.period(self) -> Period {
+pub fn Draft.read(self) -> Reading {
+  Reading.valid(@period()) catch mistake { :mistaken(mistake.message) }
+}
+
+fn Draft.period(self) -> Period {
   if @kind == :until_birth and @parent != :mother {
     refuse("Only the mother has leave before the birth.")
   }

@@ -10,6 +10,9 @@ import ./scheme { Parent, Rate, Share }
 pub const most_days_early = 18 * 7
 pub const most_days_late = 3 * 7
 
+// The id of a period that isn't in a plan yet.
+pub const unsaved_id = 0
+
 pub type Hours = Decimal(2)
 pub type WeeklyHours = Hours where 0 < it <= 168, "Give the hours in a week, such as 37.5."
 
@@ -33,7 +36,8 @@ pub type Plan {
   claim every later in 0..@periods.size {
     every earlier in 0..later { @periods[earlier].id != @periods[later].id }
   }
-  claim every period in @periods { period.id < @next_id }
+  claim every period in @periods { unsaved_id < period.id < @next_id }
+  claim unsaved_id < @next_id
 
 pub Plan is Json
 
@@ -84,6 +88,13 @@ pub fn Plan.put_period(edit self, period: Period) -> ignorable Int {
 
   @periods[at] = period
   period.id
+}
+
+// The plan as it would be with this period in it, and the id that the period has there.
+pub fn Plan.with_period(self, period: Period) -> (Plan, Int) {
+  var changed = self
+  id = changed.put_period(period)
+  (changed, id)
 }
 
 pub fn Plan.remove_period(edit self, id: Int) {

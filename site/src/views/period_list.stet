@@ -1,8 +1,11 @@
 // One parent's periods, each with what it's charged to.
+import icons { Icon }
 import ../rules/periods { Period }
 import ../rules/scheme { Parent }
+import ../rules/suggestions { next_period }
 import ../state
 import ../words
+import ./editor
 import ./parts { CostChips, TimingIcon }
 
 pub view PeriodList(parent: Parent) {
@@ -20,11 +23,17 @@ pub view PeriodList(parent: Parent) {
     <ul tabindex="-1">
       for period in @periods { <PeriodRow period={period}/> }
     </ul>
+    <button class="add" on.click={editor.open(next_period(state.planned, parent))}>
+      <Icon name={icons.plus}/>"Add a period for {@name}"
+    </button>
   </section>
 }
 
+fn remove(id: Int) { state.change(plan => plan.remove_period(id)) }
+
 view PeriodRow(period: Period) {
   live dates = words.dates(state.current.span_of(period.timing))
+  live title = "{words.name(state.current, period.parent)}’s period {@dates}"
 
   <li>
     <div class="about">
@@ -35,5 +44,21 @@ view PeriodRow(period: Period) {
       </p>
       <CostChips cost={state.planned.ledger.cost_of_period(period.id)}/>
     </div>
+    <button
+      class="ghost icon small"
+      aria-label="Change {@title}"
+      data-tip="Change"
+      on.click={editor.open(period)}
+    >
+      <Icon name={icons.pencil}/>
+    </button>
+    <button
+      class="ghost icon small"
+      aria-label="Remove {@title}"
+      data-tip="Remove"
+      on.click={remove(period.id)}
+    >
+      <Icon name={icons.trash_2}/>
+    </button>
   </li>
 }

@@ -1,0 +1,155 @@
+// The form for a period. It shows what the period would cost before it's saved.
+import widgets/dialog { Dialog }
+import ../advice
+import ../drafts { Count, Draft, Kind }
+import ../rules/outcome { work_out }
+import ../rules/periods { Period }
+import ../rules/plan { unsaved_id }
+import ../rules/scheme { Parent }
+import ../state
+import ../words
+import ./parts { CostChips, severity }
+
+const usual_shares = [100, 80, 60, 50, 40, 20]
+
+var editing: Period? = none
+
+pub fn open(period: Period) { @editing = period }
+
+pub view Editor() {
+  if @editing is some(period) {
+    <Dialog class="editor" aria-labelledby="editor-title" on.close={@editing = none}>
+      <PeriodForm key={period.id} period={period} on.done={@editing = none}/>
+    </Dialog>
+  }
+}
+
+view PeriodForm(period: Period, on.done) {
+  var draft = Draft.of(period, state.current)
+  live reading = @draft.read()
+
+  fn save() {
+    :valid(entered) = @reading else return
+    state.change(plan => plan.put_period(entered))
+    on.done()
+  }
+
+  <form on.submit={save()}>
+    <h2 id="editor-title">
+      if period.id == unsaved_id { "Add a period" } else { "Change the period" }
+    </h2>
+    <Choices draft={edit @draft}/>
+    <TimingFields draft={edit @draft}/>
+    <ShareField share={edit @draft.share}/>
+    <div class="preview" role="status">
+      match @reading {
+        :valid(entered) => <Preview period={entered}/>
+        :mistaken(message) => <p class="danger">{message}</p>
+      }
+    </div>
+    <footer>
+      <button type="button" on.click={on.done()}>"Cancel"</button>
+      <button class="primary" disabled={@reading is :mistaken(_)}>"Save period"</button>
+    </footer>
+  </form>
+}
+
+view Choices(edit draft: Draft) {
+  <div class="segmented" role="group" aria-label="Whose leave">
+    for parent in Parent.all {
+      <button
+        type="button"
+        aria-pressed={@draft.parent == parent}
+        on.click={@draft.parent = parent}
+      >
+        {words.name(state.current, parent)}
+      </button>
+    }
+  </div>
+  <div class="kinds">
+    <div class="segmented" role="group" aria-label="Timing">
+      for kind in Kind.all {
+        <button
+          type="button"
+          aria-pressed={@draft.kind == kind}
+          disabled={kind == :until_birth and @draft.parent != :mother}
+          on.click={@draft.switch_to(kind, state.current)}
+        >
+          {kind.label}
+        </button>
+      }
+    </div>
+    <small class="muted">{@draft.kind.hint}</small>
+  </div>
+}
+
+view TimingFields(edit draft: Draft) {
+  <div class="pair">
+    match @draft.kind {
+      :after_birth => {
+        <CountField
+          legend="Starts after the birth"
+          label="after the birth"
+          count={edit @draft.offset}
+        />
+        <CountField legend="Lasts for" label="of leave" count={edit @draft.length}/>
+      }
+      :until_birth => <CountField
+        legend="Starts before the due date"
+        label="before the due date"
+        count={edit @draft.lead}
+      />
+      :fixed => {
+        <label>"First day" <input type="date" value={edit @draft.first}/></label>
+        <label>"Last day" <input type="date" value={edit @draft.last}/></label>
+      }
+    }
+  </div>
+}
+
+view CountField(legend: Str, label: Str, edit count: Count) {
+  <div class="count">
+    <span>{legend}</span>
+    <div class="input">
+      <input inputmode="numeric" aria-label="Weeks {label}" value={edit @count.weeks}/>
+      <span>"weeks"</span>
+    </div>
+    <div class="input">
+      <input inputmode="numeric" aria-label="Days {label}" value={edit @count.days}/>
+      <span>"days"</span>
+    </div>
+  </div>
+}
+
+view ShareField(edit share: Text) {
+  <div class="share">
+    <label for="share">"Leave as a share of each day"</label>
+    <div class="input">
+      <input id="share" inputmode="numeric" value={edit @share}/><span>"%"</span>
+    </div>
+    for percent in usual_shares {
+      <button
+        type="button"
+        class="ghost small"
+        aria-pressed={@share == "{percent}"}
+        on.click={@share = "{percent}"}
+      >
+        "{percent}%"
+      </button>
+    }
+  </div>
+}
+
+view Preview(period: Period) {
+  live saved = state.current.with_period(period)
+  live worked = work_out(@saved.0, @saved.0.birth())
+
+  <strong>{words.dates(state.current.span_of(period.timing))}</strong>
+  <CostChips cost={@worked.ledger.cost_of_period(@saved.1)}/>
+  for index, finding in @worked.findings key index {
+    if state.planned.findings.has(finding) { continue }
+    <p class="caused {severity(finding.issue)}">
+      "{advice.headline(state.current, finding.issue)}, {words.dates(finding.span)}"
+    </p>
+  }
+}

@@ -1,0 +1,61 @@
+import test_tabs { css, open_tab }
+import ../pages { open_example }
+
+with test_tabs
+
+const edit_last = "Change Jonas’s period 31 Jan – 24 Mar 2028"
+
+test "a new period follows the others, and is priced before it's saved" {
+  tab = open_example()
+  tab.click("Add a period for Jonas")
+  expect tab.texts(css(".preview strong, .preview .cost"))
+    == ["27 – 31 Mar 2028", "5 reserved days"]
+  tab.type("Weeks of leave", "4")
+  tab.type("Days of leave", "1")
+  tab.click("50%")
+  expect tab.texts(css(".preview .cost")) == ["5 reserved days", "5 shared days", "0.5 unpaid days"]
+  expect tab.texts(css(".caused")) == [
+    "Gap: only part of each day is covered, 27 Mar – 24 Apr 2028",
+    "Jonas runs out of paid days, 24 Apr 2028",
+  ]
+  tab.click("Save period")
+  tab.reload()
+  expect tab.texts(css(".periods .total")) == ["165 days of leave", "80.5 days of leave"]
+}
+
+test "a mistake can't be saved, and Escape forgets it" {
+  tab = open_example()
+  tab.click(edit_last)
+  tab.type("Last day", "2028-01-01")
+  expect tab.is_visible("The last day can’t be before the first.")
+  expect tab.is_disabled("Save period")
+  tab.press("escape")
+  tab.click(edit_last)
+  expect tab.value("Last day") == "2028-03-24"
+}
+
+test "a period that's handed to the other parent doesn't bring its reserved days along" {
+  tab = open_example()
+  tab.click(edit_last)
+  tab.click(css("dialog button", text: "Ingrid"))
+  tab.click(css("dialog button", text: "Tied to the birth"))
+  expect tab.value("Weeks after the birth") == "34"
+  tab.click("Save period")
+  expect tab.texts(css(".periods.tone-mother li:last-child .cost"))
+    == ["5 shared days", "35 unpaid days"]
+  expect tab.texts(css(".allowance.tone-partner .left")) == ["45 days left"]
+}
+
+test "a period can be saved after another tab has removed it, and that tab's other work stays" {
+  tab = open_example()
+  other = open_tab("/")
+  tab.click(edit_last)
+  tab.click("50%")
+  other.click("Remove Jonas’s period 31 Jan – 24 Mar 2028")
+  other.click("Remove Jonas’s period 7 – 18 Jun 2027")
+  tab.click("Save period")
+  for each_tab in [tab, other] {
+    expect each_tab.texts(css(".periods.tone-partner .cost"))
+      == ["20 reserved days", "20 reserved days"]
+  }
+}
