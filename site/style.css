@@ -32,6 +32,8 @@ p { margin: 0 }
 .masthead h1 { font-size: 1.7rem; line-height: 1.1 }
 .masthead p { font-size: 0.85rem }
 
+.toolbar { display: flex; flex-wrap: wrap; align-items: center; gap: 0.25rem }
+
 .logo {
   display: grid;
   place-items: center;

@@ -29,7 +29,10 @@ pub view PeriodList(parent: Parent) {
   </section>
 }
 
-fn remove(id: Int) { state.change(plan => plan.remove_period(id)) }
+fn remove(id: Int) {
+  state.change(plan => plan.remove_period(id))
+  state.offer_undo("The period was removed.")
+}
 
 view PeriodRow(period: Period) {
   live dates = words.dates(state.current.span_of(period.timing))

@@ -1,0 +1,58 @@
+import test_tabs { css, open_blank_tab, open_tab }
+import ./pages { open_example }
+
+with test_tabs
+
+const remove_first = "Remove Jonas’s period 7 – 18 Jun 2027"
+const remove_last = "Remove Jonas’s period 31 Jan – 24 Mar 2028"
+const total = css(".periods.tone-partner .total")
+
+test "changes are undone and redone, by the buttons or the keys" {
+  tab = open_example()
+  expect tab.is_disabled("Undo")
+  tab.click(remove_first)
+  tab.click(remove_last)
+  tab.click("Undo")
+  expect tab.texts(total) == ["60 days of leave"]
+  tab.press("ctrl+z")
+  expect tab.texts(total) == ["70 days of leave"]
+  tab.click("Redo")
+  tab.press("ctrl+shift+z")
+  tab.reload()
+  expect tab.texts(total) == ["20 days of leave"]
+}
+
+test "a removed period can be brought back, but only once" {
+  tab = open_example()
+  tab.click(remove_first)
+  tab.click(remove_last)
+  tab.click("Bring it back")
+  expect tab.texts(total) == ["60 days of leave"]
+  tab.click(remove_last)
+  tab.click("Undo")
+  expect not tab.is_visible("Bring it back")
+}
+
+test "Undo can't erase another tab's work" {
+  tab = open_example()
+  other = open_tab("/")
+  tab.click(remove_first)
+  other.click(remove_last)
+  expect tab.texts(total) == ["20 days of leave"]
+  expect tab.is_disabled("Undo") and not tab.is_visible("Bring it back")
+}
+
+test "saved text that can't be read gives the example" {
+  tab = open_blank_tab()
+  tab.store(:local, "plan", "not a plan")
+  tab.visit("/")
+  expect tab.texts(total) == ["70 days of leave"]
+}
+
+test "the page goes on working when the browser can't save" {
+  tab = open_tab("/")
+  tab.set_storage_full(true)
+  tab.click("Add a period for Jonas")
+  tab.click("Save period")
+  expect tab.texts(total) == ["75 days of leave"]
+}
