@@ -33,6 +33,23 @@ pub fn Timing.span(self, due: Date, born: Date) -> Span {
   }
 }
 
+// Moves the end by so many weekdays, as far as it can go. Only the birth can end leave until it.
+pub fn Timing.stretched(self, days: Int) -> Timing {
+  match self {
+    :until_birth(_) => self
+    :after_birth(offset, length) => :after_birth(offset, (length + days).clamp(1, max_days))
+    :fixed(first, last) => {
+      span = Span.between(first, last)
+      length = (span.length() + days).clamp(1, max_days)
+      fixed_on(Span { start: span.start, end: span.start + length }) else self
+    }
+  }
+}
+
+fn fixed_on(span: Span) -> Timing? {
+  :fixed(try PlanDate.of(span.first_date()), try PlanDate.of(span.last_date()))
+}
+
 pub fn Period.place(self, due: Date, born: Date) -> Placed {
   claim result.id == @id and result.parent == @parent and result.share == @share
 

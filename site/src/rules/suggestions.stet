@@ -1,9 +1,10 @@
 // Periods that the page offers, so that parents needn't count days themselves.
 import ./calendar { Span }
+import ./checks { Finding }
 import ./leave_days { extent }
-import ./outcome { Outcome }
+import ./outcome { Outcome, work_out }
 import ./periods { Period, max_days }
-import ./plan { unsaved_id }
+import ./plan { Plan, unsaved_id }
 import ./scheme { Parent, whole_day }
 
 // This is offered when no allowance has a whole day left.
@@ -28,3 +29,42 @@ fn tied_period(worked: Outcome, parent: Parent, span: Span) -> Period {
     share: whole_day,
   }
 }
+
+// A period that would close this gap, if it's one that a new period can close.
+pub fn gap_filler(worked: Outcome, finding: Finding) -> Period? {
+  parent: Parent = match finding.issue {
+    :short_recovery => :mother
+    :nobody_home => :partner
+    else => return none
+  }
+
+  is_taken =
+    worked.placed.any(it => it.parent == parent and not it.span.within(finding.span).is_empty())
+  if is_taken { none } else { tied_period(worked, parent, finding.span) }
+}
+
+// Gives the period as many days as it can have without anyone losing pay by it, up to the parent's
+// next period. It's none if not even one day would be paid.
+pub fn longest_paid(plan: Plan, period: Period) -> Period? {
+  var others = copy plan
+  others.remove_period(period.id)
+  without = work_out(others, plan.birth())
+  span = plan.span_of(period.timing)
+  later = without.placed.filter(
+    it => it.parent == period.parent and not it.span.is_empty() and it.span.end > span.start
+  )
+  room = (later.map(it => it.span.start - span.start).min() else max_days).clamp(0, max_days)
+
+  // A longer period never leaves less unpaid, so a binary search finds the last one that fits.
+  candidates = List.filled_by(room, index => Period {
+    ..period,
+    timing: period.timing.stretched(index + 1 - span.length()),
+  })
+
+  fitting = candidates.partition_point(
+    it => unpaid(work_out(others.with_period(it).0, plan.birth())) <= unpaid(without)
+  )
+  candidates[..fitting].last()
+}
+
+fn unpaid(worked: Outcome) -> Int { worked.ledger.charges.sum(charge => charge.unpaid) }

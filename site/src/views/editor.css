@@ -24,4 +24,5 @@ h2 { font: 600 1.35rem var(--font-heading) }
   background: var(--muted);
 }
 
+.fit { margin-right: auto; color: var(--primary-text) }
 .caused { font-size: 0.85rem; color: var(--flag-text) }

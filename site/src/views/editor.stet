@@ -1,4 +1,5 @@
 // The form for a period. It shows what the period would cost before it's saved.
+import icons { Icon }
 import widgets/dialog { Dialog }
 import ../advice
 import ../drafts { Count, Draft, Kind }
@@ -6,6 +7,7 @@ import ../rules/outcome { work_out }
 import ../rules/periods { Period }
 import ../rules/plan { unsaved_id }
 import ../rules/scheme { Parent }
+import ../rules/suggestions { longest_paid }
 import ../state
 import ../words
 import ./parts { CostChips, severity }
@@ -27,6 +29,13 @@ pub view Editor() {
 view PeriodForm(period: Period, on.done) {
   var draft = Draft.of(period, state.current)
   live reading = @draft.read()
+  live fitted = if @reading is :valid(entered) {
+    longest_paid(state.current, entered)
+  } else {
+    none
+  }
+
+  fn fit() { @draft = Draft.of(@fitted else return, state.current) }
 
   fn save() {
     :valid(entered) = @reading else return
@@ -48,6 +57,11 @@ view PeriodForm(period: Period, on.done) {
       }
     </div>
     <footer>
+      if @draft.kind != :until_birth {
+        <button type="button" class="ghost fit" disabled={@fitted is none} on.click={fit()}>
+          <Icon name={icons.arrow_right_to_line}/>"Fit to the paid days left"
+        </button>
+      }
       <button type="button" on.click={on.done()}>"Cancel"</button>
       <button class="primary" disabled={@reading is :mistaken(_)}>"Save period"</button>
     </footer>

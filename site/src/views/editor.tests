@@ -59,3 +59,25 @@ test "a period can be saved after another tab has removed it, and that tab's oth
       == ["20 reserved days", "20 reserved days"]
   }
 }
+
+test "a period is fitted to the days that are left" {
+  tab = open_example()
+  tab.click(edit_last)
+  tab.click("Fit to the paid days left")
+  expect tab.value("Last day") == "2028-04-07"
+  tab.click("Save period")
+  expect tab.texts(css(".allowance .left")).all(left => left == "0 days left")
+  tab.click("Add a period for Ingrid")
+  expect tab.is_disabled("Fit to the paid days left")
+}
+
+test "a gap is filled from the list of checks" {
+  tab = open_example()
+  tab.click("Remove Ingrid’s period 7 Jun – 19 Nov 2027")
+  tab.click("Add leave for 7 Jun – 16 Jul 2027")
+  tab.click("Save period")
+  tab.click("Add leave for 19 Jul – 19 Nov 2027")
+  tab.click(css("dialog button", text: "Ingrid"))
+  tab.click("Save period")
+  expect tab.texts(css(".finding strong")) == ["Overlap: you’re both at home"]
+}

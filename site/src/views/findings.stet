@@ -2,7 +2,10 @@
 import icons { Icon }
 import ../advice
 import ../rules/checks { Finding }
+import ../rules/suggestions { gap_filler }
 import ../state
+import ../words
+import ./editor
 import ./parts { severity }
 
 pub view Checks() {
@@ -19,12 +22,20 @@ pub view Checks() {
       <p class="muted">"There are no overlaps or gaps, and every day of leave is paid."</p>
     }
     <ul class="findings">
-      for index, finding in state.planned.findings key index { <FindingCard finding={finding}/> }
+      for index, finding in state.planned.findings key index {
+        <FindingCard finding={finding}>
+          if gap_filler(state.planned, finding) is some(period) {
+            <button class="link" on.click={editor.open(period)}>
+              "Add leave for {words.dates(finding.span)}"
+            </button>
+          }
+        </FindingCard>
+      }
     </ul>
   </section>
 }
 
-pub view FindingCard(finding: Finding) {
+pub view FindingCard(finding: Finding, children: view()) {
   <li class="finding {severity(finding.issue)}">
     <Icon name={if finding.issue.must_be_fixed() { icons.octagon_alert } else { icons.info }}/>
     <div>
@@ -32,6 +43,7 @@ pub view FindingCard(finding: Finding) {
       <strong>{advice.headline(state.current, finding.issue)}</strong>
       <p class="when">{advice.when(finding)}</p>
       <p class="muted">{advice.explanation(finding.issue)}</p>
+      children()
     </div>
   </li>
 }
