@@ -27,7 +27,7 @@ p { margin: 0 }
 
 .page { max-width: 78rem; margin: 0 auto; padding: 1.25rem clamp(0.75rem, 3vw, 2rem) 4rem }
 
-.masthead { display: flex; flex-wrap: wrap; align-items: center; gap: 0.5rem 0.9rem; margin-bottom: 1rem }
+.masthead { display: flex; flex-wrap: wrap; align-items: center; gap: 0.5rem 0.9rem; margin-bottom: 1rem; outline: none }
 .masthead hgroup { flex: 1 1 14rem }
 .masthead h1 { font-size: 1.7rem; line-height: 1.1 }
 .masthead p { font-size: 0.85rem }
@@ -61,7 +61,7 @@ p { margin: 0 }
 .panel h2 { margin: 0; font: 600 1.35rem var(--font-heading); overflow-wrap: anywhere }
 
 .panels { display: grid; grid-template-columns: repeat(auto-fit, minmax(min(20rem, 100%), 1fr)); gap: 1rem }
-.step { display: grid; grid-template-columns: minmax(0, 1fr); gap: 1rem }
+.step { padding: 0; display: grid; grid-template-columns: minmax(0, 1fr); gap: 1rem }
 
 button.add { height: auto; border: 1px dashed var(--tone); background: none; box-shadow: none; color: var(--tone-text); white-space: normal; overflow-wrap: anywhere }
 button.add:hover { background: var(--muted) }
@@ -81,3 +81,29 @@ button.add:hover { background: var(--muted) }
 .must-fix { --flag: light-dark(#cf2f3c, #f4717a); --flag-soft: var(--destructive-soft); --flag-text: var(--destructive) }
 .heads-up { --flag: light-dark(#e6a82e, #e9b650); --flag-soft: var(--warning-soft); --flag-text: var(--warning) }
 .findings { display: grid; gap: 0.5rem; margin: 0; padding: 0 }
+
+.date-field { display: grid; align-content: start; gap: 0.3rem }
+.next { justify-self: end }
+
+.steps { counter-reset: step; gap: 0.25rem 1.75rem; margin-bottom: 1rem }
+.steps [role="tab"] { gap: 0.5rem; height: auto; padding-block: 0.6rem; font-size: 0.95rem }
+
+.steps [role="tab"]::before {
+  counter-increment: step;
+  content: counter(step) / "";
+  display: grid;
+  flex: none;
+  place-items: center;
+  width: 1.5rem;
+  height: 1.5rem;
+  border: 1px solid var(--input);
+  border-radius: 50%;
+  font-size: 0.8rem;
+}
+
+.steps [aria-selected="true"]::before { border-color: transparent; background: var(--primary); color: var(--primary-foreground) }
+
+@media (max-width: 44rem) {
+  .steps { gap: 0.25rem }
+  .steps [role="tab"] { flex: 1; flex-direction: column; justify-content: start; gap: 0.2rem; font-size: 0.78rem; white-space: normal }
+}

@@ -1,11 +1,14 @@
 // A leave application for two parents, which charges each period to the right allowance.
 import icons { Icon }
 import widgets/shortcuts { Command, Listener }
+import widgets/tabs
 import widgets/toasts { ToastList }
 import widgets/tooltips { Tooltips }
 import ./state
 import ./views/editor { Editor }
+import ./views/family_step { FamilyStep }
 import ./views/leave_step { LeaveStep }
+import ./views/steps { StepTabs }
 
 type Shortcut = undo | redo
 
@@ -23,7 +26,7 @@ view Page() {
   }
 
   <div class="page" on.keydown={press(event)}>
-    <header class="masthead">
+    <header class="masthead" id="top" tabindex="-1">
       <span class="logo"><Icon name={icons.baby}/></span>
       <hgroup>
         <h1>"Parental leave"</h1>
@@ -31,8 +34,14 @@ view Page() {
       </hgroup>
       <Toolbar/>
     </header>
-    <main class="step">
-      <LeaveStep/>
+    <StepTabs/>
+    <main>
+      <tabs.Panel id="steps" class="step">
+        match steps.current {
+          :family => <FamilyStep/>
+          :leave => <LeaveStep/>
+        }
+      </tabs.Panel>
     </main>
     <Editor/>
     <ToastList/>

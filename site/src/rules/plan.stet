@@ -2,7 +2,7 @@
 // it.
 import json { Json }
 import time { Date }
-import ./calendar { PlanDate, Span }
+import ./calendar { PlanDate, Span, add_days, first_plan_date, last_plan_date }
 import ./periods { Period, Timing }
 import ./scheme { Parent, Rate, Share }
 
@@ -57,6 +57,16 @@ pub fn Plan.person(self, parent: Parent) -> edit Person {
     :mother => @mother
     :partner => @partner
   }
+}
+
+// The earliest and the latest due dates that `set_dates` would take with the birth as it is.
+pub fn Plan.due_date_limits(self) -> (Date, Date) {
+  born = @born else return (first_plan_date, last_plan_date)
+  dates_around(born, most_days_late, most_days_early)
+}
+
+fn dates_around(date: Date, before: Int, after: Int) -> (Date, Date) {
+  (max(add_days(date, -before), first_plan_date), min(add_days(date, after), last_plan_date))
 }
 
 // Does nothing if the two dates are too far apart.

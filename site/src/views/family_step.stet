@@ -1,0 +1,135 @@
+// The step where the parents give the due date, their names and their jobs.
+import icons { Icon }
+import time { Date }
+import ../rules/plan { Job, Plan, WeeklyHours }
+import ../rules/scheme { Parent, Rate, terms, whole_day }
+import ../state
+import ../words
+import ./date_field { DateField }
+import ./steps { NextStep }
+
+pub view FamilyStep() {
+  <div class="panels">
+    <Baby/>
+    for parent in Parent.all { <ParentCard parent={parent}/> }
+  </div>
+  <NextStep step={:leave}/>
+}
+
+view Baby() {
+  live due = state.current.due
+  live limits = state.current.due_date_limits()
+
+  fn set_due(date: Date) {
+    state.change(plan => plan.set_dates(date, copy plan.born), field: "due")
+  }
+
+  <section class="panel">
+    <h2>"The baby"</h2>
+    <DateField
+      key="due"
+      label="Due date"
+      date={@due}
+      earliest={@limits.0}
+      latest={@limits.1}
+      on.pick={set_due(value)}
+    />
+    <fieldset>
+      <legend>"Rate of pay, for both of you"</legend>
+      for rate in Rate.all {
+        weekdays = terms(rate, @due, @due).granted.total() / whole_day
+        <label>
+          <input
+            type="radio"
+            name="rate"
+            checked={state.current.rate == rate}
+            on.change={state.change(plan => plan.rate = rate)}
+          />
+          "{rate.percent}% for {words.length(weekdays)}"
+        </label>
+      }
+    </fieldset>
+  </section>
+}
+
+view ParentCard(parent: Parent) {
+  live person = state.current.person(parent)
+  live role = words.role(parent)
+
+  <section class="panel parent tone-{parent.name}" tabindex="-1">
+    <header>
+      <h2>{@role}</h2>
+      <small class="muted">
+        if parent == :mother { "Who gives birth" } else { "The father or co-mother" }
+      </small>
+    </header>
+    <label>
+      "{@role}’s full name" <input value={@person.name} on.input={rename(parent, value)}/>
+    </label>
+    for index, job in @person.jobs key index {
+      <JobFields parent={parent} index={index} job={job}/>
+    }
+    if @person.jobs.is_empty() {
+      <p class="muted">"With no employer, there’s no notice to give."</p>
+    }
+    <button class="add" on.click={add_job(parent)}>
+      <Icon name={icons.plus}/>"Add a job for {words.name(state.current, parent)}"
+    </button>
+  </section>
+}
+
+view JobFields(parent: Parent, index: Int, job: Job) {
+  live title = "{words.role(parent)}’s job {index + 1}"
+
+  <div class="job" role="group" aria-label={@title}>
+    <label class="employer">
+      "Employer"
+      <input
+        value={job.employer}
+        on.input={save_job(parent, index, Job { ..job, employer: value }, "employer")}
+      />
+    </label>
+    <label>
+      "Job title"
+      <input
+        value={job.title}
+        on.input={save_job(parent, index, Job { ..job, title: value }, "title")}
+      />
+    </label>
+    <label>
+      "Hours a week"
+      <input
+        inputmode="decimal"
+        value={job.hours}
+        on.change={save_job(parent, index, Job { ..job, hours: value }, "hours")}
+      />
+    </label>
+    <button
+      class="ghost icon small"
+      aria-label="Remove {@title}"
+      data-tip="Remove"
+      on.click={remove_job(parent, index)}
+    >
+      <Icon name={icons.trash_2}/>
+    </button>
+  </div>
+}
+
+// Once someone has typed a name over the example's, the plan is their own.
+fn rename(parent: Parent, name: Str) {
+  state.change(plan => {
+    plan.person(parent).name = name
+    plan.is_example = false
+  }, field: parent.name)
+}
+
+fn add_job(parent: Parent) { state.change(plan => plan.person(parent).jobs.push(Job {})) }
+
+fn save_job(parent: Parent, index: Int, job: Job, field: Str) {
+  state.change(plan => plan.person(parent).jobs[index] = job, field: "{parent} {index} {field}")
+}
+
+fn remove_job(parent: Parent, index: Int) {
+  state.change(plan => { _ = plan.person(parent).jobs.remove(index) })
+  state.offer_undo("The job was removed.")
+}

@@ -1,0 +1,61 @@
+import test_tabs { BrowserTab, css }
+import ../pages { open_example }
+
+with test_tabs
+
+fn open_family() -> BrowserTab {
+  tab = open_example()
+  tab.click("Your family")
+  tab
+}
+
+test "a new due date moves the tied periods, and not the fixed one" {
+  tab = open_family()
+  tab.type("Due date", "2027-06-01")
+  tab.click("Next: Plan the leave")
+  expect tab.texts(css(".periods.tone-partner strong"))
+    == ["1 – 14 Jun 2027", "16 Nov 2027 – 24 Jan 2028", "31 Jan – 24 Mar 2028"]
+}
+
+test "a due date that's blank or half typed isn't saved" {
+  tab = open_family()
+  tab.type("Due date", each("", "0202-06-07"))
+  expect tab.is_visible("Choose a date from 1 Jan 2000 to 31 Dec 2099.")
+  tab.focus("Mother’s full name")
+  expect tab.value("Due date") == "2027-06-07"
+  expect tab.is_disabled("Undo")
+}
+
+test "typing in one field is undone in one step" {
+  tab = open_family()
+  tab.type("Due date", "2027-06-01")
+  tab.type("Mother’s full name", "K")
+  tab.type("Mother’s full name", "Kari Lund")
+  tab.click("Undo")
+  expect tab.value("Mother’s full name") == "Ingrid Solberg"
+  expect tab.value("Due date") == "2027-06-01"
+  tab.click("Undo")
+  expect tab.value("Due date") == "2027-06-07"
+}
+
+test "the lower rate gives more days" {
+  tab = open_family()
+  tab.click("80% for 61 weeks 1 day")
+  tab.back()
+  expect tab.texts(css(".allowance .left"))
+    == ["0 days left", "0 days left", "25 days left", "46 days left"]
+}
+
+test "removing a job leaves the other one as it was" {
+  tab = open_family()
+  tab.click("Remove Partner’s job 1")
+  tab.reload()
+  expect tab.value(css(".tone-partner .employer input")) == "Bryggen Fagskole"
+}
+
+test "hours that make no sense aren't saved" {
+  tab = open_family()
+  tab.type(css(".tone-mother [inputmode=decimal]"), each("0", "169", "lots"))
+  tab.focus("Due date")
+  expect tab.is_disabled("Undo")
+}
