@@ -27,25 +27,6 @@ p { margin: 0 }
 
 .page { max-width: 78rem; margin: 0 auto; padding: 1.25rem clamp(0.75rem, 3vw, 2rem) 4rem }
 
-.masthead { display: flex; flex-wrap: wrap; align-items: center; gap: 0.5rem 0.9rem; margin-bottom: 1rem; outline: none }
-.masthead hgroup { flex: 1 1 14rem }
-.masthead h1 { font-size: 1.7rem; line-height: 1.1 }
-.masthead p { font-size: 0.85rem }
-
-.toolbar { display: flex; flex-wrap: wrap; align-items: center; gap: 0.25rem }
-
-.logo {
-  display: grid;
-  place-items: center;
-  width: 2.9rem;
-  height: 2.9rem;
-  border-radius: 50%;
-  background: var(--primary);
-  color: var(--primary-foreground);
-}
-
-.logo svg { width: 1.7rem; height: 1.7rem }
-
 .panel {
   display: grid;
   grid-template-columns: minmax(0, 1fr);

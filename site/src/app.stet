@@ -1,5 +1,5 @@
 // A leave application for two parents, which charges each period to the right allowance.
-import icons { Icon }
+import widgets/dialog { ConfirmDialog }
 import widgets/shortcuts { Command, Listener }
 import widgets/tabs
 import widgets/toasts { ToastList }
@@ -8,6 +8,7 @@ import ./state
 import ./views/editor { Editor }
 import ./views/family_step { FamilyStep }
 import ./views/leave_step { LeaveStep }
+import ./views/masthead { Masthead }
 import ./views/steps { StepTabs }
 
 type Shortcut = undo | redo
@@ -26,14 +27,7 @@ view Page() {
   }
 
   <div class="page" on.keydown={press(event)}>
-    <header class="masthead" id="top" tabindex="-1">
-      <span class="logo"><Icon name={icons.baby}/></span>
-      <hgroup>
-        <h1>"Parental leave"</h1>
-        <p>"A sample scheme modeled on Norway’s. These aren’t NAV’s rules, and nothing is sent."</p>
-      </hgroup>
-      <Toolbar/>
-    </header>
+    <Masthead/>
     <StepTabs/>
     <main>
       <tabs.Panel id="steps" class="step">
@@ -44,30 +38,8 @@ view Page() {
       </tabs.Panel>
     </main>
     <Editor/>
+    <ConfirmDialog/>
     <ToastList/>
     <Tooltips/>
-  </div>
-}
-
-view Toolbar() {
-  <div class="toolbar">
-    <button
-      class="ghost icon"
-      aria-label="Undo"
-      data-tip="Undo"
-      disabled={not state.can_undo}
-      on.click={state.undo()}
-    >
-      <Icon name={icons.undo_2}/>
-    </button>
-    <button
-      class="ghost icon"
-      aria-label="Redo"
-      data-tip="Redo"
-      disabled={not state.can_redo}
-      on.click={state.redo()}
-    >
-      <Icon name={icons.redo_2}/>
-    </button>
   </div>
 }

@@ -35,6 +35,9 @@ pub fn change(make_change: pure fn(edit Plan), field: Str = "") {
   @last_field = field
 }
 
+pub fn clear() { replace_with(Plan(suggested_due_date())) }
+pub fn replace_with(other: Plan) { change(plan => plan = other) }
+
 pub fn undo() {
   var plan = copy @current
   if @history.undo(edit plan) { @store.set(plan) }

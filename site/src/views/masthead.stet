@@ -1,0 +1,75 @@
+// The top of the page: its title, the buttons that act on the whole plan, and a word on the
+// example.
+import icons { Icon }
+import widgets/dialog
+import ../state
+import ./scheme_notes { SchemeButton }
+import ./steps
+
+pub view Masthead() {
+  <header class="masthead" id="top" tabindex="-1">
+    <span class="logo"><Icon name={icons.baby}/></span>
+    <hgroup>
+      <h1>"Parental leave application"</h1>
+      <p>"A sample scheme modeled on Norway’s. These aren’t NAV’s rules, and nothing is sent."</p>
+    </hgroup>
+    <Toolbar/>
+  </header>
+  if state.current.is_example {
+    <aside class="example">
+      <p>"Ingrid and Jonas are an example. Play with their plan to see how it works."</p>
+      <button class="primary small" on.click={start_over()}>"Start your own"</button>
+    </aside>
+  }
+}
+
+action start_over() {
+  skip if running
+
+  if not state.current.is_example {
+    detail = "This clears your dates, names, jobs and periods."
+    if not await dialog.confirm(
+      "Start over?",
+      detail: detail,
+      accept: "Clear the plan",
+      is_destructive: true,
+    ) {
+      return
+    }
+  }
+
+  state.clear()
+  steps.go_to(:family)
+}
+
+view Toolbar() {
+  <div class="toolbar">
+    <SchemeButton/>
+    <button
+      class="ghost icon"
+      aria-label="Undo"
+      data-tip="Undo"
+      disabled={not state.can_undo}
+      on.click={state.undo()}
+    >
+      <Icon name={icons.undo_2}/>
+    </button>
+    <button
+      class="ghost icon"
+      aria-label="Redo"
+      data-tip="Redo"
+      disabled={not state.can_redo}
+      on.click={state.redo()}
+    >
+      <Icon name={icons.redo_2}/>
+    </button>
+    <button
+      class="ghost icon"
+      aria-label="Start over"
+      data-tip="Start over"
+      on.click={start_over()}
+    >
+      <Icon name={icons.file_plus}/>
+    </button>
+  </div>
+}

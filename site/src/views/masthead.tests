@@ -1,0 +1,28 @@
+import test_tabs { css }
+import ../pages { open_example }
+
+with test_tabs
+
+test "the scheme's rules open from its label" {
+  tab = open_example()
+  tab.click("Sample scheme")
+  expect tab.has_text(css("dialog"), "75 days for each parent, or 95 at 80% pay.")
+  expect tab.has_text(css("dialog"), "80 days, or 101 at 80% pay.")
+  tab.click("Close")
+  expect tab.count(css("dialog")) == 0
+}
+
+test "the example is cleared at once, but a family's own plan only after a question" {
+  tab = open_example()
+  tab.click("Start your own")
+  expect tab.value("Mother’s full name") == "" and not tab.is_visible("Start your own")
+  tab.type("Mother’s full name", "Kari Lund")
+  tab.click("Start over")
+  tab.click("Cancel")
+  expect tab.value("Mother’s full name") == "Kari Lund"
+  tab.click("Start over")
+  tab.click("Clear the plan")
+  expect tab.value("Mother’s full name") == ""
+  tab.click("Undo")
+  expect tab.value("Mother’s full name") == "Kari Lund"
+}
