@@ -65,6 +65,10 @@ pub fn Plan.due_date_limits(self) -> (Date, Date) {
   dates_around(born, most_days_late, most_days_early)
 }
 
+pub fn Plan.birth_limits(self) -> (Date, Date) {
+  dates_around(@due, most_days_early, most_days_late)
+}
+
 fn dates_around(date: Date, before: Int, after: Int) -> (Date, Date) {
   (max(add_days(date, -before), first_plan_date), min(add_days(date, after), last_plan_date))
 }

@@ -1,0 +1,51 @@
+// Compares a plan as it stands with the same plan for another date of birth.
+import time { Date }
+import ./calendar { Span }
+import ./checks { Finding }
+import ./outcome { Outcome, work_out }
+import ./plan { Plan }
+
+// The numbers are weekdays, and are negative for earlier or shorter.
+pub type Movement = stays | moves(Int) | resizes(Int) | drops_out
+
+pub fn movement(was: Span, now: Span) -> Movement {
+  if now.is_empty() {
+    return if was.is_empty() { :stays } else { :drops_out }
+  }
+
+  if now.length() != was.length() { return :resizes(now.length() - was.length()) }
+  if now.start == was.start { :stays } else { :moves(now.start - was.start) }
+}
+
+// Whether `other` has this finding of `worked`'s too, on the same dates or moved with the birth.
+pub fn is_also_in(finding: Finding, worked: Outcome, other: Outcome) -> Bool {
+  moved = Finding { ..finding, span: finding.span.shifted(other.terms.birth - worked.terms.birth) }
+  other.findings.has(finding) or other.findings.has(moved)
+}
+
+pub type Verdict = holds | needs_a_look | needs_fixing
+
+pub fn verdict(planned: Outcome, tried: Outcome) -> Verdict {
+  if tried.problem_count() > 0 { return :needs_fixing }
+  if tried.findings.all(it => is_also_in(it, tried, planned)) { :holds } else { :needs_a_look }
+}
+
+// A run of birth dates that have the same verdict.
+pub data Outlook { first: Date, last: Date, verdict: Verdict }
+
+// Tries the plan with each date on which the baby could be born.
+pub fn outlook(plan: Plan) -> List<Outlook> {
+  planned = work_out(plan, plan.birth())
+  (earliest, latest) = plan.birth_limits()
+  var runs = List<Outlook>()
+  for born in earliest.through(latest) {
+    found = verdict(planned, work_out(plan, born))
+    if edit runs.last() is some(run) and run.verdict == found {
+      run.last = born
+    } else {
+      runs.push(Outlook { first: born, last: born, verdict: found })
+    }
+  }
+
+  runs
+}
