@@ -28,6 +28,7 @@ p { margin: 0 }
 .page { max-width: 78rem; margin: 0 auto; padding: 1.25rem clamp(0.75rem, 3vw, 2rem) 4rem }
 
 .panel {
+  --background: var(--card);
   display: grid;
   grid-template-columns: minmax(0, 1fr);
   align-content: start;

@@ -5,6 +5,7 @@ import widgets/tabs
 import widgets/toasts { ToastList }
 import widgets/tooltips { Tooltips }
 import ./state
+import ./views/birth_step { BirthStep }
 import ./views/editor { Editor }
 import ./views/family_step { FamilyStep }
 import ./views/leave_step { LeaveStep }
@@ -34,6 +35,7 @@ view Page() {
         match steps.current {
           :family => <FamilyStep/>
           :leave => <LeaveStep/>
+          :birth => <BirthStep/>
         }
       </tabs.Panel>
     </main>

@@ -93,3 +93,9 @@ pub fn timing(when: Timing) -> Text {
     :fixed(first, last) => "{length(Span.between(first, last).length())} on fixed dates"
   }
 }
+
+// `shift` is in days of the calendar from the due date.
+pub fn birth_shift(shift: Int) -> Text {
+  if shift == 0 { return "on the due date" }
+  "{weeks_and_days(shift.abs(), 7)} {if shift < 0 { "early" } else { "late" }}"
+}

@@ -2,6 +2,7 @@
 import icons { Icon }
 import ../advice
 import ../rules/checks { Finding }
+import ../rules/outcome { Outcome }
 import ../rules/suggestions { gap_filler }
 import ../state
 import ../words
@@ -9,14 +10,10 @@ import ./editor
 import ./parts { severity }
 
 pub view Checks() {
-  problems = state.planned.problem_count()
-
   <section class="panel checks">
     <header>
       <h2>"Checks"</h2>
-      <span role="status" class="badge {if problems > 0 { "danger" } else { "success" }}">
-        if problems > 0 { "{problems} to fix" } else { "Nothing to fix" }
-      </span>
+      <ProblemCount worked={state.planned}/>
     </header>
     if state.planned.findings.is_empty() {
       <p class="muted">"There are no overlaps or gaps, and every day of leave is paid."</p>
@@ -33,6 +30,14 @@ pub view Checks() {
       }
     </ul>
   </section>
+}
+
+pub view ProblemCount(worked: Outcome) {
+  problems = worked.problem_count()
+
+  <span role="status" class="badge {if problems > 0 { "danger" } else { "success" }}">
+    if problems > 0 { "{problems} to fix" } else { "Nothing to fix" }
+  </span>
 }
 
 pub view FindingCard(finding: Finding, children: view()) {

@@ -5,6 +5,7 @@ import ../state
 import ./allowances { Allowances }
 import ./findings { Checks }
 import ./period_list { PeriodList }
+import ./steps { NextStep }
 import ./timeline { Legend, Timeline }
 
 pub view LeaveStep() {
@@ -17,4 +18,5 @@ pub view LeaveStep() {
     for parent in Parent.all { <PeriodList parent={parent}/> }
     <Checks/>
   </div>
+  <NextStep step={:birth}/>
 }

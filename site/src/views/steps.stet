@@ -6,6 +6,7 @@ import widgets/tabs { Tabs }
 pub table Step | label: Str {
   family       | "Your family"
   leave        | "Plan the leave"
+  birth        | "If the baby is early"
 }
 
 pub live current = Step.from_name(router.query("step") else "") else :leave

@@ -80,6 +80,10 @@
 .stripe { position: absolute; bottom: 0; height: max(2px, calc(var(--share) * 0.017rem)); background: var(--tone) }
 .tone-unpaid { background: repeating-linear-gradient(135deg, var(--tone) 0 2px, transparent 2px 5px) }
 
+.outline { position: absolute; bottom: 0; height: 0.45rem }
+.outline, .swatch.planned { border: 1.5px solid var(--tone, currentColor); border-top: 0; border-radius: 0 0 0.3rem 0.3rem }
+.swatch.planned { height: 0.45rem }
+
 .marker { position: absolute; top: 1.5rem; bottom: 0; pointer-events: none; transition: left var(--glide) }
 .marker.birth { margin-left: -1px; border-left: 2px solid var(--foreground) }
 .marker.due { top: 3rem; border-left: 1.5px dashed var(--muted-foreground) }

@@ -11,16 +11,19 @@ import ../state
 import ../words
 import ./parts { TimingIcon, severity, tone }
 
-pub view Timeline(worked: Outcome, axis: Axis) {
+// `outlines` says where the periods were, and those that have since moved are marked.
+pub view Timeline(worked: Outcome, axis: Axis, outlines: [Placed] = []) {
   due = state.current.due
 
   <div class="timeline" role="group" aria-label="Timeline">
     <div class="track">
       <Months axis={axis}/>
       <Flags worked={worked} axis={axis}/>
-      for parent in Parent.all { <Lane worked={worked} axis={axis} parent={parent}/> }
       if worked.born != due {
         <div class="marker due" style.left="{axis.left(weekday_from(due))}%"></div>
+      }
+      for parent in Parent.all {
+        <Lane worked={worked} axis={axis} parent={parent} outlines={outlines}/>
       }
       <div class="marker birth" style.left="{axis.left(worked.terms.birth)}%">
         <span>
@@ -55,7 +58,7 @@ view Flags(worked: Outcome, axis: Axis) {
   }
 }
 
-view Lane(worked: Outcome, axis: Axis, parent: Parent) {
+view Lane(worked: Outcome, axis: Axis, parent: Parent, outlines: [Placed]) {
   live periods = worked.placed.filter(it => it.parent == parent and not it.span.is_empty())
   live rows = chart.rows(@periods)
 
@@ -71,6 +74,14 @@ view Lane(worked: Outcome, axis: Axis, parent: Parent) {
       >
         <BarFace worked={worked} period={period}/>
       </div>
+    }
+    for was in outlines
+        if was.parent == parent and not was.span.is_empty() and not worked.placed.has(was) {
+      <div
+        class="outline"
+        style.left="{axis.left(was.span.start)}%"
+        style.width="{axis.width(was.span)}%"
+      ></div>
     }
   </div>
 }
@@ -97,10 +108,11 @@ view BarFace(worked: Outcome, period: Placed) {
   </div>
 }
 
-pub view Legend() {
+pub view Legend(has_outlines: Bool = false) {
   <ul class="legend" aria-label="Legend">
     <li><Icon name={icons.link}/>"Tied to the birth"</li>
     <li><Icon name={icons.pin}/>"Fixed dates"</li>
     <li><i class="swatch tone-unpaid"></i>"Unpaid"</li>
+    if has_outlines { <li><i class="swatch planned"></i>"As planned"</li> }
   </ul>
 }

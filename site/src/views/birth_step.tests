@@ -1,0 +1,70 @@
+import test_tabs { BrowserTab, css }
+import ../pages { days_across, open_example }
+
+with test_tabs
+
+fn open_trial() -> BrowserTab {
+  tab = open_example()
+  tab.click("If the baby is early")
+  tab
+}
+
+test "an early birth moves the tied periods, and opens a gap before the fixed one" {
+  tab = open_trial()
+  expect tab.is_visible("What if the baby comes 2 weeks early?")
+  expect tab.texts(css(".movement"))
+    == ["Gets 2 weeks shorter"] + List<Text>.filled(4, "Moves 2 weeks earlier") + ["Stays put"]
+  expect tab.texts(css(".now")) == [
+    "17 – 21 May 2027", "24 May – 5 Nov 2027", "24 May – 4 Jun 2027",
+    "8 Nov 2027 – 14 Jan 2028", "8 Nov 2027 – 14 Jan 2028", "31 Jan – 24 Mar 2028",
+  ]
+  expect tab.texts(css(".was")).first() == "Was: 17 May – 4 Jun 2027"
+  expect tab.texts(css(".finding .when"))
+    == ["17 – 28 Jan 2028 · 2 weeks", "24 May – 4 Jun 2027 · 2 weeks"]
+  expect tab.texts(css(".novelty")) == ["Caused by this date", "Already in your plan"]
+  expect tab.texts(css(".allowance .left"))
+    == ["10 days lost", "0 days left", "5 days left", "5 days left"]
+}
+
+test "the timeline draws the new days, and outlines the old ones" {
+  // The axis runs from March 1, 2027 to May 31, 2028, and the due date is 70 weekdays in.
+  tab = open_trial()
+  expect days_across(tab, ".lane.tone-partner .bar", 328) == [(60, 70), (180, 230), (240, 280)]
+  expect days_across(tab, ".lane.tone-partner .outline", 328) == [(70, 80), (190, 240)]
+  expect days_across(tab, ".marker.birth", 328).map(it => it.0) == [60]
+}
+
+test "a late birth draws on the pool, and runs into the fixed period" {
+  tab = open_trial()
+  tab.type("Days from the due date", "9")
+  expect tab.value("Birth date to try") == "2027-06-16"
+  expect tab.texts(css(".movement"))[..2]
+    == ["Gets 1 week 2 days longer", "Moves 1 week 2 days later"]
+
+  // Seven days of waiting leave the pool two short, and Jonas's seven doubled days are charged
+  // once.
+  expect tab.texts(css(".changes .cost")) == [
+    "15 pre-birth days", "7 shared days", "75 reserved days", "45 shared days", "10 reserved days",
+    "28 shared days", "2 unpaid days", "17.2 reserved days", "40 reserved days",
+  ]
+  expect tab.is_visible("Overlap: Jonas has two periods at once") and tab.is_visible("1 to fix")
+}
+
+test "a very early birth drops the leave before it, and adds to the pool" {
+  tab = open_trial()
+  tab.click("8 weeks early")
+  expect tab.texts(css(".movement")).first() == "Drops out"
+  expect tab.is_visible("A birth more than 7 weeks early adds 40 days to the shared pool.")
+  expect tab.texts(css(".allowance.tone-shared .left")) == ["45 days left"]
+}
+
+test "trying a date leaves the plan as it was" {
+  tab = open_trial()
+  saved = tab.stored(:local, "plan")
+  tab.type("Birth date to try", "2027-05-01")
+  tab.type("Birth date to try", "2026-05-01")
+  expect tab.is_visible("Choose a date from 1 Feb 2027 to 28 Jun 2027.")
+  expect tab.is_visible("What if the baby comes 5 weeks 2 days early?")
+  tab.click("Plan the leave")
+  expect tab.is_visible("Due 7 Jun 2027") and tab.stored(:local, "plan") == saved
+}
