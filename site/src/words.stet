@@ -9,10 +9,13 @@ import ./rules/scheme { Allowance, Parent, Share, whole_day }
 pub fn date(day: Date) -> Text { zone.format("%-d %b %Y", day.start_of_day()) }
 pub fn long_date(day: Date) -> Text { zone.format("%A %-d %B %Y", day.start_of_day()) }
 
-// A range leaves out the month and the year that its two ends share.
 pub fn dates(span: Span) -> Text {
   if span.is_empty() { return "No days" }
-  (first, last) = (span.first_date(), span.last_date())
+  date_range(span.first_date(), span.last_date())
+}
+
+// A range leaves out the month and the year that its two ends share.
+pub fn date_range(first: Date, last: Date) -> Text {
   if first == last { return date(first) }
   pattern = if first.year != last.year {
     "%-d %b %Y"

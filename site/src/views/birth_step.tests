@@ -68,3 +68,20 @@ test "trying a date leaves the plan as it was" {
   tab.click("Plan the leave")
   expect tab.is_visible("Due 7 Jun 2027") and tab.stored(:local, "plan") == saved
 }
+
+test "the slider says how the plan fares with every date, and follows a change to the plan" {
+  tab = open_trial()
+  expect tab.texts(css(".outlook li")) == [
+    "1 Feb – 4 Jun 2027: something new to look at",
+    "5 – 7 Jun 2027: no new warnings",
+    "8 – 28 Jun 2027: something to fix",
+  ]
+  expect tab.attribute(css(".strip .holds"), "style") == "flex-grow: 3;"
+  tab.click("Plan the leave")
+  tab.click("Remove Jonas’s period 31 Jan – 24 Mar 2028")
+  tab.click("If the baby is early")
+
+  // The pool has five days to spare for a late baby.
+  expect tab.texts(css(".outlook li"))
+    == ["1 Feb – 14 Jun 2027: no new warnings", "15 – 28 Jun 2027: something new to look at"]
+}
