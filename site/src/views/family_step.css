@@ -1,3 +1,4 @@
+.born { display: grid; gap: 0.5rem; padding-top: 1rem; border-top: 1px solid var(--border) }
 .parent { outline: none }
 .parent h2 { color: var(--tone-text) }
 

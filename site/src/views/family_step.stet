@@ -1,7 +1,8 @@
 // The step where the parents give the due date, their names and their jobs.
 import icons { Icon }
 import time { Date }
-import ../rules/plan { Job, Plan, WeeklyHours }
+import ../rules/calendar { PlanDate }
+import ../rules/plan { Job }
 import ../rules/scheme { Parent, Rate, terms, whole_day }
 import ../state
 import ../words
@@ -49,7 +50,40 @@ view Baby() {
         </label>
       }
     </fieldset>
+    <RealBirth/>
   </section>
+}
+
+view RealBirth() {
+  live limits = state.current.birth_limits()
+
+  fn set_born(born: PlanDate?) {
+    state.change(plan => plan.set_dates(copy plan.due, born), field: "born")
+  }
+
+  <div class="born">
+    <label>
+      <input
+        type="checkbox"
+        role="switch"
+        checked={state.current.born is not none}
+        on.change={set_born(if checked { state.current.due } else { none })}
+      />
+      "The baby has been born"
+    </label>
+    if state.current.born is some(born) {
+      <DateField
+        key="born"
+        label="Date of birth"
+        date={born}
+        earliest={@limits.0}
+        latest={@limits.1}
+        on.pick={set_born(value)}
+      />
+    } else {
+      <small class="muted">"Until then, the application goes by the due date."</small>
+    }
+  </div>
 }
 
 view ParentCard(parent: Parent) {

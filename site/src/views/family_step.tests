@@ -59,3 +59,19 @@ test "hours that make no sense aren't saved" {
   tab.focus("Due date")
   expect tab.is_disabled("Undo")
 }
+
+test "once the baby is born, the plan goes by the real date" {
+  tab = open_family()
+  tab.click("The baby has been born")
+  tab.type("Date of birth", "2027-05-26")
+  tab.type("Due date", "2028-06-07")
+  expect tab.is_visible("Choose a date from 5 May 2027 to 29 Sep 2027.")
+  tab.click("Plan the leave")
+  expect tab.is_visible("Born 26 May 2027")
+  expect tab.texts(css(".periods.tone-partner strong"))
+    == ["26 May – 8 Jun 2027", "10 Nov 2027 – 18 Jan 2028", "31 Jan – 24 Mar 2028"]
+  tab.click("Your family")
+  tab.click("The baby has been born")
+  tab.click("Plan the leave")
+  expect tab.is_visible("Due 7 Jun 2027")
+}
