@@ -33,6 +33,15 @@ pub fn Timing.span(self, due: Date, born: Date) -> Span {
   }
 }
 
+// Moves the period by so many weekdays, as far as it can go.
+pub fn Timing.moved(self, days: Int) -> Timing {
+  match self {
+    :until_birth(before_due) => :until_birth((before_due - days).clamp(0, max_days))
+    :after_birth(offset, length) => :after_birth((offset + days).clamp(0, max_days), length)
+    :fixed(first, last) => fixed_on(Span.between(first, last).shifted(days)) else self
+  }
+}
+
 // Moves the end by so many weekdays, as far as it can go. Only the birth can end leave until it.
 pub fn Timing.stretched(self, days: Int) -> Timing {
   match self {

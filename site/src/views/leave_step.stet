@@ -1,18 +1,15 @@
 // The step where the parents lay out their leave.
-import ../chart { Axis }
 import ../rules/scheme { Parent }
-import ../state
-import ./allowances { Allowances }
 import ./findings { Checks }
 import ./period_list { PeriodList }
+import ./planner { Planner }
 import ./steps { NextStep }
-import ./timeline { Legend, Timeline }
+import ./timeline { Legend }
 
 pub view LeaveStep() {
   <section class="panel">
     <header><h2>"Your leave"</h2><Legend/></header>
-    <Timeline worked={state.planned} axis={Axis.around([state.planned])}/>
-    <Allowances worked={state.planned}/>
+    <Planner/>
   </section>
   <div class="panels">
     for parent in Parent.all { <PeriodList parent={parent}/> }

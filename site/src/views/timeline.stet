@@ -5,14 +5,20 @@ import ../advice
 import ../chart { Axis }
 import ../rules/calendar { weekday_from }
 import ../rules/outcome { Outcome }
-import ../rules/periods { Placed }
+import ../rules/periods { Period, Placed }
 import ../rules/scheme { Parent, whole_day }
 import ../state
 import ../words
 import ./parts { TimingIcon, severity, tone }
 
 // `outlines` says where the periods were, and those that have since moved are marked.
-pub view Timeline(worked: Outcome, axis: Axis, outlines: [Placed] = []) {
+// `controls` is drawn over each bar.
+pub view Timeline(
+  worked: Outcome,
+  axis: Axis,
+  outlines: [Placed] = [],
+  controls: view(Period) = view(_) {},
+) {
   due = state.current.due
 
   <div class="timeline" role="group" aria-label="Timeline">
@@ -23,7 +29,7 @@ pub view Timeline(worked: Outcome, axis: Axis, outlines: [Placed] = []) {
         <div class="marker due" style.left="{axis.left(weekday_from(due))}%"></div>
       }
       for parent in Parent.all {
-        <Lane worked={worked} axis={axis} parent={parent} outlines={outlines}/>
+        <Lane worked={worked} axis={axis} parent={parent} outlines={outlines} controls={controls}/>
       }
       <div class="marker birth" style.left="{axis.left(worked.terms.birth)}%">
         <span>
@@ -58,7 +64,7 @@ view Flags(worked: Outcome, axis: Axis) {
   }
 }
 
-view Lane(worked: Outcome, axis: Axis, parent: Parent, outlines: [Placed]) {
+view Lane(worked: Outcome, axis: Axis, parent: Parent, outlines: [Placed], controls: view(Period)) {
   live periods = worked.placed.filter(it => it.parent == parent and not it.span.is_empty())
   live rows = chart.rows(@periods)
 
@@ -73,6 +79,7 @@ view Lane(worked: Outcome, axis: Axis, parent: Parent, outlines: [Placed]) {
         style.--row="{@rows.get(period.id) else 0}"
       >
         <BarFace worked={worked} period={period}/>
+        if state.current.period(period.id) is some(saved) { controls(saved) }
       </div>
     }
     for was in outlines

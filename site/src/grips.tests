@@ -1,0 +1,15 @@
+import ./rules/fixtures { fixed }
+import ./rules/periods { Timing }
+
+fn pulled(grip: Grip, timing: Timing, days: Int) -> Timing {
+  grip.pull(Period { id: 1, parent: :mother, timing, share: 100 }, days).timing
+}
+
+// A tied period stops at the birth, and any period keeps a day.
+expect pulled(:body, :after_birth(3, 10), -8) == :after_birth(0, 10)
+expect pulled(:end, :after_birth(3, 10), -20) == :after_birth(3, 1)
+expect pulled(:end, fixed("2027-06-07", "2027-06-11"), -9) == fixed("2027-06-07", "2027-06-07")
+
+expect pulled(:body, :until_birth(15), -5) == :until_birth(20)
+expect pulled(:body, fixed("2027-06-05", "2027-06-13"), 1) == fixed("2027-06-08", "2027-06-14")
+expect pulled(:body, fixed("2099-12-30", "2099-12-31"), 1) == fixed("2099-12-30", "2099-12-31")

@@ -1,0 +1,67 @@
+import test_tabs { BrowserTab, css, wait }
+import ../pages { open_example }
+
+with test_tabs
+
+const last_bar = css("[data-period='6'] .grip")
+const last_end = css("[data-period='6'] .end-grip")
+const last_dates = css(".periods.tone-partner li:last-child strong")
+
+// Presses on the target and pulls it along the example's axis of 260 days, without letting go.
+fn pull(tab: BrowserTab, target: Str, days: F64) {
+  (box, track) = (tab.bounding_box(target), tab.bounding_box(css(".track")))
+  tab.point_at(target, 5.0, 5.0)
+  tab.pointer_down()
+  tab.point_at(css(".track"), box.x - track.x - 30.0, 100.0)
+  tab.point_at(css(".track"), box.x - track.x + 5.0 + days * track.width / 260.0, 100.0)
+}
+
+test "dragging an end shows the cost at once, and changes the plan at the drop" {
+  tab = open_example()
+  pull(tab, last_end, 7.0)
+  expect tab.texts(css(".allowance .left"))[2..] == ["0 days left", "3 days left"]
+  expect tab.is_disabled("Undo")
+  tab.pointer_up()
+  expect tab.texts(last_dates) == ["31 Jan – 4 Apr 2028"]
+}
+
+test "a dragged period moves without opening the form, and lines up again when it's near" {
+  tab = open_example()
+  tab.set_reduced_motion(true)
+  pull(tab, last_bar, 10.0)
+  tab.pointer_up()
+  expect tab.texts(last_dates) == ["14 Feb – 7 Apr 2028"]
+  expect not tab.is_visible("Change the period")
+  pull(tab, last_bar, -8.0)
+  tab.pointer_up()
+  expect tab.texts(last_dates) == ["31 Jan – 24 Mar 2028"]
+  tab.click(last_bar)
+  expect tab.is_visible("Change the period")
+}
+
+test "Escape gives up a drag" {
+  tab = open_example()
+  pull(tab, last_end, 7.0)
+  tab.press("escape")
+  tab.pointer_up()
+  expect tab.texts(css(".allowance .left"))[2..] == ["5 days left", "5 days left"]
+  expect tab.is_disabled("Undo")
+}
+
+test "a finger's drag that the browser interrupts changes nothing" {
+  tab = open_example()
+  tab.finger_down(last_bar, 20.0, 20.0)
+  wait(1s)
+  tab.finger_move(css(".track"), 600.0, 150.0)
+  expect tab.count(css(".dragging")) == 1
+  tab.cancel_touch()
+  expect tab.count(css(".dragging")) == 0 and tab.is_disabled("Undo")
+}
+
+test "the arrow keys move a period or its end" {
+  tab = open_example()
+  tab.press_in(last_bar, "right")
+  tab.press("right")
+  tab.press("shift+left")
+  expect tab.texts(last_dates) == ["2 Feb – 27 Mar 2028"]
+}
