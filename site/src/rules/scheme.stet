@@ -7,6 +7,7 @@ pub const earliest_start_weeks = 12
 pub const recovery_weeks = 6
 pub const premature_weeks = 7
 pub const years_to_use = 3
+pub const notice_weeks = 4
 
 // Leave is counted in hundredths of a day, so a day at any percentage is exact.
 pub const whole_day = 100
