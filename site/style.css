@@ -89,3 +89,8 @@ button.add:hover { background: var(--muted) }
   .steps { gap: 0.25rem }
   .steps [role="tab"] { flex: 1; flex-direction: column; justify-content: start; gap: 0.2rem; font-size: 0.78rem; white-space: normal }
 }
+
+@media print {
+  .no-print, .steps, .next { display: none !important }
+  .page { max-width: none; padding: 0 }
+}

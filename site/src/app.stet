@@ -10,6 +10,7 @@ import ./views/editor { Editor }
 import ./views/family_step { FamilyStep }
 import ./views/leave_step { LeaveStep }
 import ./views/masthead { Masthead }
+import ./views/papers_step { PapersStep }
 import ./views/steps { StepTabs }
 
 type Shortcut = undo | redo
@@ -36,6 +37,7 @@ view Page() {
           :family => <FamilyStep/>
           :leave => <LeaveStep/>
           :birth => <BirthStep/>
+          :papers => <PapersStep/>
         }
       </tabs.Panel>
     </main>

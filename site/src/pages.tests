@@ -23,3 +23,14 @@ pub fn days_across(tab: BrowserTab, selector: Str, axis_days: Int) -> List<(Int,
 }
 
 fn nearest(days: F64) -> Int { days.round().to_int() else panic("a box has a finite size") }
+
+// Each row of a table, with a bar between its cells.
+pub fn table_rows(tab: BrowserTab, selector: Str) -> List<Text> {
+  width = tab.count(css("{selector} thead th"))
+  var rows = List<Text>()
+  for cells in tab.texts(css("{selector} tbody :is(th, td)")).chunks(width) {
+    rows.push(cells.join(" | "))
+  }
+
+  rows
+}

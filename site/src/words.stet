@@ -3,7 +3,7 @@ import time { Date }
 import zone
 import ./rules/calendar { Span, days_a_week }
 import ./rules/periods { Timing }
-import ./rules/plan { Plan }
+import ./rules/plan { Hours, Plan }
 import ./rules/scheme { Allowance, Parent, Share, whole_day }
 
 pub fn date(day: Date) -> Text { zone.format("%-d %b %Y", day.start_of_day()) }
@@ -101,4 +101,8 @@ pub fn timing(when: Timing) -> Text {
 pub fn birth_shift(shift: Int) -> Text {
   if shift == 0 { return "on the due date" }
   "{weeks_and_days(shift.abs(), 7)} {if shift < 0 { "early" } else { "late" }}"
+}
+
+pub fn hours(weekly: Hours) -> Text {
+  "{number(weekly.units)} {if weekly == 1 { "hour" } else { "hours" }} a week"
 }

@@ -8,6 +8,7 @@ import ../words
 import ./allowances { Allowances }
 import ./birth_picker { BirthPicker }
 import ./consequences { PeriodChanges, Rechecks }
+import ./steps { NextStep }
 import ./timeline { Legend, Timeline }
 
 // These are days from the due date. The axis has room for any birth in the usual range, so that it
@@ -44,4 +45,5 @@ pub view BirthStep() {
     <PeriodChanges tried={@tried}/>
     <Rechecks tried={@tried}/>
   </div>
+  <NextStep step={:papers}/>
 }

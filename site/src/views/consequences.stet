@@ -10,7 +10,7 @@ import ../rules/scheme { extra_days, premature_weeks }
 import ../state
 import ../words
 import ./findings { FindingCard, ProblemCount }
-import ./parts { CostChips, TimingIcon }
+import ./parts { CostChips, TimingIcon, one_page }
 
 data Row { id: Int }
 Row is Fields
@@ -22,7 +22,7 @@ pub view PeriodChanges(tried: Outcome) {
     column("cost", "Charged to", cell_class: "wrap", has_data: false),
   ]
   live rows = state.current.periods_in_order().map(period => Row { id: period.id })
-  live table = data_table.table(@rows, row => "{row.id}", @columns, is_paged: false)
+  live table = data_table.table(@rows, row => "{row.id}", @columns, one_page)
 
   <section class="panel changes">
     <h2>"What moves"</h2>

@@ -7,7 +7,7 @@ import ./scheme_notes { SchemeButton }
 import ./steps
 
 pub view Masthead() {
-  <header class="masthead" id="top" tabindex="-1">
+  <header class="masthead no-print" id="top" tabindex="-1">
     <span class="logo"><Icon name={icons.baby}/></span>
     <hgroup>
       <h1>"Parental leave application"</h1>
@@ -16,7 +16,7 @@ pub view Masthead() {
     <Toolbar/>
   </header>
   if state.current.is_example {
-    <aside class="example">
+    <aside class="example no-print">
       <p>"Ingrid and Jonas are an example. Play with their plan to see how it works."</p>
       <button class="primary small" on.click={start_over()}>"Start your own"</button>
     </aside>

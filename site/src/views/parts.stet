@@ -1,10 +1,15 @@
 // Small pieces that several views draw.
 import icons { Icon }
+import extra/data_table { Query }
 import ../rules/checks { Issue }
 import ../rules/ledger { Cost }
 import ../rules/periods { Timing }
 import ../rules/scheme { Allowance }
 import ../words
+
+// A table with no pages only draws the rows that are in view, and so can't be printed. With this
+// query, it draws them all.
+pub const one_page = Query { page_size: 1_000_000 }
 
 // The class that gives an element an allowance's color.
 pub table tone(source: Allowance?) -> Literal {

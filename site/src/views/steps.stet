@@ -7,6 +7,7 @@ pub table Step | label: Str {
   family       | "Your family"
   leave        | "Plan the leave"
   birth        | "If the baby is early"
+  papers       | "Apply"
 }
 
 pub live current = Step.from_name(router.query("step") else "") else :leave

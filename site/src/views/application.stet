@@ -1,0 +1,110 @@
+// The one application that both parents sign.
+import fields { Fields }
+import extra/data_table { column }
+import ../rules/papers { applied_for }
+import ../rules/periods { Period }
+import ../rules/scheme { Allowance, Parent }
+import ../state
+import ../words
+import ./paper { Paper, Signatures, certainty, or_blank }
+import ./parts { one_page }
+
+data PeriodRow { id: Int, parent: Text, dates: Text, certainty: Text, share: Text, charged: Text }
+data AllowanceRow { name: Text, granted: Text, mother: Text, partner: Text, unused: Text }
+PeriodRow is Fields
+AllowanceRow is Fields
+
+pub view Application(is_draft: Bool) {
+  plan = state.current
+
+  <Paper title="Application for parental leave" is_draft={is_draft}>
+    <dl class="facts">
+      for parent in Parent.all { <Applicant parent={parent}/> }
+      <div>
+        <dt>"Child"</dt>
+        <dd>
+          "Due {words.date(plan.due)}"
+          if plan.born is some(born) { ", born {words.date(born)}" }
+          <small>"Leave at {plan.rate.percent}% pay"</small>
+        </dd>
+      </div>
+    </dl>
+    <h3>"We apply for these periods"</h3>
+    <PeriodTable/>
+    <h3>"Days from each allowance"</h3>
+    <AllowanceTable/>
+    <Signatures names={[plan.mother.name, plan.partner.name]}/>
+  </Paper>
+}
+
+view Applicant(parent: Parent) {
+  person = state.current.person(parent)
+
+  <div>
+    <dt>{words.role(parent)}</dt>
+    <dd>
+      {or_blank(person.name)}
+      for index, job in person.jobs key index {
+        if job.employer.is_blank() { continue }
+        <small>"{job.employer.trim()}, {words.hours(job.hours)}"</small>
+      }
+    </dd>
+  </div>
+}
+
+view PeriodTable() {
+  live columns = [
+    column("parent", "Parent", sortable: false),
+    column("dates", "Dates", sortable: false),
+    column("share", "Leave", sortable: false),
+    column("charged", "Charged to", sortable: false, cell_class: "wrap"),
+  ]
+  live rows = applied_for(state.current).map(period => period_row(period))
+  live table = data_table.table(@rows, row => "{row.id}", @columns, one_page)
+
+  <data_table.Table table={@table} label="Periods" class="applied" empty="No leave is planned yet.">
+    view cell(row, field) {
+      <span>
+        {@table.cell_text(row, field)}
+        if field == "dates" { <small>{row.certainty}</small> }
+      </span>
+    }
+  </data_table.Table>
+}
+
+fn period_row(period: Period) -> PeriodRow {
+  parts = state.planned.ledger.cost_of_period(period.id).parts()
+  PeriodRow {
+    id: period.id,
+    parent: words.name(state.current, period.parent),
+    dates: words.dates(state.current.span_of(period.timing)),
+    certainty: certainty(period.timing),
+    share: "{period.share}%",
+    charged: parts.map(((source, amount)) => words.part(source, amount)).join(", "),
+  }
+}
+
+view AllowanceTable() {
+  live columns = [
+    column("name", "Allowance", sortable: false),
+    column("granted", "Granted", sortable: false, numeric: true),
+    column("mother", words.name(state.current, :mother), sortable: false, numeric: true),
+    column("partner", words.name(state.current, :partner), sortable: false, numeric: true),
+    column("unused", "Unused", sortable: false, numeric: true),
+  ]
+  live rows = Allowance.all.map(allowance => allowance_row(allowance))
+  live table = data_table.table(@rows, row => row.name, @columns, one_page)
+
+  <data_table.Table table={@table} label="Allowances" class="totals"/>
+}
+
+fn allowance_row(allowance: Allowance) -> AllowanceRow {
+  ledger = state.planned.ledger
+  AllowanceRow {
+    name: words.allowance(state.current, allowance),
+    granted: words.number(state.planned.terms.granted.of(allowance)),
+    mother: words.number(ledger.cost_of_parent(:mother).paid.of(allowance)),
+    partner: words.number(ledger.cost_of_parent(:partner).paid.of(allowance)),
+    unused: words.number(ledger.left.of(allowance)),
+  }
+}

@@ -1,0 +1,38 @@
+// What the application and the notices have in common.
+import ../rules/periods { Timing }
+import ../state
+
+pub view Paper(title: Str, is_draft: Bool, children: view()) {
+  <article class="paper light">
+    <header>
+      <div>
+        <p class="sample">"Sample scheme · not an official NAV form"</p>
+        <h2>{title}</h2>
+      </div>
+      if is_draft { <span class="stamp">"Draft"</span> }
+    </header>
+    children()
+  </article>
+}
+
+pub view Signatures(names: [Text]) {
+  <footer class="signatures">
+    for index, name in names key index {
+      <p>{or_blank(name)}<small>"Place, date and signature"</small></p>
+    }
+  </footer>
+}
+
+pub fn or_blank(text: Str) -> Text {
+  if text.is_blank() { "(not given)" } else { text.trim() }
+}
+
+// Once the baby is born, no date can move any more.
+pub fn certainty(timing: Timing) -> Text {
+  if state.current.born is not none { return "Final" }
+  match timing {
+    :until_birth(_) => "Ends at the birth"
+    :after_birth(_, _) => "Moves with the birth"
+    :fixed(_, _) => "Fixed dates"
+  }
+}

@@ -1,0 +1,62 @@
+import test_tabs { BrowserTab, css }
+import ../pages { open_plan, table_rows }
+import ../rules/fixtures { date, due_date, plan_with }
+import ../rules/plan { Plan, example }
+
+with test_tabs
+
+fn open_papers(saved: Plan) -> BrowserTab {
+  tab = open_plan(saved)
+
+  // The date that's tried on the way mustn't get into the papers.
+  tab.click("If the baby is early")
+  tab.click("Next: Apply")
+  tab
+}
+
+test "the application has every period of both parents, and the totals" {
+  tab = open_papers(example(due_date))
+  expect tab.is_visible("Sample scheme · not an official NAV form")
+  expect table_rows(tab, ".applied") == [
+    "Ingrid | 17 May – 4 Jun 2027 Ends at the birth | 100% | 15 pre-birth days",
+    "Ingrid | 7 Jun – 19 Nov 2027 Moves with the birth | 100% | 75 reserved days, 45 shared days",
+    "Jonas | 7 – 18 Jun 2027 Moves with the birth | 100% | 10 reserved days",
+    "Ingrid | 22 Nov 2027 – 28 Jan 2028 Moves with the birth | 60% | 30 shared days",
+    "Jonas | 22 Nov 2027 – 28 Jan 2028 Moves with the birth | 40% | 20 reserved days",
+    "Jonas | 31 Jan – 24 Mar 2028 Fixed dates | 100% | 40 reserved days",
+  ]
+  expect table_rows(tab, ".totals") == [
+    "Before the birth | 15 | 15 | 0 | 0",
+    "Reserved for Ingrid | 75 | 75 | 0 | 0",
+    "Reserved for Jonas | 75 | 0 | 70 | 5",
+    "Shared pool | 80 | 75 | 0 | 5",
+  ]
+  expect tab.is_enabled("Print or save as PDF") and not tab.is_visible("Draft")
+}
+
+test "the papers are drafts until the details are given and the problems are fixed" {
+  tab = open_papers(plan_with([(:mother, :after_birth(0, 29), 100)]))
+  expect tab.is_disabled("Print or save as PDF") and tab.is_visible("Draft")
+  expect tab.texts(css(".remedy")) == [
+    "Give the mother’s name",
+    "Name the mother’s employer",
+    "Give the partner’s name",
+    "Fix 1 problem in the plan",
+  ]
+  tab.click("Fix 1 problem in the plan")
+  expect tab.is_visible("Mother needs full leave after the birth")
+}
+
+test "a long application is printed whole, and without the rest of the page" {
+  var long = example(due_date)
+  for index in 0..120 {
+    long.add_period(:partner, :after_birth(210 + index * 2, 1), 100)
+  }
+
+  tab = open_papers(long)
+  expect tab.count(css(".applied tbody small")) == 126
+  tab.set_printing(true)
+
+  // The first line is the address.
+  expect tab.screen().lines()[1].starts_with("Sample scheme · not an official NAV form")
+}
