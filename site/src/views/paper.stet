@@ -2,11 +2,13 @@
 import ../rules/periods { Timing }
 import ../state
 
+pub const sample_label = "Sample scheme · not an official NAV form"
+
 pub view Paper(title: Str, is_draft: Bool, children: view()) {
   <article class="paper light">
     <header>
       <div>
-        <p class="sample">"Sample scheme · not an official NAV form"</p>
+        <p class="sample">{sample_label}</p>
         <h2>{title}</h2>
       </div>
       if is_draft { <span class="stamp">"Draft"</span> }

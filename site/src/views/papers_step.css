@@ -4,3 +4,8 @@
 @media screen and (min-width: 64rem) {
   .desk { grid-template-columns: 19rem minmax(0, 1fr) }
 }
+
+.papers { align-items: stretch }
+.papers :global([role="tab"]) { justify-content: start; height: auto; padding-block: 0.5rem; white-space: normal }
+.paper-name { display: grid; text-align: start; overflow-wrap: anywhere }
+.paper-name small { font-weight: 400; color: var(--muted-foreground) }

@@ -1,12 +1,21 @@
 // The last step, where the papers are read and printed, one at a time.
 import icons { Icon }
-import ../rules/papers { Obstacle }
+import widgets/tabs { Tabs }
+import widgets/toasts
+import ../rules/papers { Notice, Obstacle }
 import ../state
 import ../words
 import ./application { Application }
+import ./notice { NoticePaper, as_text }
 import ./steps { Step, go_to }
 
 pub view PapersStep() {
+  // The application is paper 0, and the notices follow it.
+  var chosen = 0
+
+  live notices = papers.notices(state.current)
+  live selected = if @chosen <= @notices.size { @chosen } else { 0 }
+  live open_notice = @notices.get(@selected - 1)
   live obstacles = papers.obstacles(state.current, state.planned)
   live is_draft = not @obstacles.is_empty()
 
@@ -14,12 +23,61 @@ pub view PapersStep() {
     <section class="panel no-print">
       <h2>"Your papers"</h2>
       <Readiness obstacles={@obstacles}/>
+      <Tabs
+        id="papers"
+        class="papers"
+        aria-label="Papers"
+        is_vertical={true}
+        items={List<Int>.filled_by(@notices.size + 1, number => number)}
+        selected={@selected}
+        on.select={@chosen = value}
+      >
+        view label(number) { <PaperName notice={@notices.get(number - 1)}/> }
+      </Tabs>
       <button class="primary" disabled={@is_draft} on.click={Window.print()}>
         <Icon name={icons.printer}/>"Print or save as PDF"
       </button>
+      if @open_notice is some(notice) {
+        <button disabled={@is_draft} on.click={copy_text(as_text(notice))}>
+          <Icon name={icons.clipboard_copy}/>"Copy as text"
+        </button>
+      }
     </section>
-    <Application is_draft={@is_draft}/>
+    <tabs.Panel id="papers" class="step">
+      if @open_notice is some(notice) {
+        <NoticePaper notice={notice} is_draft={@is_draft}/>
+      } else {
+        <Application is_draft={@is_draft}/>
+      }
+    </tabs.Panel>
   </div>
+}
+
+view PaperName(notice: Notice?) {
+  <Icon name={if notice is none { icons.file_text } else { icons.mail }}/>
+  <span class="paper-name">
+    if notice is some(found) {
+      <strong>
+        if found.job.employer.is_blank() { "Employer" } else { {found.job.employer} }
+      </strong>
+      <small>
+        "From {words.name(state.current, found.parent)}, by {words.date(found.hand_in_by())}"
+      </small>
+    } else {
+      <strong>"Application"</strong>
+      <small>"From you both"</small>
+    }
+  </span>
+}
+
+action copy_text(text: Text) {
+  queue if running
+
+  if await Clipboard.write(text) {
+    toasts.show("The notice was copied.", kind: :success)
+  } else {
+    toasts.show("This browser wouldn’t copy the notice.", kind: :error)
+  }
 }
 
 view Readiness(obstacles: [Obstacle]) {

@@ -60,3 +60,43 @@ test "a long application is printed whole, and without the rest of the page" {
   // The first line is the address.
   expect tab.screen().lines()[1].starts_with("Sample scheme · not an official NAV form")
 }
+
+fn choose(tab: BrowserTab, employer: Str) { tab.click(css(".paper-name strong", text: employer)) }
+
+test "each employer's notice has that job's hours, and nothing of the other parent" {
+  tab = open_papers(example(due_date))
+  expect tab.texts(css(".paper-name small"))[1..]
+    == ["From Ingrid, by 19 Apr 2027", "From Jonas, by 10 May 2027", "From Jonas, by 10 May 2027"]
+  choose(tab, "Nordlys Arkitekter")
+  expect table_rows(tab, ".away") == [
+    "7 – 18 Jun 2027 | Moves with the birth | 100% | None",
+    "22 Nov 2027 – 28 Jan 2028 | Moves with the birth | 40% | 18 hours a week",
+    "31 Jan – 24 Mar 2028 | Fixed dates | 100% | None",
+  ]
+  expect tab.has_text(css(".closing"), "usual hours on Monday 27 March 2028. The dates that depend")
+  expect not tab.has_text(css(".paper"), "Ingrid") and not tab.has_text(css(".paper"), "Bryggen")
+  choose(tab, "Bryggen Fagskole")
+  expect table_rows(tab, ".away")[1].ends_with("| 4.5 hours a week")
+}
+
+test "after the birth, a notice that's copied has the real dates" {
+  var born_early = example(due_date)
+  born_early.set_dates(due_date, date("2027-05-03"))
+  tab = open_papers(born_early)
+  choose(tab, "Fjordvik Sykehus")
+  tab.click("Copy as text")
+  expect tab.copied() == """
+    Notice of parental leave (Sample scheme · not an official NAV form)
+
+    To Fjordvik Sykehus
+
+    Our child was born on Monday 3 May 2027. I’m giving notice of the following leave from my job as Nurse, which is 35.5 hours a week.
+
+    - 3 May – 15 Oct 2027: 100% leave. Work: None. Final.
+    - 18 Oct – 24 Dec 2027: 60% leave. Work: 14.2 hours a week. Final.
+
+    I plan to be back at my usual hours on Monday 27 December 2027.
+
+    Ingrid Solberg
+    """
+}

@@ -68,5 +68,8 @@ view RuleNotes() {
       "She takes full leave for {scheme.recovery_weeks} weeks from the birth. The partner can start at the birth."
     </li>
     <li>"All leave ends before the child turns {scheme.years_to_use}."</li>
+    <li>
+      "Each employer gets notice {scheme.notice_weeks} weeks ahead. Leave takes the same share of all your jobs."
+    </li>
   </ul>
 }
