@@ -85,3 +85,11 @@ test "the slider says how the plan fares with every date, and follows a change t
   expect tab.texts(css(".outlook li"))
     == ["1 Feb – 14 Jun 2027: no new warnings", "15 – 28 Jun 2027: something new to look at"]
 }
+
+test "a due date that's mistyped by decades can still be tried" {
+  tab = open_example()
+  tab.click("Your family")
+  tab.type("Due date", "2072-06-07")
+  tab.click("If the baby is early")
+  expect tab.is_visible("Jonas starts too early")
+}

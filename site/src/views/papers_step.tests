@@ -53,7 +53,8 @@ test "a long application is printed whole, and without the rest of the page" {
     long.add_period(:partner, :after_birth(210 + index * 2, 1), 100)
   }
 
-  tab = open_papers(long)
+  tab = open_plan(long)
+  tab.click("Apply")
   expect tab.count(css(".applied tbody small")) == 126
   tab.set_printing(true)
 
