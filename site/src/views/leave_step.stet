@@ -3,12 +3,13 @@ import ../rules/scheme { Parent }
 import ./findings { Checks }
 import ./period_list { PeriodList }
 import ./planner { Planner }
+import ./statement { StatementButton }
 import ./steps { NextStep }
 import ./timeline { Legend }
 
 pub view LeaveStep() {
   <section class="panel">
-    <header><h2>"Your leave"</h2><Legend/></header>
+    <header><h2>"Your leave"</h2><div class="row"><Legend/><StatementButton/></div></header>
     <Planner/>
   </section>
   <div class="panels">
