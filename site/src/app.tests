@@ -23,3 +23,29 @@ test "the allowances show fractions of a day" {
     == ["15 days lost", "74.25 days left", "0 days left", "79.4 days left"]
   expect tab.attribute(css(".tone-mother .meter div"), "style") == "width: 1%;"
 }
+
+test "a family that takes each suggestion uses every day, and ends with papers to sign" {
+  tab = open_tab("/")
+  tab.click("Start your own")
+  tab.type("Due date", "2027-09-15")
+  tab.type("Mother’s full name", "Kari Lund")
+  tab.type(css(".tone-mother .employer input"), "Havbruk AS")
+  tab.type("Partner’s full name", "Siv Lund")
+  tab.click("Remove Partner’s job 1")
+  tab.click("Plan the leave")
+  for name in ["Kari", "Kari", "Siv", "Siv"] {
+    tab.click("Add a period for {name}")
+    tab.click("Save period")
+  }
+
+  expect tab.texts(css(".periods strong")) == [
+    "25 Aug – 14 Sep 2027",
+    "15 Sep – 28 Dec 2027",
+    "29 Dec 2027 – 11 Apr 2028",
+    "12 Apr – 1 Aug 2028",
+  ]
+  expect tab.texts(css(".allowance .left")) == List<Text>.filled(4, "0 days left")
+  tab.click("Apply")
+  expect tab.texts(css(".paper-name strong")) == ["Application", "Havbruk AS"]
+  expect tab.is_enabled("Print or save as PDF")
+}

@@ -1,17 +1,24 @@
 // Periods that the page offers, so that parents needn't count days themselves.
-import ./calendar { Span }
+import ./calendar { Span, days_a_week }
 import ./checks { Finding }
 import ./leave_days { extent }
 import ./outcome { Outcome, work_out }
-import ./periods { Period, max_days }
+import ./periods { Period, Timing, max_days }
 import ./plan { Plan, unsaved_id }
-import ./scheme { Parent, whole_day }
+import ./scheme { Parent, before_birth_weeks, whole_day }
 
 // This is offered when no allowance has a whole day left.
 const usual_length = 20
 
 // Full leave that follows all the rest, and uses up the parent's reserved days or else the pool.
+// But a mother's first period is the one before the birth, whose days she'd otherwise lose.
 pub fn next_period(worked: Outcome, parent: Parent) -> Period {
+  is_first = not worked.placed.any(it => it.parent == parent)
+  if parent == :mother and is_first and not worked.terms.last_weeks.is_empty() {
+    timing = Timing.until_birth(before_birth_weeks * days_a_week)
+    return Period { id: unsaved_id, parent, timing, share: whole_day }
+  }
+
   left = worked.ledger.left
   reserved = if parent == :mother { left.mother } else { left.partner }
   length =
