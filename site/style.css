@@ -28,7 +28,7 @@ p { margin: 0 }
 .page { max-width: 78rem; margin: 0 auto; padding: 1.25rem clamp(0.75rem, 3vw, 2rem) 4rem }
 
 .panel {
-  --background: var(--card);
+  overflow-wrap: break-word;
   display: grid;
   grid-template-columns: minmax(0, 1fr);
   align-content: start;
@@ -41,6 +41,9 @@ p { margin: 0 }
 
 .panel > header { display: flex; flex-wrap: wrap; align-items: center; justify-content: space-between; gap: 0.25rem 1rem }
 .panel h2 { margin: 0; font: 600 1.35rem var(--font-heading); overflow-wrap: anywhere }
+
+.panel > header .row { --gap: 0.5rem 1.25rem }
+:is(.panel, .paper) :is(tr, th, td) { --row-background: transparent; background: none }
 
 .panels { display: grid; grid-template-columns: repeat(auto-fit, minmax(min(20rem, 100%), 1fr)); gap: 1rem }
 .step { padding: 0; display: grid; grid-template-columns: minmax(0, 1fr); gap: 1rem }
@@ -91,6 +94,7 @@ button.add:hover { background: var(--muted) }
 }
 
 @media print {
+  html, body { background: white }
   .no-print, .steps, .next { display: none !important }
   .page { max-width: none; padding: 0 }
 }

@@ -49,3 +49,13 @@ test "a family that takes each suggestion uses every day, and ends with papers t
   expect tab.texts(css(".paper-name strong")) == ["Application", "Havbruk AS"]
   expect tab.is_enabled("Print or save as PDF")
 }
+
+test "every step fits a phone, even with a long name" {
+  tab = open_tab("/?step=family")
+  tab.resize(360, 740)
+  tab.type("Partner’s full name", "Hallvard".repeat(8))
+  for step in ["Your family", "Plan the leave", "If the baby is early", "Apply"] {
+    tab.click(step)
+    expect not tab.overflows_horizontally(css("html"))
+  }
+}

@@ -11,8 +11,8 @@
   .allowances { grid-template-columns: repeat(2, minmax(0, 1fr)); column-gap: 1rem }
 }
 
-.allowance { display: grid; gap: 0.3rem; align-content: start }
-h3 { font: 600 0.85rem var(--font-sans); color: var(--tone-text); overflow-wrap: anywhere }
+.allowance { display: grid; overflow-wrap: anywhere; gap: 0.3rem; align-content: start }
+h3 { font: 600 0.85rem var(--font-sans); color: var(--tone-text) }
 .left { color: var(--muted-foreground) }
 .left strong { font: 600 1.45rem var(--font-heading); color: var(--foreground) }
 .used { font-size: 0.8rem; color: var(--muted-foreground) }

@@ -130,7 +130,7 @@ view CountField(legend: Str, label: Str, edit count: Count) {
     </div>
     <div class="input">
       <input inputmode="numeric" aria-label="Days {label}" value={edit @count.days}/>
-      <span>"days"</span>
+      <span>"weekdays"</span>
     </div>
   </div>
 }

@@ -1,5 +1,4 @@
 .paper {
-  --background: white;
   display: grid;
   grid-template-columns: minmax(0, 1fr);
   gap: 1rem;

@@ -11,6 +11,10 @@
   border-right: 3px double var(--tone);
 }
 
+@media (max-width: 44rem) {
+  .end-grip::after { display: none }
+}
+
 .dragging { --glide: 0s; user-select: none }
 .dragging .grip { cursor: grabbing }
 #planner-hint { margin-top: 0.5rem; font-size: 0.8rem; color: var(--muted-foreground); text-align: center }

@@ -95,7 +95,8 @@ pub view Planner() {
       if @dragged is some(period) {
         <strong>{describe(period)}</strong>
       } else {
-        "Click a period to change it, drag it to move it, or drag its end. ← and → move it a day, and with Shift, its end."
+        "Click a period to change it, drag it to move it, or drag its end. "
+        <span class="wide-only">"The arrow keys move it by a day, or its end with Shift."</span>
       }
     </p>
   </div>

@@ -1,5 +1,5 @@
-.timeline { --names: 4.75rem; --bar: 3.3rem; --step: 3.6rem; overflow-x: auto }
-.track { position: relative; min-width: 46rem; margin-left: var(--names); padding-block: 3.2rem 0.5rem }
+.timeline { --names: 4.75rem; --bar: 3.3rem; --step: 3.6rem; overflow-x: clip }
+.track { position: relative; margin-left: var(--names); padding-block: 3.2rem 0.5rem }
 
 .month {
   position: absolute;
@@ -21,6 +21,7 @@
   background: color-mix(in srgb, var(--flag) 20%, transparent);
 }
 
+/* The pointer goes through a lane, to the flags behind it. */
 .lane { pointer-events: none; position: relative; height: calc(var(--rows) * var(--step) + 0.9rem) }
 
 .lane h3 {
@@ -69,11 +70,11 @@
 .label span { overflow: hidden; text-overflow: ellipsis }
 .label :global(svg), .legend :global(svg) { flex: none; width: 0.85rem; height: 0.85rem }
 
-@container (max-width: 4.8rem) {
+@container (max-width: 5.6rem) {
   .label span { display: none }
 }
 
-@container (max-width: 1.4rem) {
+@container (max-width: 2rem) {
   .label { display: none }
 }
 
@@ -108,3 +109,14 @@
 .legend { display: flex; flex-wrap: wrap; gap: 0.2rem 1rem; margin: 0; padding: 0; font-size: 0.8rem; color: var(--muted-foreground) }
 .legend li { display: flex; align-items: center; gap: 0.3rem; margin: 0 }
 .swatch { width: 1.1rem; height: 0.7rem; border-radius: 2px }
+
+/* A phone still shows the whole year, with the names above their lanes and every third month. */
+@media (max-width: 62rem) {
+  .month:not(:nth-child(3n + 1)) { font-size: 0 }
+}
+
+@media (max-width: 44rem) {
+  .timeline { --names: 0rem }
+  .lane { margin-top: 1.1rem }
+  .lane h3 { top: -0.9rem; right: 0; width: auto; max-width: 60%; padding: 0 0.3rem; background: var(--card) }
+}
