@@ -33,6 +33,8 @@ test "a family that takes each suggestion uses every day, and ends with papers t
   tab.type("Partner’s full name", "Siv Lund")
   tab.click("Remove Partner’s job 1")
   tab.click("Plan the leave")
+  expect tab.is_visible("Add your first period below, and it will appear here.")
+  expect tab.texts(css(".allowance .left")).first() == "15 days left"
   for name in ["Kari", "Kari", "Siv", "Siv"] {
     tab.click("Add a period for {name}")
     tab.click("Save period")
@@ -58,4 +60,10 @@ test "every step fits a phone, even with a long name" {
     tab.click(step)
     expect not tab.overflows_horizontally(css("html"))
   }
+}
+
+test "no step breaks under random clicks and typing" {
+  set_time_limit(120s)
+  tab = open_tab("/?step={each("family", "leave", "birth", "papers")}")
+  tab.run_random_steps(60)
 }

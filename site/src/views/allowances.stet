@@ -16,12 +16,15 @@ view Meter(worked: Outcome, allowance: Allowance) {
   left = worked.ledger.left.of(allowance)
   used = granted - left
 
+  // Days for before the birth can't be kept for later, but it's too soon to say so of an empty
+  // plan.
+  is_lost = allowance == :before_birth and left > 0 and not worked.placed.is_empty()
+
   <li class="allowance tone-{allowance.name}">
     <h3>{words.allowance(state.current, allowance)}</h3>
     <p class="left">
       <strong>{words.days(left)}</strong>
-      // Days for before the birth can't be kept for later.
-      if allowance == :before_birth and left > 0 { " lost" } else { " left" }
+      if is_lost { " lost" } else { " left" }
     </p>
     <div
       class="meter"

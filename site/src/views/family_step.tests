@@ -1,4 +1,4 @@
-import test_tabs { BrowserTab, css }
+import test_tabs { BrowserTab, browser_only, css }
 import ../pages { open_example }
 
 with test_tabs
@@ -74,4 +74,12 @@ test "once the baby is born, the plan goes by the real date" {
   tab.click("The baby has been born")
   tab.click("Plan the leave")
   expect tab.is_visible("Due 7 Jun 2027")
+}
+
+test "a due date can be typed a key at a time" {
+  browser_only()
+  tab = open_family()
+  tab.focus("Due date")
+  for digit in "12122028".chars { tab.press("{digit}") }
+  expect tab.is_visible("Tuesday 12 December 2028")
 }

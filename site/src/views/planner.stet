@@ -94,6 +94,8 @@ pub view Planner() {
     <p id="planner-hint">
       if @dragged is some(period) {
         <strong>{describe(period)}</strong>
+      } else if state.current.periods.is_empty() {
+        "Add your first period below, and it will appear here."
       } else {
         "Click a period to change it, drag it to move it, or drag its end. "
         <span class="wide-only">"The arrow keys move it by a day, or its end with Shift."</span>

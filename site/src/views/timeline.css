@@ -112,7 +112,7 @@
 
 /* A phone still shows the whole year, with the names above their lanes and every third month. */
 @media (max-width: 62rem) {
-  .month:not(:nth-child(3n + 1)) { font-size: 0 }
+  .month:not(:nth-child(3n + 1)) { display: none }
 }
 
 @media (max-width: 44rem) {
