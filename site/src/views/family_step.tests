@@ -1,4 +1,4 @@
-import test_tabs { BrowserTab, browser_only, css }
+import test_tabs { BrowserTab, css }
 import ../pages { open_example }
 
 with test_tabs
@@ -77,7 +77,6 @@ test "once the baby is born, the plan goes by the real date" {
 }
 
 test "a due date can be typed a key at a time" {
-  browser_only()
   tab = open_family()
   tab.focus("Due date")
   for digit in "12122028".chars { tab.press("{digit}") }
