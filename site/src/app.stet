@@ -4,6 +4,7 @@ import widgets/shortcuts { Command, Listener }
 import widgets/tabs
 import widgets/toasts { ToastList }
 import widgets/tooltips { Tooltips }
+import ./sharing { LinkOpener }
 import ./state
 import ./views/birth_step { BirthStep }
 import ./views/editor { Editor }
@@ -42,6 +43,7 @@ view Page() {
       </tabs.Panel>
     </main>
     <Editor/>
+    <LinkOpener/>
     <ConfirmDialog/>
     <ToastList/>
     <Tooltips/>

@@ -16,6 +16,7 @@ var history = History<Plan>.new()
 var last_field = ""
 
 pub live current = @store.value
+pub live is_saved = @store.found is not none
 pub live can_undo = @history.can_undo()
 pub live can_redo = @history.can_redo()
 

@@ -2,6 +2,7 @@
 // example.
 import icons { Icon }
 import widgets/dialog
+import ../sharing
 import ../state
 import ./scheme_notes { SchemeButton }
 import ./steps
@@ -62,6 +63,14 @@ view Toolbar() {
       on.click={state.redo()}
     >
       <Icon name={icons.redo_2}/>
+    </button>
+    <button
+      class="ghost icon"
+      aria-label="Copy a link to this plan"
+      data-tip="Copy a link to this plan"
+      on.click={sharing.copy_link()}
+    >
+      <Icon name={icons.share_2}/>
     </button>
     <button
       class="ghost icon"

@@ -1,8 +1,8 @@
 // The last step, where the papers are read and printed, one at a time.
 import icons { Icon }
 import widgets/tabs { Tabs }
-import widgets/toasts
 import ../rules/papers { Notice, Obstacle }
+import ../sharing
 import ../state
 import ../words
 import ./application { Application }
@@ -38,7 +38,10 @@ pub view PapersStep() {
         <Icon name={icons.printer}/>"Print or save as PDF"
       </button>
       if @open_notice is some(notice) {
-        <button disabled={@is_draft} on.click={copy_text(as_text(notice))}>
+        <button
+          disabled={@is_draft}
+          on.click={sharing.copy_text(as_text(notice), "The notice was copied.")}
+        >
           <Icon name={icons.clipboard_copy}/>"Copy as text"
         </button>
       }
@@ -68,16 +71,6 @@ view PaperName(notice: Notice?) {
       <small>"From you both"</small>
     }
   </span>
-}
-
-action copy_text(text: Text) {
-  queue if running
-
-  if await Clipboard.write(text) {
-    toasts.show("The notice was copied.", kind: :success)
-  } else {
-    toasts.show("This browser wouldn’t copy the notice.", kind: :error)
-  }
 }
 
 view Readiness(obstacles: [Obstacle]) {

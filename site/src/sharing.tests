@@ -1,0 +1,41 @@
+import test_tabs { BrowserTab, css, open_tab }
+import ./pages { open_example }
+
+with test_tabs
+
+const total = css(".periods.tone-partner .total")
+
+fn link_from(tab: BrowserTab) -> Text {
+  tab.click("Copy a link to this plan")
+  link = tab.copied() else panic("nothing was copied")
+  "/#{link.cut('#').1 else panic("the link has no plan")}"
+}
+
+test "a link opens the plan on another device, once" {
+  tab = open_example()
+  tab.click("Remove Jonas’s period 7 – 18 Jun 2027")
+  phone = open_tab(link_from(tab), browser: "phone")
+  expect phone.is_visible("Due 7 Jun 2027") and phone.texts(total) == ["60 days of leave"]
+  phone.click("Remove Jonas’s period 31 Jan – 24 Mar 2028")
+  phone.reload()
+  expect phone.texts(total) == ["20 days of leave"] and not phone.is_visible("Keep mine")
+}
+
+test "a link asks before it replaces a saved plan" {
+  tab = open_example()
+  link = link_from(tab)
+  tab.click("Remove Jonas’s period 7 – 18 Jun 2027")
+  tab.visit(link)
+  tab.click("Keep mine")
+  expect tab.texts(total) == ["60 days of leave"]
+  tab.visit(link)
+  tab.click("Open it")
+  expect tab.texts(total) == ["70 days of leave"]
+}
+
+test "a link that's been cut short changes nothing" {
+  tab = open_example()
+  tab.visit(link_from(tab).first_bytes(200))
+  expect tab.is_visible("That link doesn’t hold a whole plan. Ask for it again.")
+  expect tab.is_visible("Due 7 Jun 2027")
+}
