@@ -52,10 +52,13 @@ pub data Terms {
   opening: Int,
   // The first day on which nobody may.
   expiry: Int,
-}
+} where opening <= birth and last_weeks.end == birth
 
 pub fn terms(rate: Rate, due: Date, born: Date) -> Terms {
   claim every allowance: Allowance { result.granted.of(allowance) >= 0 }
+  claim result.granted.mother == result.granted.partner and result.granted.mother >= 75 * whole_day
+  claim result.granted.shared >= 80 * whole_day
+  claim result.birth == weekday_from(born)
 
   birth = weekday_from(born)
   Terms {
@@ -86,6 +89,10 @@ pub fn Terms.window(self, parent: Parent) -> Span {
 
 // Whether an allowance may pay for this parent's leave on this day.
 pub fn Terms.may_pay(self, allowance: Allowance, parent: Parent, day: Int) -> Bool {
+  // From the birth until the days expire, each parent can draw on their own days and on the pool.
+  spec own = if parent == :mother { Allowance.mother } else { Allowance.partner }
+  claim if @birth <= day < @expiry { result == (allowance == own or allowance == :shared) }
+
   @window(parent).has(day) and match allowance {
     :before_birth => parent == :mother and @last_weeks.has(day)
     :mother => parent == :mother and day >= @birth
