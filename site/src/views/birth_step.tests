@@ -1,5 +1,6 @@
 import test_tabs { BrowserTab, css }
-import ../pages { days_across, open_example }
+import ../pages { days_across, open_example, open_plan }
+import ../rules/fixtures { fixed, plan_with }
 
 with test_tabs
 
@@ -32,6 +33,7 @@ test "the timeline draws the new days, and outlines the old ones" {
   expect days_across(tab, ".lane.tone-partner .bar", 328) == [(60, 70), (180, 230), (240, 280)]
   expect days_across(tab, ".lane.tone-partner .outline", 328) == [(70, 80), (190, 240)]
   expect days_across(tab, ".marker.birth", 328).map(it => it.0) == [60]
+  expect days_across(tab, ".marker.due", 328).map(it => it.0) == [70]
 }
 
 test "a late birth draws on the pool, and runs into the fixed period" {
@@ -92,4 +94,16 @@ test "a due date that's mistyped by decades can still be tried" {
   tab.type("Due date", "2072-06-07")
   tab.click("If the baby is early")
   expect tab.is_visible("Jonas starts too early")
+}
+
+test "an overlap that an early birth undoes is said to have gone" {
+  tab = open_plan(plan_with([
+    (:mother, :after_birth(0, 30), 100),
+    (:partner, fixed("2027-07-12", "2027-07-30"), 100),
+  ]))
+  tab.click("If the baby is early")
+  tab.click("1 week early")
+  expect tab.texts(css(".gone")) == ["No longer applies: “Overlap: you’re both at home”"]
+  tab.click("on the due date")
+  expect tab.count(css(".gone")) == 0
 }

@@ -22,3 +22,9 @@ test "a bar changes color where the shared pool takes over" {
   expect days_across(tab, ".stripe.tone-mother", axis_days) == [(25, 100)]
   expect days_across(tab, ".stripe.tone-shared", axis_days) == [(100, 145), (145, 195)]
 }
+
+test "a stripe's height is the share of the day" {
+  tab = open_example()
+  [whole, part] = tab.bounding_boxes(css(".stripe.tone-shared")) else panic("there are two")
+  expect (part.height / whole.height).to_fixed(2) == "0.60"
+}
