@@ -64,8 +64,9 @@ pub fn Draft.switch_to(edit self, kind: Kind, plan: Plan) {
     return
   }
 
-  filled = Draft.of(Period { id: @id, parent: @parent, timing, share: 100 }, plan)
-  self = Draft { ..filled, kind, share: @share }
+  // The form may have the partner on leave until the birth, which only the mother's period can be.
+  filled = Draft.of(Period(@id, :mother, timing, 100), plan)
+  self = Draft { ..filled, kind, parent: @parent, share: @share }
 }
 
 pub fn Draft.read(self) -> Reading {
@@ -80,7 +81,7 @@ fn Draft.period(self) -> Period {
   timing = @timing()
   share =
     Share.of(@share.trim().to_int() else 0) else refuse("Give a whole percentage from 1 to 100.")
-  Period { id: @id, parent: @parent, timing, share }
+  Period(@id, @parent, timing, share)
 }
 
 fn Draft.timing(self) -> Timing {

@@ -1,8 +1,7 @@
-import ./rules/fixtures { date, due_date, fixed }
+import json
+import ./rules/fixtures { date, due_date, fixed, saved_with_dates }
 
-fn draft_of(timing: Timing) -> Draft {
-  Draft.of(Period { id: 1, parent: :mother, timing, share: 60 }, Plan(due_date))
-}
+fn draft_of(timing: Timing) -> Draft { Draft.of(Period(1, :mother, timing, 60), Plan(due_date)) }
 
 fn mistake_in(draft: Draft) -> Text {
   _ = draft.period() catch mistake { return mistake.message }
@@ -15,7 +14,7 @@ test "a period that's opened and saved is unchanged" (offset: Offset, length: Le
     :until_birth(offset),
     fixed("2027-07-03", "2027-08-01"),
   ] {
-    expect draft_of(timing).period() == Period { id: 1, parent: :mother, timing, share: 60 }
+    expect draft_of(timing).period() == Period(1, :mother, timing, 60)
   }
 }
 
@@ -25,7 +24,7 @@ test "a period keeps its days when it's pinned, and when it's tied again" {
   draft.switch_to(:fixed, Plan(due_date))
   expect draft.period().timing == fixed("2027-06-16", "2027-06-29")
   draft.switch_to(:after_birth, Plan(due_date))
-  expect draft.period() == Period { id: 1, parent: :mother, timing: :after_birth(7, 10), share: 60 }
+  expect draft.period() == Period(1, :mother, :after_birth(7, 10), 60)
 }
 
 test "wrong numbers are explained" {
@@ -60,3 +59,20 @@ test "wrong dates are explained" {
 
 expect mistake_in(Draft { ..draft_of(:until_birth(5)), parent: :partner })
   == "Only the mother has leave before the birth."
+
+test "the form and a saved plan take the same dates" {
+  for first in date("2027-06-03").through(date("2027-06-08")) {
+    for days in [-3, -2, -1, 0, 1, 2, 1097, 1098, 1099, 1100, 1101] {
+      last = calendar.add_days(first, days)
+      typed = Draft { ..draft_of(:after_birth(0, 5)), kind: :fixed, first, last }
+      saved = json.try_decode<Plan>(saved_with_dates("{first}", "{last}"))
+      expect (typed.read() is :valid(_)) == (saved is not none)
+    }
+  }
+}
+
+test "leave until the birth that's handed to the partner can still be given fixed dates" {
+  var draft = Draft { ..draft_of(:until_birth(5)), parent: :partner }
+  draft.switch_to(:fixed, Plan(due_date))
+  expect draft.period() == Period(1, :partner, fixed("2027-05-31", "2027-06-04"), 60)
+}

@@ -9,12 +9,11 @@ const snap_days = 2
 pub type Grip = body | end
 
 pub fn Grip.pull(self, period: Period, days: Int) -> Period {
-  timing = match self {
-    :body => period.timing.moved(days)
-    :end => period.timing.stretched(days)
+  if days == 0 { return period }
+  match self {
+    :body => period.moved(days)
+    :end => period.stretched(days)
   }
-
-  if days == 0 { period } else { Period { ..period, timing } }
 }
 
 // Adjusts a pull so that it meets the birth or another period, if one is near.

@@ -2,7 +2,7 @@ import ./rules/fixtures { fixed }
 import ./rules/periods { Timing }
 
 fn pulled(grip: Grip, timing: Timing, days: Int) -> Timing {
-  grip.pull(Period { id: 1, parent: :mother, timing, share: 100 }, days).timing
+  grip.pull(Period(1, :mother, timing, 100), days).timing
 }
 
 // A tied period stops at the birth, and any period keeps a day.

@@ -1,5 +1,6 @@
 import test_tabs { BrowserTab, css, open_tab }
 import ./pages { open_example }
+import ./rules/fixtures { saved_with_dates }
 
 with test_tabs
 
@@ -38,4 +39,15 @@ test "a link that's been cut short changes nothing" {
   tab.visit(link_from(tab).first_bytes(200))
   expect tab.is_visible("That link doesn’t hold a whole plan. Ask for it again.")
   expect tab.is_visible("Due 7 Jun 2027")
+}
+
+test "a link only opens if the form would take its dates" {
+  (first, last, opens) = each(
+    ("2029-01-01", "2028-12-01", false),
+    ("2000-01-01", "2099-12-31", false),
+    ("2029-01-01", "2029-01-01", true),
+  )
+  tab = open_tab("/#plan={codec.base64_url(saved_with_dates(first, last))}")
+  expect tab.is_visible("That link doesn’t hold a whole plan. Ask for it again.") != opens
+  expect tab.texts(total) == [if opens { "31 days of leave" } else { "70 days of leave" }]
 }

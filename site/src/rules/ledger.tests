@@ -6,7 +6,7 @@ import ./scheme { Share }
 fn ledger_of(requests: [(Parent, Timing, Share)], born: Str = "2027-06-07") -> Ledger {
   var placed = List<Placed>()
   for id, (parent, timing, share) in requests {
-    placed.push(Period { id, parent, timing, share }.place(due_date, date(born)))
+    placed.push(Period(id, parent, timing, share).place(due_date, date(born)))
   }
 
   charge_all(placed, scheme.terms(:full, due_date, date(born)))

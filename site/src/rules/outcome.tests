@@ -40,6 +40,15 @@ fn Request.dates(self, due: Date, born: Date) -> List<Date> {
   }
 }
 
+// No plan can hold the others, since neither the form nor a saved plan lets them in.
+fn Request.is_possible(self, due: Date) -> Bool {
+  match @kind {
+    :until_birth => @parent == :mother
+    :after_birth => true
+    :fixed => not @dates(due, due).is_empty()
+  }
+}
+
 // A charge's amounts are those from before the birth, the mother, the partner, the pool and
 // nowhere.
 data Books { charges: List<(Date, Parent, List<Int>)> = [], flags: Set<(Date, Issue)> = Set() }
@@ -121,13 +130,14 @@ fn books_of(outcome: Outcome) -> Books {
 }
 
 test "the charges and the flags agree with the model" (
-  requests: Requests,
+  drawn: Requests,
   rate: Rate,
   day_of_week: DayOfWeek,
   shift: Shift,
 ) {
   set_time_limit(120s)
   due = plus(due_date, day_of_week)
+  requests = drawn.filter(request => request.is_possible(due))
   var plan = Plan(due)
   plan.rate = rate
   for request in requests {

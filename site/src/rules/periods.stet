@@ -1,4 +1,5 @@
 // The periods that parents ask for, and where they fall once the date of birth is known.
+import json { Json }
 import time { Date }
 import ./calendar { PlanDate, Span, weekday_from }
 import ./scheme { Parent, Share }
@@ -15,7 +16,32 @@ pub type Timing =
   | after_birth(offset: Offset, length: Length)
   | fixed(first: PlanDate, last: PlanDate)
 
-pub data Period { key id: Int, parent: Parent, timing: Timing, share: Share }
+// Fixed dates are in order, and have from one weekday to three years of them.
+pub fn Timing.is_valid(self) -> Bool {
+  :fixed(first, last) = self else return true
+  1 <= Span.between(first, last).length() <= max_days
+}
+
+pub fn may_ask_for(parent: Parent, timing: Timing) -> Bool {
+  timing.is_valid() and (parent == :mother or timing is not :until_birth(_))
+}
+
+pub type Period {
+  pub readonly key id: Int,
+  pub readonly parent: Parent,
+  pub readonly timing: Timing,
+  pub readonly share: Share,
+}
+  // Code that makes a period has to prove this, and a saved plan or a link is tested as it's read.
+  claim may_ask_for(@parent, @timing)
+
+pub Period is Json
+
+pub fn Period.new(id: Int, parent: Parent, timing: Timing, share: Share) -> Period {
+  proved require may_ask_for(parent, timing)
+
+  Period { id, parent, timing, share }
+}
 
 // A period with the days that it falls on.
 pub data Placed { key id: Int, parent: Parent, span: Span, share: Share }
@@ -34,25 +60,29 @@ pub fn Timing.span(self, due: Date, born: Date) -> Span {
 }
 
 // Moves the period by so many weekdays, as far as it can go.
-pub fn Timing.moved(self, days: Int) -> Timing {
-  match self {
+pub fn Period.moved(self, days: Int) -> Period {
+  timing: Timing = match @timing {
     :until_birth(before_due) => :until_birth((before_due - days).clamp(0, max_days))
     :after_birth(offset, length) => :after_birth((offset + days).clamp(0, max_days), length)
-    :fixed(first, last) => fixed_on(Span.between(first, last).shifted(days)) else self
+    :fixed(first, last) => fixed_on(Span.between(first, last).shifted(days)) else @timing
   }
+
+  Period { ..self, timing }
 }
 
 // Moves the end by so many weekdays, as far as it can go. Only the birth can end leave until it.
-pub fn Timing.stretched(self, days: Int) -> Timing {
-  match self {
-    :until_birth(_) => self
+pub fn Period.stretched(self, days: Int) -> Period {
+  timing: Timing = match @timing {
+    :until_birth(_) => @timing
     :after_birth(offset, length) => :after_birth(offset, (length + days).clamp(1, max_days))
     :fixed(first, last) => {
       span = Span.between(first, last)
       length = (span.length() + days).clamp(1, max_days)
-      fixed_on(Span { start: span.start, end: span.start + length }) else self
+      fixed_on(Span { start: span.start, end: span.start + length }) else @timing
     }
   }
+
+  Period { ..self, timing }
 }
 
 fn fixed_on(span: Span) -> Timing? {

@@ -3,7 +3,7 @@
 import json { Json }
 import time { Date }
 import ./calendar { PlanDate, Span, add_days, first_plan_date, last_plan_date }
-import ./periods { Period, Timing }
+import ./periods { Period, Timing, may_ask_for }
 import ./scheme { Parent, Rate, Share }
 
 // A birth can be from the end of week 22 of a pregnancy to the end of week 43.
@@ -88,8 +88,10 @@ pub fn Plan.periods_in_order(self) -> List<Period> {
 }
 
 pub fn Plan.add_period(edit self, parent: Parent, timing: Timing, share: Share) -> ignorable Int {
+  proved require may_ask_for(parent, timing)
+
   id = @next_id
-  @periods.push(Period { id, parent, timing, share })
+  @periods.push(Period(id, parent, timing, share))
   @next_id += 1
   id
 }

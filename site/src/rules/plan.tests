@@ -1,4 +1,4 @@
-import ./fixtures { date, due_date }
+import ./fixtures { date, due_date, fixed, saved_with_dates }
 
 test "a plan reads back as it was saved" {
   plan = example(due_date)
@@ -7,16 +7,37 @@ test "a plan reads back as it was saved" {
 
 test "saved text that breaks a rule isn't read" {
   text = json.encode(example(due_date))
-  (good, bad) =
-    each((`"id":2`, `"id":1`), (`"share":60`, `"share":160`), (`"next_id":7`, `"next_id":3`))
+  (good, bad) = each(
+    (`"id":2`, `"id":1`),
+    (`"share":60`, `"share":160`),
+    (`"next_id":7`, `"next_id":3`),
+    (`"id":1,"parent":"mother"`, `"id":1,"parent":"partner"`),
+  )
   expect text.contains(good)
   expect json.try_decode<Plan>(text.replace(good, bad)) is none
+}
+
+test "saved dates that the form would refuse aren't read" {
+  (first, last) = each(
+    ("2029-01-01", "2028-12-01"),
+    ("2000-01-01", "2099-12-31"),
+    ("2028-02-01", "2028-01-31"),
+    ("2028-02-05", "2028-02-06"),  // This is a weekend.
+    ("2027-06-04", "2030-06-07"),  // This is 786 weekdays.
+  )
+  expect json.try_decode<Plan>(saved_with_dates(first, last)) is none
+}
+
+test "the shortest and the longest dates that the form takes are read" {
+  (first, last) =
+    each(("2028-02-01", "2028-02-01"), ("2028-02-05", "2028-02-07"), ("2027-06-05", "2030-06-09"))
+  expect json.decode<Plan>(saved_with_dates(first, last)).period(6)?.timing == fixed(first, last)
 }
 
 test "a period that has been removed comes back under a new id" {
   var plan = example(due_date)
   period = plan.period(6) else panic("the example has six periods")
-  expect plan.put_period(Period { ..period, share: 50 }) == 6
+  expect plan.put_period(Period(6, period.parent, period.timing, 50)) == 6
   expect plan.periods.size == 6 and plan.period(6)?.share == 50
   plan.remove_period(6)
   expect plan.put_period(period) == 7

@@ -16,7 +16,7 @@ pub fn next_period(worked: Outcome, parent: Parent) -> Period {
   is_first = not worked.placed.any(it => it.parent == parent)
   if parent == :mother and is_first and not worked.terms.last_weeks.is_empty() {
     timing = Timing.until_birth(before_birth_weeks * days_a_week)
-    return Period { id: unsaved_id, parent, timing, share: whole_day }
+    return Period(unsaved_id, parent, timing, whole_day)
   }
 
   left = worked.ledger.left
@@ -29,12 +29,7 @@ pub fn next_period(worked: Outcome, parent: Parent) -> Period {
 
 fn tied_period(worked: Outcome, parent: Parent, span: Span) -> Period {
   offset = (span.start - worked.terms.birth).clamp(0, max_days)
-  Period {
-    id: unsaved_id,
-    parent,
-    timing: :after_birth(offset, span.length().clamp(1, max_days)),
-    share: whole_day,
-  }
+  Period(unsaved_id, parent, :after_birth(offset, span.length().clamp(1, max_days)), whole_day)
 }
 
 // A period that would close this gap, if it's one that a new period can close.
@@ -63,10 +58,7 @@ pub fn longest_paid(plan: Plan, period: Period) -> Period? {
   room = (later.map(it => it.span.start - span.start).min() else max_days).clamp(0, max_days)
 
   // A longer period never leaves less unpaid, so a binary search finds the last one that fits.
-  candidates = List.filled_by(room, index => Period {
-    ..period,
-    timing: period.timing.stretched(index + 1 - span.length()),
-  })
+  candidates = List.filled_by(room, index => period.stretched(index + 1 - span.length()))
 
   fitting = candidates.partition_point(
     it => unpaid(work_out(others.with_period(it).0, plan.birth())) <= unpaid(without)

@@ -29,7 +29,10 @@ test "overlaps and gaps are listed, and marked over their days" {
 }
 
 test "each finding about one parent names that parent" {
-  tab = open_plan(plan_with([(:partner, fixed("2027-06-04", "2030-06-07"), 100)]))
+  tab = open_plan(plan_with([
+    (:partner, fixed("2027-06-04", "2027-06-04"), 100),
+    (:partner, fixed("2027-06-07", "2030-06-07"), 100),
+  ]))
   expect tab.texts(css(".finding strong")) == [
     "Partner starts too early",
     "Mother needs full leave after the birth",
