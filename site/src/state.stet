@@ -17,6 +17,7 @@ var last_field = ""
 
 pub live current = @store.value
 pub live is_saved = @store.found is not none
+pub live is_unreadable = @store.is_unreadable
 pub live can_undo = @history.can_undo()
 pub live can_redo = @history.can_redo()
 

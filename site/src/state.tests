@@ -1,5 +1,6 @@
 import test_tabs { css, open_blank_tab, open_tab }
 import ./pages { open_example }
+import ./rules/fixtures { saved_with_dates }
 
 with test_tabs
 
@@ -42,11 +43,20 @@ test "Undo can't erase another tab's work" {
   expect tab.is_disabled("Undo") and not tab.is_visible("Bring it back")
 }
 
-test "saved text that can't be read gives the example" {
+test "saved text that can't be read gives the example and a warning, and is kept" {
+  text = each(
+    "not a plan",
+    saved_with_dates("2029-01-01", "2028-12-01"),
+    saved_with_dates("2000-01-01", "2099-12-31"),
+  )
   tab = open_blank_tab()
-  tab.store(:local, "plan", "not a plan")
+  tab.store(:local, "plan", text)
   tab.visit("/")
   expect tab.texts(total) == ["70 days of leave"]
+  expect tab.has_text(css(".unreadable"), "couldn’t be opened")
+  tab.click("Start your own")
+  expect tab.count(css(".unreadable")) == 0
+  expect tab.stored(:local, "plan.unread") == text
 }
 
 test "the page goes on working when the browser can't save" {

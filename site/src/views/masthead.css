@@ -17,6 +17,8 @@
 
 .logo :global(svg) { width: 1.7rem; height: 1.7rem }
 
+.unreadable { margin-bottom: 0.5rem }
+
 .example {
   display: flex;
   align-items: center;

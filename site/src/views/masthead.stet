@@ -16,6 +16,11 @@ pub view Masthead() {
     </hgroup>
     <Toolbar/>
   </header>
+  if state.is_unreadable {
+    <p class="alert warning unreadable no-print" role="alert">
+      "The plan that’s saved in this browser couldn’t be opened, so this is the example."
+    </p>
+  }
   if state.current.is_example {
     <aside class="example no-print">
       <p>"Ingrid and Jonas are an example. Play with their plan to see how it works."</p>
