@@ -9,6 +9,12 @@ const snap_days = 2
 pub type Grip = body | end
 
 pub fn Grip.pull(self, period: Period, days: Int) -> Period {
+  claim days == 0
+    or result == if self == :body { period.moved(days) } else { period.stretched(days) }
+
+  // Even a fixed date that's on a weekend stays as it was typed.
+  claim if days == 0 { result == period }
+
   if days == 0 { return period }
   match self {
     :body => period.moved(days)

@@ -9,6 +9,7 @@ pub type PlanDate = Date where 2000 <= it.year <= 2099, "Give a year from 2000 t
 
 pub const first_plan_date: PlanDate = Date { year: 2000, month: 1, day: 1 }
 pub const last_plan_date: PlanDate = Date { year: 2099, month: 12, day: 31 }
+pub const plan_days = Span.between(first_plan_date, last_plan_date)
 
 // Weekday 0 is Monday, December 29, 1969, which is this many days before a Date's day 0.
 const monday_offset = 3

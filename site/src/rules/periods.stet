@@ -1,7 +1,7 @@
 // The periods that parents ask for, and where they fall once the date of birth is known.
 import json { Json }
 import time { Date }
-import ./calendar { PlanDate, Span, weekday_from }
+import ./calendar { PlanDate, Span, plan_days, weekday_from }
 import ./scheme { Parent, Share }
 
 // The scheme's three years never have more weekdays than this.
@@ -59,8 +59,22 @@ pub fn Timing.span(self, due: Date, born: Date) -> Span {
   }
 }
 
+// It's the same parent's period, at the same share and of the same kind.
+pub spec fn differs_only_in_days(period: Period, other: Period) -> Bool {
+  period.id == other.id
+    and period.parent == other.parent
+    and period.share == other.share
+    and match period.timing {
+      :until_birth(_) => other.timing is :until_birth(_)
+      :after_birth(_, _) => other.timing is :after_birth(_, _)
+      :fixed(_, _) => other.timing is :fixed(_, _)
+    }
+}
+
 // Moves the period by so many weekdays, as far as it can go.
 pub fn Period.moved(self, days: Int) -> Period {
+  claim differs_only_in_days(self, result)
+
   timing: Timing = match @timing {
     :until_birth(before_due) => :until_birth((before_due - days).clamp(0, max_days))
     :after_birth(offset, length) => :after_birth((offset + days).clamp(0, max_days), length)
@@ -72,6 +86,8 @@ pub fn Period.moved(self, days: Int) -> Period {
 
 // Moves the end by so many weekdays, as far as it can go. Only the birth can end leave until it.
 pub fn Period.stretched(self, days: Int) -> Period {
+  claim differs_only_in_days(self, result)
+
   timing: Timing = match @timing {
     :until_birth(_) => @timing
     :after_birth(offset, length) => :after_birth(offset, (length + days).clamp(1, max_days))
@@ -86,6 +102,12 @@ pub fn Period.stretched(self, days: Int) -> Period {
 }
 
 fn fixed_on(span: Span) -> Timing? {
+  claim match result {
+    some(:fixed(first, last)) => Span.between(first, last) == span
+    some(_) => false
+    none => not plan_days.has(span.start) or not plan_days.has(span.end - 1)
+  }
+
   :fixed(try PlanDate.of(span.first_date()), try PlanDate.of(span.last_date()))
 }
 
@@ -119,4 +141,47 @@ pub proof fn the_birth_divides_leave(
   spec tied = Timing.after_birth(offset, length).span(due, born)
   claim tied.start >= weekday_from(born)
   claim tied.within(Timing.until_birth(lead).span(due, born)).is_empty()
+}
+
+// Whether a period of this kind can be put on these days.
+pub spec fn has_room(timing: Timing, start: Int, end: Int, due: Date, born: Date) -> Bool {
+  match timing {
+    :until_birth(_) => 0 <= weekday_from(due) - start <= 785
+    :after_birth(_, _) => 0 <= start - weekday_from(born) <= 785 and 1 <= end - start <= 785
+    :fixed(_, _) => plan_days.start <= start and end <= plan_days.end and 1 <= end - start <= 785
+  }
+}
+
+// A period moves as far as it's asked to if there's room, and never farther or the other way. It
+// keeps its length, except that leave until the birth keeps its end.
+pub proof fn moving_keeps_the_length(period: Period, days: Int, due: Date, born: Date) {
+  require period.moved(days) returns _
+
+  spec was = period.timing.span(due, born)
+  spec now = period.moved(days).timing.span(due, born)
+  claim if has_room(period.timing, was.start + days, was.end + days, due, born) {
+    now.start == was.start + days
+  }
+
+  claim min(days, 0) <= now.start - was.start <= max(days, 0)
+  claim if period.timing is :until_birth(_) {
+    now.end == was.end
+  } else {
+    now.length() == was.length()
+  }
+}
+
+// Its end moves in the same way, and its start stays. Leave until the birth can't be stretched.
+pub proof fn stretching_keeps_the_start(period: Period, days: Int, due: Date, born: Date) {
+  require period.stretched(days) returns _
+
+  spec was = period.timing.span(due, born)
+  spec now = period.stretched(days).timing.span(due, born)
+  claim now.start == was.start
+  claim min(days, 0) <= now.end - was.end <= max(days, 0)
+  claim if period.timing is :until_birth(_) {
+    now.end == was.end
+  } else if has_room(period.timing, was.start, was.end + days, due, born) {
+    now.end == was.end + days
+  }
 }
