@@ -50,7 +50,11 @@ pub fn Plan.new(due: PlanDate) -> Plan {
 }
 
 // The date that the application goes by.
-pub fn Plan.birth(self) -> PlanDate { @born else @due }
+pub fn Plan.birth(self) -> PlanDate {
+  claim if @born is some(born) { result == born } else { result == @due }
+
+  @born else @due
+}
 
 pub fn Plan.person(self, parent: Parent) -> edit Person {
   match parent {
@@ -75,11 +79,27 @@ fn dates_around(date: Date, before: Int, after: Int) -> (Date, Date) {
 
 // Does nothing if the two dates are too far apart.
 pub fn Plan.set_dates(edit self, due: PlanDate, born: PlanDate?) {
+  spec is_near = if born is some(date) { -126 <= date.day_number() - due.day_number() <= 21 }
+  claim if is_near { @due == due and @born == born } else { identical(self, old self) }
+  claim identical(self, Plan { ..old self, due: @due, born: @born })
+
+  // A period on fixed dates still falls on the same days.
+  claim every period in @periods {
+    if period.timing is :fixed(_, _) {
+      @span_of(period.timing) == (old self).span_of(period.timing)
+    }
+  }
+
   if born is some(date) and not is_possible_birth(due, date) { return }
   (@due, @born) = (due, born)
 }
 
-pub fn Plan.period(self, id: Int) -> Period? { @periods.first_where(period => period.id == id) }
+pub fn Plan.period(self, id: Int) -> Period? {
+  claim every period in @periods { (result == period) == (period.id == id) }
+  claim if result is some(found) { @periods.has(found) }
+
+  @periods.first_where(period => period.id == id)
+}
 
 pub fn Plan.span_of(self, timing: Timing) -> Span { timing.span(@due, @birth()) }
 
@@ -87,8 +107,16 @@ pub fn Plan.periods_in_order(self) -> List<Period> {
   @periods.sorted_by(period => (@span_of(period.timing).start, Int(period.parent)))
 }
 
+// Every other period is as it was and in the same order, and so is all that's known of the family.
+pub spec fn changes_only(id: Int, was: Plan, now: Plan) -> Bool {
+  now.periods.filter(it => it.id != id) == was.periods.filter(it => it.id != id)
+    and identical(now, Plan { ..was, periods: now.periods, next_id: now.next_id })
+}
+
 pub fn Plan.add_period(edit self, parent: Parent, timing: Timing, share: Share) -> ignorable Int {
   proved require may_ask_for(parent, timing)
+  claim @periods == old @periods + [Period(result, parent, timing, share)]
+  claim changes_only(result, old self, self)
 
   id = @next_id
   @periods.push(Period(id, parent, timing, share))
@@ -96,9 +124,22 @@ pub fn Plan.add_period(edit self, parent: Parent, timing: Timing, share: Share) 
   id
 }
 
+// The period ends up under `id`. It takes its own old place, and never another period's.
+pub spec fn puts(period: Period, id: Int, was: Plan, now: Plan) -> Bool {
+  changes_only(id, was, now)
+    and now.periods.has(Period(id, period.parent, period.timing, period.share))
+    and if was.periods.any(it => it.id == period.id) {
+      id == period.id
+    } else {
+      was.periods.all(it => it.id != id)
+    }
+}
+
 // Replaces the period that has the same id. If there's none, as when another tab has removed it,
 // this one is added. Returns the id that it ends up with.
 pub fn Plan.put_period(edit self, period: Period) -> ignorable Int {
+  claim puts(period, result, old self, self)
+
   at = @periods.find_where(other => other.id == period.id)
     else return @add_period(period.parent, period.timing, period.share)
 
@@ -108,12 +149,17 @@ pub fn Plan.put_period(edit self, period: Period) -> ignorable Int {
 
 // The plan as it would be with this period in it, and the id that the period has there.
 pub fn Plan.with_period(self, period: Period) -> (Plan, Int) {
+  claim puts(period, result.1, self, result.0)
+
   var changed = self
   id = changed.put_period(period)
   (changed, id)
 }
 
 pub fn Plan.remove_period(edit self, id: Int) {
+  claim every period in @periods { period.id != id }
+  claim changes_only(id, old self, self)
+
   at = @periods.find_where(period => period.id == id) else return
   _ = @periods.remove(at)
 }

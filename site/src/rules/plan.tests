@@ -52,3 +52,38 @@ test "a birth has to be near the due date" {
   plan.set_dates(due_date, born)
   expect plan.birth() == born
 }
+
+test "the date fields offer just the dates that a plan takes" {
+  var plan = Plan(due_date)
+  expect plan.birth_limits() == (date("2027-02-01"), date("2027-06-28"))
+  plan.set_dates(due_date, due_date)
+  expect plan.due_date_limits() == (date("2027-05-17"), date("2027-10-11"))
+  expect Plan(first_plan_date).birth_limits() == (date("2000-01-01"), date("2000-01-22"))
+  expect Plan(last_plan_date).birth_limits() == (date("2099-08-27"), date("2099-12-31"))
+}
+
+type Id = Int where 1 <= it <= 8
+
+type Edit =
+  | move(Id, i16)
+  | stretch(Id, i16)
+  | repeat(Id)
+  | remove(Id)
+  | give_birth(i8)
+  | rename(Text)
+
+test "a plan still reads back after any edits" (edits: List<Edit>) {
+  var plan = example(due_date)
+  for next in edits {
+    match next {
+      :move(id, days) => plan.put_period((plan.period(id) else continue).moved(days))
+      :stretch(id, days) => plan.put_period((plan.period(id) else continue).stretched(days))
+      :repeat(id) => plan.add_period(:mother, plan.period(id)?.timing else continue, 50)
+      :remove(id) => plan.remove_period(id)
+      :give_birth(shift) => plan.set_dates(due_date, add_days(due_date, shift))
+      :rename(name) => plan.partner.name = name
+    }
+
+    expect json.decode<Plan>(json.encode(plan)) == plan
+  }
+}
