@@ -29,7 +29,18 @@ fn day_number_of(weekday: Int) -> Int {
   weekday.floor_div(days_a_week) * 7 + weekday.floor_mod(days_a_week) - monday_offset
 }
 
-pub fn date_of(weekday: Int) -> Date { Date.from_day_number(day_number_of(weekday)) }
+// The day number of a weekday's date, for claims.
+pub spec fn falls_on(weekday: Int) -> Int { weekday + weekday.floor_div(5) * 2 - 3 }
+
+pub spec fn is_first_weekday_from(weekday: Int, day_number: Int) -> Bool {
+  falls_on(weekday - 1) < day_number <= falls_on(weekday)
+}
+
+pub fn date_of(weekday: Int) -> Date {
+  claim result.day_number() == falls_on(weekday) and result.weekday() <= 5
+
+  Date.from_day_number(day_number_of(weekday))
+}
 
 pub fn add_days(date: Date, days: Int) -> Date {
   date.plus_days(days) else panic("a plan's dates are far from the calendar's ends")
@@ -76,7 +87,7 @@ pub fn Span.joined(self, other: Span) -> Span {
 // A span between two dates has just the weekdays that fall from the first to the last.
 pub proof fn a_span_keeps_to_its_dates(first: Date, last: Date, weekday: Int) {
   claim Span.between(first, last).has(weekday)
-    == (first.day_number() <= day_number_of(weekday) <= last.day_number())
+    == (first.day_number() <= falls_on(weekday) <= last.day_number())
 }
 
 // Monday to Friday count as one day each, and Saturday and Sunday as none.

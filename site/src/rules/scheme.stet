@@ -1,6 +1,6 @@
 // The sample scheme. It's modeled on Norway's parental benefit, but is simpler, and isn't the law.
 import time { Date }
-import ./calendar { Span, add_days, add_months, days_a_week, weekday_from }
+import ./calendar { Span, add_days, add_months, days_a_week, is_first_weekday_from, weekday_from }
 
 pub const before_birth_weeks = 3
 pub const earliest_start_weeks = 12
@@ -54,11 +54,36 @@ pub data Terms {
   expiry: Int,
 } where opening <= birth and last_weeks.end == birth
 
+// This and the next write README.md's numbers out again, so that a slip in a constant can't hide.
+pub spec fn grants_the_schemes_days(granted: Amounts, rate: Rate, due: Date, born: Date) -> Bool {
+  (reserved, pool) = if rate == :full { (75, 80) } else { (95, 101) }
+  is_premature = due.day_number() - born.day_number() > 49
+  extra = if is_premature { weekday_from(due) - weekday_from(born) } else { 0 }
+  granted.before_birth == 1500
+    and granted.mother == reserved * 100
+    and granted.partner == reserved * 100
+    and granted.shared == (pool + extra) * 100
+}
+
+// The code counts in weekdays, and this in days of the calendar.
+pub spec fn has_the_schemes_dates(given: Terms, due: Date, born: Date) -> Bool {
+  (due_day, birth_day) = (due.day_number(), born.day_number())
+  is_first_weekday_from(given.birth, birth_day)
+    and is_first_weekday_from(given.opening, min(due_day - 84, birth_day))
+    and is_first_weekday_from(given.last_weeks.start, due_day - 21)
+    and given.recovery.start == given.birth
+    and is_first_weekday_from(given.recovery.end, birth_day + 42)
+    and born.plus_months(36) is some(third_birthday)
+    and is_first_weekday_from(given.expiry, third_birthday.day_number())
+}
+
 pub fn terms(rate: Rate, due: Date, born: Date) -> Terms {
   claim every allowance: Allowance { result.granted.of(allowance) >= 0 }
   claim result.granted.mother == result.granted.partner and result.granted.mother >= 75 * whole_day
   claim result.granted.shared >= 80 * whole_day
   claim result.birth == weekday_from(born)
+  claim grants_the_schemes_days(result.granted, rate, due, born)
+  claim has_the_schemes_dates(result, due, born)
 
   birth = weekday_from(born)
   Terms {
