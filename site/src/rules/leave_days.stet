@@ -50,7 +50,12 @@ pub spec fn is_on_leave(periods: [Placed], parent: Parent, day: Int) -> Bool {
   any period in periods { period.covers(parent, day) }
 }
 
-// The days are in order, and the mother is first on a day that both parents have.
+// The mother is first on a day that both parents have.
+pub spec fn comes_before(leave: LeaveDay, other: LeaveDay) -> Bool {
+  leave.day < other.day
+    or (leave.day == other.day and leave.parent == :mother and other.parent == :partner)
+}
+
 pub fn leave_days(periods: [Placed]) -> List<LeaveDay> {
   claim every parent: Parent, day: Int {
     result.count(leave => leave.parent == parent and leave.day == day)
@@ -58,6 +63,9 @@ pub fn leave_days(periods: [Placed]) -> List<LeaveDay> {
   }
 
   claim every leave in result { was_requested(periods, leave) }
+  claim every later in 0..result.size {
+    every earlier in 0..later { comes_before(result[earlier], result[later]) }
+  }
 
   whole = extent(periods)
   var days = List<LeaveDay>()

@@ -1,7 +1,7 @@
 // Charges each day of leave to the allowances, in the order that the days come.
-import ./leave_days { LeaveDay, is_on_leave, was_requested }
+import ./leave_days { LeaveDay, comes_before, is_on_leave, was_requested }
 import ./periods { Placed }
-import ./scheme { Allowance, Amounts, Parent, Terms }
+import ./scheme { Allowance, Amounts, Parent, Terms, is_open_to }
 
 // One parent's day. It's split between allowances if one of them runs out partway through it.
 pub type Charge {
@@ -49,8 +49,26 @@ pub spec fn spares_the_other_parent(charge: Charge) -> Bool {
 // while there are days of their own that could have.
 pub spec fn wastes_nothing(charge: Charge, terms: Terms, left: Amounts) -> Bool {
   every allowance: Allowance {
-    if terms.may_pay(allowance, charge.leave.parent, charge.leave.day) and left.of(allowance) > 0 {
+    if is_open_to(allowance, charge.leave.parent, charge.leave.day, terms)
+        and left.of(allowance) > 0 {
       charge.unpaid == 0 and (allowance == :shared or charge.paid.shared == 0)
+    }
+  }
+}
+
+pub spec fn keeps_to_open_allowances(charge: Charge, terms: Terms) -> Bool {
+  every allowance: Allowance {
+    charge.paid.of(allowance) == 0
+      or is_open_to(allowance, charge.leave.parent, charge.leave.day, terms)
+  }
+}
+
+// The days are in order, and none goes without so that a later one can be paid.
+pub spec fn pays_earlier_days_first(charges: [Charge], terms: Terms) -> Bool {
+  every later in 0..charges.size {
+    every earlier in 0..later {
+      comes_before(charges[earlier].leave, charges[later].leave)
+        and wastes_nothing(charges[earlier], terms, charges[later].paid)
     }
   }
 }
@@ -61,10 +79,18 @@ pub fn charge_all(periods: [Placed], terms: Terms) -> Ledger {
   claim balances(result, terms.granted)
   claim every charge in result.charges { spares_the_other_parent(charge) }
   claim every charge in result.charges { wastes_nothing(charge, terms, result.left) }
+  claim every charge in result.charges { keeps_to_open_allowances(charge, terms) }
+  claim pays_earlier_days_first(result.charges, terms)
 
   days = leave_days.leave_days(periods)
   var left = terms.granted, charges = List<Charge>()
   for at, leave in days {
+    invariant charges.size == at and every done in 0..at { charges[done].leave == days[done] }
+    invariant every charge in charges { wastes_nothing(charge, terms, left) }
+    invariant every later in 0..at {
+      every earlier in 0..later { wastes_nothing(charges[earlier], terms, charges[later].paid) }
+    }
+
     invariant every parent: Parent, day: Int {
       charges.count(it => it.leave.parent == parent and it.leave.day == day)
         == days[..at].count(it => it.parent == parent and it.day == day)
@@ -78,6 +104,11 @@ pub fn charge_all(periods: [Placed], terms: Terms) -> Ledger {
 
 fn charge_day(edit left: Amounts, leave: LeaveDay, terms: Terms) -> Charge {
   proved require has_no_debt(left)
+  claim result.leave == leave
+  claim wastes_nothing(result, terms, left) and keeps_to_open_allowances(result, terms)
+  claim every allowance: Allowance {
+    left.of(allowance) + result.paid.of(allowance) == (old left).of(allowance)
+  }
 
   (parent, day) = (leave.parent, leave.day)
   var paid = Amounts {}, owed: Int = leave.share

@@ -1,7 +1,10 @@
 // Works a plan out for one date of birth. Every figure on the page comes from an Outcome.
 import time { Date }
 import ./checks { Finding, check, flags_lost_pay, flags_overlaps_and_gaps }
-import ./ledger { Ledger, balances, charge_all, charges_each_day_once, spares_the_other_parent }
+import ./ledger {
+  Ledger, balances, charge_all, charges_each_day_once, keeps_to_open_allowances,
+  pays_earlier_days_first, spares_the_other_parent, wastes_nothing,
+}
 import ./periods { Placed }
 import ./plan { Plan }
 import ./scheme { Terms }
@@ -17,11 +20,18 @@ pub type Outcome {
 
 // Nothing is carried over from another date, so fixed periods are charged and checked afresh too.
 pub fn work_out(plan: Plan, born: Date) -> Outcome {
+  claim result.born == born
   claim result.terms == scheme.terms(plan.rate, plan.due, born)
   claim result.placed == plan.periods.map(period => period.place(plan.due, born))
   claim charges_each_day_once(result.ledger, result.placed)
   claim balances(result.ledger, result.terms.granted)
   claim every charge in result.ledger.charges { spares_the_other_parent(charge) }
+  claim every charge in result.ledger.charges { keeps_to_open_allowances(charge, result.terms) }
+  claim every charge in result.ledger.charges {
+    wastes_nothing(charge, result.terms, result.ledger.left)
+  }
+
+  claim pays_earlier_days_first(result.ledger.charges, result.terms)
   claim flags_overlaps_and_gaps(result.findings, result.placed, result.terms)
   claim flags_lost_pay(result.findings, result.ledger)
 

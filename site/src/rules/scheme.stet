@@ -52,7 +52,7 @@ pub data Terms {
   opening: Int,
   // The first day on which nobody may.
   expiry: Int,
-} where opening <= birth and last_weeks.end == birth
+} where opening <= birth < expiry and opening <= last_weeks.start and last_weeks.end == birth
 
 // This and the next write README.md's numbers out again, so that a slip in a constant can't hide.
 pub spec fn grants_the_schemes_days(granted: Amounts, rate: Rate, due: Date, born: Date) -> Bool {
@@ -112,11 +112,23 @@ pub fn Terms.window(self, parent: Parent) -> Span {
   Span { start: if parent == :mother { @opening } else { @birth }, end: @expiry }
 }
 
+// What each allowance pays for, as README.md has it. Claims go by this, and not by `may_pay`.
+pub spec fn is_open_to(allowance: Allowance, parent: Parent, day: Int, given: Terms) -> Bool {
+  is_in_time = given.birth <= day < given.expiry
+  match allowance {
+    :before_birth => parent == :mother and given.last_weeks.start <= day < given.birth
+    :mother => parent == :mother and is_in_time
+    :partner => parent == :partner and is_in_time
+    :shared => is_in_time or (parent == :mother and given.opening <= day < given.birth)
+  }
+}
+
 // Whether an allowance may pay for this parent's leave on this day.
 pub fn Terms.may_pay(self, allowance: Allowance, parent: Parent, day: Int) -> Bool {
   // From the birth until the days expire, each parent can draw on their own days and on the pool.
   spec own = if parent == :mother { Allowance.mother } else { Allowance.partner }
   claim if @birth <= day < @expiry { result == (allowance == own or allowance == :shared) }
+  claim result == is_open_to(allowance, parent, day, self)
 
   @window(parent).has(day) and match allowance {
     :before_birth => parent == :mother and @last_weeks.has(day)
