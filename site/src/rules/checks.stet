@@ -1,6 +1,6 @@
 // Finds the overlaps, the gaps and the other things that parents should know before they apply.
 import ./calendar { Span }
-import ./leave_days { extent, period_on }
+import ./leave_days { extent, is_on_leave, period_on }
 import ./ledger { Ledger, charges_each_day_once }
 import ./periods { Placed }
 import ./scheme { Parent, Terms, whole_day }
@@ -35,11 +35,17 @@ data Facts { periods: [Placed], terms: Terms, days: Span, unpaid: Set<(Parent, I
 
 // How much of this day the parent has off.
 pub fn share_on(periods: [Placed], parent: Parent, day: Int) -> Int {
+  claim every period in periods {
+    if period.covers(parent, day) { period.share <= result }
+  }
+
+  claim result == 0 or periods.any(period => period.covers(parent, day) and period.share == result)
+
   period_on(periods, parent, day)?.share else 0
 }
 
 // How much of this day the two parents have off between them.
-pub fn cover_on(periods: [Placed], day: Int) -> Int {
+fn cover_on(periods: [Placed], day: Int) -> Int {
   share_on(periods, :mother, day) + share_on(periods, :partner, day)
 }
 
@@ -72,7 +78,7 @@ pub spec fn has_leave_from(periods: [Placed], day: Int) -> Bool {
 // An overlap or a gap is flagged on each day that has one, and on no other.
 pub spec fn flags_overlaps_and_gaps(findings: [Finding], periods: [Placed], terms: Terms) -> Bool {
   every day: Int {
-    cover = cover_on(periods, day)
+    cover = share_on(periods, :mother, day) + share_on(periods, :partner, day)
     is_between = terms.recovery.end <= day < terms.expiry and has_leave_from(periods, day)
     is_flagged(findings, :asked_twice(:mother), day)
         == (periods.count(it => it.covers(:mother, day)) > 1)
@@ -83,6 +89,30 @@ pub spec fn flags_overlaps_and_gaps(findings: [Finding], periods: [Placed], term
       and is_flagged(findings, :partly_covered, day) == (is_between and 0 < cover < 100)
       and is_flagged(findings, :short_recovery, day)
         == (terms.recovery.has(day) and share_on(periods, :mother, day) < 100)
+  }
+}
+
+pub spec fn first_day_for(parent: Parent, terms: Terms) -> Int {
+  if parent == :mother { terms.opening } else { terms.birth }
+}
+
+// Leave that's too early, too late or past the end of the allowances is flagged as just that, on
+// each day that it is, and on no other. Only the first two hold the papers back.
+pub spec fn flags_why_pay_is_lost(
+  findings: [Finding],
+  periods: [Placed],
+  terms: Terms,
+  ledger: Ledger,
+) -> Bool {
+  every parent: Parent, day: Int {
+    is_away = is_on_leave(periods, parent, day)
+    (is_early, is_late) = (day < first_day_for(parent, terms), day >= terms.expiry)
+    is_unpaid =
+      ledger.charges.any(it => it.leave.parent == parent and it.leave.day == day and it.unpaid > 0)
+    is_flagged(findings, :too_early(parent), day) == (is_away and is_early)
+      and is_flagged(findings, :too_late(parent), day) == (is_away and is_late)
+      and is_flagged(findings, :out_of_days(parent), day)
+        == (is_unpaid and not is_early and not is_late)
   }
 }
 
@@ -101,7 +131,9 @@ pub fn check(periods: [Placed], terms: Terms, ledger: Ledger) -> List<Finding> {
   proved require not terms.recovery.is_empty()
   proved require charges_each_day_once(ledger, periods)
   claim flags_overlaps_and_gaps(result, periods, terms)
+  claim flags_why_pay_is_lost(result, periods, terms, ledger)
   claim flags_lost_pay(result, ledger)
+  claim every finding in result { not finding.span.is_empty() }
 
   unpaid = ledger.charges.filter(it => it.unpaid > 0).map(it => (it.leave.parent, it.leave.day))
   days = extent(periods).joined(terms.recovery)
@@ -110,6 +142,7 @@ pub fn check(periods: [Placed], terms: Terms, ledger: Ledger) -> List<Finding> {
 
 // What must be fixed comes first, and then the rest, each in the order of their days.
 fn Facts.findings(self) -> List<Finding> {
+  claim every finding in result { not finding.span.is_empty() }
   claim every issue: Issue, day: Int {
     is_flagged(result, issue, day) == (@days.has(day) and @has(issue, day))
   }
@@ -128,7 +161,7 @@ fn Facts.findings(self) -> List<Finding> {
 }
 
 fn Facts.runs_of(self, issue: Issue) -> List<Finding> {
-  claim every run in result { run.issue == issue }
+  claim every run in result { run.issue == issue and not run.span.is_empty() }
   claim every day: Int {
     is_flagged(result, issue, day) == (@days.has(day) and @has(issue, day))
   }

@@ -61,3 +61,13 @@ test "the days past the end of the allowances are flagged" {
   expect found([(:mother, :after_birth(0, 157), 100)])
     == [(:out_of_days(:mother), dates("2028-01-10", "2028-01-11"))]
 }
+
+test "either parent's leave is too late from the third birthday, even with no paid days left" {
+  parent = each(Parent.mother, Parent.partner)
+  issues = found([recovery, (parent, :after_birth(30, 756), 100)])
+  ran_out = if parent == :mother { "2028-01-10" } else { "2028-02-21" }
+  expect issues == [
+    (:too_late(parent), dates("2030-06-07", "2030-06-10")),
+    (:out_of_days(parent), dates(ran_out, "2030-06-06")),
+  ]
+}
