@@ -11,8 +11,19 @@ type Kind = until_birth | after_birth | fixed
 type Start = Int where 0 <= it <= 200
 type Days = Int where 1 <= it <= 200
 type Shift = Int where -126 <= it <= 21
-type DayOfWeek = Int where 0 <= it <= 6
-data Request { parent: Parent, kind: Kind, start: Start, days: Days, share: Share }
+type DayOfYear = Int where 0 <= it <= 365
+
+// A request's start is counted from near one of the scheme's edges. That's so many weekdays after
+// the birth for a tied period, and so many days after the due date for a fixed one.
+table Edge       | after_birth: Int | after_due: Int {
+  opening        | 0                | -140
+  birth          | 0                | -40
+  second_year    | 200              | 300
+  last_months    | 585              | 900
+  third_birthday | 780              | 1090
+}
+
+data Request { parent: Parent, kind: Kind, edge: Edge, start: Start, days: Days, share: Share }
 type Requests = List<Request> where it.size <= 6
 
 fn plus(date: Date, days: Int) -> Date { date.plus_days(days) else panic("it's in range") }
@@ -21,11 +32,14 @@ fn weekdays(first: Date, last: Date) -> List<Date> {
   first.through(last).filter(it => it.weekday() <= 5)
 }
 
+fn Request.offset(self) -> Int { min(@edge.after_birth + @start, 785) }
+fn Request.first(self, due: Date) -> Date { plus(due, @edge.after_due + @start) }
+
 fn Request.timing(self, due: Date) -> Timing {
   match @kind {
     :until_birth => :until_birth(@start)
-    :after_birth => :after_birth(@start, @days)
-    :fixed => :fixed(plus(due, @start - 40), plus(due, @start - 40 + @days))
+    :after_birth => :after_birth(@offset(), @days)
+    :fixed => :fixed(@first(due), plus(@first(due), @days))
   }
 }
 
@@ -35,8 +49,8 @@ fn Request.dates(self, due: Date, born: Date) -> List<Date> {
       lead = weekdays(plus(due, -300), plus(due, -1)).reversed()
       (lead[..@start] + weekdays(due, born)).filter(date => date < born)
     }
-    :after_birth => weekdays(born, plus(born, 600))[@start..@start + @days]
-    :fixed => weekdays(plus(due, @start - 40), plus(due, @start - 40 + @days))
+    :after_birth => weekdays(born, plus(born, 1400))[@offset()..@offset() + @days]
+    :fixed => weekdays(@first(due), plus(@first(due), @days))
   }
 }
 
@@ -66,7 +80,7 @@ fn model(requests: [Request], rate: Rate, due: Date, born: Date) -> Books {
 
   last_day = asked.keys().map(it => it.0).max() else born
   var books = Books {}
-  for date in weekdays(plus(due, -300), plus(due, 600)) {
+  for date in weekdays(plus(due, -300), max(last_day, plus(born, 42))) {
     var together = 0
     for parent in Parent.all {
       shares = asked.get((date, parent)) else []
@@ -81,9 +95,15 @@ fn model(requests: [Request], rate: Rate, due: Date, born: Date) -> Books {
 
       if shares.size > 1 { books.flags.add((date, :asked_twice(parent))) }
       if amounts[4] > 0 {
-        books.flags.add(
-          (date, if sources.is_empty() { :too_early(parent) } else { :out_of_days(parent) })
-        )
+        issue: Issue = if has_turned_three(born, date) {
+          :too_late(parent)
+        } else if sources.is_empty() {
+          :too_early(parent)
+        } else {
+          :out_of_days(parent)
+        }
+
+        books.flags.add((date, issue))
       }
 
       if parent == :mother and share < 100 and born <= date < plus(born, 42) {
@@ -95,7 +115,7 @@ fn model(requests: [Request], rate: Rate, due: Date, born: Date) -> Books {
     }
 
     if together > 100 { books.flags.add((date, :both_home)) }
-    if together < 100 and plus(born, 42) <= date <= last_day {
+    if together < 100 and plus(born, 42) <= date <= last_day and not has_turned_three(born, date) {
       books.flags.add((date, if together == 0 { :nobody_home } else { :partly_covered }))
     }
   }
@@ -103,7 +123,13 @@ fn model(requests: [Request], rate: Rate, due: Date, born: Date) -> Books {
   books
 }
 
+fn has_turned_three(born: Date, date: Date) -> Bool {
+  day = if born.month == 2 and born.day == 29 { 28 } else { Int(born.day) }
+  (Int(date.year), Int(date.month), Int(date.day)) >= (Int(born.year) + 3, Int(born.month), day)
+}
+
 fn sources_for(parent: Parent, date: Date, due: Date, born: Date) -> List<Int> {
+  if has_turned_three(born, date) { return [] }
   if date >= born {
     return if parent == :mother { [1, 3] } else { [2, 3] }
   }
@@ -129,23 +155,52 @@ fn books_of(outcome: Outcome) -> Books {
   books
 }
 
-test "the charges and the flags agree with the model" (
-  drawn: Requests,
-  rate: Rate,
-  day_of_week: DayOfWeek,
-  shift: Shift,
-) {
-  set_time_limit(120s)
-  due = plus(due_date, day_of_week)
-  requests = drawn.filter(request => request.is_possible(due))
+fn expect_agreement(requests: [Request], rate: Rate, due: Date, born: Date) {
   var plan = Plan(due)
   plan.rate = rate
   for request in requests {
     plan.add_period(request.parent, request.timing(due), request.share)
   }
 
-  actual = books_of(work_out(plan, plus(due, shift)))
-  expected = model(requests, rate, due, plus(due, shift))
+  worked = work_out(plan, born)
+  (actual, expected) = (books_of(worked), model(requests, rate, due, born))
   expect actual.charges == expected.charges
   expect actual.flags == expected.flags
+
+  // Each unbroken run of days with an issue is one finding, so "3 to fix" counts none twice.
+  var runs = 0
+  for (date, issue) in expected.flags {
+    previous = plus(date, if date.weekday() == 1 { -3 } else { -1 })
+    if not expected.flags.has((previous, issue)) { runs += 1 }
+  }
+
+  expect worked.findings.size == runs
+}
+
+test "the charges and the flags agree with the model" (
+  drawn: Requests,
+  rate: Rate,
+  day_of_year: DayOfYear,
+  shift: Shift,
+) {
+  set_time_limit(120s)
+  due = plus(due_date, day_of_year)
+  expect_agreement(drawn.filter(it => it.is_possible(due)), rate, due, plus(due, shift))
+}
+
+// These births are from February 24 to March 4, 2028, so one is on a leap day.
+test "they agree on leave that crosses the third birthday, whichever day that is" {
+  born = plus(due_date, each(262..272))
+  request = Request {
+    parent: each(Parent.mother, Parent.partner),
+    kind: each(Kind.after_birth, Kind.fixed),
+    edge: :third_birthday,
+    start: 0,
+    days: 10,
+    share: 60,
+  }
+
+  expect_agreement([request], :full, born, born)
+  dates = request.dates(born, born)
+  expect 0 < dates.count(date => has_turned_three(born, date)) < dates.size
 }
