@@ -77,13 +77,11 @@ pub spec fn has_leave_from(periods: [Placed], day: Int) -> Bool {
 
 // An overlap or a gap is flagged on each day that has one, and on no other.
 pub spec fn flags_overlaps_and_gaps(findings: [Finding], periods: [Placed], terms: Terms) -> Bool {
-  every day: Int {
+  every parent: Parent, day: Int {
     cover = share_on(periods, :mother, day) + share_on(periods, :partner, day)
     is_between = terms.recovery.end <= day < terms.expiry and has_leave_from(periods, day)
-    is_flagged(findings, :asked_twice(:mother), day)
-        == (periods.count(it => it.covers(:mother, day)) > 1)
-      and is_flagged(findings, :asked_twice(:partner), day)
-        == (periods.count(it => it.covers(:partner, day)) > 1)
+    is_flagged(findings, :asked_twice(parent), day)
+        == (periods.count(it => it.covers(parent, day)) > 1)
       and is_flagged(findings, :both_home, day) == (cover > 100)
       and is_flagged(findings, :nobody_home, day) == (is_between and cover == 0)
       and is_flagged(findings, :partly_covered, day) == (is_between and 0 < cover < 100)
@@ -124,6 +122,50 @@ pub spec fn flags_lost_pay(findings: [Finding], ledger: Ledger) -> Bool {
       or is_flagged(findings, :out_of_days(parent), day)
       or is_flagged(findings, :too_early(parent), day)
       or is_flagged(findings, :too_late(parent), day)
+  }
+}
+
+// What README.md says has to be fixed. This goes by the periods, and not by any finding or by
+// `must_be_fixed`.
+pub spec fn breaks_the_scheme(periods: [Placed], terms: Terms, parent: Parent, day: Int) -> Bool {
+  periods.count(it => it.covers(parent, day)) > 1
+    or (is_on_leave(periods, parent, day)
+      and not (first_day_for(parent, terms) <= day < terms.expiry))
+    or (parent == :mother and terms.recovery.has(day) and share_on(periods, parent, day) < 100)
+}
+
+pub spec fn keeps_to_the_scheme(periods: [Placed], terms: Terms) -> Bool {
+  every parent: Parent, day: Int { not breaks_the_scheme(periods, terms, parent, day) }
+}
+
+pub proof fn only_breaches_must_be_fixed(
+  findings: [Finding],
+  periods: [Placed],
+  terms: Terms,
+  ledger: Ledger,
+) {
+  require flags_overlaps_and_gaps(findings, periods, terms)
+  require flags_why_pay_is_lost(findings, periods, terms, ledger)
+  require every finding in findings { not finding.span.is_empty() }
+  claim (findings.count(it => it.issue.must_be_fixed()) == 0) == keeps_to_the_scheme(periods, terms)
+
+  if findings.first_where(it => it.issue.must_be_fixed()) is some(finding) {
+    day = finding.span.start
+    prove is_flagged(findings, finding.issue, day)
+    match finding.issue {
+      :asked_twice(parent) | :too_early(parent) | :too_late(parent) => {
+        prove breaks_the_scheme(periods, terms, parent, day) by { cases parent }
+      }
+      else => { prove breaks_the_scheme(periods, terms, :mother, day) }
+    }
+  } else {
+    prove every parent: Parent, day: Int { not breaks_the_scheme(periods, terms, parent, day) } by {
+      prove not is_flagged(findings, :asked_twice(parent), day)
+      prove not is_flagged(findings, :too_early(parent), day)
+      prove not is_flagged(findings, :too_late(parent), day)
+      prove not is_flagged(findings, :short_recovery, day)
+      cases parent
+    }
   }
 }
 

@@ -36,11 +36,13 @@ pub fn work_out(plan: Plan, born: Date) -> Outcome {
   claim flags_why_pay_is_lost(result.findings, result.placed, result.terms, result.ledger)
   claim flags_lost_pay(result.findings, result.ledger)
   claim every finding in result.findings { not finding.span.is_empty() }
+  claim (result.problem_count() == 0) == checks.keeps_to_the_scheme(result.placed, result.terms)
 
   terms = scheme.terms(plan.rate, plan.due, born)
   placed = plan.periods.map(period => period.place(plan.due, born))
   ledger = charge_all(placed, terms)
   findings = check(placed, terms, ledger)
+  proof checks.only_breaches_must_be_fixed(findings, placed, terms, ledger)
   Outcome { born, terms, placed, ledger, findings }
 }
 

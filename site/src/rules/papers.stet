@@ -1,8 +1,9 @@
 // What goes in the notices to employers, and what has to be done before any paper is final.
 import time { Date }
 import ./calendar { Span, add_days, date_of }
+import ./checks { keeps_to_the_scheme }
 import ./leave_days { extent }
-import ./outcome { Outcome }
+import ./outcome { work_out }
 import ./periods { Period }
 import ./plan { Hours, Job, Plan }
 import ./scheme { Parent, Share, notice_weeks, whole_day }
@@ -21,6 +22,12 @@ pub fn notices(plan: Plan) -> List<Notice> {
 }
 
 fn notices_from(plan: Plan, parent: Parent) -> List<Notice> {
+  claim if takes_leave(plan, parent) {
+    result.map(it => it.job) == plan.person(parent).jobs
+  } else {
+    result.is_empty()
+  }
+
   periods = applied_for(plan).filter(period => period.parent == parent)
   if periods.is_empty() { return [] }
   leave = extent(periods.map(period => period.place(plan.due, plan.birth())))
@@ -37,20 +44,45 @@ pub fn hours_at_work(job: Job, share: Share) -> Hours {
 
 pub type Obstacle = no_name(Parent) | no_employer(Parent) | problems(Int)
 
-// The papers are drafts for as long as there are any of these.
-pub fn obstacles(plan: Plan, worked: Outcome) -> List<Obstacle> {
-  claim if result.is_empty() {
-    every finding in worked.findings { not finding.issue.must_be_fixed() }
+pub spec fn takes_leave(plan: Plan, parent: Parent) -> Bool {
+  plan.periods.any(period => period.parent == parent and not plan.span_of(period.timing).is_empty())
+}
+
+pub spec fn lacks_an_employer(plan: Plan, parent: Parent) -> Bool {
+  takes_leave(plan, parent) and plan.person(parent).jobs.any(job => job.employer.is_blank())
+}
+
+// The papers are drafts for as long as there are any of these. This works the plan out itself, so
+// that no caller can have it judged by a date that's only being tried.
+pub fn obstacles(plan: Plan) -> List<Obstacle> {
+  claim every parent: Parent {
+    result.has(:no_name(parent)) == plan.person(parent).name.is_blank()
+      and result.has(:no_employer(parent)) == lacks_an_employer(plan, parent)
   }
 
-  var found = List<Obstacle>()
-  for parent in Parent.all {
-    if plan.person(parent).name.is_blank() { found.push(:no_name(parent)) }
-    if notices_from(plan, parent).any(it => it.job.employer.is_blank()) {
-      found.push(:no_employer(parent))
+  spec worked = work_out(plan, plan.birth())
+  claim result.any(it => it is :problems(_)) == not keeps_to_the_scheme(worked.placed, worked.terms)
+
+  var found = missing_details(plan, :mother) + missing_details(plan, :partner)
+  problems = work_out(plan, plan.birth()).problem_count()
+  if problems > 0 { found.push(:problems(problems)) }
+  found
+}
+
+fn missing_details(plan: Plan, parent: Parent) -> List<Obstacle> {
+  claim every obstacle: Obstacle {
+    result.has(obstacle) == match obstacle {
+      :no_name(whose) => whose == parent and plan.person(parent).name.is_blank()
+      :no_employer(whose) => whose == parent and lacks_an_employer(plan, parent)
+      :problems(_) => false
     }
   }
 
-  if worked.problem_count() > 0 { found.push(:problems(worked.problem_count())) }
+  var found = List<Obstacle>()
+  if plan.person(parent).name.is_blank() { found.push(:no_name(parent)) }
+  if notices_from(plan, parent).any(it => it.job.employer.is_blank()) {
+    found.push(:no_employer(parent))
+  }
+
   found
 }

@@ -1,5 +1,5 @@
-import ./fixtures { date, due_date, plan_with }
-import ./outcome { work_out }
+import ./fixtures { date, due_date, fixed, plan_with }
+import ./periods { Timing }
 import ./plan { example }
 
 test "each employer hears of its own employee's periods, and no others" {
@@ -21,6 +21,41 @@ expect hours_at_work(Job { hours: 37.5 }, 33) == 25.13
 
 test "only a parent who takes leave has to name an employer" {
   plan = plan_with([(:mother, :after_birth(0, 29), 100)])
-  expect obstacles(plan, work_out(plan, due_date))
+  expect obstacles(plan)
     == [:no_name(:mother), :no_employer(:mother), :no_name(:partner), :problems(1)]
+}
+
+fn obstacles_after_adding(parent: Parent, timing: Timing, share: Share) -> List<Obstacle> {
+  var plan = example(due_date)
+  plan.add_period(parent, timing, share)
+  obstacles(plan)
+}
+
+test obstacles_after_adding {
+  // One day that breaks the scheme holds the papers back.
+  :mother, :after_birth(169, 1), 1                => [:problems(1)]
+  :partner, :after_birth(9, 1), 1                 => [:problems(1)]
+  :mother, fixed("2027-03-12", "2027-03-12"), 1   => [:problems(1)]
+  :partner, fixed("2027-06-04", "2027-06-04"), 1  => [:problems(1)]
+  :mother, fixed("2030-06-07", "2030-06-07"), 1   => [:problems(1)]
+  :partner, fixed("2030-06-07", "2030-06-07"), 1  => [:problems(1)]
+
+  // The first and last days of the scheme don't, and nor do gaps, both at home or unpaid days.
+  :mother, fixed("2027-03-15", "2027-03-15"), 100 => []
+  :mother, fixed("2030-06-06", "2030-06-06"), 50  => []
+  :mother, :after_birth(170, 100), 100            => []
+}
+
+test "papers that were ready are drafts again if the real birth makes periods overlap" {
+  var plan = example(due_date)
+  expect obstacles(plan) == []
+  plan.set_dates(due_date, date("2027-06-08"))
+  expect obstacles(plan) == [:problems(1)]
+}
+
+test "spaces aren't a name, and a second job needs its employer too" {
+  var plan = example(due_date)
+  plan.partner.name = "  "
+  plan.partner.jobs[1].employer = " "
+  expect obstacles(plan) == [:no_name(:partner), :no_employer(:partner)]
 }

@@ -63,6 +63,11 @@ pub fn Plan.person(self, parent: Parent) -> edit Person {
   }
 }
 
+// The claims on the papers go by `person`.
+pub proof fn each_parent_has_their_own_details(plan: Plan) {
+  claim plan.person(:mother) == plan.mother and plan.person(:partner) == plan.partner
+}
+
 // The earliest and the latest due dates that `set_dates` would take with the birth as it is.
 pub fn Plan.due_date_limits(self) -> (Date, Date) {
   born = @born else return (first_plan_date, last_plan_date)

@@ -16,7 +16,7 @@ pub view PapersStep() {
   live notices = papers.notices(state.current)
   live selected = if @chosen <= @notices.size { @chosen } else { 0 }
   live open_notice = @notices.get(@selected - 1)
-  live obstacles = papers.obstacles(state.current, state.planned)
+  live obstacles = papers.obstacles(state.current)
   live is_draft = not @obstacles.is_empty()
 
   <div class="desk">
