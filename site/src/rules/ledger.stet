@@ -138,6 +138,15 @@ pub fn Cost.total(self) -> Int { @paid.total() + @unpaid }
 // Each allowance that pays something, in the order that they're drawn on, and then none for
 // whatever is unpaid.
 pub fn Cost.parts(self) -> List<(Allowance?, Int)> {
+  claim every (source, amount) in result {
+    amount > 0 and amount == if source is some(allowance) { @paid.of(allowance) } else { @unpaid }
+  }
+
+  claim if has_no_debt(@paid) and @unpaid >= 0 {
+    result.sum(it => it.1)
+      == @paid.before_birth + @paid.mother + @paid.partner + @paid.shared + @unpaid
+  }
+
   var parts = Allowance.all.map(allowance => (some(allowance), @paid.of(allowance)))
   parts.push((none, @unpaid))
   parts.filter(((_, amount)) => amount > 0)
@@ -145,15 +154,27 @@ pub fn Cost.parts(self) -> List<(Allowance?, Int)> {
 
 pub fn Charge.cost(self) -> Cost { Cost { paid: @paid, unpaid: @unpaid } }
 
+pub spec fn is_sum_of(cost: Cost, charges: [Charge]) -> Bool {
+  cost.unpaid == charges.sum(it => it.unpaid) and every allowance: Allowance {
+    cost.paid.of(allowance) == charges.sum(it => it.paid.of(allowance))
+  }
+}
+
 pub fn Ledger.cost_of_period(self, id: Int) -> Cost {
+  claim is_sum_of(result, @charges.filter(charge => charge.leave.period_id == id))
+
   add_up(@charges.filter(charge => charge.leave.period_id == id))
 }
 
 pub fn Ledger.cost_of_parent(self, parent: Parent) -> Cost {
+  claim is_sum_of(result, @charges.filter(charge => charge.leave.parent == parent))
+
   add_up(@charges.filter(charge => charge.leave.parent == parent))
 }
 
 fn add_up(charges: [Charge]) -> Cost {
+  claim is_sum_of(result, charges)
+
   Cost {
     paid: Amounts {
       before_birth: charges.sum(it => it.paid.before_birth),

@@ -17,6 +17,7 @@ pub type Outcome {
   pub readonly ledger: Ledger,
   pub readonly findings: List<Finding>,
 }
+  claim balances(@ledger, @terms.granted)
 
 // Nothing is carried over from another date, so fixed periods are charged and checked afresh too.
 pub fn work_out(plan: Plan, born: Date) -> Outcome {
@@ -24,7 +25,6 @@ pub fn work_out(plan: Plan, born: Date) -> Outcome {
   claim result.terms == scheme.terms(plan.rate, plan.due, born)
   claim result.placed == plan.periods.map(period => period.place(plan.due, born))
   claim charges_each_day_once(result.ledger, result.placed)
-  claim balances(result.ledger, result.terms.granted)
   claim every charge in result.ledger.charges { spares_the_other_parent(charge) }
   claim every charge in result.ledger.charges { keeps_to_open_allowances(charge, result.terms) }
   claim every charge in result.ledger.charges {

@@ -13,6 +13,11 @@ pub data Notice { parent: Parent, job: Job, periods: List<Period>, leave: Span }
 
 // The periods that are applied for, in order. One that the birth has left with no days isn't.
 pub fn applied_for(plan: Plan) -> List<Period> {
+  claim is_permutation(result, plan.periods.filter(it => not plan.span_of(it.timing).is_empty()))
+  claim every at in 1..result.size {
+    plan.span_of(result[at - 1].timing).start <= plan.span_of(result[at].timing).start
+  }
+
   plan.periods_in_order().filter(period => not plan.span_of(period.timing).is_empty())
 }
 

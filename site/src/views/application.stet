@@ -1,9 +1,8 @@
 // The one application that both parents sign.
 import fields { Fields }
 import extra/data_table { column }
-import ../rules/papers { applied_for }
-import ../rules/periods { Period }
-import ../rules/scheme { Allowance, Parent }
+import ../rules/application { Row, Total, figures }
+import ../rules/scheme { Parent }
 import ../state
 import ../words
 import ./paper { Paper, Signatures, certainty, or_blank }
@@ -15,6 +14,7 @@ PeriodRow is Fields
 AllowanceRow is Fields
 
 pub view Application(is_draft: Bool) {
+  live applied = figures(state.current)
   plan = state.current
 
   <Paper title="Application for parental leave" is_draft={is_draft}>
@@ -30,9 +30,9 @@ pub view Application(is_draft: Bool) {
       </div>
     </dl>
     <h3>"We apply for these periods"</h3>
-    <PeriodTable/>
+    <PeriodTable periods={@applied.rows}/>
     <h3>"Days from each allowance"</h3>
-    <AllowanceTable/>
+    <AllowanceTable totals={@applied.totals}/>
     <Signatures names={[plan.mother.name, plan.partner.name]}/>
   </Paper>
 }
@@ -52,14 +52,14 @@ view Applicant(parent: Parent) {
   </div>
 }
 
-view PeriodTable() {
+view PeriodTable(periods: [Row]) {
   live columns = [
     column("parent", "Parent", sortable: false),
     column("dates", "Dates", sortable: false),
     column("share", "Leave", sortable: false),
     column("charged", "Charged to", sortable: false, cell_class: "wrap"),
   ]
-  live rows = applied_for(state.current).map(period => period_row(period))
+  live rows = periods.map(row => period_row(row))
   live table = data_table.table(@rows, row => "{row.id}", @columns, one_page)
 
   <data_table.Table table={@table} label="Periods" class="applied" empty="No leave is planned yet.">
@@ -72,19 +72,19 @@ view PeriodTable() {
   </data_table.Table>
 }
 
-fn period_row(period: Period) -> PeriodRow {
-  parts = state.planned.ledger.cost_of_period(period.id).parts()
+fn period_row(row: Row) -> PeriodRow {
+  (period, parts) = (row.period, row.cost.parts())
   PeriodRow {
     id: period.id,
     parent: words.name(state.current, period.parent),
-    dates: words.dates(state.current.span_of(period.timing)),
+    dates: words.dates(row.span),
     certainty: certainty(period.timing),
     share: "{period.share}%",
     charged: parts.map(((source, amount)) => words.part(source, amount)).join(", "),
   }
 }
 
-view AllowanceTable() {
+view AllowanceTable(totals: [Total]) {
   live columns = [
     column("name", "Allowance", sortable: false),
     column("granted", "Granted", sortable: false, numeric: true),
@@ -92,19 +92,18 @@ view AllowanceTable() {
     column("partner", words.name(state.current, :partner), sortable: false, numeric: true),
     column("unused", "Unused", sortable: false, numeric: true),
   ]
-  live rows = Allowance.all.map(allowance => allowance_row(allowance))
+  live rows = totals.map(total => allowance_row(total))
   live table = data_table.table(@rows, row => row.name, @columns, one_page)
 
   <data_table.Table table={@table} label="Allowances" class="totals"/>
 }
 
-fn allowance_row(allowance: Allowance) -> AllowanceRow {
-  ledger = state.planned.ledger
+fn allowance_row(total: Total) -> AllowanceRow {
   AllowanceRow {
-    name: words.allowance(state.current, allowance),
-    granted: words.number(state.planned.terms.granted.of(allowance)),
-    mother: words.number(ledger.cost_of_parent(:mother).paid.of(allowance)),
-    partner: words.number(ledger.cost_of_parent(:partner).paid.of(allowance)),
-    unused: words.number(ledger.left.of(allowance)),
+    name: words.allowance(state.current, total.allowance),
+    granted: words.number(total.granted),
+    mother: words.number(total.mother),
+    partner: words.number(total.partner),
+    unused: words.number(total.unused),
   }
 }

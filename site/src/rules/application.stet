@@ -1,0 +1,101 @@
+// The figures in the application: a row for each period, and the totals for each allowance.
+import ./calendar { Span }
+import ./leave_days { LeaveDay, was_requested }
+import ./ledger { Charge, Cost, is_sum_of }
+import ./outcome { Outcome, work_out }
+import ./papers { applied_for }
+import ./periods { Period, Placed }
+import ./plan { Plan }
+import ./scheme { Allowance, Parent }
+
+part proofs/application
+
+pub data Row { period: Period, span: Span, cost: Cost }
+
+// What each parent takes of one allowance, in hundredths of a day.
+pub data Total { allowance: Allowance, granted: Int, mother: Int, partner: Int, unused: Int }
+
+pub data Figures { rows: List<Row>, totals: List<Total> }
+
+pub spec fn charges_for(period: Period, charges: [Charge]) -> [Charge] {
+  charges.filter(charge => charge.leave.period_id == period.id)
+}
+
+// Each period that has any days has one row, with its dates, and there are no other rows.
+pub spec fn lists_the_periods(rows: [Row], plan: Plan) -> Bool {
+  is_permutation(
+    rows.map(row => row.period),
+    plan.periods.filter(it => not plan.span_of(it.timing).is_empty()),
+  ) and every row in rows { row.span == plan.span_of(row.period.timing) }
+}
+
+// This day's charge is counted in just one row, which has its parent, its date and its share.
+pub spec fn has_one_row(leave: LeaveDay, rows: [Row]) -> Bool {
+  rows.count(row => row.period.id == leave.period_id) == 1 and every row in rows {
+    if row.period.id == leave.period_id {
+      row.period.parent == leave.parent
+        and row.period.share == leave.share
+        and row.span.has(leave.day)
+    }
+  }
+}
+
+pub spec fn spent(charges: [Charge], parent: Parent, allowance: Allowance) -> Int {
+  charges.filter(it => it.leave.parent == parent).sum(it => it.paid.of(allowance))
+}
+
+pub spec fn accounts_for(total: Total, worked: Outcome) -> Bool {
+  total.granted == worked.terms.granted.of(total.allowance)
+    and total.mother == spent(worked.ledger.charges, :mother, total.allowance)
+    and total.partner == spent(worked.ledger.charges, :partner, total.allowance)
+    and total.mother + total.partner + total.unused == total.granted
+    and total.unused >= 0
+}
+
+// This works the plan out itself, so that a date that's only being tried can't get into it.
+pub fn figures(plan: Plan) -> Figures {
+  spec planned = work_out(plan, plan.birth())
+  claim result.rows.map(row => row.period) == applied_for(plan)
+  claim lists_the_periods(result.rows, plan)
+  claim every charge in planned.ledger.charges { has_one_row(charge.leave, result.rows) }
+  claim every row in result.rows {
+    is_sum_of(row.cost, charges_for(row.period, planned.ledger.charges))
+  }
+
+  claim result.totals.map(it => it.allowance)
+    == [Allowance.before_birth, :mother, :partner, :shared]
+  claim every total in result.totals { accounts_for(total, planned) }
+
+  worked = work_out(plan, plan.birth())
+  rows = applied_for(plan).map(period => Row {
+    period,
+    span: plan.span_of(period.timing),
+    cost: worked.ledger.cost_of_period(period.id),
+  })
+
+  prove rows.map(row => row.period) == applied_for(plan)
+  prove lists_the_periods(rows, plan)
+  prove every charge in worked.ledger.charges { has_one_row(charge.leave, rows) } by {
+    a_charge_has_one_row(plan, worked.placed, rows, charge.leave)
+  }
+
+  Figures { rows, totals: Allowance.all.map(allowance => total_for(worked, allowance)) }
+}
+
+fn total_for(worked: Outcome, allowance: Allowance) -> Total {
+  claim result.allowance == allowance and accounts_for(result, worked)
+
+  proof the_parents_spend_it_all(worked.ledger.charges, allowance)
+  prove worked.ledger.left.of(allowance) + worked.ledger.charges.sum(it => it.paid.of(allowance))
+      == worked.terms.granted.of(allowance) by {
+    cases allowance
+  }
+
+  Total {
+    allowance,
+    granted: worked.terms.granted.of(allowance),
+    mother: worked.ledger.cost_of_parent(:mother).paid.of(allowance),
+    partner: worked.ledger.cost_of_parent(:partner).paid.of(allowance),
+    unused: worked.ledger.left.of(allowance),
+  }
+}
