@@ -1,7 +1,8 @@
 // The figures in the application: a row for each period, and the totals for each allowance.
 import ./calendar { Span }
-import ./leave_days { LeaveDay, was_requested }
-import ./ledger { Charge, Cost, is_sum_of }
+import ./checks { keeps_to_the_scheme }
+import ./leave_days { LeaveDay, is_on_leave, was_requested }
+import ./ledger { Charge, Cost, charges_each_day_once, is_sum_of }
 import ./outcome { Outcome, work_out }
 import ./papers { applied_for }
 import ./periods { Period, Placed }
@@ -40,6 +41,20 @@ pub spec fn has_one_row(leave: LeaveDay, rows: [Row]) -> Bool {
   }
 }
 
+// What the rows take from each allowance, and leave unpaid, is just what all the charges do.
+pub spec fn rows_add_up(rows: [Row], charges: [Charge]) -> Bool {
+  rows.sum(row => row.cost.unpaid) == charges.sum(it => it.unpaid) and every allowance: Allowance {
+    rows.sum(row => row.cost.paid.of(allowance)) == charges.sum(it => it.paid.of(allowance))
+  }
+}
+
+// This is the sum that a parent would check by hand, and it doesn't go by the charges.
+pub spec fn costs_its_days_times_its_share(row: Row) -> Bool {
+  paid = row.cost.paid
+  paid.before_birth + paid.mother + paid.partner + paid.shared + row.cost.unpaid
+    == (row.span.end - row.span.start) * row.period.share
+}
+
 pub spec fn spent(charges: [Charge], parent: Parent, allowance: Allowance) -> Int {
   charges.filter(it => it.leave.parent == parent).sum(it => it.paid.of(allowance))
 }
@@ -62,6 +77,11 @@ pub fn figures(plan: Plan) -> Figures {
     is_sum_of(row.cost, charges_for(row.period, planned.ledger.charges))
   }
 
+  claim rows_add_up(result.rows, planned.ledger.charges)
+  claim if keeps_to_the_scheme(planned.placed, planned.terms) {
+    every row in result.rows { costs_its_days_times_its_share(row) }
+  }
+
   claim result.totals.map(it => it.allowance)
     == [Allowance.before_birth, :mother, :partner, :shared]
   claim every total in result.totals { accounts_for(total, planned) }
@@ -77,6 +97,15 @@ pub fn figures(plan: Plan) -> Figures {
   prove lists_the_periods(rows, plan)
   prove every charge in worked.ledger.charges { has_one_row(charge.leave, rows) } by {
     a_charge_has_one_row(plan, worked.placed, rows, charge.leave)
+  }
+
+  proof no_row_is_missed(rows, worked.ledger.charges)
+  prove every row in rows {
+    if keeps_to_the_scheme(worked.placed, worked.terms) { costs_its_days_times_its_share(row) }
+  } by {
+    prove applied_for(plan).has(row.period)
+    prove plan.periods.has(row.period)
+    a_lone_period_costs_all_its_days(worked, row.period.place(plan.due, plan.birth()), row)
   }
 
   Figures { rows, totals: Allowance.all.map(allowance => total_for(worked, allowance)) }

@@ -49,3 +49,136 @@ proof fn a_charge_has_one_row(plan: Plan, placed: [Placed], rows: [Row], leave: 
     prove every row in rows { row.period.id != id or row.period == period }
   }
 }
+
+// `of_charge` picks one figure from a charge, and `of_row` the same one from a row.
+proof fn a_figure_adds_up(
+  rows: [Row],
+  charges: [Charge],
+  of_row: fn(Row) -> Int,
+  of_charge: fn(Charge) -> Int,
+) {
+  require every charge in charges {
+    rows.count(row => row.period.id == charge.leave.period_id) == 1
+  }
+
+  require every row in rows {
+    of_row(row) == charges_for(row.period, charges).sum(of_charge)
+  }
+
+  claim rows.sum(of_row) == charges.sum(of_charge)
+
+  prove every charge in charges {
+    of_charge(charge) == rows.sum(row => if row.period.id == charge.leave.period_id {
+      of_charge(charge)
+    } else {
+      0
+    })
+  } by {
+    counts_once_a_row(rows, charge.leave.period_id, of_charge(charge))
+  }
+
+  prove every row in rows {
+    of_row(row) == charges.sum(charge => if row.period.id == charge.leave.period_id {
+      of_charge(charge)
+    } else {
+      0
+    })
+  } by {
+    filter_sum(charges, charge => charge.leave.period_id == row.period.id, of_charge)
+  }
+
+  sum_by_rows_or_columns(
+    rows,
+    charges,
+    (row, charge) => if row.period.id == charge.leave.period_id { of_charge(charge) } else { 0 },
+    of_row,
+    of_charge,
+  )
+}
+
+proof fn counts_once_a_row(rows: [Row], id: Int, amount: Int) {
+  claim rows.sum(row => if row.period.id == id { amount } else { 0 })
+    == amount * rows.count(row => row.period.id == id)
+}
+
+proof fn no_row_is_missed(rows: [Row], charges: [Charge]) {
+  require every charge in charges { has_one_row(charge.leave, rows) }
+  require every row in rows { is_sum_of(row.cost, charges_for(row.period, charges)) }
+  claim rows_add_up(rows, charges)
+
+  a_figure_adds_up(rows, charges, row => row.cost.unpaid, it => it.unpaid)
+  prove every allowance: Allowance {
+    rows.sum(row => row.cost.paid.of(allowance)) == charges.sum(it => it.paid.of(allowance))
+  } by {
+    a_figure_adds_up(rows, charges, row => row.cost.paid.of(allowance), it => it.paid.of(allowance))
+  }
+}
+
+// If each day of a stretch has one charge, the stretch has as many charges as days.
+proof fn one_charge_a_day(charges: [Charge], start: Int, end: Int) {
+  require start <= end
+  require every day in start..end { charges.count(it => it.leave.day == day) == 1 }
+  claim charges.count(it => start <= it.leave.day < end) == end - start
+  decreases end - start
+
+  if start < end {
+    one_charge_a_day(charges, start, end - 1)
+    prove charges.count(it => start <= it.leave.day < end)
+      == charges.count(it => start <= it.leave.day < end - 1)
+        + charges.count(it => it.leave.day == end - 1)
+  }
+}
+
+proof fn equal_shares_multiply(cost: Cost, charges: [Charge], share: Int) {
+  require is_sum_of(cost, charges)
+  require every charge in charges { charge.leave.share == share }
+  claim cost.paid.before_birth
+      + cost.paid.mother
+      + cost.paid.partner
+      + cost.paid.shared
+      + cost.unpaid
+    == charges.size * share
+
+  prove charges.sum(it => it.paid.of(:before_birth))
+      + charges.sum(it => it.paid.of(:mother))
+      + charges.sum(it => it.paid.of(:partner))
+      + charges.sum(it => it.paid.of(:shared))
+      + charges.sum(it => it.unpaid)
+    == charges.size * share
+}
+
+proof fn a_lone_period_costs_all_its_days(worked: Outcome, period: Placed, row: Row) {
+  require keeps_to_the_scheme(worked.placed, worked.terms)
+  require charges_each_day_once(worked.ledger, worked.placed)
+  require worked.placed.has(period) and not period.span.is_empty()
+  require every other in worked.placed { other.id != period.id or other == period }
+  require period.id == row.period.id
+    and period.span == row.span
+    and period.share == row.period.share
+  require is_sum_of(row.cost, charges_for(row.period, worked.ledger.charges))
+  claim costs_its_days_times_its_share(row)
+
+  own = charges_for(row.period, worked.ledger.charges)
+  (start, end) = (period.span.start, period.span.end)
+  prove every charge in own {
+    period.covers(charge.leave.parent, charge.leave.day) and charge.leave.share == period.share
+  }
+
+  prove every day in start..end { own.count(it => it.leave.day == day) == 1 } by {
+    prove not checks.breaks_the_scheme(worked.placed, worked.terms, period.parent, day)
+    prove is_on_leave(worked.placed, period.parent, day)
+    prove every other in worked.placed { not other.covers(period.parent, day) or other == period }
+    prove every charge in worked.ledger.charges {
+      if charge.leave.day == day {
+        (charge.leave.parent == period.parent) == (charge.leave.period_id == period.id)
+      }
+    }
+
+    prove own.count(it => it.leave.day == day)
+      == worked.ledger.charges.count(it => it.leave.parent == period.parent and it.leave.day == day)
+  }
+
+  one_charge_a_day(own, start, end)
+  prove own.size == end - start
+  equal_shares_multiply(row.cost, own, period.share)
+}
