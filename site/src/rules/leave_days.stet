@@ -9,6 +9,8 @@ pub data LeaveDay { day: Int, parent: Parent, period_id: Int, share: Share }
 pub fn extent(periods: [Placed]) -> Span {
   claim every period in periods { result.holds(period.span) }
   claim result.is_empty() or periods.any(it => not it.span.is_empty() and it.span.end == result.end)
+  claim result.is_empty()
+    or periods.any(it => not it.span.is_empty() and it.span.start == result.start)
 
   var whole = Span { start: 0, end: 0 }
   for period in periods { whole = whole.joined(period.span) }

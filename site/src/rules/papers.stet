@@ -1,6 +1,6 @@
 // What goes in the notices to employers, and what has to be done before any paper is final.
 import time { Date }
-import ./calendar { Span, add_days, date_of }
+import ./calendar { Span, add_days, date_of, falls_on }
 import ./checks { keeps_to_the_scheme }
 import ./leave_days { extent }
 import ./outcome { work_out }
@@ -21,9 +21,35 @@ pub fn applied_for(plan: Plan) -> List<Period> {
   plan.periods_in_order().filter(period => not plan.span_of(period.timing).is_empty())
 }
 
+pub spec fn takes_leave(plan: Plan, parent: Parent) -> Bool {
+  plan.periods.any(period => period.parent == parent and not plan.span_of(period.timing).is_empty())
+}
+
+// A notice has each of its parent's periods once, and none of the other's. Its `leave` holds them
+// all, and starts and ends with one of them.
+pub spec fn has_just_its_parents_leave(notice: Notice, plan: Plan) -> Bool {
+  own = plan.periods.filter(
+    it => it.parent == notice.parent and not plan.span_of(it.timing).is_empty()
+  )
+  is_permutation(notice.periods, own)
+    and notice.periods.all(
+      it => notice.leave.start <= plan.span_of(it.timing).start
+        and plan.span_of(it.timing).end <= notice.leave.end
+    )
+    and notice.periods.any(it => plan.span_of(it.timing).start == notice.leave.start)
+    and notice.periods.any(it => plan.span_of(it.timing).end == notice.leave.end)
+}
+
 // One notice for each job of each parent who takes any leave.
 pub fn notices(plan: Plan) -> List<Notice> {
-  Parent.all.flat_map(parent => notices_from(plan, parent))
+  claim every parent: Parent {
+    jobs = result.filter(it => it.parent == parent).map(it => it.job)
+    if takes_leave(plan, parent) { jobs == plan.person(parent).jobs } else { jobs.is_empty() }
+  }
+
+  claim every notice in result { has_just_its_parents_leave(notice, plan) }
+
+  notices_from(plan, :mother) + notices_from(plan, :partner)
 }
 
 fn notices_from(plan: Plan, parent: Parent) -> List<Notice> {
@@ -33,25 +59,36 @@ fn notices_from(plan: Plan, parent: Parent) -> List<Notice> {
     result.is_empty()
   }
 
+  claim every notice in result {
+    notice.parent == parent and has_just_its_parents_leave(notice, plan)
+  }
+
   periods = applied_for(plan).filter(period => period.parent == parent)
   if periods.is_empty() { return [] }
   leave = extent(periods.map(period => period.place(plan.due, plan.birth())))
   plan.person(parent).jobs.map(job => Notice { parent, job, periods, leave })
 }
 
-pub fn Notice.hand_in_by(self) -> Date { add_days(@leave.first_date(), -notice_weeks * 7) }
-pub fn Notice.back_on(self) -> Date { date_of(@leave.end) }
+pub fn Notice.hand_in_by(self) -> Date {
+  claim result.day_number() + 28 == falls_on(@leave.start)
+
+  add_days(@leave.first_date(), -notice_weeks * 7)
+}
+
+pub fn Notice.back_on(self) -> Date {
+  claim result.day_number() == falls_on(@leave.end)
+
+  date_of(@leave.end)
+}
 
 // Leave takes the same share of each of a parent's jobs. This is to the nearest hundredth.
 pub fn hours_at_work(job: Job, share: Share) -> Hours {
+  claim -50 < result.units * 100 - job.hours.units * (100 - share) <= 50
+
   Hours.units((job.hours.units * (whole_day - share) + whole_day / 2) / whole_day)
 }
 
 pub type Obstacle = no_name(Parent) | no_employer(Parent) | problems(Int)
-
-pub spec fn takes_leave(plan: Plan, parent: Parent) -> Bool {
-  plan.periods.any(period => period.parent == parent and not plan.span_of(period.timing).is_empty())
-}
 
 pub spec fn lacks_an_employer(plan: Plan, parent: Parent) -> Bool {
   takes_leave(plan, parent) and plan.person(parent).jobs.any(job => job.employer.is_blank())

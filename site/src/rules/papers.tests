@@ -59,3 +59,9 @@ test "spaces aren't a name, and a second job needs its employer too" {
   plan.partner.jobs[1].employer = " "
   expect obstacles(plan) == [:no_name(:partner), :no_employer(:partner)]
 }
+
+test "a notice runs to the parent's last day, even if that's in a period that starts earlier" {
+  plan = plan_with([(:partner, :after_birth(10, 5), 100), (:partner, :after_birth(5, 20), 50)])
+  expect notices(plan).map(it => (it.parent, it.hand_in_by(), it.back_on()))
+    == [(Parent.partner, date("2027-05-17"), date("2027-07-12"))]
+}
