@@ -1,7 +1,7 @@
 // Compares a plan as it stands with the same plan for another date of birth.
 import time { Date }
 import ./calendar { Span }
-import ./checks { Finding }
+import ./checks { Finding, keeps_to_the_scheme }
 import ./outcome { Outcome, work_out }
 import ./plan { Plan }
 
@@ -9,6 +9,15 @@ import ./plan { Plan }
 pub type Movement = stays | moves(Int) | resizes(Int) | drops_out
 
 pub fn movement(was: Span, now: Span) -> Movement {
+  spec has_same_days = was == now or (was.end <= was.start and now.end <= now.start)
+  claim (result == :stays) == has_same_days
+  claim match result {
+    :stays => true
+    :moves(days) => now.start == was.start + days and now.end == was.end + days
+    :resizes(days) => days != 0 and now.end - now.start == was.length() + days > 0
+    :drops_out => now.end <= now.start
+  }
+
   if now.is_empty() {
     return if was.is_empty() { :stays } else { :drops_out }
   }
@@ -26,6 +35,8 @@ pub fn is_also_in(finding: Finding, worked: Outcome, other: Outcome) -> Bool {
 pub type Verdict = holds | needs_a_look | needs_fixing
 
 pub fn verdict(planned: Outcome, tried: Outcome) -> Verdict {
+  claim (result == :needs_fixing) == not keeps_to_the_scheme(tried.placed, tried.terms)
+
   if tried.problem_count() > 0 { return :needs_fixing }
   if tried.findings.all(it => is_also_in(it, tried, planned)) { :holds } else { :needs_a_look }
 }

@@ -1,10 +1,10 @@
 // What the tests of the rules and of the page share.
 import json
 import time { Date }
-import ./calendar { Span }
+import ./calendar { Span, add_days, date_of, weekday_from }
 import ./periods { Timing }
 import ./plan { Plan, example }
-import ./scheme { Parent, Share }
+import ./scheme { Parent, Rate, Share }
 
 pub fn date(text: Str) -> Date { Date.parse(text) else panic("that isn't a date") }
 
@@ -24,4 +24,27 @@ pub fn plan_with(requests: [(Parent, Timing, Share)]) -> Plan {
 // The example as it's saved, but with any two dates written over those of its fixed period.
 pub fn saved_with_dates(first: Str, last: Str) -> Text {
   json.encode(example(due_date)).replace(`"2028-01-31","2028-03-24"`, "\"{first}\",\"{last}\"")
+}
+
+type Start = Int where -70 <= it <= 250
+type Days = Int where 1 <= it <= 160
+data Wish { parent: Parent, is_fixed: Bool, start: Start, days: Days, share: Share }
+type Wishes = List<Wish> where 1 <= it.size <= 5
+type Shift = Int where -126 <= it <= 21
+
+// What a plan is generated from. Its periods are close enough to overlap and to run out of days.
+pub type Sketch { wishes: Wishes, rate: Rate, birth_shift: Shift? }
+
+pub fn Sketch.plan(self) -> Plan {
+  var made = plan_with(@wishes.map(wish => (wish.parent, wish.timing(), wish.share)))
+  made.rate = @rate
+  if @birth_shift is some(shift) { made.set_dates(due_date, add_days(due_date, shift)) }
+  made
+}
+
+fn Wish.timing(self) -> Timing {
+  first = weekday_from(due_date) + @start
+  if @is_fixed { return :fixed(date_of(first), date_of(first + @days - 1)) }
+  if @start < 0 and @parent == :mother { return :until_birth(-@start) }
+  :after_birth(max(@start, 0), @days)
 }

@@ -18,6 +18,8 @@ pub type Outcome {
   pub readonly findings: List<Finding>,
 }
   claim balances(@ledger, @terms.granted)
+  claim (@findings.count(it => it.issue.must_be_fixed()) == 0)
+    == checks.keeps_to_the_scheme(@placed, @terms)
 
 // Nothing is carried over from another date, so fixed periods are charged and checked afresh too.
 pub fn work_out(plan: Plan, born: Date) -> Outcome {
@@ -36,7 +38,6 @@ pub fn work_out(plan: Plan, born: Date) -> Outcome {
   claim flags_why_pay_is_lost(result.findings, result.placed, result.terms, result.ledger)
   claim flags_lost_pay(result.findings, result.ledger)
   claim every finding in result.findings { not finding.span.is_empty() }
-  claim (result.problem_count() == 0) == checks.keeps_to_the_scheme(result.placed, result.terms)
 
   terms = scheme.terms(plan.rate, plan.due, born)
   placed = plan.periods.map(period => period.place(plan.due, born))

@@ -1,4 +1,4 @@
-import ./fixtures { due_date, fixed, plan_with }
+import ./fixtures { Sketch, due_date, fixed, plan_with }
 import ./periods { Timing }
 
 fn fitted(plan: Plan) -> Timing? { longest_paid(plan, plan.periods[0])?.timing }
@@ -29,4 +29,42 @@ test "fitting stops at the parent's next period, and gives up if nothing is left
 test "a recovery at part time isn't filled with a second period" {
   worked = work_out(plan_with([(:mother, :after_birth(0, 30), 50)]), due_date)
   expect gap_filler(worked, worked.findings[0]) is none
+}
+
+// Whether the period is paid in full, overlaps none of its parent's, and takes nobody else's pay.
+fn does_no_harm(others: Plan, period: Period) -> Bool {
+  (changed, id) = others.with_period(period)
+  (was, now) = (work_out(others, others.birth()), work_out(changed, others.birth()))
+  span = others.span_of(period.timing)
+  now.ledger.cost_of_period(id).unpaid == 0 and was.placed.all(other => {
+    (other.parent != period.parent or other.span.within(span).is_empty())
+      and now.ledger.cost_of_period(other.id).unpaid == was.ledger.cost_of_period(other.id).unpaid
+  })
+}
+
+test "a fitted period does no harm, and one more day would" (sketch: Sketch) {
+  var others = sketch.plan()
+  period = others.periods.first_where(it => it.timing is not :until_birth(_)) else return
+  others.remove_period(period.id)
+  match longest_paid(sketch.plan(), period) {
+    none => expect not does_no_harm(others, period.stretched(-max_days))
+    some(longest) => {
+      expect does_no_harm(others, longest)
+      expect others.span_of(longest.timing).length() == max_days
+        or not does_no_harm(others, longest.stretched(1))
+    }
+  }
+}
+
+test "a period that's offered for a gap closes it, and breaks no rule" (sketch: Sketch) {
+  made = sketch.plan()
+  was = work_out(made, made.birth())
+  for finding in was.findings {
+    filler = gap_filler(was, finding) else continue
+    now = work_out(made.with_period(filler).0, made.birth())
+    expect made.span_of(filler.timing) == finding.span
+    expect now.findings.filter(it => it.issue == finding.issue)
+      == was.findings.filter(it => it.issue == finding.issue and it != finding)
+    expect now.problem_count() <= was.problem_count()
+  }
 }
