@@ -1,7 +1,8 @@
 import test_tabs { BrowserTab, css }
 import ../pages { open_plan, table_rows }
-import ../rules/fixtures { date, due_date, plan_with }
+import ../rules/fixtures { Sketch, date, due_date, plan_with }
 import ../rules/plan { Plan, example }
+import ../rules/scheme { Parent }
 
 with test_tabs
 
@@ -112,4 +113,77 @@ test "the application gives the parents, their jobs, both dates and the rate" {
     "Jonas Haugen Nordlys Arkitekter, 30 hours a week Bryggen Fagskole, 7.5 hours a week",
     "Due 7 Jun 2027, born 3 May 2027 Leave at 80% pay",
   ]
+}
+
+test "unpaid days are in the application, and don't hold it back" {
+  var saved = example(due_date)
+  saved.add_period(:partner, :after_birth(210, 15), 75)
+  tab = open_papers(saved)
+  expect table_rows(tab, ".applied").last()
+    == "Jonas | 27 Mar – 14 Apr 2028 Moves with the birth | 75% | 5 reserved days, 5 shared days, 1.25 unpaid days"
+  expect table_rows(tab, ".totals").last() == "Shared pool | 80 | 75 | 5 | 0"
+
+  // The warnings are for both being at home, for days that are partly covered, and for the pay.
+  expect tab.is_enabled("Print or save as PDF") and tab.is_visible("Look at 3 warnings first")
+}
+
+test "one parent's problem keeps the other's notice a draft too" {
+  var saved = example(due_date)
+  saved.add_period(:mother, :after_birth(784, 1), 100)
+  tab = open_papers(saved)
+  choose(tab, "Bryggen Fagskole")
+  expect tab.is_visible("To Bryggen Fagskole") and tab.is_visible("Draft")
+  expect tab.is_disabled("Print or save as PDF") and tab.is_disabled("Copy as text")
+}
+
+type Days = Decimal(2)
+
+// Reads the number that a text such as "1.25 unpaid days" starts with, in hundredths.
+fn hundredths(text: Str) -> Int {
+  (Days.read(text.cut(' ').0) else panic("that isn't a number")).units
+}
+
+fn cells(tab: BrowserTab, selector: Str) -> List<List<Text>> {
+  table_rows(tab, selector).map(row => row.split_text(" | ").list().map(cell => "{cell}"))
+}
+
+test "what's printed for any plan adds up, and each notice agrees with the application" (
+  sketch: Sketch,
+) {
+  set_time_limit(120s)
+  var saved = sketch.plan()
+  for parent in Parent.all {
+    saved.add_period(parent, :after_birth(0, 1), 5)
+    saved.person(parent).jobs[0].employer = "The {parent.name}’s firm"
+  }
+
+  tab = open_plan(saved)
+  tab.click("Apply")
+  (rows, totals) = (cells(tab, ".applied"), cells(tab, ".totals"))
+  expect totals.size == 4
+  for total in totals {
+    expect hundredths(total[1]) == total[2..].sum(cell => hundredths(cell))
+  }
+
+  for column, parent in Parent.all {
+    own = rows.filter(row => row[0] == words.role(parent))
+    parts = own.flat_map(row => row[3].split_text(", ").list()).filter(part => not part.is_empty())
+    expect parts.sum(part => hundredths(part)) == days_asked_for(saved, parent)
+    expect parts.filter(part => not part.contains("unpaid")).sum(part => hundredths(part))
+      == totals.sum(total => hundredths(total[2 + column]))
+
+    choose(tab, "The {parent.name}’s firm")
+    expect cells(tab, ".away").map(row => row[..3].join(" ")) == own.map(row => row[1..3].join(" "))
+  }
+}
+
+// Adds up the largest share that the parent asks for on each day, without going by any charge.
+fn days_asked_for(saved: Plan, parent: Parent) -> Int {
+  var shares = Map<Int, Int>()
+  for period in saved.periods.filter(it => it.parent == parent) {
+    span = saved.span_of(period.timing)
+    for day in span.start..span.end { shares[day] = max(shares.get(day) else 0, period.share) }
+  }
+
+  shares.values().sum()
 }
