@@ -62,7 +62,8 @@ pub view LinkOpener() {
 
 fn decode(encoded: Str) -> Plan? {
   bytes = try codec.from_base64_exact(encoded, codec.base64_url_safe)
-  json.try_decode<Plan>(try bytes.utf8())
+  plan = try json.try_decode<Plan>(try bytes.utf8())
+  if plan.has_ids_to_spare() { plan } else { none }
 }
 
 fn accept(plan: Plan) {

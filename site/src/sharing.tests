@@ -51,3 +51,10 @@ test "a link only opens if the form would take its dates" {
   expect tab.is_visible("That link doesn’t hold a whole plan. Ask for it again.") != opens
   expect tab.texts(total) == [if opens { "31 days of leave" } else { "70 days of leave" }]
 }
+
+test "a link whose ids have run out is refused, since no period could be added to it" {
+  text = saved_with_dates("2029-01-01", "2029-01-01")
+    .replace(`"next_id":7`, `"next_id":9223372036854775807`)
+  tab = open_tab("/#plan={codec.base64_url(text)}")
+  expect tab.is_visible("That link doesn’t hold a whole plan. Ask for it again.")
+}

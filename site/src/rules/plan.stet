@@ -112,6 +112,10 @@ pub fn Plan.periods_in_order(self) -> List<Period> {
   @periods.sorted_by(period => (@span_of(period.timing).start, Int(period.parent)))
 }
 
+// Only a plan that was written by hand can be near the end of its ids, where `add_period`
+// overflows.
+pub fn Plan.has_ids_to_spare(self) -> Bool { @next_id <= i32.max_value() }
+
 // Every other period is as it was and in the same order, and so is all that's known of the family.
 pub spec fn changes_only(id: Int, was: Plan, now: Plan) -> Bool {
   now.periods.filter(it => it.id != id) == was.periods.filter(it => it.id != id)
