@@ -103,9 +103,7 @@ pub fn figures(plan: Plan) -> Figures {
   prove every row in rows {
     if keeps_to_the_scheme(worked.placed, worked.terms) { costs_its_days_times_its_share(row) }
   } by {
-    prove applied_for(plan).has(row.period)
-    prove plan.periods.has(row.period)
-    a_lone_period_costs_all_its_days(worked, row.period.place(plan.due, plan.birth()), row)
+    a_listed_period_costs_all_its_days(plan, worked, rows, row)
   }
 
   Figures { rows, totals: Allowance.all.map(allowance => total_for(worked, allowance)) }
@@ -116,9 +114,7 @@ fn total_for(worked: Outcome, allowance: Allowance) -> Total {
 
   proof the_parents_spend_it_all(worked.ledger.charges, allowance)
   prove worked.ledger.left.of(allowance) + worked.ledger.charges.sum(it => it.paid.of(allowance))
-      == worked.terms.granted.of(allowance) by {
-    cases allowance
-  }
+    == worked.terms.granted.of(allowance)
 
   Total {
     allowance,

@@ -94,6 +94,10 @@ pub spec fn first_day_for(parent: Parent, terms: Terms) -> Int {
   if parent == :mother { terms.opening } else { terms.birth }
 }
 
+pub spec fn goes_unpaid(ledger: Ledger, parent: Parent, day: Int) -> Bool {
+  ledger.charges.any(it => it.leave.parent == parent and it.leave.day == day and it.unpaid > 0)
+}
+
 // Leave that's too early, too late or past the end of the allowances is flagged as just that, on
 // each day that it is, and on no other. Only the first two hold the papers back.
 pub spec fn flags_why_pay_is_lost(
@@ -105,8 +109,7 @@ pub spec fn flags_why_pay_is_lost(
   every parent: Parent, day: Int {
     is_away = is_on_leave(periods, parent, day)
     (is_early, is_late) = (day < first_day_for(parent, terms), day >= terms.expiry)
-    is_unpaid =
-      ledger.charges.any(it => it.leave.parent == parent and it.leave.day == day and it.unpaid > 0)
+    is_unpaid = goes_unpaid(ledger, parent, day)
     is_flagged(findings, :too_early(parent), day) == (is_away and is_early)
       and is_flagged(findings, :too_late(parent), day) == (is_away and is_late)
       and is_flagged(findings, :out_of_days(parent), day)
@@ -149,22 +152,14 @@ pub proof fn only_breaches_must_be_fixed(
   require every finding in findings { not finding.span.is_empty() }
   claim (findings.count(it => it.issue.must_be_fixed()) == 0) == keeps_to_the_scheme(periods, terms)
 
+  // A finding that must be fixed shows a breach on its first day.
   if findings.first_where(it => it.issue.must_be_fixed()) is some(finding) {
     day = finding.span.start
-    prove is_flagged(findings, finding.issue, day)
     match finding.issue {
       :asked_twice(parent) | :too_early(parent) | :too_late(parent) => {
-        prove breaks_the_scheme(periods, terms, parent, day) by { cases parent }
+        prove breaks_the_scheme(periods, terms, parent, day)
       }
       else => { prove breaks_the_scheme(periods, terms, :mother, day) }
-    }
-  } else {
-    prove every parent: Parent, day: Int { not breaks_the_scheme(periods, terms, parent, day) } by {
-      prove not is_flagged(findings, :asked_twice(parent), day)
-      prove not is_flagged(findings, :too_early(parent), day)
-      prove not is_flagged(findings, :too_late(parent), day)
-      prove not is_flagged(findings, :short_recovery, day)
-      cases parent
     }
   }
 }
@@ -179,7 +174,18 @@ pub fn check(periods: [Placed], terms: Terms, ledger: Ledger) -> List<Finding> {
 
   unpaid = ledger.charges.filter(it => it.unpaid > 0).map(it => (it.leave.parent, it.leave.day))
   days = extent(periods).joined(terms.recovery)
-  Facts { periods, terms, days, unpaid: Set.of(unpaid) }.findings()
+  facts = Facts { periods, terms, days, unpaid: Set.of(unpaid) }
+
+  // These two tie the facts to the claims' words, which keeps the proof short.
+  prove every parent: Parent, day: Int {
+    is_on_leave(periods, parent, day) == (days.has(day) and share_on(periods, parent, day) > 0)
+  }
+
+  prove every parent: Parent, day: Int {
+    goes_unpaid(ledger, parent, day) == (days.has(day) and facts.unpaid.has((parent, day)))
+  }
+
+  facts.findings()
 }
 
 // What must be fixed comes first, and then the rest, each in the order of their days.

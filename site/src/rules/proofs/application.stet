@@ -20,13 +20,15 @@ proof fn an_id_occurs_once(periods: [Period], id: Int) {
   if periods.size > 0 { an_id_occurs_once(periods[..periods.size - 1], id) }
 }
 
+spec fn places_the_plan(placed: [Placed], plan: Plan) -> Bool {
+  placed.size == plan.periods.size
+    and every at in 0..placed.size { placed[at] == plan.periods[at].place(plan.due, plan.birth()) }
+}
+
+// Some period asked for the day, so it has days and is listed, and no other period has its id.
 proof fn a_charge_has_one_row(plan: Plan, placed: [Placed], rows: [Row], leave: LeaveDay) {
   require lists_the_periods(rows, plan)
-  require placed.size == plan.periods.size
-  require every at in 0..placed.size {
-    placed[at] == plan.periods[at].place(plan.due, plan.birth())
-  }
-
+  require places_the_plan(placed, plan)
   require was_requested(placed, leave)
   claim has_one_row(leave, rows)
 
@@ -41,12 +43,7 @@ proof fn a_charge_has_one_row(plan: Plan, placed: [Placed], rows: [Row], leave: 
     prove plan.span_of(period.timing).has(leave.day)
     an_id_occurs_once(plan.periods, id)
     prove kept.has(period)
-    prove kept.count(it => it.id == id) == 1
     prove listed.count(it => it.id == id) == 1
-    prove rows.count(row => row.period.id == id) == 1
-    prove every other in plan.periods { other.id != id or other == period }
-    prove every row in rows { listed.has(row.period) }
-    prove every row in rows { row.period.id != id or row.period == period }
   }
 }
 
@@ -67,26 +64,6 @@ proof fn a_figure_adds_up(
 
   claim rows.sum(of_row) == charges.sum(of_charge)
 
-  prove every charge in charges {
-    of_charge(charge) == rows.sum(row => if row.period.id == charge.leave.period_id {
-      of_charge(charge)
-    } else {
-      0
-    })
-  } by {
-    counts_once_a_row(rows, charge.leave.period_id, of_charge(charge))
-  }
-
-  prove every row in rows {
-    of_row(row) == charges.sum(charge => if row.period.id == charge.leave.period_id {
-      of_charge(charge)
-    } else {
-      0
-    })
-  } by {
-    filter_sum(charges, charge => charge.leave.period_id == row.period.id, of_charge)
-  }
-
   sum_by_rows_or_columns(
     rows,
     charges,
@@ -94,11 +71,6 @@ proof fn a_figure_adds_up(
     of_row,
     of_charge,
   )
-}
-
-proof fn counts_once_a_row(rows: [Row], id: Int, amount: Int) {
-  claim rows.sum(row => if row.period.id == id { amount } else { 0 })
-    == amount * rows.count(row => row.period.id == id)
 }
 
 proof fn no_row_is_missed(rows: [Row], charges: [Charge]) {
@@ -121,12 +93,7 @@ proof fn one_charge_a_day(charges: [Charge], start: Int, end: Int) {
   claim charges.count(it => start <= it.leave.day < end) == end - start
   decreases end - start
 
-  if start < end {
-    one_charge_a_day(charges, start, end - 1)
-    prove charges.count(it => start <= it.leave.day < end)
-      == charges.count(it => start <= it.leave.day < end - 1)
-        + charges.count(it => it.leave.day == end - 1)
-  }
+  if start < end { one_charge_a_day(charges, start, end - 1) }
 }
 
 proof fn equal_shares_multiply(cost: Cost, charges: [Charge], share: Int) {
@@ -147,6 +114,7 @@ proof fn equal_shares_multiply(cost: Cost, charges: [Charge], share: Int) {
     == charges.size * share
 }
 
+// With no overlap, each of the period's days is charged to it, and at its share.
 proof fn a_lone_period_costs_all_its_days(worked: Outcome, period: Placed, row: Row) {
   require keeps_to_the_scheme(worked.placed, worked.terms)
   require charges_each_day_once(worked.ledger, worked.placed)
@@ -166,8 +134,6 @@ proof fn a_lone_period_costs_all_its_days(worked: Outcome, period: Placed, row: 
 
   prove every day in start..end { own.count(it => it.leave.day == day) == 1 } by {
     prove not checks.breaks_the_scheme(worked.placed, worked.terms, period.parent, day)
-    prove is_on_leave(worked.placed, period.parent, day)
-    prove every other in worked.placed { not other.covers(period.parent, day) or other == period }
     prove every charge in worked.ledger.charges {
       if charge.leave.day == day {
         (charge.leave.parent == period.parent) == (charge.leave.period_id == period.id)
@@ -181,4 +147,21 @@ proof fn a_lone_period_costs_all_its_days(worked: Outcome, period: Placed, row: 
   one_charge_a_day(own, start, end)
   prove own.size == end - start
   equal_shares_multiply(row.cost, own, period.share)
+}
+
+// This finds the row's period among the placed ones, for the lemma above.
+proof fn a_listed_period_costs_all_its_days(plan: Plan, worked: Outcome, rows: [Row], row: Row) {
+  require keeps_to_the_scheme(worked.placed, worked.terms)
+  require charges_each_day_once(worked.ledger, worked.placed)
+  require places_the_plan(worked.placed, plan)
+  require lists_the_periods(rows, plan) and rows.has(row)
+  require is_sum_of(row.cost, charges_for(row.period, worked.ledger.charges))
+  claim costs_its_days_times_its_share(row)
+
+  prove rows.map(it => it.period).has(row.period)
+  prove plan.periods.has(row.period) and not row.span.is_empty()
+
+  if plan.periods.find(row.period) is some(at) {
+    a_lone_period_costs_all_its_days(worked, worked.placed[at], row)
+  }
 }
