@@ -136,6 +136,14 @@ test "one parent's problem keeps the other's notice a draft too" {
   expect tab.is_disabled("Print or save as PDF") and tab.is_disabled("Copy as text")
 }
 
+test "both parents sign the application, and only its sender signs a notice" {
+  tab = open_papers(example(due_date))
+  line = "Place, date and signature"
+  expect tab.texts(css(".signatures p")) == ["Ingrid Solberg {line}", "Jonas Haugen {line}"]
+  choose(tab, "Bryggen Fagskole")
+  expect tab.texts(css(".signatures p")) == ["Jonas Haugen {line}"]
+}
+
 type Days = Decimal(2)
 
 // Reads the number that a text such as "1.25 unpaid days" starts with, in hundredths.
@@ -150,7 +158,6 @@ fn cells(tab: BrowserTab, selector: Str) -> List<List<Text>> {
 test "what's printed for any plan adds up, and each notice agrees with the application" (
   sketch: Sketch,
 ) {
-  set_time_limit(120s)
   var saved = sketch.plan()
   for parent in Parent.all {
     saved.add_period(parent, :after_birth(0, 1), 5)
