@@ -32,6 +32,7 @@ The brief leaves the scheme open, so those numbers and these rules are this page
 
 - Monday to Friday count, public holidays too. A day of 60% leave costs 0.6 days.
 - Days are charged in date order, to a parent's own days and then to the pool, and the rest is unpaid. If the pool runs out on a day that both need it, the mother is paid first.
+- A period has limits. One that's tied to the birth or on fixed dates lasts from 1 to 785 weekdays, which is three years. Fixed dates are from 2000 to 2099, and only the mother has leave until the birth.
 - If one parent's periods overlap, the day is charged once, at the larger share.
 - The papers stay drafts while a name or an employer is missing, or while there's something **to fix**: one parent's periods overlap, the mother isn't on full leave for 6 weeks from the birth, her leave in pregnancy starts more than 12 weeks before the due date, the partner starts before the birth, or leave reaches the third birthday.
 - These are only **warnings**: unpaid days, days on which the parents' shares add up to more than 100%, and days on which they add up to less, between those 6 weeks and the last day of leave.
@@ -40,26 +41,53 @@ The brief leaves the scheme open, so those numbers and these rules are this page
 
 ## What's proved
 
-These hold for every plan and every date of birth. Like all claims in Stet, they're about calls that return, so they don't rule out a panic.
+These hold for every plan and every date of birth.
 
+**Charging** (`work_out` in outcome.stet)
 - **Every leave day is charged exactly once.** Each weekday that a parent asks for has one charge, for the largest share asked, and no other day has any. Its parts, with what's unpaid, add up to that share to the hundredth. Each allowance falls by just what was charged to it, and never below zero.
 - **One parent never spends the other's reserved days,** and the partner never spends those for before the birth.
-- From the birth until the days expire, nobody goes unpaid while their reserved days or the pool could pay, or takes from the pool while they have reserved days.
-- **Periods tied to the birth move with it** and keep their length, leave until the birth ends at it, and **fixed dates stay put.**
-- **Every period is checked again** for the date given. An overlap or a gap is flagged on just the days that have one, and every unpaid day is flagged.
-- A period between two dates has just the weekdays that fall in it.
+- The allowances have the sizes in the table, and pay only for the days that it gives them. Nothing pays for leave that's too early or too late. The 3, 6, 7 and 12 weeks and the third birthday fall on the right dates.
+- Nobody goes unpaid while an allowance could pay, or takes from the pool while days of their own could. No day goes without so that a later one can be paid, and the mother is first on the same day.
 
-The claims are in site/src/rules, and `work_out` in outcome.stet gathers the main ones. They share a few short definitions with the code, such as `Placed.covers` and `cover_on`, so read those as part of them.
+**Dates and checks** (`work_out`, periods.stet and changes.stet)
+- **Periods tied to the birth move with it** and keep their length, leave until the birth ends at it, and **fixed dates stay put.** A period between two dates has just the weekdays that fall in it.
+- **Every period is checked again** for the date given. Each thing to fix and each warning is flagged as what it is, on just the days that have it, and every unpaid day is flagged.
+- Another date of birth is judged to need fixing just when the plan would have something to fix, and a period is said to stay put just when its days are the same.
+
+**The papers** (application.stet and papers.stet)
+- They go by the real birth if it's been entered, and otherwise by the due date.
+- The application has one row for each period that has any days, in date order. **Each charge is in exactly one row,** which has its parent, date and share, and the rows add up to all the charges. When there's nothing to fix, each row comes to its weekdays times its share.
+- The totals give what each parent was charged from each allowance, and with what's unused, that adds up to what was granted.
+- Each job of a parent who takes leave has one notice. **It has all of that parent's periods and none of the other's.** It's due 4 weeks before their first day of leave, and has them back on the weekday after their last. The hours left at work are right to the nearest hundredth.
+- **The papers are held back just when** a name is blank, a parent who takes leave has a job with no employer, or there's something to fix. Warnings never hold them back.
+
+**Editing** (periods.stet and plan.stet)
+- Moving or stretching a period keeps its parent, share and kind. Moving keeps its length, or its end if it runs until the birth, and stretching keeps its start. Each goes as far as it's asked to if there's room, and never farther.
+- Adding, changing or removing a period does just that, and leaves the other periods and the family's details alone.
+- Entering the due date or the birth changes nothing else in the plan, and fixed periods keep their days. The dates are refused just when they're too far apart.
+- No code in the page, including the form, can make a period that's outside the limits above.
+
+### Where the proofs stop
+
+- Like all claims in Stet, they're about calls that return, so they don't rule out a panic.
+- They end at the values that the views are given. None says what's drawn, how a date or an amount is worded, or which rule a button calls.
+- They share a few short definitions with the code, so read those as part of them: the methods of `Span`, `Placed.covers`, `Timing.span`, which says where a period falls, and `may_ask_for`, which has a period's limits. Tests check those.
+
+## What's checked at run time
+
+A saved plan or a link is checked as it's read. It needs periods within their limits, shares from 1% to 100%, an id of its own for each period, and a birth that's near the due date. One that fails is refused whole, and the page says so. A link then changes nothing. A saved plan gives way to the example, and at the next save its text is copied to the browser's key `plan.unread`.
 
 ## What's only tested
 
-- The allowances' exact sizes, the dates on which leave opens and expires, the 6 weeks of recovery, which allowance pays before the birth, and who gets the pool first. Generated plans are compared with a slow model that walks through real dates (outcome.tests), and the edges have examples.
-- The totals for each period and parent, the comparison of two birth dates, the suggestions and the notices.
-- All that the page shows and does, including the form, dragging, Undo, saving, two tabs at once, links and what's printed. Page tests read back the figures and measure the timeline's bars.
+- That a tied period starts and lasts as it was typed, and how the flagged days are grouped, ordered and counted. The charges and flags of generated plans are also compared with a slow model that walks through real dates, from before leave opens until after the third birthday (outcome.tests).
+- That the form, a saved plan and a link accept what's valid, and that a plan reads back as it was saved.
+- Whether a warning is new for another date of birth, and the runs of dates on the slider.
+- The suggestions. Fitting a period and filling a gap are tried on generated plans.
+- All that the page shows and does, including the form, dragging, Undo, saving, two tabs at once, links, the Draft stamp and what's printed. Page tests read back the figures and measure the timeline's bars. For generated plans, they add up the printed application and compare each notice with it.
 
 ## The code
 
-- site/src/rules has the rules, with no vars or views. Read calendar, scheme, periods, leave_days, ledger, checks and then outcome.
+- site/src/rules has the rules, with no vars or views. Read calendar, scheme, periods, leave_days, ledger, checks and outcome, and then papers and application. The application's lemmas are in rules/proofs.
 - site/src has the saved state, the wording, the form's draft and the timeline's geometry.
 - site/src/views has the views, with their styles and their page tests.
 
