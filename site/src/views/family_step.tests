@@ -82,3 +82,14 @@ test "a due date can be typed a key at a time" {
   for digit in "12122028".chars { tab.press("{digit}") }
   expect tab.is_visible("Tuesday 12 December 2028")
 }
+
+test "a birth that's refused doesn't leave the day that its first digit made" {
+  tab = open_family()
+  tab.click("The baby has been born")
+  tab.focus("Date of birth")
+
+  // June 29 is a day too late, and the field holds June 2 on the way to it.
+  for digit in "06292027".chars { tab.press("{digit}") }
+  tab.click("Apply")
+  expect tab.texts(css(".facts dd"))[2] == "Due 7 Jun 2027, born 7 Jun 2027 Leave at 100% pay"
+}
