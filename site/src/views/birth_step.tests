@@ -64,6 +64,7 @@ test "trying a date leaves the plan as it was" {
   tab = open_trial()
   saved = tab.stored(:local, "plan")
   tab.type("Birth date to try", "2027-05-01")
+  tab.focus("Days from the due date")
   tab.type("Birth date to try", "2026-05-01")
   expect tab.is_visible("Choose a date from 1 Feb 2027 to 28 Jun 2027.")
   expect tab.is_visible("What if the baby comes 5 weeks 2 days early?")
