@@ -93,3 +93,11 @@ test "a birth that's refused doesn't leave the day that its first digit made" {
   tab.click("Apply")
   expect tab.texts(css(".facts dd"))[2] == "Due 7 Jun 2027, born 7 Jun 2027 Leave at 100% pay"
 }
+
+test "hours that have just been typed outlast the Back button" {
+  tab = open_family()
+  tab.type(css(".tone-mother [inputmode=decimal]"), "20")
+  tab.back()
+  tab.click("Apply")
+  expect tab.texts(css(".facts dd"))[0] == "Ingrid Solberg Fjordvik Sykehus, 20 hours a week"
+}
