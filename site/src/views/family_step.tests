@@ -1,4 +1,4 @@
-import test_tabs { BrowserTab, css }
+import test_tabs { BrowserTab, css, open_tab, wait }
 import ../pages { open_example }
 
 with test_tabs
@@ -100,4 +100,42 @@ test "hours that have just been typed outlast the Back button" {
   tab.back()
   tab.click("Apply")
   expect tab.texts(css(".facts dd"))[0] == "Ingrid Solberg Fjordvik Sykehus, 20 hours a week"
+}
+
+test "what's typed in any text field is kept, however it's left" {
+  way_out = each("back", "reload", "close")
+  var tab = open_family()
+
+  // The fields are found by their place, so that one that's added later is tried too.
+  var fields = List<Text>()
+  for parent in Parent.all {
+    card = ".tone-{parent.name}"
+    fields.push("{card} > label input")
+    for job in 1..=tab.count(css("{card} .job")) {
+      for at in 1..=tab.count(css("{card} .job:nth-of-type({job}) input")) {
+        fields.push("{card} .job:nth-of-type({job}) label:nth-of-type({at}) input")
+      }
+    }
+  }
+
+  expect fields.size == tab.count(css(".parent input"))
+  for field in fields {
+    tab.type(css(field), "12.25")
+    match way_out {
+      "back" => {
+        tab.back()
+        tab.forward()
+      }
+      "reload" => tab.reload()
+      else => {
+        tab.close()
+        tab = open_tab("/?step=family")
+      }
+    }
+
+    expect tab.value(css(field)) == "12.25"
+
+    // Stet ignores typing for a moment after a field has gone from under it.
+    wait(2s)
+  }
 }
