@@ -12,14 +12,17 @@ live store = storage.slot("plan", @first_plan, on.outside_change: forget_history
 
 var history = History<Plan>.new()
 
-// The field that the latest change was typed in, if it was typed.
-var last_field = ""
+// A run of changes in one field. It goes into the history when it ends, unless it changed nothing.
+data Typing { field: Text, before: Plan }
+
+var typing: Typing? = none
+live has_typed = @typing is some(run) and run.before != @current
 
 pub live current = @store.value
 pub live is_saved = @store.found is not none
 pub live is_unreadable = @store.is_unreadable
-pub live can_undo = @history.can_undo()
-pub live can_redo = @history.can_redo()
+pub live can_undo = @has_typed or @history.can_undo()
+pub live can_redo = not @has_typed and @history.can_redo()
 
 // How the plan works out for the date that the application goes by.
 pub live planned = work_out(@current, @current.birth())
@@ -28,28 +31,39 @@ fn suggested_due_date() -> PlanDate { add_days(time.date(Clock.now()).monday(), 
 
 // Changes in a row that name the same `field` are undone together.
 pub fn change(make_change: pure fn(edit Plan), field: Str = "") {
+  if @typing?.field != field { end_typing() }
   before = copy @current
   @store.change(make_change)
   if @current == before { return }
 
-  if field.is_empty() or field != @last_field { @history.record(before) }
-  end_step()
-  @last_field = field
+  withdraw_offer()
+  if field.is_empty() {
+    @history.record(before)
+  } else if @typing is none {
+    @typing = Typing { field, before }
+  }
+}
+
+fn end_typing() {
+  if @has_typed and @typing is some(run) { @history.record(run.before) }
+  @typing = none
 }
 
 pub fn clear() { replace_with(Plan(suggested_due_date())) }
 pub fn replace_with(other: Plan) { change(plan => plan = other) }
 
 pub fn undo() {
+  end_typing()
   var plan = copy @current
   if @history.undo(edit plan) { @store.set(plan) }
-  end_step()
+  withdraw_offer()
 }
 
 pub fn redo() {
+  end_typing()
   var plan = copy @current
   if @history.redo(edit plan) { @store.set(plan) }
-  end_step()
+  withdraw_offer()
 }
 
 // Call this just after a change that loses something.
@@ -59,14 +73,12 @@ pub action offer_undo(message: Text) {
   if await toasts.show_with_button(message, "Bring it back") { undo() }
 }
 
-// The offer is withdrawn, since its button would now undo some other change.
-fn end_step() {
-  @last_field = ""
-  offer_undo.stop()
-}
+// After any other change, the offer's button would undo that one.
+fn withdraw_offer() { offer_undo.stop() }
 
 // Undo mustn't erase what another tab has done.
 fn forget_history() {
   @history.clear()
-  end_step()
+  @typing = none
+  withdraw_offer()
 }

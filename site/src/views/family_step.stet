@@ -2,7 +2,7 @@
 import icons { Icon }
 import time { Date }
 import ../rules/calendar { PlanDate }
-import ../rules/plan { Job }
+import ../rules/plan { Job, WeeklyHours }
 import ../rules/scheme { Parent, Rate, terms, whole_day }
 import ../state
 import ../words
@@ -130,14 +130,10 @@ view JobFields(parent: Parent, index: Int, job: Job) {
         on.input={save_job(parent, index, Job { ..job, title: value }, "title")}
       />
     </label>
-    <label>
-      "Hours a week"
-      <input
-        inputmode="decimal"
-        value={job.hours}
-        on.change={save_job(parent, index, Job { ..job, hours: value }, "hours")}
-      />
-    </label>
+    <HoursField
+      hours={job.hours}
+      on.enter={save_job(parent, index, Job { ..job, hours: value }, "hours")}
+    />
     <button
       class="ghost icon small"
       aria-label="Remove {@title}"
@@ -147,6 +143,22 @@ view JobFields(parent: Parent, index: Int, job: Job) {
       <Icon name={icons.trash_2}/>
     </button>
   </div>
+}
+
+// Hours are saved as they're typed. A tied var leaves "37." in the field, and while the text isn't
+// valid, it has the hours from before the typing began.
+view HoursField(hours: WeeklyHours, on.enter: WeeklyHours) {
+  var typed: WeeklyHours = hours
+
+  task follow_hours {
+    restart on hours
+
+    @typed = hours
+  }
+
+  <label>
+    "Hours a week" <input inputmode="decimal" value={edit @typed} on.input={on.enter(@typed)}/>
+  </label>
 }
 
 // Once someone has typed a name over the example's, the plan is their own.

@@ -139,3 +139,22 @@ test "what's typed in any text field is kept, however it's left" {
     wait(2s)
   }
 }
+
+test "hours can be typed a key at a time, and ones that are refused leave the earlier hours" {
+  (keys, saved) = each(("18.75", "18.75"), ("7.05", "7.05"), ("375", "35.5"), ("20x", "35.5"))
+  tab = open_family()
+  tab.type(css(".tone-mother [inputmode=decimal]"), "")
+  for key in keys.chars { tab.press("{key}") }
+  tab.click("Apply")
+  expect tab.texts(css(".facts dd"))[0] == "Ingrid Solberg Fjordvik Sykehus, {saved} hours a week"
+}
+
+test "the field of hours follows Undo, and the removal of the job above it" {
+  tab = open_family()
+  hours = css(".tone-partner .job:first-of-type [inputmode=decimal]")
+  tab.type(hours, "20")
+  tab.click("Undo")
+  expect tab.value(hours) == "30.00"
+  tab.click("Remove Partner’s job 1")
+  expect tab.value(hours) == "7.50"
+}
