@@ -66,3 +66,16 @@ test "the page goes on working when the browser can't save" {
   tab.click("Save period")
   expect tab.texts(total) == ["75 days of leave"]
 }
+
+test "Undo brings back a date of birth that was switched off" {
+  tab = open_example()
+  tab.click("Your family")
+  tab.click("The baby has been born")
+  tab.type("Date of birth", "2027-05-26")
+  tab.click("Plan the leave")
+  tab.click("Your family")
+  tab.click("The baby has been born")
+  expect tab.is_enabled("Undo")
+  tab.click("Undo")
+  expect tab.value("Date of birth") == "2027-05-26"
+}
