@@ -1,4 +1,4 @@
-import test_tabs { css, open_blank_tab, open_tab }
+import test_tabs { BrowserTab, css, open_blank_tab, open_tab }
 import ./pages { open_example }
 import ./rules/fixtures { saved_with_dates }
 
@@ -78,4 +78,56 @@ test "Undo brings back a date of birth that was switched off" {
   expect tab.is_enabled("Undo")
   tab.click("Undo")
   expect tab.value("Date of birth") == "2027-05-26"
+}
+
+type Field = name | employer | hours | due | born
+type Edit = enter(Field, is_second_choice: Bool) | switch | nudge
+type Edits = List<Edit> where 2 <= it.size <= 6
+
+table entry_for(field: Field) -> (Text, Text, Text) {
+  :name     => ("Mother’s full name", "Kari Lund", "")
+  :employer => (css(".tone-mother .employer input"), "Havbruk AS", "")
+  :hours    => (css(".tone-mother [inputmode=decimal]"), "20", "40")
+  :due      => ("Due date", "2027-06-01", "2027-06-07")
+  :born     => ("Date of birth", "2027-05-26", "2027-06-07")
+}
+
+fn make_edit(tab: BrowserTab, next: Edit) {
+  match next {
+    :switch => tab.click("The baby has been born")
+    :enter(field, is_second_choice) => {
+      (target, first, second) = entry_for(field)
+      if not tab.is_visible(target) { return }
+      tab.type(target, if is_second_choice { second } else { first })
+      tab.focus("Sample scheme")
+    }
+    :nudge => {
+      tab.click("Plan the leave")
+      tab.press_in(css("[data-period='6'] .grip"), "right")
+      tab.click("Your family")
+    }
+  }
+}
+
+test "Undo goes back through every plan that was left, and Redo comes forward again" (
+  edits: Edits,
+) {
+  tab = open_example()
+  tab.click("Your family")
+  var plans: List<Text?> = [tab.stored(:local, "plan")]
+  for next in edits {
+    make_edit(tab, next)
+    saved = tab.stored(:local, "plan")
+    if saved != plans[plans.size - 1] { plans.push(saved) }
+  }
+
+  for (button, expected) in [("Undo", plans.reversed()), ("Redo", plans)] {
+    for plan in expected[1..] {
+      expect tab.is_enabled(button)
+      tab.click(button)
+      expect tab.stored(:local, "plan") == plan
+    }
+
+    expect tab.is_disabled(button)
+  }
 }
