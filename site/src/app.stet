@@ -29,7 +29,7 @@ view Page() {
     if shortcut == :undo { state.undo() } else { state.redo() }
   }
 
-  <div class="page" on.keydown={press(event)}>
+  <div class="page" on.keydown={press(event)} on.focusout={state.end_typing()}>
     <Masthead/>
     <StepTabs/>
     <main>

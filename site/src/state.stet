@@ -29,7 +29,7 @@ pub live planned = work_out(@current, @current.birth())
 
 fn suggested_due_date() -> PlanDate { add_days(time.date(Clock.now()).monday(), 22 * 7) }
 
-// Changes in a row that name the same `field` are undone together.
+// Changes in a row that name the same `field` are undone together, until the focus leaves it.
 pub fn change(make_change: pure fn(edit Plan), field: Str = "") {
   if @typing?.field != field { end_typing() }
   before = copy @current
@@ -44,7 +44,8 @@ pub fn change(make_change: pure fn(edit Plan), field: Str = "") {
   }
 }
 
-fn end_typing() {
+// The page calls this whenever the focus moves.
+pub fn end_typing() {
   if @has_typed and @typing is some(run) { @history.record(run.before) }
   @typing = none
 }

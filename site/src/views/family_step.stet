@@ -57,8 +57,8 @@ view Baby() {
 view RealBirth() {
   live limits = state.current.birth_limits()
 
-  fn set_born(born: PlanDate?) {
-    state.change(plan => plan.set_dates(copy plan.due, born), field: "born")
+  fn set_born(born: PlanDate?, field: Str = "") {
+    state.change(plan => plan.set_dates(copy plan.due, born), field: field)
   }
 
   <div class="born">
@@ -78,7 +78,7 @@ view RealBirth() {
         date={born}
         earliest={@limits.0}
         latest={@limits.1}
-        on.pick={set_born(value)}
+        on.pick={set_born(value, field: "born")}
       />
     } else {
       <small class="muted">"Until then, the application goes by the due date."</small>

@@ -65,3 +65,11 @@ test "the arrow keys move a period or its end" {
   tab.press("shift+left")
   expect tab.texts(last_dates) == ["2 Feb – 27 Mar 2028"]
 }
+
+test "a run of arrow keys on one bar is undone in one step" {
+  tab = open_example()
+  tab.press_in(last_bar, "right")
+  tab.press("right")
+  tab.press("ctrl+z")
+  expect tab.texts(last_dates) == ["31 Jan – 24 Mar 2028"] and tab.is_disabled("Undo")
+}
