@@ -1,6 +1,7 @@
 import test_tabs { BrowserTab, css, open_blank_tab, open_tab }
-import ./pages { open_example }
-import ./rules/fixtures { saved_with_dates }
+import ./pages { open_example, open_plan }
+import ./rules/fixtures { due_date, saved_with_dates }
+import ./rules/plan { example }
 
 with test_tabs
 
@@ -80,45 +81,45 @@ test "Undo brings back a date of birth that was switched off" {
   expect tab.value("Date of birth") == "2027-05-26"
 }
 
-type Field = name | employer | hours | due | born
-type Edit = enter(Field, is_second_choice: Bool) | switch | nudge
-type Edits = List<Edit> where 2 <= it.size <= 6
+type Control = name | employer | hours | due | born | switch | bar
 
-table entry_for(field: Field) -> (Text, Text, Text) {
-  :name     => ("Mother’s full name", "Kari Lund", "")
-  :employer => (css(".tone-mother .employer input"), "Havbruk AS", "")
-  :hours    => (css(".tone-mother [inputmode=decimal]"), "20", "40")
-  :due      => ("Due date", "2027-06-01", "2027-06-07")
-  :born     => ("Date of birth", "2027-05-26", "2027-06-07")
-}
-
-fn make_edit(tab: BrowserTab, next: Edit) {
-  match next {
+// This is one visit to the control. A field gets one of two entries.
+fn visit(tab: BrowserTab, control: Control, choice: Int) {
+  match control {
+    :name => enter(tab, "Mother’s full name", ["Kari Lund", ""][choice])
+    :employer => enter(tab, css(".tone-mother .employer input"), ["Havbruk AS", ""][choice])
+    :hours => enter(tab, css(".tone-mother [inputmode=decimal]"), ["20", "40"][choice])
+    :due => enter(tab, "Due date", ["2027-06-01", "2027-06-07"][choice])
+    :born => enter(tab, "Date of birth", ["2027-05-26", "2027-06-07"][choice])
     :switch => tab.click("The baby has been born")
-    :enter(field, is_second_choice) => {
-      (target, first, second) = entry_for(field)
-      if not tab.is_visible(target) { return }
-      tab.type(target, if is_second_choice { second } else { first })
-      tab.focus("Sample scheme")
-    }
-    :nudge => {
+    :bar => {
       tab.click("Plan the leave")
-      tab.press_in(css("[data-period='6'] .grip"), "right")
+      tab.press_in(css("[data-period='6'] .grip"), ["right", "left"][choice])
       tab.click("Your family")
     }
   }
 }
 
-test "Undo goes back through every plan that was left, and Redo comes forward again" (
-  edits: Edits,
-) {
-  tab = open_example()
+fn enter(tab: BrowserTab, field: Str, text: Str) {
+  if not tab.is_visible(field) { return }
+  tab.type(field, text)
+  tab.focus("Sample scheme")
+}
+
+test "whichever control follows which, Undo and Redo pass through every plan that was left" {
+  set_time_limit(120s)
+  first = Control.all[each(0..Control.all.size)]
+  var family = example(due_date)
+  family.set_dates(due_date, due_date)
+  tab = open_plan(family)
   tab.click("Your family")
   var plans: List<Text?> = [tab.stored(:local, "plan")]
-  for next in edits {
-    make_edit(tab, next)
-    saved = tab.stored(:local, "plan")
-    if saved != plans[plans.size - 1] { plans.push(saved) }
+  for second in Control.all {
+    for choice, control in [first, second] {
+      visit(tab, control, choice)
+      saved = tab.stored(:local, "plan")
+      if saved != plans[plans.size - 1] { plans.push(saved) }
+    }
   }
 
   for (button, expected) in [("Undo", plans.reversed()), ("Redo", plans)] {
