@@ -108,3 +108,16 @@ test "an overlap that an early birth undoes is said to have gone" {
   tab.click("on the due date")
   expect tab.count(css(".gone")) == 0
 }
+
+test "a late birth opens a gap after the mother's fixed leave" {
+  tab = open_plan(plan_with([
+    (:mother, fixed("2027-05-17", "2027-06-04"), 100),
+    (:mother, :after_birth(0, 30), 100),
+  ]))
+  tab.click("If the baby is early")
+  tab.click("1 week late")
+  expect tab.texts(css(".finding .when")) == ["7 – 11 Jun 2027 · 1 week"]
+  expect tab.texts(css(".finding strong")) == ["Gap: Mother’s leave stops before the birth"]
+  expect tab.texts(css(".outlook li")).last() == "8 – 28 Jun 2027: something new to look at"
+  expect tab.is_visible("Nothing to fix")
+}
