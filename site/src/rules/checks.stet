@@ -90,6 +90,24 @@ pub spec fn flags_overlaps_and_gaps(findings: [Finding], periods: [Placed], term
   }
 }
 
+pub spec fn mother_has_started(periods: [Placed], day: Int) -> Bool {
+  any period in periods {
+    period.parent == :mother and not period.span.is_empty() and period.span.start <= day
+  }
+}
+
+// Once the mother's leave or the child's life has begun, and while there's leave to come, no day
+// on which both parents are expected at work goes unremarked. This names no kind of finding.
+pub spec fn flags_every_break(findings: [Finding], periods: [Placed], terms: Terms) -> Bool {
+  every day in terms.opening..terms.expiry {
+    has_begun = day >= terms.birth or mother_has_started(periods, day)
+    is_anyone_away = is_on_leave(periods, :mother, day) or is_on_leave(periods, :partner, day)
+    if has_begun and has_leave_from(periods, day) and not is_anyone_away {
+      findings.any(finding => finding.span.has(day))
+    }
+  }
+}
+
 pub spec fn first_day_for(parent: Parent, terms: Terms) -> Int {
   if parent == :mother { terms.opening } else { terms.birth }
 }
@@ -165,11 +183,12 @@ pub proof fn only_breaches_must_be_fixed(
 }
 
 pub fn check(periods: [Placed], terms: Terms, ledger: Ledger) -> List<Finding> {
-  proved require not terms.recovery.is_empty()
+  proved require not terms.recovery.is_empty() and terms.recovery.start == terms.birth
   proved require charges_each_day_once(ledger, periods)
   claim flags_overlaps_and_gaps(result, periods, terms)
   claim flags_why_pay_is_lost(result, periods, terms, ledger)
   claim flags_lost_pay(result, ledger)
+  claim flags_every_break(result, periods, terms)
   claim every finding in result { not finding.span.is_empty() }
 
   unpaid = ledger.charges.filter(it => it.unpaid > 0).map(it => (it.leave.parent, it.leave.day))

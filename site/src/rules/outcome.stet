@@ -1,6 +1,8 @@
 // Works a plan out for one date of birth. Every figure on the page comes from an Outcome.
 import time { Date }
-import ./checks { Finding, check, flags_lost_pay, flags_overlaps_and_gaps, flags_why_pay_is_lost }
+import ./checks {
+  Finding, check, flags_every_break, flags_lost_pay, flags_overlaps_and_gaps, flags_why_pay_is_lost,
+}
 import ./ledger {
   Ledger, balances, charge_all, charges_each_day_once, keeps_to_open_allowances,
   pays_earlier_days_first, spares_the_other_parent, wastes_nothing,
@@ -37,6 +39,7 @@ pub fn work_out(plan: Plan, born: Date) -> Outcome {
   claim flags_overlaps_and_gaps(result.findings, result.placed, result.terms)
   claim flags_why_pay_is_lost(result.findings, result.placed, result.terms, result.ledger)
   claim flags_lost_pay(result.findings, result.ledger)
+  claim flags_every_break(result.findings, result.placed, result.terms)
   claim every finding in result.findings { not finding.span.is_empty() }
 
   terms = scheme.terms(plan.rate, plan.due, born)
