@@ -35,7 +35,7 @@ The brief leaves the scheme open, so those numbers and these rules are this page
 - A period has limits. One that's tied to the birth or on fixed dates lasts from 1 to 785 weekdays, which is three years. Fixed dates are from 2000 to 2099, and only the mother has leave until the birth.
 - If one parent's periods overlap, the day is charged once, at the larger share.
 - The papers stay drafts while a name or an employer is missing, or while there's something **to fix**: one parent's periods overlap, the mother isn't on full leave for 6 weeks from the birth, her leave in pregnancy starts more than 12 weeks before the due date, the partner starts before the birth, or leave reaches the third birthday.
-- These are only **warnings**: unpaid days, days on which the parents' shares add up to more than 100%, and days on which they add up to less, between those 6 weeks and the last day of leave.
+- These are only **warnings**: unpaid days, days on which the parents' shares add up to more than 100%, days on which they add up to less, between those 6 weeks and the last day of leave, and days between the start of the mother's leave and the birth on which she has none.
 - The papers go by the due date until the real birth is entered. That can be from 18 weeks early to 3 weeks late.
 - Leave takes the same share of each of a parent's jobs. Each job gets a notice, to hand in 4 weeks ahead.
 
@@ -51,7 +51,7 @@ These hold for every plan and every date of birth.
 
 **Dates and checks** (`work_out`, periods.stet and changes.stet)
 - **Periods tied to the birth move with it** and keep their length, leave until the birth ends at it, and **fixed dates stay put.** A period between two dates has just the weekdays that fall in it.
-- **Every period is checked again** for the date given. Each thing to fix and each warning is flagged as what it is, on just the days that have it, and every unpaid day is flagged.
+- **Every period is checked again** for the date given. Each thing to fix and each warning is flagged as what it is, on just the days that have it, and every unpaid day is flagged. From the start of the mother's leave, or from the birth, to the last day of leave, every day on which neither parent is away is flagged, as long as the scheme allows leave on it.
 - Another date of birth is judged to need fixing just when the plan would have something to fix, and a period is said to stay put just when its days are the same.
 
 **The papers** (application.stet and papers.stet)

@@ -14,6 +14,7 @@ pub fn headline(plan: Plan, issue: Issue) -> Text {
     :both_home => "Overlap: you’re both at home"
     :nobody_home => "Gap: nobody is on leave"
     :partly_covered => "Gap: only part of each day is covered"
+    :stops_before_birth => "Gap: {words.name(plan, :mother)}’s leave stops before the birth"
   }
 }
 
@@ -30,6 +31,8 @@ pub fn explanation(issue: Issue) -> Text {
     :both_home => "That’s allowed, but each of you is charged, so the days go faster."
     :nobody_home => "That’s allowed, if you have vacation or other care for these days."
     :partly_covered => "Your shares add up to less than a whole day."
+    :stops_before_birth =>
+      "That’s allowed, if she’ll be at work or on vacation. “Until the birth” leaves no gap."
   }
 }
 

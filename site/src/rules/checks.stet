@@ -14,11 +14,12 @@ pub type Issue =
   | both_home
   | nobody_home
   | partly_covered
+  | stops_before_birth
 
 const all_issues: List<Issue> = [
   :asked_twice(:mother), :asked_twice(:partner), :too_early(:mother), :too_early(:partner),
   :too_late(:mother), :too_late(:partner), :short_recovery, :out_of_days(:mother),
-  :out_of_days(:partner), :both_home, :nobody_home, :partly_covered,
+  :out_of_days(:partner), :both_home, :nobody_home, :partly_covered, :stops_before_birth,
 ]
 
 // These break the scheme's rules. A family may have chosen any of the others on purpose.
@@ -59,6 +60,9 @@ fn Facts.has(self, issue: Issue, day: Int) -> Bool {
     :both_home => cover_on(@periods, day) > whole_day
     :nobody_home => @needs_cover(day) and cover_on(@periods, day) == 0
     :partly_covered => @needs_cover(day) and 0 < cover_on(@periods, day) < whole_day
+    :stops_before_birth => @terms.opening <= day < @terms.birth
+      and share_on(@periods, :mother, day) == 0
+      and @periods.any(it => it.parent == :mother and not it.span.is_empty() and it.span.end <= day)
   }
 }
 
@@ -80,11 +84,14 @@ pub spec fn flags_overlaps_and_gaps(findings: [Finding], periods: [Placed], term
   every parent: Parent, day: Int {
     cover = share_on(periods, :mother, day) + share_on(periods, :partner, day)
     is_between = terms.recovery.end <= day < terms.expiry and has_leave_from(periods, day)
+    is_waiting = terms.opening <= day < terms.birth and mother_has_started(periods, day)
     is_flagged(findings, :asked_twice(parent), day)
         == (periods.count(it => it.covers(parent, day)) > 1)
       and is_flagged(findings, :both_home, day) == (cover > 100)
       and is_flagged(findings, :nobody_home, day) == (is_between and cover == 0)
       and is_flagged(findings, :partly_covered, day) == (is_between and 0 < cover < 100)
+      and is_flagged(findings, :stops_before_birth, day)
+        == (is_waiting and not is_on_leave(periods, :mother, day))
       and is_flagged(findings, :short_recovery, day)
         == (terms.recovery.has(day) and share_on(periods, :mother, day) < 100)
   }

@@ -53,6 +53,7 @@ test "leave outside the scheme's dates is flagged as that, and not as a lack of 
       (:too_early(:mother), dates("2027-03-12", "2027-03-12")),
       (:too_early(:partner), dates("2027-06-04", "2027-06-04")),
       (:too_late(:partner), dates("2030-06-07", "2030-06-07")),
+      (:stops_before_birth, dates("2027-03-16", "2027-06-04")),
       (:nobody_home, dates("2027-07-19", "2030-06-05")),
     ]
 }

@@ -110,6 +110,11 @@ fn model(requests: [Request], rate: Rate, due: Date, born: Date) -> Books {
         books.flags.add((date, :short_recovery))
       }
 
+      if parent == :mother and share == 0 and plus(due, -84) <= date < born {
+        has_started = books.charges.any(it => it.1 == :mother)
+        if has_started { books.flags.add((date, :stops_before_birth)) }
+      }
+
       if share > 0 { books.charges.push((date, parent, amounts)) }
       together += share
     }
