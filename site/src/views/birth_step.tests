@@ -121,3 +121,15 @@ test "a late birth opens a gap after the mother's fixed leave" {
   expect tab.texts(css(".outlook li")).last() == "8 – 28 Jun 2027: something new to look at"
   expect tab.is_visible("Nothing to fix")
 }
+
+test "a date that costs more pay on the same days is something new to look at" {
+  // The pool pays for three of the mother's first days, and a baby that's late takes more of it.
+  tab = open_plan(plan_with([
+    (:mother, :until_birth(18), 90), (:mother, :after_birth(0, 160), 100),
+  ]))
+  expect tab.texts(css(".cost.tone-unpaid")) == ["7.7 unpaid days"]
+  tab.click("If the baby is early")
+  tab.type("Days from the due date", "2")
+  expect tab.texts(css(".cost.tone-unpaid")) == ["8 unpaid days"]
+  expect tab.texts(css(".novelty")) == ["Caused by this date"]
+}

@@ -1,5 +1,6 @@
 import test_tabs { css, open_tab }
-import ../pages { open_example }
+import ../pages { open_example, open_plan }
+import ../rules/fixtures { plan_with }
 
 with test_tabs
 
@@ -80,4 +81,15 @@ test "a gap is filled from the list of checks" {
   tab.click(css("dialog button", text: "Ingrid"))
   tab.click("Save period")
   expect tab.texts(css(".finding strong")) == ["Overlap: you’re both at home"]
+}
+
+test "the form warns when the other parent would lose more of the same day's pay" {
+  tab = open_plan(plan_with([
+    (:mother, :after_birth(0, 154), 100),
+    (:mother, :after_birth(154, 1), 20),
+    (:partner, :after_birth(155, 76), 100),
+  ]))
+  tab.click("Change Mother’s period 7 Jan 2028")
+  tab.click("80%")
+  expect tab.texts(css(".caused")) == ["Partner runs out of paid days, 24 Apr 2028"]
 }
