@@ -4,6 +4,7 @@ import ./calendar { Span }
 import ./checks { Finding, keeps_to_the_scheme }
 import ./outcome { Outcome, work_out }
 import ./plan { Plan }
+import ./scheme { Parent }
 
 // The numbers are weekdays, and are negative for earlier or shorter.
 pub type Movement = stays | moves(Int) | resizes(Int) | drops_out
@@ -36,6 +37,12 @@ pub type Verdict = holds | needs_a_look | needs_fixing
 
 pub fn verdict(planned: Outcome, tried: Outcome) -> Verdict {
   claim (result == :needs_fixing) == not keeps_to_the_scheme(tried.placed, tried.terms)
+
+  // Nobody is told that there's nothing new about a date that costs them pay.
+  claim every parent: Parent {
+    result != :holds
+      or tried.ledger.cost_of_parent(parent).unpaid <= planned.ledger.cost_of_parent(parent).unpaid
+  }
 
   if tried.problem_count() > 0 { return :needs_fixing }
   if tried.findings.all(it => is_also_in(it, tried, planned)) { :holds } else { :needs_a_look }
