@@ -27,25 +27,51 @@ pub fn movement(was: Span, now: Span) -> Movement {
   if now.start == was.start { :stays } else { :moves(now.start - was.start) }
 }
 
+// The same days can be flagged for a lack of pay, and yet lose more of it.
+pub fn costs_more_in(finding: Finding, worked: Outcome, other: Outcome) -> Bool {
+  :out_of_days(parent) = finding.issue else return false
+  worked.ledger.cost_of_parent(parent).unpaid > other.ledger.cost_of_parent(parent).unpaid
+}
+
 // Whether `other` has this finding of `worked`'s too, on the same dates or moved with the birth.
 pub fn is_also_in(finding: Finding, worked: Outcome, other: Outcome) -> Bool {
+  claim if result and finding.issue is :out_of_days(parent) {
+    pay_lost(worked, parent) <= pay_lost(other, parent)
+  }
+
+  if costs_more_in(finding, worked, other) { return false }
   moved = Finding { ..finding, span: finding.span.shifted(other.terms.birth - worked.terms.birth) }
   other.findings.has(finding) or other.findings.has(moved)
 }
 
 pub type Verdict = holds | needs_a_look | needs_fixing
 
+spec fn pay_lost(worked: Outcome, parent: Parent) -> Int {
+  worked.ledger.charges.filter(it => it.leave.parent == parent).sum(it => it.unpaid)
+}
+
 pub fn verdict(planned: Outcome, tried: Outcome) -> Verdict {
   claim (result == :needs_fixing) == not keeps_to_the_scheme(tried.placed, tried.terms)
 
   // Nobody is told that there's nothing new about a date that costs them pay.
   claim every parent: Parent {
-    result != :holds
-      or tried.ledger.cost_of_parent(parent).unpaid <= planned.ledger.cost_of_parent(parent).unpaid
+    result != :holds or pay_lost(tried, parent) <= pay_lost(planned, parent)
   }
 
   if tried.problem_count() > 0 { return :needs_fixing }
+  proof lost_pay_has_a_finding(tried, :mother)
+  proof lost_pay_has_a_finding(tried, :partner)
   if tried.findings.all(it => is_also_in(it, tried, planned)) { :holds } else { :needs_a_look }
+}
+
+proof fn lost_pay_has_a_finding(worked: Outcome, parent: Parent) {
+  require worked.problem_count() == 0
+  claim pay_lost(worked, parent) == 0 or worked.findings.any(it => it.issue == :out_of_days(parent))
+
+  lost = worked.ledger.charges.first_where(it => it.leave.parent == parent and it.unpaid > 0)
+  if lost is some(charge) {
+    prove checks.is_flagged(worked.findings, :out_of_days(parent), charge.leave.day)
+  }
 }
 
 // A run of birth dates that have the same verdict.

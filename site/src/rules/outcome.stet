@@ -20,6 +20,7 @@ pub type Outcome {
   pub readonly findings: List<Finding>,
 }
   claim balances(@ledger, @terms.granted)
+  claim flags_lost_pay(@findings, @ledger)
   claim (@findings.count(it => it.issue.must_be_fixed()) == 0)
     == checks.keeps_to_the_scheme(@placed, @terms)
 
@@ -38,7 +39,6 @@ pub fn work_out(plan: Plan, born: Date) -> Outcome {
   claim pays_earlier_days_first(result.ledger.charges, result.terms)
   claim flags_overlaps_and_gaps(result.findings, result.placed, result.terms)
   claim flags_why_pay_is_lost(result.findings, result.placed, result.terms, result.ledger)
-  claim flags_lost_pay(result.findings, result.ledger)
   claim flags_every_break(result.findings, result.placed, result.terms)
   claim every finding in result.findings { not finding.span.is_empty() }
 

@@ -3,6 +3,7 @@ import icons { Icon }
 import widgets/dialog { Dialog }
 import ../advice
 import ../drafts { Count, Draft, Kind }
+import ../rules/changes { costs_more_in }
 import ../rules/outcome { work_out }
 import ../rules/periods { Period }
 import ../rules/plan { unsaved_id }
@@ -161,7 +162,8 @@ view Preview(period: Period) {
   <strong>{words.dates(state.current.span_of(period.timing))}</strong>
   <CostChips cost={@worked.ledger.cost_of_period(@saved.1)}/>
   for index, finding in @worked.findings key index {
-    if state.planned.findings.has(finding) { continue }
+    is_known = state.planned.findings.has(finding)
+    if is_known and not costs_more_in(finding, @worked, state.planned) { continue }
     <p class="caused {severity(finding.issue)}">
       "{advice.headline(state.current, finding.issue)}, {words.dates(finding.span)}"
     </p>
