@@ -133,3 +133,16 @@ test "a date that costs more pay on the same days is something new to look at" {
   expect tab.texts(css(".cost.tone-unpaid")) == ["8 unpaid days"]
   expect tab.texts(css(".novelty")) == ["Caused by this date"]
 }
+
+test "a gap that a date makes shorter isn't blamed on that date" {
+  tab = open_plan(plan_with([
+    (:mother, :after_birth(0, 30), 100),
+    (:partner, fixed("2027-08-16", "2027-08-20"), 100),
+  ]))
+  tab.click("If the baby is early")
+  tab.click("1 week late")
+  expect tab.texts(css(".finding .when")) == ["26 Jul – 13 Aug 2027 · 3 weeks"]
+  expect tab.texts(css(".novelty")) == ["Already in your plan"]
+  expect tab.texts(css(".outlook li"))
+    == ["1 Feb – 4 Jun 2027: something new to look at", "5 – 28 Jun 2027: no new warnings"]
+}
