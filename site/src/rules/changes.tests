@@ -1,4 +1,6 @@
-import ./fixtures { date, due_date, plan_with }
+import ./calendar { add_days }
+import ./checks { Issue }
+import ./fixtures { Sketch, date, due_date, plan_with }
 import ./plan { example }
 
 test "each way that a period can change has its name" {
@@ -22,4 +24,42 @@ test "a fixed handover only holds for a birth on the due Monday or the weekend b
 test "a plan that's all tied to the birth holds for any date, with the overlap that it chose" {
   tied = plan_with([(:mother, :after_birth(0, 100), 100), (:partner, :after_birth(90, 50), 100)])
   expect outlook(tied).map(run => run.verdict) == [:holds]
+}
+
+fn flagged_days(worked: Outcome, issue: Issue) -> List<Int> {
+  worked.findings
+    .filter(it => it.issue == issue)
+    .flat_map(it => List.filled_by(it.span.length(), at => it.span.start + at))
+}
+
+fn unpaid(worked: Outcome, parent: Parent) -> Int {
+  worked.ledger.charges.filter(it => it.leave.parent == parent).sum(it => it.unpaid)
+}
+
+test "a date isn't blamed for what the plan has on those days, or as long after the birth" (
+  sketch: Sketch,
+) {
+  made = sketch.plan()
+  planned = work_out(made, made.birth())
+  for shift in [-60, -9, -1, 3, 14] {
+    tried = work_out(made, add_days(made.birth(), shift))
+    for finding in tried.findings {
+      if finding.issue is :out_of_days(parent) and unpaid(tried, parent) > unpaid(planned, parent) {
+        continue
+      }
+
+      had = Set.of(flagged_days(planned, finding.issue))
+      has = flagged_days(tried, finding.issue)
+      moved_by = tried.terms.birth - planned.terms.birth
+      if has.all(day => had.has(day)) or has.all(day => had.has(day - moved_by)) {
+        expect is_also_in(finding, tried, planned)
+      }
+
+      // It is blamed for a finding with a day that's new, whichever way that's counted.
+      days = has.filter(day => finding.span.has(day))
+      if days.any(day => not had.has(day)) and days.any(day => not had.has(day - moved_by)) {
+        expect not is_also_in(finding, tried, planned)
+      }
+    }
+  }
 }
