@@ -52,7 +52,7 @@ These hold for every plan and every date of birth.
 **Dates and checks** (`work_out`, periods.stet and changes.stet)
 - **Periods tied to the birth move with it** and keep their length, leave until the birth ends at it, and **fixed dates stay put.** A period between two dates has just the weekdays that fall in it.
 - **Every period is checked again** for the date given. Each thing to fix and each warning is flagged as what it is, on just the days that have it, and every unpaid day is flagged. From the start of the mother's leave, or from the birth, to the last day of leave, every day on which neither parent is away is flagged, as long as the scheme allows leave on it.
-- Another date of birth is judged to need fixing just when the plan would have something to fix, and a period is said to stay put just when its days are the same.
+- Another date of birth is judged to need fixing just when the plan would have something to fix, and a period is said to stay put just when its days are the same. A date that's said to bring no new warnings costs neither parent any pay.
 
 **The papers** (application.stet and papers.stet)
 - They go by the real birth if it's been entered, and otherwise by the due date.
@@ -81,7 +81,7 @@ A saved plan or a link is checked as it's read. It needs periods within their li
 
 - That a tied period starts and lasts as it was typed, and how the flagged days are grouped, ordered and counted. The charges and flags of generated plans are also compared with a slow model that walks through real dates, from before leave opens until after the third birthday (outcome.tests).
 - That the form, a saved plan and a link accept what's valid, and that a plan reads back as it was saved.
-- Whether a warning is new for another date of birth, and the runs of dates on the slider.
+- Whether a gap or an overlap is new for another date of birth, and the runs of dates on the slider. One that only moves with the birth or gets shorter isn't new.
 - The suggestions. Fitting a period and filling a gap are tried on generated plans.
 - All that the page shows and does, including the form, dragging, Undo, saving, two tabs at once, links, the Draft stamp and what's printed. Page tests read back the figures and measure the timeline's bars. For generated plans, they add up the printed application and compare each notice with it.
 

@@ -1,7 +1,7 @@
 // Compares a plan as it stands with the same plan for another date of birth.
 import time { Date }
 import ./calendar { Span }
-import ./checks { Finding, keeps_to_the_scheme }
+import ./checks { Finding, Issue, keeps_to_the_scheme }
 import ./outcome { Outcome, work_out }
 import ./plan { Plan }
 import ./scheme { Parent }
@@ -34,6 +34,7 @@ pub fn costs_more_in(finding: Finding, worked: Outcome, other: Outcome) -> Bool 
 }
 
 // Whether `other` has this finding of `worked`'s too, on the same dates or moved with the birth.
+// Part of a longer one counts, unless `worked` has more such days in all.
 pub fn is_also_in(finding: Finding, worked: Outcome, other: Outcome) -> Bool {
   claim if result and finding.issue is :out_of_days(parent) {
     pay_lost(worked, parent) <= pay_lost(other, parent)
@@ -41,7 +42,15 @@ pub fn is_also_in(finding: Finding, worked: Outcome, other: Outcome) -> Bool {
 
   if costs_more_in(finding, worked, other) { return false }
   moved = Finding { ..finding, span: finding.span.shifted(other.terms.birth - worked.terms.birth) }
-  other.findings.has(finding) or other.findings.has(moved)
+  if other.findings.has(finding) or other.findings.has(moved) { return true }
+
+  same_issue = other.findings.filter(it => it.issue == finding.issue)
+  same_issue.any(it => it.span.holds(finding.span) or it.span.holds(moved.span))
+    and days_with(worked, finding.issue) <= days_with(other, finding.issue)
+}
+
+fn days_with(worked: Outcome, issue: Issue) -> Int {
+  worked.findings.filter(it => it.issue == issue).sum(it => it.span.length())
 }
 
 pub type Verdict = holds | needs_a_look | needs_fixing

@@ -1,5 +1,4 @@
 import ./calendar { add_days }
-import ./checks { Issue }
 import ./fixtures { Sketch, date, due_date, plan_with }
 import ./plan { example }
 
