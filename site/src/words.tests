@@ -19,3 +19,9 @@ test "parents who can't be told apart by name go by their roles" {
   family.partner.name = "Kim Dahl"
   expect Parent.all.map(parent => name(family, parent)) == ["Mother", "Partner"]
 }
+
+test "a name that's the other parent's role doesn't make the two alike" {
+  var family = Plan(fixtures.due_date)
+  family.partner.name = "Mother 2"
+  expect Parent.all.map(parent => name(family, parent)) == ["Mother", "Partner"]
+}
