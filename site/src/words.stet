@@ -60,6 +60,10 @@ pub fn name(plan: Plan, parent: Parent) -> Text {
   if own.is_empty() or is_shared { role(parent) } else { own }
 }
 
+pub proof fn the_parents_never_go_by_one_name(plan: Plan) {
+  claim name(plan, :mother) != name(plan, :partner)
+}
+
 fn first_name(full_name: Str) -> Text { full_name.trim().cut(' ').0 }
 
 pub fn allowance(plan: Plan, which: Allowance) -> Text {
