@@ -57,6 +57,7 @@ These hold for every plan and every date of birth.
 **The papers** (application.stet and papers.stet)
 - They go by the real birth if it's been entered, and otherwise by the due date.
 - The application has one row for each period that has any days, in date order. **Each charge is in exactly one row,** which has its parent, date and share, and the rows add up to all the charges. When there's nothing to fix, each row comes to its weekdays times its share.
+- The two parents never go by the same name, there or anywhere else on the page (words.stet).
 - The totals give what each parent was charged from each allowance, and with what's unused, that adds up to what was granted.
 - Each job of a parent who takes leave has one notice. **It has all of that parent's periods and none of the other's.** It's due 4 weeks before their first day of leave, and has them back on the weekday after their last. The hours left at work are right to the nearest hundredth.
 - **The papers are held back just when** a name is blank, a parent who takes leave has a job with no employer, or there's something to fix. Warnings never hold them back.

@@ -55,16 +55,18 @@ pub table role(parent: Parent) -> Str {
 
 // A parent goes by their first name, unless that's blank or wouldn't tell the two apart.
 pub fn name(plan: Plan, parent: Parent) -> Text {
-  own = first_name(plan.person(parent).name)
-  is_shared = first_name(plan.mother.name) == first_name(plan.partner.name)
-  if own.is_empty() or is_shared { role(parent) } else { own }
+  is_shared = short_name(plan, :mother) == short_name(plan, :partner)
+  if is_shared { role(parent) } else { short_name(plan, parent) }
 }
 
 pub proof fn the_parents_never_go_by_one_name(plan: Plan) {
   claim name(plan, :mother) != name(plan, :partner)
 }
 
-fn first_name(full_name: Str) -> Text { full_name.trim().cut(' ').0 }
+fn short_name(plan: Plan, parent: Parent) -> Text {
+  first_name = plan.person(parent).name.trim().cut(' ').0
+  if first_name.is_blank() { role(parent) } else { first_name }
+}
 
 pub fn allowance(plan: Plan, which: Allowance) -> Text {
   match which {
