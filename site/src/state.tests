@@ -1,6 +1,6 @@
 import test_tabs { BrowserTab, css, open_blank_tab, open_tab }
 import ./pages { open_example, open_plan }
-import ./rules/fixtures { due_date, saved_with_dates }
+import ./rules/fixtures { due_date, saved_with_dates, saved_with_next_id }
 import ./rules/plan { example }
 
 with test_tabs
@@ -131,4 +131,13 @@ test "whichever control follows which, Undo and Redo pass through every plan tha
 
     expect tab.is_disabled(button)
   }
+}
+
+test "a period can be added to a saved plan whose ids have run out" {
+  tab = open_blank_tab()
+  tab.store(:local, "plan", saved_with_next_id(Int.max_value()))
+  tab.visit("/")
+  tab.click("Add a period for Jonas")
+  tab.click("Save period")
+  expect tab.texts(total) == ["75 days of leave"]
 }

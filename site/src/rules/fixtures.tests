@@ -26,6 +26,10 @@ pub fn saved_with_dates(first: Str, last: Str) -> Text {
   json.encode(example(due_date)).replace(`"2028-01-31","2028-03-24"`, "\"{first}\",\"{last}\"")
 }
 
+pub fn saved_with_next_id(id: Int) -> Text {
+  json.encode(example(due_date)).replace(`"next_id":7`, "\"next_id\":{id}")
+}
+
 type Start = Int where -70 <= it <= 250
 type Days = Int where 1 <= it <= 160
 data Wish { parent: Parent, is_fixed: Bool, start: Start, days: Days, share: Share }
