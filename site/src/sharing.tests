@@ -1,6 +1,6 @@
-import test_tabs { BrowserTab, css, open_tab }
+import test_tabs { BrowserTab, css, open_blank_tab, open_tab }
 import ./pages { open_example }
-import ./rules/fixtures { saved_with_dates }
+import ./rules/fixtures { saved_with_dates, saved_with_next_id }
 
 with test_tabs
 
@@ -57,4 +57,23 @@ test "a link whose ids have run out is refused, since no period could be added t
     .replace(`"next_id":7`, `"next_id":9223372036854775807`)
   tab = open_tab("/#plan={codec.base64_url(text)}")
   expect tab.is_visible("That link doesn’t hold a whole plan. Ask for it again.")
+}
+
+test "a plan that opens, from a link or from storage, can be added to, reloaded and passed on" {
+  text = saved_with_next_id(each(7, 2_147_483_646, 2_147_483_647, 2_147_483_648, Int.max_value()))
+  tab = open_blank_tab()
+  if each("link", "storage") == "link" {
+    tab.visit("/#plan={codec.base64_url(text)}")
+  } else {
+    tab.store(:local, "plan", text)
+    tab.visit("/")
+  }
+
+  expect tab.is_visible("Due 7 Jun 2027")
+  tab.click("Add a period for Jonas")
+  tab.click("Save period")
+  tab.click("Remove Jonas’s period 7 – 18 Jun 2027")
+  tab.reload()
+  phone = open_tab(link_from(tab), browser: "phone")
+  for device in [tab, phone] { expect device.texts(total) == ["65 days of leave"] }
 }
