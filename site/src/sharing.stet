@@ -6,7 +6,7 @@ import json
 import router
 import widgets/dialog
 import widgets/toasts
-import ./rules/plan { Plan }
+import ./rules/plan { Plan, read_plan }
 import ./state
 
 const prefix = "plan="
@@ -62,8 +62,7 @@ pub view LinkOpener() {
 
 fn decode(encoded: Str) -> Plan? {
   bytes = try codec.from_base64_exact(encoded, codec.base64_url_safe)
-  plan = try json.try_decode<Plan>(try bytes.utf8())
-  if plan.has_ids_to_spare() { plan } else { none }
+  read_plan(try bytes.utf8())
 }
 
 fn accept(plan: Plan) {

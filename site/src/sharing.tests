@@ -52,13 +52,6 @@ test "a link only opens if the form would take its dates" {
   expect tab.texts(total) == [if opens { "31 days of leave" } else { "70 days of leave" }]
 }
 
-test "a link whose ids have run out is refused, since no period could be added to it" {
-  text = saved_with_dates("2029-01-01", "2029-01-01")
-    .replace(`"next_id":7`, `"next_id":9223372036854775807`)
-  tab = open_tab("/#plan={codec.base64_url(text)}")
-  expect tab.is_visible("That link doesn’t hold a whole plan. Ask for it again.")
-}
-
 test "a plan that opens, from a link or from storage, can be added to, reloaded and passed on" {
   text = saved_with_next_id(each(7, 2_147_483_646, 2_147_483_647, 2_147_483_648, Int.max_value()))
   tab = open_blank_tab()

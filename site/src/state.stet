@@ -5,10 +5,12 @@ import extra/undo { History }
 import widgets/toasts
 import ./rules/calendar { PlanDate, add_days }
 import ./rules/outcome { work_out }
-import ./rules/plan { Plan, example }
+import ./rules/plan { Plan, example, read_plan }
 
 var first_plan = example(suggested_due_date())
-live store = storage.slot("plan", @first_plan, on.outside_change: forget_history())
+
+live store =
+  storage.slot("plan", @first_plan, from_text: read_plan, on.outside_change: forget_history())
 
 var history = History<Plan>.new()
 

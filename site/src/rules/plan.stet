@@ -112,10 +112,6 @@ pub fn Plan.periods_in_order(self) -> List<Period> {
   @periods.sorted_by(period => (@span_of(period.timing).start, Int(period.parent)))
 }
 
-// Only a plan that was written by hand can be near the end of its ids, where `add_period`
-// overflows.
-pub fn Plan.has_ids_to_spare(self) -> Bool { @next_id <= i32.max_value() }
-
 // Every other period is as it was and in the same order, and so is all that's known of the family.
 pub spec fn changes_only(id: Int, was: Plan, now: Plan) -> Bool {
   now.periods.filter(it => it.id != id) == was.periods.filter(it => it.id != id)
@@ -171,6 +167,23 @@ pub fn Plan.remove_period(edit self, id: Int) {
 
   at = @periods.find_where(period => period.id == id) else return
   _ = @periods.remove(at)
+}
+
+// Reads a saved plan or a link's. One that was written by hand can be near the end of its ids,
+// where `add_period` overflows, and then its periods are numbered afresh.
+pub fn read_plan(text: Str) -> Plan? {
+  claim if result is some(plan) { plan.next_id <= max(i32.max_value(), plan.periods.size + 1) }
+
+  saved = try json.try_decode<Plan>(text)
+  if saved.next_id <= i32.max_value() { return saved }
+  var plan = Plan { ..saved, periods: [], next_id: 1 }
+  for period in saved.periods {
+    invariant plan.next_id == plan.periods.size + 1
+
+    plan.add_period(period.parent, period.timing, period.share)
+  }
+
+  plan
 }
 
 // The family that a first visit shows. It has a period of each kind.

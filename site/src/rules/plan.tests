@@ -1,8 +1,14 @@
-import ./fixtures { date, due_date, fixed, saved_with_dates }
+import ./fixtures { date, due_date, fixed, saved_with_dates, saved_with_next_id }
 
 test "a plan reads back as it was saved" {
   plan = example(due_date)
   expect json.decode<Plan>(json.encode(plan)) == plan
+}
+
+test "a plan whose ids have run out is numbered afresh, and keeps all else" {
+  text = saved_with_next_id(Int.max_value()).replace(`"id":3`, `"id":9000000000`)
+  expect text.contains("9000000000")
+  expect read_plan(text) == example(due_date)
 }
 
 test "saved text that breaks a rule isn't read" {
