@@ -70,3 +70,11 @@ test "a plan that opens, from a link or from storage, can be added to, reloaded 
   phone = open_tab(link_from(tab), browser: "phone")
   for device in [tab, phone] { expect device.texts(total) == ["65 days of leave"] }
 }
+
+test "a link asks before it replaces a saved plan that can't be read" {
+  link = link_from(open_tab("/", browser: "phone"))
+  tab = open_blank_tab()
+  tab.store(:local, "plan", "a plan from a later version")
+  tab.visit(link)
+  expect tab.is_visible("Keep mine")
+}

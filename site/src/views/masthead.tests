@@ -1,4 +1,4 @@
-import test_tabs { css }
+import test_tabs { css, open_tab }
 import ../pages { open_example }
 
 with test_tabs
@@ -25,4 +25,12 @@ test "the example is cleared at once, but a family's own plan only after a quest
   expect tab.value("Mother’s full name") == ""
   tab.click("Undo")
   expect tab.value("Mother’s full name") == "Kari Lund"
+}
+
+test "a plan that was made over the example isn't cleared without a question" {
+  tab = open_tab("/?step=family")
+  tab.type("Due date", "2027-09-15")
+  tab.type(css(".tone-mother .employer input"), "Havbruk AS")
+  tab.click("Start over")
+  expect tab.is_visible("Clear the plan")
 }
