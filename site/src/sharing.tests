@@ -78,3 +78,38 @@ test "a link asks before it replaces a saved plan that can't be read" {
   tab.visit(link)
   expect tab.is_visible("Keep mine")
 }
+
+test "whatever is saved stays until a question is answered, whichever way replaces it" {
+  link = "/#plan={codec.base64_url(saved_with_dates("2029-01-01", "2029-01-01"))}"
+  var tab = open_tab("/?step=family")
+  match each("date", "rate", "job", "name", "period", "unreadable") {
+    "date" => tab.type("Due date", "2027-09-15")
+    "rate" => tab.click("80% for 61 weeks 1 day")
+    "job" => tab.click("Remove Partner’s job 2")
+    "name" => tab.type("Mother’s full name", "Kari Lund")
+    "period" => {
+      tab.click("Plan the leave")
+      tab.click("Add a period for Jonas")
+      tab.click("Save period")
+    }
+    else => tab.store(:local, "plan", "not a plan")
+  }
+
+  saved = tab.stored(:local, "plan")
+  (way, answer) = each(
+    ("link", "Open it"),
+    ("Start over", "Clear the plan"),
+    ("Start your own", "Clear the plan"),
+  )
+  if way == "link" {
+    tab = open_tab(link)
+  } else if tab.is_visible(way) {
+    tab.click(way)
+  } else {
+    return
+  }
+
+  expect saved is not none and tab.stored(:local, "plan") == saved
+  tab.click(answer)
+  expect tab.stored(:local, "plan") != saved
+}
