@@ -11,7 +11,7 @@ It uses **a sample scheme**, which is modeled on Norway's but isn't the law. The
 
 ## Using it
 
-A first visit shows an example family to play with. **Start your own** clears it.
+A first visit shows an example family to play with. **Start your own** clears it. Once anything has been changed, that asks first, and so does opening a link.
 
 1. **Your family.** Give the due date, your names and your jobs, and later the real date of birth.
 2. **Plan the leave.** Add periods of full or part-time leave, tied to the birth or on fixed dates. Drag them on the timeline, and watch the allowances and the checks. **Day by day** lists every charge.

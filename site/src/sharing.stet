@@ -37,7 +37,8 @@ pub view LinkOpener() {
     @offered = none
     fragment = router.fragment()
     match decode(fragment.strip_prefix(prefix) else return) {
-      some(plan) if state.is_saved and state.current != plan => @offered = plan
+      some(plan) if state.is_saved and (state.is_unreadable or state.current != plan) =>
+        @offered = plan
       some(plan) => accept(plan)
       none => {
         toasts.show("That link doesn’t hold a whole plan. Ask for it again.", kind: :error)

@@ -21,10 +21,12 @@ var typing: Typing? = none
 live has_typed = @typing is some(run) and run.before != @current
 
 pub live current = @store.value
-pub live is_saved = @store.found is not none
 pub live is_unreadable = @store.is_unreadable
 pub live can_undo = @has_typed or @history.can_undo()
 pub live can_redo = not @has_typed and @history.can_redo()
+
+// The example isn't saved until it's changed, so ask before replacing anything that is.
+pub live is_saved = @store.found is not none or @is_unreadable
 
 // How the plan works out for the date that the application goes by.
 pub live planned = work_out(@current, @current.birth())

@@ -56,6 +56,7 @@ test "saved text that can't be read gives the example and a warning, and is kept
   expect tab.texts(total) == ["70 days of leave"]
   expect tab.has_text(css(".unreadable"), "couldn’t be opened")
   tab.click("Start your own")
+  tab.click("Clear the plan")
   expect tab.count(css(".unreadable")) == 0
   expect tab.stored(:local, "plan.unread") == text
 }

@@ -32,7 +32,7 @@ pub view Masthead() {
 action start_over() {
   skip if running
 
-  if not state.current.is_example {
+  if state.is_saved {
     detail = "This clears your dates, names, jobs and periods."
     if not await dialog.confirm(
       "Start over?",

@@ -13,7 +13,7 @@ test "the scheme's rules open from its label" {
 }
 
 test "the example is cleared at once, but a family's own plan only after a question" {
-  tab = open_example()
+  tab = open_tab("/")
   tab.click("Start your own")
   expect tab.value("Mother’s full name") == "" and not tab.is_visible("Start your own")
   tab.type("Mother’s full name", "Kari Lund")
