@@ -1,6 +1,9 @@
+import codec
+import json
 import test_tabs { css, open_tab }
 import ../pages { open_example, open_plan }
-import ../rules/fixtures { plan_with }
+import ../rules/fixtures { due_date, fixed, plan_with }
+import ../rules/plan { example }
 
 with test_tabs
 
@@ -92,4 +95,22 @@ test "the form warns when the other parent would lose more of the same day's pay
   tab.click("Change Mother’s period 7 Jan 2028")
   tab.click("80%")
   expect tab.texts(css(".caused")) == ["Partner runs out of paid days, 24 Apr 2028"]
+}
+
+// The other parent's copy of the example, in which the last period is now the mother's.
+fn link_to_other_plan() -> Text {
+  var theirs = example(due_date)
+  theirs.put_period(Period(6, :mother, fixed("2028-05-01", "2028-05-05"), 100))
+  "/#plan={codec.base64_url(json.encode(theirs))}"
+}
+
+test "a form that was left open doesn't save over a period from a link" {
+  tab = open_example()
+  tab.click(edit_last)
+  tab.click("50%")
+  open_tab(link_to_other_plan()).click("Open it")
+  tab.click("Save period")
+  expect tab.texts(css(".periods.tone-mother strong")).last() == "1 – 5 May 2028"
+  expect tab.texts(css(".periods.tone-partner .timing")).last()
+    == "8 weeks on fixed dates · 50% leave"
 }
