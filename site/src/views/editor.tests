@@ -1,9 +1,10 @@
 import codec
 import json
-import test_tabs { css, open_tab }
+import test_tabs { BrowserTab, css, open_tab }
 import ../pages { open_example, open_plan }
 import ../rules/fixtures { due_date, fixed, plan_with }
-import ../rules/plan { example }
+import ../rules/periods { Timing }
+import ../rules/plan { example, read_plan }
 
 with test_tabs
 
@@ -113,4 +114,39 @@ test "a form that was left open doesn't save over a period from a link" {
   expect tab.texts(css(".periods.tone-mother strong")).last() == "1 – 5 May 2028"
   expect tab.texts(css(".periods.tone-partner .timing")).last()
     == "8 weeks on fixed dates · 50% leave"
+}
+
+test "whatever another tab does to the period, saving the form keeps that and adds its own" {
+  tab = open_example()
+  tab.click(edit_last)
+  tab.click("50%")
+  other = open_tab("/")
+  match each("move", "share", "remove", "link", "start over") {
+    "move" => other.press_in(css("[data-period='6'] .grip"), "right")
+    "share" => {
+      other.click(edit_last)
+      other.click("20%")
+      other.click("Save period")
+    }
+    "remove" => other.click("Remove Jonas’s period 31 Jan – 24 Mar 2028")
+    "link" => open_tab(link_to_other_plan()).click("Open it")
+    else => {
+      other.click("Start over")
+      other.click("Clear the plan")
+      other.click("Plan the leave")
+      for _ in 0..6 {
+        other.click("Add a period for Mother")
+        other.click("Save period")
+      }
+    }
+  }
+
+  theirs = saved_periods(tab)
+  tab.click("Save period")
+  expect saved_periods(tab) == theirs + [(Parent.partner, fixed("2028-01-31", "2028-03-24"), 50)]
+}
+
+fn saved_periods(tab: BrowserTab) -> List<(Parent, Timing, Int)> {
+  saved = read_plan(tab.stored(:local, "plan") else "") else panic("no plan is saved")
+  saved.periods.map(it => (it.parent, it.timing, Int(it.share)))
 }
