@@ -65,6 +65,7 @@ These hold for every plan and every date of birth.
 **Editing** (periods.stet and plan.stet)
 - Moving or stretching a period keeps its parent, share and kind. Moving keeps its length, or its end if it runs until the birth, and stretching keeps its start. Each goes as far as it's asked to if there's room, and never farther. Leave until the birth can't be stretched.
 - Adding, changing or removing a period does just that, and leaves the other periods and the family's details alone.
+- The form replaces only the very period that it was opened on. If another tab has changed or removed that, the form's is added.
 - Entering the due date or the birth changes nothing else in the plan, and fixed periods keep their days. The dates are refused just when they're too far apart.
 - No code in the page, including the form, can make a period that's outside the limits above.
 

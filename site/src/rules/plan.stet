@@ -152,6 +152,16 @@ pub fn Plan.put_period(edit self, period: Period) -> ignorable Int {
   period.id
 }
 
+// What to put in the plan for a form that was opened on `seen`. An id isn't enough to go by, since
+// another tab may have changed that period, or opened a plan in which it's another's.
+pub fn Plan.revision(self, seen: Period, entered: Period) -> Period {
+  claim every period in @periods { (period.id == result.id) == (period == seen) }
+  claim result == Period(result.id, entered.parent, entered.timing, entered.share)
+
+  id = if @periods.has(seen) { seen.id } else { unsaved_id }
+  Period(id, entered.parent, entered.timing, entered.share)
+}
+
 // The plan as it would be with this period in it, and the id that the period has there.
 pub fn Plan.with_period(self, period: Period) -> (Plan, Int) {
   claim puts(period, result.1, self, result.0)

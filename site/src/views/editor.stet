@@ -31,7 +31,7 @@ view PeriodForm(period: Period, on.done) {
   var draft = Draft.of(period, state.current)
   live reading = @draft.read()
   live fitted = if @reading is :valid(entered) {
-    longest_paid(state.current, entered)
+    longest_paid(state.current, state.current.revision(period, entered))
   } else {
     none
   }
@@ -40,7 +40,8 @@ view PeriodForm(period: Period, on.done) {
 
   fn save() {
     :valid(entered) = @reading else return
-    state.change(plan => plan.put_period(entered))
+    seen = copy period
+    state.change(plan => plan.put_period(plan.revision(seen, entered)))
     on.done()
   }
 
@@ -48,12 +49,17 @@ view PeriodForm(period: Period, on.done) {
     <h2 id="editor-title">
       if period.id == unsaved_id { "Add a period" } else { "Change the period" }
     </h2>
+    if period.id != unsaved_id and not state.current.periods.has(period) {
+      <p class="alert warning" role="alert">
+        "This period has been changed or removed since you opened it, so saving adds a new one."
+      </p>
+    }
     <Choices draft={edit @draft}/>
     <TimingFields draft={edit @draft}/>
     <ShareField share={edit @draft.share}/>
     <div class="preview" role="status">
       match @reading {
-        :valid(entered) => <Preview period={entered}/>
+        :valid(entered) => <Preview period={state.current.revision(period, entered)}/>
         :mistaken(message) => <p class="danger">{message}</p>
       }
     </div>

@@ -120,6 +120,7 @@ test "whatever another tab does to the period, saving the form keeps that and ad
   tab = open_example()
   tab.click(edit_last)
   tab.click("50%")
+  expect not tab.has_text(css("dialog"), "saving adds a new one")
   other = open_tab("/")
   match each("move", "share", "remove", "link", "start over") {
     "move" => other.press_in(css("[data-period='6'] .grip"), "right")
@@ -141,6 +142,7 @@ test "whatever another tab does to the period, saving the form keeps that and ad
     }
   }
 
+  expect tab.has_text(css("dialog"), "saving adds a new one")
   theirs = saved_periods(tab)
   tab.click("Save period")
   expect saved_periods(tab) == theirs + [(Parent.partner, fixed("2028-01-31", "2028-03-24"), 50)]
