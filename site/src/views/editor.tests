@@ -152,3 +152,13 @@ fn saved_periods(tab: BrowserTab) -> List<(Parent, Timing, Int)> {
   saved = read_plan(tab.stored(:local, "plan") else "") else panic("no plan is saved")
   saved.periods.map(it => (it.parent, it.timing, Int(it.share)))
 }
+
+test "a stray click beside the form doesn't lose what's been typed in it" {
+  tab = open_example()
+  tab.click("Add a period for Jonas")
+  tab.type("Weeks of leave", "4")
+  tab.point_at(css("dialog"), -50.0, 5.0)
+  tab.pointer_down()
+  tab.pointer_up()
+  expect tab.is_visible("Save period") and tab.value("Weeks of leave") == "4"
+}
