@@ -1,6 +1,6 @@
 // The form for a period. It shows what the period would cost before it's saved.
 import icons { Icon }
-import widgets/dialog { Dialog }
+import widgets/dialog { AlertDialog }
 import ../advice
 import ../drafts { Count, Draft, Kind }
 import ../rules/changes { costs_more_in }
@@ -21,9 +21,15 @@ pub fn open(period: Period) { @editing = period }
 
 pub view Editor() {
   if @editing is some(period) {
-    <Dialog class="editor" aria-labelledby="editor-title" on.close={@editing = none}>
+    // Unlike a Dialog, this doesn't close at a stray click outside it.
+    <AlertDialog
+      role="dialog"
+      class="editor"
+      aria-labelledby="editor-title"
+      on.close={@editing = none}
+    >
       <PeriodForm key={period.id} period={period} on.done={@editing = none}/>
-    </Dialog>
+    </AlertDialog>
   }
 }
 
