@@ -1,3 +1,4 @@
+import clock { FakeClock }
 import test_tabs { BrowserTab, css, open_blank_tab, open_tab }
 import ./pages { open_example, open_plan }
 import ./rules/fixtures { due_date, saved_with_dates, saved_with_next_id }
@@ -141,4 +142,9 @@ test "a period can be added to a saved plan whose ids have run out" {
   tab.click("Add a period for Jonas")
   tab.click("Save period")
   expect tab.texts(total) == ["75 days of leave"]
+}
+
+test "a saved plan opens on a device whose clock has been reset" {
+  var device = FakeClock { ms: 0 }
+  with Clock = edit device { expect open_example().is_visible("Due 7 Jun 2027") }
 }
