@@ -1,7 +1,7 @@
 import clock { FakeClock }
 import test_tabs { BrowserTab, css, open_blank_tab, open_tab }
 import ./pages { open_example, open_plan }
-import ./rules/fixtures { due_date, saved_with_dates, saved_with_next_id }
+import ./rules/fixtures { date, due_date, saved_with_dates, saved_with_next_id }
 import ./rules/plan { example }
 
 with test_tabs
@@ -147,4 +147,15 @@ test "a period can be added to a saved plan whose ids have run out" {
 test "a saved plan opens on a device whose clock has been reset" {
   var device = FakeClock { ms: 0 }
   with Clock = edit device { expect open_example().is_visible("Due 7 Jun 2027") }
+}
+
+test "whatever the clock says, a first visit has a whole example, and it can be cleared" {
+  today = each("1970-01-01", "1999-07-01", "2027-01-08", "2099-01-01", "2099-12-31", "2400-01-01")
+  var device = FakeClock { ms: date(today).start_of_day().ms() }
+  with Clock = edit device {
+    tab = open_tab("/")
+    expect tab.texts(total) == ["70 days of leave"] and tab.is_visible("Nothing to fix")
+    tab.click("Start your own")
+    expect tab.value("Mother’s full name") == ""
+  }
 }
