@@ -3,7 +3,7 @@ import storage
 import time
 import extra/undo { History }
 import widgets/toasts
-import ./rules/calendar { PlanDate, add_days }
+import ./rules/calendar { PlanDate, add_days, first_plan_date, last_plan_date }
 import ./rules/outcome { work_out }
 import ./rules/plan { Plan, example, read_plan }
 
@@ -31,7 +31,11 @@ pub live is_saved = @store.found is not none or @is_unreadable
 // How the plan works out for the date that the application goes by.
 pub live planned = work_out(@current, @current.birth())
 
-fn suggested_due_date() -> PlanDate { add_days(time.date(Clock.now()).monday(), 22 * 7) }
+// A device's clock can be far out, and the example needs a year of dates after its due date.
+fn suggested_due_date() -> PlanDate {
+  ahead = add_days(time.date(Clock.now()).monday(), 22 * 7)
+  min(max(ahead, first_plan_date), add_days(last_plan_date, -365))
+}
 
 // Changes in a row that name the same `field` are undone together, until the focus leaves it.
 pub fn change(make_change: pure fn(edit Plan), field: Str = "") {
