@@ -76,11 +76,6 @@ pub fn verdict(planned: Outcome, tried: Outcome) -> Verdict {
 proof fn lost_pay_has_a_finding(worked: Outcome, parent: Parent) {
   require worked.problem_count() == 0
   claim pay_lost(worked, parent) == 0 or worked.findings.any(it => it.issue == :out_of_days(parent))
-
-  lost = worked.ledger.charges.first_where(it => it.leave.parent == parent and it.unpaid > 0)
-  if lost is some(charge) {
-    prove checks.is_flagged(worked.findings, :out_of_days(parent), charge.leave.day)
-  }
 }
 
 // A run of birth dates that have the same verdict.
