@@ -9,6 +9,16 @@ It uses **a sample scheme**, which is modeled on Norway's but isn't the law. The
     stet test           # tests the rules and the page
     stet release        # writes the site to site/dist
 
+## Open questions
+
+The brief doesn't settle these. Each says what the page does today.
+
+- **Should leave "from the due date until the birth" be in the papers before the baby is born?** It has no days if the baby is on time, so they leave it out, and the employer isn't told that the mother will be away if she's overdue. They could list it with no days.
+- **Should the page go by today's date?** It takes a date of birth that's still to come, and the papers then say "was born" and "Final". It also calls the papers ready when a notice's 4 weeks have already passed. It could warn of both.
+- **Should a saved plan or a link with one bad period be repaired?** It's refused whole, and nothing on the page gets the rest back. It could open without that period, and say so.
+- **Should a plan's size be limited?** Step 3 works out 148 dates of birth at once, so a due date that's decades from a fixed period, or 150 periods, stalls it for many seconds. A limit would also refuse plans that open today.
+- **Do two jobs with the same employer need one notice or two?** Each job gets its own.
+
 ## Using it
 
 A first visit shows an example family to play with. **Start your own** clears it. Once anything has been changed, that asks first, and so does opening a link.
@@ -19,6 +29,8 @@ A first visit shows an example family to play with. **Start your own** clears it
 4. **Apply.** Print the application and each notice, or copy a notice into an email.
 
 The toolbar has Undo, Redo, and a link that carries a copy of the plan to the other parent.
+
+The family's details are saved as they're typed, and each visit to a field is one step for Undo. A date or a number of hours that's refused leaves what the field had before. A period is only saved by **Save period**, and a click outside its form doesn't close it.
 
 ## The sample scheme
 
@@ -52,12 +64,12 @@ These hold for every plan and every date of birth.
 **Dates and checks** (`work_out`, periods.stet and changes.stet)
 - **Periods tied to the birth move with it** and keep their length, leave until the birth ends at it, and **fixed dates stay put.** A period between two dates has just the weekdays that fall in it.
 - **Every period is checked again** for the date given. Each thing to fix and each warning is flagged as what it is, on just the days that have it, and every unpaid day is flagged. From the start of the mother's leave, or from the birth, to the last day of leave, every day on which neither parent is away is flagged, as long as the scheme allows leave on it.
-- Another date of birth is judged to need fixing just when the plan would have something to fix, and a period is said to stay put just when its days are the same. A date that's said to bring no new warnings costs neither parent any pay.
+- Another date of birth is judged to need fixing just when the plan would have something to fix, and a period is said to stay put just when its days are the same. A date that's judged to bring no new warnings leaves neither parent with more unpaid leave.
 
 **The papers** (application.stet and papers.stet)
 - They go by the real birth if it's been entered, and otherwise by the due date.
 - The application has one row for each period that has any days, in date order. **Each charge is in exactly one row,** which has its parent, date and share, and the rows add up to all the charges. When there's nothing to fix, each row comes to its weekdays times its share.
-- The two parents never go by the same name, there or anywhere else on the page (words.stet).
+- The short names that say whose a row or an allowance is are never the same for both parents (words.stet).
 - The totals give what each parent was charged from each allowance, and with what's unused, that adds up to what was granted.
 - Each job of a parent who takes leave has one notice. **It has all of that parent's periods and none of the other's.** It's due 4 weeks before their first day of leave, and has them back on the weekday after their last. The hours left at work are right to the nearest hundredth.
 - **The papers are held back just when** a name is blank, a parent who takes leave has a job with no employer, or there's something to fix. Warnings never hold them back.
@@ -65,7 +77,7 @@ These hold for every plan and every date of birth.
 **Editing** (periods.stet and plan.stet)
 - Moving or stretching a period keeps its parent, share and kind. Moving keeps its length, or its end if it runs until the birth, and stretching keeps its start. Each goes as far as it's asked to if there's room, and never farther. Leave until the birth can't be stretched.
 - Adding, changing or removing a period does just that, and leaves the other periods and the family's details alone.
-- The form replaces only the very period that it was opened on. If another tab has changed or removed that, the form's is added.
+- What's entered in the form takes the place of the very period that it was opened on, and no other. If another tab has changed or removed that, it's added. That the form goes by this rule is only tested.
 - Entering the due date or the birth changes nothing else in the plan, and fixed periods keep their days. The dates are refused just when they're too far apart.
 - No code in the page, including the form, can make a period that's outside the limits above.
 
@@ -77,7 +89,7 @@ These hold for every plan and every date of birth.
 
 ## What's checked at run time
 
-A saved plan or a link is checked as it's read. It needs periods within their limits, shares from 1% to 100%, an id of its own for each period, and a birth that's near the due date. One that fails is refused whole, and the page says so. A link then changes nothing. A saved plan gives way to the example, and at the next save its text is copied to the browser's key `plan.unread`.
+A saved plan or a link is checked as it's read. It needs periods within their limits, shares from 1% to 100%, an id of its own for each period, and a birth that's near the due date. One that fails is refused whole, and the page says so. One that has run out of ids has its periods numbered afresh. A link then changes nothing. A saved plan gives way to the example, and at the next save its text is copied to the browser's key `plan.unread`.
 
 ## What's only tested
 
