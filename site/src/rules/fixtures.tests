@@ -3,7 +3,7 @@ import json
 import time { Date }
 import ./calendar { Span, add_days, date_of, weekday_from }
 import ./periods { Timing }
-import ./plan { Plan, example }
+import ./plan { Job, Person, Plan, example }
 import ./scheme { Parent, Rate, Share }
 
 pub fn date(text: Str) -> Date { Date.parse(text) else panic("that isn't a date") }
@@ -18,6 +18,19 @@ pub fn fixed(first: Str, last: Str) -> Timing { :fixed(date(first), date(last)) 
 pub fn plan_with(requests: [(Parent, Timing, Share)]) -> Plan {
   var made = Plan(due_date)
   for (parent, timing, share) in requests { made.add_period(parent, timing, share) }
+  made
+}
+
+// It's due on a Wednesday, and the mother has leave from then until the birth, as period 2.
+pub fn september_plan() -> Plan {
+  var made = plan_with([
+    (:mother, fixed("2027-08-25", "2027-09-14"), 100),
+    (:mother, :until_birth(0), 100),
+    (:mother, :after_birth(0, 75), 100),
+  ])
+  made.set_dates(date("2027-09-15"), none)
+  made.mother = Person { name: "Kari Lund", jobs: [Job { employer: "Havbruk" }] }
+  made.partner.name = "Siv Lund"
   made
 }
 

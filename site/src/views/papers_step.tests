@@ -1,7 +1,8 @@
+import clock { FakeClock }
 import test_tabs { BrowserTab, css }
 import ../pages { open_plan, table_rows }
-import ../rules/fixtures { Sketch, date, due_date, plan_with }
-import ../rules/plan { Plan, example }
+import ../rules/fixtures { Sketch, date, due_date, plan_with, september_plan }
+import ../rules/plan { Job, Plan, example }
 import ../rules/scheme { Parent }
 
 with test_tabs
@@ -142,6 +143,74 @@ test "both parents sign the application, and only its sender signs a notice" {
   expect tab.texts(css(".signatures p")) == ["Ingrid Solberg {line}", "Jonas Haugen {line}"]
   choose(tab, "Bryggen Fagskole")
   expect tab.texts(css(".signatures p")) == ["Jonas Haugen {line}"]
+}
+
+test "leave from the due date until the birth is in the papers before it has any days" {
+  tab = open_papers(september_plan())
+  expect table_rows(tab, ".applied") == [
+    "Kari | 25 Aug – 14 Sep 2027 Fixed dates | 100% | 15 pre-birth days",
+    "Kari | From 15 Sep 2027, if the baby hasn’t come Ends at the birth | 100% | No days yet",
+    "Kari | 15 Sep – 28 Dec 2027 Moves with the birth | 100% | 75 reserved days",
+  ]
+  expect table_rows(tab, ".totals").last() == "Shared pool | 80 | 0 | 0 | 80"
+  expect tab.texts(css(".paper-name small"))[1..] == ["From Kari, by 28 Jul 2027"]
+  choose(tab, "Havbruk")
+  expect table_rows(tab, ".away") == [
+    "25 Aug – 14 Sep 2027 | Fixed dates | 100% | None",
+    "From 15 Sep 2027, if the baby hasn’t come | Ends at the birth | 100% | None",
+    "15 Sep – 28 Dec 2027 | Moves with the birth | 100% | None",
+  ]
+  expect tab.has_text(css(".closing"), "usual hours on Wednesday 29 December 2027.")
+  tab.click("Copy as text")
+  expect (tab.copied() else "").lines().filter(line => line.starts_with("- ")) == [
+    "- 25 Aug – 14 Sep 2027: 100% leave. Work: None. Fixed dates.",
+    "- From 15 Sep 2027, if the baby hasn’t come: 100% leave. Work: None. Ends at the birth.",
+    "- 15 Sep – 28 Dec 2027: 100% leave. Work: None. Moves with the birth.",
+  ]
+}
+
+test "leave from a due date on a Saturday starts on Monday, and is first in each of her notices" {
+  var saved = september_plan()
+  saved.set_dates(date("2027-09-18"), none)
+  for id in [1, 2] { saved.remove_period(id) }
+  saved.add_period(:mother, :until_birth(0), 60)
+  saved.mother.jobs.push(Job { employer: "Biblioteket", hours: 10 })
+  tab = open_papers(saved)
+  expect tab.texts(css(".paper-name small"))[1..]
+    == List<Text>.filled(2, "From Kari, by 23 Aug 2027")
+  for (employer, hours) in [("Havbruk", 15), ("Biblioteket", 4)] {
+    choose(tab, employer)
+    expect table_rows(tab, ".away") == [
+      "From 20 Sep 2027, if the baby hasn’t come | Ends at the birth | 60% | {hours} hours a week",
+      "20 Sep – 31 Dec 2027 | Moves with the birth | 100% | None",
+    ]
+  }
+}
+
+fn born_on(day: Str) -> Plan {
+  var made = september_plan()
+  made.set_dates(copy made.due, date(day))
+  made
+}
+
+fn noon_on(day: Str) -> FakeClock { FakeClock { ms: (date(day).start_of_day() + 12h).ms() } }
+
+test "after the birth, leave from the due date is an ordinary row if it has days, or is left out" {
+  var device = noon_on("2027-10-01")
+  with Clock = edit device {
+    late = open_papers(born_on("2027-09-20"))
+    expect table_rows(late, ".applied")[1] == "Kari | 15 – 17 Sep 2027 Final | 100% | 3 shared days"
+    choose(late, "Havbruk")
+    expect table_rows(late, ".away")[1] == "15 – 17 Sep 2027 | Final | 100% | None"
+    late.close()
+
+    on_time = open_papers(born_on("2027-09-15"))
+    expect cells(on_time, ".applied").map(row => row[1])
+      == ["25 Aug – 14 Sep 2027 Final", "15 Sep – 28 Dec 2027 Final"]
+    choose(on_time, "Havbruk")
+    expect cells(on_time, ".away").map(row => row[0])
+      == ["25 Aug – 14 Sep 2027", "15 Sep – 28 Dec 2027"]
+  }
 }
 
 type Days = Decimal(2)
