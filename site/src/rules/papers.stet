@@ -111,6 +111,17 @@ pub fn obstacles(plan: Plan) -> List<Obstacle> {
   found
 }
 
+// With papers that are ready, no period can keep a parent from a job whose notice doesn't have it.
+// Until the birth has been entered, `born` is any date at all.
+pub proof fn ready_papers_tell_every_employer(plan: Plan, period: Period, job: Job, born: Date) {
+  require obstacles(plan).is_empty() and notices(plan) returns _
+  require plan.periods.has(period) and plan.person(period.parent).jobs.has(job)
+  require plan.born is none or born == plan.birth()
+  require not period.timing.span(plan.due, born).is_empty()
+  claim notices(plan)
+    .any(it => it.parent == period.parent and it.job == job and it.periods.has(period))
+}
+
 fn missing_details(plan: Plan, parent: Parent) -> List<Obstacle> {
   claim every obstacle: Obstacle {
     result.has(obstacle) == match obstacle {
