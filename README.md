@@ -13,7 +13,6 @@ It uses **a sample scheme**, which is modeled on Norway's but isn't the law. The
 
 The brief doesn't settle these. Each says what the page does today.
 
-- **Should leave "from the due date until the birth" be in the papers before the baby is born?** It has no days if the baby is on time, so they leave it out, and the employer isn't told that the mother will be away if she's overdue. They could list it with no days.
 - **Should the page go by today's date?** It takes a date of birth that's still to come, and the papers then say "was born" and "Final". It also calls the papers ready when a notice's 4 weeks have already passed. It could warn of both.
 - **Should a saved plan or a link with one bad period be repaired?** It's refused whole, and nothing on the page gets the rest back. It could open without that period, and say so.
 - **Should a plan's size be limited?** Step 3 works out 148 dates of birth at once, so a due date that's decades from a fixed period, or 150 periods, stalls it for many seconds. A limit would also refuse plans that open today.
@@ -49,6 +48,7 @@ The brief leaves the scheme open, so those numbers and these rules are this page
 - The papers stay drafts while a name or an employer is missing, or while there's something **to fix**: one parent's periods overlap, the mother isn't on full leave for 6 weeks from the birth, her leave in pregnancy starts more than 12 weeks before the due date, the partner starts before the birth, or leave reaches the third birthday.
 - These are only **warnings**: unpaid days, days on which the parents' shares add up to more than 100%, days on which they add up to less, between those 6 weeks and the last day of leave, and days between the start of the mother's leave and the birth on which she has none.
 - The papers go by the due date until the real birth is entered. That can be from 18 weeks early to 3 weeks late.
+- Until then, leave from the due date until the birth is in the application and in each of the mother's notices, as "From 15 Sep 2027, if the baby hasn’t come", before other leave that starts that day. It's charged "No days yet", changes no total, deadline or day of return, and on its own makes no notice. After the birth, it's an ordinary row if it has days, and is left out if it has none.
 - Leave takes the same share of each of a parent's jobs. Each job gets a notice, to hand in 4 weeks ahead.
 
 ## What's proved
@@ -68,10 +68,11 @@ These hold for every plan and every date of birth.
 
 **The papers** (application.stet and papers.stet)
 - They go by the real birth if it's been entered, and otherwise by the due date.
-- The application has one row for each period that has any days, in date order. **Each charge is in exactly one row,** which has its parent, date and share, and the rows add up to all the charges. When there's nothing to fix, each row comes to its weekdays times its share.
+- The application has one row for each period that has any days, and until the birth is entered, for leave from the due date until the birth. They're in date order, with that leave first on its day. **Each charge is in exactly one row,** which has its parent, date and share, and the rows add up to all the charges. When there's nothing to fix, each row comes to its weekdays times its share.
 - The short names that say whose a row or an allowance is are never the same for both parents (words.stet).
 - The totals give what each parent was charged from each allowance, and with what's unused, that adds up to what was granted.
-- Each job of a parent who takes leave has one notice. **It has all of that parent's periods and none of the other's.** It's due 4 weeks before their first day of leave, and has them back on the weekday after their last. The hours left at work are right to the nearest hundredth.
+- Each job of a parent who has days of leave has one notice, and no other job has any. **It has all of that parent's periods that the application has, and none of the other's.** It's due 4 weeks before their first day of leave, and has them back on the weekday after their last. Leave that has no days yet counts for neither. The hours left at work are right to the nearest hundredth.
+- **Papers that are ready tell each employer of every period that could still keep that parent from work,** on whatever date the baby comes.
 - **The papers are held back just when** a name is blank, a parent who takes leave has a job with no employer, or there's something to fix. Warnings never hold them back.
 
 **Editing** (periods.stet and plan.stet)

@@ -4,7 +4,7 @@ import ./checks { keeps_to_the_scheme }
 import ./leave_days { LeaveDay, is_on_leave, was_requested }
 import ./ledger { Charge, Cost, charges_each_day_once, is_sum_of }
 import ./outcome { Outcome, work_out }
-import ./papers { applied_for }
+import ./papers { applied_for, belongs_in_the_papers }
 import ./periods { Period, Placed }
 import ./plan { Plan }
 import ./scheme { Allowance, Parent }
@@ -22,11 +22,11 @@ pub spec fn charges_for(period: Period, charges: [Charge]) -> [Charge] {
   charges.filter(charge => charge.leave.period_id == period.id)
 }
 
-// Each period that has any days has one row, with its dates, and there are no other rows.
+// Each period that belongs in the papers has one row, with its dates, and there are no other rows.
 pub spec fn lists_the_periods(rows: [Row], plan: Plan) -> Bool {
   is_permutation(
     rows.map(row => row.period),
-    plan.periods.filter(it => not plan.span_of(it.timing).is_empty()),
+    plan.periods.filter(it => belongs_in_the_papers(it, plan)),
   ) and every row in rows { row.span == plan.span_of(row.period.timing) }
 }
 

@@ -11,36 +11,49 @@ import ./scheme { Parent, Share, notice_weeks, whole_day }
 // `leave` runs from the parent's first day of leave to their last.
 pub data Notice { parent: Parent, job: Job, periods: List<Period>, leave: Span }
 
-// The periods that are applied for, in order. One that the birth has left with no days isn't.
+// Leave from the due date until the birth has no days yet, but will have if the baby is late.
+pub spec fn belongs_in_the_papers(period: Period, plan: Plan) -> Bool {
+  not plan.span_of(period.timing).is_empty()
+    or (plan.born is none and period.timing is :until_birth(0))
+}
+
+// The periods that are applied for, in order. One that the birth has left with no days isn't, and
+// one that has none yet goes before the others that start on its day.
 pub fn applied_for(plan: Plan) -> List<Period> {
-  claim is_permutation(result, plan.periods.filter(it => not plan.span_of(it.timing).is_empty()))
+  claim is_permutation(result, plan.periods.filter(it => belongs_in_the_papers(it, plan)))
   claim every at in 1..result.size {
-    plan.span_of(result[at - 1].timing).start <= plan.span_of(result[at].timing).start
+    (earlier, later) = (plan.span_of(result[at - 1].timing), plan.span_of(result[at].timing))
+    earlier.start < later.start
+      or (earlier.start == later.start and (earlier.is_empty() or not later.is_empty()))
   }
 
-  plan.periods_in_order().filter(period => not plan.span_of(period.timing).is_empty())
+  plan.periods_in_order()
+    .filter(period => plan.born is none or has_days(period, plan))
+    .sorted_by(period => (plan.span_of(period.timing).start, has_days(period, plan)))
 }
+
+fn has_days(period: Period, plan: Plan) -> Bool { not plan.span_of(period.timing).is_empty() }
 
 pub spec fn takes_leave(plan: Plan, parent: Parent) -> Bool {
   plan.periods.any(period => period.parent == parent and not plan.span_of(period.timing).is_empty())
 }
 
-// A notice has each of its parent's periods once, and none of the other's. Its `leave` holds them
-// all, and starts and ends with one of them.
+// A notice has each of its parent's periods once, and none of the other's. Its `leave` holds all
+// those that have days, and starts and ends with one of those.
 pub spec fn has_just_its_parents_leave(notice: Notice, plan: Plan) -> Bool {
-  own = plan.periods.filter(
-    it => it.parent == notice.parent and not plan.span_of(it.timing).is_empty()
-  )
+  own = plan.periods.filter(it => it.parent == notice.parent and belongs_in_the_papers(it, plan))
+  with_days =
+    plan.periods.filter(it => it.parent == notice.parent and not plan.span_of(it.timing).is_empty())
   is_permutation(notice.periods, own)
-    and notice.periods.all(
+    and with_days.all(
       it => notice.leave.start <= plan.span_of(it.timing).start
         and plan.span_of(it.timing).end <= notice.leave.end
     )
-    and notice.periods.any(it => plan.span_of(it.timing).start == notice.leave.start)
-    and notice.periods.any(it => plan.span_of(it.timing).end == notice.leave.end)
+    and with_days.any(it => plan.span_of(it.timing).start == notice.leave.start)
+    and with_days.any(it => plan.span_of(it.timing).end == notice.leave.end)
 }
 
-// One notice for each job of each parent who takes any leave.
+// One notice for each job of each parent who has any days of leave.
 pub fn notices(plan: Plan) -> List<Notice> {
   claim every parent: Parent {
     jobs = result.filter(it => it.parent == parent).map(it => it.job)
@@ -63,9 +76,10 @@ fn notices_from(plan: Plan, parent: Parent) -> List<Notice> {
     notice.parent == parent and has_just_its_parents_leave(notice, plan)
   }
 
+  with_days = plan.periods.filter(period => period.parent == parent and has_days(period, plan))
+  if with_days.is_empty() { return [] }
+  leave = extent(with_days.map(period => period.place(plan.due, plan.birth())))
   periods = applied_for(plan).filter(period => period.parent == parent)
-  if periods.is_empty() { return [] }
-  leave = extent(periods.map(period => period.place(plan.due, plan.birth())))
   plan.person(parent).jobs.map(job => Notice { parent, job, periods, leave })
 }
 
@@ -120,6 +134,18 @@ pub proof fn ready_papers_tell_every_employer(plan: Plan, period: Period, job: J
   require not period.timing.span(plan.due, born).is_empty()
   claim notices(plan)
     .any(it => it.parent == period.parent and it.job == job and it.periods.has(period))
+
+  prove belongs_in_the_papers(period, plan)
+
+  // Leave that has no days yet makes no notice, but the mother's weeks of recovery do.
+  worked = work_out(plan, plan.birth())
+  prove keeps_to_the_scheme(worked.placed, worked.terms)
+  prove not checks.breaks_the_scheme(worked.placed, worked.terms, :mother, worked.terms.birth)
+  prove takes_leave(plan, :mother)
+  prove takes_leave(plan, period.parent)
+  own = notices(plan).filter(it => it.parent == period.parent)
+  prove own.map(it => it.job).has(job)
+  prove every notice in own { notice.periods.has(period) }
 }
 
 fn missing_details(plan: Plan, parent: Parent) -> List<Obstacle> {

@@ -1,4 +1,4 @@
-import ./fixtures { date, due_date, fixed, plan_with }
+import ./fixtures { date, due_date, fixed, plan_with, september_plan }
 import ./periods { Timing }
 import ./plan { example }
 
@@ -14,6 +14,29 @@ test "leave that an early birth has dropped isn't applied for" {
   var plan = example(due_date)
   plan.set_dates(due_date, date("2027-05-03"))
   expect applied_for(plan).map(period => period.id) == [2, 4, 3, 5, 6]
+}
+
+test "leave that has no days yet goes before either parent's leave that starts on its day" {
+  plan = plan_with([
+    (:partner, :after_birth(0, 10), 100),
+    (:mother, fixed("2027-06-05", "2027-06-07"), 100),
+    (:mother, :until_birth(0), 100),
+    (:mother, fixed("2027-06-04", "2027-06-04"), 100),
+  ])
+  expect applied_for(plan).map(period => period.id) == [4, 3, 2, 1]
+}
+
+test "leave that has no days yet sets no deadline or day of return, and makes no notice alone" {
+  var plan = september_plan()
+  plan.remove_period(3)
+  plan.remove_period(1)
+  expect notices(plan) == [] and obstacles(plan) == [:problems(1)]
+
+  var earlier = copy plan, later = plan
+  earlier.add_period(:mother, fixed("2027-08-25", "2027-08-27"), 100)
+  later.add_period(:mother, :after_birth(5, 5), 100)
+  expect (notices(earlier) + notices(later)).map(it => (it.hand_in_by(), it.back_on()))
+    == [(date("2027-07-28"), date("2027-08-30")), (date("2027-08-25"), date("2027-09-29"))]
 }
 
 expect hours_at_work(Job { hours: 37.5 }, 60) == 15

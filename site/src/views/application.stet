@@ -5,7 +5,7 @@ import ../rules/application { Row, Total, figures }
 import ../rules/scheme { Parent }
 import ../state
 import ../words
-import ./paper { Paper, Signatures, certainty, or_blank }
+import ./paper { Paper, Signatures, certainty, listed_dates, or_blank }
 import ./parts { one_page }
 
 data PeriodRow { id: Int, parent: Text, dates: Text, certainty: Text, share: Text, charged: Text }
@@ -77,10 +77,14 @@ fn period_row(row: Row) -> PeriodRow {
   PeriodRow {
     id: period.id,
     parent: words.name(state.current, period.parent),
-    dates: words.dates(row.span),
+    dates: listed_dates(row.span),
     certainty: certainty(period.timing),
     share: "{period.share}%",
-    charged: parts.map(((source, amount)) => words.part(source, amount)).join(", "),
+    charged: if row.span.is_empty() {
+      "No days yet"
+    } else {
+      parts.map(((source, amount)) => words.part(source, amount)).join(", ")
+    },
   }
 }
 

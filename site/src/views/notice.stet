@@ -5,7 +5,7 @@ import ../rules/papers { Notice, hours_at_work }
 import ../rules/scheme { whole_day }
 import ../state
 import ../words
-import ./paper { Paper, Signatures, certainty, or_blank, sample_label }
+import ./paper { Paper, Signatures, certainty, listed_dates, or_blank, sample_label }
 import ./parts { one_page }
 
 const title = "Notice of parental leave"
@@ -65,7 +65,7 @@ fn closing(notice: Notice) -> Text {
 fn rows(notice: Notice) -> List<Row> {
   notice.periods.map(period => Row {
     id: period.id,
-    dates: words.dates(state.current.span_of(period.timing)),
+    dates: listed_dates(state.current.span_of(period.timing)),
     certainty: certainty(period.timing),
     share: "{period.share}%",
     work: if period.share == whole_day {

@@ -1,6 +1,8 @@
 // What the application and the notices have in common.
+import ../rules/calendar { Span }
 import ../rules/periods { Timing }
 import ../state
+import ../words
 
 pub const sample_label = "Sample scheme · not an official NAV form"
 
@@ -27,6 +29,12 @@ pub view Signatures(names: [Text]) {
 
 pub fn or_blank(text: Str) -> Text {
   if text.is_blank() { "(not given)" } else { text.trim() }
+}
+
+// The only period that's listed with no days is one from the due date until a birth that's to come.
+pub fn listed_dates(span: Span) -> Text {
+  if not span.is_empty() { return words.dates(span) }
+  "From {words.date(span.first_date())}, if the baby hasn’t come"
 }
 
 // Once the baby is born, no date can move any more.

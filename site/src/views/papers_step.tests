@@ -3,7 +3,7 @@ import test_tabs { BrowserTab, css }
 import ../pages { open_plan, table_rows }
 import ../rules/fixtures { Sketch, date, due_date, plan_with, september_plan }
 import ../rules/plan { Job, Plan, example }
-import ../rules/scheme { Parent }
+import ../rules/scheme { Parent, Share }
 
 with test_tabs
 
@@ -226,8 +226,10 @@ fn cells(tab: BrowserTab, selector: Str) -> List<List<Text>> {
 
 test "what's printed for any plan adds up, and each notice agrees with the application" (
   sketch: Sketch,
+  overdue_share: Share?,
 ) {
   var saved = sketch.plan()
+  if overdue_share is some(share) { saved.add_period(:mother, :until_birth(0), share) }
   for parent in Parent.all {
     saved.add_period(parent, :after_birth(0, 1), 5)
     saved.person(parent).jobs[0].employer = "The {parent.name}’s firm"
@@ -243,7 +245,8 @@ test "what's printed for any plan adds up, and each notice agrees with the appli
 
   for column, parent in Parent.all {
     own = rows.filter(row => row[0] == words.role(parent))
-    parts = own.flat_map(row => row[3].split_text(", ").list()).filter(part => not part.is_empty())
+    charged = own.filter(row => row[3] != "" and row[3] != "No days yet")
+    parts = charged.flat_map(row => row[3].split_text(", ").list())
     expect parts.sum(part => hundredths(part)) == days_asked_for(saved, parent)
     expect parts.filter(part => not part.contains("unpaid")).sum(part => hundredths(part))
       == totals.sum(total => hundredths(total[2 + column]))

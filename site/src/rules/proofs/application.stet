@@ -37,7 +37,7 @@ proof fn a_charge_has_one_row(plan: Plan, placed: [Placed], rows: [Row], leave: 
     it => it.covers(leave.parent, leave.day) and it.id == id and it.share == leave.share
   ) is some(at) {
     period = plan.periods[at]
-    kept = plan.periods.filter(it => not plan.span_of(it.timing).is_empty())
+    kept = plan.periods.filter(it => belongs_in_the_papers(it, plan))
     listed = rows.map(row => row.period)
     prove period.id == id and period.parent == leave.parent and period.share == leave.share
     prove plan.span_of(period.timing).has(leave.day)
@@ -118,7 +118,7 @@ proof fn equal_shares_multiply(cost: Cost, charges: [Charge], share: Int) {
 proof fn a_lone_period_costs_all_its_days(worked: Outcome, period: Placed, row: Row) {
   require keeps_to_the_scheme(worked.placed, worked.terms)
   require charges_each_day_once(worked.ledger, worked.placed)
-  require worked.placed.has(period) and not period.span.is_empty()
+  require worked.placed.has(period) and period.span.start <= period.span.end
   require every other in worked.placed { other.id != period.id or other == period }
   require period.id == row.period.id
     and period.span == row.span
@@ -159,7 +159,7 @@ proof fn a_listed_period_costs_all_its_days(plan: Plan, worked: Outcome, rows: [
   claim costs_its_days_times_its_share(row)
 
   prove rows.map(it => it.period).has(row.period)
-  prove plan.periods.has(row.period) and not row.span.is_empty()
+  prove plan.periods.has(row.period) and row.span.start <= row.span.end
 
   if plan.periods.find(row.period) is some(at) {
     a_lone_period_costs_all_its_days(worked, worked.placed[at], row)
