@@ -4,8 +4,9 @@ import test_tabs { BrowserTab, css, open_blank_tab }
 import ./rules/fixtures { due_date }
 import ./rules/plan { Plan, example }
 
-pub fn open_plan(saved: Plan) -> BrowserTab {
+pub fn open_plan(saved: Plan, zone: Str = "UTC") -> BrowserTab {
   tab = open_blank_tab()
+  tab.set_time_zone(zone)
   tab.store(:local, "plan", json.encode(saved))
   tab.visit("/")
   tab

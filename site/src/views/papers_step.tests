@@ -1,5 +1,5 @@
 import clock { FakeClock }
-import test_tabs { BrowserTab, css }
+import test_tabs { BrowserTab, css, wait }
 import ../pages { open_plan, table_rows }
 import ../rules/fixtures { Sketch, date, due_date, plan_with, september_plan }
 import ../rules/plan { Job, Plan, example }
@@ -7,8 +7,8 @@ import ../rules/scheme { Parent, Share }
 
 with test_tabs
 
-fn open_papers(saved: Plan) -> BrowserTab {
-  tab = open_plan(saved)
+fn open_papers(saved: Plan, zone: Str = "UTC") -> BrowserTab {
+  tab = open_plan(saved, zone: zone)
 
   // The date that's tried on the way mustn't get into the papers.
   tab.click("If the baby is early")
@@ -211,6 +211,42 @@ test "after the birth, leave from the due date is an ordinary row if it has days
     expect cells(on_time, ".away").map(row => row[0])
       == ["25 Aug – 14 Sep 2027", "15 Sep – 28 Dec 2027"]
   }
+}
+
+test "the papers are drafts until the date of birth has come where the device is" {
+  var device = noon_on("2027-09-19")
+  with Clock = edit device {
+    tab = open_papers(born_on("2027-09-20"), zone: "Europe/Oslo")
+    remedy = "Correct the date of birth, which is after today, 19 Sep 2027"
+    expect tab.texts(css(".remedy")) == [remedy]
+    expect tab.is_visible("Draft") and tab.is_disabled("Print or save as PDF")
+    figures = table_rows(tab, ".applied") + table_rows(tab, ".totals")
+    choose(tab, "Havbruk")
+    expect tab.is_visible("Draft")
+    expect tab.is_disabled("Print or save as PDF") and tab.is_disabled("Copy as text")
+    tab.click(remedy)
+    expect tab.value("Date of birth") == "2027-09-20"
+
+    // It's now 00:30 in Oslo, and still 19 September in UTC.
+    wait(10h + 30m)
+    tab.click("Apply")
+    expect tab.is_visible("Ready to sign. The papers go by the date of birth, 20 Sep 2027.")
+    expect table_rows(tab, ".applied") + table_rows(tab, ".totals") == figures
+    choose(tab, "Havbruk")
+    expect not tab.is_visible("Draft")
+    expect tab.is_enabled("Print or save as PDF") and tab.is_enabled("Copy as text")
+  }
+}
+
+test "a birth that's switched on in March for September is taken, and holds the papers back" {
+  tab = open_plan(september_plan())
+  tab.click("Your family")
+  tab.click("The baby has been born")
+  tab.type("Date of birth", "2027-09-20")
+  tab.click("Apply")
+  expect tab.texts(css(".facts dd"))[2] == "Due 15 Sep 2027, born 20 Sep 2027 Leave at 100% pay"
+  expect tab.texts(css(".remedy"))
+    == ["Correct the date of birth, which is after today, 1 Mar 2027"]
 }
 
 type Days = Decimal(2)
