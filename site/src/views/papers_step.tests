@@ -249,6 +249,27 @@ test "a birth that's switched on in March for September is taken, and holds the 
     == ["Correct the date of birth, which is after today, 1 Mar 2027"]
 }
 
+// Hours from the start of the day of birth, by the device's own clocks.
+type Hour = Int where -30 <= it <= 30
+
+test "in any time zone, each paper is ready from the start of the day of birth, and not before" (
+  hour: Hour,
+) {
+  (zone, ahead) = each(("Pacific/Honolulu", -10), ("Europe/Oslo", 2), ("Pacific/Kiritimati", 14))
+  var device = FakeClock { ms: (date("2027-09-20").start_of_day() + 1h * (hour - ahead)).ms() }
+  with Clock = edit device {
+    tab = open_plan(born_on("2027-09-20"), zone: zone)
+    tab.click("Apply")
+    for paper in tab.texts(css(".paper-name strong")) {
+      choose(tab, paper)
+      expect tab.is_visible("Draft") == (hour < 0)
+      expect tab.is_disabled("Print or save as PDF") == (hour < 0)
+    }
+
+    expect tab.is_disabled("Copy as text") == (hour < 0)
+  }
+}
+
 type Days = Decimal(2)
 
 // Reads the number that a text such as "1.25 unpaid days" starts with, in hundredths.
