@@ -45,9 +45,10 @@ The brief leaves the scheme open, so those numbers and these rules are this page
 - Days are charged in date order, to a parent's own days and then to the pool, and the rest is unpaid. If the pool runs out on a day that both need it, the mother is paid first.
 - A period has limits. One that's tied to the birth or on fixed dates lasts from 1 to 785 weekdays, which is three years. Fixed dates are from 2000 to 2099, and only the mother has leave until the birth.
 - If one parent's periods overlap, the day is charged once, at the larger share.
-- The papers stay drafts while a name or an employer is missing, or while there's something **to fix**: one parent's periods overlap, the mother isn't on full leave for 6 weeks from the birth, her leave in pregnancy starts more than 12 weeks before the due date, the partner starts before the birth, or leave reaches the third birthday.
+- The papers stay drafts, which can't be printed or copied, while the date of birth is later than today, while a name or an employer is missing, or while there's something **to fix**: one parent's periods overlap, the mother isn't on full leave for 6 weeks from the birth, her leave in pregnancy starts more than 12 weeks before the due date, the partner starts before the birth, or leave reaches the third birthday.
 - These are only **warnings**: unpaid days, days on which the parents' shares add up to more than 100%, days on which they add up to less, between those 6 weeks and the last day of leave, and days between the start of the mother's leave and the birth on which she has none.
-- The papers go by the due date until the real birth is entered. That can be from 18 weeks early to 3 weeks late.
+- The papers go by the due date until the real birth is entered. That can be from 18 weeks early to 3 weeks late. One that's still to come is taken, and such a plan or link opens.
+- Today is the date on the device, in its own time zone, when step 4 was opened. It never changes the plan, a period's dates or what's charged.
 - Until then, leave from the due date until the birth is in the application and in each of the mother's notices, as "From 15 Sep 2027, if the baby hasn’t come", before other leave that starts that day. It's charged "No days yet", changes no total, deadline or day of return, and on its own makes no notice. After the birth, it's an ordinary row if it has days, and is left out if it has none.
 - Leave takes the same share of each of a parent's jobs. Each job gets a notice, to hand in 4 weeks ahead.
 
@@ -73,7 +74,7 @@ These hold for every plan and every date of birth.
 - The totals give what each parent was charged from each allowance, and with what's unused, that adds up to what was granted.
 - Each job of a parent who has days of leave has one notice, and no other job has any. **It has all of that parent's periods that the application has, and none of the other's.** It's due 4 weeks before their first day of leave, and has them back on the weekday after their last. Leave that has no days yet counts for neither. The hours left at work are right to the nearest hundredth.
 - **Papers that are ready tell each employer of every period that could still keep that parent from work,** on whatever date the baby comes.
-- **The papers are held back just when** a name is blank, a parent who takes leave has a job with no employer, or there's something to fix. Warnings never hold them back.
+- **The papers are held back just when** the date of birth is later than today, a name is blank, a parent who takes leave has a job with no employer, or there's something to fix. Warnings never hold them back. So papers that are ready never have a birth that's still to come. Reading today's date from the device is only tested.
 
 **Editing** (periods.stet and plan.stet)
 - Moving or stretching a period keeps its parent, share and kind. Moving keeps its length, or its end if it runs until the birth, and stretching keeps its start. Each goes as far as it's asked to if there's room, and never farther. Leave until the birth can't be stretched.

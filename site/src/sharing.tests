@@ -1,6 +1,6 @@
 import test_tabs { BrowserTab, css, open_blank_tab, open_tab }
-import ./pages { open_example }
-import ./rules/fixtures { saved_with_dates, saved_with_next_id }
+import ./pages { open_example, open_plan }
+import ./rules/fixtures { date, saved_with_dates, saved_with_next_id, september_plan }
 
 with test_tabs
 
@@ -20,6 +20,14 @@ test "a link opens the plan on another device, once" {
   phone.click("Remove Jonas’s period 31 Jan – 24 Mar 2028")
   phone.reload()
   expect phone.texts(total) == ["20 days of leave"] and not phone.is_visible("Keep mine")
+}
+
+test "a link opens with a date of birth that's still to come" {
+  var saved = september_plan()
+  saved.set_dates(copy saved.due, date("2027-09-20"))
+  phone = open_tab(link_from(open_plan(saved)), browser: "phone")
+  phone.click("Your family")
+  expect phone.value("Date of birth") == "2027-09-20"
 }
 
 test "a link asks before it replaces a saved plan" {

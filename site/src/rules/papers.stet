@@ -102,7 +102,7 @@ pub fn hours_at_work(job: Job, share: Share) -> Hours {
   Hours.units((job.hours.units * (whole_day - share) + whole_day / 2) / whole_day)
 }
 
-pub type Obstacle = no_name(Parent) | no_employer(Parent) | problems(Int)
+pub type Obstacle = future_birth | no_name(Parent) | no_employer(Parent) | problems(Int)
 
 pub spec fn lacks_an_employer(plan: Plan, parent: Parent) -> Bool {
   takes_leave(plan, parent) and plan.person(parent).jobs.any(job => job.employer.is_blank())
@@ -110,7 +110,9 @@ pub spec fn lacks_an_employer(plan: Plan, parent: Parent) -> Bool {
 
 // The papers are drafts for as long as there are any of these. This works the plan out itself, so
 // that no caller can have it judged by a date that's only being tried.
-pub fn obstacles(plan: Plan) -> List<Obstacle> {
+pub fn obstacles(plan: Plan, today: Date) -> List<Obstacle> {
+  claim result.has(:future_birth)
+    == (plan.born is some(born) and born.day_number() > today.day_number())
   claim every parent: Parent {
     result.has(:no_name(parent)) == plan.person(parent).name.is_blank()
       and result.has(:no_employer(parent)) == lacks_an_employer(plan, parent)
@@ -120,6 +122,7 @@ pub fn obstacles(plan: Plan) -> List<Obstacle> {
   claim result.any(it => it is :problems(_)) == not keeps_to_the_scheme(worked.placed, worked.terms)
 
   var found = missing_details(plan, :mother) + missing_details(plan, :partner)
+  if plan.born is some(born) and born > today { found.push(:future_birth) }
   problems = work_out(plan, plan.birth()).problem_count()
   if problems > 0 { found.push(:problems(problems)) }
   found
@@ -127,8 +130,14 @@ pub fn obstacles(plan: Plan) -> List<Obstacle> {
 
 // With papers that are ready, no period can keep a parent from a job whose notice doesn't have it.
 // Until the birth has been entered, `born` is any date at all.
-pub proof fn ready_papers_tell_every_employer(plan: Plan, period: Period, job: Job, born: Date) {
-  require obstacles(plan).is_empty() and notices(plan) returns _
+pub proof fn ready_papers_tell_every_employer(
+  plan: Plan,
+  period: Period,
+  job: Job,
+  born: Date,
+  today: Date,
+) {
+  require obstacles(plan, today).is_empty() and notices(plan) returns _
   require plan.periods.has(period) and plan.person(period.parent).jobs.has(job)
   require plan.born is none or born == plan.birth()
   require not period.timing.span(plan.due, born).is_empty()
@@ -148,12 +157,18 @@ pub proof fn ready_papers_tell_every_employer(plan: Plan, period: Period, job: J
   prove every notice in own { notice.periods.has(period) }
 }
 
+// The papers say "was born" whenever the plan has a date of birth.
+pub proof fn ready_papers_have_no_birth_to_come(plan: Plan, today: Date) {
+  require obstacles(plan, today).is_empty()
+  claim plan.born is none or plan.birth() <= today
+}
+
 fn missing_details(plan: Plan, parent: Parent) -> List<Obstacle> {
   claim every obstacle: Obstacle {
     result.has(obstacle) == match obstacle {
       :no_name(whose) => whose == parent and plan.person(parent).name.is_blank()
       :no_employer(whose) => whose == parent and lacks_an_employer(plan, parent)
-      :problems(_) => false
+      :future_birth | :problems(_) => false
     }
   }
 

@@ -2,6 +2,8 @@ import ./fixtures { date, due_date, fixed, plan_with, september_plan }
 import ./periods { Timing }
 import ./plan { example }
 
+const today = date("2027-07-01")
+
 test "each employer hears of its own employee's periods, and no others" {
   all = notices(example(due_date))
   expect all.map(it => it.job.employer)
@@ -30,7 +32,7 @@ test "leave that has no days yet sets no deadline or day of return, and makes no
   var plan = september_plan()
   plan.remove_period(3)
   plan.remove_period(1)
-  expect notices(plan) == [] and obstacles(plan) == [:problems(1)]
+  expect notices(plan) == [] and obstacles(plan, today) == [:problems(1)]
 
   var earlier = copy plan, later = plan
   earlier.add_period(:mother, fixed("2027-08-25", "2027-08-27"), 100)
@@ -44,14 +46,14 @@ expect hours_at_work(Job { hours: 37.5 }, 33) == 25.13
 
 test "only a parent who takes leave has to name an employer" {
   plan = plan_with([(:mother, :after_birth(0, 29), 100)])
-  expect obstacles(plan)
+  expect obstacles(plan, today)
     == [:no_name(:mother), :no_employer(:mother), :no_name(:partner), :problems(1)]
 }
 
 fn obstacles_after_adding(parent: Parent, timing: Timing, share: Share) -> List<Obstacle> {
   var plan = example(due_date)
   plan.add_period(parent, timing, share)
-  obstacles(plan)
+  obstacles(plan, today)
 }
 
 test obstacles_after_adding {
@@ -71,16 +73,24 @@ test obstacles_after_adding {
 
 test "papers that were ready are drafts again if the real birth makes periods overlap" {
   var plan = example(due_date)
-  expect obstacles(plan) == []
+  expect obstacles(plan, today) == []
   plan.set_dates(due_date, date("2027-06-08"))
-  expect obstacles(plan) == [:problems(1)]
+  expect obstacles(plan, today) == [:problems(1)]
+}
+
+test "a birth holds the papers back until its day, and a due date never does" {
+  var plan = example(due_date)
+  expect obstacles(plan, date("2027-06-04")) == []
+  plan.set_dates(due_date, date("2027-06-06"))
+  for day in ["1970-01-01", "2027-06-05"] { expect obstacles(plan, date(day)) == [:future_birth] }
+  for day in ["2027-06-06", "2400-01-01"] { expect obstacles(plan, date(day)) == [] }
 }
 
 test "spaces aren't a name, and a second job needs its employer too" {
   var plan = example(due_date)
   plan.partner.name = "  "
   plan.partner.jobs[1].employer = " "
-  expect obstacles(plan) == [:no_name(:partner), :no_employer(:partner)]
+  expect obstacles(plan, today) == [:no_name(:partner), :no_employer(:partner)]
 }
 
 test "a notice runs to the parent's last day, even if that's in a period that starts earlier" {

@@ -1,5 +1,6 @@
 // The last step, where the papers are read and printed, one at a time.
 import icons { Icon }
+import time { Date }
 import widgets/tabs { Tabs }
 import ../rules/papers { Notice, Obstacle }
 import ../sharing
@@ -13,16 +14,19 @@ pub view PapersStep() {
   // The application is paper 0, and the notices follow it.
   var chosen = 0
 
+  // The date on the device, in its own time zone, as the step is opened.
+  var today = time.date(Clock.now() + 1m * Window.utc_offset_minutes())
+
   live notices = papers.notices(state.current)
   live selected = if @chosen <= @notices.size { @chosen } else { 0 }
   live open_notice = @notices.get(@selected - 1)
-  live obstacles = papers.obstacles(state.current)
+  live obstacles = papers.obstacles(state.current, @today)
   live is_draft = not @obstacles.is_empty()
 
   <div class="desk">
     <section class="panel no-print">
       <h2>"Your papers"</h2>
-      <Readiness obstacles={@obstacles}/>
+      <Readiness obstacles={@obstacles} today={@today}/>
       <Tabs
         id="papers"
         class="papers"
@@ -73,7 +77,7 @@ view PaperName(notice: Notice?) {
   </span>
 }
 
-view Readiness(obstacles: [Obstacle]) {
+view Readiness(obstacles: [Obstacle], today: Date) {
   if obstacles.is_empty() {
     basis = if state.current.born is none { "the due date" } else { "the date of birth" }
     <p class="alert success">
@@ -88,14 +92,16 @@ view Readiness(obstacles: [Obstacle]) {
   } else {
     <p class="alert danger">"These are drafts until you’ve done the following."</p>
     for obstacle in obstacles key obstacle {
-      (step, advice) = remedy(obstacle)
+      (step, advice) = remedy(obstacle, today)
       <button class="link remedy" on.click={go_to(step)}>{advice}</button>
     }
   }
 }
 
-fn remedy(obstacle: Obstacle) -> (Step, Text) {
+fn remedy(obstacle: Obstacle, today: Date) -> (Step, Text) {
   match obstacle {
+    :future_birth =>
+      (:family, "Correct the date of birth, which is after today, {words.date(today)}")
     :no_name(parent) => (:family, "Give the {parent.name}’s name")
     :no_employer(parent) => (:family, "Name the {parent.name}’s employer")
     :problems(count) => (:leave, "Fix {count.with_noun("problem", "problems")} in the plan")

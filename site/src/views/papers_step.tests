@@ -85,10 +85,15 @@ test "each employer's notice has that job's hours, and nothing of the other pare
 test "after the birth, a notice that's copied has the real dates" {
   var born_early = example(due_date)
   born_early.set_dates(due_date, date("2027-05-03"))
-  tab = open_papers(born_early)
-  choose(tab, "Fjordvik Sykehus")
-  tab.click("Copy as text")
-  expect tab.copied() == """
+  var device = noon_on("2027-05-10")
+  copied = with Clock = edit device {
+    tab = open_papers(born_early)
+    choose(tab, "Fjordvik Sykehus")
+    tab.click("Copy as text")
+    tab.copied()
+  }
+
+  expect copied == """
     Notice of parental leave (Sample scheme · not an official NAV form)
 
     To Fjordvik Sykehus
@@ -249,12 +254,9 @@ test "a birth that's switched on in March for September is taken, and holds the 
     == ["Correct the date of birth, which is after today, 1 Mar 2027"]
 }
 
-// Hours from the start of the day of birth, by the device's own clocks.
-type Hour = Int where -30 <= it <= 30
-
-test "in any time zone, each paper is ready from the start of the day of birth, and not before" (
-  hour: Hour,
-) {
+test "in any time zone, each paper is ready from the start of the day of birth, and not before" {
+  // These are hours from the start of that day, on each side of each midnight near it.
+  hour = each(-25, -24, -1, 0, 23, 24)
   (zone, ahead) = each(("Pacific/Honolulu", -10), ("Europe/Oslo", 2), ("Pacific/Kiritimati", 14))
   var device = FakeClock { ms: (date("2027-09-20").start_of_day() + 1h * (hour - ahead)).ms() }
   with Clock = edit device {
