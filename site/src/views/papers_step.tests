@@ -272,6 +272,32 @@ test "in any time zone, each paper is ready from the start of the day of birth, 
   }
 }
 
+test "a notice is said to be late after its deadline, and is warned of until the leave has begun" {
+  warning = "The notice to Havbruk was due on 28 Jul 2027. If you haven’t handed it in, do so now."
+  (today, deadline, warnings) = each(
+    ("2027-07-28", "by 28 Jul 2027", 0),
+    ("2027-07-29", "was due 28 Jul 2027", 1),
+    ("2027-08-25", "was due 28 Jul 2027", 1),
+    ("2027-08-26", "was due 28 Jul 2027", 0),
+  )
+  var device = noon_on(today)
+  with Clock = edit device {
+    tab = open_papers(september_plan())
+    expect tab.texts(css(".paper-name small"))[1..] == ["From Kari, {deadline}"]
+    for paper in ["Application", "Havbruk"] {
+      choose(tab, paper)
+      expect tab.texts(css(".late")) == List<Text>.filled(warnings, warning)
+      expect tab.is_enabled("Print or save as PDF") and not tab.is_visible("Draft")
+    }
+
+    tab.click("Copy as text")
+    copied = tab.copied() else panic("nothing was copied")
+    expect copied.contains("To Havbruk") and not copied.contains("28 Jul")
+    tab.set_printing(true)
+    expect tab.is_visible("To Havbruk") and not tab.screen().contains("28 Jul")
+  }
+}
+
 type Days = Decimal(2)
 
 // Reads the number that a text such as "1.25 unpaid days" starts with, in hundredths.
