@@ -1,6 +1,8 @@
 import clock { FakeClock }
+import json
 import test_tabs { BrowserTab, css, wait }
 import ../pages { open_plan, table_rows }
+import ../rules/calendar { add_days }
 import ../rules/fixtures { Sketch, date, due_date, plan_with, september_plan }
 import ../rules/plan { Job, Plan, example }
 import ../rules/scheme { Parent, Share }
@@ -295,6 +297,38 @@ test "a notice is said to be late after its deadline, and is warned of until the
     expect copied.contains("To Havbruk") and not copied.contains("28 Jul")
     tab.set_printing(true)
     expect tab.is_visible("To Havbruk") and not tab.screen().contains("28 Jul")
+  }
+}
+
+test "as the days pass, each notice is late by its own dates, and nothing else changes" {
+  // Two jobs with one employer still have a notice each.
+  var saved = example(due_date)
+  saved.partner.jobs[1].employer = "Nordlys Arkitekter"
+  notices = [
+    ("Ingrid", "Fjordvik Sykehus", date("2027-04-19"), date("2027-05-17")),
+    ("Jonas", "Nordlys Arkitekter", date("2027-05-10"), date("2027-06-07")),
+    ("Jonas", "Nordlys Arkitekter", date("2027-05-10"), date("2027-06-07")),
+  ]
+  tab = open_papers(saved)
+  paper = tab.texts(css(".paper"))
+  turns = notices.flat_map(it => [it.2, add_days(it.2, 1), it.3, add_days(it.3, 1)])
+  for today in Set.of(turns + [date("2031-01-01")]).keys().sorted() {
+    tab.click("Your family")
+    wait(today.start_of_day() + 12h - Clock.now())
+    tab.click("Apply")
+    var listed = List<Text>(), warnings = List<Text>()
+    for (name, employer, deadline, first_day) in notices {
+      shown = words.date(deadline)
+      listed.push("From {name}, {if today > deadline { "was due" } else { "by" }} {shown}")
+      if deadline < today <= first_day {
+        warnings.push("The notice to {employer} was due on {shown}")
+      }
+    }
+
+    expect tab.texts(css(".paper-name small"))[1..] == listed
+    expect tab.texts(css(".late")).map(text => "{text.cut('.').0}") == warnings
+    expect tab.texts(css(".paper")) == paper and tab.is_enabled("Print or save as PDF")
+    expect tab.stored(:local, "plan") == json.encode(saved)
   }
 }
 
