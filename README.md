@@ -13,7 +13,6 @@ It uses **a sample scheme**, which is modeled on Norway's but isn't the law. The
 
 The brief doesn't settle these. Each says what the page does today.
 
-- **Should the page go by today's date?** It takes a date of birth that's still to come, and the papers then say "was born" and "Final". It also calls the papers ready when a notice's 4 weeks have already passed. It could warn of both.
 - **Should a saved plan or a link with one bad period be repaired?** It's refused whole, and nothing on the page gets the rest back. It could open without that period, and say so.
 - **Should a plan's size be limited?** Step 3 works out 148 dates of birth at once, so a due date that's decades from a fixed period, or 150 periods, stalls it for many seconds. A limit would also refuse plans that open today.
 - **Do two jobs with the same employer need one notice or two?** Each job gets its own.
@@ -51,6 +50,7 @@ The brief leaves the scheme open, so those numbers and these rules are this page
 - Today is the date on the device, in its own time zone, when step 4 was opened. It never changes the plan, a period's dates or what's charged.
 - Until then, leave from the due date until the birth is in the application and in each of the mother's notices, as "From 15 Sep 2027, if the baby hasn’t come", before other leave that starts that day. It's charged "No days yet", changes no total, deadline or day of return, and on its own makes no notice. After the birth, it's an ordinary row if it has days, and is left out if it has none.
 - Leave takes the same share of each of a parent's jobs. Each job gets a notice, to hand in 4 weeks ahead.
+- From the day after a notice's deadline, the list of papers says that it "was due". From then through that parent's first day of leave, there's a warning beside the papers for each such notice. It holds nothing back, and is neither printed nor copied.
 
 ## What's proved
 
@@ -73,6 +73,7 @@ These hold for every plan and every date of birth.
 - The short names that say whose a row or an allowance is are never the same for both parents (words.stet).
 - The totals give what each parent was charged from each allowance, and with what's unused, that adds up to what was granted.
 - Each job of a parent who has days of leave has one notice, and no other job has any. **It has all of that parent's periods that the application has, and none of the other's.** It's due 4 weeks before their first day of leave, and has them back on the weekday after their last. Leave that has no days yet counts for neither. The hours left at work are right to the nearest hundredth.
+- A notice counts as late just when its first day of leave is less than 4 weeks off or has passed, and as one to warn of just when it's late and that day hasn't passed.
 - **Papers that are ready tell each employer of every period that could still keep that parent from work,** on whatever date the baby comes.
 - **The papers are held back just when** the date of birth is later than today, a name is blank, a parent who takes leave has a job with no employer, or there's something to fix. Warnings never hold them back. So papers that are ready never have a birth that's still to come. Reading today's date from the device is only tested.
 

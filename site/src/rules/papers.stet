@@ -89,6 +89,19 @@ pub fn Notice.hand_in_by(self) -> Date {
   add_days(@leave.first_date(), -notice_weeks * 7)
 }
 
+pub fn Notice.is_past_due(self, today: Date) -> Bool {
+  claim result == (falls_on(@leave.start) - today.day_number() < 28)
+
+  today > @hand_in_by()
+}
+
+// The parent is reminded of a late notice through their first day of leave.
+pub fn Notice.is_urgent(self, today: Date) -> Bool {
+  claim result == (0 <= falls_on(@leave.start) - today.day_number() < 28)
+
+  @is_past_due(today) and today <= @leave.first_date()
+}
+
 pub fn Notice.back_on(self) -> Date {
   claim result.day_number() == falls_on(@leave.end)
 

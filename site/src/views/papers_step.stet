@@ -27,6 +27,9 @@ pub view PapersStep() {
     <section class="panel no-print">
       <h2>"Your papers"</h2>
       <Readiness obstacles={@obstacles} today={@today}/>
+      for index, notice in @notices key index {
+        if notice.is_urgent(@today) { <LateWarning notice={notice}/> }
+      }
       <Tabs
         id="papers"
         class="papers"
@@ -36,7 +39,9 @@ pub view PapersStep() {
         selected={@selected}
         on.select={@chosen = value}
       >
-        view label(number) { <PaperName notice={@notices.get(number - 1)}/> }
+        view label(number) {
+          <PaperName notice={@notices.get(number - 1)} today={@today}/>
+        }
       </Tabs>
       <button class="primary" disabled={@is_draft} on.click={Window.print()}>
         <Icon name={icons.printer}/>"Print or save as PDF"
@@ -60,21 +65,35 @@ pub view PapersStep() {
   </div>
 }
 
-view PaperName(notice: Notice?) {
+view PaperName(notice: Notice?, today: Date) {
   <Icon name={if notice is none { icons.file_text } else { icons.mail }}/>
   <span class="paper-name">
     if notice is some(found) {
+      when = if found.is_past_due(today) { "was due" } else { "by" }
       <strong>
         if found.job.employer.is_blank() { "Employer" } else { {found.job.employer} }
       </strong>
       <small>
-        "From {words.name(state.current, found.parent)}, by {words.date(found.hand_in_by())}"
+        "From {words.name(state.current, found.parent)}, {when} {words.date(found.hand_in_by())}"
       </small>
     } else {
       <strong>"Application"</strong>
       <small>"From you both"</small>
     }
   </span>
+}
+
+view LateWarning(notice: Notice) {
+  employer = if notice.job.employer.is_blank() {
+    "{words.name(state.current, notice.parent)}’s employer"
+  } else {
+    "{notice.job.employer.trim()}"
+  }
+
+  <p class="alert warning late">
+    "The notice to {employer} was due on {words.date(notice.hand_in_by())}. "
+    "If you haven’t handed it in, do so now."
+  </p>
 }
 
 view Readiness(obstacles: [Obstacle], today: Date) {

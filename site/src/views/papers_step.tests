@@ -300,6 +300,15 @@ test "a notice is said to be late after its deadline, and is warned of until the
   }
 }
 
+test "a late notice is warned of while it's a draft with no employer" {
+  var saved = september_plan(), device = noon_on("2027-08-01")
+  saved.mother.jobs[0].employer = " "
+  with Clock = edit device {
+    expect open_papers(saved)
+      .has_text(css(".late"), "The notice to Kari’s employer was due on 28 Jul")
+  }
+}
+
 test "as the days pass, each notice is late by its own dates, and nothing else changes" {
   // Two jobs with one employer still have a notice each.
   var saved = example(due_date)
