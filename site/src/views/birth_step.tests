@@ -1,6 +1,6 @@
 import test_tabs { BrowserTab, css }
 import ../pages { days_across, open_example, open_plan }
-import ../rules/fixtures { fixed, plan_with }
+import ../rules/fixtures { date, fixed, plan_with }
 
 with test_tabs
 
@@ -145,4 +145,49 @@ test "a gap that a date makes shorter isn't blamed on that date" {
   expect tab.texts(css(".novelty")) == ["Already in your plan"]
   expect tab.texts(css(".outlook li"))
     == ["1 Feb – 4 Jun 2027: something new to look at", "5 – 28 Jun 2027: no new warnings"]
+}
+
+// Each finding's dates, and whether the date that's being tried is blamed for it.
+fn blame(tab: BrowserTab) -> List<Text> {
+  (whens, labels) = (tab.texts(css(".finding .when")), tab.texts(css(".novelty")))
+  List.filled_by(whens.size, at => "{whens[at].cut_text(" · ").0}: {labels[at]}")
+}
+
+test "a gap that a date makes shorter isn't blamed on it, even if the date opens others" {
+  var saved = plan_with([
+    (:mother, :until_birth(15), 100),
+    (:mother, :after_birth(0, 75), 100),
+    (:mother, :after_birth(103, 20), 100),
+    (:mother, :after_birth(143, 20), 100),
+    (:partner, fixed("2028-01-10", "2028-02-04"), 100),
+    (:partner, fixed("2028-03-06", "2028-03-31"), 100),
+  ])
+  saved.set_dates(date("2027-09-15"), none)
+  tab = open_plan(saved)
+  expect tab.texts(css(".finding .when")) == ["29 Dec 2027 – 7 Jan 2028 · 1 week 3 days"]
+  tab.click("If the baby is early")
+  tab.type("Days from the due date", "5")
+  expect blame(tab) == [
+    "7 – 9 Feb 2028: Caused by this date",
+    "6 – 8 Mar 2028: Caused by this date",
+    "3 – 5 Apr 2028: Caused by this date",
+    "3 – 7 Jan 2028: Already in your plan",
+  ]
+  tab.type("Days from the due date", "1")
+  expect blame(tab).last() == "30 Dec 2027 – 7 Jan 2028: Already in your plan"
+  expect tab.texts(css(".outlook li")).last() == "16 Sep – 6 Oct 2027: something new to look at"
+}
+
+test "the slider warns of a date that has a gap both where it was and where the birth moves it" {
+  tab = open_plan(plan_with([
+    (:mother, :after_birth(0, 60), 100),
+    (:mother, :after_birth(62, 3), 100),
+    (:partner, fixed("2027-09-01", "2027-09-24"), 100),
+  ]))
+  expect tab.texts(css(".finding .when")).first() == "30 – 31 Aug 2027 · 2 days"
+  tab.click("If the baby is early")
+  tab.click("1 week early")
+  expect blame(tab)
+    == ["23 – 24 Aug 2027: Already in your plan", "30 – 31 Aug 2027: Already in your plan"]
+  expect tab.texts(css(".outlook li")).first() == "1 Feb – 1 Jun 2027: something new to look at"
 }
