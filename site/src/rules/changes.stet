@@ -1,7 +1,7 @@
 // Compares a plan as it stands with the same plan for another date of birth.
 import time { Date }
 import ./calendar { Span }
-import ./checks { Finding, Issue, keeps_to_the_scheme }
+import ./checks { Finding, Issue, is_flagged, keeps_to_the_scheme }
 import ./outcome { Outcome, work_out }
 import ./plan { Plan }
 import ./scheme { Parent }
@@ -40,6 +40,14 @@ pub fn is_also_in(finding: Finding, worked: Outcome, other: Outcome) -> Bool {
     pay_lost(worked, parent) <= pay_lost(other, parent)
   }
 
+  spec has_every_day = every day in finding.span.start..finding.span.end {
+    is_flagged(other.findings, finding.issue, day)
+  }
+
+  claim if finding.issue.is_gap_or_overlap() and not finding.span.is_empty() and has_every_day {
+    result
+  }
+
   if costs_more_in(finding, worked, other) { return false }
   moved = Finding { ..finding, span: finding.span.shifted(other.terms.birth - worked.terms.birth) }
   if other.findings.has(finding) or other.findings.has(moved) { return true }
@@ -65,6 +73,13 @@ pub fn verdict(planned: Outcome, tried: Outcome) -> Verdict {
   // Nobody is told that there's nothing new about a date that costs them pay.
   claim every parent: Parent {
     result != :holds or pay_lost(tried, parent) <= pay_lost(planned, parent)
+  }
+
+  // Nor about one that brings more days of any kind of gap or overlap.
+  claim every issue: Issue {
+    if result == :holds and issue.is_gap_or_overlap() {
+      days_with(tried, issue) <= days_with(planned, issue)
+    }
   }
 
   if tried.problem_count() > 0 { return :needs_fixing }

@@ -1,3 +1,4 @@
+import ../advice
 import ./calendar { add_days }
 import ./fixtures { Sketch, date, due_date, plan_with }
 import ./plan { example }
@@ -54,8 +55,14 @@ test "a date isn't blamed for what the plan has on those days, or as long after 
         expect is_also_in(finding, tried, planned)
       }
 
-      // It is blamed for a finding with a day that's new, whichever way that's counted.
+      // What happens to the others makes no difference to a gap or an overlap on the plan's days.
       days = has.filter(day => finding.span.has(day))
+      if advice.headline(made, finding.issue).cut(':').0 is "Gap" | "Overlap" {
+        if days.all(day => had.has(day)) { expect is_also_in(finding, tried, planned) }
+        if has.size > had.size { expect verdict(planned, tried) != :holds }
+      }
+
+      // It is blamed for a finding with a day that's new, whichever way that's counted.
       if days.any(day => not had.has(day)) and days.any(day => not had.has(day - moved_by)) {
         expect not is_also_in(finding, tried, planned)
       }

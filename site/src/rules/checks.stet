@@ -27,6 +27,10 @@ pub fn Issue.must_be_fixed(self) -> Bool {
   self is :asked_twice(_) | :too_early(_) | :too_late(_) | :short_recovery
 }
 
+pub fn Issue.is_gap_or_overlap(self) -> Bool {
+  self is :asked_twice(_) | :both_home | :nobody_home | :partly_covered | :stops_before_birth
+}
+
 // An unbroken run of days that have the same issue.
 pub data Finding { issue: Issue, span: Span }
 
