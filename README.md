@@ -46,6 +46,7 @@ The brief leaves the scheme open, so those numbers and these rules are this page
 - If one parent's periods overlap, the day is charged once, at the larger share.
 - The papers stay drafts, which can't be printed or copied, while the date of birth is later than today, while a name or an employer is missing, or while there's something **to fix**: one parent's periods overlap, the mother isn't on full leave for 6 weeks from the birth, her leave in pregnancy starts more than 12 weeks before the due date, the partner starts before the birth, or leave reaches the third birthday.
 - These are only **warnings**: unpaid days, days on which the parents' shares add up to more than 100%, days on which they add up to less, between those 6 weeks and the last day of leave, and days between the start of the mother's leave and the birth on which she has none.
+- When another date of birth is tried, a gap or an overlap is "Already in your plan" if the plan has that same warning on every one of its days, whatever the date does to the others. So is one that only moves with the birth. One that moves and gets shorter is too, unless there are more days of its kind in all. The slider warns of a date that brings anything new, or more days of one kind of gap or overlap in all, even if none of them is new.
 - The papers go by the due date until the real birth is entered. That can be from 18 weeks early to 3 weeks late. One that's still to come is taken, and such a plan or link opens.
 - Today is the date on the device, in its own time zone, when step 4 was opened. It never changes the plan, a period's dates or what's charged.
 - Until then, leave from the due date until the birth is in the application and in each of the mother's notices, as "From 15 Sep 2027, if the baby hasn’t come", before other leave that starts that day. It's charged "No days yet", changes no total, deadline or day of return, and on its own makes no notice. After the birth, it's an ordinary row if it has days, and is left out if it has none.
@@ -65,7 +66,8 @@ These hold for every plan and every date of birth.
 **Dates and checks** (`work_out`, periods.stet and changes.stet)
 - **Periods tied to the birth move with it** and keep their length, leave until the birth ends at it, and **fixed dates stay put.** A period between two dates has just the weekdays that fall in it.
 - **Every period is checked again** for the date given. Each thing to fix and each warning is flagged as what it is, on just the days that have it, and every unpaid day is flagged. From the start of the mother's leave, or from the birth, to the last day of leave, every day on which neither parent is away is flagged, as long as the scheme allows leave on it.
-- Another date of birth is judged to need fixing just when the plan would have something to fix, and a period is said to stay put just when its days are the same. A date that's judged to bring no new warnings leaves neither parent with more unpaid leave.
+- Another date of birth is judged to need fixing just when the plan would have something to fix, and a period is said to stay put just when its days are the same. A date that's judged to bring no new warnings leaves neither parent with more unpaid leave, and has no more days of any kind of gap or overlap.
+- A gap or an overlap that the plan has on every one of its days is never blamed on the date that's tried.
 
 **The papers** (application.stet and papers.stet)
 - They go by the real birth if it's been entered, and otherwise by the due date.
@@ -88,7 +90,7 @@ These hold for every plan and every date of birth.
 
 - Like all claims in Stet, they're about calls that return, so they don't rule out a panic.
 - They end at the values that the views are given. None says what's drawn, how a date or an amount is worded, or which rule a button calls.
-- They share a few short definitions with the code, so read those as part of them: the methods of `Span`, `Placed.covers`, `Timing.span`, which says where a period falls, and `may_ask_for`, which has a period's limits. Tests check those.
+- They share a few short definitions with the code, so read those as part of them: the methods of `Span`, `Placed.covers`, `Timing.span`, which says where a period falls, `may_ask_for`, which has a period's limits, `Issue.is_gap_or_overlap`, and `days_with`, which counts the days of one kind of warning. Tests check those.
 
 ## What's checked at run time
 
@@ -98,7 +100,7 @@ A saved plan or a link is checked as it's read. It needs periods within their li
 
 - That a tied period starts and lasts as it was typed, and how the flagged days are grouped, ordered and counted. The charges and flags of generated plans are also compared with a slow model that walks through real dates, from before leave opens until after the third birthday (outcome.tests).
 - That the form, a saved plan and a link accept what's valid, and that a plan reads back as it was saved.
-- Whether a gap or an overlap is new for another date of birth, and the runs of dates on the slider. One that only moves with the birth or gets shorter isn't new.
+- That a gap or an overlap on new days is blamed on the date that's tried, that one that moves with the birth isn't, and the runs of dates on the slider.
 - The suggestions. Fitting a period and filling a gap are tried on generated plans.
 - All that the page shows and does, including the form, dragging, Undo, saving, two tabs at once, links, the Draft stamp and what's printed. Page tests read back the figures and measure the timeline's bars. For generated plans, they add up the printed application and compare each notice with it.
 

@@ -34,7 +34,8 @@ pub fn costs_more_in(finding: Finding, worked: Outcome, other: Outcome) -> Bool 
 }
 
 // Whether `other` has this finding of `worked`'s too, on the same dates or moved with the birth.
-// Part of a longer one counts, unless `worked` has more such days in all.
+// Part of a longer gap or overlap on the same dates always counts. Any other part counts unless
+// `worked` has more such days in all.
 pub fn is_also_in(finding: Finding, worked: Outcome, other: Outcome) -> Bool {
   claim if result and finding.issue is :out_of_days(parent) {
     pay_lost(worked, parent) <= pay_lost(other, parent)
@@ -53,8 +54,14 @@ pub fn is_also_in(finding: Finding, worked: Outcome, other: Outcome) -> Bool {
   if other.findings.has(finding) or other.findings.has(moved) { return true }
 
   same_issue = other.findings.filter(it => it.issue == finding.issue)
-  same_issue.any(it => it.span.holds(finding.span) or it.span.holds(moved.span))
-    and days_with(worked, finding.issue) <= days_with(other, finding.issue)
+  is_on_known_days = same_issue.any(it => it.span.holds(finding.span))
+  if is_on_known_days and finding.issue.is_gap_or_overlap() { return true }
+  (is_on_known_days or same_issue.any(it => it.span.holds(moved.span)))
+    and not has_grown(finding.issue, worked, other)
+}
+
+fn has_grown(issue: Issue, worked: Outcome, other: Outcome) -> Bool {
+  days_with(worked, issue) > days_with(other, issue)
 }
 
 fn days_with(worked: Outcome, issue: Issue) -> Int {
@@ -85,6 +92,14 @@ pub fn verdict(planned: Outcome, tried: Outcome) -> Verdict {
   if tried.problem_count() > 0 { return :needs_fixing }
   proof lost_pay_has_a_finding(tried, :mother)
   proof lost_pay_has_a_finding(tried, :partner)
+
+  // A gap that both stays and moves with the birth is known in each place, and yet has doubled.
+  if tried.findings.any(
+    it => it.issue.is_gap_or_overlap() and has_grown(it.issue, tried, planned)
+  ) {
+    return :needs_a_look
+  }
+
   if tried.findings.all(it => is_also_in(it, tried, planned)) { :holds } else { :needs_a_look }
 }
 

@@ -79,6 +79,11 @@ pub spec fn is_flagged(findings: [Finding], issue: Issue, day: Int) -> Bool {
   any finding in findings { finding.issue == issue and finding.span.has(day) }
 }
 
+// No run of days is cut in two.
+pub spec fn are_whole_runs(findings: [Finding]) -> Bool {
+  every finding in findings { not is_flagged(findings, finding.issue, finding.span.end) }
+}
+
 pub spec fn has_leave_from(periods: [Placed], day: Int) -> Bool {
   any period in periods { not period.span.is_empty() and day < period.span.end }
 }
@@ -200,6 +205,7 @@ pub fn check(periods: [Placed], terms: Terms, ledger: Ledger) -> List<Finding> {
   claim flags_why_pay_is_lost(result, periods, terms, ledger)
   claim flags_lost_pay(result, ledger)
   claim flags_every_break(result, periods, terms)
+  claim are_whole_runs(result)
   claim every finding in result { not finding.span.is_empty() }
 
   unpaid = ledger.charges.filter(it => it.unpaid > 0).map(it => (it.leave.parent, it.leave.day))
@@ -220,6 +226,7 @@ pub fn check(periods: [Placed], terms: Terms, ledger: Ledger) -> List<Finding> {
 
 // What must be fixed comes first, and then the rest, each in the order of their days.
 fn Facts.findings(self) -> List<Finding> {
+  claim are_whole_runs(result)
   claim every finding in result { not finding.span.is_empty() }
   claim every issue: Issue, day: Int {
     is_flagged(result, issue, day) == (@days.has(day) and @has(issue, day))
@@ -227,6 +234,7 @@ fn Facts.findings(self) -> List<Finding> {
 
   var found = List<Finding>()
   for at, next in all_issues {
+    invariant every run in found { @stops_after(run) }
     invariant every issue: Issue, day: Int {
       is_flagged(found, issue, day)
         == (all_issues[..at].has(issue) and @days.has(day) and @has(issue, day))
@@ -238,8 +246,12 @@ fn Facts.findings(self) -> List<Finding> {
   found.sorted_by(finding => (not finding.issue.must_be_fixed(), finding.span.start))
 }
 
+spec fn Facts.stops_after(self, run: Finding) -> Bool {
+  not (@days.has(run.span.end) and @has(run.issue, run.span.end))
+}
+
 fn Facts.runs_of(self, issue: Issue) -> List<Finding> {
-  claim every run in result { run.issue == issue and not run.span.is_empty() }
+  claim every run in result { run.issue == issue and not run.span.is_empty() and @stops_after(run) }
   claim every day: Int {
     is_flagged(result, issue, day) == (@days.has(day) and @has(issue, day))
   }

@@ -21,6 +21,7 @@ pub type Outcome {
 }
   claim balances(@ledger, @terms.granted)
   claim flags_lost_pay(@findings, @ledger)
+  claim checks.are_whole_runs(@findings)
   claim (@findings.count(it => it.issue.must_be_fixed()) == 0)
     == checks.keeps_to_the_scheme(@placed, @terms)
 
