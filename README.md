@@ -9,14 +9,6 @@ It uses **a sample scheme**, which is modeled on Norway's but isn't the law. The
     stet test           # tests the rules and the page
     stet release        # writes the site to site/dist
 
-## Open questions
-
-The brief doesn't settle these. Each says what the page does today.
-
-- **Should a saved plan or a link with one bad period be repaired?** It's refused whole, and nothing on the page gets the rest back. It could open without that period, and say so.
-- **Should a plan's size be limited?** Step 3 works out 148 dates of birth at once, so a due date that's decades from a fixed period, or 150 periods, stalls it for many seconds. A limit would also refuse plans that open today.
-- **Do two jobs with the same employer need one notice or two?** Each job gets its own.
-
 ## Using it
 
 A first visit shows an example family to play with. **Start your own** clears it. Once anything has been changed, that asks first, and so does opening a link.
@@ -29,6 +21,11 @@ A first visit shows an example family to play with. **Start your own** clears it
 The toolbar has Undo, Redo, and a link that carries a copy of the plan to the other parent.
 
 The family's details are saved as they're typed, and each visit to a field is one step for Undo. A date or a number of hours that's refused leaves what the field had before. A period is only saved by **Save period**, and a click outside its form doesn't close it.
+
+### Limits
+
+- A saved plan or a link with one bad period is refused whole, and nothing on the page gets the rest back.
+- A plan's size has no limit. Step 3 works out 148 dates of birth at once, so it's slow for very many periods, or for dates that are decades apart. With 150 periods, or a due date that's 70 years from a fixed period, it can stall for many seconds.
 
 ## The sample scheme
 
@@ -50,7 +47,7 @@ The brief leaves the scheme open, so those numbers and these rules are this page
 - The papers go by the due date until the real birth is entered. That can be from 18 weeks early to 3 weeks late. One that's still to come is taken, and such a plan or link opens.
 - Today is the date on the device, in its own time zone, when step 4 was opened. It never changes the plan, a period's dates or what's charged.
 - Until then, leave from the due date until the birth is in the application and in each of the mother's notices, as "From 15 Sep 2027, if the baby hasn’t come", before other leave that starts that day. It's charged "No days yet", changes no total, deadline or day of return, and on its own makes no notice. After the birth, it's an ordinary row if it has days, and is left out if it has none.
-- Leave takes the same share of each of a parent's jobs. Each job gets a notice, to hand in 4 weeks ahead.
+- Leave takes the same share of each of a parent's jobs. Each job gets its own notice, even with the same employer, to hand in 4 weeks ahead.
 - From the day after a notice's deadline, the list of papers says that it "was due". From then through that parent's first day of leave, there's a warning beside the papers for each such notice. It holds nothing back, and is neither printed nor copied.
 
 ## What's proved
