@@ -94,7 +94,6 @@ pub fn figures(plan: Plan) -> Figures {
   })
 
   prove rows.map(row => row.period) == applied_for(plan)
-  prove lists_the_periods(rows, plan)
   prove every charge in worked.ledger.charges { has_one_row(charge.leave, rows) } by {
     a_charge_has_one_row(plan, worked.placed, rows, charge.leave)
   }

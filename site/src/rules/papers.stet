@@ -161,10 +161,8 @@ pub proof fn ready_papers_tell_every_employer(
 
   // Leave that has no days yet makes no notice, but the mother's weeks of recovery do.
   worked = work_out(plan, plan.birth())
-  prove keeps_to_the_scheme(worked.placed, worked.terms)
   prove not checks.breaks_the_scheme(worked.placed, worked.terms, :mother, worked.terms.birth)
   prove takes_leave(plan, :mother)
-  prove takes_leave(plan, period.parent)
   own = notices(plan).filter(it => it.parent == period.parent)
   prove own.map(it => it.job).has(job)
   prove every notice in own { notice.periods.has(period) }

@@ -37,12 +37,9 @@ proof fn a_charge_has_one_row(plan: Plan, placed: [Placed], rows: [Row], leave: 
     it => it.covers(leave.parent, leave.day) and it.id == id and it.share == leave.share
   ) is some(at) {
     period = plan.periods[at]
-    kept = plan.periods.filter(it => belongs_in_the_papers(it, plan))
     listed = rows.map(row => row.period)
-    prove period.id == id and period.parent == leave.parent and period.share == leave.share
     prove plan.span_of(period.timing).has(leave.day)
     an_id_occurs_once(plan.periods, id)
-    prove kept.has(period)
     prove listed.count(it => it.id == id) == 1
   }
 }
