@@ -62,7 +62,10 @@ pub fn notices(plan: Plan) -> List<Notice> {
 
   claim every notice in result { has_just_its_parents_leave(notice, plan) }
 
-  notices_from(plan, :mother) + notices_from(plan, :partner)
+  (mothers, partners) = (notices_from(plan, :mother), notices_from(plan, :partner))
+  prove (mothers + partners).filter(it => it.parent == :mother) == mothers
+  prove (mothers + partners).filter(it => it.parent == :partner) == partners
+  mothers + partners
 }
 
 fn notices_from(plan: Plan, parent: Parent) -> List<Notice> {
