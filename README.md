@@ -45,7 +45,7 @@ The brief leaves the scheme open, so those numbers and these rules are this page
 - These are only **warnings**: unpaid days, days on which the parents' shares add up to more than 100%, days on which they add up to less, between those 6 weeks and the last day of leave, and days between the start of the mother's leave and the birth on which she has none.
 - When another date of birth is tried, a gap or an overlap is "Already in your plan" if the plan has that same warning on every one of its days, whatever the date does to the others. So is one that only moves with the birth. One that moves and gets shorter is too, unless there are more days of its kind in all. The slider warns of a date that brings anything new, or more days of one kind of gap or overlap in all, even if none of them is new.
 - The papers go by the due date until the real birth is entered. That can be from 18 weeks early to 3 weeks late. One that's still to come is taken, and such a plan or link opens.
-- Today is the date on the device, in its own time zone, when step 4 was opened. It never changes the plan, a period's dates or what's charged.
+- Today is the date on the device, in its own time zone, when step 4 was opened. It never changes a saved plan, a period's dates or what's charged. The only other use of the clock is to suggest a due date for the example and for a new plan.
 - Until then, leave from the due date until the birth is in the application and in each of the mother's notices, as "From 15 Sep 2027, if the baby hasn’t come", before other leave that starts that day. It's charged "No days yet", changes no total, deadline or day of return, and on its own makes no notice. After the birth, it's an ordinary row if it has days, and is left out if it has none.
 - Leave takes the same share of each of a parent's jobs. Each job gets its own notice, even with the same employer, to hand in 4 weeks ahead.
 - From the day after a notice's deadline, the list of papers says that it "was due". From then through that parent's first day of leave, there's a warning beside the papers for each such notice. It holds nothing back, and is neither printed nor copied.
@@ -74,7 +74,7 @@ These hold for every plan and every date of birth.
 - Each job of a parent who has days of leave has one notice, and no other job has any. **It has all of that parent's periods that the application has, and none of the other's.** It's due 4 weeks before their first day of leave, and has them back on the weekday after their last. Leave that has no days yet counts for neither. The hours left at work are right to the nearest hundredth.
 - A notice counts as late just when its first day of leave is less than 4 weeks off or has passed, and as one to warn of just when it's late and that day hasn't passed.
 - **Papers that are ready tell each employer of every period that could still keep that parent from work,** on whatever date the baby comes.
-- **The papers are held back just when** the date of birth is later than today, a name is blank, a parent who takes leave has a job with no employer, or there's something to fix. Warnings never hold them back. So papers that are ready never have a birth that's still to come. Reading today's date from the device is only tested.
+- **The papers are held back just when** the date of birth is later than today, a name is blank, a parent who takes leave has a job with no employer, or there's something to fix. Warnings never hold them back. So papers that are ready never have a birth that's still to come.
 
 **Editing** (periods.stet and plan.stet)
 - Moving or stretching a period keeps its parent, share and kind. Moving keeps its length, or its end if it runs until the birth, and stretching keeps its start. Each goes as far as it's asked to if there's room, and never farther. Leave until the birth can't be stretched.
@@ -98,6 +98,7 @@ A saved plan or a link is checked as it's read. It needs periods within their li
 - That a tied period starts and lasts as it was typed, and how the flagged days are grouped, ordered and counted. The charges and flags of generated plans are also compared with a slow model that walks through real dates, from before leave opens until after the third birthday (outcome.tests).
 - That the form, a saved plan and a link accept what's valid, and that a plan reads back as it was saved.
 - That a gap or an overlap on new days is blamed on the date that's tried, that one that moves with the birth isn't, and the runs of dates on the slider.
+- That today's date is the device's own, and that the plan and the papers' figures stay the same as the days pass.
 - The suggestions. Fitting a period and filling a gap are tried on generated plans.
 - All that the page shows and does, including the form, dragging, Undo, saving, two tabs at once, links, the Draft stamp and what's printed. Page tests read back the figures and measure the timeline's bars. For generated plans, they add up the printed application and compare each notice with it.
 
