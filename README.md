@@ -46,7 +46,7 @@ The brief leaves the scheme open, so those numbers and these rules are this page
 - When another date of birth is tried, a gap or an overlap is "Already in your plan" if the plan has that same warning on every one of its days, whatever the date does to the others. So is one that only moves with the birth. One that moves and gets shorter is too, unless there are more days of its kind in all. The slider warns of a date that brings anything new, or more days of one kind of gap or overlap in all, even if none of them is new.
 - The papers go by the due date until the real birth is entered. That can be from 18 weeks early to 3 weeks late. One that's still to come is taken, and such a plan or link opens.
 - Today is the date on the device, in its own time zone, when step 4 was opened. It never changes a saved plan, a period's dates or what's charged. The only other use of the clock is to suggest a due date for the example and for a new plan.
-- Until then, leave from the due date until the birth is in the application and in each of the mother's notices, as "From 15 Sep 2027, if the baby hasn’t come", before other leave that starts that day. It's charged "No days yet", changes no total, deadline or day of return, and on its own makes no notice. After the birth, it's an ordinary row if it has days, and is left out if it has none.
+- Until the real birth is entered, leave from the due date until the birth is in the application and in each of the mother's notices, as "From 15 Sep 2027, if the baby hasn’t come", before other leave that starts that day. It's charged "No days yet", changes no total, deadline or day of return, and on its own makes no notice. After the birth, it's an ordinary row if it has days, and is left out if it has none.
 - Leave takes the same share of each of a parent's jobs. Each job gets its own notice, even with the same employer, to hand in 4 weeks ahead.
 - From the day after a notice's deadline, the list of papers says that it "was due". From then through that parent's first day of leave, there's a warning beside the papers for each such notice. It holds nothing back, and is neither printed nor copied.
 

@@ -251,7 +251,10 @@ spec fn Facts.stops_after(self, run: Finding) -> Bool {
 }
 
 fn Facts.runs_of(self, issue: Issue) -> List<Finding> {
-  claim every run in result { run.issue == issue and not run.span.is_empty() and @stops_after(run) }
+  claim every run in result {
+    run.issue == issue and not run.span.is_empty() and @stops_after(run)
+  }
+
   claim every day: Int {
     is_flagged(result, issue, day) == (@days.has(day) and @has(issue, day))
   }
