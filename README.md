@@ -14,7 +14,7 @@ It uses **a sample scheme**, which is modeled on Norway's but isn't the law. The
 A first visit shows an example family to play with. **Start your own** clears it. Once anything has been changed, that asks first, and so does opening a link.
 
 1. **Your family.** Give the due date, your names and your jobs, and later the real date of birth.
-2. **Plan the leave.** Add periods of full or part-time leave, tied to the birth or on fixed dates. Drag them on the timeline, and watch the allowances and the checks. **Day by day** lists every charge.
+2. **Plan the leave.** Add periods of full or part-time leave, tied to the birth, on fixed dates or after another period. Each has a length, or lasts as long as the paid days. Drag them on the timeline, and watch the allowances and the checks. **Day by day** lists every charge.
 3. **If the baby is early.** Slide the date of birth to see what moves. The slider's colors say how the plan fares with each date. Trying one doesn't change the plan.
 4. **Apply.** Print the application and each notice, or copy a notice into an email.
 
@@ -39,9 +39,9 @@ The brief leaves the scheme open, so those numbers and these rules are this page
 
 - Monday to Friday count, public holidays too. A day of 60% leave costs 0.6 days.
 - Days are charged in date order, to a parent's own days and then to the pool, and the rest is unpaid. If the pool runs out on a day that both need it, the mother is paid first.
-- A period has limits. One that's tied to the birth or on fixed dates lasts from 1 to 785 weekdays, which is three years. Fixed dates are from 2000 to 2099, and only the mother has leave until the birth.
+- A period has limits. One that's given a length or a last day lasts from 1 to 785 weekdays, which is three years. Fixed dates are from 2000 to 2099, and only the mother has leave until the birth.
 - If one parent's periods overlap, the day is charged once, at the larger share.
-- The papers stay drafts, which can't be printed or copied, while the date of birth is later than today, while a name or an employer is missing, or while there's something **to fix**: one parent's periods overlap, the mother isn't on full leave for 6 weeks from the birth, her leave in pregnancy starts more than 12 weeks before the due date, the partner starts before the birth, or leave reaches the third birthday.
+- The papers stay drafts, which can't be printed or copied, while the date of birth is later than today, while a name or an employer is missing, or while there's something **to fix**: one parent's periods overlap, the mother isn't on full leave for 6 weeks from the birth, her leave in pregnancy starts more than 12 weeks before the due date, the partner starts before the birth, leave reaches the third birthday, or no days are left for a paid-days period.
 - These are only **warnings**: unpaid days, days on which the parents' shares add up to more than 100%, days on which they add up to less, between those 6 weeks and the last day of leave, and days between the start of the mother's leave and the birth on which she has none.
 - When another date of birth is tried, a gap or an overlap is "Already in your plan" if the plan has that same warning on every one of its days, whatever the date does to the others. So is one that only moves with the birth. One that moves and gets shorter is too, unless there are more days of its kind in all. The slider warns of a date that brings anything new, or more days of one kind of gap or overlap in all, even if none of them is new.
 - The papers go by the due date until the real birth is entered. That can be from 18 weeks early to 3 weeks late. One that's still to come is taken, and such a plan or link opens.
@@ -49,6 +49,20 @@ The brief leaves the scheme open, so those numbers and these rules are this page
 - Until the real birth is entered, leave from the due date until the birth is in the application and in each of the mother's notices, as "From 15 Sep 2027, if the baby hasn’t come", before other leave that starts that day. It's charged "No days yet", changes no total, deadline or day of return, and on its own makes no notice. After the birth, it's an ordinary row if it has days, and is left out if it has none.
 - Leave takes the same share of each of a parent's jobs. Each job gets its own notice, even with the same employer, to hand in 4 weeks ahead.
 - From the day after a notice's deadline, the list of papers says that it "was due". From then through that parent's first day of leave, there's a warning beside the papers for each such notice. It holds nothing back, and is neither printed nor copied.
+
+### Periods that follow each other
+
+- A **follower** starts on the weekday after the last day of another period, of either parent's, plus a wait of 0 to 785 weekdays. Dragging it changes the wait.
+- Leave until the birth can't be followed, and no period can follow itself, even through others. So a period that has followers can't become leave until the birth.
+- When a period is removed, each one that followed it takes over its start, and keeps its own length or paid-days ending. If that would put a fixed last day after 2099, it ends on 31 Dec 2099.
+- **Add a period** suggests following the period that ends last, unless that's leave until the birth, or ends before this parent may start. Then it suggests one that's tied to the birth. A mother's first period is still suggested as leave until the birth.
+
+### Periods that last as long as the paid days
+
+- Any period but leave until the birth can be a **paid-days period**, which keeps back from 0 to 999 shared days. It can't be stretched. It ends for good before the first weekday on which its whole share can't be paid without it taking the pool below what it keeps back, or another of that parent's periods has a day, or it would pass 785 weekdays. Nothing else is saved for later periods.
+- One that gets no days is something to fix, and is left out of the papers. Its followers count from where it would have started.
+- **Ties.** If two of one parent's paid-days periods could both have a day, the one that starts later gets it, or on the same start, the one that was added first. But a period never gives way if its own follower would then keep the other from that day.
+- Until the birth is entered, the papers mark a paid-days period, and all that follow from it, "May change with the birth". Any other follower is marked as the period that it follows is.
 
 ## What's proved
 
