@@ -3,7 +3,7 @@
 
 .month {
   position: absolute;
-  top: 1.9rem;
+  top: 0;
   bottom: 0;
   padding-left: 0.35rem;
   border-left: 1px solid var(--border);
@@ -70,8 +70,14 @@
 .label span { overflow: hidden; text-overflow: ellipsis }
 .label :global(svg), .legend :global(svg) { flex: none; width: 0.85rem; height: 0.85rem }
 
+/* A narrow bar gives up its length first, then its icon, and its percentage last. */
 @container (max-width: 5.6rem) {
-  .label span { display: none }
+  .label .length { display: none }
+}
+
+@container (max-width: 4.2rem) {
+  .label.part-time { justify-content: center; padding-inline: 0 }
+  .label.part-time :global(svg) { display: none }
 }
 
 @container (max-width: 2rem) {
@@ -85,7 +91,8 @@
 .outline, .swatch.planned { border: 1.5px solid var(--tone, currentColor); border-top: 0; border-radius: 0 0 0.3rem 0.3rem }
 .swatch.planned { height: 0.45rem }
 
-.marker { position: absolute; top: 1.5rem; bottom: 0; pointer-events: none; transition: left var(--glide) }
+/* The markers start below the months' names, so that no line crosses one. */
+.marker { position: absolute; top: 2.8rem; bottom: 0; pointer-events: none; transition: left var(--glide) }
 .marker.birth { margin-left: -1px; border-left: 2px solid var(--foreground) }
 .marker.due { top: 3rem; border-left: 1.5px dashed var(--muted-foreground) }
 

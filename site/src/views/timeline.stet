@@ -44,8 +44,10 @@ pub view Timeline(
 view Months(axis: Axis) {
   for tick in axis.ticks() {
     <div class="month" aria-hidden="true" style.left="{axis.left(tick.day)}%">
-      {tick.month}
-      if tick.year is some(year) { <b>" ’{(year % 100).zero_pad(2)}"</b> }
+      <span>
+        {tick.month}
+        if tick.year is some(year) { <b>" ’{(year % 100).zero_pad(2)}"</b> }
+      </span>
     </div>
   }
 }
@@ -97,11 +99,14 @@ view BarFace(worked: Outcome, period: Placed) {
   length = F64(period.span.length())
 
   <div class="face">
-    <span class="label">
+    <span class="label" class.part-time={period.share < whole_day}>
       if state.current.period(period.id) is some(saved) { <TimingIcon timing={saved.timing}/> }
       <span>
-        if period.share < whole_day { "{period.share}% · " }
-        {words.length(period.span.length())}
+        if period.share < whole_day { <span class="percent">"{period.share}%"</span> }
+        <span class="length">
+          if period.share < whole_day { " · " }
+          {words.length(period.span.length())}
+        </span>
       </span>
     </span>
     for index, stripe in chart.stripes(worked.ledger, period) key index {

@@ -28,3 +28,20 @@ test "a stripe's height is the share of the day" {
   [whole, part] = tab.bounding_boxes(css(".stripe.tone-shared")) else panic("there are two")
   expect (part.height / whole.height).to_fixed(2) == "0.60"
 }
+
+test "on a phone, no marker crosses a month's name, and part-time bars keep their percentages" {
+  tab = open_example()
+  tab.resize(each(320, 390), 800)
+  tab.click(each("Plan the leave", "If the baby is early"))
+  names = tab.bounding_boxes(css(".month span"))
+  markers = tab.bounding_boxes(css(".marker, .marker span"))
+  expect names.size >= 4 and markers.size >= 2
+  for marker in markers { expect names.all(name => name.y + name.height <= marker.y) }
+
+  for (id, percent) in [(3, "60%"), (5, "40%")] {
+    expect tab.texts(css("[data-period='{id}'] .label")) == [percent]
+    bar = tab.bounding_box(css("[data-period='{id}'] .face"))
+    text = tab.bounding_box(css("[data-period='{id}'] .percent"))
+    expect bar.x <= text.x and text.x + text.width <= bar.x + bar.width
+  }
+}
