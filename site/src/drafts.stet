@@ -33,7 +33,7 @@ data Mistake { message: Text }
 
 // This fills in the other kinds' fields too, as near to the same days as they can get.
 pub fn Draft.of(period: Period, plan: Plan) -> Draft {
-  span = plan.span_of(period.timing)
+  span = plan.span_with(period)
   length = span.length().clamp(1, max_days)
   lead = weekday_from(plan.due) - span.start
   var draft = Draft {

@@ -5,7 +5,7 @@ import ./leave_days { LeaveDay, is_on_leave, was_requested }
 import ./ledger { Charge, Cost, charges_each_day_once, is_sum_of }
 import ./outcome { Outcome, work_out }
 import ./papers { applied_for, belongs_in_the_papers }
-import ./periods { Period, Placed }
+import ./periods { Period, Placed, span_in }
 import ./plan { Plan }
 import ./scheme { Allowance, Parent }
 
@@ -23,11 +23,11 @@ pub spec fn charges_for(period: Period, charges: [Charge]) -> [Charge] {
 }
 
 // Each period that belongs in the papers has one row, with its dates, and there are no other rows.
-pub spec fn lists_the_periods(rows: [Row], plan: Plan) -> Bool {
+pub spec fn lists_the_periods(rows: [Row], plan: Plan, placed: [Placed]) -> Bool {
   is_permutation(
     rows.map(row => row.period),
-    plan.periods.filter(it => belongs_in_the_papers(it, plan)),
-  ) and every row in rows { row.span == plan.span_of(row.period.timing) }
+    plan.periods.filter(it => belongs_in_the_papers(it, plan, placed)),
+  ) and every row in rows { row.span == span_in(placed, row.period.id) }
 }
 
 // This day's charge is counted in just one row, which has its parent, its date and its share.
@@ -71,7 +71,7 @@ pub spec fn accounts_for(total: Total, worked: Outcome) -> Bool {
 pub fn figures(plan: Plan) -> Figures {
   spec planned = work_out(plan, plan.birth())
   claim result.rows.map(row => row.period) == applied_for(plan)
-  claim lists_the_periods(result.rows, plan)
+  claim lists_the_periods(result.rows, plan, planned.placed)
   claim every charge in planned.ledger.charges { has_one_row(charge.leave, result.rows) }
   claim every row in result.rows {
     is_sum_of(row.cost, charges_for(row.period, planned.ledger.charges))
@@ -89,7 +89,7 @@ pub fn figures(plan: Plan) -> Figures {
   worked = work_out(plan, plan.birth())
   rows = applied_for(plan).map(period => Row {
     period,
-    span: plan.span_of(period.timing),
+    span: worked.span_of(period.id),
     cost: worked.ledger.cost_of_period(period.id),
   })
 

@@ -1,5 +1,6 @@
 // Works a plan out for one date of birth. Every figure on the page comes from an Outcome.
 import time { Date }
+import ./calendar { Span }
 import ./checks {
   Finding, check, flags_every_break, flags_lost_pay, flags_overlaps_and_gaps, flags_why_pay_is_lost,
 }
@@ -7,7 +8,7 @@ import ./ledger {
   Ledger, balances, charge_all, charges_each_day_once, keeps_to_open_allowances,
   pays_earlier_days_first, spares_the_other_parent, wastes_nothing,
 }
-import ./periods { Placed }
+import ./periods { Placed, span_in }
 import ./plan { Plan }
 import ./scheme { Terms }
 
@@ -29,7 +30,7 @@ pub type Outcome {
 pub fn work_out(plan: Plan, born: Date) -> Outcome {
   claim result.born == born
   claim result.terms == scheme.terms(plan.rate, plan.due, born)
-  claim result.placed == plan.periods.map(period => period.place(plan.due, born))
+  claim result.placed == plan.place(born)
   claim charges_each_day_once(result.ledger, result.placed)
   claim every charge in result.ledger.charges { spares_the_other_parent(charge) }
   claim every charge in result.ledger.charges { keeps_to_open_allowances(charge, result.terms) }
@@ -44,11 +45,12 @@ pub fn work_out(plan: Plan, born: Date) -> Outcome {
   claim every finding in result.findings { not finding.span.is_empty() }
 
   terms = scheme.terms(plan.rate, plan.due, born)
-  placed = plan.periods.map(period => period.place(plan.due, born))
+  placed = plan.place(born)
   ledger = charge_all(placed, terms)
   findings = check(placed, terms, ledger)
   proof checks.only_breaches_must_be_fixed(findings, placed, terms, ledger)
   Outcome { born, terms, placed, ledger, findings }
 }
 
+pub fn Outcome.span_of(self, id: Int) -> Span { span_in(@placed, id) }
 pub fn Outcome.problem_count(self) -> Int { @findings.count(it => it.issue.must_be_fixed()) }

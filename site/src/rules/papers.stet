@@ -4,7 +4,7 @@ import ./calendar { Span, add_days, date_of, falls_on }
 import ./checks { keeps_to_the_scheme }
 import ./leave_days { extent }
 import ./outcome { work_out }
-import ./periods { Period }
+import ./periods { Period, Placed, span_in }
 import ./plan { Hours, Job, Plan }
 import ./scheme { Parent, Share, notice_weeks, whole_day }
 
@@ -12,45 +12,46 @@ import ./scheme { Parent, Share, notice_weeks, whole_day }
 pub data Notice { parent: Parent, job: Job, periods: List<Period>, leave: Span }
 
 // Leave from the due date until the birth has no days yet, but will have if the baby is late.
-pub spec fn belongs_in_the_papers(period: Period, plan: Plan) -> Bool {
-  not plan.span_of(period.timing).is_empty()
+pub spec fn belongs_in_the_papers(period: Period, plan: Plan, placed: [Placed]) -> Bool {
+  not span_in(placed, period.id).is_empty()
     or (plan.born is none and period.timing is :until_birth(0))
 }
 
 // The periods that are applied for, in order. One that the birth has left with no days isn't, and
 // one that has none yet goes before the others that start on its day.
 pub fn applied_for(plan: Plan) -> List<Period> {
-  claim is_permutation(result, plan.periods.filter(it => belongs_in_the_papers(it, plan)))
+  spec planned = plan.placed()
+  claim is_permutation(result, plan.periods.filter(it => belongs_in_the_papers(it, plan, planned)))
   claim every at in 1..result.size {
-    (earlier, later) = (plan.span_of(result[at - 1].timing), plan.span_of(result[at].timing))
+    (earlier, later) = (span_in(planned, result[at - 1].id), span_in(planned, result[at].id))
     earlier.start < later.start
       or (earlier.start == later.start and (earlier.is_empty() or not later.is_empty()))
   }
 
-  plan.periods_in_order()
-    .filter(period => plan.born is none or has_days(period, plan))
-    .sorted_by(period => (plan.span_of(period.timing).start, has_days(period, plan)))
+  placed = plan.placed()
+  plan.periods_in_order(placed)
+    .filter(it => has_days(it, placed) or (plan.born is none and it.timing is :until_birth(0)))
+    .sorted_by(it => (span_in(placed, it.id).start, has_days(it, placed)))
 }
 
-fn has_days(period: Period, plan: Plan) -> Bool { not plan.span_of(period.timing).is_empty() }
+fn has_days(period: Period, placed: [Placed]) -> Bool { not span_in(placed, period.id).is_empty() }
 
 pub spec fn takes_leave(plan: Plan, parent: Parent) -> Bool {
-  plan.periods.any(period => period.parent == parent and not plan.span_of(period.timing).is_empty())
+  plan.placed().any(period => period.parent == parent and not period.span.is_empty())
 }
 
 // A notice has each of its parent's periods once, and none of the other's. Its `leave` holds all
 // those that have days, and starts and ends with one of those.
 pub spec fn has_just_its_parents_leave(notice: Notice, plan: Plan) -> Bool {
-  own = plan.periods.filter(it => it.parent == notice.parent and belongs_in_the_papers(it, plan))
-  with_days =
-    plan.periods.filter(it => it.parent == notice.parent and not plan.span_of(it.timing).is_empty())
+  placed = plan.placed()
+  own = plan.periods.filter(
+    it => it.parent == notice.parent and belongs_in_the_papers(it, plan, placed)
+  )
+  with_days = placed.filter(it => it.parent == notice.parent and not it.span.is_empty())
   is_permutation(notice.periods, own)
-    and with_days.all(
-      it => notice.leave.start <= plan.span_of(it.timing).start
-        and plan.span_of(it.timing).end <= notice.leave.end
-    )
-    and with_days.any(it => plan.span_of(it.timing).start == notice.leave.start)
-    and with_days.any(it => plan.span_of(it.timing).end == notice.leave.end)
+    and with_days.all(it => notice.leave.start <= it.span.start and it.span.end <= notice.leave.end)
+    and with_days.any(it => it.span.start == notice.leave.start)
+    and with_days.any(it => it.span.end == notice.leave.end)
 }
 
 // One notice for each job of each parent who has any days of leave.
@@ -79,9 +80,9 @@ fn notices_from(plan: Plan, parent: Parent) -> List<Notice> {
     notice.parent == parent and has_just_its_parents_leave(notice, plan)
   }
 
-  with_days = plan.periods.filter(period => period.parent == parent and has_days(period, plan))
+  with_days = plan.placed().filter(period => period.parent == parent and not period.span.is_empty())
   if with_days.is_empty() { return [] }
-  leave = extent(with_days.map(period => period.place(plan.due, plan.birth())))
+  leave = extent(with_days)
   periods = applied_for(plan).filter(period => period.parent == parent)
   plan.person(parent).jobs.map(job => Notice { parent, job, periods, leave })
 }
@@ -156,11 +157,11 @@ pub proof fn ready_papers_tell_every_employer(
   require obstacles(plan, today).is_empty() and notices(plan) returns _
   require plan.periods.has(period) and plan.person(period.parent).jobs.has(job)
   require plan.born is none or born == plan.birth()
-  require not period.timing.span(plan.due, born).is_empty()
+  require not span_in(plan.place(born), period.id).is_empty()
   claim notices(plan)
     .any(it => it.parent == period.parent and it.job == job and it.periods.has(period))
 
-  prove belongs_in_the_papers(period, plan)
+  prove belongs_in_the_papers(period, plan, plan.placed())
 
   // Leave that has no days yet makes no notice, but the mother's weeks of recovery do.
   worked = work_out(plan, plan.birth())

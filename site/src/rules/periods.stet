@@ -50,6 +50,11 @@ pub fn Placed.covers(self, parent: Parent, day: Int) -> Bool {
   @parent == parent and @span.has(day)
 }
 
+// The days of the period that has this id. One that isn't there has none.
+pub fn span_in(placed: [Placed], id: Int) -> Span {
+  placed.first_where(it => it.id == id)?.span else Span { start: 0, end: 0 }
+}
+
 pub fn Timing.span(self, due: Date, born: Date) -> Span {
   birth = weekday_from(born)
   match self {

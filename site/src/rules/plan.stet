@@ -3,7 +3,7 @@
 import json { Json }
 import time { Date }
 import ./calendar { PlanDate, Span, add_days, first_plan_date, last_plan_date }
-import ./periods { Period, Timing, may_ask_for }
+import ./periods { Period, Placed, Timing, may_ask_for, span_in }
 import ./scheme { Parent, Rate, Share }
 
 // A birth can be from the end of week 22 of a pregnancy to the end of week 43.
@@ -90,9 +90,7 @@ pub fn Plan.set_dates(edit self, due: PlanDate, born: PlanDate?) {
 
   // A period on fixed dates still falls on the same days.
   claim every period in @periods {
-    if period.timing is :fixed(_, _) {
-      @span_of(period.timing) == (old self).span_of(period.timing)
-    }
+    if period.timing is :fixed(_, _) { @span_of(period.id) == (old self).span_of(period.id) }
   }
 
   if born is some(date) and not is_possible_birth(due, date) { return }
@@ -106,10 +104,18 @@ pub fn Plan.period(self, id: Int) -> Period? {
   @periods.first_where(period => period.id == id)
 }
 
-pub fn Plan.span_of(self, timing: Timing) -> Span { timing.span(@due, @birth()) }
+// Where the periods fall if the baby is born on this date, in the order of `periods`.
+pub fn Plan.place(self, born: Date) -> List<Placed> {
+  @periods.map(period => period.place(@due, born))
+}
 
-pub fn Plan.periods_in_order(self) -> List<Period> {
-  @periods.sorted_by(period => (@span_of(period.timing).start, Int(period.parent)))
+pub fn Plan.placed(self) -> List<Placed> { @place(@birth()) }
+
+// This places every period, so to look up several, use `span_in` or an Outcome.
+pub fn Plan.span_of(self, id: Int) -> Span { span_in(@placed(), id) }
+
+pub fn Plan.periods_in_order(self, placed: [Placed]) -> List<Period> {
+  @periods.sorted_by(period => (span_in(placed, period.id).start, Int(period.parent)))
 }
 
 // Every other period is as it was and in the same order, and so is all that's known of the family.
@@ -169,6 +175,12 @@ pub fn Plan.with_period(self, period: Period) -> (Plan, Int) {
   var changed = self
   id = changed.put_period(period)
   (changed, id)
+}
+
+// The days that the period would have in this plan.
+pub fn Plan.span_with(self, period: Period) -> Span {
+  (changed, id) = @with_period(period)
+  changed.span_of(id)
 }
 
 pub fn Plan.remove_period(edit self, id: Int) {

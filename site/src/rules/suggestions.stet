@@ -51,7 +51,7 @@ pub fn longest_paid(plan: Plan, period: Period) -> Period? {
   var others = copy plan
   others.remove_period(period.id)
   without = work_out(others, plan.birth())
-  span = plan.span_of(period.timing)
+  span = plan.span_with(period)
   later = without.placed.filter(
     it => it.parent == period.parent and not it.span.is_empty() and it.span.end > span.start
   )

@@ -35,7 +35,7 @@ test "a recovery at part time isn't filled with a second period" {
 fn does_no_harm(others: Plan, period: Period) -> Bool {
   (changed, id) = others.with_period(period)
   (was, now) = (work_out(others, others.birth()), work_out(changed, others.birth()))
-  span = others.span_of(period.timing)
+  span = now.span_of(id)
   now.ledger.cost_of_period(id).unpaid == 0 and was.placed.all(other => {
     (other.parent != period.parent or other.span.within(span).is_empty())
       and now.ledger.cost_of_period(other.id).unpaid == was.ledger.cost_of_period(other.id).unpaid
@@ -50,7 +50,7 @@ test "a fitted period does no harm, and one more day would" (sketch: Sketch) {
     none => expect not does_no_harm(others, period.stretched(-max_days))
     some(longest) => {
       expect does_no_harm(others, longest)
-      expect others.span_of(longest.timing).length() == max_days
+      expect others.span_with(longest).length() == max_days
         or not does_no_harm(others, longest.stretched(1))
     }
   }
@@ -62,7 +62,7 @@ test "a period that's offered for a gap closes it, and breaks no rule" (sketch: 
   for finding in was.findings {
     filler = gap_filler(was, finding) else continue
     now = work_out(made.with_period(filler).0, made.birth())
-    expect made.span_of(filler.timing) == finding.span
+    expect made.span_with(filler) == finding.span
     expect now.findings.filter(it => it.issue == finding.issue)
       == was.findings.filter(it => it.issue == finding.issue and it != finding)
     expect now.problem_count() <= was.problem_count()

@@ -21,7 +21,7 @@ pub view PeriodChanges(tried: Outcome) {
     column("dates", "Dates", has_data: false),
     column("cost", "Charged to", cell_class: "wrap", has_data: false),
   ]
-  live rows = state.current.periods_in_order().map(period => Row { id: period.id })
+  live rows = state.current.periods_in_order(state.planned.placed).map(period => Row { id: period.id })
   live table = data_table.table(@rows, row => "{row.id}", @columns, one_page)
 
   <section class="panel changes">
@@ -37,8 +37,8 @@ pub view PeriodChanges(tried: Outcome) {
 }
 
 view ChangeCell(tried: Outcome, period: Period, field: Str) {
-  was = state.current.span_of(period.timing)
-  now = period.timing.span(state.current.due, tried.born)
+  was = state.planned.span_of(period.id)
+  now = tried.span_of(period.id)
 
   <div class="cell tone-{period.parent.name}">
     match field {

@@ -171,7 +171,7 @@ view Preview(period: Period) {
   live saved = state.current.with_period(period)
   live worked = work_out(@saved.0, @saved.0.birth())
 
-  <strong>{words.dates(state.current.span_of(period.timing))}</strong>
+  <strong>{words.dates(@worked.span_of(@saved.1))}</strong>
   <CostChips cost={@worked.ledger.cost_of_period(@saved.1)}/>
   for index, finding in @worked.findings key index {
     is_known = state.planned.findings.has(finding)

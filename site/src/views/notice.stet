@@ -65,7 +65,7 @@ fn closing(notice: Notice) -> Text {
 fn rows(notice: Notice) -> List<Row> {
   notice.periods.map(period => Row {
     id: period.id,
-    dates: listed_dates(state.current.span_of(period.timing)),
+    dates: listed_dates(state.planned.span_of(period.id)),
     certainty: certainty(period.timing),
     share: "{period.share}%",
     work: if period.share == whole_day {

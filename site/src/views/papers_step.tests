@@ -388,7 +388,7 @@ test "what's printed for any plan adds up, and each notice agrees with the appli
 fn days_asked_for(saved: Plan, parent: Parent) -> Int {
   var shares = Map<Int, Int>()
   for period in saved.periods.filter(it => it.parent == parent) {
-    span = saved.span_of(period.timing)
+    span = saved.span_of(period.id)
     for day in span.start..span.end { shares[day] = max(shares.get(day) else 0, period.share) }
   }
 

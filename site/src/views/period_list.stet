@@ -10,7 +10,8 @@ import ./parts { CostChips, TimingIcon }
 
 pub view PeriodList(parent: Parent) {
   live name = words.name(state.current, parent)
-  live periods = state.current.periods_in_order().filter(period => period.parent == parent)
+  live periods =
+    state.current.periods_in_order(state.planned.placed).filter(period => period.parent == parent)
 
   <section class="panel periods tone-{parent.name}">
     <header>
@@ -35,7 +36,7 @@ fn remove(id: Int) {
 }
 
 view PeriodRow(period: Period) {
-  live dates = words.dates(state.current.span_of(period.timing))
+  live dates = words.dates(state.planned.span_of(period.id))
   live title = "{words.name(state.current, period.parent)}’s period {@dates}"
 
   <li>

@@ -4,7 +4,7 @@ import page
 import extra/sortable/dragging
 import ../chart { Axis }
 import ../grips { Grip }
-import ../rules/outcome { work_out }
+import ../rules/outcome { Outcome, work_out }
 import ../rules/periods { Period }
 import ../state
 import ../words
@@ -79,9 +79,9 @@ pub view Planner() {
       view controls(period) {
         <button
           class="plain grip"
-          aria-label={describe(period)}
+          aria-label={describe(period, state.planned)}
           aria-describedby="planner-hint"
-          data-tip={describe(period)}
+          data-tip={describe(period, state.planned)}
           on.pointerdown={press(period.id, :body, event)}
           on.click={click(period.id, event)}
           on.keydown={nudge(period, event)}
@@ -93,7 +93,7 @@ pub view Planner() {
     </Timeline>
     <p id="planner-hint">
       if @dragged is some(period) {
-        <strong>{describe(period)}</strong>
+        <strong>{describe(period, @shown)}</strong>
       } else if state.current.periods.is_empty() {
         "Add your first period below, and it will appear here."
       } else {
@@ -122,7 +122,7 @@ fn nudge(period: Period, key: KeyEvent) {
   state.change(plan => plan.put_period(changed), field: "period {period.id}")
 }
 
-fn describe(period: Period) -> Text {
-  dates = words.dates(state.current.span_of(period.timing))
+fn describe(period: Period, worked: Outcome) -> Text {
+  dates = words.dates(worked.span_of(period.id))
   "{words.name(state.current, period.parent)}, {words.share(period.share)}, {dates}"
 }

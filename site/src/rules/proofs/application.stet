@@ -21,13 +21,15 @@ proof fn an_id_occurs_once(periods: [Period], id: Int) {
 }
 
 spec fn places_the_plan(placed: [Placed], plan: Plan) -> Bool {
-  placed.size == plan.periods.size
-    and every at in 0..placed.size { placed[at] == plan.periods[at].place(plan.due, plan.birth()) }
+  placed.size == plan.periods.size and every at in 0..placed.size {
+    (period, found) = (plan.periods[at], placed[at])
+    found.id == period.id and found.parent == period.parent and found.share == period.share
+  }
 }
 
 // Some period asked for the day, so it has days and is listed, and no other period has its id.
 proof fn a_charge_has_one_row(plan: Plan, placed: [Placed], rows: [Row], leave: LeaveDay) {
-  require lists_the_periods(rows, plan)
+  require lists_the_periods(rows, plan, placed)
   require places_the_plan(placed, plan)
   require was_requested(placed, leave)
   claim has_one_row(leave, rows)
@@ -38,7 +40,7 @@ proof fn a_charge_has_one_row(plan: Plan, placed: [Placed], rows: [Row], leave: 
   ) is some(at) {
     period = plan.periods[at]
     listed = rows.map(row => row.period)
-    prove plan.span_of(period.timing).has(leave.day)
+    prove span_in(placed, period.id).has(leave.day)
     an_id_occurs_once(plan.periods, id)
     prove listed.count(it => it.id == id) == 1
   }
@@ -151,7 +153,7 @@ proof fn a_listed_period_costs_all_its_days(plan: Plan, worked: Outcome, rows: [
   require keeps_to_the_scheme(worked.placed, worked.terms)
   require charges_each_day_once(worked.ledger, worked.placed)
   require places_the_plan(worked.placed, plan)
-  require lists_the_periods(rows, plan) and rows.has(row)
+  require lists_the_periods(rows, plan, worked.placed) and rows.has(row)
   require is_sum_of(row.cost, charges_for(row.period, worked.ledger.charges))
   claim costs_its_days_times_its_share(row)
 
