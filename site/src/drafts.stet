@@ -49,7 +49,7 @@ pub fn Draft.of(period: Period, plan: Plan) -> Draft {
   }
 
   match period.timing {
-    :after_birth(_, _) => {}
+    :after_birth(_, _) | :after_period(_, _) => {}
     :until_birth(before_due) => (draft.kind, draft.lead) = (:until_birth, Count.of(before_due))
     :fixed(first, last) => (draft.kind, draft.first, draft.last) = (:fixed, first, last)
   }

@@ -2,7 +2,7 @@
 import time { Date }
 import zone
 import ./rules/calendar { Span, days_a_week }
-import ./rules/periods { Timing }
+import ./rules/periods { Link, Placed, Timing }
 import ./rules/plan { Hours, Plan }
 import ./rules/scheme { Allowance, Parent, Share, whole_day }
 
@@ -93,13 +93,24 @@ pub fn share(percent: Share) -> Text {
   if percent == whole_day { "full leave" } else { "{percent}% leave" }
 }
 
-pub fn timing(when: Timing) -> Text {
+pub fn period(plan: Plan, placed: Placed) -> Text {
+  "{name(plan, placed.parent)}’s period {dates(placed.span)}"
+}
+
+// Such as "from 2 weeks after Kari’s period 7 – 18 Jun 2027".
+pub fn after(plan: Plan, placed: [Placed], link: Link) -> Text {
+  leader = if placed.first_where(it => it.id == link.leader) is some(found) { period(plan, found) } else { "another period" }
+  if link.wait == 0 { "after {leader}" } else { "from {length(link.wait)} after {leader}" }
+}
+
+pub fn timing(plan: Plan, placed: [Placed], when: Timing) -> Text {
   match when {
     :until_birth(0) => "From the due date until the birth"
     :until_birth(lead) => "From {length(lead)} before the due date until the birth"
     :after_birth(0, weekdays) => "{length(weekdays)} from the birth"
     :after_birth(offset, weekdays) => "{length(weekdays)}, from {length(offset)} after the birth"
     :fixed(first, last) => "{length(Span.between(first, last).length())} on fixed dates"
+    :after_period(link, weekdays) => "{length(weekdays)}, {after(plan, placed, link)}"
   }
 }
 

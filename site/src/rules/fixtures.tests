@@ -2,7 +2,7 @@
 import json
 import time { Date }
 import ./calendar { Span, add_days, date_of, weekday_from }
-import ./periods { Timing }
+import ./periods { Length, Link, Offset, Timing }
 import ./plan { Job, Person, Plan, example }
 import ./scheme { Parent, Rate, Share }
 
@@ -13,6 +13,10 @@ pub const due_date = date("2027-06-07")
 
 pub fn dates(first: Str, last: Str) -> Span { Span.between(date(first), date(last)) }
 pub fn fixed(first: Str, last: Str) -> Timing { :fixed(date(first), date(last)) }
+
+pub fn after(leader: Int, length: Length, wait: Offset = 0) -> Timing {
+  :after_period(Link { leader, wait }, length)
+}
 
 // The periods get the ids 1, 2, 3 and so on.
 pub fn plan_with(requests: [(Parent, Timing, Share)]) -> Plan {
@@ -32,6 +36,26 @@ pub fn september_plan() -> Plan {
   made.mother = Person { name: "Kari Lund", jobs: [Job { employer: "Havbruk" }] }
   made.partner.name = "Siv Lund"
   made
+}
+
+// It's due on Wednesday, September 15, 2027. Period 1 is the mother's last 3 weeks before that, and
+// these are 2, 3 and so on.
+pub fn autumn_plan(requests: [(Parent, Timing, Share)]) -> Plan {
+  var made = plan_with([(:mother, :until_birth(15), 100)])
+  for (parent, timing, share) in requests { made.add_period(parent, timing, share) }
+  made.set_dates(date("2027-09-15"), none)
+  made.mother = Person { name: "Kari Lund", jobs: [Job { employer: "Havbruk" }] }
+  made.partner = Person { name: "Siv Lund", jobs: [Job { employer: "Biblioteket" }] }
+  made
+}
+
+// The mother has 20 weeks, the partner follows for 10, and after 2 more the mother has another 4.
+pub fn relay_plan() -> Plan {
+  autumn_plan([
+    (:mother, :after_birth(0, 100), 100),
+    (:partner, after(2, 50), 100),
+    (:mother, after(3, 20, wait: 10), 100),
+  ])
 }
 
 // The example as it's saved, but with any two dates written over those of its fixed period.

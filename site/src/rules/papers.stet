@@ -36,6 +36,24 @@ pub fn applied_for(plan: Plan) -> List<Period> {
 
 fn has_days(period: Period, placed: [Placed]) -> Bool { not span_in(placed, period.id).is_empty() }
 
+pub table Certainty | label: Str {
+  final | "Final"
+  ends_at_birth | "Ends at the birth"
+  moves | "Moves with the birth"
+  fixed | "Fixed dates"
+}
+
+// How the birth can still change a period's dates. A follower's are as sure as those it follows.
+pub fn certainty(plan: Plan, period: Period) -> Certainty {
+  if plan.born is not none { return :final }
+  chain = plan.chain(period)
+  match chain[chain.size - 1].timing.start() {
+    none => :ends_at_birth
+    some(:fixed(_)) => :fixed
+    else => :moves
+  }
+}
+
 pub spec fn takes_leave(plan: Plan, parent: Parent) -> Bool {
   plan.placed().any(period => period.parent == parent and not period.span.is_empty())
 }

@@ -1,7 +1,7 @@
 // The periods that parents ask for, and where they fall once the date of birth is known.
 import json { Json }
 import time { Date }
-import ./calendar { PlanDate, Span, plan_days, weekday_from }
+import ./calendar { PlanDate, Span, date_of, last_plan_date, plan_days, weekday_from }
 import ./scheme { Parent, Share }
 
 // The scheme's three years never have more weekdays than this.
@@ -10,11 +10,46 @@ pub const max_days = 785
 pub type Offset = Int where 0 <= it <= max_days
 pub type Length = Int where 1 <= it <= max_days
 
-// Offsets and lengths are in weekdays.
+// `leader` is the id of the period that's followed.
+pub data Link { leader: Int, wait: Offset }
+
+// Offsets, waits and lengths are in weekdays.
 pub type Timing =
   | until_birth(before_due: Offset)
   | after_birth(offset: Offset, length: Length)
   | fixed(first: PlanDate, last: PlanDate)
+  | after_period(link: Link, length: Length)
+
+// How any period but leave until the birth starts.
+pub type Start = after_birth(offset: Offset) | fixed(first: PlanDate) | after_period(link: Link)
+
+pub fn Timing.start(self) -> Start? {
+  match self {
+    :until_birth(_) => none
+    :after_birth(offset, _) => Start.after_birth(offset)
+    :fixed(first, _) => Start.fixed(first)
+    :after_period(link, _) => Start.after_period(link)
+  }
+}
+
+pub fn Timing.link(self) -> Link? {
+  some(:after_period(link)) = @start() else return none
+  link
+}
+
+// No fixed date is after 2099, so a length that would pass that is cut short.
+fn Start.lasting(self, length: Length) -> Timing {
+  claim result.is_valid() and result.start() == self
+
+  match self {
+    :after_birth(offset) => :after_birth(offset, length)
+    :after_period(link) => :after_period(link, length)
+    :fixed(first) => :fixed(
+      first,
+      PlanDate.of(date_of(weekday_from(first) + length - 1)) else last_plan_date,
+    )
+  }
+}
 
 // Fixed dates are in order, and have from one weekday to three years of them.
 pub fn Timing.is_valid(self) -> Bool {
@@ -43,8 +78,29 @@ pub fn Period.new(id: Int, parent: Parent, timing: Timing, share: Share) -> Peri
   Period { id, parent, timing, share }
 }
 
+pub fn Period.follows(self, id: Int) -> Bool { @timing.link()?.leader == id }
+
+// What becomes of this period when another is removed. If it followed that, it takes its start.
+pub fn Period.without(self, removed: Period) -> Period {
+  if not @follows(removed.id) { return self }
+  start = removed.timing.start() else panic("leave until the birth has no followers")
+  :after_period(_, length) = @timing else return self
+  Period { ..self, timing: start.lasting(length) }
+}
+
+// The same period, for a plan whose ids have all been changed.
+pub fn Period.renumbered(self, id: Int, new_id: fn(Int) -> Int) -> Period {
+  timing: Timing = match @timing {
+    :after_period(link, length) =>
+      :after_period(Link { ..link, leader: new_id(link.leader) }, length)
+    else => @timing
+  }
+
+  Period { ..self, id, timing }
+}
+
 // A period with the days that it falls on.
-pub data Placed { key id: Int, parent: Parent, span: Span, share: Share }
+pub data Placed { key id: Int, parent: Parent, span: Span, share: Share, link: Link? = none }
 
 pub fn Placed.covers(self, parent: Parent, day: Int) -> Bool {
   @parent == parent and @span.has(day)
@@ -55,12 +111,15 @@ pub fn span_in(placed: [Placed], id: Int) -> Span {
   placed.first_where(it => it.id == id)?.span else Span { start: 0, end: 0 }
 }
 
+// Where a period falls by itself. A follower is put as if the period that it follows ended at the
+// birth, and `Plan.place` moves it on from there.
 pub fn Timing.span(self, due: Date, born: Date) -> Span {
   birth = weekday_from(born)
   match self {
     :until_birth(before_due) => Span { start: weekday_from(due) - before_due, end: birth }
     :after_birth(offset, length) => Span { start: birth + offset, end: birth + offset + length }
     :fixed(first, last) => Span.between(first, last)
+    :after_period(link, length) => Span { start: birth + link.wait, end: birth + link.wait + length }
   }
 }
 
@@ -73,10 +132,11 @@ pub spec fn differs_only_in_days(period: Period, other: Period) -> Bool {
       :until_birth(_) => other.timing is :until_birth(_)
       :after_birth(_, _) => other.timing is :after_birth(_, _)
       :fixed(_, _) => other.timing is :fixed(_, _)
+      :after_period(link, _) => other.timing is :after_period(_, _) and other.follows(link.leader)
     }
 }
 
-// Moves the period by so many weekdays, as far as it can go.
+// Moves the period by so many weekdays, as far as it can go. For a follower, that changes its wait.
 pub fn Period.moved(self, days: Int) -> Period {
   claim differs_only_in_days(self, result)
 
@@ -84,10 +144,13 @@ pub fn Period.moved(self, days: Int) -> Period {
     :until_birth(before_due) => :until_birth((before_due - days).clamp(0, max_days))
     :after_birth(offset, length) => :after_birth((offset + days).clamp(0, max_days), length)
     :fixed(first, last) => fixed_on(Span.between(first, last).shifted(days)) else @timing
+    :after_period(link, length) => :after_period(link.moved(days), length)
   }
 
   Period { ..self, timing }
 }
+
+fn Link.moved(self, days: Int) -> Link { Link { ..self, wait: (@wait + days).clamp(0, max_days) } }
 
 // Moves the end by so many weekdays, as far as it can go. Only the birth can end leave until it.
 pub fn Period.stretched(self, days: Int) -> Period {
@@ -101,6 +164,7 @@ pub fn Period.stretched(self, days: Int) -> Period {
       length = (span.length() + days).clamp(1, max_days)
       fixed_on(Span { start: span.start, end: span.start + length }) else @timing
     }
+    :after_period(link, length) => :after_period(link, (length + days).clamp(1, max_days))
   }
 
   Period { ..self, timing }
@@ -119,7 +183,7 @@ fn fixed_on(span: Span) -> Timing? {
 pub fn Period.place(self, due: Date, born: Date) -> Placed {
   claim result.id == @id and result.parent == @parent and result.share == @share
 
-  Placed { id: @id, parent: @parent, span: @timing.span(due, born), share: @share }
+  Placed { id: @id, parent: @parent, span: @timing.span(due, born), share: @share, link: @timing.link() }
 }
 
 // What happens to a period when the baby is born on `tried` in place of `planned`.
@@ -128,7 +192,7 @@ pub proof fn only_tied_periods_move(period: Period, due: Date, planned: Date, tr
   spec now = period.place(due, tried).span
   spec shift = weekday_from(tried) - weekday_from(planned)
   claim match period.timing {
-    :after_birth(_, _) => now.start == was.start + shift and now.end == was.end + shift
+    :after_birth(_, _) | :after_period(_, _) => now.start == was.start + shift and now.end == was.end + shift
     :until_birth(_) => now.start == was.start and now.end == weekday_from(tried)
     :fixed(first, last) => now == was and now == Span.between(first, last)
   }
@@ -152,7 +216,7 @@ pub proof fn the_birth_divides_leave(
 pub spec fn has_room(timing: Timing, start: Int, end: Int, due: Date, born: Date) -> Bool {
   match timing {
     :until_birth(_) => 0 <= weekday_from(due) - start <= 785
-    :after_birth(_, _) => 0 <= start - weekday_from(born) <= 785 and 1 <= end - start <= 785
+    :after_birth(_, _) | :after_period(_, _) => 0 <= start - weekday_from(born) <= 785 and 1 <= end - start <= 785
     :fixed(_, _) => plan_days.start <= start and end <= plan_days.end and 1 <= end - start <= 785
   }
 }

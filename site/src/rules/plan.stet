@@ -3,6 +3,7 @@
 import json { Json }
 import time { Date }
 import ./calendar { PlanDate, Span, add_days, first_plan_date, last_plan_date }
+import ./following { are_linked, has_its_leader, line_up }
 import ./periods { Period, Placed, Timing, may_ask_for, span_in }
 import ./scheme { Parent, Rate, Share }
 
@@ -38,6 +39,7 @@ pub type Plan {
   }
   claim every period in @periods { unsaved_id < period.id < @next_id }
   claim unsaved_id < @next_id
+  claim are_linked(@periods)
 
 pub Plan is Json
 
@@ -106,7 +108,9 @@ pub fn Plan.period(self, id: Int) -> Period? {
 
 // Where the periods fall if the baby is born on this date, in the order of `periods`.
 pub fn Plan.place(self, born: Date) -> List<Placed> {
-  @periods.map(period => period.place(@due, born))
+  var placed = @periods.map(period => period.place(@due, born))
+  line_up(edit placed)
+  placed
 }
 
 pub fn Plan.placed(self) -> List<Placed> { @place(@birth()) }
@@ -118,6 +122,31 @@ pub fn Plan.periods_in_order(self, placed: [Placed]) -> List<Period> {
   @periods.sorted_by(period => (span_in(placed, period.id).start, Int(period.parent)))
 }
 
+// The period, then the one that it follows, and so on back to one that follows none.
+pub fn Plan.chain(self, period: Period) -> List<Period> {
+  var chain: List<Period> = [period]
+  while chain[chain.size - 1].timing.link() is some(link) {
+    chain.push(@period(link.leader) else panic("no period in a plan follows nothing"))
+  }
+
+  chain
+}
+
+// The ids of this period and of all that follow from it.
+pub fn Plan.moving_with(self, id: Int) -> List<Int> {
+  @periods.filter(period => @chain(period).any(it => it.id == id)).map(period => period.id)
+}
+
+// Whether the periods would still follow each other as they must, with this one put in.
+pub fn Plan.can_take(self, period: Period) -> Bool {
+  at = @periods.find_where(other => other.id == period.id)
+    else return has_its_leader(period.timing, @periods)
+
+  var changed = @periods
+  changed[at] = period
+  are_linked(changed)
+}
+
 // Every other period is as it was and in the same order, and so is all that's known of the family.
 pub spec fn changes_only(id: Int, was: Plan, now: Plan) -> Bool {
   now.periods.filter(it => it.id != id) == was.periods.filter(it => it.id != id)
@@ -125,7 +154,7 @@ pub spec fn changes_only(id: Int, was: Plan, now: Plan) -> Bool {
 }
 
 pub fn Plan.add_period(edit self, parent: Parent, timing: Timing, share: Share) -> ignorable Int {
-  proved require may_ask_for(parent, timing)
+  proved require may_ask_for(parent, timing) and has_its_leader(timing, @periods)
   claim @periods == old @periods + [Period(result, parent, timing, share)]
   claim changes_only(result, old self, self)
 
@@ -149,6 +178,7 @@ pub spec fn puts(period: Period, id: Int, was: Plan, now: Plan) -> Bool {
 // Replaces the period that has the same id. If there's none, as when another tab has removed it,
 // this one is added. Returns the id that it ends up with.
 pub fn Plan.put_period(edit self, period: Period) -> ignorable Int {
+  require @can_take(period)
   claim puts(period, result, old self, self)
 
   at = @periods.find_where(other => other.id == period.id)
@@ -183,12 +213,13 @@ pub fn Plan.span_with(self, period: Period) -> Span {
   changed.span_of(id)
 }
 
+// Each period that followed this one takes over its start.
 pub fn Plan.remove_period(edit self, id: Int) {
   claim every period in @periods { period.id != id }
-  claim changes_only(id, old self, self)
+  claim identical(self, Plan { ..old self, periods: @periods })
 
-  at = @periods.find_where(period => period.id == id) else return
-  _ = @periods.remove(at)
+  removed = copy @period(id) else return
+  @periods = @periods.filter(it => it.id != id).map(it => it.without(removed))
 }
 
 // Reads a saved plan or a link's. One that was written by hand can be near the end of its ids,
@@ -198,17 +229,19 @@ pub fn read_plan(text: Str) -> Plan? {
 
   saved = try json.try_decode<Plan>(text)
   if saved.next_id <= i32.max_value() { return saved }
-  var plan = Plan { ..saved, periods: [], next_id: 1 }
-  for period in saved.periods {
-    invariant plan.next_id == plan.periods.size + 1
-
-    plan.add_period(period.parent, period.timing, period.share)
-  }
-
-  plan
+  periods = List.filled_by(
+    saved.periods.size,
+    at => saved.periods[at].renumbered(at + 1, id => saved.position(id) + 1),
+  )
+  if not are_linked(periods) { panic("new numbers don't change which period follows which") }
+  Plan { ..saved, periods, next_id: periods.size + 1 }
 }
 
-// The family that a first visit shows. It has a period of each kind.
+fn Plan.position(self, id: Int) -> Int {
+  @periods.find_where(it => it.id == id) else panic("no period in a plan follows nothing")
+}
+
+// The family that a first visit shows. It has periods until the birth, tied to it and fixed.
 pub fn example(due: PlanDate) -> Plan {
   var plan = Plan(due)
   plan.is_example = true

@@ -1,8 +1,21 @@
-import ./fixtures { date, due_date, fixed, saved_with_dates, saved_with_next_id }
+import ./fixtures { date, dates, due_date, fixed, saved_with_dates, saved_with_next_id }
 
 test "a plan reads back as it was saved" {
   plan = example(due_date)
   expect json.decode<Plan>(json.encode(plan)) == plan
+}
+
+test "a plan that was saved before periods could follow each other still opens" {
+  text = `{"due":"2027-06-07","rate":"full","mother":{},"partner":{},"periods":[`
+    + `{"id":1,"parent":"mother","timing":{"until_birth":15},"share":100},`
+    + `{"id":2,"parent":"mother","timing":{"after_birth":[0,120]},"share":60},`
+    + `{"id":6,"parent":"partner","timing":{"fixed":["2028-01-31","2028-03-24"]},"share":100}`
+    + `],"is_example":false,"next_id":7}`
+  saved = read_plan(text) else panic("it wasn't read")
+  expect saved.placed().map(it => it.span) == [
+    dates("2027-05-17", "2027-06-04"), dates("2027-06-07", "2027-11-19"),
+    dates("2028-01-31", "2028-03-24"),
+  ]
 }
 
 test "a plan whose ids have run out is numbered afresh, and keeps all else" {

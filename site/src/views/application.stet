@@ -2,10 +2,11 @@
 import fields { Fields }
 import extra/data_table { column }
 import ../rules/application { Row, Total, figures }
+import ../rules/papers { certainty }
 import ../rules/scheme { Parent }
 import ../state
 import ../words
-import ./paper { Paper, Signatures, certainty, listed_dates, or_blank }
+import ./paper { Paper, Signatures, listed_dates, or_blank }
 import ./parts { one_page }
 
 data PeriodRow { id: Int, parent: Text, dates: Text, certainty: Text, share: Text, charged: Text }
@@ -78,7 +79,7 @@ fn period_row(row: Row) -> PeriodRow {
     id: period.id,
     parent: words.name(state.current, period.parent),
     dates: listed_dates(row.span),
-    certainty: certainty(period.timing),
+    certainty: certainty(state.current, period).label,
     share: "{period.share}%",
     charged: if row.span.is_empty() {
       "No days yet"

@@ -1,11 +1,11 @@
 // The notice to one employer. It says nothing of the other parent, or of any other job.
 import fields { Fields }
 import extra/data_table { column }
-import ../rules/papers { Notice, hours_at_work }
+import ../rules/papers { Notice, certainty, hours_at_work }
 import ../rules/scheme { whole_day }
 import ../state
 import ../words
-import ./paper { Paper, Signatures, certainty, listed_dates, or_blank, sample_label }
+import ./paper { Paper, Signatures, listed_dates, or_blank, sample_label }
 import ./parts { one_page }
 
 const title = "Notice of parental leave"
@@ -57,7 +57,7 @@ fn opening(notice: Notice) -> Text {
 
 fn closing(notice: Notice) -> Text {
   back = "I plan to be back at my usual hours on {words.long_date(notice.back_on())}."
-  may_move = state.current.born is none and notice.periods.any(it => it.timing is not :fixed(_, _))
+  may_move = notice.periods.any(it => certainty(state.current, it) is not :final | :fixed)
   if not may_move { return back }
   "{back} The dates that depend on the birth go by the due date, and I’ll confirm them once the baby is born."
 }
@@ -66,7 +66,7 @@ fn rows(notice: Notice) -> List<Row> {
   notice.periods.map(period => Row {
     id: period.id,
     dates: listed_dates(state.planned.span_of(period.id)),
-    certainty: certainty(period.timing),
+    certainty: certainty(state.current, period).label,
     share: "{period.share}%",
     work: if period.share == whole_day {
       "None"

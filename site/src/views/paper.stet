@@ -1,7 +1,5 @@
 // What the application and the notices have in common.
 import ../rules/calendar { Span }
-import ../rules/periods { Timing }
-import ../state
 import ../words
 
 pub const sample_label = "Sample scheme · not an official NAV form"
@@ -35,14 +33,4 @@ pub fn or_blank(text: Str) -> Text {
 pub fn listed_dates(span: Span) -> Text {
   if not span.is_empty() { return words.dates(span) }
   "From {words.date(span.first_date())}, if the baby hasn’t come"
-}
-
-// Once the baby is born, no date can move any more.
-pub fn certainty(timing: Timing) -> Text {
-  if state.current.born is not none { return "Final" }
-  match timing {
-    :until_birth(_) => "Ends at the birth"
-    :after_birth(_, _) => "Moves with the birth"
-    :fixed(_, _) => "Fixed dates"
-  }
 }

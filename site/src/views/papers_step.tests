@@ -3,7 +3,8 @@ import json
 import test_tabs { BrowserTab, css, wait }
 import ../pages { open_plan, table_rows }
 import ../rules/calendar { add_days }
-import ../rules/fixtures { Sketch, date, due_date, plan_with, september_plan }
+import ../rules/fixtures { Sketch, date, due_date, fixed, plan_with, relay_plan, september_plan }
+import ../rules/periods { Period }
 import ../rules/plan { Job, Plan, example }
 import ../rules/scheme { Parent, Share }
 
@@ -192,6 +193,23 @@ test "leave from a due date on a Saturday starts on Monday, and is first in each
       "20 Sep – 31 Dec 2027 | Moves with the birth | 100% | None",
     ]
   }
+}
+
+test "a follower is marked as the period that it follows is" {
+  tab = open_papers(relay_plan())
+  expect cells(tab, ".applied")[2..].map(row => row[1])
+    == ["2 Feb – 11 Apr 2028 Moves with the birth", "26 Apr – 23 May 2028 Moves with the birth"]
+  tab.close()
+
+  var saved = relay_plan()
+  saved.put_period(Period(3, :partner, fixed("2028-02-02", "2028-04-11"), 100))
+  saved.add_period(:partner, fixtures.after(4, 5), 100)
+  pinned = open_papers(saved)
+  expect cells(pinned, ".applied")[3][1] == "26 Apr – 23 May 2028 Fixed dates"
+  choose(pinned, "Biblioteket")
+  expect cells(pinned, ".away").map(row => row[1]) == ["Fixed dates", "Fixed dates"]
+  expect pinned.texts(css(".closing"))
+    == ["I plan to be back at my usual hours on Wednesday 31 May 2028."]
 }
 
 fn born_on(day: Str) -> Plan {

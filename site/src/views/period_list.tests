@@ -1,6 +1,6 @@
 import test_tabs { css }
 import ../pages { open_example, open_plan }
-import ../rules/fixtures { plan_with }
+import ../rules/fixtures { plan_with, relay_plan }
 
 with test_tabs
 
@@ -27,4 +27,20 @@ test "periods are listed by date, and a parent may have none" {
   expect tab.texts(css(".periods strong")) == ["7 Jun 2027", "14 Jun 2027"]
   expect tab.texts(css(".periods .cost")) == ["1 reserved day", "0.5 reserved days"]
   expect tab.has_text(css(".periods.tone-partner"), "No leave is planned yet.")
+}
+
+test "a follower says which period it follows, and takes over its start when that's removed" {
+  tab = open_plan(relay_plan())
+  timings = tab.texts(css(".periods .timing"))
+  expect timings[2..] == [
+    "4 weeks, from 2 weeks after Siv’s period 2 Feb – 11 Apr 2028 · full leave",
+    "10 weeks, after Kari’s period 15 Sep 2027 – 1 Feb 2028 · full leave",
+  ]
+  expect tab.texts(css(".finding .when")) == ["12 – 25 Apr 2028 · 2 weeks"]
+  tab.click("Remove Siv’s period 2 Feb – 11 Apr 2028")
+  expect tab.texts(css(".periods strong")).last() == "2 – 29 Feb 2028"
+  expect tab.texts(css(".periods .timing")).last()
+    == "4 weeks, after Kari’s period 15 Sep 2027 – 1 Feb 2028 · full leave"
+  tab.click("Undo")
+  expect tab.texts(css(".periods .timing")) == timings and tab.is_disabled("Undo")
 }
