@@ -1,14 +1,15 @@
 // A period while it's in the form, where any field may be blank or wrong.
 import time { Date }
 import ./rules/calendar { PlanDate, Span, days_a_week, weekday_from }
-import ./rules/periods { Length, Offset, Period, Timing, max_days }
+import ./rules/periods { Length, Link, Offset, Period, Timing, max_days, span_in }
 import ./rules/plan { Plan }
 import ./rules/scheme { Parent, Share, before_birth_weeks }
 
-pub table Kind | label: Str          | hint: Str {
-  after_birth  | "Tied to the birth" | "It moves with the birth, and keeps its length."
-  fixed        | "Fixed dates"       | "It stays put whenever the baby comes."
-  until_birth  | "Until the birth"   | "It starts before the due date, and ends when the baby comes."
+pub table Kind | label: Str             | hint: Str {
+  after_birth  | "Tied to the birth"    | "It moves with the birth, and keeps its length."
+  fixed        | "Fixed dates"          | "It stays put whenever the baby comes."
+  after_period | "After another period" | "It moves whenever the end of that period does."
+  until_birth  | "Until the birth"      | "It starts before the due date, and ends when the baby comes."
 }
 
 // A number of weekdays, as it's typed.
@@ -22,6 +23,8 @@ pub data Draft {
   offset: Count,
   length: Count,
   lead: Count,
+  leader: Int?,
+  wait: Count,
   first: Date?,
   last: Date?,
   share: Text,
@@ -31,9 +34,15 @@ pub type Reading = valid(Period) | mistaken(message: Text)
 
 data Mistake { message: Text }
 
+const no_leader = "Choose a period for this one to follow."
+
 // This fills in the other kinds' fields too, as near to the same days as they can get.
 pub fn Draft.of(period: Period, plan: Plan) -> Draft {
-  span = plan.span_with(period)
+  (changed, id) = plan.with_period(period)
+  placed = changed.placed()
+  span = span_in(placed, id)
+  nearest =
+    changed.leaders_for(id, placed).min_by(it => (span_in(placed, it.id).end - span.start).abs())
   length = span.length().clamp(1, max_days)
   lead = weekday_from(plan.due) - span.start
   var draft = Draft {
@@ -43,13 +52,17 @@ pub fn Draft.of(period: Period, plan: Plan) -> Draft {
     offset: Count.of((span.start - weekday_from(plan.birth())).clamp(0, max_days)),
     length: Count.of(length),
     lead: Count.of(if lead > 0 { lead } else { before_birth_weeks * days_a_week }),
+    leader: nearest?.id,
+    wait: Count.of(0),
     first: span.first_date(),
     last: calendar.date_of(span.start + length - 1),
     share: "{period.share}",
   }
 
   match period.timing {
-    :after_birth(_, _) | :after_period(_, _) => {}
+    :after_birth(_, _) => {}
+    :after_period(link, _) =>
+      (draft.kind, draft.leader, draft.wait) = (:after_period, link.leader, Count.of(link.wait))
     :until_birth(before_due) => (draft.kind, draft.lead) = (:until_birth, Count.of(before_due))
     :fixed(first, last) => (draft.kind, draft.first, draft.last) = (:fixed, first, last)
   }
@@ -59,18 +72,27 @@ pub fn Draft.of(period: Period, plan: Plan) -> Draft {
 
 // Changes how the period is timed, and keeps its days where that's possible.
 pub fn Draft.switch_to(edit self, kind: Kind, plan: Plan) {
-  timing = @timing() catch _ {
-    @kind = kind
-    return
-  }
-
-  // The form may have the partner on leave until the birth, which only the mother's period can be.
-  filled = Draft.of(Period(@id, :mother, timing, 100), plan)
-  self = Draft { ..filled, kind, parent: @parent, share: @share }
+  @refill(plan)
+  @kind = kind
 }
 
-pub fn Draft.read(self) -> Reading {
-  Reading.valid(@period()) catch mistake { :mistaken(mistake.message) }
+// Fills in the fields that aren't in use, if those that are make sense.
+fn Draft.refill(edit self, plan: Plan) {
+  timing = @timing() catch _ { return }
+
+  // The form may have the partner on leave until the birth, which only the mother's period can be.
+  period = Period(@id, :mother, timing, 100)
+  if not plan.can_take(period) { return }
+  self = Draft { ..Draft.of(period, plan), parent: @parent, share: @share }
+}
+
+// What saving would put in the plan, for a form that was opened on `seen`.
+pub fn Draft.read(self, plan: Plan, seen: Period) -> Reading {
+  entered = @period() catch mistake { return :mistaken(mistake.message) }
+  revised = plan.revision(seen, entered)
+  if plan.can_take(revised) { return :valid(revised) }
+  if @kind != :until_birth { return :mistaken(no_leader) }
+  :mistaken("Another period follows this one, and leave until the birth can’t be followed.")
 }
 
 fn Draft.period(self) -> Period {
@@ -88,6 +110,7 @@ fn Draft.timing(self) -> Timing {
   match @kind {
     :until_birth => :until_birth(offset_of(@lead))
     :after_birth => :after_birth(offset_of(@offset), length_of(@length.weekdays()))
+    :after_period => :after_period(@link(), length_of(@length.weekdays()))
     :fixed => {
       (first, last) = (date_from(@first), date_from(@last))
       if last < first { refuse("The last day can’t be before the first.") }
@@ -95,6 +118,11 @@ fn Draft.timing(self) -> Timing {
       :fixed(first, last)
     }
   }
+}
+
+fn Draft.link(self) -> Link {
+  leader = @leader else refuse(no_leader)
+  Link { leader, wait: Offset.of(@wait.weekdays()) else refuse("Wait three years at most.") }
 }
 
 fn offset_of(count: Count) -> Offset {

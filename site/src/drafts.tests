@@ -1,5 +1,5 @@
 import json
-import ./rules/fixtures { date, due_date, fixed, saved_with_dates }
+import ./rules/fixtures { after, date, due_date, fixed, relay_plan, saved_with_dates }
 
 fn draft_of(timing: Timing) -> Draft { Draft.of(Period(1, :mother, timing, 60), Plan(due_date)) }
 
@@ -61,12 +61,13 @@ expect mistake_in(Draft { ..draft_of(:until_birth(5)), parent: :partner })
   == "Only the mother has leave before the birth."
 
 test "the form and a saved plan take the same dates" {
+  typed_over = Period(1, :mother, :after_birth(0, 5), 60)
   for first in date("2027-06-03").through(date("2027-06-08")) {
     for days in [-3, -2, -1, 0, 1, 2, 1097, 1098, 1099, 1100, 1101] {
       last = calendar.add_days(first, days)
       typed = Draft { ..draft_of(:after_birth(0, 5)), kind: :fixed, first, last }
       saved = json.try_decode<Plan>(saved_with_dates("{first}", "{last}"))
-      expect (typed.read() is :valid(_)) == (saved is not none)
+      expect (typed.read(Plan(due_date), typed_over) is :valid(_)) == (saved is not none)
     }
   }
 }
@@ -75,4 +76,22 @@ test "leave until the birth that's handed to the partner can still be given fixe
   var draft = Draft { ..draft_of(:until_birth(5)), parent: :partner }
   draft.switch_to(:fixed, Plan(due_date))
   expect draft.period() == Period(1, :partner, fixed("2027-05-31", "2027-06-04"), 60)
+}
+
+test "a follower reads back as it was opened, and keeps its days when it's pinned" (
+  wait: Offset,
+  length: Length,
+) {
+  period = Period(4, :mother, after(3, length, wait: wait), 60)
+  var draft = Draft.of(period, relay_plan())
+  expect draft.period() == period
+  expect mistake_in(Draft { ..draft, wait: Count.of(786) }) == "Wait three years at most."
+  draft.switch_to(:fixed, relay_plan())
+  expect relay_plan().span_with(draft.period()) == relay_plan().span_with(period)
+}
+
+test "a period that's made to follow starts with no wait, after the one that ends nearest" {
+  var draft = Draft.of(Period(0, :partner, fixed("2028-04-17", "2028-04-21"), 100), relay_plan())
+  draft.switch_to(:after_period, relay_plan())
+  expect draft.period().timing == after(3, 5)
 }

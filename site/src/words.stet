@@ -2,7 +2,7 @@
 import time { Date }
 import zone
 import ./rules/calendar { Span, days_a_week }
-import ./rules/periods { Link, Placed, Timing }
+import ./rules/periods { Link, Period, Placed, Timing }
 import ./rules/plan { Hours, Plan }
 import ./rules/scheme { Allowance, Parent, Share, whole_day }
 
@@ -95,6 +95,10 @@ pub fn share(percent: Share) -> Text {
 
 pub fn period(plan: Plan, placed: Placed) -> Text {
   "{name(plan, placed.parent)}’s period {dates(placed.span)}"
+}
+
+pub fn summary(plan: Plan, asked: Period, span: Span) -> Text {
+  "{name(plan, asked.parent)}, {share(asked.share)}, {dates(span)}"
 }
 
 // Such as "from 2 weeks after Kari’s period 7 – 18 Jun 2027".

@@ -137,6 +137,12 @@ pub fn Plan.moving_with(self, id: Int) -> List<Int> {
   @periods.filter(period => @chain(period).any(it => it.id == id)).map(period => period.id)
 }
 
+// The periods that the one with this id may follow.
+pub fn Plan.leaders_for(self, id: Int, placed: [Placed]) -> List<Period> {
+  own = @moving_with(id)
+  @periods_in_order(placed).filter(it => it.timing is not :until_birth(_) and not own.has(it.id))
+}
+
 // Whether the periods would still follow each other as they must, with this one put in.
 pub fn Plan.can_take(self, period: Period) -> Bool {
   at = @periods.find_where(other => other.id == period.id)

@@ -3,7 +3,7 @@ import icons { Icon }
 import widgets/dialog { AlertDialog }
 import ../advice
 import ../drafts { Count, Draft, Kind }
-import ../rules/changes { costs_more_in }
+import ../rules/changes { costs_more_in, movement }
 import ../rules/outcome { work_out }
 import ../rules/periods { Period }
 import ../rules/plan { unsaved_id }
@@ -35,20 +35,24 @@ pub view Editor() {
 
 view PeriodForm(period: Period, on.done) {
   var draft = Draft.of(period, state.current)
-  live reading = @draft.read()
+  live reading = @draft.read(state.current, period)
   live fitted = if @reading is :valid(entered) {
-    longest_paid(state.current, state.current.revision(period, entered))
+    longest_paid(state.current, entered)
   } else {
     none
   }
 
+  // Once another tab has changed the period, saving adds a new one, which has no followers.
+  live saved_id = state.current.revision(period, period).id
+
   fn fit() { @draft = Draft.of(@fitted else return, state.current) }
 
   fn save() {
-    :valid(entered) = @reading else return
-    seen = copy period
-    state.change(plan => plan.put_period(plan.revision(seen, entered)))
-    on.done()
+    (typed, seen) = (copy @draft, copy period)
+
+    // The form is read against the newest plan, and stays open if that can't take it.
+    state.change(plan => if typed.read(plan, seen) is :valid(entered) { plan.put_period(entered) })
+    if @reading is :valid(_) { on.done() }
   }
 
   <form on.submit={save()}>
@@ -61,11 +65,11 @@ view PeriodForm(period: Period, on.done) {
       </p>
     }
     <Choices draft={edit @draft}/>
-    <TimingFields draft={edit @draft}/>
+    <TimingFields draft={edit @draft} saved_id={@saved_id}/>
     <ShareField share={edit @draft.share}/>
     <div class="preview" role="status">
       match @reading {
-        :valid(entered) => <Preview period={state.current.revision(period, entered)}/>
+        :valid(entered) => <Preview period={entered}/>
         :mistaken(message) => <p class="danger">{message}</p>
       }
     </div>
@@ -110,7 +114,7 @@ view Choices(edit draft: Draft) {
   </div>
 }
 
-view TimingFields(edit draft: Draft) {
+view TimingFields(edit draft: Draft, saved_id: Int) {
   <div class="pair">
     match @draft.kind {
       :after_birth => {
@@ -119,6 +123,11 @@ view TimingFields(edit draft: Draft) {
           label="after the birth"
           count={edit @draft.offset}
         />
+        <CountField legend="Lasts for" label="of leave" count={edit @draft.length}/>
+      }
+      :after_period => {
+        <LeaderField leader={edit @draft.leader} saved_id={saved_id}/>
+        <CountField legend="Waits for" label="to wait" count={edit @draft.wait}/>
         <CountField legend="Lasts for" label="of leave" count={edit @draft.length}/>
       }
       :until_birth => <CountField
@@ -132,6 +141,30 @@ view TimingFields(edit draft: Draft) {
       }
     }
   </div>
+}
+
+view LeaderField(edit leader: Int?, saved_id: Int) {
+  live options = state.current.leaders_for(saved_id, state.planned.placed)
+  live chosen = @options.first_where(it => it.id == @leader)?.id
+
+  <label class="whole">
+    "Period to follow"
+    <select
+      value={if @chosen is some(id) { "{id}" } else { "" }}
+      on.change={@leader = value.to_int()}
+    >
+      if @chosen is none {
+        <option value="">
+          if @options.is_empty() { "There’s none that it can follow" } else { "Choose a period" }
+        </option>
+      }
+      for option in @options {
+        <option value="{option.id}">
+          {words.summary(state.current, option, state.planned.span_of(option.id))}
+        </option>
+      }
+    </select>
+  </label>
 }
 
 view CountField(legend: Str, label: Str, edit count: Count) {
@@ -173,6 +206,11 @@ view Preview(period: Period) {
 
   <strong>{words.dates(@worked.span_of(@saved.1))}</strong>
   <CostChips cost={@worked.ledger.cost_of_period(@saved.1)}/>
+  for other in @worked.placed if other.id != @saved.1 {
+    was = state.planned.placed.first_where(it => it.id == other.id) else continue
+    if movement(was.span, other.span) == :stays { continue }
+    <p class="knock-on">"{words.period(state.current, was)} becomes: {words.dates(other.span)}"</p>
+  }
   for index, finding in @worked.findings key index {
     is_known = state.planned.findings.has(finding)
     if is_known and not costs_more_in(finding, @worked, state.planned) { continue }

@@ -2,7 +2,7 @@ import codec
 import json
 import test_tabs { BrowserTab, css, open_tab }
 import ../pages { open_example, open_plan }
-import ../rules/fixtures { due_date, fixed, plan_with }
+import ../rules/fixtures { due_date, fixed, plan_with, relay_plan }
 import ../rules/periods { Timing }
 import ../rules/plan { example, read_plan }
 
@@ -161,4 +161,75 @@ test "a stray click beside the form doesn't lose what's been typed in it" {
   tab.pointer_down()
   tab.pointer_up()
   expect tab.is_visible("Save period") and tab.value("Weeks of leave") == "4"
+}
+
+const edit_first_leg = "Change Kari’s period 15 Sep 2027 – 1 Feb 2028"
+const edit_last_leg = "Change Kari’s period 26 Apr – 23 May 2028"
+
+test "the form shows which period is followed, and can choose another" {
+  tab = open_plan(relay_plan())
+  tab.click(edit_last_leg)
+  expect tab.texts(css("dialog option"))
+    == ["Kari, full leave, 15 Sep 2027 – 1 Feb 2028", "Siv, full leave, 2 Feb – 11 Apr 2028"]
+  expect tab.value("Period to follow") == "3" and tab.value("Weeks to wait") == "2"
+  tab.type("Period to follow", "Kari, full leave, 15 Sep 2027 – 1 Feb 2028")
+  tab.type("Days to wait", "1")
+  tab.click("Save period")
+  expect tab.texts(css(".periods.tone-mother strong")).last() == "17 Feb – 15 Mar 2028"
+}
+
+test "the form shows where the followers go, and one Undo takes them back" {
+  tab = open_plan(relay_plan())
+  tab.click(edit_first_leg)
+  expect tab.count(css(".knock-on")) == 0
+  tab.type("Weeks of leave", "21")
+  expect tab.texts(css(".knock-on")) == [
+    "Siv’s period 2 Feb – 11 Apr 2028 becomes: 9 Feb – 18 Apr 2028",
+    "Kari’s period 26 Apr – 23 May 2028 becomes: 3 – 30 May 2028",
+  ]
+  tab.click("Save period")
+  expect tab.texts(css(".periods strong"))[2..] == ["3 – 30 May 2028", "9 Feb – 18 Apr 2028"]
+  tab.click("Undo")
+  expect read_plan(tab.stored(:local, "plan") else "") == relay_plan()
+}
+
+test "a period can't follow its own followers, or leave them following leave until the birth" {
+  tab = open_plan(relay_plan())
+  tab.click(edit_first_leg)
+  tab.click("After another period")
+  expect tab.texts(css("dialog option")) == ["There’s none that it can follow"]
+  expect tab.is_visible("Choose a period for this one to follow.")
+    and tab.is_disabled("Save period")
+  tab.click("Until the birth")
+  expect tab.is_visible(
+    "Another period follows this one, and leave until the birth can’t be followed."
+  )
+  expect tab.is_disabled("Save period")
+  tab.click("Tied to the birth")
+  expect tab.value("Weeks of leave") == "20" and tab.is_enabled("Save period")
+}
+
+test "a form can't follow a period that another tab has removed" {
+  tab = open_plan(relay_plan())
+  tab.click(edit_last_leg)
+  open_tab("/").click("Remove Siv’s period 2 Feb – 11 Apr 2028")
+  expect tab.is_visible("Choose a period for this one to follow.")
+    and tab.is_disabled("Save period")
+  expect tab.texts(css("dialog option")).first() == "Choose a period"
+}
+
+test "two tabs can't make two periods follow each other" {
+  tab = open_plan(plan_with([
+    (:mother, :after_birth(0, 30), 100), (:partner, :after_birth(30, 5), 100),
+  ]))
+  other = open_tab("/")
+  tab.click("Change Mother’s period 7 Jun – 16 Jul 2027")
+  other.click("Change Partner’s period 19 – 23 Jul 2027")
+  for each_tab in [tab, other] {
+    each_tab.click("After another period")
+    expect each_tab.is_enabled("Save period")
+  }
+
+  other.click("Save period")
+  expect tab.is_disabled("Save period")
 }

@@ -123,6 +123,5 @@ fn nudge(period: Period, key: KeyEvent) {
 }
 
 fn describe(period: Period, worked: Outcome) -> Text {
-  dates = words.dates(worked.span_of(period.id))
-  "{words.name(state.current, period.parent)}, {words.share(period.share)}, {dates}"
+  words.summary(state.current, period, worked.span_of(period.id))
 }
