@@ -60,7 +60,7 @@ pub fn Draft.of(period: Period, plan: Plan) -> Draft {
   }
 
   match period.timing {
-    :after_birth(_, _) => {}
+    :after_birth(_, _) | :while_paid(_, _) => {}
     :after_period(link, _) =>
       (draft.kind, draft.leader, draft.wait) = (:after_period, link.leader, Count.of(link.wait))
     :until_birth(before_due) => (draft.kind, draft.lead) = (:until_birth, Count.of(before_due))

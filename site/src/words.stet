@@ -2,7 +2,7 @@
 import time { Date }
 import zone
 import ./rules/calendar { Span, days_a_week }
-import ./rules/periods { Link, Period, Placed, Timing }
+import ./rules/periods { Link, Period, Placed, Start, Timing }
 import ./rules/plan { Hours, Plan }
 import ./rules/scheme { Allowance, Parent, Share, whole_day }
 
@@ -94,7 +94,8 @@ pub fn share(percent: Share) -> Text {
 }
 
 pub fn period(plan: Plan, placed: Placed) -> Text {
-  "{name(plan, placed.parent)}’s period {dates(placed.span)}"
+  when = if placed.span.is_empty() { "with no days" } else { dates(placed.span) }
+  "{name(plan, placed.parent)}’s period {when}"
 }
 
 pub fn summary(plan: Plan, asked: Period, span: Span) -> Text {
@@ -103,7 +104,12 @@ pub fn summary(plan: Plan, asked: Period, span: Span) -> Text {
 
 // Such as "from 2 weeks after Kari’s period 7 – 18 Jun 2027".
 pub fn after(plan: Plan, placed: [Placed], link: Link) -> Text {
-  leader = if placed.first_where(it => it.id == link.leader) is some(found) { period(plan, found) } else { "another period" }
+  leader = if placed.first_where(it => it.id == link.leader) is some(found) {
+    period(plan, found)
+  } else {
+    "another period"
+  }
+
   if link.wait == 0 { "after {leader}" } else { "from {length(link.wait)} after {leader}" }
 }
 
@@ -115,6 +121,17 @@ pub fn timing(plan: Plan, placed: [Placed], when: Timing) -> Text {
     :after_birth(offset, weekdays) => "{length(weekdays)}, from {length(offset)} after the birth"
     :fixed(first, last) => "{length(Span.between(first, last).length())} on fixed dates"
     :after_period(link, weekdays) => "{length(weekdays)}, {after(plan, placed, link)}"
+    :while_paid(from, 0) => "As long as the paid days last, {start(plan, placed, from)}"
+    :while_paid(from, kept_back) => "As long as the paid days last, {start(plan, placed, from)}, keeping back {kept_back.with_noun("shared day", "shared days")}"
+  }
+}
+
+fn start(plan: Plan, placed: [Placed], from: Start) -> Text {
+  match from {
+    :after_birth(0) => "from the birth"
+    :after_birth(offset) => "from {length(offset)} after the birth"
+    :fixed(first) => "from {date(first)}"
+    :after_period(link) => after(plan, placed, link)
   }
 }
 

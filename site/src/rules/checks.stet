@@ -10,12 +10,14 @@ pub type Issue =
   | too_early(Parent)
   | too_late(Parent)
   | short_recovery
+  | no_days(parent: Parent, period_id: Int)
   | out_of_days(Parent)
   | both_home
   | nobody_home
   | partly_covered
   | stops_before_birth
 
+// Every issue but `no_days`, which is about a period and not about any of its days.
 const all_issues: List<Issue> = [
   :asked_twice(:mother), :asked_twice(:partner), :too_early(:mother), :too_early(:partner),
   :too_late(:mother), :too_late(:partner), :short_recovery, :out_of_days(:mother),
@@ -24,14 +26,15 @@ const all_issues: List<Issue> = [
 
 // These break the scheme's rules. A family may have chosen any of the others on purpose.
 pub fn Issue.must_be_fixed(self) -> Bool {
-  self is :asked_twice(_) | :too_early(_) | :too_late(_) | :short_recovery
+  self is :asked_twice(_) | :too_early(_) | :too_late(_) | :short_recovery | :no_days(_, _)
 }
 
 pub fn Issue.is_gap_or_overlap(self) -> Bool {
   self is :asked_twice(_) | :both_home | :nobody_home | :partly_covered | :stops_before_birth
 }
 
-// An unbroken run of days that have the same issue.
+// An unbroken run of days that have the same issue. For `no_days`, it's the day on which the period
+// would have started.
 pub data Finding { issue: Issue, span: Span }
 
 // What the checks go by. `days` holds all the leave and the mother's recovery, and `unpaid` has the
@@ -60,6 +63,7 @@ fn Facts.has(self, issue: Issue, day: Int) -> Bool {
     :too_early(parent) => day < @terms.window(parent).start and share_on(@periods, parent, day) > 0
     :too_late(parent) => day >= @terms.expiry and share_on(@periods, parent, day) > 0
     :short_recovery => @terms.recovery.has(day) and share_on(@periods, :mother, day) < whole_day
+    :no_days(_, _) => false
     :out_of_days(parent) => @terms.window(parent).has(day) and @unpaid.has((parent, day))
     :both_home => cover_on(@periods, day) > whole_day
     :nobody_home => @needs_cover(day) and cover_on(@periods, day) == 0
@@ -172,7 +176,10 @@ pub spec fn breaks_the_scheme(periods: [Placed], terms: Terms, parent: Parent, d
 }
 
 pub spec fn keeps_to_the_scheme(periods: [Placed], terms: Terms) -> Bool {
-  every parent: Parent, day: Int { not breaks_the_scheme(periods, terms, parent, day) }
+  (every parent: Parent, day: Int { not breaks_the_scheme(periods, terms, parent, day) })
+    and every period in periods {
+      period.kept_back is none or period.span.start < period.span.end
+    }
 }
 
 pub proof fn only_breaches_must_be_fixed(
@@ -221,10 +228,19 @@ pub fn check(periods: [Placed], terms: Terms, ledger: Ledger) -> List<Finding> {
     goes_unpaid(ledger, parent, day) == (days.has(day) and facts.unpaid.has((parent, day)))
   }
 
-  facts.findings()
+  // What must be fixed comes first, and then the rest, each in the order of their days.
+  (facts.findings() + without_days(periods)).sorted_by(
+    it => (not it.issue.must_be_fixed(), it.span.start)
+  )
 }
 
-// What must be fixed comes first, and then the rest, each in the order of their days.
+fn without_days(periods: [Placed]) -> List<Finding> {
+  periods.filter(it => it.gets_no_days()).map(it => Finding {
+    issue: :no_days(it.parent, it.id),
+    span: Span { start: it.span.start, end: it.span.start + 1 },
+  })
+}
+
 fn Facts.findings(self) -> List<Finding> {
   claim are_whole_runs(result)
   claim every finding in result { not finding.span.is_empty() }
@@ -243,7 +259,7 @@ fn Facts.findings(self) -> List<Finding> {
     found.append(@runs_of(next))
   }
 
-  found.sorted_by(finding => (not finding.issue.must_be_fixed(), finding.span.start))
+  found
 }
 
 spec fn Facts.stops_after(self, run: Finding) -> Bool {

@@ -2,7 +2,7 @@
 import json
 import time { Date }
 import ./calendar { Span, add_days, date_of, weekday_from }
-import ./periods { Length, Link, Offset, Timing }
+import ./periods { KeptBack, Length, Link, Offset, Timing }
 import ./plan { Job, Person, Plan, example }
 import ./scheme { Parent, Rate, Share }
 
@@ -16,6 +16,18 @@ pub fn fixed(first: Str, last: Str) -> Timing { :fixed(date(first), date(last)) 
 
 pub fn after(leader: Int, length: Length, wait: Offset = 0) -> Timing {
   :after_period(Link { leader, wait }, length)
+}
+
+pub fn paid_from_birth(kept_back: KeptBack = 0) -> Timing {
+  :while_paid(:after_birth(0), kept_back)
+}
+
+pub fn paid_from(first: Str, kept_back: KeptBack = 0) -> Timing {
+  :while_paid(:fixed(date(first)), kept_back)
+}
+
+pub fn paid_after(leader: Int, kept_back: KeptBack = 0, wait: Offset = 0) -> Timing {
+  :while_paid(:after_period(Link { leader, wait }), kept_back)
 }
 
 // The periods get the ids 1, 2, 3 and so on.
@@ -47,6 +59,14 @@ pub fn autumn_plan(requests: [(Parent, Timing, Share)]) -> Plan {
   made.mother = Person { name: "Kari Lund", jobs: [Job { employer: "Havbruk" }] }
   made.partner = Person { name: "Siv Lund", jobs: [Job { employer: "Biblioteket" }] }
   made
+}
+
+// The mother stays home until her days are used, and then the partner takes over.
+pub fn handover_plan(kept_back: KeptBack = 0, partners_share: Share = 100) -> Plan {
+  autumn_plan([
+    (:mother, paid_from_birth(kept_back: kept_back), 100),
+    (:partner, paid_after(2), partners_share),
+  ])
 }
 
 // The mother has 20 weeks, the partner follows for 10, and after 2 more the mother has another 4.

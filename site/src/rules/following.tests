@@ -1,5 +1,7 @@
 import json
-import ./fixtures { after, date, dates, fixed, plan_with, relay_plan }
+import ./fixtures {
+  after, date, dates, fixed, handover_plan, paid_after, paid_from, plan_with, relay_plan,
+}
 import ./periods { Timing }
 import ./plan { Plan, read_plan }
 
@@ -76,10 +78,22 @@ fn heirs_of(removed: Timing) -> List<Timing> {
 }
 
 test heirs_of {
-  :after_birth(40, 5)               => [:after_birth(40, 10), :after_birth(40, 1)]
-  after(1, 5, wait: 3)              => [after(1, 10, wait: 3), after(1, 1, wait: 3)]
+  :after_birth(40, 5)                   => [:after_birth(40, 10), :after_birth(40, 1)]
+  after(1, 5, wait: 3)                  => [after(1, 10, wait: 3), after(1, 1, wait: 3)]
+
+  paid_from("2027-09-06", kept_back: 9) => [fixed("2027-09-06", "2027-09-17"), fixed("2027-09-06", "2027-09-06")]
 
   // This starts on a Saturday.
-  fixed("2027-09-04", "2027-12-31") => [fixed("2027-09-04", "2027-09-17"), fixed("2027-09-04", "2027-09-06")]
-  fixed("2099-12-28", "2099-12-28") => [fixed("2099-12-28", "2099-12-31"), fixed("2099-12-28", "2099-12-28")]
+  fixed("2027-09-04", "2027-12-31")     => [fixed("2027-09-04", "2027-09-17"), fixed("2027-09-04", "2027-09-06")]
+  fixed("2099-12-28", "2099-12-28")     => [fixed("2099-12-28", "2099-12-31"), fixed("2099-12-28", "2099-12-28")]
+}
+
+test "a follower that lasts as long as the paid days still does when it takes over a start" {
+  var made = handover_plan(kept_back: 20)
+  made.add_period(:mother, paid_after(3, kept_back: 7, wait: 4), 100)
+  expect read_plan(json.encode(made).replace(`"next_id":5`, `"next_id":9000000000`)) == made
+  made.remove_period(3)
+  expect made.period(4)?.timing == paid_after(2, kept_back: 7)
+  made.remove_period(2)
+  expect made.period(4)?.timing == Timing.while_paid(:after_birth(0), 7)
 }

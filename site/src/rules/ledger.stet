@@ -102,7 +102,7 @@ pub fn charge_all(periods: [Placed], terms: Terms) -> Ledger {
   Ledger { charges, left }
 }
 
-fn charge_day(edit left: Amounts, leave: LeaveDay, terms: Terms) -> Charge {
+pub fn charge_day(edit left: Amounts, leave: LeaveDay, terms: Terms) -> Charge {
   proved require has_no_debt(left)
   claim result.leave == leave
   claim wastes_nothing(result, terms, left) and keeps_to_open_allowances(result, terms)

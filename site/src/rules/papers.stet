@@ -37,16 +37,18 @@ pub fn applied_for(plan: Plan) -> List<Period> {
 fn has_days(period: Period, placed: [Placed]) -> Bool { not span_in(placed, period.id).is_empty() }
 
 pub table Certainty | label: Str {
-  final | "Final"
-  ends_at_birth | "Ends at the birth"
-  moves | "Moves with the birth"
-  fixed | "Fixed dates"
+  final             | "Final"
+  ends_at_birth     | "Ends at the birth"
+  may_change        | "May change with the birth"
+  moves             | "Moves with the birth"
+  fixed             | "Fixed dates"
 }
 
 // How the birth can still change a period's dates. A follower's are as sure as those it follows.
 pub fn certainty(plan: Plan, period: Period) -> Certainty {
   if plan.born is not none { return :final }
   chain = plan.chain(period)
+  if chain.any(it => it.timing is :while_paid(_, _)) { return :may_change }
   match chain[chain.size - 1].timing.start() {
     none => :ends_at_birth
     some(:fixed(_)) => :fixed

@@ -10,6 +10,9 @@ pub const max_days = 785
 pub type Offset = Int where 0 <= it <= max_days
 pub type Length = Int where 1 <= it <= max_days
 
+// Whole shared days that a period leaves in the pool.
+pub type KeptBack = Int where 0 <= it <= 999
+
 // `leader` is the id of the period that's followed.
 pub data Link { leader: Int, wait: Offset }
 
@@ -19,6 +22,7 @@ pub type Timing =
   | after_birth(offset: Offset, length: Length)
   | fixed(first: PlanDate, last: PlanDate)
   | after_period(link: Link, length: Length)
+  | while_paid(start: Start, kept_back: KeptBack)
 
 // How any period but leave until the birth starts.
 pub type Start = after_birth(offset: Offset) | fixed(first: PlanDate) | after_period(link: Link)
@@ -29,12 +33,29 @@ pub fn Timing.start(self) -> Start? {
     :after_birth(offset, _) => Start.after_birth(offset)
     :fixed(first, _) => Start.fixed(first)
     :after_period(link, _) => Start.after_period(link)
+    :while_paid(start, _) => start
   }
 }
 
 pub fn Timing.link(self) -> Link? {
   some(:after_period(link)) = @start() else return none
   link
+}
+
+// This is none unless the period lasts as long as the paid days.
+pub fn Timing.kept_back(self) -> KeptBack? {
+  :while_paid(_, kept_back) = self else return none
+  kept_back
+}
+
+pub fn Timing.can_stretch(self) -> Bool { self is not :until_birth(_) | :while_paid(_, _) }
+
+fn Start.day(self, born: Date) -> Int {
+  match self {
+    :after_birth(offset) => weekday_from(born) + offset
+    :fixed(first) => weekday_from(first)
+    :after_period(link) => weekday_from(born) + link.wait
+  }
 }
 
 // No fixed date is after 2099, so a length that would pass that is cut short.
@@ -44,10 +65,8 @@ fn Start.lasting(self, length: Length) -> Timing {
   match self {
     :after_birth(offset) => :after_birth(offset, length)
     :after_period(link) => :after_period(link, length)
-    :fixed(first) => :fixed(
-      first,
-      PlanDate.of(date_of(weekday_from(first) + length - 1)) else last_plan_date,
-    )
+    :fixed(first) =>
+      :fixed(first, PlanDate.of(date_of(weekday_from(first) + length - 1)) else last_plan_date)
   }
 }
 
@@ -84,8 +103,11 @@ pub fn Period.follows(self, id: Int) -> Bool { @timing.link()?.leader == id }
 pub fn Period.without(self, removed: Period) -> Period {
   if not @follows(removed.id) { return self }
   start = removed.timing.start() else panic("leave until the birth has no followers")
-  :after_period(_, length) = @timing else return self
-  Period { ..self, timing: start.lasting(length) }
+  match @timing {
+    :after_period(_, length) => Period { ..self, timing: start.lasting(length) }
+    :while_paid(_, kept_back) => Period { ..self, timing: :while_paid(start, kept_back) }
+    else => self
+  }
 }
 
 // The same period, for a plan whose ids have all been changed.
@@ -93,6 +115,8 @@ pub fn Period.renumbered(self, id: Int, new_id: fn(Int) -> Int) -> Period {
   timing: Timing = match @timing {
     :after_period(link, length) =>
       :after_period(Link { ..link, leader: new_id(link.leader) }, length)
+    :while_paid(:after_period(link), kept_back) =>
+      :while_paid(:after_period(Link { ..link, leader: new_id(link.leader) }), kept_back)
     else => @timing
   }
 
@@ -100,7 +124,17 @@ pub fn Period.renumbered(self, id: Int, new_id: fn(Int) -> Int) -> Period {
 }
 
 // A period with the days that it falls on.
-pub data Placed { key id: Int, parent: Parent, span: Span, share: Share, link: Link? = none }
+pub data Placed {
+  key id: Int,
+  parent: Parent,
+  span: Span,
+  share: Share,
+  link: Link? = none,
+  kept_back: KeptBack? = none,
+}
+
+pub fn Placed.lasts_while_paid(self) -> Bool { @kept_back is not none }
+pub fn Placed.gets_no_days(self) -> Bool { @lasts_while_paid() and @span.is_empty() }
 
 pub fn Placed.covers(self, parent: Parent, day: Int) -> Bool {
   @parent == parent and @span.has(day)
@@ -112,14 +146,18 @@ pub fn span_in(placed: [Placed], id: Int) -> Span {
 }
 
 // Where a period falls by itself. A follower is put as if the period that it follows ended at the
-// birth, and `Plan.place` moves it on from there.
+// birth, and a paid-days period at its longest. `Plan.place` goes on from there.
 pub fn Timing.span(self, due: Date, born: Date) -> Span {
   birth = weekday_from(born)
   match self {
     :until_birth(before_due) => Span { start: weekday_from(due) - before_due, end: birth }
     :after_birth(offset, length) => Span { start: birth + offset, end: birth + offset + length }
     :fixed(first, last) => Span.between(first, last)
-    :after_period(link, length) => Span { start: birth + link.wait, end: birth + link.wait + length }
+    :after_period(link, length) => Span {
+      start: birth + link.wait,
+      end: birth + link.wait + length,
+    }
+    :while_paid(start, _) => Span { start: start.day(born), end: start.day(born) + max_days }
   }
 }
 
@@ -133,6 +171,11 @@ pub spec fn differs_only_in_days(period: Period, other: Period) -> Bool {
       :after_birth(_, _) => other.timing is :after_birth(_, _)
       :fixed(_, _) => other.timing is :fixed(_, _)
       :after_period(link, _) => other.timing is :after_period(_, _) and other.follows(link.leader)
+      :while_paid(start, kept_back) => other.timing.kept_back() == kept_back and match start {
+        :after_birth(_) => other.timing.start() is some(:after_birth(_))
+        :fixed(_) => other.timing.start() is some(:fixed(_))
+        :after_period(link) => other.follows(link.leader)
+      }
     }
 }
 
@@ -145,19 +188,28 @@ pub fn Period.moved(self, days: Int) -> Period {
     :after_birth(offset, length) => :after_birth((offset + days).clamp(0, max_days), length)
     :fixed(first, last) => fixed_on(Span.between(first, last).shifted(days)) else @timing
     :after_period(link, length) => :after_period(link.moved(days), length)
+    :while_paid(start, kept_back) => :while_paid(start.moved(days), kept_back)
   }
 
   Period { ..self, timing }
 }
 
+fn Start.moved(self, days: Int) -> Start {
+  match self {
+    :after_birth(offset) => :after_birth((offset + days).clamp(0, max_days))
+    :fixed(first) => :fixed(PlanDate.of(date_of(weekday_from(first) + days)) else first)
+    :after_period(link) => :after_period(link.moved(days))
+  }
+}
+
 fn Link.moved(self, days: Int) -> Link { Link { ..self, wait: (@wait + days).clamp(0, max_days) } }
 
-// Moves the end by so many weekdays, as far as it can go. Only the birth can end leave until it.
+// Moves the end by so many weekdays, as far as it can go. Only a length or a last day can move.
 pub fn Period.stretched(self, days: Int) -> Period {
   claim differs_only_in_days(self, result)
 
   timing: Timing = match @timing {
-    :until_birth(_) => @timing
+    :until_birth(_) | :while_paid(_, _) => @timing
     :after_birth(offset, length) => :after_birth(offset, (length + days).clamp(1, max_days))
     :fixed(first, last) => {
       span = Span.between(first, last)
@@ -183,7 +235,14 @@ fn fixed_on(span: Span) -> Timing? {
 pub fn Period.place(self, due: Date, born: Date) -> Placed {
   claim result.id == @id and result.parent == @parent and result.share == @share
 
-  Placed { id: @id, parent: @parent, span: @timing.span(due, born), share: @share, link: @timing.link() }
+  Placed {
+    id: @id,
+    parent: @parent,
+    span: @timing.span(due, born),
+    share: @share,
+    link: @timing.link(),
+    kept_back: @timing.kept_back(),
+  }
 }
 
 // What happens to a period when the baby is born on `tried` in place of `planned`.
@@ -192,9 +251,12 @@ pub proof fn only_tied_periods_move(period: Period, due: Date, planned: Date, tr
   spec now = period.place(due, tried).span
   spec shift = weekday_from(tried) - weekday_from(planned)
   claim match period.timing {
-    :after_birth(_, _) | :after_period(_, _) => now.start == was.start + shift and now.end == was.end + shift
+    :after_birth(_, _) | :after_period(_, _) =>
+      now.start == was.start + shift and now.end == was.end + shift
     :until_birth(_) => now.start == was.start and now.end == weekday_from(tried)
     :fixed(first, last) => now == was and now == Span.between(first, last)
+    :while_paid(:fixed(first), _) => now == was and now.start == weekday_from(first)
+    :while_paid(_, _) => now.start == was.start + shift
   }
 }
 
@@ -216,8 +278,11 @@ pub proof fn the_birth_divides_leave(
 pub spec fn has_room(timing: Timing, start: Int, end: Int, due: Date, born: Date) -> Bool {
   match timing {
     :until_birth(_) => 0 <= weekday_from(due) - start <= 785
-    :after_birth(_, _) | :after_period(_, _) => 0 <= start - weekday_from(born) <= 785 and 1 <= end - start <= 785
+    :after_birth(_, _) | :after_period(_, _) =>
+      0 <= start - weekday_from(born) <= 785 and 1 <= end - start <= 785
     :fixed(_, _) => plan_days.start <= start and end <= plan_days.end and 1 <= end - start <= 785
+    :while_paid(:fixed(_), _) => plan_days.has(start)
+    :while_paid(_, _) => 0 <= start - weekday_from(born) <= 785
   }
 }
 
@@ -240,7 +305,8 @@ pub proof fn moving_keeps_the_length(period: Period, days: Int, due: Date, born:
   }
 }
 
-// Its end moves in the same way, and its start stays. Leave until the birth can't be stretched.
+// Its end moves in the same way, and its start stays. Leave until the birth and paid-days periods
+// can't be stretched.
 pub proof fn stretching_keeps_the_start(period: Period, days: Int, due: Date, born: Date) {
   require period.stretched(days) returns _
 
@@ -248,8 +314,8 @@ pub proof fn stretching_keeps_the_start(period: Period, days: Int, due: Date, bo
   spec now = period.stretched(days).timing.span(due, born)
   claim now.start == was.start
   claim min(days, 0) <= now.end - was.end <= max(days, 0)
-  claim if period.timing is :until_birth(_) {
-    now.end == was.end
+  claim if period.timing is :until_birth(_) | :while_paid(_, _) {
+    period.stretched(days) == period
   } else if has_room(period.timing, was.start, was.end + days, due, born) {
     now.end == was.end + days
   }

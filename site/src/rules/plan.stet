@@ -4,6 +4,7 @@ import json { Json }
 import time { Date }
 import ./calendar { PlanDate, Span, add_days, first_plan_date, last_plan_date }
 import ./following { are_linked, has_its_leader, line_up }
+import ./paid_days { end_paid_periods }
 import ./periods { Period, Placed, Timing, may_ask_for, span_in }
 import ./scheme { Parent, Rate, Share }
 
@@ -110,6 +111,7 @@ pub fn Plan.period(self, id: Int) -> Period? {
 pub fn Plan.place(self, born: Date) -> List<Placed> {
   var placed = @periods.map(period => period.place(@due, born))
   line_up(edit placed)
+  end_paid_periods(edit placed, scheme.terms(@rate, @due, born))
   placed
 }
 

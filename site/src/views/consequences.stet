@@ -21,7 +21,8 @@ pub view PeriodChanges(tried: Outcome) {
     column("dates", "Dates", has_data: false),
     column("cost", "Charged to", cell_class: "wrap", has_data: false),
   ]
-  live rows = state.current.periods_in_order(state.planned.placed).map(period => Row { id: period.id })
+  live rows =
+    state.current.periods_in_order(state.planned.placed).map(period => Row { id: period.id })
   live table = data_table.table(@rows, row => "{row.id}", @columns, one_page)
 
   <section class="panel changes">

@@ -214,8 +214,6 @@ view Preview(period: Period) {
   for index, finding in @worked.findings key index {
     is_known = state.planned.findings.has(finding)
     if is_known and not costs_more_in(finding, @worked, state.planned) { continue }
-    <p class="caused {severity(finding.issue)}">
-      "{advice.headline(state.current, finding.issue)}, {words.dates(finding.span)}"
-    </p>
+    <p class="caused {severity(finding.issue)}">{advice.summary(state.current, finding)}</p>
   }
 }

@@ -46,7 +46,7 @@ pub view FindingCard(finding: Finding, children: view()) {
     <div>
       if finding.issue.must_be_fixed() { <span class="sr-only">"Must be fixed."</span> }
       <strong>{advice.headline(state.current, finding.issue)}</strong>
-      <p class="when">{advice.when(finding)}</p>
+      <p class="when">{advice.when(state.current, finding)}</p>
       <p class="muted">{advice.explanation(finding.issue)}</p>
       children()
     </div>

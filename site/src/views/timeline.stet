@@ -59,7 +59,7 @@ view Flags(worked: Outcome, axis: Axis) {
     <div
       class="flag {severity(finding.issue)}"
       aria-hidden="true"
-      data-tip="{advice.headline(state.current, finding.issue)}, {words.dates(finding.span)}"
+      data-tip={advice.summary(state.current, finding)}
       style.left="{axis.left(finding.span.start)}%"
       style.width="{axis.width(finding.span)}%"
     ></div>
