@@ -4,7 +4,7 @@
 import ./calendar
 import ./checks { Issue }
 import ./fixtures { due_date }
-import ./periods { Timing }
+import ./periods { KeptBack, Link, Offset, Timing }
 import ./scheme { Parent, Rate, Share }
 
 type Kind = until_birth | after_birth | fixed
@@ -63,18 +63,34 @@ fn Request.is_possible(self, due: Date) -> Bool {
   }
 }
 
+// A period's weekdays, and the one on which it starts or would have.
+data Spell { parent: Parent, share: Share, first: Date, dates: List<Date> }
+
+fn Request.spell(self, due: Date, born: Date) -> Spell {
+  dates = @dates(due, born)
+  Spell { parent: @parent, share: @share, first: dates.first() else born, dates }
+}
+
 // A charge's amounts are those from before the birth, the mother, the partner, the pool and
 // nowhere.
 data Books { charges: List<(Date, Parent, List<Int>)> = [], flags: Set<(Date, Issue)> = Set() }
 
-fn model(requests: [Request], rate: Rate, due: Date, born: Date) -> Books {
-  var left = if rate == :full { [1500, 7500, 7500, 8000] } else { [1500, 9500, 9500, 10_100] }
-  if plus(born, 49) < due { left[3] += 100 * weekdays(born, plus(due, -1)).size }
+fn granted(rate: Rate, due: Date, born: Date) -> List<Int> {
+  var days: List<Int> = if rate == :full {
+    [1500, 7500, 7500, 8000]
+  } else {
+    [1500, 9500, 9500, 10_100]
+  }
 
-  var asked = Map<(Date, Parent), List<Int>>()
-  for request in requests {
-    for date in request.dates(due, born) {
-      asked.get_or_insert((date, request.parent), []).push(request.share)
+  if plus(born, 49) < due { days[3] += 100 * weekdays(born, plus(due, -1)).size }
+  days
+}
+
+fn model(spells: [Spell], rate: Rate, due: Date, born: Date) -> Books {
+  var left = granted(rate, due, born), asked = Map<(Date, Parent), List<Int>>()
+  for spell in spells {
+    for date in spell.dates {
+      asked.get_or_insert((date, spell.parent), []).push(spell.share)
     }
   }
 
@@ -167,8 +183,12 @@ fn expect_agreement(requests: [Request], rate: Rate, due: Date, born: Date) {
     plan.add_period(request.parent, request.timing(due), request.share)
   }
 
-  worked = work_out(plan, born)
-  (actual, expected) = (books_of(worked), model(requests, rate, due, born))
+  expected = model(requests.map(it => it.spell(due, born)), rate, due, born)
+  expect_books(work_out(plan, born), expected)
+}
+
+fn expect_books(worked: Outcome, expected: Books) {
+  actual = books_of(worked)
   expect actual.charges == expected.charges
   expect actual.flags == expected.flags
 
@@ -208,4 +228,131 @@ test "they agree on leave that crosses the third birthday, whichever day that is
   expect_agreement([request], :full, born, born)
   dates = request.dates(born, born)
   expect 0 < dates.count(date => has_turned_three(born, date)) < dates.size
+}
+
+// These have few values, so that periods often start together and run out on the same day.
+table Beginning  | weekdays: Offset {
+  at_birth       | 0
+  weeks_later    | 75
+  on_a_date      | 0
+  straight_after | 0
+  right_after    | 0
+  after_a_wait   | 3
+}
+
+table Ending   | length: Days | kept_back: KeptBack? {
+  short        | 2            | none
+  long         | 75           | none
+  all_paid     | 1            | 0
+  all_but_one  | 1            | 1
+  all_but_many | 1            | 79
+}
+
+table Portion | share: Share {
+  whole       | 100
+  most        | 70
+  some_of     | 30
+}
+
+// `leader` picks one of the periods before this one.
+data Leg { parent: Parent, beginning: Beginning, leader: u8, ending: Ending, portion: Portion }
+type Legs = List<Leg> where 1 <= it.size <= 6
+
+const handover = plus(due_date, 105)
+
+fn Leg.link(self, position: Int) -> Link? {
+  if position == 0 or @beginning is :at_birth | :weeks_later | :on_a_date { return none }
+  Link { leader: Int(@leader) % position + 1, wait: @beginning.weekdays }
+}
+
+fn Leg.timing(self, position: Int) -> Timing {
+  match (@link(position), @ending.kept_back) {
+    (some(link), some(kept_back)) => :while_paid(:after_period(link), kept_back)
+    (some(link), none) => :after_period(link, @ending.length)
+    (none, some(kept_back)) if @beginning == :on_a_date => :while_paid(:fixed(handover), kept_back)
+    (none, some(kept_back)) => :while_paid(:after_birth(@beginning.weekdays), kept_back)
+    (none, none) if @beginning == :on_a_date =>
+      :fixed(handover, later(handover, @ending.length - 1))
+    (none, none) => :after_birth(@beginning.weekdays, @ending.length)
+  }
+}
+
+// The weekday that's `count` after the first one from `date`.
+fn later(date: Date, count: Int) -> Date { weekdays(date, plus(date, count * 2 + 7))[count] }
+
+fn Spell.next_day(self) -> Date { later(@first, @dates.size) }
+
+// Whether the parent's own days, and what the pool has above `kept_back`, cover the whole share.
+fn Spell.can_be_paid(
+  self,
+  date: Date,
+  kept_back: Int,
+  books: Books,
+  rate: Rate,
+  born: Date,
+) -> Bool {
+  earlier = books.charges.filter(it => (it.0, Int(it.1)) < (date, Int(@parent)))
+  @share <= sources_for(@parent, date, due_date, born).sum(source => {
+    left = granted(rate, due_date, born)[source] - earlier.sum(it => it.2[source])
+    if source == 3 { max(left - kept_back * 100, 0) } else { left }
+  })
+}
+
+// The model only takes the number of a paid-days period's days from the rules, and then checks
+// that the period could have its last day, and couldn't have the next.
+test "followers and paid-days periods agree with the model" (legs: Legs, rate: Rate, shift: Shift) {
+  set_time_limit(120s)
+  var plan = Plan(due_date)
+  plan.rate = rate
+  for at, leg in legs {
+    plan.add_period(leg.parent, leg.timing(at), leg.portion.share)
+  }
+
+  born = plus(due_date, shift)
+  worked = work_out(plan, born)
+
+  var spells = List<Spell>()
+  for at, leg in legs {
+    from = match leg.link(at) {
+      some(link) => spells[link.leader - 1].next_day()
+      none => if leg.beginning == :on_a_date { handover } else { born }
+    }
+
+    first = later(from, leg.beginning.weekdays)
+    count = if leg.ending.kept_back is none {
+      leg.ending.length
+    } else {
+      worked.placed[at].span.length()
+    }
+
+    dates = weekdays(first, plus(later(first, count), -1))
+    spells.push(Spell { parent: leg.parent, share: leg.portion.share, first, dates })
+    expect worked.placed[at].span.first_date() == first
+  }
+
+  var books = model(spells, rate, due_date, born)
+  for at, spell in spells {
+    kept_back = legs[at].ending.kept_back else continue
+    others = spells[..at] + spells[at + 1..]
+    taken = Set.of(others.filter(it => it.parent == spell.parent).flat_map(it => it.dates))
+    expect spell.dates.size <= 785 and not spell.dates.any(date => taken.has(date))
+    match spell.dates.last() {
+      some(last) => expect spell.can_be_paid(last, kept_back, books, rate, born)
+      none => books.flags.add((spell.first, :no_days(spell.parent, at + 1)))
+    }
+
+    // README.md's one exception is for a day on which the mother changes periods.
+    stop = spell.next_day()
+    mothers = others.filter(it => it.parent == :mother)
+    is_close_call = spell.parent == :partner
+      and mothers.any(it => it.first == stop)
+      and mothers.any(it => it.next_day() == stop)
+      and not spell.can_be_paid(stop, kept_back + 1, books, rate, born)
+    expect spell.dates.size == 785
+      or taken.has(stop)
+      or is_close_call
+      or not spell.can_be_paid(stop, kept_back, books, rate, born)
+  }
+
+  expect_books(worked, books)
 }
