@@ -1,7 +1,7 @@
 // A period while it's in the form, where any field may be blank or wrong.
 import time { Date }
 import ./rules/calendar { PlanDate, Span, days_a_week, weekday_from }
-import ./rules/periods { Length, Link, Offset, Period, Timing, max_days, span_in }
+import ./rules/periods { KeptBack, Length, Link, Offset, Period, Start, Timing, max_days, span_in }
 import ./rules/plan { Plan }
 import ./rules/scheme { Parent, Share, before_birth_weeks }
 
@@ -12,10 +12,17 @@ pub table Kind | label: Str             | hint: Str {
   until_birth  | "Until the birth"      | "It starts before the due date, and ends when the baby comes."
 }
 
+// The kinds' hints promise a length or dates, which a paid-days period doesn't keep.
+pub table paid_hint(kind: Kind) -> Str {
+  :after_birth => "Its start moves with the birth."
+  :fixed       => "Its first day stays put whenever the baby comes."
+  else         => kind.hint
+}
+
 // A number of weekdays, as it's typed.
 pub data Count { weeks: Text, days: Text }
 
-// Only the fields that `kind` uses are read.
+// Only the fields that `kind` and `lasts_while_paid` use are read.
 pub data Draft {
   id: Int,
   parent: Parent,
@@ -27,6 +34,8 @@ pub data Draft {
   wait: Count,
   first: Date?,
   last: Date?,
+  lasts_while_paid: Bool,
+  kept_back: Text,
   share: Text,
 }
 
@@ -56,12 +65,15 @@ pub fn Draft.of(period: Period, plan: Plan) -> Draft {
     wait: Count.of(0),
     first: span.first_date(),
     last: calendar.date_of(span.start + length - 1),
+    lasts_while_paid: period.timing is :while_paid(_, _),
+    kept_back: "{period.timing.kept_back() else 0}",
     share: "{period.share}",
   }
 
   match period.timing {
-    :after_birth(_, _) | :while_paid(_, _) => {}
-    :after_period(link, _) =>
+    :after_birth(_, _) | :while_paid(:after_birth(_), _) => {}
+    :while_paid(:fixed(first), _) => (draft.kind, draft.first) = (:fixed, first)
+    :after_period(link, _) | :while_paid(:after_period(link), _) =>
       (draft.kind, draft.leader, draft.wait) = (:after_period, link.leader, Count.of(link.wait))
     :until_birth(before_due) => (draft.kind, draft.lead) = (:until_birth, Count.of(before_due))
     :fixed(first, last) => (draft.kind, draft.first, draft.last) = (:fixed, first, last)
@@ -76,12 +88,21 @@ pub fn Draft.switch_to(edit self, kind: Kind, plan: Plan) {
   @kind = kind
 }
 
+// A period that's given a length again gets that of its paid days.
+pub fn Draft.switch_ending(edit self, lasts_while_paid: Bool, plan: Plan) {
+  if @is_paid() { @refill(plan) }
+  @lasts_while_paid = lasts_while_paid
+}
+
+pub fn Draft.is_paid(self) -> Bool { @lasts_while_paid and @kind != :until_birth }
+
 // Fills in the fields that aren't in use, if those that are make sense.
 fn Draft.refill(edit self, plan: Plan) {
   timing = @timing() catch _ { return }
 
   // The form may have the partner on leave until the birth, which only the mother's period can be.
-  period = Period(@id, :mother, timing, 100)
+  parent = if timing is :until_birth(_) { Parent.mother } else { @parent }
+  period = Period(@id, parent, timing, @percentage() else 100)
   if not plan.can_take(period) { return }
   self = Draft { ..Draft.of(period, plan), parent: @parent, share: @share }
 }
@@ -101,14 +122,19 @@ fn Draft.period(self) -> Period {
   }
 
   timing = @timing()
-  share =
-    Share.of(@share.trim().to_int() else 0) else refuse("Give a whole percentage from 1 to 100.")
+  share = @percentage() else refuse("Give a whole percentage from 1 to 100.")
   Period(@id, @parent, timing, share)
 }
+
+fn Draft.percentage(self) -> Share? { Share.of(try @share.trim().to_int()) }
 
 fn Draft.timing(self) -> Timing {
   match @kind {
     :until_birth => :until_birth(offset_of(@lead))
+    :after_birth if @is_paid() => @while_paid(:after_birth(offset_of(@offset)))
+    :after_period if @is_paid() => @while_paid(:after_period(@link()))
+    :fixed if @is_paid() =>
+      @while_paid(:fixed(date_from(@first else refuse("Give the first day."))))
     :after_birth => :after_birth(offset_of(@offset), length_of(@length.weekdays()))
     :after_period => :after_period(@link(), length_of(@length.weekdays()))
     :fixed => {
@@ -118,6 +144,15 @@ fn Draft.timing(self) -> Timing {
       :fixed(first, last)
     }
   }
+}
+
+fn Draft.while_paid(self, start: Start) -> Timing {
+  days = if @kept_back.is_blank() { some(0) } else { @kept_back.trim().to_int() }
+  if days is some(number) and KeptBack.of(number) is some(kept_back) {
+    return :while_paid(start, kept_back)
+  }
+
+  refuse("Keep back a whole number of days, from 0 to 999.")
 }
 
 fn Draft.link(self) -> Link {

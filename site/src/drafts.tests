@@ -1,5 +1,7 @@
 import json
-import ./rules/fixtures { after, date, due_date, fixed, relay_plan, saved_with_dates }
+import ./rules/fixtures {
+  after, date, due_date, fixed, handover_plan, paid_after, paid_from, relay_plan, saved_with_dates,
+}
 
 fn draft_of(timing: Timing) -> Draft { Draft.of(Period(1, :mother, timing, 60), Plan(due_date)) }
 
@@ -94,4 +96,38 @@ test "a period that's made to follow starts with no wait, after the one that end
   var draft = Draft.of(Period(0, :partner, fixed("2028-04-17", "2028-04-21"), 100), relay_plan())
   draft.switch_to(:after_period, relay_plan())
   expect draft.period().timing == after(3, 5)
+}
+
+test "a paid-days period that's opened and saved is unchanged" (
+  offset: Offset,
+  kept_back: KeptBack,
+) {
+  for timing in [
+    Timing.while_paid(:after_birth(offset), kept_back),
+    paid_from("2027-10-02", kept_back: kept_back),
+    paid_after(2, kept_back: kept_back, wait: offset),
+  ] {
+    period = Period(3, :partner, timing, 60)
+    expect Draft.of(period, handover_plan()).period() == period
+  }
+}
+
+test "the days to keep back are a whole number from 0 to 999" {
+  draft = draft_of(paid_from("2027-10-02"))
+  for kept_back in ["-1", "1000", "0.5", "some"] {
+    expect mistake_in(Draft { ..draft, kept_back })
+      == "Keep back a whole number of days, from 0 to 999."
+  }
+
+  expect Draft { ..draft, kept_back: " ", last: none }.timing() == paid_from("2027-10-02")
+  expect mistake_in(Draft { ..draft, first: none }) == "Give the first day."
+}
+
+test "a paid-days period keeps its ending when it's pinned, and its days when it's given a last day" {
+  made = handover_plan(kept_back: 20, partners_share: 60)
+  var draft = Draft.of(made.periods[2], made)
+  draft.switch_to(:fixed, made)
+  expect draft.timing() == paid_from("2028-03-22")
+  draft.switch_ending(false, made)
+  expect draft.timing() == fixed("2028-03-22", "2028-10-27")
 }

@@ -6,8 +6,9 @@ h2 { font: 600 1.35rem var(--font-heading) }
 .kinds { display: grid; gap: 0.35rem }
 .pair { display: grid; grid-template-columns: repeat(auto-fill, minmax(13rem, 1fr)); gap: 1rem }
 
-.pair .whole { grid-column: 1 / -1; min-width: 0 }
-.pair select { width: 100%; min-width: 0 }
+.pair > .segmented { align-self: end }
+.leader { grid-column: 1 / -1; min-width: 0 }
+.leader select { width: 100%; min-width: 0 }
 
 .count { display: grid; grid-template-columns: minmax(0, 7fr) minmax(0, 8fr); gap: 0.375rem }
 .count > span { grid-column: 1 / -1; font-weight: 500 }

@@ -2,7 +2,7 @@
 import icons { Icon }
 import widgets/dialog { AlertDialog }
 import ../advice
-import ../drafts { Count, Draft, Kind }
+import ../drafts { Count, Draft, Kind, paid_hint }
 import ../rules/changes { costs_more_in, movement }
 import ../rules/outcome { work_out }
 import ../rules/periods { Period }
@@ -36,7 +36,7 @@ pub view Editor() {
 view PeriodForm(period: Period, on.done) {
   var draft = Draft.of(period, state.current)
   live reading = @draft.read(state.current, period)
-  live fitted = if @reading is :valid(entered) {
+  live fitted = if @reading is :valid(entered) and entered.timing.can_stretch() {
     longest_paid(state.current, entered)
   } else {
     none
@@ -65,7 +65,8 @@ view PeriodForm(period: Period, on.done) {
       </p>
     }
     <Choices draft={edit @draft}/>
-    <TimingFields draft={edit @draft} saved_id={@saved_id}/>
+    <StartFields draft={edit @draft} saved_id={@saved_id}/>
+    if @draft.kind != :until_birth { <EndFields draft={edit @draft}/> }
     <ShareField share={edit @draft.share}/>
     <div class="preview" role="status">
       match @reading {
@@ -74,7 +75,7 @@ view PeriodForm(period: Period, on.done) {
       }
     </div>
     <footer>
-      if @draft.kind != :until_birth {
+      if @draft.kind != :until_birth and not @draft.is_paid() {
         <button type="button" class="ghost fit" disabled={@fitted is none} on.click={fit()}>
           <Icon name={icons.arrow_right_to_line}/>"Fit to the paid days left"
         </button>
@@ -110,35 +111,60 @@ view Choices(edit draft: Draft) {
         </button>
       }
     </div>
-    <small class="muted">{@draft.kind.hint}</small>
+    <small class="muted">
+      {if @draft.is_paid() { paid_hint(@draft.kind) } else { @draft.kind.hint }}
+    </small>
   </div>
 }
 
-view TimingFields(edit draft: Draft, saved_id: Int) {
+view StartFields(edit draft: Draft, saved_id: Int) {
   <div class="pair">
     match @draft.kind {
-      :after_birth => {
-        <CountField
-          legend="Starts after the birth"
-          label="after the birth"
-          count={edit @draft.offset}
-        />
-        <CountField legend="Lasts for" label="of leave" count={edit @draft.length}/>
-      }
+      :after_birth => <CountField
+        legend="Starts after the birth"
+        label="after the birth"
+        count={edit @draft.offset}
+      />
       :after_period => {
         <LeaderField leader={edit @draft.leader} saved_id={saved_id}/>
         <CountField legend="Waits for" label="to wait" count={edit @draft.wait}/>
-        <CountField legend="Lasts for" label="of leave" count={edit @draft.length}/>
       }
       :until_birth => <CountField
         legend="Starts before the due date"
         label="before the due date"
         count={edit @draft.lead}
       />
-      :fixed => {
-        <label>"First day" <input type="date" value={edit @draft.first}/></label>
-        <label>"Last day" <input type="date" value={edit @draft.last}/></label>
-      }
+      :fixed => <label>"First day" <input type="date" value={edit @draft.first}/></label>
+    }
+  </div>
+}
+
+view EndFields(edit draft: Draft) {
+  <div class="pair">
+    <div class="segmented" role="group" aria-label="How it ends">
+      <button
+        type="button"
+        aria-pressed={not @draft.is_paid()}
+        on.click={@draft.switch_ending(false, state.current)}
+      >
+        if @draft.kind == :fixed { "Until a set day" } else { "For a set length" }
+      </button>
+      <button
+        type="button"
+        aria-pressed={@draft.is_paid()}
+        on.click={@draft.switch_ending(true, state.current)}
+      >
+        "As long as the paid days last"
+      </button>
+    </div>
+    if @draft.is_paid() {
+      <label>
+        "Shared days to keep back" <input inputmode="numeric" value={edit @draft.kept_back}/>
+      </label>
+    } else if @draft.kind == :fixed {
+      <label>"Last day" <input type="date" value={edit @draft.last}/></label>
+    } else {
+      <CountField legend="Lasts for" label="of leave" count={edit @draft.length}/>
     }
   </div>
 }
@@ -147,7 +173,7 @@ view LeaderField(edit leader: Int?, saved_id: Int) {
   live options = state.current.leaders_for(saved_id, state.planned.placed)
   live chosen = @options.first_where(it => it.id == @leader)?.id
 
-  <label class="whole">
+  <label class="leader">
     "Period to follow"
     <select
       value={if @chosen is some(id) { "{id}" } else { "" }}

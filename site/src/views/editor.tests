@@ -2,7 +2,7 @@ import codec
 import json
 import test_tabs { BrowserTab, css, open_tab }
 import ../pages { open_example, open_plan }
-import ../rules/fixtures { due_date, fixed, plan_with, relay_plan }
+import ../rules/fixtures { autumn_plan, due_date, fixed, handover_plan, plan_with, relay_plan }
 import ../rules/periods { Timing }
 import ../rules/plan { example, read_plan }
 
@@ -232,4 +232,42 @@ test "two tabs can't make two periods follow each other" {
 
   other.click("Save period")
   expect tab.is_disabled("Save period")
+}
+
+test "a handover is entered without counting any days" {
+  tab = open_plan(autumn_plan([]))
+  tab.click("Add a period for Kari")
+  tab.click("As long as the paid days last")
+  expect tab.value("Shared days to keep back") == "0"
+    and not tab.is_visible("Fit to the paid days left")
+  tab.click("Save period")
+  tab.click("Add a period for Siv")
+  tab.click("After another period")
+  tab.click("As long as the paid days last")
+  expect tab.texts(css(".preview strong, .preview .cost"))
+    == ["19 Apr – 1 Aug 2028", "75 reserved days"]
+  tab.click("Save period")
+  expect read_plan(tab.stored(:local, "plan") else "") == handover_plan()
+
+  tab.click("Change Kari’s period 15 Sep 2027 – 18 Apr 2028")
+  tab.type("Shared days to keep back", "200")
+  expect tab.texts(css(".knock-on"))
+    == ["Siv’s period 19 Apr – 1 Aug 2028 becomes: 29 Dec 2027 – 1 Aug 2028"]
+  tab.click("Save period")
+  expect tab.texts(css(".periods .timing"))[1..] == [
+    "As long as the paid days last, from the birth, keeping back 200 shared days · full leave",
+    "As long as the paid days last, after Kari’s period 15 Sep – 28 Dec 2027 · full leave",
+  ]
+}
+
+test "a period that gets no days is warned of, and can be saved, to be fixed" {
+  tab = open_plan(handover_plan())
+  tab.click("Add a period for Kari")
+  tab.click("After another period")
+  tab.click("As long as the paid days last")
+  expect tab.texts(css(".caused"))
+    == ["No days are left for this period: Kari’s, which would start on 2 Aug 2028"]
+  tab.click("Save period")
+  expect tab.texts(css(".finding strong")) == ["No days are left for this period"]
+  expect tab.is_visible("1 to fix")
 }

@@ -3,7 +3,9 @@ import json
 import test_tabs { BrowserTab, css, wait }
 import ../pages { open_plan, table_rows }
 import ../rules/calendar { add_days }
-import ../rules/fixtures { Sketch, date, due_date, fixed, plan_with, relay_plan, september_plan }
+import ../rules/fixtures {
+  Sketch, date, due_date, fixed, handover_plan, paid_after, plan_with, relay_plan, september_plan,
+}
 import ../rules/periods { Period }
 import ../rules/plan { Job, Plan, example }
 import ../rules/scheme { Parent, Share }
@@ -210,6 +212,50 @@ test "a follower is marked as the period that it follows is" {
   expect cells(pinned, ".away").map(row => row[1]) == ["Fixed dates", "Fixed dates"]
   expect pinned.texts(css(".closing"))
     == ["I plan to be back at my usual hours on Wednesday 31 May 2028."]
+}
+
+test "a paid-days period, and all that follow from it, may change until the birth is entered" {
+  var saved = handover_plan()
+  tab = open_papers(saved)
+  expect table_rows(tab, ".applied")[1..] == [
+    "Kari | 15 Sep 2027 – 18 Apr 2028 May change with the birth | 100% | 75 reserved days, 80 shared days",
+    "Siv | 19 Apr – 1 Aug 2028 May change with the birth | 100% | 75 reserved days",
+  ]
+  expect tab.texts(css(".paper-name small")).last() == "From Siv, by 22 Mar 2028"
+  choose(tab, "Biblioteket")
+  expect table_rows(tab, ".away")
+    == ["19 Apr – 1 Aug 2028 | May change with the birth | 100% | None"]
+  expect tab.has_text(css(".closing"), "I’ll confirm them once the baby is born")
+  expect not tab.has_text(css(".paper"), "Kari") and not tab.is_visible("Draft")
+  tab.close()
+
+  saved.put_period(Period(2, :mother, fixtures.paid_from("2027-09-15"), 100))
+  saved.put_period(Period(3, :partner, fixtures.after(2, 5), 100))
+  saved.add_period(:partner, fixtures.after(3, 5), 100)
+  chained = open_papers(saved)
+  expect chained.texts(css(".applied tbody small"))[1..]
+    == List<Text>.filled(3, "May change with the birth")
+  chained.close()
+
+  var born = handover_plan()
+  born.set_dates(copy born.due, date("2027-09-01"))
+  expect cells(open_papers(born), ".applied")[1..].map(row => row[1])
+    == ["1 Sep 2027 – 4 Apr 2028 Final", "5 Apr – 18 Jul 2028 Final"]
+}
+
+test "a period with no days left isn't applied for, and keeps the papers as drafts" {
+  var saved = handover_plan(kept_back: 10)
+  saved.add_period(:mother, paid_after(3), 100)
+  tab = open_papers(saved)
+  expect tab.is_visible("Draft") and tab.texts(css(".remedy")) == ["Fix 1 problem in the plan"]
+  expect cells(tab, ".applied").size == 3
+  tab.close()
+
+  saved.put_period(Period(3, :partner, paid_after(2, kept_back: 10), 100))
+  ready = open_papers(saved)
+  expect ready.is_enabled("Print or save as PDF") and not ready.is_visible("Draft")
+  expect table_rows(ready, ".applied").last()
+    == "Kari | 19 Jul – 1 Aug 2028 May change with the birth | 100% | 10 shared days"
 }
 
 fn born_on(day: Str) -> Plan {
