@@ -6,7 +6,7 @@ import ./rules/leave_days { extent }
 import ./rules/ledger { Charge, Ledger }
 import ./rules/outcome { Outcome }
 import ./rules/periods { Placed }
-import ./rules/scheme { Allowance }
+import ./rules/scheme { Allowance, Parent }
 
 // Even an empty plan shows a month before the birth and most of a year after it.
 const least_before = 20
@@ -21,7 +21,7 @@ pub fn Axis.around(outcomes: [Outcome]) -> Axis {
   for worked in outcomes {
     birth = worked.terms.birth
     days = days.joined(Span { start: birth - least_before, end: birth + least_after })
-    days = days.joined(extent(worked.placed))
+    days = days.joined(extent(worked.placed.map(it => Placed { ..it, span: footprint(it) })))
   }
 
   after_last = add_months(days.last_date().with_day(1), 1)
@@ -60,17 +60,50 @@ pub fn Axis.ticks(self) -> List<Tick> {
   ticks
 }
 
+// A period that gets no days is still drawn where it would have started, so that it can be moved.
+pub fn footprint(period: Placed) -> Span {
+  if not period.gets_no_days() { return period.span }
+  Span { start: period.span.start, end: period.span.start + 1 }
+}
+
+pub fn bars(placed: [Placed], parent: Parent) -> List<Placed> {
+  placed.filter(it => it.parent == parent and not footprint(it).is_empty())
+}
+
 // The row for each period's id. A period goes below any that it overlaps, so that none is hidden.
 pub fn rows(periods: [Placed]) -> Map<Int, Int> {
   var row_ends = List<Int>(), chosen = Map<Int, Int>()
   for period in periods.sorted_by(it => it.span.start) {
     row = row_ends.find_where(end => end <= period.span.start) else row_ends.size
     if row == row_ends.size { row_ends.push(0) }
-    row_ends[row] = period.span.end
+    row_ends[row] = footprint(period).end
     chosen[period.id] = row
   }
 
   chosen
+}
+
+pub fn row_count(rows: Map<Int, Int>) -> Int { (rows.values().max() else 0) + 1 }
+
+// How far down a bar is. `row` counts on through both lanes.
+pub data Level { lane: Int, row: Int }
+
+// It runs from the end of one period, over the wait, to the start of the follower with this id.
+pub data Arrow { key id: Int, wait: Span, from: Level, to: Level }
+
+pub fn arrows(placed: [Placed]) -> List<Arrow> {
+  var levels = Map<Int, Level>(), above = 0
+  for lane, parent in Parent.all {
+    own = rows(bars(placed, parent))
+    for id, row in own { levels[id] = Level { lane, row: above + row } }
+    above += row_count(own)
+  }
+
+  placed.filter_map(period => {
+    link = try period.link
+    wait = Span { start: period.span.start - link.wait, end: period.span.start }
+    Arrow { id: period.id, wait, from: levels[link.leader], to: levels[period.id] }
+  })
 }
 
 // A stretch of a period that one allowance pays for, or none does. Its ends are in days from the

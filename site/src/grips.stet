@@ -1,6 +1,7 @@
 // What dragging a bar does to its period.
 import ./rules/outcome { Outcome }
 import ./rules/periods { Period }
+import ./rules/plan { Plan }
 
 // An edge that's dragged to within this many weekdays of another one lines up with it.
 const snap_days = 2
@@ -22,17 +23,25 @@ pub fn Grip.pull(self, period: Period, days: Int) -> Period {
   }
 }
 
-// Adjusts a pull so that it meets the birth or another period, if one is near.
-pub fn Grip.snap(self, worked: Outcome, id: Int, days: Int) -> Int {
+// Adjusts a pull so that it meets the birth or another period, if one is near. The period's
+// followers move along with it, so it can't meet them.
+pub fn Grip.snap(self, plan: Plan, worked: Outcome, id: Int, days: Int) -> Int {
   held = worked.placed.first_where(it => it.id == id) else return days
+  moving = plan.moving_with(id)
   var targets: List<Int> = [worked.terms.birth]
   for other in worked.placed {
-    if other.id != id and not other.span.is_empty() {
+    if not moving.has(other.id) and not other.span.is_empty() {
       targets.extend([other.span.start, other.span.end])
     }
   }
 
-  var pulls = targets.map(target => target - held.span.end)
+  // The end of a paid-days period doesn't keep step with the pull.
+  var pulls: List<Int> = if held.lasts_while_paid() {
+    []
+  } else {
+    targets.map(target => target - held.span.end)
+  }
+
   if self == :body {
     pulls.append(targets.map(target => target - held.span.start))
   }

@@ -1,4 +1,5 @@
-import ./rules/fixtures { fixed }
+import ./rules/fixtures { fixed, paid_after, paid_from, relay_plan }
+import ./rules/outcome { work_out }
 import ./rules/periods { Timing }
 
 fn pulled(grip: Grip, timing: Timing, days: Int) -> Timing {
@@ -18,3 +19,17 @@ expect pulled(:body, fixed("2099-12-30", "2099-12-31"), 1) == fixed("2099-12-30"
 expect pulled(:body, :after_birth(780, 10), 9) == :after_birth(785, 10)
 expect pulled(:body, :until_birth(3), 5) == :until_birth(0)
 expect pulled(:end, fixed("2027-06-07", "2027-06-11"), 900) == fixed("2027-06-07", "2030-06-07")
+
+// A paid-days period only has its start to move.
+expect pulled(:end, paid_after(2), 5) == paid_after(2)
+expect pulled(:body, paid_after(2, kept_back: 9), 5) == paid_after(2, kept_back: 9, wait: 5)
+expect pulled(:body, paid_from("2027-06-05"), 1) == paid_from("2027-06-08")
+expect pulled(:body, paid_from("2099-12-31"), 1) == paid_from("2099-12-31")
+expect pulled(:body, :while_paid(:after_birth(3), 0), -8) == :while_paid(:after_birth(0), 0)
+
+test "a period lines up with the one that it follows, and not with its own followers" {
+  made = relay_plan()
+  worked = work_out(made, made.birth())
+  expect Grip.body.snap(made, worked, 4, -9) == -10
+  expect Grip.end.snap(made, worked, 3, 9) == 9
+}

@@ -21,7 +21,12 @@ pub table tone(source: Allowance?) -> Literal {
 }
 
 pub view TimingIcon(timing: Timing) {
-  <Icon name={if timing is :fixed(_, _) { icons.pin } else { icons.link }}/>
+  match timing.start() {
+    some(:fixed(_)) => <Icon name={icons.pin}/>
+    some(:after_period(_)) => <Icon name={icons.corner_down_right}/>
+    else => <Icon name={icons.link}/>
+  }
+  if timing is :while_paid(_, _) { <Icon name={icons.hourglass} class="while-paid"/> }
 }
 
 // How many days each allowance pays for.

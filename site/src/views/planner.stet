@@ -56,7 +56,12 @@ pub view Planner() {
     days = (@drag.pointer.x - hold.from_x) / track.width * F64(@axis.days.length())
     @held = Hold {
       ..hold,
-      days: hold.grip.snap(state.planned, hold.id, days.round().to_int() else return),
+      days: hold.grip.snap(
+        state.current,
+        state.planned,
+        hold.id,
+        days.round().to_int() else return,
+      ),
     }
   }
 
@@ -86,7 +91,7 @@ pub view Planner() {
           on.click={click(period.id, event)}
           on.keydown={nudge(period, event)}
         ></button>
-        if period.timing is not :until_birth(_) {
+        if period.timing.can_stretch() {
           <div class="end-grip" on.pointerdown={press(period.id, :end, event)}></div>
         }
       }
@@ -123,5 +128,7 @@ fn nudge(period: Period, key: KeyEvent) {
 }
 
 fn describe(period: Period, worked: Outcome) -> Text {
-  words.summary(state.current, period, worked.span_of(period.id))
+  summary = words.summary(state.current, period, worked.span_of(period.id))
+  if period.timing is not :after_period(_, _) | :while_paid(_, _) { return summary }
+  "{summary}. {words.timing(state.current, worked.placed, period.timing)}"
 }

@@ -1,5 +1,6 @@
 import test_tabs { BrowserTab, css, wait }
-import ../pages { open_example }
+import ../pages { days_across, open_example, open_plan }
+import ../rules/fixtures { handover_plan, paid_after, relay_plan }
 
 with test_tabs
 
@@ -7,13 +8,14 @@ const last_bar = css("[data-period='6'] .grip")
 const last_end = css("[data-period='6'] .end-grip")
 const last_dates = css(".periods.tone-partner li:last-child strong")
 
-// Presses on the target and pulls it along the example's axis of 260 days, without letting go.
-fn pull(tab: BrowserTab, target: Str, days: F64) {
+// Presses on the target and pulls it along the axis, without letting go. The example's axis has 260
+// days.
+fn pull(tab: BrowserTab, target: Str, days: F64, axis_days: F64 = 260.0) {
   (box, track) = (tab.bounding_box(target), tab.bounding_box(css(".track")))
   tab.point_at(target, 5.0, 5.0)
   tab.pointer_down()
   tab.point_at(css(".track"), box.x - track.x - 30.0, 100.0)
-  tab.point_at(css(".track"), box.x - track.x + 5.0 + days * track.width / 260.0, 100.0)
+  tab.point_at(css(".track"), box.x - track.x + 5.0 + days * track.width / axis_days, 100.0)
 }
 
 test "dragging an end shows the cost at once, and changes the plan at the drop" {
@@ -72,4 +74,32 @@ test "a run of arrow keys on one bar is undone in one step" {
   tab.press("right")
   tab.press("ctrl+z")
   expect tab.texts(last_dates) == ["31 Jan – 24 Mar 2028"] and tab.is_disabled("Undo")
+}
+
+test "the followers move while an end is dragged, and dragging a follower changes its wait" {
+  // The axis runs from August 2, 2027 to August 31, 2028.
+  tab = open_plan(relay_plan())
+  tab.set_reduced_motion(true)
+  pull(tab, css("[data-period='2'] .end-grip"), 5.0, axis_days: 284.0)
+  expect days_across(tab, ".bar", 284)[1..] == [(32, 137), (197, 217), (137, 187)]
+  tab.pointer_up()
+  expect tab.texts(css(".periods strong"))[2..] == ["3 – 30 May 2028", "9 Feb – 18 Apr 2028"]
+  pull(tab, css("[data-period='3'] .grip"), 5.0, axis_days: 284.0)
+  tab.pointer_up()
+  expect tab.texts(css(".periods strong"))[2..] == ["10 May – 6 Jun 2028", "16 Feb – 25 Apr 2028"]
+  expect tab.has_text(css(".periods.tone-partner"), "10 weeks, from 1 week after Kari’s period")
+}
+
+test "a paid-days period can be moved but not stretched, even if it has no days" {
+  var saved = handover_plan()
+  saved.add_period(:mother, paid_after(3), 100)
+  tab = open_plan(saved)
+  expect tab.count(css(".end-grip")) == 0 and tab.count(css(".bar.no-days")) == 1
+  bar = css("[data-period='3'] .grip")
+  expect tab.attribute(bar, "aria-label")
+    == "Siv, full leave, 19 Apr – 1 Aug 2028. As long as the paid days last, after Kari’s period 15 Sep 2027 – 18 Apr 2028"
+  tab.press_in(bar, "shift+right")
+  expect tab.is_disabled("Undo")
+  tab.press_in(css("[data-period='4'] .grip"), "right")
+  expect tab.texts(css(".finding .when")) == ["Kari’s, which would start on 3 Aug 2028"]
 }

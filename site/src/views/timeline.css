@@ -1,4 +1,4 @@
-.timeline { --names: 4.75rem; --bar: 3.3rem; --step: 3.6rem; overflow-x: clip }
+.timeline { --names: 4.75rem; --bar: 3.3rem; --step: 3.6rem; --above-lane: 0rem; overflow-x: clip }
 .track { position: relative; margin-left: var(--names); padding-block: 3.2rem 0.5rem }
 
 .month {
@@ -46,6 +46,9 @@
   transition: left var(--glide), width var(--glide), top var(--glide);
 }
 
+.bar.no-days { min-width: 0.9rem }
+.no-days .face { border: 1.5px dashed var(--destructive); background: none }
+
 .face {
   position: absolute;
   inset: 0 1px;
@@ -75,6 +78,10 @@
   .label .length { display: none }
 }
 
+@container (max-width: 6.5rem) {
+  .label:has(:global(.while-paid)) > :global(svg):first-child { display: none }
+}
+
 @container (max-width: 4.2rem) {
   .label.part-time { justify-content: center; padding-inline: 0 }
   .label.part-time :global(svg) { display: none }
@@ -86,6 +93,23 @@
 
 .stripe { position: absolute; bottom: 0; height: max(2px, calc(var(--share) * 0.017rem)); background: var(--tone) }
 .tone-unpaid { background: repeating-linear-gradient(135deg, var(--tone) 0 2px, transparent 2px 5px) }
+
+/* An arrow runs between the middles of two bars, with a dot on the one that's followed. */
+.arrow {
+  --between: calc(0.9rem + var(--above-lane));
+  position: absolute;
+  top: calc(3.65rem + var(--above-lane) + var(--bar) / 2 + var(--row) * var(--step) + var(--lane) * var(--between));
+  height: calc(var(--rows) * var(--step) + var(--lanes) * var(--between));
+  border: 0 solid currentColor;
+  border-width: 0 0 1px 1px;
+  pointer-events: none;
+  transition: left var(--glide), width var(--glide);
+}
+
+.arrow.rising { scale: 1 -1 }
+.arrow::before, .arrow::after { content: ""; position: absolute; background: currentColor }
+.arrow::before { top: -3px; left: -5px; width: 7px; height: 7px; border-radius: 50% }
+.arrow::after { bottom: -5px; left: 100%; width: 7px; height: 9px; clip-path: polygon(0 0, 100% 50%, 0 100%) }
 
 .outline { position: absolute; bottom: 0; height: 0.45rem }
 .outline, .swatch.planned { border: 1.5px solid var(--tone, currentColor); border-top: 0; border-radius: 0 0 0.3rem 0.3rem }
@@ -123,7 +147,7 @@
 }
 
 @media (max-width: 44rem) {
-  .timeline { --names: 0rem }
-  .lane { margin-top: 1.1rem }
-  .lane h3 { top: -0.9rem; right: 0; width: auto; max-width: 60%; padding: 0 0.3rem; background: var(--card) }
+  .timeline { --names: 0rem; --above-lane: 1.1rem }
+  .lane { margin-top: var(--above-lane) }
+  .lane h3 { z-index: 1; top: -0.9rem; right: 0; width: auto; max-width: 60%; padding: 0 0.3rem; background: var(--card) }
 }

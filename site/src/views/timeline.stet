@@ -31,6 +31,7 @@ pub view Timeline(
       for parent in Parent.all {
         <Lane worked={worked} axis={axis} parent={parent} outlines={outlines} controls={controls}/>
       }
+      <Arrows worked={worked} axis={axis}/>
       <div class="marker birth" style.left="{axis.left(worked.terms.birth)}%">
         <span>
           <Icon name={icons.baby}/>
@@ -66,15 +67,33 @@ view Flags(worked: Outcome, axis: Axis) {
   }
 }
 
+// The bars' labels and the list of periods say the same in words.
+view Arrows(worked: Outcome, axis: Axis) {
+  for arrow in chart.arrows(worked.placed) {
+    <div
+      class="arrow"
+      class.rising={arrow.to.row < arrow.from.row}
+      aria-hidden="true"
+      style.left="{axis.left(arrow.wait.start)}%"
+      style.width="{axis.width(arrow.wait)}%"
+      style.--lane="{min(arrow.from.lane, arrow.to.lane)}"
+      style.--row="{min(arrow.from.row, arrow.to.row)}"
+      style.--lanes="{(arrow.to.lane - arrow.from.lane).abs()}"
+      style.--rows="{(arrow.to.row - arrow.from.row).abs()}"
+    ></div>
+  }
+}
+
 view Lane(worked: Outcome, axis: Axis, parent: Parent, outlines: [Placed], controls: view(Period)) {
-  live periods = worked.placed.filter(it => it.parent == parent and not it.span.is_empty())
+  live periods = chart.bars(worked.placed, parent)
   live rows = chart.rows(@periods)
 
-  <div class="lane tone-{parent.name}" style.--rows="{(@rows.values().max() else 0) + 1}">
+  <div class="lane tone-{parent.name}" style.--rows="{chart.row_count(@rows)}">
     <h3>{words.name(state.current, parent)}</h3>
     for period in @periods {
       <div
         class="bar"
+        class.no-days={period.gets_no_days()}
         data-period="{period.id}"
         style.left="{axis.left(period.span.start)}%"
         style.width="{axis.width(period.span)}%"
@@ -124,6 +143,12 @@ pub view Legend(has_outlines: Bool = false) {
   <ul class="legend" aria-label="Legend">
     <li><Icon name={icons.link}/>"Tied to the birth"</li>
     <li><Icon name={icons.pin}/>"Fixed dates"</li>
+    if state.current.periods.any(it => it.timing.link() is not none) {
+      <li><Icon name={icons.corner_down_right}/>"After another period"</li>
+    }
+    if state.current.periods.any(it => it.timing is :while_paid(_, _)) {
+      <li><Icon name={icons.hourglass}/>"As long as the paid days last"</li>
+    }
     <li><i class="swatch tone-unpaid"></i>"Unpaid"</li>
     if has_outlines { <li><i class="swatch planned"></i>"As planned"</li> }
   </ul>

@@ -1,5 +1,6 @@
 import test_tabs { css }
-import ../pages { days_across, open_example }
+import ../pages { days_across, open_example, open_plan }
+import ../rules/fixtures { handover_plan, relay_plan }
 
 with test_tabs
 
@@ -44,4 +45,31 @@ test "on a phone, no marker crosses a month's name, and part-time bars keep thei
     text = tab.bounding_box(css("[data-period='{id}'] .percent"))
     expect bar.x <= text.x and text.x + text.width <= bar.x + bar.width
   }
+}
+
+test "an arrow leads from the end of a bar to the start of its follower, on a phone too" {
+  tab = open_plan(relay_plan())
+  tab.resize(each(1280, 390), 800)
+  arrows = tab.bounding_boxes(css(".arrow"))
+  expect arrows.size == 2
+  for at, arrow in arrows {
+    [from, to] = [at + 2, at + 3].map(id => tab.bounding_box(css("[data-period='{id}']")))
+      else panic("there are two")
+    misses = [
+      arrow.x - (from.x + from.width),
+      arrow.x + arrow.width - to.x,
+      arrow.y - (min(from.y, to.y) + from.height / 2.0),
+      arrow.height - (from.y - to.y).abs(),
+    ]
+    expect misses.all(pixels => pixels.abs() < 1.5)
+  }
+
+  expect tab.count(css(".arrow.rising")) == 1
+}
+
+test "the bars and the legend show which periods last as long as the paid days" {
+  tab = open_plan(handover_plan())
+  expect [1, 2, 3].map(id => tab.count(css("[data-period='{id}'] .while-paid"))) == [0, 1, 1]
+  expect tab.texts(css(".legend li"))[2..4]
+    == ["After another period", "As long as the paid days last"]
 }
