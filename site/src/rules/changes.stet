@@ -7,7 +7,12 @@ import ./plan { Plan }
 import ./scheme { Parent }
 
 // The numbers are weekdays, and are negative for earlier or shorter.
-pub type Movement = stays | moves(Int) | resizes(Int) | drops_out
+pub type Movement =
+  | stays
+  | moves(Int)
+  | resizes(Int)
+  | moves_and_resizes(start: Int, length: Int)
+  | drops_out
 
 pub fn movement(was: Span, now: Span) -> Movement {
   spec has_same_days = was == now or (was.end <= was.start and now.end <= now.start)
@@ -15,7 +20,12 @@ pub fn movement(was: Span, now: Span) -> Movement {
   claim match result {
     :stays => true
     :moves(days) => now.start == was.start + days and now.end == was.end + days
-    :resizes(days) => days != 0 and now.end - now.start == was.length() + days > 0
+    :resizes(days) =>
+      days != 0 and now.start == was.start and now.end - now.start == was.length() + days > 0
+    :moves_and_resizes(start, length) => start != 0
+      and length != 0
+      and now.start == was.start + start
+      and now.end - now.start == was.length() + length > 0
     :drops_out => now.end <= now.start
   }
 
@@ -23,8 +33,12 @@ pub fn movement(was: Span, now: Span) -> Movement {
     return if was.is_empty() { :stays } else { :drops_out }
   }
 
-  if now.length() != was.length() { return :resizes(now.length() - was.length()) }
-  if now.start == was.start { :stays } else { :moves(now.start - was.start) }
+  match (now.start - was.start, now.length() - was.length()) {
+    (0, 0) => :stays
+    (start, 0) => :moves(start)
+    (0, length) => :resizes(length)
+    (start, length) => :moves_and_resizes(start, length)
+  }
 }
 
 // The same days can be flagged for a lack of pay, and yet lose more of it.
@@ -35,7 +49,7 @@ pub fn costs_more_in(finding: Finding, worked: Outcome, other: Outcome) -> Bool 
 
 // Whether `other` has this finding of `worked`'s too, on the same dates or moved with the birth.
 // Part of a longer gap or overlap on the same dates always counts. Any other part counts unless
-// `worked` has more such days in all.
+// `worked` has more such days in all. A period with no days counts wherever it would start.
 pub fn is_also_in(finding: Finding, worked: Outcome, other: Outcome) -> Bool {
   claim if result and finding.issue is :out_of_days(parent) {
     pay_lost(worked, parent) <= pay_lost(other, parent)
@@ -49,6 +63,7 @@ pub fn is_also_in(finding: Finding, worked: Outcome, other: Outcome) -> Bool {
     result
   }
 
+  if finding.issue is :no_days(_, _) { return other.findings.any(it => it.issue == finding.issue) }
   if costs_more_in(finding, worked, other) { return false }
   moved = Finding { ..finding, span: finding.span.shifted(other.terms.birth - worked.terms.birth) }
   if other.findings.has(finding) or other.findings.has(moved) { return true }

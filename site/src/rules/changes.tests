@@ -8,6 +8,7 @@ test "each way that a period can change has its name" {
   expect movement(was, was) == :stays
   expect movement(was, Span { start: 7, end: 17 }) == :moves(-3)
   expect movement(was, Span { start: 10, end: 22 }) == :resizes(2)
+  expect movement(was, Span { start: 15, end: 22 }) == :moves_and_resizes(5, -3)
   expect movement(was, Span { start: 10, end: 4 }) == :drops_out
   expect movement(Span { start: 10, end: 4 }, was) == :resizes(10)
   expect movement(Span { start: 10, end: 4 }, Span { start: 10, end: 5 }) == :stays

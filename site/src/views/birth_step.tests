@@ -1,6 +1,9 @@
 import test_tabs { BrowserTab, css }
 import ../pages { days_across, open_example, open_plan }
-import ../rules/fixtures { date, fixed, plan_with }
+import ../rules/fixtures {
+  autumn_plan, date, fixed, handover_plan, paid_after, plan_with, relay_plan,
+}
+import ../rules/periods { Period }
 
 with test_tabs
 
@@ -190,4 +193,46 @@ test "the slider warns of a date that has a gap both where it was and where the 
   expect blame(tab)
     == ["23 – 24 Aug 2027: Already in your plan", "30 – 31 Aug 2027: Already in your plan"]
   expect tab.texts(css(".outlook li")).first() == "1 Feb – 1 Jun 2027: something new to look at"
+}
+
+test "a handover that goes by the paid days holds for every date, and says how each period changes" {
+  tab = open_plan(handover_plan())
+  tab.click("If the baby is early")
+  expect tab.texts(css(".outlook li")) == ["12 May – 6 Oct 2027: no new warnings"]
+  expect tab.texts(css(".movement"))[1..] == ["Moves 2 weeks earlier", "Moves 2 weeks earlier"]
+  tab.click("1 week late")
+  expect tab.texts(css(".movement"))
+    == ["Gets 1 week longer", "Starts 1 week later and is 1 week shorter", "Stays put"]
+  expect tab.texts(css(".now"))[1..] == ["22 Sep 2027 – 18 Apr 2028", "19 Apr – 1 Aug 2028"]
+  tab.click("8 weeks early")
+  expect tab.texts(css(".movement"))[1..]
+    == ["Starts 8 weeks earlier and is 8 weeks longer", "Stays put"]
+}
+
+test "a follower of fixed dates stays put, and takes them over when that period is removed" {
+  var saved = relay_plan()
+  saved.put_period(Period(3, :partner, fixed("2028-02-02", "2028-04-11"), 100))
+  tab = open_plan(saved)
+  tab.click("If the baby is early")
+  tab.click("1 week early")
+  expect tab.texts(css(".movement")).last() == "Stays put"
+  expect tab.texts(css(".now")).last() == "26 Apr – 23 May 2028"
+  expect blame(tab)
+    == ["26 Jan – 1 Feb 2028: Caused by this date", "12 – 25 Apr 2028: Already in your plan"]
+  tab.click("Plan the leave")
+  tab.click("Remove Siv’s period 2 Feb – 11 Apr 2028")
+  expect tab.texts(css(".periods strong")).last() == "2 – 29 Feb 2028"
+  expect tab.texts(css(".periods .timing")).last() == "4 weeks on fixed dates · full leave"
+}
+
+test "a date is only blamed for a period with no days if the plan gives it some" {
+  (weeks, novelty) = each((30, "Caused by this date"), (31, "Already in your plan"))
+  tab = open_plan(autumn_plan([
+    (:mother, :after_birth(0, weeks * 5), 100),
+    (:mother, paid_after(2), 100),
+  ]))
+  tab.click("If the baby is early")
+  tab.click("1 week late")
+  expect tab.texts(css(".must-fix strong")).first() == "No days are left for this period"
+  expect tab.texts(css(".must-fix .novelty")) == [novelty]
 }

@@ -59,11 +59,19 @@ view ChangeCell(tried: Outcome, period: Period, field: Str) {
 fn describe(was: Span, now: Span) -> Text {
   match movement(was, now) {
     :stays => "Stays put"
-    :moves(days) => "Moves {words.length(days.abs())} {if days < 0 { "earlier" } else { "later" }}"
-    :resizes(days) =>
-      "Gets {words.length(days.abs())} {if days < 0 { "shorter" } else { "longer" }}"
+    :moves(days) => "Moves {how_much_later(days)}"
+    :resizes(days) => "Gets {how_much_longer(days)}"
+    :moves_and_resizes(start, length) => "Starts {how_much_later(start)} and is {how_much_longer(length)}"
     :drops_out => "Drops out"
   }
+}
+
+fn how_much_later(days: Int) -> Text {
+  "{words.length(days.abs())} {if days < 0 { "earlier" } else { "later" }}"
+}
+
+fn how_much_longer(days: Int) -> Text {
+  "{words.length(days.abs())} {if days < 0 { "shorter" } else { "longer" }}"
 }
 
 pub view Rechecks(tried: Outcome) {
