@@ -1,6 +1,6 @@
 import test_tabs { BrowserTab, css, open_blank_tab, open_tab }
 import ./pages { open_example, open_plan }
-import ./rules/fixtures { date, saved_with_dates, saved_with_next_id, september_plan }
+import ./rules/fixtures { date, relay_plan, saved_with_dates, saved_with_next_id, september_plan }
 
 with test_tabs
 
@@ -28,6 +28,16 @@ test "a link opens with a date of birth that's still to come" {
   phone = open_tab(link_from(open_plan(saved)), browser: "phone")
   phone.click("Your family")
   expect phone.value("Date of birth") == "2027-09-20"
+}
+
+test "a link opens with the same periods following each other, unless one follows itself" {
+  tab = open_plan(relay_plan())
+  phone = open_tab(link_from(tab), browser: "phone")
+  expect phone.stored(:local, "plan") == json.encode(relay_plan())
+  expect phone.texts(css(".periods .timing")) == tab.texts(css(".periods .timing"))
+  looped = json.encode(relay_plan()).replace(`"leader":2`, `"leader":4`)
+  phone.visit("/#plan={codec.base64_url(looped)}")
+  expect phone.is_visible("That link doesn’t hold a whole plan. Ask for it again.")
 }
 
 test "a link asks before it replaces a saved plan" {

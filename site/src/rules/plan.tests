@@ -1,4 +1,6 @@
-import ./fixtures { date, dates, due_date, fixed, saved_with_dates, saved_with_next_id }
+import ./fixtures {
+  after, date, dates, due_date, fixed, paid_after, saved_with_dates, saved_with_next_id,
+}
 
 test "a plan reads back as it was saved" {
   plan = example(due_date)
@@ -87,6 +89,7 @@ type Edit =
   | move(Id, i16)
   | stretch(Id, i16)
   | repeat(Id)
+  | follow(Id, leader: Id, lasts_while_paid: Bool)
   | remove(Id)
   | give_birth(i8)
   | rename(Text)
@@ -98,6 +101,15 @@ test "a plan still reads back after any edits" (edits: List<Edit>) {
       :move(id, days) => plan.put_period((plan.period(id) else continue).moved(days))
       :stretch(id, days) => plan.put_period((plan.period(id) else continue).stretched(days))
       :repeat(id) => plan.add_period(:mother, plan.period(id)?.timing else continue, 50)
+      :follow(id, leader, lasts_while_paid) => {
+        period = Period(
+          id,
+          :partner,
+          if lasts_while_paid { paid_after(leader) } else { after(leader, 9) },
+          100,
+        )
+        if plan.can_take(period) { plan.put_period(period) }
+      }
       :remove(id) => plan.remove_period(id)
       :give_birth(shift) => plan.set_dates(due_date, add_days(due_date, shift))
       :rename(name) => plan.partner.name = name

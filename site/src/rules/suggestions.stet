@@ -3,16 +3,17 @@ import ./calendar { Span, days_a_week }
 import ./checks { Finding }
 import ./leave_days { extent }
 import ./outcome { Outcome, work_out }
-import ./periods { Period, Timing, max_days }
+import ./periods { Link, Period, Timing, max_days, span_in }
 import ./plan { Plan, unsaved_id }
 import ./scheme { Parent, before_birth_weeks, whole_day }
 
 // This is offered when no allowance has a whole day left.
 const usual_length = 20
 
-// Full leave that follows all the rest, and uses up the parent's reserved days or else the pool.
-// But a mother's first period is the one before the birth, whose days she'd otherwise lose.
-pub fn next_period(worked: Outcome, parent: Parent) -> Period {
+// Full leave that follows the period that ends last, and uses up the parent's reserved days or else
+// the pool. But a mother's first period is the one before the birth, whose days she'd otherwise
+// lose.
+pub fn next_period(plan: Plan, worked: Outcome, parent: Parent) -> Period {
   is_first = not worked.placed.any(it => it.parent == parent)
   if parent == :mother and is_first and not worked.terms.last_weeks.is_empty() {
     timing = Timing.until_birth(before_birth_weeks * days_a_week)
@@ -23,7 +24,19 @@ pub fn next_period(worked: Outcome, parent: Parent) -> Period {
   reserved = if parent == :mother { left.mother } else { left.partner }
   length =
     [reserved / whole_day, left.shared / whole_day].first_where(days => days > 0) else usual_length
-  start = max(extent(worked.placed).end, worked.terms.birth)
+  end = extent(worked.placed).end
+  last = plan.leaders_for(unsaved_id, worked.placed)
+    .last_where(it => worked.span_of(it.id).end == end and not worked.span_of(it.id).is_empty())
+  if last is some(leader) and end >= worked.terms.window(parent).start {
+    return Period(
+      unsaved_id,
+      parent,
+      :after_period(Link { leader: leader.id, wait: 0 }, length),
+      whole_day,
+    )
+  }
+
+  start = max(end, worked.terms.birth)
   tied_period(worked, parent, Span { start, end: start + length })
 }
 
@@ -46,24 +59,42 @@ pub fn gap_filler(worked: Outcome, finding: Finding) -> Period? {
 }
 
 // Gives the period as many days as it can have without anyone losing pay by it, up to the parent's
-// next period. It's none if not even one day would be paid.
+// next period. Its own followers and paid-days periods make way, as long as that leaves no more to
+// fix. It's none if not even one day would be paid.
 pub fn longest_paid(plan: Plan, period: Period) -> Period? {
-  var others = copy plan
-  others.remove_period(period.id)
-  without = work_out(others, plan.birth())
-  span = plan.span_with(period)
-  later = without.placed.filter(
-    it => it.parent == period.parent and not it.span.is_empty() and it.span.end > span.start
+  (changed, id) = plan.with_period(period)
+  (placed, moving) = (changed.placed(), changed.moving_with(id))
+  span = span_in(placed, id)
+  later = placed.filter(
+    it => it.parent == period.parent
+      and not moving.has(it.id)
+      and not it.lasts_while_paid()
+      and not it.span.is_empty()
+      and it.span.end > span.start
   )
   room = (later.map(it => it.span.start - span.start).min() else max_days).clamp(0, max_days)
+  var others = changed
+  others.remove_period(id)
+  without = work_out(others, plan.birth())
 
-  // A longer period never leaves less unpaid, so a binary search finds the last one that fits.
+  // A longer period seldom does less harm, so a binary search finds the last one that fits. Where a
+  // follower can jump over another period, it still finds one that fits, but maybe not the longest.
   candidates = List.filled_by(room, index => period.stretched(index + 1 - span.length()))
 
-  fitting = candidates.partition_point(
-    it => unpaid(work_out(others.with_period(it).0, plan.birth())) <= unpaid(without)
-  )
+  fitting = candidates.partition_point(it => {
+    now = work_out(plan.with_period(it).0, plan.birth())
+    now.ledger.cost_of_period(id).unpaid == 0
+      and unpaid(now) <= unpaid(without)
+      and clashes(now) <= clashes(without)
+  })
+
   candidates[..fitting].last()
 }
 
 fn unpaid(worked: Outcome) -> Int { worked.ledger.charges.sum(charge => charge.unpaid) }
+
+fn clashes(worked: Outcome) -> Int {
+  worked.findings
+    .filter(it => it.issue is :asked_twice(_) | :no_days(_, _))
+    .sum(it => it.span.length())
+}

@@ -1,4 +1,7 @@
-import ./fixtures { Sketch, due_date, fixed, plan_with }
+import ./fixtures {
+  Sketch, after, autumn_plan, due_date, fixed, handover_plan, paid_after, paid_from_birth,
+  plan_with, relay_plan,
+}
 import ./periods { Timing }
 
 fn fitted(plan: Plan) -> Timing? { longest_paid(plan, plan.periods[0])?.timing }
@@ -24,6 +27,37 @@ test "fitting stops at the parent's next period, and gives up if nothing is left
   expect fitted(plan_with([
     (:mother, :after_birth(155, 5), 100), (:mother, :after_birth(0, 155), 100),
   ])) is none
+}
+
+test "fitting pushes the followers along, but leaves them their pay and clear of other periods" {
+  var made = relay_plan()
+  expect longest_paid(made, made.periods[1])?.timing == Timing.after_birth(0, 135)
+  made.add_period(:partner, fixed("2028-04-19", "2028-10-31"), 1)
+  expect longest_paid(made, made.periods[1])?.timing == Timing.after_birth(0, 105)
+}
+
+test "fitting can shorten a paid-days period, but leaves it a day" {
+  expect fitted(plan_with([(:mother, :after_birth(0, 5), 100), (:mother, paid_after(1), 100)]))
+    == Timing.after_birth(0, 154)
+  expect fitted(plan_with([
+    (:mother, :after_birth(100, 5), 100), (:mother, paid_from_birth(), 100),
+  ])) == Timing.after_birth(100, 55)
+}
+
+fn suggested(made: Plan, parent: Parent) -> Timing {
+  next_period(made, work_out(made, made.birth()), parent).timing
+}
+
+test "a new period follows the one that ends last, where that's allowed" {
+  expect suggested(relay_plan(), :partner) == after(4, 25)
+  var starved = handover_plan()
+  starved.add_period(:mother, paid_after(3), 100)
+  expect suggested(starved, :mother) == after(3, 20)
+
+  // Leave until the birth can't be followed, and the partner can't start before the birth.
+  expect suggested(autumn_plan([]), :mother) == :after_birth(0, 75)
+  early = plan_with([(:mother, fixed("2027-05-17", "2027-05-21"), 100)])
+  expect suggested(early, :partner) == :after_birth(0, 75)
 }
 
 test "a recovery at part time isn't filled with a second period" {

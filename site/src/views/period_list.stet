@@ -24,7 +24,7 @@ pub view PeriodList(parent: Parent) {
     <ul tabindex="-1">
       for period in @periods { <PeriodRow period={period}/> }
     </ul>
-    <button class="add" on.click={editor.open(next_period(state.planned, parent))}>
+    <button class="add" on.click={editor.open(next_period(state.current, state.planned, parent))}>
       <Icon name={icons.plus}/>"Add a period for {@name}"
     </button>
   </section>
