@@ -94,6 +94,8 @@ pub fn figures(plan: Plan) -> Figures {
   })
 
   prove rows.map(row => row.period) == applied_for(plan)
+  prove places_the_plan(worked.placed, plan)
+  prove lists_the_periods(rows, plan, worked.placed)
   prove every charge in worked.ledger.charges { has_one_row(charge.leave, rows) } by {
     a_charge_has_one_row(plan, worked.placed, rows, charge.leave)
   }

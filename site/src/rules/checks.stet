@@ -1,5 +1,6 @@
 // Finds the overlaps, the gaps and the other things that parents should know before they apply.
 import ./calendar { Span }
+import ./following { have_own_ids }
 import ./leave_days { extent, is_on_leave, period_on }
 import ./ledger { Ledger, charges_each_day_once }
 import ./periods { Placed }
@@ -166,6 +167,19 @@ pub spec fn flags_lost_pay(findings: [Finding], ledger: Ledger) -> Bool {
   }
 }
 
+// A paid-days period that gets no days is flagged where it would have started, and no other is.
+pub spec fn flags_periods_without_days(findings: [Finding], periods: [Placed]) -> Bool {
+  every parent: Parent, id: Int, day: Int {
+    is_flagged(findings, :no_days(parent, id), day) == any period in periods {
+      period.parent == parent
+        and period.id == id
+        and period.kept_back is not none
+        and period.span.end <= period.span.start
+        and period.span.start == day
+    }
+  }
+}
+
 // What README.md says has to be fixed. This goes by the periods, and not by any finding or by
 // `must_be_fixed`.
 pub spec fn breaks_the_scheme(periods: [Placed], terms: Terms, parent: Parent, day: Int) -> Bool {
@@ -190,6 +204,7 @@ pub proof fn only_breaches_must_be_fixed(
 ) {
   require flags_overlaps_and_gaps(findings, periods, terms)
   require flags_why_pay_is_lost(findings, periods, terms, ledger)
+  require flags_periods_without_days(findings, periods)
   require every finding in findings { not finding.span.is_empty() }
   claim (findings.count(it => it.issue.must_be_fixed()) == 0) == keeps_to_the_scheme(periods, terms)
 
@@ -200,14 +215,18 @@ pub proof fn only_breaches_must_be_fixed(
       :asked_twice(parent) | :too_early(parent) | :too_late(parent) => {
         prove breaks_the_scheme(periods, terms, parent, day)
       }
+      :no_days(parent, id) => { prove is_flagged(findings, :no_days(parent, id), day) }
       else => { prove breaks_the_scheme(periods, terms, :mother, day) }
     }
+  } else if periods.first_where(it => it.gets_no_days()) is some(period) {
+    prove is_flagged(findings, :no_days(period.parent, period.id), period.span.start)
   }
 }
 
 pub fn check(periods: [Placed], terms: Terms, ledger: Ledger) -> List<Finding> {
   proved require not terms.recovery.is_empty() and terms.recovery.start == terms.birth
-  proved require charges_each_day_once(ledger, periods)
+  proved require charges_each_day_once(ledger, periods) and have_own_ids(periods)
+  claim flags_periods_without_days(result, periods)
   claim flags_overlaps_and_gaps(result, periods, terms)
   claim flags_why_pay_is_lost(result, periods, terms, ledger)
   claim flags_lost_pay(result, ledger)
@@ -228,13 +247,28 @@ pub fn check(periods: [Placed], terms: Terms, ledger: Ledger) -> List<Finding> {
     goes_unpaid(ledger, parent, day) == (days.has(day) and facts.unpaid.has((parent, day)))
   }
 
-  // What must be fixed comes first, and then the rest, each in the order of their days.
-  (facts.findings() + without_days(periods)).sorted_by(
-    it => (not it.issue.must_be_fixed(), it.span.start)
-  )
+  in_order(facts.findings(), without_days(periods))
+}
+
+// What must be fixed comes first, and then the rest, each in the order of their days.
+fn in_order(runs: [Finding], starved: [Finding]) -> List<Finding> {
+  claim every finding in result { runs.has(finding) or starved.has(finding) }
+  claim every issue: Issue, day: Int {
+    is_flagged(result, issue, day)
+      == (is_flagged(runs, issue, day) or is_flagged(starved, issue, day))
+  }
+
+  (runs + starved).sorted_by(it => (not it.issue.must_be_fixed(), it.span.start))
 }
 
 fn without_days(periods: [Placed]) -> List<Finding> {
+  proved require have_own_ids(periods)
+  claim are_whole_runs(result)
+  claim flags_periods_without_days(result, periods)
+  claim every finding in result {
+    finding.issue is :no_days(_, _) and not finding.span.is_empty()
+  }
+
   periods.filter(it => it.gets_no_days()).map(it => Finding {
     issue: :no_days(it.parent, it.id),
     span: Span { start: it.span.start, end: it.span.start + 1 },
@@ -243,7 +277,10 @@ fn without_days(periods: [Placed]) -> List<Finding> {
 
 fn Facts.findings(self) -> List<Finding> {
   claim are_whole_runs(result)
-  claim every finding in result { not finding.span.is_empty() }
+  claim every finding in result {
+    not finding.span.is_empty() and finding.issue is not :no_days(_, _)
+  }
+
   claim every issue: Issue, day: Int {
     is_flagged(result, issue, day) == (@days.has(day) and @has(issue, day))
   }

@@ -1,4 +1,5 @@
 // Charges each day of leave to the allowances, in the order that the days come.
+import ./balances { Balance, after_paying, balance_of, leave_takes_turns, left_for }
 import ./leave_days { LeaveDay, comes_before, is_on_leave, was_requested }
 import ./periods { Placed }
 import ./scheme { Allowance, Amounts, Parent, Terms, is_open_to }
@@ -73,6 +74,23 @@ pub spec fn pays_earlier_days_first(charges: [Charge], terms: Terms) -> Bool {
   }
 }
 
+// The charge is just what this day takes from `left`.
+pub spec fn is_paid_from(charge: Charge, left: Balance, terms: Terms) -> Bool {
+  (leave, paid) = (charge.leave, charge.paid)
+  after_paying(left, terms, leave.parent, leave.day, leave.share) == Balance {
+    before_birth: left.before_birth - paid.before_birth,
+    mother: left.mother - paid.mother,
+    partner: left.partner - paid.partner,
+    shared: left.shared - paid.shared,
+  }
+}
+
+pub spec fn pays_from_whats_left(charges: [Charge], periods: [Placed], terms: Terms) -> Bool {
+  every charge in charges {
+    is_paid_from(charge, left_for(periods, terms, charge.leave.parent, charge.leave.day), terms)
+  }
+}
+
 pub fn charge_all(periods: [Placed], terms: Terms) -> Ledger {
   proved require has_no_debt(terms.granted)
   claim charges_each_day_once(result, periods)
@@ -81,6 +99,7 @@ pub fn charge_all(periods: [Placed], terms: Terms) -> Ledger {
   claim every charge in result.charges { wastes_nothing(charge, terms, result.left) }
   claim every charge in result.charges { keeps_to_open_allowances(charge, terms) }
   claim pays_earlier_days_first(result.charges, terms)
+  claim pays_from_whats_left(result.charges, periods, terms)
 
   days = leave_days.leave_days(periods)
   var left = terms.granted, charges = List<Charge>()
@@ -96,6 +115,22 @@ pub fn charge_all(periods: [Placed], terms: Terms) -> Ledger {
         == days[..at].count(it => it.parent == parent and it.day == day)
     }
 
+    invariant pays_from_whats_left(charges, periods, terms)
+    invariant balance_of(left)
+      == if at == 0 {
+        balance_of(terms.granted)
+      } else {
+        last = days[at - 1]
+        after_paying(
+          left_for(periods, terms, last.parent, last.day),
+          terms,
+          last.parent,
+          last.day,
+          last.share,
+        )
+      }
+
+    proof leave_takes_turns(periods, terms, days, at)
     charges.push(charge_day(edit left, leave, terms))
   }
 
@@ -104,7 +139,7 @@ pub fn charge_all(periods: [Placed], terms: Terms) -> Ledger {
 
 pub fn charge_day(edit left: Amounts, leave: LeaveDay, terms: Terms) -> Charge {
   proved require has_no_debt(left)
-  claim result.leave == leave
+  claim result.leave == leave and is_paid_from(result, balance_of(old left), terms)
   claim wastes_nothing(result, terms, left) and keeps_to_open_allowances(result, terms)
   claim every allowance: Allowance {
     left.of(allowance) + result.paid.of(allowance) == (old left).of(allowance)

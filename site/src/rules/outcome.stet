@@ -4,10 +4,12 @@ import ./calendar { Span }
 import ./checks {
   Finding, check, flags_every_break, flags_lost_pay, flags_overlaps_and_gaps, flags_why_pay_is_lost,
 }
+import ./following { followers_keep_their_wait }
 import ./ledger {
   Ledger, balances, charge_all, charges_each_day_once, keeps_to_open_allowances,
-  pays_earlier_days_first, spares_the_other_parent, wastes_nothing,
+  pays_earlier_days_first, pays_from_whats_left, spares_the_other_parent, wastes_nothing,
 }
+import ./paid_days { are_paid_in_full, keeps_the_requests, last_just_while_paid }
 import ./periods { Placed, span_in }
 import ./plan { Plan }
 import ./scheme { Terms }
@@ -31,6 +33,11 @@ pub fn work_out(plan: Plan, born: Date) -> Outcome {
   claim result.born == born
   claim result.terms == scheme.terms(plan.rate, plan.due, born)
   claim result.placed == plan.place(born)
+  claim keeps_the_requests(plan.periods.map(period => period.place(plan.due, born)), result.placed)
+  claim followers_keep_their_wait(result.placed)
+  claim last_just_while_paid(result.placed, result.terms)
+  claim pays_from_whats_left(result.ledger.charges, result.placed, result.terms)
+  claim are_paid_in_full(result.ledger.charges, result.placed)
   claim charges_each_day_once(result.ledger, result.placed)
   claim every charge in result.ledger.charges { spares_the_other_parent(charge) }
   claim every charge in result.ledger.charges { keeps_to_open_allowances(charge, result.terms) }
@@ -41,12 +48,14 @@ pub fn work_out(plan: Plan, born: Date) -> Outcome {
   claim pays_earlier_days_first(result.ledger.charges, result.terms)
   claim flags_overlaps_and_gaps(result.findings, result.placed, result.terms)
   claim flags_why_pay_is_lost(result.findings, result.placed, result.terms, result.ledger)
+  claim checks.flags_periods_without_days(result.findings, result.placed)
   claim flags_every_break(result.findings, result.placed, result.terms)
   claim every finding in result.findings { not finding.span.is_empty() }
 
   terms = scheme.terms(plan.rate, plan.due, born)
   placed = plan.place(born)
   ledger = charge_all(placed, terms)
+  proof paid_days.paid_days_are_paid(ledger.charges, placed, terms)
   findings = check(placed, terms, ledger)
   proof checks.only_breaches_must_be_fixed(findings, placed, terms, ledger)
   Outcome { born, terms, placed, ledger, findings }

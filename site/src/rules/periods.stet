@@ -99,8 +99,28 @@ pub fn Period.new(id: Int, parent: Parent, timing: Timing, share: Share) -> Peri
 
 pub fn Period.follows(self, id: Int) -> Bool { @timing.link()?.leader == id }
 
+// `now` starts as `removed` did, and is otherwise the period that `was` was. Only the end of 2099
+// can cut its length short.
+pub spec fn takes_over(was: Period, removed: Period, now: Period) -> Bool {
+  now.id == was.id
+    and now.parent == was.parent
+    and now.share == was.share
+    and now.timing.start() == removed.timing.start()
+    and now.timing.kept_back() == was.timing.kept_back()
+    and if was.timing is :after_period(_, length) {
+      match now.timing {
+        :after_birth(_, kept) | :after_period(_, kept) => kept == length
+        :fixed(first, last) =>
+          Span.between(first, last).end == min(weekday_from(first) + length, plan_days.end)
+        :until_birth(_) | :while_paid(_, _) => false
+      }
+    }
+}
+
 // What becomes of this period when another is removed. If it followed that, it takes its start.
 pub fn Period.without(self, removed: Period) -> Period {
+  claim if @follows(removed.id) { takes_over(self, removed, result) } else { result == self }
+
   if not @follows(removed.id) { return self }
   start = removed.timing.start() else panic("leave until the birth has no followers")
   match @timing {
@@ -281,7 +301,7 @@ pub spec fn has_room(timing: Timing, start: Int, end: Int, due: Date, born: Date
     :after_birth(_, _) | :after_period(_, _) =>
       0 <= start - weekday_from(born) <= 785 and 1 <= end - start <= 785
     :fixed(_, _) => plan_days.start <= start and end <= plan_days.end and 1 <= end - start <= 785
-    :while_paid(:fixed(_), _) => plan_days.has(start)
+    :while_paid(:fixed(_), _) => plan_days.start <= start < plan_days.end
     :while_paid(_, _) => 0 <= start - weekday_from(born) <= 785
   }
 }

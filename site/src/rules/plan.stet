@@ -3,9 +3,9 @@
 import json { Json }
 import time { Date }
 import ./calendar { PlanDate, Span, add_days, first_plan_date, last_plan_date }
-import ./following { are_linked, has_its_leader, line_up }
-import ./paid_days { end_paid_periods }
-import ./periods { Period, Placed, Timing, may_ask_for, span_in }
+import ./following { are_linked, followers_keep_their_wait, has_its_leader, have_own_ids, line_up }
+import ./paid_days { end_paid_periods, keeps_the_requests, last_just_while_paid }
+import ./periods { Period, Placed, Timing, may_ask_for, span_in, takes_over }
 import ./scheme { Parent, Rate, Share }
 
 // A birth can be from the end of week 22 of a pregnancy to the end of week 43.
@@ -91,11 +91,6 @@ pub fn Plan.set_dates(edit self, due: PlanDate, born: PlanDate?) {
   claim if is_near { @due == due and @born == born } else { identical(self, old self) }
   claim identical(self, Plan { ..old self, due: @due, born: @born })
 
-  // A period on fixed dates still falls on the same days.
-  claim every period in @periods {
-    if period.timing is :fixed(_, _) { @span_of(period.id) == (old self).span_of(period.id) }
-  }
-
   if born is some(date) and not is_possible_birth(due, date) { return }
   (@due, @born) = (due, born)
 }
@@ -109,6 +104,10 @@ pub fn Plan.period(self, id: Int) -> Period? {
 
 // Where the periods fall if the baby is born on this date, in the order of `periods`.
 pub fn Plan.place(self, born: Date) -> List<Placed> {
+  claim keeps_the_requests(@periods.map(period => period.place(@due, born)), result)
+  claim have_own_ids(result) and followers_keep_their_wait(result)
+  claim last_just_while_paid(result, scheme.terms(@rate, @due, born))
+
   var placed = @periods.map(period => period.place(@due, born))
   line_up(edit placed)
   end_paid_periods(edit placed, scheme.terms(@rate, @due, born))
@@ -116,6 +115,20 @@ pub fn Plan.place(self, born: Date) -> List<Placed> {
 }
 
 pub fn Plan.placed(self) -> List<Placed> { @place(@birth()) }
+
+// Whatever the due date, the birth and the other periods are, fixed dates stay put.
+pub proof fn fixed_dates_stay_put(plan: Plan, at: Int, born: Date) {
+  require 0 <= at < plan.periods.size and plan.place(born) returns _
+
+  spec span = span_in(plan.place(born), plan.periods[at].id)
+  claim match plan.periods[at].timing {
+    :fixed(first, last) => span == Span.between(first, last)
+    :while_paid(:fixed(first), _) => span.start == calendar.weekday_from(first)
+    else => true
+  }
+
+  prove span == plan.place(born)[at].span
+}
 
 // This places every period, so to look up several, use `span_in` or an Outcome.
 pub fn Plan.span_of(self, id: Int) -> Span { span_in(@placed(), id) }
@@ -168,6 +181,7 @@ pub fn Plan.add_period(edit self, parent: Parent, timing: Timing, share: Share) 
 
   id = @next_id
   @periods.push(Period(id, parent, timing, share))
+  proof following.adding_makes_no_loop(old @periods, Period(id, parent, timing, share), @periods)
   @next_id += 1
   id
 }
@@ -225,9 +239,18 @@ pub fn Plan.span_with(self, period: Period) -> Span {
 pub fn Plan.remove_period(edit self, id: Int) {
   claim every period in @periods { period.id != id }
   claim identical(self, Plan { ..old self, periods: @periods })
+  spec others = (old @periods).filter(it => it.id != id)
+  claim @periods.size == others.size and every at in 0..others.size {
+    if others[at].follows(id) and (old self).period(id) is some(leader) {
+      takes_over(others[at], leader, @periods[at])
+    } else {
+      @periods[at] == others[at]
+    }
+  }
 
   removed = copy @period(id) else return
   @periods = @periods.filter(it => it.id != id).map(it => it.without(removed))
+  proof following.removing_makes_no_loop(old @periods, removed, @periods)
 }
 
 // Reads a saved plan or a link's. One that was written by hand can be near the end of its ids,

@@ -61,7 +61,8 @@ fn describe(was: Span, now: Span) -> Text {
     :stays => "Stays put"
     :moves(days) => "Moves {how_much_later(days)}"
     :resizes(days) => "Gets {how_much_longer(days)}"
-    :moves_and_resizes(start, length) => "Starts {how_much_later(start)} and is {how_much_longer(length)}"
+    :moves_and_resizes(start, length) =>
+      "Starts {how_much_later(start)} and is {how_much_longer(length)}"
     :drops_out => "Drops out"
   }
 }

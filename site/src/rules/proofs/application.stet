@@ -23,7 +23,12 @@ proof fn an_id_occurs_once(periods: [Period], id: Int) {
 spec fn places_the_plan(placed: [Placed], plan: Plan) -> Bool {
   placed.size == plan.periods.size and every at in 0..placed.size {
     (period, found) = (plan.periods[at], placed[at])
-    found.id == period.id and found.parent == period.parent and found.share == period.share
+    found.id == period.id
+      and found.parent == period.parent
+      and found.share == period.share
+      and if period.timing is :until_birth(0) and plan.born is none {
+        found.span.start == found.span.end
+      }
   }
 }
 
@@ -158,9 +163,10 @@ proof fn a_listed_period_costs_all_its_days(plan: Plan, worked: Outcome, rows: [
   claim costs_its_days_times_its_share(row)
 
   prove rows.map(it => it.period).has(row.period)
-  prove plan.periods.has(row.period) and row.span.start <= row.span.end
+  prove plan.periods.has(row.period)
 
   if plan.periods.find(row.period) is some(at) {
+    prove row.span == worked.placed[at].span and row.span.start <= row.span.end
     a_lone_period_costs_all_its_days(worked, worked.placed[at], row)
   }
 }
