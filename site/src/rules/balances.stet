@@ -96,11 +96,6 @@ pub spec fn left_for(periods: [Placed], terms: Terms, parent: Parent, day: Int) 
   at_turn(left_on(periods, terms, day), periods, terms, parent, day)
 }
 
-pub proof fn a_day_passes(periods: [Placed], terms: Terms, day: Int) {
-  claim left_on(periods, terms, day + 1)
-    == after_turn(left_for(periods, terms, :partner, day), periods, terms, :partner, day)
-}
-
 pub proof fn days_without_leave_cost_nothing(
   periods: [Placed],
   terms: Terms,
@@ -117,7 +112,6 @@ pub proof fn days_without_leave_cost_nothing(
 
   if start < end {
     days_without_leave_cost_nothing(periods, terms, start, end - 1)
-    a_day_passes(periods, terms, end - 1)
   }
 }
 
@@ -155,12 +149,9 @@ pub proof fn leave_takes_turns(periods: [Placed], terms: Terms, days: [LeaveDay]
     prove next.parent == :mother or not is_on_leave(periods, :mother, next.day)
   } else {
     last = days[at - 1]
-    prove was_requested(periods, last)
-    prove share_asked(periods, last.parent, last.day) == last.share
     if last.day < next.day {
       prove last.parent == :partner or not is_on_leave(periods, :partner, last.day)
       prove next.parent == :mother or not is_on_leave(periods, :mother, next.day)
-      a_day_passes(periods, terms, last.day)
       days_without_leave_cost_nothing(periods, terms, last.day + 1, next.day)
     }
   }

@@ -32,15 +32,6 @@ fn looped(periods: [Period]) -> List<Period> {
 
   var rest: List<Period> = periods
   loop {
-    invariant every period in rest { periods.has(period) }
-    invariant every ids: List<Int> {
-      if is_knot(periods, ids) and periods.all(it => has_its_leader(it.timing, periods)) {
-        every period in periods {
-          if ids.has(period.id) { rest.has(period) }
-        }
-      }
-    }
-
     if rest.all(it => follows_one_of(it, rest)) { return rest }
     rest = rest.filter(it => follows_one_of(it, rest))
   }
@@ -179,18 +170,8 @@ pub fn line_up(edit placed: List<Placed>) {
   }
 
   loop {
-    invariant only_followers_move(old placed, placed)
-    invariant every day: Int {
-      if is_in_place_through(old placed, day) { only_later_periods_move(old placed, placed, day) }
-    }
-
     var has_moved = false
     for at in 0..placed.size {
-      invariant only_followers_move(old placed, placed)
-      invariant every day: Int {
-        if is_in_place_through(old placed, day) { only_later_periods_move(old placed, placed, day) }
-      }
-
       invariant has_moved or every done in 0..at { keeps_its_wait(placed[done], placed) }
 
       link = placed[at].link else continue

@@ -1,8 +1,8 @@
 // Finds where the periods that last as long as the paid days end. They start out at their longest,
 // and are cut short on a walk through the days that charges each as the ledger will.
 import ./balances {
-  Balance, a_day_passes, after_turn, at_turn, balance_of, days_without_leave_cost_nothing, left_for,
-  left_on, share_asked,
+  Balance, after_turn, at_turn, balance_of, days_without_leave_cost_nothing, left_for, left_on,
+  share_asked,
 }
 import ./calendar { Span }
 import ./following { followers_keep_their_wait, have_own_ids, is_same_request, line_up }
@@ -89,10 +89,6 @@ pub proof fn paid_days_are_paid(charges: [Charge], placed: [Placed], terms: Term
   require pays_from_whats_left(charges, placed, terms)
   require every charge in charges { was_requested(placed, charge.leave) }
   claim are_paid_in_full(charges, placed)
-
-  prove every charge in charges { are_paid_in_full([charge], placed) } by {
-    prove is_settled(placed, charge.leave.day, left_on(placed, terms, charge.leave.day), terms)
-  }
 }
 
 // Only followers have moved, and only paid-days periods have got shorter.
@@ -124,13 +120,13 @@ pub fn end_paid_periods(edit placed: List<Placed>, terms: Terms) {
   while placed.any(it => it.lasts_while_paid() and today.day < it.span.end) {
     invariant is_sound(placed) and keeps_the_requests(old placed, placed)
     invariant today.terms == terms and balance_of(today.left) == left_on(placed, terms, today.day)
-    invariant are_uncut_from(placed, today.day)
-    invariant is_settled_before(placed, terms, today.day)
+
+    // The days that have been walked are right, and no end after them has been touched.
+    invariant is_settled_before(placed, terms, today.day) and are_uncut_from(placed, today.day)
 
     spec before = placed
     today.settle(edit placed)
     proof the_past_stands(before, placed, terms, today.day)
-    proof a_day_passes(placed, terms, today.day)
     left = today.charge(placed, :partner, today.left_for(placed, :partner))
     today = Today { day: today.day + 1, left, terms }
   }
@@ -145,8 +141,7 @@ fn Today.settle(self, edit placed: List<Placed>) {
   claim is_settled(placed, @day, balance_of(@left), @terms)
 
   loop {
-    invariant is_sound(placed) and keeps_the_requests(old placed, placed)
-    invariant agree_before(old placed, placed, @day) and are_uncut_after(placed, @day)
+    // Each period that's been ended today still has its reason.
     invariant @has_reasons(placed)
 
     at = @next_to_end(placed, :mother) else @next_to_end(placed, :partner) else return

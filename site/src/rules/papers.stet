@@ -84,9 +84,14 @@ pub fn notices(plan: Plan) -> List<Notice> {
   claim every notice in result { has_just_its_parents_leave(notice, plan) }
 
   (mothers, partners) = (notices_from(plan, :mother), notices_from(plan, :partner))
-  prove (mothers + partners).filter(it => it.parent == :mother) == mothers
-  prove (mothers + partners).filter(it => it.parent == :partner) == partners
+  proof notices_part_by_parent(mothers, partners)
   mothers + partners
+}
+
+proof fn notices_part_by_parent(mothers: [Notice], partners: [Notice]) {
+  require mothers.all(it => it.parent == :mother) and partners.all(it => it.parent == :partner)
+  claim (mothers + partners).filter(it => it.parent == :mother) == mothers
+  claim (mothers + partners).filter(it => it.parent == :partner) == partners
 }
 
 fn notices_from(plan: Plan, parent: Parent) -> List<Notice> {

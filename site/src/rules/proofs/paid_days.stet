@@ -89,15 +89,6 @@ proof fn a_past_day_stands(
   require agree_before(was, now, today) and day < today
   require is_settled(was, day, morning, terms)
   claim is_settled(now, day, morning, terms)
-
-  the_share_stands(was, now, :mother, day)
-  prove every at in 0..now.size {
-    now[at].kept_back is none or is_right_on(now[at], day, now, morning, terms)
-  } by {
-    prove was[at].kept_back is none or is_right_on(was[at], day, was, morning, terms)
-    prove is_taken(now[at], day, now) == is_taken(was[at], day, was)
-    prove is_close_call(now[at], day, now) == is_close_call(was[at], day, was)
-  }
 }
 
 // What's done on one day changes nothing on those before it.
@@ -110,7 +101,6 @@ proof fn the_past_stands(was: [Placed], now: [Placed], terms: Terms, today: Int)
   prove every day: Int {
     if day < today { is_settled(now, day, left_on(now, terms, day), terms) }
   } by {
-    the_balance_stands(was, now, terms, today, day)
     a_past_day_stands(was, now, left_on(was, terms, day), terms, today, day)
   }
 }
@@ -175,49 +165,18 @@ spec fn Today.rightly_ends(self, was: [Placed], now: [Placed], ended: Int) -> Bo
     and (was[ended].parent == :mother or @can_all_go_on(was, :mother))
 }
 
-// If the period that one gave way to is ended too, it gave way to a third.
-proof fn a_rival_remains(today: Today, was: [Placed], now: [Placed], ended: Int, at: Int) {
-  require today.rightly_ends(was, now, ended) and 0 <= at < was.size
-  require (at == ended or not has_day(was[at], today.day)) and today.must_give_way(was, was[at])
-  require was[at].parent == :mother
-    or share_asked(now, :mother, today.day) == share_asked(was, :mother, today.day)
-  claim today.must_give_way(now, now[at])
-
-  prove every other in 0..was.size {
-    if was[other].parent == was[at].parent {
-      today.can_pay(now, now[other]) == today.can_pay(was, was[other])
-    }
-  }
-
-  prove every other in 0..was.size {
-    if other != ended and has_day(was[other], today.day) { now[other] == was[other] }
-  }
-}
-
 // With no follower of hers starting, an end of the partner's leaves the mother's day as it was.
 proof fn the_mothers_day_stands(today: Today, was: [Placed], now: [Placed], ended: Int) {
   require today.rightly_ends(was, now, ended) and was[ended].parent == :partner
   require not mother_takes_over(now, today.day)
   claim share_asked(now, :mother, today.day) == share_asked(was, :mother, today.day)
   claim today.can_all_go_on(now, :mother)
-
-  prove every at in 0..was.size {
-    was[at].parent != :mother or has_day(was[at], today.day) == has_day(now[at], today.day)
-  }
-
-  the_share_stands(was, now, :mother, today.day)
 }
 
 // Whatever the end starts, it leaves no more for the partner, and takes no day from another.
 proof fn an_end_keeps_its_reason(today: Today, was: [Placed], now: [Placed], ended: Int) {
   require today.rightly_ends(was, now, ended) and was[ended].parent == :partner
   claim not today.can_pay(now, now[ended]) or is_taken(now[ended], today.day, now)
-
-  prove every other in 0..was.size {
-    if other != ended and has_day(was[other], today.day) { now[other] == was[other] }
-  }
-
-  prove share_asked(now, :mother, today.day) >= share_asked(was, :mother, today.day)
 }
 
 proof fn a_reason_outlasts_an_end(today: Today, was: [Placed], now: [Placed], ended: Int, at: Int) {
@@ -227,17 +186,10 @@ proof fn a_reason_outlasts_an_end(today: Today, was: [Placed], now: [Placed], en
 
   prove not mother_takes_over(was, today.day) or mother_takes_over(now, today.day)
 
-  if was[at].parent == :mother {
-    a_rival_remains(today, was, now, ended, at)
-  } else if not mother_takes_over(now, today.day) {
-    prove was[ended].parent == :partner
+  if was[at].parent == :partner and not mother_takes_over(now, today.day) {
     the_mothers_day_stands(today, was, now, ended)
-    a_rival_remains(today, was, now, ended, at)
-  } else if at == ended {
+  } else if was[at].parent == :partner and at == ended {
     an_end_keeps_its_reason(today, was, now, ended)
-  } else {
-    prove now[ended].id != now[at].id and now[ended].span.end == today.day
-    prove is_close_call(now[at], today.day, now)
   }
 }
 
@@ -253,7 +205,6 @@ proof fn reasons_outlast_an_end(today: Today, was: [Placed], now: [Placed], ende
       today.has_reason(now, now[at])
     }
   } by {
-    prove at == ended or now[at] == was[at]
     a_reason_outlasts_an_end(today, was, now, ended, at)
   }
 }
