@@ -130,17 +130,21 @@ pub fn Period.without(self, removed: Period) -> Period {
   }
 }
 
-// The same period, for a plan whose ids have all been changed.
-pub fn Period.renumbered(self, id: Int, new_id: fn(Int) -> Int) -> Period {
+// The same period under a new id, in a plan where those that had `old_ids` are now 1, 2, 3 and so on.
+pub fn Period.renumbered(self, id: Int, old_ids: [Int]) -> Period {
   timing: Timing = match @timing {
-    :after_period(link, length) =>
-      :after_period(Link { ..link, leader: new_id(link.leader) }, length)
+    :after_period(link, length) => :after_period(link.renumbered(old_ids), length)
     :while_paid(:after_period(link), kept_back) =>
-      :while_paid(:after_period(Link { ..link, leader: new_id(link.leader) }), kept_back)
+      :while_paid(:after_period(link.renumbered(old_ids)), kept_back)
     else => @timing
   }
 
   Period { ..self, id, timing }
+}
+
+fn Link.renumbered(self, old_ids: [Int]) -> Link {
+  at = old_ids.find(@leader) else panic("no period in a plan follows nothing")
+  Link { ..self, leader: at + 1 }
 }
 
 // A period with the days that it falls on.

@@ -260,16 +260,10 @@ pub fn read_plan(text: Str) -> Plan? {
 
   saved = try json.try_decode<Plan>(text)
   if saved.next_id <= i32.max_value() { return saved }
-  periods = List.filled_by(
-    saved.periods.size,
-    at => saved.periods[at].renumbered(at + 1, id => saved.position(id) + 1),
-  )
+  old_ids = saved.periods.map(it => it.id)
+  periods = List.filled_by(old_ids.size, at => saved.periods[at].renumbered(at + 1, old_ids))
   if not are_linked(periods) { panic("new numbers don't change which period follows which") }
   Plan { ..saved, periods, next_id: periods.size + 1 }
-}
-
-fn Plan.position(self, id: Int) -> Int {
-  @periods.find_where(it => it.id == id) else panic("no period in a plan follows nothing")
 }
 
 // The family that a first visit shows. It has periods until the birth, tied to it and fixed.
