@@ -130,7 +130,8 @@ pub fn Period.without(self, removed: Period) -> Period {
   }
 }
 
-// The same period under a new id, in a plan where those that had `old_ids` are now 1, 2, 3 and so on.
+// The same period under a new id, in a plan where those that had `old_ids` are now 1, 2, 3 and so
+// on.
 pub fn Period.renumbered(self, id: Int, old_ids: [Int]) -> Period {
   timing: Timing = match @timing {
     :after_period(link, length) => :after_period(link.renumbered(old_ids), length)
