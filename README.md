@@ -9,6 +9,11 @@ It uses **a sample scheme**, which is modeled on Norway's but isn't the law. The
     stet test           # tests the rules and the page
     stet release        # writes the site to site/dist
 
+## Open questions
+
+- **Is a wait's gap new when a paid-days period moves it?** Step 3 knows a gap that stays put or moves with the birth. After a part-time paid-days period, a gap can move by some other amount, and then it's "Caused by this date".
+- **Should a period stay ended if its end frees the very day that it lacked?** Say that the pool can't pay both parents on a day, so the partner's period ends, and a smaller period of the mother's follows it and ends her larger one. Now the day could have been paid, but only because the partner stopped. The page keeps that period ended.
+
 ## Using it
 
 A first visit shows an example family to play with. **Start your own** clears it. Once anything has been changed, that asks first, and so does opening a link.
@@ -24,8 +29,8 @@ The family's details are saved as they're typed, and each visit to a field is on
 
 ### Limits
 
-- A saved plan or a link with one bad period is refused whole, and nothing on the page gets the rest back.
-- A plan's size has no limit. Step 3 works out 148 dates of birth at once, so it's slow for very many periods, or for dates that are decades apart. With 150 periods, or a due date that's 70 years from a fixed period, it can stall for many seconds.
+- A saved plan or a link with one bad period is refused whole, and nothing on the page gets the rest back. A release from before followers and paid-days periods refuses a plan that has them.
+- A plan's size has no limit. Step 3 works out 148 dates of birth at once, so it's slow for very many periods, or for dates that are decades apart. A dozen periods take a fraction of a second. With 150 periods, or a due date that's 70 years from a fixed period, it can stall for many seconds.
 
 ## The sample scheme
 
@@ -52,16 +57,17 @@ The brief leaves the scheme open, so those numbers and these rules are this page
 
 ### Periods that follow each other
 
-- A **follower** starts on the weekday after the last day of another period, of either parent's, plus a wait of 0 to 785 weekdays. Dragging it changes the wait.
+- A **follower** starts on the weekday after the last day of another period, of either parent's, plus a wait of 0 to 785 weekdays. Dragging it changes the wait. The timeline draws an arrow to it, and the form lists the other periods that a change would move.
 - Leave until the birth can't be followed, and no period can follow itself, even through others. So a period that has followers can't become leave until the birth.
 - When a period is removed, each one that followed it takes over its start, and keeps its own length or paid-days ending. If that would put a fixed last day after 2099, it ends on 31 Dec 2099.
+- **Fit to the paid days left** pushes a period's followers along, and may shorten paid-days periods, but stops before that would cost pay, make a parent's periods overlap, or leave a period with no days.
 - **Add a period** suggests following the period that ends last, unless that's leave until the birth, or ends before this parent may start. Then it suggests one that's tied to the birth. A mother's first period is still suggested as leave until the birth.
 
 ### Periods that last as long as the paid days
 
 - Any period but leave until the birth can be a **paid-days period**, which keeps back from 0 to 999 shared days. It can't be stretched. It ends for good before the first weekday on which its whole share can't be paid without it taking the pool below what it keeps back, or another of that parent's periods has a day, or it would pass 785 weekdays. Nothing else is saved for later periods.
-- One that gets no days is something to fix, and is left out of the papers. Its followers count from where it would have started.
-- **Ties.** If two of one parent's paid-days periods could both have a day, the one that starts later gets it, or on the same start, the one that was added first. But a period never gives way if its own follower would then keep the other from that day.
+- One that gets no days is something to fix, and is left out of the papers. Its followers count from where it would have started. In step 3 that's "Already in your plan" if the plan leaves the same period with none.
+- **Ties.** If two of one parent's paid-days periods could both have a day, the one that starts later gets it, or on the same start, the one that was added first. But a period doesn't give way if a follower of its own would start at once and keep the other from that day.
 - Until the birth is entered, the papers mark a paid-days period, and all that follow from it, "May change with the birth". Any other follower is marked as the period that it follows is.
 
 ## What's proved
@@ -74,10 +80,17 @@ These hold for every plan and every date of birth.
 - The allowances have the sizes in the table, and pay only for the days that it gives them. Nothing pays for leave that's too early or too late. The 3, 6, 7 and 12 weeks and the third birthday fall on the right dates.
 - Nobody goes unpaid while an allowance could pay, or takes from the pool while days of their own could. No day goes without so that a later one can be paid, and the mother is first on the same day.
 
+**Followers and paid days** (`work_out`, following.stet and paid_days.stet)
+- **A follower starts just its wait after the period that it follows,** or after where that would have started, if it has no days. It keeps any length that it was given.
+- **No edit leaves a follower following nothing,** leave until the birth or itself. Adding and removing are proved to keep to that. Changing a period and renumbering are checked on every call.
+- **A paid-days period has no unpaid part.** On each of its days, no other period of that parent's has the day, and its share fits in the parent's own days and what the pool has above what it keeps back. It has 785 weekdays at most.
+- **It stops only for one of the three reasons,** judged by the final dates and charges. That leaves out one kind of day: the partner's period ends, another paid-days period ends too, and a follower of the mother's starts. Stopping on such a day is only tested (see the open questions).
+- A paid-days period is flagged as having no days just when it has none.
+
 **Dates and checks** (`work_out`, periods.stet and changes.stet)
-- **Periods tied to the birth move with it** and keep their length, leave until the birth ends at it, and **fixed dates stay put.** A period between two dates has just the weekdays that fall in it.
+- **Periods tied to the birth move with it** and keep any length that they were given, leave until the birth ends at it, and **fixed dates stay put,** as does the fixed first day of a paid-days period. A period between two dates has just the weekdays that fall in it.
 - **Every period is checked again** for the date given. Each thing to fix and each warning is flagged as what it is, on just the days that have it, and every unpaid day is flagged. From the start of the mother's leave, or from the birth, to the last day of leave, every day on which neither parent is away is flagged, as long as the scheme allows leave on it.
-- Another date of birth is judged to need fixing just when the plan would have something to fix, and a period is said to stay put just when its days are the same. A date that's judged to bring no new warnings leaves neither parent with more unpaid leave, and has no more days of any kind of gap or overlap.
+- Another date of birth is judged to need fixing just when the plan would have something to fix, and a period is said to stay put just when its days are the same. Otherwise, if it has days, the changes that are given for its start and its length are the real ones. A date that's judged to bring no new warnings leaves neither parent with more unpaid leave, and has no more days of any kind of gap or overlap.
 - A gap or an overlap that the plan has on every one of its days is never blamed on the date that's tried.
 
 **The papers** (application.stet and papers.stet)
@@ -91,8 +104,8 @@ These hold for every plan and every date of birth.
 - **The papers are held back just when** the date of birth is later than today, a name is blank, a parent who takes leave has a job with no employer, or there's something to fix. Warnings never hold them back. So papers that are ready never have a birth that's still to come.
 
 **Editing** (periods.stet and plan.stet)
-- Moving or stretching a period keeps its parent, share and kind. Moving keeps its length, or its end if it runs until the birth, and stretching keeps its start. Each goes as far as it's asked to if there's room, and never farther. Leave until the birth can't be stretched.
-- Adding, changing or removing a period does just that, and leaves the other periods and the family's details alone.
+- Moving or stretching a period keeps its parent, share and kind. Moving keeps any length that it was given, or its end if it runs until the birth, and stretching keeps its start. A follower goes on following the same period. Each goes as far as it's asked to if there's room, and never farther. Leave until the birth and paid-days periods can't be stretched.
+- Adding, changing or removing a period does just that, and leaves what was entered for the other periods and the family alone. The exception is a removed period's followers, which take over its start and keep their length or ending.
 - What's entered in the form takes the place of the very period that it was opened on, and no other. If another tab has changed or removed that, it's added. That the form goes by this rule is only tested.
 - Entering the due date or the birth changes nothing else in the plan, and fixed periods keep their days. The dates are refused just when they're too far apart.
 - No code in the page, including the form, can make a period that's outside the limits above.
@@ -101,15 +114,16 @@ These hold for every plan and every date of birth.
 
 - Like all claims in Stet, they're about calls that return, so they don't rule out a panic.
 - They end at the values that the views are given. None says what's drawn, how a date or an amount is worded, or which rule a button calls.
-- They share a few short definitions with the code, so read those as part of them: the methods of `Span`, `Placed.covers`, `Timing.span`, which says where a period falls, `may_ask_for`, which has a period's limits, `Issue.is_gap_or_overlap`, and `days_with`, which counts the days of one kind of warning. Tests check those.
+- They share a few short definitions with the code, so read those as part of them: the methods of `Span`, `Placed.covers`, `Timing.span`, which says where a period falls by itself, `Timing.start`, `link` and `kept_back`, `are_linked`, which says who may follow whom, `may_ask_for`, which has a period's limits, `Issue.is_gap_or_overlap`, and `days_with`, which counts the days of one kind of warning. Tests check those.
 
 ## What's checked at run time
 
-A saved plan or a link is checked as it's read. It needs periods within their limits, shares from 1% to 100%, an id of its own for each period, and a birth that's near the due date. One that fails is refused whole, and the page says so. One that has run out of ids has its periods numbered afresh. A link then changes nothing. A saved plan gives way to the example, and at the next save its text is copied to the browser's key `plan.unread`.
+A saved plan or a link is checked as it's read. It needs periods within their limits, shares from 1% to 100%, an id of its own for each period, followers that follow what they may, and a birth that's near the due date. One that fails is refused whole, and the page says so. One that has run out of ids has its periods numbered afresh. A link then changes nothing. A saved plan gives way to the example, and at the next save its text is copied to the browser's key `plan.unread`.
 
 ## What's only tested
 
 - That a tied period starts and lasts as it was typed, and how the flagged days are grouped, ordered and counted. The charges and flags of generated plans are also compared with a slow model that walks through real dates, from before leave opens until after the third birthday (outcome.tests).
+- Which period wins a tie, and how the papers mark each period. The slow model also checks the start, the last day and the reason to stop of generated followers and paid-days periods.
 - That the form, a saved plan and a link accept what's valid, and that a plan reads back as it was saved.
 - That a gap or an overlap on new days is blamed on the date that's tried, that one that moves with the birth isn't, and the runs of dates on the slider.
 - That today's date is the device's own, and that the plan and the papers' figures stay the same as the days pass.
@@ -118,8 +132,8 @@ A saved plan or a link is checked as it's read. It needs periods within their li
 
 ## The code
 
-- site/src/rules has the rules, with no vars or views. Read calendar, scheme, periods, leave_days, ledger, checks and outcome, and then papers and application. The application's lemmas are in rules/proofs.
+- site/src/rules has the rules, with no vars or views. Read calendar, scheme, periods, following, leave_days, ledger, paid_days, checks and outcome, and then papers and application. balances only has definitions for claims, and the longer lemmas are in rules/proofs.
 - site/src has the saved state, the wording, the form's draft and the timeline's geometry.
 - site/src/views has the views, with their styles and their page tests.
 
-The page uses Stet's look, icons, tabs, dialogs, toasts, tooltips and shortcuts, extra/data_table for every table, extra/undo, and the dragging helper from extra/sortable. It leaves out that package's lists, since periods are ordered by their dates. It also leaves out extra/zoomable, since the timeline always fits the window and a drag there moves a period.
+The page uses Stet's look, icons, tabs, dialogs, toasts, tooltips and shortcuts, extra/data_table for every table, extra/undo, and the dragging helper from extra/sortable. It leaves out that package's lists, since periods are ordered by their dates. It also leaves out extra/zoomable, since the timeline always fits the window and a drag there moves a period. The period to follow is chosen in a plain select and not a combobox, since there are only a few.
