@@ -236,3 +236,13 @@ test "a date is only blamed for a period with no days if the plan gives it some"
   expect tab.texts(css(".must-fix strong")).first() == "No days are left for this period"
   expect tab.texts(css(".must-fix .novelty")) == [novelty]
 }
+
+test "the slider stays still as the heading grows, even beside a long legend" {
+  tab = open_plan(handover_plan())
+  tab.resize(1280, 800)
+  tab.click("If the baby is early")
+  tab.click("1 week late")
+  top = tab.bounding_box(css(".slider")).y
+  tab.type("Days from the due date", "-75")
+  expect tab.bounding_box(css(".slider")).y == top
+}
