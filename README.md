@@ -11,15 +11,14 @@ It uses **a sample scheme**, which is modeled on Norway's but isn't the law. The
 
 ## Open questions
 
-- **Is a wait's gap new when a paid-days period moves it?** Step 3 knows a gap that stays put or moves with the birth. After a part-time paid-days period, a gap can move by some other amount, and then it's "Caused by this date".
-- **Should a period stay ended if its end frees the very day that it lacked?** Say that the pool can't pay both parents on a day, so the partner's period ends, and a smaller period of the mother's follows it and ends her larger one. Now the day could have been paid, but only because the partner stopped. The page keeps that period ended.
+- **Should the papers list a period that has no days by the due date, but could get some?** A latest last day can leave a period with none, which is nothing to fix, and yet an early baby would bring it back. Papers that are ready have to tell each employer of every period that could still keep a parent from work. So the page lists it until the birth is entered, and gives that parent a notice even if it's their only leave.
 
 ## Using it
 
 A first visit shows an example family to play with. **Start your own** clears it. Once anything has been changed, that asks first, and so does opening a link.
 
 1. **Your family.** Give the due date, your names and your jobs, and later the real date of birth.
-2. **Plan the leave.** Add periods of full or part-time leave, tied to the birth, on fixed dates or after another period. Each has a length, or lasts as long as the paid days. Drag them on the timeline, and watch the allowances and the checks. **Day by day** lists every charge.
+2. **Plan the leave.** Add periods of full or part-time leave, tied to the birth, on fixed dates or after another period. Each has a length, or lasts as long as the paid days, and can have a latest last day. Drag them on the timeline, and watch the allowances and the checks. **Day by day** lists every charge.
 3. **If the baby is early.** Slide the date of birth to see what moves. The slider's colors say how the plan fares with each date. Trying one doesn't change the plan.
 4. **Apply.** Print the application and each notice, or copy a notice into an email.
 
@@ -29,7 +28,7 @@ The family's details are saved as they're typed, and each visit to a field is on
 
 ### Limits
 
-- A saved plan or a link with one bad period is refused whole, and nothing on the page gets the rest back. A release from before followers and paid-days periods refuses a plan that has them.
+- A saved plan or a link with one bad period is refused whole, and nothing on the page gets the rest back. A release from before followers and paid-days periods refuses a plan that has them. One from before latest last days opens a plan without them.
 - A plan's size has no limit. Step 3 works out 148 dates of birth at once, so it's slow for very many periods, or for dates that are decades apart. A dozen periods take a fraction of a second. With 150 periods, or a due date that's 70 years from a fixed period, it can stall for many seconds.
 
 ## The sample scheme
@@ -49,6 +48,7 @@ The brief leaves the scheme open, so those numbers and these rules are this page
 - The papers stay drafts, which can't be printed or copied, while the date of birth is later than today, while a name or an employer is missing, or while there's something **to fix**: one parent's periods overlap, the mother isn't on full leave for 6 weeks from the birth, her leave in pregnancy starts more than 12 weeks before the due date, the partner starts before the birth, leave reaches the third birthday, or no days are left for a paid-days period.
 - These are only **warnings**: unpaid days, days on which the parents' shares add up to more than 100%, days on which they add up to less, between those 6 weeks and the last day of leave, and days between the start of the mother's leave and the birth on which she has none.
 - When another date of birth is tried, a gap or an overlap is "Already in your plan" if the plan has that same warning on every one of its days, whatever the date does to the others. So is one that only moves with the birth. One that moves and gets shorter is too, unless there are more days of its kind in all. The slider warns of a date that brings anything new, or more days of one kind of gap or overlap in all, even if none of them is new.
+- A gap that moves by some other amount than the birth, as a wait can after a part-time paid-days period, is "Caused by this date".
 - The papers go by the due date until the real birth is entered. That can be from 18 weeks early to 3 weeks late. One that's still to come is taken, and such a plan or link opens.
 - Today is the date on the device, in its own time zone, when step 4 was opened. It never changes a saved plan, a period's dates or what's charged. The only other use of the clock is to suggest a due date for the example and for a new plan.
 - Until the real birth is entered, leave from the due date until the birth is in the application and in each of the mother's notices, as "From 15 Sep 2027, if the baby hasn’t come", before other leave that starts that day. It's charged "No days yet", changes no total, deadline or day of return, and on its own makes no notice. After the birth, it's an ordinary row if it has days, and is left out if it has none.
@@ -60,15 +60,26 @@ The brief leaves the scheme open, so those numbers and these rules are this page
 - A **follower** starts on the weekday after the last day of another period, of either parent's, plus a wait of 0 to 785 weekdays. Dragging it changes the wait. The timeline draws an arrow to it, and the form lists the other periods that a change would move.
 - Leave until the birth can't be followed, and no period can follow itself, even through others. So a period that has followers can't become leave until the birth.
 - When a period is removed, each one that followed it takes over its start, and keeps its own length or paid-days ending. If that would put a fixed last day after 2099, it ends on 31 Dec 2099.
-- **Fit to the paid days left** pushes a period's followers along, and may shorten paid-days periods, but stops before that would cost pay, make a parent's periods overlap, or leave a period with no days.
+- **Fit to the paid days left** pushes a period's followers along, and may shorten paid-days periods and followers that have a latest last day, but stops before that would cost pay, make a parent's periods overlap, or leave a period with no days. It gives a period no length beyond its own latest last day.
 - **Add a period** suggests following the period that ends last, unless that's leave until the birth, or ends before this parent may start. Then it suggests one that's tied to the birth. A mother's first period is still suggested as leave until the birth.
 
 ### Periods that last as long as the paid days
 
-- Any period but leave until the birth can be a **paid-days period**, which keeps back from 0 to 999 shared days. It can't be stretched. It ends for good before the first weekday on which its whole share can't be paid without it taking the pool below what it keeps back, or another of that parent's periods has a day, or it would pass 785 weekdays. Nothing else is saved for later periods.
-- One that gets no days is something to fix, and is left out of the papers. Its followers count from where it would have started. In step 3 that's "Already in your plan" if the plan leaves the same period with none.
+- Any period but leave until the birth can be a **paid-days period**, which keeps back from 0 to 999 shared days. It can't be stretched. It ends for good before the first weekday on which its whole share can't be paid without it taking the pool below what it keeps back, or another of that parent's periods has a day, or it would pass 785 weekdays or its latest last day. Nothing else is saved for later periods.
+- One that gets no days is something to fix, and is left out of the papers, unless it would start after its latest last day. Its followers count from where it would have started. In step 3 that's "Already in your plan" if the plan has the same period to fix.
 - **Ties.** If two of one parent's paid-days periods could both have a day, the one that starts later gets it, or on the same start, the one that was added first. But a period doesn't give way if a follower of its own would start at once and keep the other from that day.
-- Until the birth is entered, the papers mark a paid-days period, and all that follow from it, "May change with the birth". Any other follower is marked as the period that it follows is.
+- **A period stays ended even if its end frees the very day that it lacked.** That can happen when the pool can't pay both parents on a day, so the partner's period ends, and a smaller period of the mother's follows it and ends her larger one.
+- Until the birth is entered, the papers mark a paid-days period, and all that follow from it, "May change with the birth". Any other follower is marked as the period that it follows is, unless it has a latest last day.
+
+### A latest last day
+
+- Any period but leave until the birth can have a **latest last day**, from 2000 to 2099. A period that would go on past it ends on it, or on the Friday before if it's a weekend. It keeps the length that was typed, and gets it back when there's room. The list of periods adds "ending by 31 Jul 2028".
+- The date stays put when the birth moves, when the period is dragged, and when the one that it follows is removed. That can leave it beside a fixed last day, so the form offers it there too, and the earlier of the two counts.
+- The days that are cut off aren't leave and cost nothing. Followers count from the real end.
+- A period that would start after the date has no days, and its followers count from where it would have started. That's nothing to fix, even for a paid-days period. The timeline draws a dashed mark there, which can be dragged.
+- Pulling back the end of a bar that's been cut short counts from the end that's drawn, so the period gets the length that the bar then shows.
+- Until the birth is entered, the papers mark a period that has a latest last day, and all that follow from it, "May change with the birth". One that would be marked "Fixed dates" without it keeps that mark.
+- Until then, they also list a period that would start after its latest last day, if any birth from 18 weeks early to 3 weeks late would give it days. It reads "Until 31 Jul 2028 at the latest, if the birth leaves room for it", is charged "No days yet", and changes no total, deadline or day of return. If a parent has no other leave, they still get their notices, whose deadline and day of return go by the last weekday that each such period may have. After the birth, a period with no days is left out.
 
 ## What's proved
 
