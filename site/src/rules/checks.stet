@@ -218,7 +218,7 @@ pub proof fn only_breaches_must_be_fixed(
       :no_days(parent, id) => { prove is_flagged(findings, :no_days(parent, id), day) }
       else => { prove breaks_the_scheme(periods, terms, :mother, day) }
     }
-  } else if periods.first_where(it => it.gets_no_days()) is some(period) {
+  } else if periods.first_where(it => it.is_starved()) is some(period) {
     prove is_flagged(findings, :no_days(period.parent, period.id), period.span.start)
   }
 }
@@ -269,7 +269,7 @@ fn without_days(periods: [Placed]) -> List<Finding> {
     finding.issue is :no_days(_, _) and not finding.span.is_empty()
   }
 
-  periods.filter(it => it.gets_no_days()).map(it => Finding {
+  periods.filter(it => it.is_starved()).map(it => Finding {
     issue: :no_days(it.parent, it.id),
     span: Span { start: it.span.start, end: it.span.start + 1 },
   })

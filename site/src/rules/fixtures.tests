@@ -1,8 +1,10 @@
 // What the tests of the rules and of the page share.
 import json
 import time { Date }
+import ../words
 import ./calendar { Span, add_days, date_of, weekday_from }
-import ./periods { KeptBack, Length, Link, Offset, Timing }
+import ./outcome { Outcome, work_out }
+import ./periods { KeptBack, Length, Link, Offset, Period, Timing }
 import ./plan { Job, Person, Plan, example }
 import ./scheme { Parent, Rate, Share }
 
@@ -76,6 +78,39 @@ pub fn relay_plan() -> Plan {
     (:partner, after(2, 50), 100),
     (:mother, after(3, 20, wait: 10), 100),
   ])
+}
+
+pub fn ending_by(made: Plan, id: Int, last: Str) -> Plan {
+  was = made.period(id) else panic("it's in the plan")
+  made.with_period(Period(id, was.parent, was.timing, was.share, ends_by: date(last))).0
+}
+
+// The mother has 28 weeks, and the partner follows for 17, but not past `last`.
+pub fn daycare_plan(last: Str = "2028-07-31") -> Plan {
+  made = autumn_plan([(:mother, :after_birth(0, 140), 100), (:partner, after(2, 85), 100)])
+  ending_by(made, 3, last)
+}
+
+// After those two, the mother has whatever paid days are left before daycare, as period 4.
+pub fn daycare_plan_with_rest() -> Plan {
+  var made = daycare_plan()
+  made.add_period(:mother, paid_after(3), 100, ends_by: date("2028-07-31"))
+  made
+}
+
+// The partner follows the mother's 28 weeks as before, but those are on fixed dates.
+pub fn fixed_daycare_plan(last: Str) -> Plan {
+  daycare_plan(last: last).with_period(Period(2, :mother, fixed("2027-09-15", "2028-03-28"), 100)).0
+}
+
+pub fn planned(made: Plan) -> Outcome { work_out(made, made.birth()) }
+
+// The dates and the charges of each period after the leave until the birth.
+pub fn rows(worked: Outcome) -> List<Text> {
+  worked.placed[1..].map(period => {
+    parts = worked.ledger.cost_of_period(period.id).parts()
+    ([words.dates(period.span)] + parts.map(it => words.part(it.0, it.1))).join(", ")
+  })
 }
 
 // The example as it's saved, but with any two dates written over those of its fixed period.

@@ -177,9 +177,9 @@ pub fn line_up(edit placed: List<Placed>) {
       link = placed[at].link else continue
       leader = placed.find_where(it => it.id == link.leader)
         else panic("no period in a plan follows nothing")
-      shift = placed[leader].span.end + link.wait - placed[at].span.start
-      if shift == 0 { continue }
-      placed[at].span = placed[at].span.shifted(shift)
+      start = placed[leader].span.end + link.wait
+      if start == placed[at].span.start { continue }
+      placed[at].span = placed[at].span_from(start)
       has_moved = true
     }
 

@@ -1,5 +1,5 @@
 fn placed(id: Int, parent: Parent, start: Int, end: Int, share: Share) -> Placed {
-  Placed { id, parent, span: Span { start, end }, share }
+  Placed { id, parent, span: Span { start, end }, share, full_length: end - start }
 }
 
 fn listed(periods: [Placed]) -> List<Text> {

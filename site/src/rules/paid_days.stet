@@ -117,7 +117,7 @@ pub fn end_paid_periods(edit placed: List<Placed>, terms: Terms) {
 
   var today = Today { day: extent(placed).start, left: terms.granted, terms }
   proof days_without_leave_cost_nothing(placed, terms, min(terms.opening, today.day), today.day)
-  while placed.any(it => it.lasts_while_paid() and today.day < it.span.end) {
+  while placed.any(it => it.lasts_while_paid() and max(today.day, it.span.start) < it.span.end) {
     invariant is_sound(placed) and keeps_the_requests(old placed, placed)
     invariant today.terms == terms and balance_of(today.left) == left_on(placed, terms, today.day)
 

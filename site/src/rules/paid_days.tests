@@ -1,21 +1,10 @@
-import ../words
 import ./checks { Finding }
 import ./fixtures {
   after, autumn_plan, date, dates, fixed, handover_plan, paid_after, paid_from, paid_from_birth,
+  planned, rows,
 }
-import ./outcome { Outcome, work_out }
+import ./outcome { work_out }
 import ./periods { Period }
-import ./plan { Plan }
-
-fn planned(made: Plan) -> Outcome { work_out(made, made.birth()) }
-
-// The dates and the charges of each period after the leave until the birth.
-fn rows(worked: Outcome) -> List<Text> {
-  worked.placed[1..].map(period => {
-    parts = worked.ledger.cost_of_period(period.id).parts()
-    ([words.dates(period.span)] + parts.map(it => words.part(it.0, it.1))).join(", ")
-  })
-}
 
 const partners_quota = "19 Apr – 1 Aug 2028, 75 reserved days"
 

@@ -1,7 +1,9 @@
 // The periods that parents ask for, and where they fall once the date of birth is known.
 import json { Json }
 import time { Date }
-import ./calendar { PlanDate, Span, date_of, last_plan_date, plan_days, weekday_from }
+import ./calendar {
+  PlanDate, Span, date_of, last_plan_date, plan_days, weekday_after, weekday_from,
+}
 import ./scheme { Parent, Share }
 
 // The scheme's three years never have more weekdays than this.
@@ -80,22 +82,37 @@ pub fn may_ask_for(parent: Parent, timing: Timing) -> Bool {
   timing.is_valid() and (parent == :mother or timing is not :until_birth(_))
 }
 
+pub fn may_end_by(timing: Timing, ends_by: PlanDate?) -> Bool {
+  ends_by is none or timing is not :until_birth(_)
+}
+
 pub type Period {
   pub readonly key id: Int,
   pub readonly parent: Parent,
   pub readonly timing: Timing,
   pub readonly share: Share,
+  // The latest last day. It leaves `timing` as it was typed.
+  pub readonly ends_by: PlanDate? = none,
 }
   // Code that makes a period has to prove this, and a saved plan or a link is tested as it's read.
   claim may_ask_for(@parent, @timing)
+  claim may_end_by(@timing, @ends_by)
 
 pub Period is Json
 
-pub fn Period.new(id: Int, parent: Parent, timing: Timing, share: Share) -> Period {
-  proved require may_ask_for(parent, timing)
+pub fn Period.new(
+  id: Int,
+  parent: Parent,
+  timing: Timing,
+  share: Share,
+  ends_by: PlanDate? = none,
+) -> Period {
+  proved require may_ask_for(parent, timing) and may_end_by(timing, ends_by)
 
-  Period { id, parent, timing, share }
+  Period { id, parent, timing, share, ends_by }
 }
+
+pub fn Period.with_id(self, id: Int) -> Period { Period { ..self, id } }
 
 pub fn Period.follows(self, id: Int) -> Bool { @timing.link()?.leader == id }
 
@@ -105,6 +122,7 @@ pub spec fn takes_over(was: Period, removed: Period, now: Period) -> Bool {
   now.id == was.id
     and now.parent == was.parent
     and now.share == was.share
+    and now.ends_by == was.ends_by
     and now.timing.start() == removed.timing.start()
     and now.timing.kept_back() == was.timing.kept_back()
     and if was.timing is :after_period(_, length) {
@@ -156,10 +174,29 @@ pub data Placed {
   share: Share,
   link: Link? = none,
   kept_back: KeptBack? = none,
+  // The weekdays that it asks for, however many it gets.
+  full_length: Int,
+  // The first weekday after its latest last day.
+  cutoff: Int? = none,
+}
+
+// All the days that the period may have if it starts on this one.
+pub fn Placed.span_from(self, start: Int) -> Span {
+  end = start + @full_length
+  cutoff = @cutoff else return Span { start, end }
+  Span { start, end: max(min(end, cutoff), start) }
 }
 
 pub fn Placed.lasts_while_paid(self) -> Bool { @kept_back is not none }
-pub fn Placed.gets_no_days(self) -> Bool { @lasts_while_paid() and @span.is_empty() }
+pub fn Placed.misses_its_cutoff(self) -> Bool { @cutoff is some(cutoff) and @span.start >= cutoff }
+
+// Leave until the birth can have no days too, but doesn't count here.
+pub fn Placed.gets_no_days(self) -> Bool { @is_starved() or @misses_its_cutoff() }
+
+// It's a paid-days period that starts in time, and yet gets no days.
+pub fn Placed.is_starved(self) -> Bool {
+  @lasts_while_paid() and @span.is_empty() and not @misses_its_cutoff()
+}
 
 pub fn Placed.covers(self, parent: Parent, day: Int) -> Bool {
   @parent == parent and @span.has(day)
@@ -170,8 +207,9 @@ pub fn span_in(placed: [Placed], id: Int) -> Span {
   placed.first_where(it => it.id == id)?.span else Span { start: 0, end: 0 }
 }
 
-// Where a period falls by itself. A follower is put as if the period that it follows ended at the
-// birth, and a paid-days period at its longest. `Plan.place` goes on from there.
+// Where a period falls by itself, with no latest last day. A follower is put as if the period that
+// it follows ended at the birth, and a paid-days period at its longest. `Plan.place` goes on from
+// there.
 pub fn Timing.span(self, due: Date, born: Date) -> Span {
   birth = weekday_from(born)
   match self {
@@ -186,11 +224,12 @@ pub fn Timing.span(self, due: Date, born: Date) -> Span {
   }
 }
 
-// It's the same parent's period, at the same share and of the same kind.
+// It's the same parent's period, of the same kind, with the same share and latest last day.
 pub spec fn differs_only_in_days(period: Period, other: Period) -> Bool {
   period.id == other.id
     and period.parent == other.parent
     and period.share == other.share
+    and period.ends_by == other.ends_by
     and match period.timing {
       :until_birth(_) => other.timing is :until_birth(_)
       :after_birth(_, _) => other.timing is :after_birth(_, _)
@@ -260,14 +299,19 @@ fn fixed_on(span: Span) -> Timing? {
 pub fn Period.place(self, due: Date, born: Date) -> Placed {
   claim result.id == @id and result.parent == @parent and result.share == @share
 
-  Placed {
+  asked = @timing.span(due, born)
+  uncut = Placed {
     id: @id,
     parent: @parent,
-    span: @timing.span(due, born),
+    span: asked,
     share: @share,
     link: @timing.link(),
     kept_back: @timing.kept_back(),
+    full_length: asked.end - asked.start,
+    cutoff: @ends_by.map(date => weekday_after(date)),
   }
+
+  Placed { ..uncut, span: uncut.span_from(asked.start) }
 }
 
 // What happens to a period when the baby is born on `tried` in place of `planned`.

@@ -5,7 +5,7 @@ import time { Date }
 import ./calendar { PlanDate, Span, add_days, first_plan_date, last_plan_date }
 import ./following { are_linked, followers_keep_their_wait, has_its_leader, have_own_ids, line_up }
 import ./paid_days { end_paid_periods, keeps_the_requests, last_just_while_paid }
-import ./periods { Period, Placed, Timing, may_ask_for, span_in, takes_over }
+import ./periods { Period, Placed, Timing, may_ask_for, may_end_by, span_in, takes_over }
 import ./scheme { Parent, Rate, Share }
 
 // A birth can be from the end of week 22 of a pregnancy to the end of week 43.
@@ -174,22 +174,31 @@ pub spec fn changes_only(id: Int, was: Plan, now: Plan) -> Bool {
     and identical(now, Plan { ..was, periods: now.periods, next_id: now.next_id })
 }
 
-pub fn Plan.add_period(edit self, parent: Parent, timing: Timing, share: Share) -> ignorable Int {
-  proved require may_ask_for(parent, timing) and has_its_leader(timing, @periods)
-  claim @periods == old @periods + [Period(result, parent, timing, share)]
+pub fn Plan.add_period(
+  edit self,
+  parent: Parent,
+  timing: Timing,
+  share: Share,
+  ends_by: PlanDate? = none,
+) -> ignorable Int {
+  proved require may_ask_for(parent, timing) and may_end_by(timing, ends_by)
+  proved require has_its_leader(timing, @periods)
+  claim @periods == old @periods + [Period(result, parent, timing, share, ends_by: ends_by)]
   claim changes_only(result, old self, self)
 
-  id = @next_id
-  @periods.push(Period(id, parent, timing, share))
-  proof following.adding_makes_no_loop(old @periods, Period(id, parent, timing, share), @periods)
+  added = Period(@next_id, parent, timing, share, ends_by: ends_by)
+  @periods.push(added)
+  proof following.adding_makes_no_loop(old @periods, added, @periods)
   @next_id += 1
-  id
+  added.id
 }
 
 // The period ends up under `id`. It takes its own old place, and never another period's.
 pub spec fn puts(period: Period, id: Int, was: Plan, now: Plan) -> Bool {
   changes_only(id, was, now)
-    and now.periods.has(Period(id, period.parent, period.timing, period.share))
+    and now.periods.has(
+      Period(id, period.parent, period.timing, period.share, ends_by: period.ends_by)
+    )
     and if was.periods.any(it => it.id == period.id) {
       id == period.id
     } else {
@@ -204,7 +213,7 @@ pub fn Plan.put_period(edit self, period: Period) -> ignorable Int {
   claim puts(period, result, old self, self)
 
   at = @periods.find_where(other => other.id == period.id)
-    else return @add_period(period.parent, period.timing, period.share)
+    else return @add_period(period.parent, period.timing, period.share, ends_by: period.ends_by)
 
   @periods[at] = period
   period.id
@@ -214,10 +223,10 @@ pub fn Plan.put_period(edit self, period: Period) -> ignorable Int {
 // another tab may have changed that period, or opened a plan in which it's another's.
 pub fn Plan.revision(self, seen: Period, entered: Period) -> Period {
   claim every period in @periods { (period.id == result.id) == (period == seen) }
-  claim result == Period(result.id, entered.parent, entered.timing, entered.share)
+  claim result
+    == Period(result.id, entered.parent, entered.timing, entered.share, ends_by: entered.ends_by)
 
-  id = if @periods.has(seen) { seen.id } else { unsaved_id }
-  Period(id, entered.parent, entered.timing, entered.share)
+  entered.with_id(if @periods.has(seen) { seen.id } else { unsaved_id })
 }
 
 // The plan as it would be with this period in it, and the id that the period has there.

@@ -1,5 +1,6 @@
 import ./fixtures {
-  after, date, dates, due_date, fixed, paid_after, saved_with_dates, saved_with_next_id,
+  after, date, dates, due_date, fixed, paid_after, planned, rows, saved_with_dates,
+  saved_with_next_id,
 }
 
 test "a plan reads back as it was saved" {
@@ -17,6 +18,18 @@ test "a plan that was saved before periods could follow each other still opens" 
   expect saved.placed().map(it => it.span) == [
     dates("2027-05-17", "2027-06-04"), dates("2027-06-07", "2027-11-19"),
     dates("2028-01-31", "2028-03-24"),
+  ]
+}
+
+test "so does one from before latest last days, with the same dates and charges" {
+  text = `{"due":"2027-09-15","rate":"full","mother":{},"partner":{},"periods":[`
+    + `{"id":1,"parent":"mother","timing":{"until_birth":15},"share":100},`
+    + `{"id":2,"parent":"mother","timing":{"while_paid":[{"after_birth":0},20]},"share":100},`
+    + `{"id":3,"parent":"partner","timing":{"after_period":[{"leader":2,"wait":1},85]},"share":60}`
+    + `],"is_example":false,"next_id":4}`
+  expect rows(planned(read_plan(text) else panic("it wasn't read"))) == [
+    "15 Sep 2027 – 21 Mar 2028, 75 reserved days, 60 shared days",
+    "23 Mar – 19 Jul 2028, 51 reserved days",
   ]
 }
 
