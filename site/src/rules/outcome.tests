@@ -254,8 +254,26 @@ table Portion | share: Share {
   some_of     | 30
 }
 
+// The latest last day, in days after the due date. The first two are either side of `handover`.
+table Daycare   | after_due: Int? {
+  not_yet       | none
+  never_needed  | none
+  on_a_sunday   | 104
+  on_a_monday   | 105
+  on_a_saturday | 215
+  the_next_year | 320
+}
+
 // `leader` picks one of the periods before this one.
-data Leg { parent: Parent, beginning: Beginning, leader: u8, ending: Ending, portion: Portion }
+data Leg {
+  parent: Parent,
+  beginning: Beginning,
+  leader: u8,
+  ending: Ending,
+  portion: Portion,
+  daycare: Daycare,
+}
+
 type Legs = List<Leg> where 1 <= it.size <= 6
 
 const handover = plus(due_date, 105)
@@ -276,6 +294,9 @@ fn Leg.timing(self, position: Int) -> Timing {
     (none, none) => :after_birth(@beginning.weekdays, @ending.length)
   }
 }
+
+fn Leg.latest(self) -> calendar.PlanDate? { plus(due_date, try @daycare.after_due) }
+fn Leg.is_too_late(self, date: Date) -> Bool { @latest() is some(latest) and date > latest }
 
 // The weekday that's `count` after the first one from `date`.
 fn later(date: Date, count: Int) -> Date { weekdays(date, plus(date, count * 2 + 7))[count] }
@@ -298,14 +319,23 @@ fn Spell.can_be_paid(
   })
 }
 
-// The model only takes the number of a paid-days period's days from the rules, and then checks
-// that the period could have its last day, and couldn't have the next.
 test "followers and paid-days periods agree with the model" (legs: Legs, rate: Rate, shift: Shift) {
   set_time_limit(120s)
+  expect_legs_agree(legs.map(leg => Leg { ..leg, daycare: :not_yet }), rate, shift)
+}
+
+test "so do periods that have a latest last day" (legs: Legs, rate: Rate, shift: Shift) {
+  set_time_limit(120s)
+  expect_legs_agree(legs, rate, shift)
+}
+
+// The model only takes the number of a paid-days period's days from the rules, and then checks
+// that the period could have its last day, and couldn't have the next.
+fn expect_legs_agree(legs: [Leg], rate: Rate, shift: Shift) {
   var plan = Plan(due_date)
   plan.rate = rate
   for at, leg in legs {
-    plan.add_period(leg.parent, leg.timing(at), leg.portion.share)
+    plan.add_period(leg.parent, leg.timing(at), leg.portion.share, ends_by: leg.latest())
   }
 
   born = plus(due_date, shift)
@@ -325,7 +355,7 @@ test "followers and paid-days periods agree with the model" (legs: Legs, rate: R
       worked.placed[at].span.length()
     }
 
-    dates = weekdays(first, plus(later(first, count), -1))
+    dates = weekdays(first, plus(later(first, count), -1)).filter(it => not leg.is_too_late(it))
     spells.push(Spell { parent: leg.parent, share: leg.portion.share, first, dates })
     expect worked.placed[at].span.first_date() == first
   }
@@ -338,7 +368,9 @@ test "followers and paid-days periods agree with the model" (legs: Legs, rate: R
     expect spell.dates.size <= 785 and not spell.dates.any(date => taken.has(date))
     match spell.dates.last() {
       some(last) => expect spell.can_be_paid(last, kept_back, books, rate, born)
-      none => books.flags.add((spell.first, :no_days(spell.parent, at + 1)))
+      none => if not legs[at].is_too_late(spell.first) {
+        books.flags.add((spell.first, :no_days(spell.parent, at + 1)))
+      }
     }
 
     // README.md's one exception is for a day on which the mother changes periods.
@@ -349,6 +381,7 @@ test "followers and paid-days periods agree with the model" (legs: Legs, rate: R
       and mothers.any(it => it.next_day() == stop)
       and not spell.can_be_paid(stop, kept_back + 1, books, rate, born)
     expect spell.dates.size == 785
+      or legs[at].is_too_late(stop)
       or taken.has(stop)
       or is_close_call
       or not spell.can_be_paid(stop, kept_back, books, rate, born)
