@@ -36,6 +36,7 @@ pub data Draft {
   last: Date?,
   lasts_while_paid: Bool,
   kept_back: Text,
+  ends_by: Date?,
   share: Text,
 }
 
@@ -52,7 +53,15 @@ pub fn Draft.of(period: Period, plan: Plan) -> Draft {
   span = span_in(placed, id)
   nearest =
     changed.leaders_for(id, placed).min_by(it => (span_in(placed, it.id).end - span.start).abs())
-  length = span.length().clamp(1, max_days)
+
+  // A latest last day doesn't change the length that was typed.
+  asked = if period.timing is :while_paid(_, _) {
+    span
+  } else {
+    period.timing.span(plan.due, plan.birth())
+  }
+
+  length = asked.length().clamp(1, max_days)
   lead = weekday_from(plan.due) - span.start
   var draft = Draft {
     id: period.id,
@@ -67,6 +76,7 @@ pub fn Draft.of(period: Period, plan: Plan) -> Draft {
     last: calendar.date_of(span.start + length - 1),
     lasts_while_paid: period.timing is :while_paid(_, _),
     kept_back: "{period.timing.kept_back() else 0}",
+    ends_by: period.ends_by,
     share: "{period.share}",
   }
 
@@ -102,9 +112,10 @@ fn Draft.refill(edit self, plan: Plan) {
 
   // The form may have the partner on leave until the birth, which only the mother's period can be.
   parent = if timing is :until_birth(_) { Parent.mother } else { @parent }
-  period = Period(@id, parent, timing, @percentage() else 100)
+  ends_by = @latest_last_day(timing) catch _ { none }
+  period = Period(@id, parent, timing, @percentage() else 100, ends_by: ends_by)
   if not plan.can_take(period) { return }
-  self = Draft { ..Draft.of(period, plan), parent: @parent, share: @share }
+  self = Draft { ..Draft.of(period, plan), parent: @parent, ends_by: @ends_by, share: @share }
 }
 
 // What saving would put in the plan, for a form that was opened on `seen`.
@@ -123,7 +134,12 @@ fn Draft.period(self) -> Period {
 
   timing = @timing()
   share = @percentage() else refuse("Give a whole percentage from 1 to 100.")
-  Period(@id, @parent, timing, share)
+  Period(@id, @parent, timing, share, ends_by: @latest_last_day(timing))
+}
+
+fn Draft.latest_last_day(self, timing: Timing) -> PlanDate? {
+  if timing is :until_birth(_) { return none }
+  date_from(try @ends_by)
 }
 
 fn Draft.percentage(self) -> Share? { Share.of(try @share.trim().to_int()) }

@@ -1,6 +1,7 @@
 import json
 import ./rules/fixtures {
-  after, date, due_date, fixed, handover_plan, paid_after, paid_from, relay_plan, saved_with_dates,
+  after, date, daycare_plan, due_date, fixed, handover_plan, paid_after, paid_from, relay_plan,
+  saved_with_dates,
 }
 
 fn draft_of(timing: Timing) -> Draft { Draft.of(Period(1, :mother, timing, 60), Plan(due_date)) }
@@ -130,4 +131,39 @@ test "a paid-days period keeps its ending when it's pinned, and its days when it
   expect draft.timing() == paid_from("2028-03-22")
   draft.switch_ending(false, made)
   expect draft.timing() == fixed("2028-03-22", "2028-10-27")
+}
+
+test "a period with a latest last day is unchanged when it's opened and saved" (length: Length) {
+  for timing in [
+    Timing.after_birth(140, length),
+    after(2, length),
+    fixed("2028-03-29", "2028-07-25"),
+    paid_after(2),
+  ] {
+    for last in ["2000-01-01", "2028-07-16", "2099-12-31"] {
+      period = Period(3, :partner, timing, 60, ends_by: date(last))
+      expect Draft.of(period, daycare_plan()).read(daycare_plan(), daycare_plan().periods[2])
+        == :valid(period)
+    }
+  }
+}
+
+test "the latest last day and the typed length outlast a change of kind, even if the day is wrong" {
+  made = daycare_plan(last: "2028-07-16")
+  var draft = Draft.of(made.periods[2], made)
+  draft.switch_to(:fixed, made)
+  expect draft.period()
+    == Period(3, :partner, fixed("2028-03-29", "2028-07-25"), 100, ends_by: date("2028-07-16"))
+  draft.ends_by = date(each("1999-12-31", "2100-01-01"))
+  draft.switch_to(:after_birth, made)
+  expect draft.timing() == :after_birth(140, 85)
+  expect mistake_in(draft) == "Give a year from 2000 to 2099."
+}
+
+test "leave until the birth is saved without the latest last day, which the form still remembers" {
+  var draft = Draft { ..draft_of(:after_birth(0, 5)), ends_by: date("2028-07-31") }
+  draft.switch_to(:until_birth, Plan(due_date))
+  expect draft.period().ends_by is none
+  draft.switch_to(:after_birth, Plan(due_date))
+  expect draft.period().ends_by == date("2028-07-31")
 }

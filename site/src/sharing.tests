@@ -1,6 +1,8 @@
 import test_tabs { BrowserTab, css, open_blank_tab, open_tab }
 import ./pages { open_example, open_plan }
-import ./rules/fixtures { date, relay_plan, saved_with_dates, saved_with_next_id, september_plan }
+import ./rules/fixtures {
+  date, daycare_plan, relay_plan, saved_with_dates, saved_with_next_id, september_plan,
+}
 
 with test_tabs
 
@@ -38,6 +40,12 @@ test "a link opens with the same periods following each other, unless one follow
   looped = json.encode(relay_plan()).replace(`"leader":2`, `"leader":4`)
   phone.visit("/#plan={codec.base64_url(looped)}")
   expect phone.is_visible("That link doesn’t hold a whole plan. Ask for it again.")
+}
+
+test "a link opens with the same latest last day" {
+  phone = open_tab(link_from(open_plan(daycare_plan())), browser: "phone")
+  phone.click("Change Siv’s period 29 Mar – 25 Jul 2028")
+  expect phone.value("Latest last day") == "2028-07-31"
 }
 
 test "a link asks before it replaces a saved plan" {

@@ -113,7 +113,12 @@ pub fn after(plan: Plan, placed: [Placed], link: Link) -> Text {
   if link.wait == 0 { "after {leader}" } else { "from {length(link.wait)} after {leader}" }
 }
 
-pub fn timing(plan: Plan, placed: [Placed], when: Timing) -> Text {
+pub fn timing(plan: Plan, placed: [Placed], asked: Period) -> Text {
+  uncut = start_and_length(plan, placed, asked.timing)
+  if asked.ends_by is some(last) { "{uncut}, ending by {date(last)}" } else { uncut }
+}
+
+fn start_and_length(plan: Plan, placed: [Placed], when: Timing) -> Text {
   match when {
     :until_birth(0) => "From the due date until the birth"
     :until_birth(lead) => "From {length(lead)} before the due date until the birth"

@@ -166,6 +166,13 @@ view EndFields(edit draft: Draft) {
     } else {
       <CountField legend="Lasts for" label="of leave" count={edit @draft.length}/>
     }
+    <label>
+      "Latest last day"
+      <input type="date" aria-describedby="ends-by-hint" value={edit @draft.ends_by}/>
+    </label>
+    <small id="ends-by-hint" class="muted">
+      "Optional. The period never goes past this day, whenever the baby comes."
+    </small>
   </div>
 }
 

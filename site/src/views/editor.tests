@@ -2,7 +2,9 @@ import codec
 import json
 import test_tabs { BrowserTab, css, open_tab }
 import ../pages { open_example, open_plan }
-import ../rules/fixtures { autumn_plan, due_date, fixed, handover_plan, plan_with, relay_plan }
+import ../rules/fixtures {
+  autumn_plan, daycare_plan, due_date, fixed, handover_plan, plan_with, relay_plan,
+}
 import ../rules/periods { Timing }
 import ../rules/plan { example, read_plan }
 
@@ -270,4 +272,45 @@ test "a period that gets no days is warned of, and can be saved, to be fixed" {
   tab.click("Save period")
   expect tab.texts(css(".finding strong")) == ["No days are left for this period"]
   expect tab.is_visible("1 to fix")
+}
+
+test "a period is given a latest last day, which can't be after 2099" {
+  tab = open_plan(autumn_plan([(:mother, :after_birth(0, 140), 100)]))
+  tab.click("Add a period for Siv")
+  tab.type("Weeks of leave", "17")
+  tab.type("Latest last day", "2100-01-01")
+  expect tab.is_visible("Give a year from 2000 to 2099.") and tab.is_disabled("Save period")
+  tab.type("Latest last day", "2028-07-31")
+  tab.click("Save period")
+  expect read_plan(tab.stored(:local, "plan") else "") == daycare_plan()
+  expect tab.texts(css(".periods.tone-partner :is(strong, .timing, .cost)")) == [
+    "29 Mar – 25 Jul 2028",
+    "17 weeks, after Kari’s period 15 Sep 2027 – 28 Mar 2028, ending by 31 Jul 2028 · full leave",
+    "75 reserved days",
+    "10 shared days",
+  ]
+  tab.click("Change Kari’s period 25 Aug – 14 Sep 2027")
+  expect not tab.is_visible("Latest last day")
+}
+
+test "a period that's cut short still has its length in the form, and the day can be cleared" {
+  tab = open_plan(daycare_plan(last: "2028-07-16"))
+  tab.click("Change Siv’s period 29 Mar – 14 Jul 2028")
+  expect ["Weeks of leave", "Days of leave", "Latest last day"].map(it => tab.value(it))
+    == ["17", "0", "2028-07-16"]
+  expect tab.texts(css(".preview .cost")) == ["75 reserved days", "3 shared days"]
+  tab.type("Latest last day", "")
+  tab.click("Save period")
+  expect tab.texts(css(".periods.tone-partner :is(strong, .timing)")) == [
+    "29 Mar – 25 Jul 2028",
+    "17 weeks, after Kari’s period 15 Sep 2027 – 28 Mar 2028 · full leave",
+  ]
+}
+
+test "a form that saves after another tab has removed its period keeps the latest last day" {
+  tab = open_plan(daycare_plan())
+  tab.click("Change Siv’s period 29 Mar – 25 Jul 2028")
+  open_tab("/").click("Remove Siv’s period 29 Mar – 25 Jul 2028")
+  tab.click("Save period")
+  expect tab.has_text(css(".periods.tone-partner"), "ending by 31 Jul 2028")
 }

@@ -44,7 +44,7 @@ view PeriodRow(period: Period) {
       <strong>{@dates}</strong>
       <p class="timing">
         <TimingIcon timing={period.timing}/>
-        "{words.timing(state.current, state.planned.placed, period.timing)} · {words.share(period.share)}"
+        "{words.timing(state.current, state.planned.placed, period)} · {words.share(period.share)}"
       </p>
       <CostChips cost={state.planned.ledger.cost_of_period(period.id)}/>
     </div>

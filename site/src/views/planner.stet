@@ -129,6 +129,7 @@ fn nudge(period: Period, key: KeyEvent) {
 
 fn describe(period: Period, worked: Outcome) -> Text {
   summary = words.summary(state.current, period, worked.span_of(period.id))
-  if period.timing is not :after_period(_, _) | :while_paid(_, _) { return summary }
-  "{summary}. {words.timing(state.current, worked.placed, period.timing)}"
+  is_plain = period.timing is not :after_period(_, _) | :while_paid(_, _) and period.ends_by is none
+  if is_plain { return summary }
+  "{summary}. {words.timing(state.current, worked.placed, period)}"
 }
