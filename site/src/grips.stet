@@ -23,6 +23,17 @@ pub fn Grip.pull(self, period: Period, days: Int) -> Period {
   }
 }
 
+// The end of a bar that's been cut short is pulled back from where it's drawn, so the days that
+// were cut off go too.
+pub fn Grip.reach(self, worked: Outcome, id: Int, days: Int) -> Int {
+  held = worked.placed.first_where(it => it.id == id) else return days
+  if self == :end and days < 0 and not held.span.is_empty() {
+    days - held.days_cut_off()
+  } else {
+    days
+  }
+}
+
 // Adjusts a pull so that it meets the birth or another period, if one is near. The period's
 // followers move along with it, so it can't meet them.
 pub fn Grip.snap(self, plan: Plan, worked: Outcome, id: Int, days: Int) -> Int {
@@ -35,8 +46,8 @@ pub fn Grip.snap(self, plan: Plan, worked: Outcome, id: Int, days: Int) -> Int {
     }
   }
 
-  // The end of a paid-days period doesn't keep step with the pull.
-  var pulls: List<Int> = if held.lasts_while_paid() {
+  // The end of a paid-days period, or of one that's cut short, doesn't keep step with its start.
+  var pulls: List<Int> = if held.lasts_while_paid() or (self == :body and held.days_cut_off() > 0) {
     []
   } else {
     targets.map(target => target - held.span.end)

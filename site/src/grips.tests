@@ -1,4 +1,4 @@
-import ./rules/fixtures { fixed, paid_after, paid_from, relay_plan }
+import ./rules/fixtures { daycare_plan, fixed, paid_after, paid_from, planned, relay_plan }
 import ./rules/outcome { work_out }
 import ./rules/periods { Timing }
 
@@ -32,4 +32,12 @@ test "a period lines up with the one that it follows, and not with its own follo
   worked = work_out(made, made.birth())
   expect Grip.body.snap(made, worked, 4, -9) == -10
   expect Grip.end.snap(made, worked, 3, 9) == 9
+}
+
+test "a bar that's cut short doesn't line up by an end that won't move" {
+  // The mother's period starts 9 weekdays before the day after the partner's last.
+  var made = daycare_plan(last: "2028-07-14")
+  made.add_period(:mother, fixed("2028-07-04", "2028-08-31"), 100)
+  expect Grip.body.snap(made, planned(made), 3, -8) == -8
+  expect Grip.end.snap(made, planned(made), 3, -8) == -9
 }

@@ -188,6 +188,7 @@ pub fn Placed.span_from(self, start: Int) -> Span {
 }
 
 pub fn Placed.lasts_while_paid(self) -> Bool { @kept_back is not none }
+pub fn Placed.days_cut_off(self) -> Int { @full_length - (@span.end - @span.start) }
 pub fn Placed.misses_its_cutoff(self) -> Bool { @cutoff is some(cutoff) and @span.start >= cutoff }
 
 // Leave until the birth can have no days too, but doesn't count here.

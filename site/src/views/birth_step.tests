@@ -1,7 +1,8 @@
 import test_tabs { BrowserTab, css }
 import ../pages { days_across, open_example, open_plan }
 import ../rules/fixtures {
-  autumn_plan, date, fixed, handover_plan, paid_after, plan_with, relay_plan,
+  autumn_plan, date, daycare_plan, daycare_plan_with_rest, fixed, handover_plan, paid_after,
+  plan_with, relay_plan,
 }
 import ../rules/periods { Period }
 
@@ -245,4 +246,18 @@ test "the slider stays still as the heading grows, even beside a long legend" {
   top = tab.bounding_box(css(".slider")).y
   tab.type("Days from the due date", "-75")
   expect tab.bounding_box(css(".slider")).y == top
+}
+
+test "a late birth shortens a period that has a latest last day, and drops the one after it" {
+  (saved, dropped) = each((daycare_plan(), 0), (daycare_plan_with_rest(), 1))
+  tab = open_plan(saved)
+  tab.click("If the baby is early")
+  tab.type("Birth date to try", "2027-09-29")
+  movements = tab.texts(css(".movement"))
+  expect movements[2] == "Starts 2 weeks later and is 1 week 1 day shorter"
+  expect movements[3..] == List<Text>.filled(dropped, "Drops out")
+  expect tab.texts(css(".now"))[2] == "12 Apr – 31 Jul 2028"
+  expect tab.texts(css(".changes .cost"))[4..] == ["75 reserved days", "4 shared days"]
+  expect tab.texts(css(".allowance .left")).last() == "1 day left"
+  expect tab.is_visible("Nothing to fix") and tab.count(css(".finding")) == 0
 }

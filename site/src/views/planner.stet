@@ -91,7 +91,7 @@ pub view Planner() {
           on.click={click(period.id, event)}
           on.keydown={nudge(period, event)}
         ></button>
-        if period.timing.can_stretch() {
+        if period.timing.can_stretch() and not state.planned.span_of(period.id).is_empty() {
           <div class="end-grip" on.pointerdown={press(period.id, :end, event)}></div>
         }
       }
@@ -111,7 +111,9 @@ pub view Planner() {
 }
 
 // It's none if the period has gone in the middle of the drag.
-fn Hold.period(self) -> Period? { @grip.pull(try state.current.period(@id), @days) }
+fn Hold.period(self) -> Period? {
+  @grip.pull(try state.current.period(@id), @grip.reach(state.planned, @id, @days))
+}
 
 fn nudge(period: Period, key: KeyEvent) {
   if key.alt or key.ctrl or key.meta { return }
@@ -123,7 +125,7 @@ fn nudge(period: Period, key: KeyEvent) {
 
   key.prevent_default()
   grip: Grip = if key.shift { :end } else { :body }
-  changed = grip.pull(period, days)
+  changed = grip.pull(period, grip.reach(state.planned, period.id, days))
   state.change(plan => plan.put_period(changed), field: "period {period.id}")
 }
 

@@ -1,6 +1,6 @@
 import test_tabs { BrowserTab, css, wait }
 import ../pages { days_across, open_example, open_plan }
-import ../rules/fixtures { handover_plan, paid_after, relay_plan }
+import ../rules/fixtures { after, daycare_plan, handover_plan, paid_after, relay_plan }
 
 with test_tabs
 
@@ -94,7 +94,7 @@ test "a paid-days period can be moved but not stretched, even if it has no days"
   var saved = handover_plan()
   saved.add_period(:mother, paid_after(3), 100)
   tab = open_plan(saved)
-  expect tab.count(css(".end-grip")) == 0 and tab.count(css(".bar.no-days")) == 1
+  expect tab.count(css(".end-grip")) == 0 and tab.count(css(".bar.no-days.starved")) == 1
   bar = css("[data-period='3'] .grip")
   expect tab.attribute(bar, "aria-label")
     == "Siv, full leave, 19 Apr – 1 Aug 2028. As long as the paid days last, after Kari’s period 15 Sep 2027 – 18 Apr 2028"
@@ -102,4 +102,49 @@ test "a paid-days period can be moved but not stretched, even if it has no days"
   expect tab.is_disabled("Undo")
   tab.press_in(css("[data-period='4'] .grip"), "right")
   expect tab.texts(css(".finding .when")) == ["Kari’s, which would start on 3 Aug 2028"]
+}
+
+const partners_row = css(".periods.tone-partner :is(strong, .timing)")
+
+test "a latest last day stays put while its period is dragged, and the length comes back" {
+  // The axis runs from August 2, 2027 to August 31, 2028.
+  tab = open_plan(daycare_plan())
+  tab.set_reduced_motion(true)
+  pull(tab, css("[data-period='3'] .grip"), 10.0, axis_days: 284.0)
+  expect days_across(tab, "[data-period='3']", 284) == [(182, 261)]
+  tab.pointer_up()
+  expect tab.texts(partners_row)[0] == "12 Apr – 31 Jul 2028"
+  expect tab.texts(css(".finding .when")) == ["29 Mar – 11 Apr 2028 · 2 weeks"]
+  pull(tab, css("[data-period='3'] .grip"), -10.0, axis_days: 284.0)
+  tab.pointer_up()
+  expect tab.texts(partners_row)[0] == "29 Mar – 25 Jul 2028"
+}
+
+test "the end of a bar that's cut short is pulled back from where it's drawn" {
+  tab = open_plan(daycare_plan(last: "2028-07-16"))
+  tab.set_reduced_motion(true)
+  if each(true, false) {
+    pull(tab, css("[data-period='3'] .end-grip"), -3.0, axis_days: 284.0)
+    tab.pointer_up()
+  } else {
+    for _ in 0..3 { tab.press_in(css("[data-period='3'] .grip"), "shift+left") }
+  }
+
+  expect tab.texts(partners_row) == [
+    "29 Mar – 11 Jul 2028",
+    "15 weeks, after Kari’s period 15 Sep 2027 – 28 Mar 2028, ending by 16 Jul 2028 · full leave",
+  ]
+}
+
+test "a period that would start after its latest last day has a mark, which can be moved back" {
+  var saved = daycare_plan(last: "2028-03-29")
+  saved.add_period(:mother, after(3, 5), 100)
+  tab = open_plan(saved)
+  bar = css("[data-period='3'] .grip")
+  tab.press_in(bar, "right")
+  expect tab.count(css(".bar.no-days:not(.starved)")) == 1 and tab.count(css(".arrow")) == 2
+  expect tab.count(css("[data-period='3'] .end-grip")) == 0 and tab.is_visible("Nothing to fix")
+  expect tab.texts(partners_row)[0] == "No days"
+  tab.press_in(bar, "left")
+  expect tab.texts(partners_row)[0] == "29 Mar 2028"
 }

@@ -94,6 +94,7 @@ view Lane(worked: Outcome, axis: Axis, parent: Parent, outlines: [Placed], contr
       <div
         class="bar"
         class.no-days={period.gets_no_days()}
+        class.starved={period.is_starved()}
         data-period="{period.id}"
         style.left="{axis.left(period.span.start)}%"
         style.width="{axis.width(period.span)}%"
