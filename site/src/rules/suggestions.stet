@@ -3,7 +3,7 @@ import ./calendar { Span, days_a_week }
 import ./checks { Finding }
 import ./leave_days { extent }
 import ./outcome { Outcome, work_out }
-import ./periods { Link, Period, Timing, max_days, span_in }
+import ./periods { Link, Period, Timing, max_days }
 import ./plan { Plan, unsaved_id }
 import ./scheme { Parent, before_birth_weeks, whole_day }
 
@@ -59,12 +59,14 @@ pub fn gap_filler(worked: Outcome, finding: Finding) -> Period? {
 }
 
 // Gives the period as many days as it can have without anyone losing pay by it, up to the parent's
-// next period. Its own followers and paid-days periods make way, as long as that leaves no more to
-// fix. It's none if not even one day would be paid.
+// next period or its own latest last day. Its own followers and paid-days periods make way, as long
+// as that leaves no more overlaps or periods with no days. It's none if not even one day would be
+// paid.
 pub fn longest_paid(plan: Plan, period: Period) -> Period? {
   (changed, id) = plan.with_period(period)
   (placed, moving) = (changed.placed(), changed.moving_with(id))
-  span = span_in(placed, id)
+  own = placed.first_where(it => it.id == id) else panic("it's just been put in")
+  span = own.span
   later = placed.filter(
     it => it.parent == period.parent
       and not moving.has(it.id)
@@ -72,14 +74,16 @@ pub fn longest_paid(plan: Plan, period: Period) -> Period? {
       and not it.span.is_empty()
       and it.span.end > span.start
   )
-  room = (later.map(it => it.span.start - span.start).min() else max_days).clamp(0, max_days)
+  var limits = later.map(it => it.span.start)
+  if own.cutoff is some(cutoff) { limits.push(cutoff) }
+  room = (limits.map(day => day - span.start).min() else max_days).clamp(0, max_days)
   var others = changed
   others.remove_period(id)
   without = work_out(others, plan.birth())
 
   // A longer period seldom does less harm, so a binary search finds the last one that fits. Where a
   // follower can jump over another period, it still finds one that fits, but maybe not the longest.
-  candidates = List.filled_by(room, index => period.stretched(index + 1 - span.length()))
+  candidates = List.filled_by(room, index => period.stretched(index + 1 - own.full_length))
 
   fitting = candidates.partition_point(it => {
     now = work_out(plan.with_period(it).0, plan.birth())
@@ -94,7 +98,6 @@ pub fn longest_paid(plan: Plan, period: Period) -> Period? {
 fn unpaid(worked: Outcome) -> Int { worked.ledger.charges.sum(charge => charge.unpaid) }
 
 fn clashes(worked: Outcome) -> Int {
-  worked.findings
-    .filter(it => it.issue is :asked_twice(_) | :no_days(_, _))
-    .sum(it => it.span.length())
+  worked.findings.filter(it => it.issue is :asked_twice(_)).sum(it => it.span.length())
+    + worked.placed.count(it => it.gets_no_days())
 }

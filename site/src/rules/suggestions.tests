@@ -1,6 +1,6 @@
 import ./fixtures {
-  Sketch, after, autumn_plan, due_date, fixed, handover_plan, paid_after, paid_from_birth,
-  plan_with, relay_plan,
+  Sketch, after, autumn_plan, date, daycare_plan, due_date, fixed, handover_plan, paid_after,
+  paid_from_birth, plan_with, relay_plan,
 }
 import ./periods { Timing }
 
@@ -42,6 +42,18 @@ test "fitting can shorten a paid-days period, but leaves it a day" {
   expect fitted(plan_with([
     (:mother, :after_birth(100, 5), 100), (:mother, paid_from_birth(), 100),
   ])) == Timing.after_birth(100, 55)
+}
+
+test "fitting goes up to the period's latest last day, if the paid days last that long" {
+  (last, length) = each(("2028-07-16", some(78)), ("2028-12-31", some(90)), ("2028-03-28", none))
+  made = daycare_plan(last: last)
+  expect longest_paid(made, made.periods[2])
+    == length.map(days => Period(3, :partner, after(2, days), 100, ends_by: date(last)))
+}
+
+test "fitting doesn't push a follower past its latest last day" {
+  made = daycare_plan(last: "2028-04-05")
+  expect longest_paid(made, made.periods[1])?.timing == Timing.after_birth(0, 145)
 }
 
 fn suggested(made: Plan, parent: Parent) -> Timing {
