@@ -44,7 +44,7 @@ pub table Certainty | label: Str {
   fixed             | "Fixed dates"
 }
 
-// How the birth can still change a period's dates. A follower's are as sure as those it follows.
+// How the birth can still change a period's dates. A follower's are no surer than those it follows.
 pub fn certainty(plan: Plan, period: Period) -> Certainty {
   if plan.born is not none { return :final }
   chain = plan.chain(period)
@@ -52,7 +52,7 @@ pub fn certainty(plan: Plan, period: Period) -> Certainty {
   match chain[chain.size - 1].timing.start() {
     none => :ends_at_birth
     some(:fixed(_)) => :fixed
-    else => :moves
+    else => if chain.any(it => it.ends_by is not none) { :may_change } else { :moves }
   }
 }
 

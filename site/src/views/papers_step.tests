@@ -4,7 +4,8 @@ import test_tabs { BrowserTab, css, wait }
 import ../pages { open_plan, table_rows }
 import ../rules/calendar { add_days }
 import ../rules/fixtures {
-  Sketch, date, due_date, fixed, handover_plan, paid_after, plan_with, relay_plan, september_plan,
+  Sketch, date, daycare_plan, daycare_plan_with_rest, due_date, fixed, fixed_daycare_plan,
+  handover_plan, paid_after, plan_with, relay_plan, september_plan,
 }
 import ../rules/periods { Period }
 import ../rules/plan { Job, Plan, example }
@@ -402,6 +403,45 @@ test "as the days pass, each notice is late by its own dates, and nothing else c
     expect tab.texts(css(".late")).map(text => "{text.cut('.').0}") == warnings
     expect tab.texts(css(".paper")) == paper and tab.is_enabled("Print or save as PDF")
     expect tab.stored(:local, "plan") == json.encode(saved)
+  }
+}
+
+test "the papers say that a period with a latest last day may change with the birth" {
+  var device = noon_on("2027-03-01")
+  with Clock = edit device {
+    tab = open_papers(daycare_plan())
+    expect table_rows(tab, ".applied")[1..] == [
+      "Kari | 15 Sep 2027 – 28 Mar 2028 Moves with the birth | 100% | 75 reserved days, 65 shared days",
+      "Siv | 29 Mar – 25 Jul 2028 May change with the birth | 100% | 75 reserved days, 10 shared days",
+    ]
+    expect tab.is_enabled("Print or save as PDF") and not tab.is_visible("Draft")
+  }
+}
+
+test "a follower of fixed dates is still marked so, and its notice goes by its latest last day" {
+  tab = open_papers(fixed_daycare_plan("2028-06-30"))
+  expect table_rows(tab, ".applied").last()
+    == "Siv | 29 Mar – 30 Jun 2028 Fixed dates | 100% | 68 reserved days"
+  choose(tab, "Biblioteket")
+  expect tab.texts(css(".closing"))
+    == ["I plan to be back at my usual hours on Monday 3 July 2028."]
+}
+
+test "a period that the real birth has pushed past its latest last day is left out" {
+  var saved = daycare_plan_with_rest(), device = noon_on("2027-10-01")
+  saved.set_dates(date("2027-09-15"), date("2027-09-29"))
+  with Clock = edit device {
+    tab = open_papers(saved)
+    expect cells(tab, ".applied").map(row => row[1]) == [
+      "25 Aug – 28 Sep 2027 Final",
+      "29 Sep 2027 – 11 Apr 2028 Final",
+      "12 Apr – 31 Jul 2028 Final",
+    ]
+    expect tab.is_enabled("Print or save as PDF") and not tab.is_visible("Draft")
+    choose(tab, "Havbruk")
+    expect table_rows(tab, ".away").size == 2
+    expect tab.texts(css(".closing"))
+      == ["I plan to be back at my usual hours on Wednesday 12 April 2028."]
   }
 }
 
