@@ -5,16 +5,47 @@ import ./checks { keeps_to_the_scheme }
 import ./leave_days { extent }
 import ./outcome { work_out }
 import ./periods { Period, Placed, span_in }
-import ./plan { Hours, Job, Plan }
+import ./plan { Hours, Job, Plan, most_days_early, most_days_late }
 import ./scheme { Parent, Share, notice_weeks, whole_day }
 
-// `leave` runs from the parent's first day of leave to their last.
+// `leave` runs from the parent's first day of leave to their last. If they only have periods on
+// standby, it goes by the last day that each of those may have.
 pub data Notice { parent: Parent, job: Job, periods: List<Period>, leave: Span }
+
+// `shift` is in days of the calendar from the due date.
+spec fn has_days_if_born(id: Int, plan: Plan, shift: Int) -> Bool {
+  not span_in(plan.place(add_days(plan.due, shift)), id).is_empty()
+}
+
+// By the due date it would start after its latest last day, but another birth would give it days.
+pub spec fn is_on_standby(period: Placed, plan: Plan) -> Bool {
+  plan.born is none
+    and period.misses_its_cutoff()
+    and any shift in -126..22 { has_days_if_born(period.id, plan, shift) }
+}
+
+// An early birth isn't the only kind that can make room, since a late one uses up paid days sooner.
+fn on_standby(plan: Plan) -> List<Placed> {
+  claim every period in result { plan.placed().has(period) and is_on_standby(period, plan) }
+  claim every period in plan.placed() { result.has(period) or not is_on_standby(period, plan) }
+
+  if plan.born is not none { return [] }
+  missed = plan.placed().filter(it => it.misses_its_cutoff())
+  var hopeless = missed
+  for shift in -most_days_early..most_days_late + 1 {
+    if hopeless.is_empty() { break }
+    tried = plan.place(add_days(plan.due, shift))
+    hopeless = hopeless.filter(it => span_in(tried, it.id).is_empty())
+  }
+
+  missed.filter(it => not hopeless.has(it))
+}
 
 // Leave from the due date until the birth has no days yet, but will have if the baby is late.
 pub spec fn belongs_in_the_papers(period: Period, plan: Plan, placed: [Placed]) -> Bool {
   not span_in(placed, period.id).is_empty()
     or (plan.born is none and period.timing is :until_birth(0))
+    or any own in placed { own.id == period.id and is_on_standby(own, plan) }
 }
 
 // The periods that are applied for, in order. One that the birth has left with no days isn't, and
@@ -28,9 +59,13 @@ pub fn applied_for(plan: Plan) -> List<Period> {
       or (earlier.start == later.start and (earlier.is_empty() or not later.is_empty()))
   }
 
-  placed = plan.placed()
+  (placed, standby) = (plan.placed(), on_standby(plan))
   plan.periods_in_order(placed)
-    .filter(it => has_days(it, placed) or (plan.born is none and it.timing is :until_birth(0)))
+    .filter(
+      it => has_days(it, placed)
+        or (plan.born is none and it.timing is :until_birth(0))
+        or standby.any(own => own.id == it.id)
+    )
     .sorted_by(it => (span_in(placed, it.id).start, has_days(it, placed)))
 }
 
@@ -57,11 +92,14 @@ pub fn certainty(plan: Plan, period: Period) -> Certainty {
 }
 
 pub spec fn takes_leave(plan: Plan, parent: Parent) -> Bool {
-  plan.placed().any(period => period.parent == parent and not period.span.is_empty())
+  any period in plan.placed() {
+    period.parent == parent and (not period.span.is_empty() or is_on_standby(period, plan))
+  }
 }
 
 // A notice has each of its parent's periods once, and none of the other's. Its `leave` holds all
-// those that have days, and starts and ends with one of those.
+// those that have days, and starts and ends with one of those. If none has, the same goes for the
+// last days that those on standby may have.
 pub spec fn has_just_its_parents_leave(notice: Notice, plan: Plan) -> Bool {
   placed = plan.placed()
   own = plan.periods.filter(
@@ -69,12 +107,25 @@ pub spec fn has_just_its_parents_leave(notice: Notice, plan: Plan) -> Bool {
   )
   with_days = placed.filter(it => it.parent == notice.parent and not it.span.is_empty())
   is_permutation(notice.periods, own)
-    and with_days.all(it => notice.leave.start <= it.span.start and it.span.end <= notice.leave.end)
-    and with_days.any(it => it.span.start == notice.leave.start)
-    and with_days.any(it => it.span.end == notice.leave.end)
+    and if with_days.is_empty() {
+      spans_the_last_chances(notice.leave, notice.parent, plan)
+    } else {
+      with_days.all(it => notice.leave.start <= it.span.start and it.span.end <= notice.leave.end)
+        and with_days.any(it => it.span.start == notice.leave.start)
+        and with_days.any(it => it.span.end == notice.leave.end)
+    }
 }
 
-// One notice for each job of each parent who has any days of leave.
+spec fn spans_the_last_chances(leave: Span, parent: Parent, plan: Plan) -> Bool {
+  standby = plan.placed().filter(it => it.parent == parent and is_on_standby(it, plan))
+  (every it in standby {
+    it.cutoff is some(cutoff) and leave.start < cutoff <= leave.end
+  })
+    and (any it in standby { it.cutoff is some(cutoff) and cutoff == leave.start + 1 })
+    and any it in standby { it.cutoff == leave.end }
+}
+
+// One notice for each job of each parent who has any days of leave, or a period on standby.
 pub fn notices(plan: Plan) -> List<Notice> {
   claim every parent: Parent {
     jobs = result.filter(it => it.parent == parent).map(it => it.job)
@@ -106,10 +157,18 @@ fn notices_from(plan: Plan, parent: Parent) -> List<Notice> {
   }
 
   with_days = plan.placed().filter(period => period.parent == parent and not period.span.is_empty())
-  if with_days.is_empty() { return [] }
-  leave = extent(with_days)
+  leave = extent(if with_days.is_empty() { last_chances(plan, parent) } else { with_days })
+  if leave.is_empty() { return [] }
   periods = applied_for(plan).filter(period => period.parent == parent)
   plan.person(parent).jobs.map(job => Notice { parent, job, periods, leave })
+}
+
+// The parent's periods on standby, each on the last day that it may have.
+fn last_chances(plan: Plan, parent: Parent) -> List<Placed> {
+  on_standby(plan).filter(it => it.parent == parent).map(it => {
+    cutoff = it.cutoff else panic("a period on standby has a latest last day")
+    Placed { ..it, span: Span { start: cutoff - 1, end: cutoff } }
+  })
 }
 
 pub fn Notice.hand_in_by(self) -> Date {

@@ -1,6 +1,6 @@
 import ./fixtures {
-  after, date, daycare_plan, due_date, ending_by, fixed, fixed_daycare_plan, paid_from, plan_with,
-  september_plan,
+  after, autumn_plan, date, daycare_plan, daycare_plan_with_rest, due_date, ending_by, fixed,
+  fixed_daycare_plan, paid_from, plan_with, september_plan,
 }
 import ./periods { Timing }
 import ./plan { example }
@@ -114,4 +114,41 @@ test "a latest last day may change its period and the followers, unless the date
   expect marks(pinned)[1..] == [Certainty.fixed, :fixed, :fixed]
   paid = Period(3, :partner, paid_from("2028-03-29"), 100, ends_by: date("2028-06-30"))
   expect marks(pinned.with_period(paid).0)[1..] == [Certainty.fixed, :may_change, :may_change]
+}
+
+fn listed(plan: Plan) -> List<Int> { applied_for(plan).map(period => period.id) }
+
+test "a period with no days by the due date is listed just if some birth would give it one" {
+  // The earliest birth is on May 12, and then the partner would start on November 24.
+  expect listed(daycare_plan(last: "2027-11-24")) == [1, 2, 3]
+  for plan in [daycare_plan(last: "2027-11-23"), fixed_daycare_plan("2028-03-28")] {
+    expect listed(plan) == [1, 2] and notices(plan).map(it => it.parent) == [Parent.mother]
+  }
+}
+
+test "so is one that only a late birth makes room for" {
+  // The partner's paid days last until May 10, and each day of waiting for the baby takes one.
+  var plan =
+    autumn_plan([(:mother, :after_birth(0, 30), 100), (:partner, paid_from("2027-10-07"), 100)])
+  plan.add_period(:mother, after(3, 5), 100, ends_by: date(each("2028-05-10", "2028-04-20")))
+  expect plan.span_of(4).is_empty() and listed(plan) == [1, 2, 3, 4]
+  expect listed(ending_by(plan, 4, "2028-04-19")) == [1, 2, 3]
+}
+
+test "such a period alone makes a notice, which needs an employer, until the birth is entered" {
+  var plan = daycare_plan(last: "2028-03-26")
+  expect obstacles(plan, today) == []
+  expect notices(plan)[1..].map(it => (it.job.employer, it.hand_in_by(), it.back_on()))
+    == [("Biblioteket", date("2028-02-25"), date("2028-03-27"))]
+  plan.partner.jobs[0].employer = ""
+  expect obstacles(plan, today) == [:no_employer(:partner)]
+  plan.set_dates(date("2027-09-15"), date("2027-09-15"))
+  expect listed(plan) == [1, 2] and obstacles(plan, date("2027-10-01")) == []
+}
+
+test "beside other leave, it sets no deadline or day of return" {
+  plan = ending_by(daycare_plan_with_rest(), 4, "2028-07-25")
+  hers = notices(plan)[0]
+  expect hers.periods.map(period => period.id) == [1, 2, 4]
+  expect (hers.hand_in_by(), hers.back_on()) == (date("2027-07-28"), date("2028-03-29"))
 }

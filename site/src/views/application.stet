@@ -78,7 +78,7 @@ fn period_row(row: Row) -> PeriodRow {
   PeriodRow {
     id: period.id,
     parent: words.name(state.current, period.parent),
-    dates: listed_dates(row.span),
+    dates: listed_dates(period, row.span),
     certainty: certainty(state.current, period).label,
     share: "{period.share}%",
     charged: if row.span.is_empty() {

@@ -65,7 +65,7 @@ fn closing(notice: Notice) -> Text {
 fn rows(notice: Notice) -> List<Row> {
   notice.periods.map(period => Row {
     id: period.id,
-    dates: listed_dates(state.planned.span_of(period.id)),
+    dates: listed_dates(period, state.planned.span_of(period.id)),
     certainty: certainty(state.current, period).label,
     share: "{period.share}%",
     work: if period.share == whole_day {

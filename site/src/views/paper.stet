@@ -1,5 +1,6 @@
 // What the application and the notices have in common.
 import ../rules/calendar { Span }
+import ../rules/periods { Period }
 import ../words
 
 pub const sample_label = "Sample scheme · not an official NAV form"
@@ -29,8 +30,12 @@ pub fn or_blank(text: Str) -> Text {
   if text.is_blank() { "(not given)" } else { text.trim() }
 }
 
-// The only period that's listed with no days is one from the due date until a birth that's to come.
-pub fn listed_dates(span: Span) -> Text {
+// A period that's listed with no days is on standby, or runs from the due date until the birth.
+pub fn listed_dates(period: Period, span: Span) -> Text {
   if not span.is_empty() { return words.dates(span) }
+  if period.ends_by is some(last) {
+    return "Until {words.date(last)} at the latest, if the birth leaves room for it"
+  }
+
   "From {words.date(span.first_date())}, if the baby hasn’t come"
 }
