@@ -3,7 +3,7 @@ import ./calendar { Span }
 import ./following { have_own_ids }
 import ./leave_days { extent, is_on_leave, period_on }
 import ./ledger { Ledger, charges_each_day_once }
-import ./periods { Placed }
+import ./periods { Placed, is_cut_off }
 import ./scheme { Parent, Terms, whole_day }
 
 pub type Issue =
@@ -167,7 +167,8 @@ pub spec fn flags_lost_pay(findings: [Finding], ledger: Ledger) -> Bool {
   }
 }
 
-// A paid-days period that gets no days is flagged where it would have started, and no other is.
+// A paid-days period that gets no days is flagged where it would have started, unless that's after
+// its latest last day. No other is.
 pub spec fn flags_periods_without_days(findings: [Finding], periods: [Placed]) -> Bool {
   every parent: Parent, id: Int, day: Int {
     is_flagged(findings, :no_days(parent, id), day) == any period in periods {
@@ -176,6 +177,7 @@ pub spec fn flags_periods_without_days(findings: [Finding], periods: [Placed]) -
         and period.kept_back is not none
         and period.span.end <= period.span.start
         and period.span.start == day
+        and not is_cut_off(period, day)
     }
   }
 }
@@ -192,7 +194,9 @@ pub spec fn breaks_the_scheme(periods: [Placed], terms: Terms, parent: Parent, d
 pub spec fn keeps_to_the_scheme(periods: [Placed], terms: Terms) -> Bool {
   (every parent: Parent, day: Int { not breaks_the_scheme(periods, terms, parent, day) })
     and every period in periods {
-      period.kept_back is none or period.span.start < period.span.end
+      period.kept_back is none
+        or period.span.start < period.span.end
+        or is_cut_off(period, period.span.start)
     }
 }
 

@@ -1,5 +1,5 @@
 // Which periods may follow which, and where that puts the followers.
-import ./periods { Period, Placed, Timing }
+import ./periods { Period, Placed, Timing, is_at_its_longest }
 
 // Each follower follows a period that's there and can be followed, and none follows itself.
 pub fn are_linked(periods: [Period]) -> Bool {
@@ -129,14 +129,16 @@ pub spec fn is_same_request(was: Placed, now: Placed) -> Bool {
     and now.share == was.share
     and now.link == was.link
     and now.kept_back == was.kept_back
+    and now.full_length == was.full_length
+    and now.cutoff == was.cutoff
 }
 
-// Only followers have moved, and each has kept its length.
+// Only followers have moved, and each that has is as long as it may be there.
 pub spec fn only_followers_move(was: [Placed], now: [Placed]) -> Bool {
   now.size == was.size and every at in 0..was.size {
     is_same_request(was[at], now[at])
-      and now[at].span.end - now[at].span.start == was[at].span.end - was[at].span.start
-      and (was[at].link is not none or now[at].span == was[at].span)
+      and (now[at].span == was[at].span
+        or (was[at].link is not none and is_at_its_longest(now[at])))
   }
 }
 
@@ -144,11 +146,13 @@ pub spec fn only_followers_move(was: [Placed], now: [Placed]) -> Bool {
 pub spec fn is_in_place_through(placed: [Placed], day: Int) -> Bool {
   every follower in placed {
     if follower.link is some(link) {
-      follower.span.start <= follower.span.end and every leader in placed {
-        if link.leader == leader.id and follower.span.start != leader.span.end + link.wait {
-          follower.span.start > day and leader.span.end >= day
+      follower.span.start <= follower.span.end
+        and follower.full_length >= 0
+        and every leader in placed {
+          if link.leader == leader.id and follower.span.start != leader.span.end + link.wait {
+            follower.span.start > day and leader.span.end >= day
+          }
         }
-      }
     }
   }
 }

@@ -1,6 +1,6 @@
 // Works a plan out for one date of birth. Every figure on the page comes from an Outcome.
 import time { Date }
-import ./calendar { Span }
+import ./calendar { Span, falls_on }
 import ./checks {
   Finding, check, flags_every_break, flags_lost_pay, flags_overlaps_and_gaps, flags_why_pay_is_lost,
 }
@@ -11,7 +11,7 @@ import ./ledger {
 }
 import ./paid_days { are_paid_in_full, keeps_the_requests, last_just_while_paid }
 import ./periods { Placed, span_in }
-import ./plan { Plan }
+import ./plan { Plan, a_latest_last_day_cuts_just_the_days_after_it }
 import ./scheme { Terms }
 
 // `placed` is in the order of the plan's periods.
@@ -59,6 +59,32 @@ pub fn work_out(plan: Plan, born: Date) -> Outcome {
   findings = check(placed, terms, ledger)
   proof checks.only_breaches_must_be_fixed(findings, placed, terms, ledger)
   Outcome { born, terms, placed, ledger, findings }
+}
+
+// Whenever the baby comes, no day is charged for a period after its latest last day.
+pub proof fn nothing_is_charged_after_a_latest_last_day(plan: Plan, at: Int, born: Date) {
+  require 0 <= at < plan.periods.size and work_out(plan, born) returns _
+
+  spec period = plan.periods[at]
+  claim every charge in work_out(plan, born).ledger.charges {
+    if charge.leave.period_id == period.id and period.ends_by is some(latest) {
+      falls_on(charge.leave.day) <= latest.day_number()
+    }
+  }
+
+  placed = work_out(plan, born).placed
+  prove placed[at].id == period.id and span_in(placed, period.id) == placed[at].span
+  prove every charge in work_out(plan, born).ledger.charges {
+    if charge.leave.period_id == period.id { placed[at].span.has(charge.leave.day) }
+  }
+
+  prove every day: Int {
+    if placed[at].span.has(day) and period.ends_by is some(latest) {
+      falls_on(day) <= latest.day_number()
+    }
+  } by {
+    a_latest_last_day_cuts_just_the_days_after_it(plan, at, born, day)
+  }
 }
 
 pub fn Outcome.span_of(self, id: Int) -> Span { span_in(@placed, id) }

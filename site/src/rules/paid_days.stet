@@ -8,7 +8,7 @@ import ./calendar { Span }
 import ./following { followers_keep_their_wait, have_own_ids, is_same_request, line_up }
 import ./leave_days { LeaveDay, extent, period_on, was_requested }
 import ./ledger { Charge, charge_day, has_no_debt, is_paid_from, pays_from_whats_left }
-import ./periods { Placed }
+import ./periods { Placed, is_at_its_longest, is_cut_off }
 import ./scheme { Amounts, Parent, Terms, is_open_to, whole_day }
 
 part proofs/paid_days
@@ -47,7 +47,7 @@ pub spec fn is_close_call(period: Placed, day: Int, placed: [Placed]) -> Bool {
 }
 
 // If the period has this day, it can be paid and no other has it. If it stops here, that's for one
-// of the three reasons. `morning` is what's left before anyone is charged for the day.
+// of the four reasons. `morning` is what's left before anyone is charged for the day.
 pub spec fn is_right_on(
   period: Placed,
   day: Int,
@@ -59,7 +59,10 @@ pub spec fn is_right_on(
   can_go_on = is_payable(period, day, left, terms) and not is_taken(period, day, placed)
   (not has_day(period, day) or can_go_on)
     and if period.span.end == day {
-      not can_go_on or day - period.span.start == 785 or is_close_call(period, day, placed)
+      not can_go_on
+        or day - period.span.start == 785
+        or is_cut_off(period, day)
+        or is_close_call(period, day, placed)
     }
 }
 
@@ -91,16 +94,17 @@ pub proof fn paid_days_are_paid(charges: [Charge], placed: [Placed], terms: Term
   claim are_paid_in_full(charges, placed)
 }
 
-// Only followers have moved, and only paid-days periods have got shorter.
+// Only followers have moved, and only paid-days periods are shorter than they may be.
 pub spec fn keeps_the_requests(was: [Placed], now: [Placed]) -> Bool {
   now.size == was.size and every at in 0..was.size {
     (asked, given) = (was[at].span, now[at].span)
     is_same_request(was[at], now[at])
       and (was[at].link is not none or given.start == asked.start)
       and if was[at].kept_back is none {
-        given.end - given.start == asked.end - asked.start
+        is_at_its_longest(now[at])
       } else {
-        0 <= given.end - given.start <= asked.end - asked.start
+        0 <= given.end - given.start <= was[at].full_length
+          and (given.end == given.start or not is_cut_off(was[at], given.end - 1))
       }
   }
 }
@@ -111,7 +115,7 @@ type Today { day: Int, left: Amounts, terms: Terms }
 
 pub fn end_paid_periods(edit placed: List<Placed>, terms: Terms) {
   proved require is_sound(placed) and has_no_debt(terms.granted)
-  proved require every period in placed { period.kept_back is none or is_at_its_longest(period) }
+  proved require every period in placed { is_at_its_longest(period) }
   claim is_sound(placed) and keeps_the_requests(old placed, placed)
   claim last_just_while_paid(placed, terms)
 

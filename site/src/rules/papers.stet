@@ -5,8 +5,8 @@ import ./checks { keeps_to_the_scheme }
 import ./leave_days { extent }
 import ./outcome { work_out }
 import ./periods { Period, Placed, span_in }
-import ./plan { Hours, Job, Plan, most_days_early, most_days_late }
-import ./scheme { Parent, Share, notice_weeks, whole_day }
+import ./plan { Hours, Job, Plan, is_possible_birth, most_days_early, most_days_late }
+import ./scheme { Parent, Share, Terms, notice_weeks, whole_day }
 
 // `leave` runs from the parent's first day of leave to their last. If they only have periods on
 // standby, it goes by the last day that each of those may have.
@@ -18,14 +18,14 @@ spec fn has_days_if_born(id: Int, plan: Plan, shift: Int) -> Bool {
 }
 
 // By the due date it would start after its latest last day, but another birth would give it days.
-pub spec fn is_on_standby(period: Placed, plan: Plan) -> Bool {
+spec fn is_on_standby(period: Placed, plan: Plan) -> Bool {
   plan.born is none
     and period.misses_its_cutoff()
     and any shift in -126..22 { has_days_if_born(period.id, plan, shift) }
 }
 
 // An early birth isn't the only kind that can make room, since a late one uses up paid days sooner.
-fn on_standby(plan: Plan) -> List<Placed> {
+pub fn on_standby(plan: Plan) -> List<Placed> {
   claim every period in result { plan.placed().has(period) and is_on_standby(period, plan) }
   claim every period in plan.placed() { result.has(period) or not is_on_standby(period, plan) }
 
@@ -33,8 +33,18 @@ fn on_standby(plan: Plan) -> List<Placed> {
   missed = plan.placed().filter(it => it.misses_its_cutoff())
   var hopeless = missed
   for shift in -most_days_early..most_days_late + 1 {
+    invariant every it in hopeless {
+      missed.has(it) and every done in -126..shift { not has_days_if_born(it.id, plan, done) }
+    }
+
+    invariant every it in missed { hopeless.has(it) or is_on_standby(it, plan) }
+
     if hopeless.is_empty() { break }
     tried = plan.place(add_days(plan.due, shift))
+    prove every it in missed {
+      has_days_if_born(it.id, plan, shift) == not span_in(tried, it.id).is_empty()
+    }
+
     hopeless = hopeless.filter(it => span_in(tried, it.id).is_empty())
   }
 
@@ -45,7 +55,7 @@ fn on_standby(plan: Plan) -> List<Placed> {
 pub spec fn belongs_in_the_papers(period: Period, plan: Plan, placed: [Placed]) -> Bool {
   not span_in(placed, period.id).is_empty()
     or (plan.born is none and period.timing is :until_birth(0))
-    or any own in placed { own.id == period.id and is_on_standby(own, plan) }
+    or on_standby(plan).any(own => own.id == period.id)
 }
 
 // The periods that are applied for, in order. One that the birth has left with no days isn't, and
@@ -92,9 +102,8 @@ pub fn certainty(plan: Plan, period: Period) -> Certainty {
 }
 
 pub spec fn takes_leave(plan: Plan, parent: Parent) -> Bool {
-  any period in plan.placed() {
-    period.parent == parent and (not period.span.is_empty() or is_on_standby(period, plan))
-  }
+  plan.placed().any(period => period.parent == parent and not period.span.is_empty())
+    or on_standby(plan).any(period => period.parent == parent)
 }
 
 // A notice has each of its parent's periods once, and none of the other's. Its `leave` holds all
@@ -108,7 +117,7 @@ pub spec fn has_just_its_parents_leave(notice: Notice, plan: Plan) -> Bool {
   with_days = placed.filter(it => it.parent == notice.parent and not it.span.is_empty())
   is_permutation(notice.periods, own)
     and if with_days.is_empty() {
-      spans_the_last_chances(notice.leave, notice.parent, plan)
+      spans_the_last_chances(notice.leave, notice.parent, on_standby(plan))
     } else {
       with_days.all(it => notice.leave.start <= it.span.start and it.span.end <= notice.leave.end)
         and with_days.any(it => it.span.start == notice.leave.start)
@@ -116,13 +125,13 @@ pub spec fn has_just_its_parents_leave(notice: Notice, plan: Plan) -> Bool {
     }
 }
 
-spec fn spans_the_last_chances(leave: Span, parent: Parent, plan: Plan) -> Bool {
-  standby = plan.placed().filter(it => it.parent == parent and is_on_standby(it, plan))
-  (every it in standby {
+spec fn spans_the_last_chances(leave: Span, parent: Parent, standby: [Placed]) -> Bool {
+  own = standby.filter(it => it.parent == parent)
+  (every it in own {
     it.cutoff is some(cutoff) and leave.start < cutoff <= leave.end
   })
-    and (any it in standby { it.cutoff is some(cutoff) and cutoff == leave.start + 1 })
-    and any it in standby { it.cutoff == leave.end }
+    and (any it in own { it.cutoff is some(cutoff) and cutoff == leave.start + 1 })
+    and any it in own { it.cutoff is some(cutoff) and cutoff == leave.end }
 }
 
 // One notice for each job of each parent who has any days of leave, or a period on standby.
@@ -157,18 +166,27 @@ fn notices_from(plan: Plan, parent: Parent) -> List<Notice> {
   }
 
   with_days = plan.placed().filter(period => period.parent == parent and not period.span.is_empty())
-  leave = extent(if with_days.is_empty() { last_chances(plan, parent) } else { with_days })
+  leave = if with_days.is_empty() {
+    last_chances(on_standby(plan), parent)
+  } else {
+    extent(with_days)
+  }
+
   if leave.is_empty() { return [] }
   periods = applied_for(plan).filter(period => period.parent == parent)
   plan.person(parent).jobs.map(job => Notice { parent, job, periods, leave })
 }
 
-// The parent's periods on standby, each on the last day that it may have.
-fn last_chances(plan: Plan, parent: Parent) -> List<Placed> {
-  on_standby(plan).filter(it => it.parent == parent).map(it => {
-    cutoff = it.cutoff else panic("a period on standby has a latest last day")
-    Placed { ..it, span: Span { start: cutoff - 1, end: cutoff } }
-  })
+// The days that the parent's periods on standby would span, if each had just the last that it may.
+fn last_chances(standby: [Placed], parent: Parent) -> Span {
+  claim result.is_empty() == not standby.any(it => it.parent == parent)
+  claim result.is_empty() or spans_the_last_chances(result, parent, standby)
+
+  cutoffs = standby
+    .filter(it => it.parent == parent)
+    .map(it => it.cutoff else panic("a period on standby has a latest last day"))
+  (some(first), some(last)) = (cutoffs.min(), cutoffs.max()) else return Span { start: 0, end: 0 }
+  Span { start: first - 1, end: last }
 }
 
 pub fn Notice.hand_in_by(self) -> Date {
@@ -230,7 +248,8 @@ pub fn obstacles(plan: Plan, today: Date) -> List<Obstacle> {
 }
 
 // With papers that are ready, no period can keep a parent from a job whose notice doesn't have it.
-// Until the birth has been entered, `born` is any date at all.
+// Until the birth has been entered, `born` is any date at all, or for a period that has a latest
+// last day, any that the page would take as the birth.
 pub proof fn ready_papers_tell_every_employer(
   plan: Plan,
   period: Period,
@@ -239,21 +258,60 @@ pub proof fn ready_papers_tell_every_employer(
   today: Date,
 ) {
   require obstacles(plan, today).is_empty() and notices(plan) returns _
+  require on_standby(plan) returns _  // `notices` always calls it.
   require plan.periods.has(period) and plan.person(period.parent).jobs.has(job)
   require plan.born is none or born == plan.birth()
+  require period.ends_by is none or is_possible_birth(plan.due, born)
   require not span_in(plan.place(born), period.id).is_empty()
   claim notices(plan)
     .any(it => it.parent == period.parent and it.job == job and it.periods.has(period))
 
-  prove belongs_in_the_papers(period, plan, plan.placed())
-
-  // Leave that has no days yet makes no notice, but the mother's weeks of recovery do.
   worked = work_out(plan, plan.birth())
-  prove not checks.breaks_the_scheme(worked.placed, worked.terms, :mother, worked.terms.birth)
+  prove keeps_to_the_scheme(worked.placed, worked.terms)
+  if plan.periods.find(period) is some(at) { a_period_that_may_get_days_belongs(plan, at, born) }
+
+  // Leave until the birth that has no days yet makes no notice, but the weeks of recovery do.
+  the_mother_recovers(worked.placed, worked.terms)
   prove takes_leave(plan, :mother)
+  each_job_is_told(plan, period, job)
+}
+
+proof fn the_mother_recovers(placed: [Placed], terms: Terms) {
+  require keeps_to_the_scheme(placed, terms) and terms.recovery.has(terms.birth)
+  claim placed.any(it => it.parent == :mother and not it.span.is_empty())
+
+  prove not checks.breaks_the_scheme(placed, terms, :mother, terms.birth)
+}
+
+proof fn each_job_is_told(plan: Plan, period: Period, job: Job) {
+  require notices(plan) returns _ and takes_leave(plan, period.parent)
+  require plan.periods.has(period) and plan.person(period.parent).jobs.has(job)
+  require belongs_in_the_papers(period, plan, plan.placed())
+  claim notices(plan)
+    .any(it => it.parent == period.parent and it.job == job and it.periods.has(period))
+
   own = notices(plan).filter(it => it.parent == period.parent)
   prove own.map(it => it.job).has(job)
   prove every notice in own { notice.periods.has(period) }
+}
+
+proof fn a_period_that_may_get_days_belongs(plan: Plan, at: Int, born: Date) {
+  require 0 <= at < plan.periods.size and on_standby(plan) returns _
+  require plan.placed() returns _ and not plan.placed()[at].is_starved()
+  require plan.born is none or born == plan.birth()
+  require plan.periods[at].ends_by is none or is_possible_birth(plan.due, born)
+  require not span_in(plan.place(born), plan.periods[at].id).is_empty()
+  claim belongs_in_the_papers(plan.periods[at], plan, plan.placed())
+  claim plan.periods[at].parent == :mother or takes_leave(plan, :partner)
+
+  own = plan.placed()[at]
+  prove span_in(plan.placed(), own.id) == own.span
+  if plan.born is none and own.misses_its_cutoff() {
+    shift = calendar.days_between(plan.due, born)
+    prove add_days(plan.due, shift) == born
+    prove has_days_if_born(own.id, plan, shift)
+    prove is_on_standby(own, plan)
+  }
 }
 
 // The papers say "was born" whenever the plan has a date of birth.

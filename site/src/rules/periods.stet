@@ -180,6 +180,20 @@ pub data Placed {
   cutoff: Int? = none,
 }
 
+// It has all the days that it asks for, but for those from its cutoff on.
+pub spec fn is_at_its_longest(period: Placed) -> Bool {
+  (start, end) = (period.span.start, period.span.end)
+  if period.cutoff is some(cutoff) {
+    end == max(min(start + period.full_length, cutoff), start)
+  } else {
+    end == start + period.full_length
+  }
+}
+
+pub spec fn is_cut_off(period: Placed, day: Int) -> Bool {
+  period.cutoff is some(cutoff) and day >= cutoff
+}
+
 // All the days that the period may have if it starts on this one.
 pub fn Placed.span_from(self, start: Int) -> Span {
   end = start + @full_length
@@ -299,6 +313,7 @@ fn fixed_on(span: Span) -> Timing? {
 
 pub fn Period.place(self, due: Date, born: Date) -> Placed {
   claim result.id == @id and result.parent == @parent and result.share == @share
+  claim is_at_its_longest(result)
 
   asked = @timing.span(due, born)
   uncut = Placed {
@@ -317,8 +332,8 @@ pub fn Period.place(self, due: Date, born: Date) -> Placed {
 
 // What happens to a period when the baby is born on `tried` in place of `planned`.
 pub proof fn only_tied_periods_move(period: Period, due: Date, planned: Date, tried: Date) {
-  spec was = period.place(due, planned).span
-  spec now = period.place(due, tried).span
+  spec was = period.timing.span(due, planned)
+  spec now = period.timing.span(due, tried)
   spec shift = weekday_from(tried) - weekday_from(planned)
   claim match period.timing {
     :after_birth(_, _) | :after_period(_, _) =>
@@ -328,6 +343,10 @@ pub proof fn only_tied_periods_move(period: Period, due: Date, planned: Date, tr
     :while_paid(:fixed(first), _) => now == was and now.start == weekday_from(first)
     :while_paid(_, _) => now.start == was.start + shift
   }
+
+  // Only a latest last day changes that, and only at the end.
+  spec placed = period.place(due, tried).span
+  claim placed.start == now.start and (period.ends_by is not none or placed == now)
 }
 
 // However early or late the baby is, leave that's tied to the birth never starts before it, and

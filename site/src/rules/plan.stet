@@ -2,10 +2,12 @@
 // it.
 import json { Json }
 import time { Date }
-import ./calendar { PlanDate, Span, add_days, first_plan_date, last_plan_date }
+import ./calendar { PlanDate, Span, add_days, falls_on, first_plan_date, last_plan_date }
 import ./following { are_linked, followers_keep_their_wait, has_its_leader, have_own_ids, line_up }
 import ./paid_days { end_paid_periods, keeps_the_requests, last_just_while_paid }
-import ./periods { Period, Placed, Timing, may_ask_for, may_end_by, span_in, takes_over }
+import ./periods {
+  Period, Placed, Timing, is_cut_off, may_ask_for, may_end_by, span_in, takes_over,
+}
 import ./scheme { Parent, Rate, Share }
 
 // A birth can be from the end of week 22 of a pregnancy to the end of week 43.
@@ -116,16 +118,47 @@ pub fn Plan.place(self, born: Date) -> List<Placed> {
 
 pub fn Plan.placed(self) -> List<Placed> { @place(@birth()) }
 
-// Whatever the due date, the birth and the other periods are, fixed dates stay put.
+// Whatever the due date, the birth and the other periods are, fixed dates stay put. Only the
+// period's own latest last day can bring its end forward.
 pub proof fn fixed_dates_stay_put(plan: Plan, at: Int, born: Date) {
   require 0 <= at < plan.periods.size and plan.place(born) returns _
 
   spec span = span_in(plan.place(born), plan.periods[at].id)
   claim match plan.periods[at].timing {
-    :fixed(first, last) => span == Span.between(first, last)
+    :fixed(first, last) => if plan.periods[at].ends_by is some(latest) {
+      span.start == calendar.weekday_from(first)
+        and span.end
+          == max(min(calendar.weekday_after(last), calendar.weekday_after(latest)), span.start)
+    } else {
+      span == Span.between(first, last)
+    }
     :while_paid(:fixed(first), _) => span.start == calendar.weekday_from(first)
     else => true
   }
+
+  prove span == plan.place(born)[at].span
+}
+
+// This goes by the dates and the length as they were typed, and not by any cutoff.
+pub proof fn a_latest_last_day_cuts_just_the_days_after_it(
+  plan: Plan,
+  at: Int,
+  born: Date,
+  day: Int,
+) {
+  require 0 <= at < plan.periods.size and plan.place(born) returns _
+
+  spec period = plan.periods[at]
+  spec span = span_in(plan.place(born), period.id)
+  spec asked = period.timing.span(plan.due, born)
+  spec is_after = period.ends_by is some(latest) and falls_on(day) > latest.day_number()
+  claim not (span.has(day) and is_after)
+  claim if period.timing is not :while_paid(_, _) and not is_after {
+    span.has(day) == (0 <= day - span.start < asked.end - asked.start)
+  }
+
+  // So this reason for a paid-days period to stop, or to have no days, is just the date's.
+  claim is_cut_off(plan.place(born)[at], day) == is_after
 
   prove span == plan.place(born)[at].span
 }

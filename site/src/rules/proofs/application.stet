@@ -29,6 +29,7 @@ spec fn places_the_plan(placed: [Placed], plan: Plan) -> Bool {
       and if period.timing is :until_birth(0) and plan.born is none {
         found.span.start == found.span.end
       }
+      and (not on_standby(plan).any(it => it.id == period.id) or found.span.start <= found.span.end)
   }
 }
 

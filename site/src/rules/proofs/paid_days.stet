@@ -3,11 +3,16 @@ part of paid_days
 
 pub spec fn is_sound(placed: [Placed]) -> Bool {
   have_own_ids(placed) and followers_keep_their_wait(placed) and every period in placed {
-    (period.link is none and period.kept_back is none) or period.span.start <= period.span.end
+    (period.link is none or period.full_length >= 0)
+      and if period.kept_back is none {
+        is_at_its_longest(period)
+      } else {
+        period.full_length == 785
+          and 0 <= period.span.end - period.span.start <= 785
+          and (period.span.end == period.span.start or not is_cut_off(period, period.span.end - 1))
+      }
   }
 }
-
-pub spec fn is_at_its_longest(period: Placed) -> Bool { period.span.end - period.span.start == 785 }
 
 spec fn are_uncut_from(placed: [Placed], day: Int) -> Bool {
   every period in placed {
@@ -48,7 +53,7 @@ spec fn ends_one(was: [Placed], now: [Placed], ended: Int, day: Int) -> Bool {
           or (was[at].link is not none
             and before.start > day
             and after.start >= day
-            and after.end - after.start == before.end - before.start)
+            and is_at_its_longest(now[at]))
       }
   }
 }
