@@ -74,10 +74,6 @@ pub proof fn nothing_is_charged_after_a_latest_last_day(plan: Plan, at: Int, bor
 
   placed = work_out(plan, born).placed
   prove placed[at].id == period.id and span_in(placed, period.id) == placed[at].span
-  prove every charge in work_out(plan, born).ledger.charges {
-    if charge.leave.period_id == period.id { placed[at].span.has(charge.leave.day) }
-  }
-
   prove every day: Int {
     if placed[at].span.has(day) and period.ends_by is some(latest) {
       falls_on(day) <= latest.day_number()

@@ -120,8 +120,11 @@ pub fn end_paid_periods(edit placed: List<Placed>, terms: Terms) {
   claim last_just_while_paid(placed, terms)
 
   var today = Today { day: extent(placed).start, left: terms.granted, terms }
+
+  // Nothing has been spent before the first day of leave.
   proof days_without_leave_cost_nothing(placed, terms, min(terms.opening, today.day), today.day)
   while placed.any(it => it.lasts_while_paid() and max(today.day, it.span.start) < it.span.end) {
+    // The walk only ends paid-days periods and moves followers.
     invariant is_sound(placed) and keeps_the_requests(old placed, placed)
     invariant today.terms == terms and balance_of(today.left) == left_on(placed, terms, today.day)
 

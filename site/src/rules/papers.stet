@@ -41,10 +41,6 @@ pub fn on_standby(plan: Plan) -> List<Placed> {
 
     if hopeless.is_empty() { break }
     tried = plan.place(add_days(plan.due, shift))
-    prove every it in missed {
-      has_days_if_born(it.id, plan, shift) == not span_in(tried, it.id).is_empty()
-    }
-
     hopeless = hopeless.filter(it => span_in(tried, it.id).is_empty())
   }
 
@@ -272,7 +268,6 @@ pub proof fn ready_papers_tell_every_employer(
 
   // Leave until the birth that has no days yet makes no notice, but the weeks of recovery do.
   the_mother_recovers(worked.placed, worked.terms)
-  prove takes_leave(plan, :mother)
   each_job_is_told(plan, period, job)
 }
 

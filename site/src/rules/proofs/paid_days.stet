@@ -189,8 +189,6 @@ proof fn a_reason_outlasts_an_end(today: Today, was: [Placed], now: [Placed], en
   require at == ended or (was[at].span.end == today.day and today.has_reason(was, was[at]))
   claim today.has_reason(now, now[at])
 
-  prove not mother_takes_over(was, today.day) or mother_takes_over(now, today.day)
-
   if was[at].parent == :partner and not mother_takes_over(now, today.day) {
     the_mothers_day_stands(today, was, now, ended)
   } else if was[at].parent == :partner and at == ended {
