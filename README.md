@@ -79,7 +79,7 @@ The brief leaves the scheme open, so those numbers and these rules are this page
 - A period that would start after the date has no days, and its followers count from where it would have started. That's nothing to fix, even for a paid-days period. The timeline draws a dashed mark there, which can be dragged.
 - Pulling back the end of a bar that's been cut short counts from the end that's drawn, so the period gets the length that the bar then shows.
 - Until the birth is entered, the papers mark a period that has a latest last day, and all that follow from it, "May change with the birth". One that would be marked "Fixed dates" without it keeps that mark.
-- Until then, they also list a period that would start after its latest last day, if any birth from 18 weeks early to 3 weeks late would give it days. It reads "Until 31 Jul 2028 at the latest, if the birth leaves room for it", is charged "No days yet", and changes no total, deadline or day of return. If a parent has no other leave, they still get their notices, whose deadline and day of return go by the last weekday that each such period may have. After the birth, a period with no days is left out.
+- Up to then, they also list a period that would start after its latest last day, if any birth from 18 weeks early to 3 weeks late would give it days. It reads "Until 31 Jul 2028, if the birth leaves room", is charged "No days yet", and changes no total, deadline or day of return. If a parent has no other leave, they still get their notices, whose deadline and day of return go by the last weekday that each such period may have. After the birth, a period with no days is left out.
 
 ## What's proved
 

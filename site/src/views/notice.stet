@@ -15,7 +15,7 @@ Row is Fields
 
 pub view NoticePaper(notice: Notice, is_draft: Bool) {
   live columns = [
-    column("dates", "Dates", sortable: false),
+    column("dates", "Dates", sortable: false, cell_class: "wrap"),
     column("certainty", "Timing", sortable: false),
     column("share", "Leave", sortable: false),
     column("work", "Work", sortable: false),

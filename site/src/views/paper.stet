@@ -34,7 +34,7 @@ pub fn or_blank(text: Str) -> Text {
 pub fn listed_dates(period: Period, span: Span) -> Text {
   if not span.is_empty() { return words.dates(span) }
   if period.ends_by is some(last) {
-    return "Until {words.date(last)} at the latest, if the birth leaves room for it"
+    return "Up to {words.date(last)}, if the birth leaves room"
   }
 
   "From {words.date(span.first_date())}, if the baby hasn’t come"

@@ -447,13 +447,21 @@ test "a period that the real birth has pushed past its latest last day is left o
 
 test "an employer is told of a period that only has days if the baby is early" {
   tab = open_papers(daycare_plan(last: "2028-03-24"))
-  dates = "Until 24 Mar 2028 at the latest, if the birth leaves room for it"
+  dates = "Up to 24 Mar 2028, if the birth leaves room"
   expect table_rows(tab, ".applied").last()
     == "Siv | {dates} May change with the birth | 100% | No days yet"
   expect table_rows(tab, ".totals")[2] == "Reserved for Siv | 75 | 0 | 0 | 75"
   choose(tab, "Biblioteket")
   expect table_rows(tab, ".away") == ["{dates} | May change with the birth | 100% | None"]
   expect tab.is_enabled("Copy as text") and not tab.is_visible("Draft")
+}
+
+test "that period's long row stays on the paper in a narrow window" {
+  tab = open_papers(daycare_plan(last: "2028-03-24"))
+  tab.resize(1060, 900)
+  choose(tab, each("Application", "Biblioteket"))
+  width = tab.bounding_box(css(".signatures")).width
+  expect tab.bounding_boxes(css(".paper table")).all(box => box.width <= width + 1.0)
 }
 
 type Days = Decimal(2)

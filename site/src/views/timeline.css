@@ -47,7 +47,7 @@
 }
 
 .bar.no-days { min-width: 0.9rem }
-.no-days .face { border: 1.5px dashed var(--tone); background: none }
+.no-days .face { border: 1.5px dashed var(--muted-foreground); background: none }
 .starved .face { border-color: var(--destructive) }
 
 .face {
