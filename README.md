@@ -29,7 +29,7 @@ The family's details are saved as they're typed, and each visit to a field is on
 ### Limits
 
 - A saved plan or a link with one bad period is refused whole, and nothing on the page gets the rest back. A release from before followers and paid-days periods refuses a plan that has them. One from before latest last days opens a plan without them.
-- A plan's size has no limit. Step 3 works out 148 dates of birth at once, so it's slow for very many periods, or for dates that are decades apart. A dozen periods take a fraction of a second. With 150 periods, or a due date that's 70 years from a fixed period, it can stall for many seconds.
+- A plan's size has no limit. Step 3 works out 148 dates of birth at once, so it's slow for very many periods, or for dates that are decades apart. A dozen periods take a fraction of a second. With 150 periods, or a due date that's 70 years from a fixed period, it can stall for many seconds. Step 4 tries those dates too if a period would start after its latest last day, and with 150 paid-days periods that can take half a minute.
 
 ## The sample scheme
 
@@ -79,7 +79,7 @@ The brief leaves the scheme open, so those numbers and these rules are this page
 - A period that would start after the date has no days, and its followers count from where it would have started. That's nothing to fix, even for a paid-days period. The timeline draws a dashed mark there, which can be dragged.
 - Pulling back the end of a bar that's been cut short counts from the end that's drawn, so the period gets the length that the bar then shows.
 - Until the birth is entered, the papers mark a period that has a latest last day, and all that follow from it, "May change with the birth". One that would be marked "Fixed dates" without it keeps that mark.
-- Up to then, they also list a period that would start after its latest last day, if any birth from 18 weeks early to 3 weeks late would give it days. It reads "Until 31 Jul 2028, if the birth leaves room", is charged "No days yet", and changes no total, deadline or day of return. If a parent has no other leave, they still get their notices, whose deadline and day of return go by the last weekday that each such period may have. After the birth, a period with no days is left out.
+- Until then, they also list a period that's **on standby**: by the due date it would start after its latest last day, but some birth from 18 weeks early to 3 weeks late would give it days. It reads "Up to 31 Jul 2028, if the birth leaves room", is charged "No days yet", and changes no total, deadline or day of return. If a parent has no other leave, they still get their notices, whose deadline and day of return go by the last weekday that each such period may have. After the birth, a period with no days is left out.
 
 ## What's proved
 
@@ -92,31 +92,35 @@ These hold for every plan and every date of birth.
 - Nobody goes unpaid while an allowance could pay, or takes from the pool while days of their own could. No day goes without so that a later one can be paid, and the mother is first on the same day.
 
 **Followers and paid days** (`work_out`, following.stet and paid_days.stet)
-- **A follower starts just its wait after the period that it follows,** or after where that would have started, if it has no days. It keeps any length that it was given.
+- **A follower starts just its wait after the period that it follows,** or after where that would have started, if it has no days. It keeps any length that it was given, up to its latest last day.
 - **No edit leaves a follower following nothing,** leave until the birth or itself. Adding and removing are proved to keep to that. Changing a period and renumbering are checked on every call.
 - **A paid-days period has no unpaid part.** On each of its days, no other period of that parent's has the day, and its share fits in the parent's own days and what the pool has above what it keeps back. It has 785 weekdays at most.
-- **It stops only for one of the three reasons,** judged by the final dates and charges. That leaves out one kind of day: the partner's period ends, another paid-days period ends too, and a follower of the mother's starts. Stopping on such a day is only tested (see the open questions).
-- A paid-days period is flagged as having no days just when it has none.
+- **It stops only for one of the four reasons,** judged by the final dates and charges. That leaves out one kind of day: the partner's period ends, another paid-days period ends too, and a follower of the mother's starts. Stopping on such a day is only tested (see "A period stays ended").
+- A paid-days period is flagged as having no days just when it has none and wouldn't start after its latest last day.
+
+**A latest last day** (plan.stet and outcome.stet)
+- **No period has a day after its latest last day,** and no such day is charged for it.
+- **It cuts off only the days after it.** A period with a length or a last day has all the rest of the weekdays that were typed, counted from where it starts. For a paid-days period, the date is a reason to stop only on the days after it.
 
 **Dates and checks** (`work_out`, periods.stet and changes.stet)
-- **Periods tied to the birth move with it** and keep any length that they were given, leave until the birth ends at it, and **fixed dates stay put,** as does the fixed first day of a paid-days period. A period between two dates has just the weekdays that fall in it.
+- **Periods tied to the birth move with it** and keep any length that they were given, leave until the birth ends at it, and **fixed dates stay put,** as does the fixed first day of a paid-days period. A period between two dates has just the weekdays that fall in it. Only a period's own latest last day can cut its length or its dates short.
 - **Every period is checked again** for the date given. Each thing to fix and each warning is flagged as what it is, on just the days that have it, and every unpaid day is flagged. From the start of the mother's leave, or from the birth, to the last day of leave, every day on which neither parent is away is flagged, as long as the scheme allows leave on it.
 - Another date of birth is judged to need fixing just when the plan would have something to fix, and a period is said to stay put just when its days are the same. Otherwise, if it has days, the changes that are given for its start and its length are the real ones. A date that's judged to bring no new warnings leaves neither parent with more unpaid leave, and has no more days of any kind of gap or overlap.
 - A gap or an overlap that the plan has on every one of its days is never blamed on the date that's tried.
 
 **The papers** (application.stet and papers.stet)
 - They go by the real birth if it's been entered, and otherwise by the due date.
-- The application has one row for each period that has any days, and until the birth is entered, for leave from the due date until the birth. They're in date order, with that leave first on its day. **Each charge is in exactly one row,** which has its parent, date and share, and the rows add up to all the charges. When there's nothing to fix, each row comes to its weekdays times its share.
+- The application has one row for each period that has any days, and until the birth is entered, for leave from the due date until the birth and for just the periods that are on standby. They're in date order, with those that have no days first on their day. **Each charge is in exactly one row,** which has its parent, date and share, and the rows add up to all the charges. When there's nothing to fix, each row comes to its weekdays times its share.
 - The short names that say whose a row or an allowance is are never the same for both parents (words.stet).
 - The totals give what each parent was charged from each allowance, and with what's unused, that adds up to what was granted.
-- Each job of a parent who has days of leave has one notice, and no other job has any. **It has all of that parent's periods that the application has, and none of the other's.** It's due 4 weeks before their first day of leave, and has them back on the weekday after their last. Leave that has no days yet counts for neither. The hours left at work are right to the nearest hundredth.
+- Each job of a parent who has days of leave, or a period on standby, has one notice, and no other job has any. **It has all of that parent's periods that the application has, and none of the other's.** It's due 4 weeks before their first day of leave, and has them back on the weekday after their last. Leave that has no days yet counts for neither, unless they have no other. Then both go by the last weekday that each period on standby may have. The hours left at work are right to the nearest hundredth.
 - A notice counts as late just when its first day of leave is less than 4 weeks off or has passed, and as one to warn of just when it's late and that day hasn't passed.
-- **Papers that are ready tell each employer of every period that could still keep that parent from work,** on whatever date the baby comes.
-- **The papers are held back just when** the date of birth is later than today, a name is blank, a parent who takes leave has a job with no employer, or there's something to fix. Warnings never hold them back. So papers that are ready never have a birth that's still to come.
+- **Papers that are ready tell each employer of every period that could still keep that parent from work,** on whatever date the baby comes. For a period with a latest last day, that's any date from 18 weeks early to 3 weeks late, which are all that the page takes.
+- **The papers are held back just when** the date of birth is later than today, a name is blank, a parent who gets notices has a job with no employer, or there's something to fix. Warnings never hold them back. So papers that are ready never have a birth that's still to come.
 
 **Editing** (periods.stet and plan.stet)
-- Moving or stretching a period keeps its parent, share and kind. Moving keeps any length that it was given, or its end if it runs until the birth, and stretching keeps its start. A follower goes on following the same period. Each goes as far as it's asked to if there's room, and never farther. Leave until the birth and paid-days periods can't be stretched.
-- Adding, changing or removing a period does just that, and leaves what was entered for the other periods and the family alone. The exception is a removed period's followers, which take over its start and keep their length or ending.
+- Moving or stretching a period keeps its parent, share, kind and latest last day. The rest of this is about what was typed, before that day cuts anything off. Moving keeps any length that it was given, or its end if it runs until the birth, and stretching keeps its start. A follower goes on following the same period. Each goes as far as it's asked to if there's room, and never farther. Leave until the birth and paid-days periods can't be stretched.
+- Adding, changing or removing a period does just that, and leaves what was entered for the other periods and the family alone. The exception is a removed period's followers, which take over its start and keep their length or ending, and their latest last day.
 - What's entered in the form takes the place of the very period that it was opened on, and no other. If another tab has changed or removed that, it's added. That the form goes by this rule is only tested.
 - Entering the due date or the birth changes nothing else in the plan, and fixed periods keep their days. The dates are refused just when they're too far apart.
 - No code in the page, including the form, can make a period that's outside the limits above.
@@ -125,16 +129,16 @@ These hold for every plan and every date of birth.
 
 - Like all claims in Stet, they're about calls that return, so they don't rule out a panic.
 - They end at the values that the views are given. None says what's drawn, how a date or an amount is worded, or which rule a button calls.
-- They share a few short definitions with the code, so read those as part of them: the methods of `Span`, `Placed.covers`, `Timing.span`, which says where a period falls by itself, `Timing.start`, `link` and `kept_back`, `are_linked`, which says who may follow whom, `may_ask_for`, which has a period's limits, `Issue.is_gap_or_overlap`, and `days_with`, which counts the days of one kind of warning. Tests check those.
+- They share a few short definitions with the code, so read those as part of them: the methods of `Span`, `Placed.covers`, `Timing.span`, which says where a period falls by itself, `Timing.start`, `link` and `kept_back`, `are_linked`, which says who may follow whom, `may_ask_for` and `may_end_by`, which have a period's limits, `Placed.misses_its_cutoff`, which says that it would start after its latest last day, `Issue.is_gap_or_overlap`, and `days_with`, which counts the days of one kind of warning. Tests check those.
 
 ## What's checked at run time
 
-A saved plan or a link is checked as it's read. It needs periods within their limits, shares from 1% to 100%, an id of its own for each period, followers that follow what they may, and a birth that's near the due date. One that fails is refused whole, and the page says so. One that has run out of ids has its periods numbered afresh. A link then changes nothing. A saved plan gives way to the example, and at the next save its text is copied to the browser's key `plan.unread`.
+A saved plan or a link is checked as it's read. It needs periods within their limits, latest last days from 2000 to 2099 and none on leave until the birth, shares from 1% to 100%, an id of its own for each period, followers that follow what they may, and a birth that's near the due date. One that fails is refused whole, and the page says so. One that has run out of ids has its periods numbered afresh. A link then changes nothing. A saved plan gives way to the example, and at the next save its text is copied to the browser's key `plan.unread`.
 
 ## What's only tested
 
 - That a tied period starts and lasts as it was typed, and how the flagged days are grouped, ordered and counted. The charges and flags of generated plans are also compared with a slow model that walks through real dates, from before leave opens until after the third birthday (outcome.tests).
-- Which period wins a tie, and how the papers mark each period. The slow model also checks the start, the last day and the reason to stop of generated followers and paid-days periods.
+- Which period wins a tie, and how the papers mark each period. The slow model also checks the start, the last day and the reason to stop of generated followers and paid-days periods, with and without latest last days.
 - That the form, a saved plan and a link accept what's valid, and that a plan reads back as it was saved.
 - That a gap or an overlap on new days is blamed on the date that's tried, that one that moves with the birth isn't, and the runs of dates on the slider.
 - That today's date is the device's own, and that the plan and the papers' figures stay the same as the days pass.
