@@ -33,9 +33,7 @@ pub fn or_blank(text: Str) -> Text {
 // A period that's listed with no days is on standby, or runs from the due date until the birth.
 pub fn listed_dates(period: Period, span: Span) -> Text {
   if not span.is_empty() { return words.dates(span) }
-  if period.ends_by is some(last) {
-    return "Up to {words.date(last)}, if the birth leaves room"
-  }
+  if period.ends_by is some(last) { return "Up to {words.date(last)}, if the birth leaves room" }
 
   "From {words.date(span.first_date())}, if the baby hasn’t come"
 }
