@@ -83,7 +83,7 @@ The brief leaves the scheme open, so those numbers and these rules are this page
 
 ## What's proved
 
-These hold for every plan and every date of birth.
+These hold for every plan and every date of birth. They're about the rules, and not about what the form reads or the page draws (see "Where the proofs stop").
 
 **Charging** (`work_out` in outcome.stet)
 - **Every leave day is charged exactly once.** Each weekday that a parent asks for has one charge, for the largest share asked, and no other day has any. Its parts, with what's unpaid, add up to that share to the hundredth. Each allowance falls by just what was charged to it, and never below zero.
@@ -92,20 +92,25 @@ These hold for every plan and every date of birth.
 - Nobody goes unpaid while an allowance could pay, or takes from the pool while days of their own could. No day goes without so that a later one can be paid, and the mother is first on the same day.
 
 **Followers and paid days** (`work_out`, following.stet and paid_days.stet)
+
+The proofs of where these periods start and stop take three things as given: which period is followed, the wait, and the days kept back. That those are the ones in the plan is only tested.
+
 - **A follower starts just its wait after the period that it follows,** or after where that would have started, if it has no days. It keeps any length that it was given, up to its latest last day.
 - **No edit leaves a follower following nothing,** leave until the birth or itself. Adding and removing are proved to keep to that. Changing a period and renumbering are checked on every call.
-- **A paid-days period has no unpaid part.** On each of its days, no other period of that parent's has the day, and its share fits in the parent's own days and what the pool has above what it keeps back. It has 785 weekdays at most.
-- **It stops only for one of the four reasons,** judged by the final dates and charges. That leaves out one kind of day: the partner's period ends, another paid-days period ends too, and a follower of the mother's starts. Stopping on such a day is only tested (see "A period stays ended").
+- **A paid-days period has no unpaid part.** It never uses the shared days that it keeps back, never overlaps another of that parent's periods, and has 785 weekdays at most.
+- **It stops only for one of four reasons:** its next day can't be paid in full without the days that it keeps back, another of that parent's periods has that day, it has had 785 weekdays, or it has reached its latest last day.
+- One case of that is only tested: the partner's period stops just as another paid-days period stops and the mother starts a period that follows another (see "A period stays ended"). Periods with no days count here, so this includes any time that the mother follows the partner at once with a paid-days period that gets none.
 - A paid-days period is flagged as having no days just when it has none and wouldn't start after its latest last day.
 
 **A latest last day** (plan.stet and outcome.stet)
 - **No period has a day after its latest last day,** and no such day is charged for it.
-- **It cuts off only the days after it.** A period with a length or a last day has all the rest of the weekdays that were typed, counted from where it starts. For a paid-days period, the date is a reason to stop only on the days after it.
+- **It cuts off only the days after it.** A period with a length or a last day has all the rest of the weekdays that were typed, counted from where it starts. A paid-days period is never stopped by the date until it has reached it.
 
 **Dates and checks** (`work_out`, periods.stet and changes.stet)
 - **Periods tied to the birth move with it** and keep any length that they were given, leave until the birth ends at it, and **fixed dates stay put,** as does the fixed first day of a paid-days period. A period between two dates has just the weekdays that fall in it. Only a period's own latest last day can cut its length or its dates short.
 - **Every period is checked again** for the date given. Each thing to fix and each warning is flagged as what it is, on just the days that have it, and every unpaid day is flagged. From the start of the mother's leave, or from the birth, to the last day of leave, every day on which neither parent is away is flagged, as long as the scheme allows leave on it.
-- Another date of birth is judged to need fixing just when the plan would have something to fix, and a period is said to stay put just when its days are the same. Otherwise, if it has days, the changes that are given for its start and its length are the real ones. A date that's judged to bring no new warnings leaves neither parent with more unpaid leave, and has no more days of any kind of gap or overlap.
+- Another date of birth is judged to need fixing just when the plan would have something to fix, and a period is said to stay put just when its days are the same. Otherwise, if it has days, the changes that are given for its start and its length are the real ones.
+- A date that's judged to bring no new warnings leaves neither parent with more unpaid leave, and has no more days of any kind of gap or overlap. It can still leave a parent with less leave, since days that a latest last day cuts off get no warning.
 - A gap or an overlap that the plan has on every one of its days is never blamed on the date that's tried.
 
 **The papers** (application.stet and papers.stet)
@@ -115,11 +120,12 @@ These hold for every plan and every date of birth.
 - The totals give what each parent was charged from each allowance, and with what's unused, that adds up to what was granted.
 - Each job of a parent who has days of leave, or a period on standby, has one notice, and no other job has any. **It has all of that parent's periods that the application has, and none of the other's.** It's due 4 weeks before their first day of leave, and has them back on the weekday after their last. Leave that has no days yet counts for neither, unless they have no other. Then both go by the last weekday that each period on standby may have. The hours left at work are right to the nearest hundredth.
 - A notice counts as late just when its first day of leave is less than 4 weeks off or has passed, and as one to warn of just when it's late and that day hasn't passed.
-- **Papers that are ready tell each employer of every period that could still keep that parent from work,** on whatever date the baby comes. For a period with a latest last day, that's any date from 18 weeks early to 3 weeks late, which are all that the page takes.
+- **Papers that are ready tell each employer of every period that could still keep that parent from work,** on whatever date the baby comes. For a period with a latest last day, that's any date from 18 weeks early to 3 weeks late, which are all that the page takes. The notice lists the period, but not every date that it could fall on.
 - **The papers are held back just when** the date of birth is later than today, a name is blank, a parent who gets notices has a job with no employer, or there's something to fix. Warnings never hold them back. So papers that are ready never have a birth that's still to come.
 
 **Editing** (periods.stet and plan.stet)
-- Moving or stretching a period keeps its parent, share, kind and latest last day. The rest of this is about what was typed, before that day cuts anything off. Moving keeps any length that it was given, or its end if it runs until the birth, and stretching keeps its start. A follower goes on following the same period. Each goes as far as it's asked to if there's room, and never farther. Leave until the birth and paid-days periods can't be stretched.
+- Moving or stretching a period keeps its parent, share, kind and latest last day, and the period that it follows. Moving keeps the length that was typed, or its end if it runs until the birth. Stretching keeps its start. Leave until the birth and paid-days periods can't be stretched.
+- A move or a stretch goes the number of days that it's given if there's room, and never farther. Turning a drag or a key into that number is only tested. It can be more than the pull, since a bar snaps to others, and pulling back the end of a cut bar also drops the days that were cut off.
 - Adding, changing or removing a period does just that, and leaves what was entered for the other periods and the family alone. The exception is a removed period's followers, which take over its start and keep their length or ending, and their latest last day.
 - What's entered in the form takes the place of the very period that it was opened on, and no other. If another tab has changed or removed that, it's added. That the form goes by this rule is only tested.
 - Entering the due date or the birth changes nothing else in the plan, and fixed periods keep their days. The dates are refused just when they're too far apart.
@@ -128,8 +134,12 @@ These hold for every plan and every date of birth.
 ### Where the proofs stop
 
 - Like all claims in Stet, they're about calls that return, so they don't rule out a panic.
-- They end at the values that the views are given. None says what's drawn, how a date or an amount is worded, or which rule a button calls.
-- They share a few short definitions with the code, so read those as part of them: the methods of `Span`, `Placed.covers`, `Timing.span`, which says where a period falls by itself, `Timing.start`, `link` and `kept_back`, `are_linked`, which says who may follow whom, `may_ask_for` and `may_end_by`, which have a period's limits, `Placed.misses_its_cutoff`, which says that it would start after its latest last day, `Issue.is_gap_or_overlap`, and `days_with`, which counts the days of one kind of warning. Tests check those.
+- They start from the plan, and end at the values that the views are given. None says that the form saves what was typed, what's drawn, how a date or an amount is worded, or which rule a button calls.
+- They share a few short definitions with the code, so a slip in one could go unnoticed by the proofs. Tests check these:
+  - which days a period has: the methods of `Span`, `Placed.covers` and `Placed.misses_its_cutoff`
+  - what a period asks for: `Period.place`, and `Timing.span`, `start`, `link` and `kept_back`
+  - a period's limits, and who may follow whom: `may_ask_for`, `may_end_by` and `are_linked`
+  - which warnings are gaps or overlaps, and how many days they have: `Issue.is_gap_or_overlap` and `days_with`
 
 ## What's checked at run time
 
@@ -142,7 +152,7 @@ A saved plan or a link is checked as it's read. It needs periods within their li
 - That the form, a saved plan and a link accept what's valid, and that a plan reads back as it was saved.
 - That a gap or an overlap on new days is blamed on the date that's tried, that one that moves with the birth isn't, and the runs of dates on the slider.
 - That today's date is the device's own, and that the plan and the papers' figures stay the same as the days pass.
-- The suggestions. Fitting a period and filling a gap are tried on generated plans.
+- The suggestions. Fitting a period and filling a gap are tried on generated plans, but those have no followers, paid-days periods or latest last days. Fitting has a few written cases with them, and REVIEWS.md has some that it gets wrong.
 - All that the page shows and does, including the form, dragging, Undo, saving, two tabs at once, links, the Draft stamp and what's printed. Page tests read back the figures and measure the timeline's bars. For generated plans, they add up the printed application and compare each notice with it.
 
 ## The code
