@@ -38,3 +38,31 @@ These all keep to README.md, but could hurt a user.
 ### What's called proved
 
 I changed a scratch copy so that `Period.place` ignored every wait and all days kept back. All 204 claims were still proved, though tests failed. README.md called both rules proved, and now says which part is. It also now says that a drag's distance is only tested, that a period with no days counts in the exception to "it stops only for these reasons", and that Fit's generated plans have no followers.
+
+## 8 Jan 2027, a second look, at c065d2b
+
+The code is the same as in the review above, whose two bugs are still open. I drove the released site in Chromium, where that review hadn't looked, and found two more. Plans are again due on 15 Sep 2027, at 100% pay, with full leave.
+
+**What I tried, and found right.** For 70 generated plans, at both rates and in three time zones, trying a birth in step 3 gave the same dates, charges and findings as entering it, and the application's rows and totals agreed. About 2,200 random clicks, drags and entries across two tabs brought no panic. I also tried taps, drags and scrolling on a phone, dates typed through a day that doesn't exist, a five-digit year, Ctrl+Z with the form open, Back to a page that another tab had changed, a browser that can't save, links with an emoji or an added query, Day by day, a copied notice, and the print layout in dark mode with long names.
+
+### Bugs
+
+**1. "Fit to the paid days left" can cut months off a period that has room to grow.** In the review above, Fit went too far. Here it stops far short. In each case, the mother has 3 weeks until the birth and 26 weeks from it, and the partner follows her for 15 weeks. The partner also has a winter break on fixed dates, during her leave. There's nothing to fix or unpaid, and the pool has days left. Open her 26 weeks, press Fit and save.
+
+| The partner's break | The right answer | What it did |
+|-|-|-|
+| 21 Feb – 3 Mar 2028 | 29 weeks, to 4 Apr 2028 | **7 weeks 3 days,** to 5 Nov 2027. That leaves 37 of her reserved days and 70 shared days unused, and the papers are "Ready to sign" with no warning. |
+| 31 Jan – 4 Feb 2028 | 30 weeks, to 11 Apr 2028 | **4 weeks 3 days,** which breaks her 6 weeks of recovery and has to be fixed. |
+
+Typed by hand, each right answer empties the pool, with nothing unpaid and nothing to fix. So none of README.md's reasons for Fit to stop comes sooner. Fit also turns those exact 29 weeks into 7 weeks 3 days. With the break on 20 – 31 Dec 2027, it rightly gives 29 weeks. The form's preview does show the new dates.
+
+**2. A double click on a job's Remove button removes the next job too, and "Bring it back" only returns that one.**
+- Input: on a first visit, open Your family, and double-click the bin beside Jonas's first job, Nordlys Arkitekter. Then press **Bring it back**.
+- The right answer: only that job goes, and the button brings it back. That's what the message says, "The job was removed", and a double click on a period's bin removes only one period.
+- What it did: both jobs went, with one message. The button brought back Bryggen Fagskole alone, and the papers were "Ready to sign" with no notice to Nordlys Arkitekter. The toolbar's Undo still gets it back, until the page is reloaded.
+
+### For the owner to decide
+
+- **Should the browser's own Print work on a draft?** README.md says that drafts can't be printed. Only the page's button is off, and the print layout still has the whole paper, with its Draft stamp.
+- **Should Shift+← shorten a period that has no days?** Give Plan D's mother 48 weeks, and press it five times on the partner's dashed mark. The mark has no end to drag and doesn't change, but the 17 weeks are saved as 16.
+- **Should a very short bar open at a click?** The page says "Click a period to change it", but a click on the middle of a bar of 1 or 2 days does nothing, in a window 1,280 pixels wide. The list's Change button is the way round it.
