@@ -9,10 +9,6 @@ It uses **a sample scheme**, which is modeled on Norway's but isn't the law. The
     stet test           # tests the rules and the page
     stet release        # writes the site to site/dist
 
-## Open questions
-
-- **Should the papers list a period that has no days by the due date, but could get some?** A latest last day can leave a period with none, which is nothing to fix, and yet an early baby would bring it back. Papers that are ready have to tell each employer of every period that could still keep a parent from work. So the page lists it until the birth is entered, and gives that parent a notice even if it's their only leave.
-
 ## Using it
 
 A first visit shows an example family to play with. **Start your own** clears it. Once anything has been changed, that asks first, and so does opening a link.
@@ -30,6 +26,13 @@ The family's details are saved as they're typed, and each visit to a field is on
 
 - A saved plan or a link with one bad period is refused whole, and nothing on the page gets the rest back. A release from before followers and paid-days periods refuses a plan that has them. One from before latest last days opens a plan without them.
 - A plan's size has no limit. Step 3 works out 148 dates of birth at once, so it's slow for very many periods, or for dates that are decades apart. A dozen periods take a fraction of a second. With 150 periods, or a due date that's 70 years from a fixed period, it can stall for many seconds. Step 4 tries those dates too if a period would start after its latest last day, and with 150 paid-days periods that can take half a minute.
+- The browser's own Print still prints a draft, with its Draft stamp. Only the page's buttons are off.
+- Days that a latest last day cuts off bring no warning on the slider, even if they're reserved days. "What moves" shows them.
+- The time between the end of all leave and a latest last day isn't flagged as a gap, so an early birth can end the leave months before daycare starts.
+- A notice gives a period on standby no start and no length, only the last day that it may have.
+- Hours that are refused go back to what the field had, with no message. That includes "18,75" in a browser that's set to English.
+- Shift+← on the dashed mark of a period with no days shortens the length that was typed, though the mark doesn't change.
+- A bar of only a day or two may not open at a click. Use its Change button in the list.
 
 ## The sample scheme
 
@@ -45,7 +48,7 @@ The brief leaves the scheme open, so those numbers and these rules are this page
 - Days are charged in date order, to a parent's own days and then to the pool, and the rest is unpaid. If the pool runs out on a day that both need it, the mother is paid first.
 - A period has limits. One that's given a length or a last day lasts from 1 to 785 weekdays, which is three years. Fixed dates are from 2000 to 2099, and only the mother has leave until the birth.
 - If one parent's periods overlap, the day is charged once, at the larger share.
-- The papers stay drafts, which can't be printed or copied, while the date of birth is later than today, while a name or an employer is missing, or while there's something **to fix**: one parent's periods overlap, the mother isn't on full leave for 6 weeks from the birth, her leave in pregnancy starts more than 12 weeks before the due date, the partner starts before the birth, leave reaches the third birthday, or no days are left for a paid-days period.
+- The papers stay drafts, which the page's buttons won't print or copy, while the date of birth is later than today, while a name or an employer is missing, or while there's something **to fix**: one parent's periods overlap, the mother isn't on full leave for 6 weeks from the birth, her leave in pregnancy starts more than 12 weeks before the due date, the partner starts before the birth, leave reaches the third birthday, or no days are left for a paid-days period.
 - These are only **warnings**: unpaid days, days on which the parents' shares add up to more than 100%, days on which they add up to less, between those 6 weeks and the last day of leave, and days between the start of the mother's leave and the birth on which she has none.
 - When another date of birth is tried, a gap or an overlap is "Already in your plan" if the plan has that same warning on every one of its days, whatever the date does to the others. So is one that only moves with the birth. One that moves and gets shorter is too, unless there are more days of its kind in all. The slider warns of a date that brings anything new, or more days of one kind of gap or overlap in all, even if none of them is new.
 - A gap that moves by some other amount than the birth, as a wait can after a part-time paid-days period, is "Caused by this date".
@@ -79,7 +82,7 @@ The brief leaves the scheme open, so those numbers and these rules are this page
 - A period that would start after the date has no days, and its followers count from where it would have started. That's nothing to fix, even for a paid-days period. The timeline draws a dashed mark there, which can be dragged.
 - Pulling back the end of a bar that's been cut short counts from the end that's drawn, so the period gets the length that the bar then shows.
 - Until the birth is entered, the papers mark a period that has a latest last day, and all that follow from it, "May change with the birth". One that would be marked "Fixed dates" without it keeps that mark.
-- Until then, they also list a period that's **on standby**: by the due date it would start after its latest last day, but some birth from 18 weeks early to 3 weeks late would give it days. It reads "Up to 31 Jul 2028, if the birth leaves room", is charged "No days yet", and changes no total, deadline or day of return. If a parent has no other leave, they still get their notices, whose deadline and day of return go by the last weekday that each such period may have. After the birth, a period with no days is left out.
+- Until then, they also list a period that's **on standby**: by the due date it would start after its latest last day, but some birth from 18 weeks early to 3 weeks late would give it days. That's so that each employer is told of every period that could still keep a parent from work. It reads "Up to 31 Jul 2028, if the birth leaves room", is charged "No days yet", and changes no total, deadline or day of return. If a parent has no other leave, they still get their notices, whose deadline and day of return go by the last weekday that each such period may have. After the birth, a period with no days is left out.
 
 ## What's proved
 
