@@ -103,6 +103,19 @@ pub fn fixed_daycare_plan(last: Str) -> Plan {
   daycare_plan(last: last).with_period(Period(2, :mother, fixed("2027-09-15", "2028-03-28"), 100)).0
 }
 
+// The mother has 26 weeks, and the partner follows her, but also has a break on fixed dates.
+pub fn winter_plan(
+  follower: Length = 75,
+  first: Str = "2028-02-21",
+  last: Str = "2028-03-03",
+) -> Plan {
+  autumn_plan([
+    (:mother, :after_birth(0, 130), 100),
+    (:partner, after(2, follower), 100),
+    (:partner, fixed(first, last), 100),
+  ])
+}
+
 pub fn planned(made: Plan) -> Outcome { work_out(made, made.birth()) }
 
 // The dates and the charges of each period after the leave until the birth.

@@ -1,6 +1,6 @@
 import ./fixtures {
   Sketch, after, autumn_plan, date, daycare_plan, due_date, fixed, handover_plan, paid_after,
-  paid_from_birth, plan_with, relay_plan,
+  paid_from_birth, plan_with, relay_plan, ending_by, planned, rows, winter_plan,
 }
 import ./periods { Timing }
 
@@ -54,6 +54,89 @@ test "fitting goes up to the period's latest last day, if the paid days last tha
 test "fitting doesn't push a follower past its latest last day" {
   made = daycare_plan(last: "2028-04-05")
   expect longest_paid(made, made.periods[1])?.timing == Timing.after_birth(0, 145)
+}
+
+// How the plan works out once its second period has been fitted.
+fn after_fitting(made: Plan) -> Outcome {
+  planned(made.with_period(longest_paid(made, made.periods[1]) else panic("Fit is off")).0)
+}
+
+test "fitting goes on past the lengths at which a follower would meet a fixed period" {
+  made = winter_plan()
+  worked = after_fitting(made)
+  expect rows(worked)[..2] == [
+    "15 Sep 2027 – 4 Apr 2028, 75 reserved days, 70 shared days",
+    "5 Apr – 18 Jul 2028, 65 reserved days, 10 shared days",
+  ]
+  expect worked.ledger.left.shared == 0 and worked.problem_count() == 0
+  for typed in [25, 145] {
+    expect longest_paid(made, Period(2, :mother, :after_birth(0, typed), 100))?.timing
+      == Timing.after_birth(0, 145)
+  }
+
+  expect rows(after_fitting(winter_plan(first: "2028-01-31", last: "2028-02-04")))[0]
+    == "15 Sep 2027 – 11 Apr 2028, 75 reserved days, 75 shared days"
+}
+
+test "fitting the mother's only period leaves its follower's pay" {
+  var made =
+    plan_with([(:mother, fixed("2027-08-25", "2028-01-25"), 100), (:partner, after(1, 100), 100)])
+  made.set_dates(date("2027-09-15"), none)
+  expect fitted(made) == fixed("2027-08-25", "2028-03-14")
+}
+
+fn with_first_weeks(take made: Plan) -> Plan {
+  made.add_period(:partner, :after_birth(0, 10), 100)
+  made
+}
+
+test "fitting leaves a follower a day, and clear of a fixed period" {
+  var made = autumn_plan([(:mother, :after_birth(0, 100), 100), (:partner, after(2, 40), 100)])
+  made = with_first_weeks(made)
+  expect rows(after_fitting(ending_by(made, 3, "2028-03-31")))[..2] == [
+    "15 Sep 2027 – 30 Mar 2028, 75 reserved days, 67 shared days",
+    "31 Mar 2028, 1 reserved day",
+  ]
+  made.add_period(:partner, fixed("2028-04-17", "2028-05-12"), 100)
+  expect rows(after_fitting(made))[..2] == [
+    "15 Sep 2027 – 18 Feb 2028, 75 reserved days, 38 shared days",
+    "21 Feb – 14 Apr 2028, 40 reserved days",
+  ]
+}
+
+// The mother has 28 weeks, the partner follows for 15, and then she has a last period.
+fn with_last_period(timing: Timing, last: Str) -> Plan {
+  made = autumn_plan([
+    (:mother, :after_birth(0, 140), 100),
+    (:partner, after(2, 75), 100),
+    (:mother, timing, 100),
+  ])
+  ending_by(ending_by(made, 3, "2028-07-31"), 4, last)
+}
+
+test "fitting leaves a day for a paid-days period at the end of a chain" {
+  worked = after_fitting(with_first_weeks(with_last_period(paid_after(3), "2028-07-31")))
+  expect worked.span_of(2).length() == 143 and rows(worked)[2] == "18 Jul 2028, 1 shared day"
+}
+
+test "a period that has no days in the saved plan doesn't hold fitting back" {
+  worked = after_fitting(with_last_period(after(3, 10), "2028-06-30"))
+  expect worked.span_of(2).length() == 155
+  expect rows(worked)[1..] == ["19 Apr – 31 Jul 2028, 74 reserved days", "No days"]
+}
+
+test "if every length leaves unpaid days, fitting leaves the fewest, and makes no overlap" {
+  made = winter_plan(follower: 130)
+  worked = after_fitting(made)
+  expect [planned(made), worked].map(it => it.ledger.cost_of_parent(:partner).unpaid)
+    == [4000, 3300]
+  expect worked.span_of(2).last_date() == date("2028-03-03") and worked.problem_count() == 0
+}
+
+test "fitting gives up if even a day would cost the other parent pay" {
+  made =
+    autumn_plan([(:mother, :after_birth(0, 100), 100), (:partner, after(2, 130, wait: 20), 100)])
+  expect longest_paid(made, Period(unsaved_id, :mother, after(2, 20), 100)) is none
 }
 
 fn suggested(made: Plan, parent: Parent) -> Timing {
