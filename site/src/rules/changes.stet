@@ -79,13 +79,13 @@ fn has_grown(issue: Issue, worked: Outcome, other: Outcome) -> Bool {
   days_with(worked, issue) > days_with(other, issue)
 }
 
-fn days_with(worked: Outcome, issue: Issue) -> Int {
+pub fn days_with(worked: Outcome, issue: Issue) -> Int {
   worked.findings.filter(it => it.issue == issue).sum(it => it.span.length())
 }
 
 pub type Verdict = holds | needs_a_look | needs_fixing
 
-spec fn pay_lost(worked: Outcome, parent: Parent) -> Int {
+pub spec fn pay_lost(worked: Outcome, parent: Parent) -> Int {
   worked.ledger.charges.filter(it => it.leave.parent == parent).sum(it => it.unpaid)
 }
 

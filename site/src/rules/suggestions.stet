@@ -1,6 +1,7 @@
 // Periods that the page offers, so that parents needn't count days themselves.
 import ./calendar { Span, days_a_week }
-import ./checks { Finding }
+import ./changes { days_with, pay_lost }
+import ./checks { Finding, keeps_to_the_scheme }
 import ./leave_days { extent }
 import ./outcome { Outcome, work_out }
 import ./periods { Link, Period, Timing, max_days }
@@ -58,11 +59,30 @@ pub fn gap_filler(worked: Outcome, finding: Finding) -> Period? {
   if is_taken { none } else { tied_period(worked, parent, finding.span) }
 }
 
+// Going from `was` to `now` costs neither parent pay, takes all the days from no period, and adds
+// no days to any kind of thing to fix.
+spec fn harms_nobody(was: Outcome, now: Outcome) -> Bool {
+  (every parent: Parent { pay_lost(now, parent) <= pay_lost(was, parent) })
+    and (every period in was.placed {
+      period.span.is_empty() or not now.span_of(period.id).is_empty()
+    })
+    and (every finding in now.findings {
+      if finding.issue.must_be_fixed() {
+        days_with(now, finding.issue) <= days_with(was, finding.issue)
+      }
+    })
+    and if keeps_to_the_scheme(was.placed, was.terms) { keeps_to_the_scheme(now.placed, now.terms) }
+}
+
 // Gives the period as many days as it can have without anyone losing pay by it, up to the parent's
 // next period or its own latest last day. Its own followers and paid-days periods make way, as long
 // as that leaves no more overlaps or periods with no days. It's none if not even one day would be
 // paid.
 pub fn longest_paid(plan: Plan, period: Period) -> Period? {
+  claim if result is some(fitted) {
+    harms_nobody(work_out(plan, plan.birth()), work_out(plan.with_period(fitted).0, plan.birth()))
+  }
+
   (changed, id) = plan.with_period(period)
   (placed, moving) = (changed.placed(), changed.moving_with(id))
   own = placed.first_where(it => it.id == id) else panic("it's just been put in")

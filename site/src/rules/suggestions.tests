@@ -2,7 +2,10 @@ import ./fixtures {
   Sketch, after, autumn_plan, date, daycare_plan, due_date, fixed, handover_plan, paid_after,
   paid_from_birth, plan_with, relay_plan, ending_by, planned, rows, winter_plan,
 }
-import ./periods { Timing }
+import ./calendar { PlanDate, date_of, weekday_from }
+import ./checks { Issue }
+import ./periods { Length, Start, Timing }
+import ./scheme { Share }
 
 fn fitted(plan: Plan) -> Timing? { longest_paid(plan, plan.periods[0])?.timing }
 
@@ -183,6 +186,141 @@ test "a fitted period does no harm, and one more day would" (sketch: Sketch) {
         or not does_no_harm(others, longest.stretched(1))
     }
   }
+}
+
+// These have few values, so that followers often meet fixed periods and latest last days.
+table Beginning | weekdays: Int {
+  following     | 0
+  also_after    | 0
+  after_a_wait  | 10
+  at_the_birth  | 0
+  in_winter     | 100
+  in_spring     | 150
+  in_summer     | 190
+}
+
+table Ending | length: Length? {
+  two_weeks  | 10
+  eight      | 40
+  fifteen    | 75
+  half_year  | 130
+  while_paid | none
+}
+
+table Daycare | weekdays: Int? {
+  not_yet     | none
+  never       | none
+  by_easter   | 140
+  by_autumn   | 225
+}
+
+table Portion | share: Share {
+  whole       | 100
+  whole_again | 100
+  most        | 70
+}
+
+// `leader` counts back from the period before this one.
+data Leg {
+  parent: Parent,
+  beginning: Beginning,
+  leader: u8,
+  ending: Ending,
+  daycare: Daycare,
+  portion: Portion,
+}
+
+type Legs = List<Leg> where 1 <= it.size <= 4
+type FirstWeeks = Int where 4 <= it <= 34
+
+fn from_due_date(weekdays: Int) -> PlanDate { date_of(weekday_from(due_date) + weekdays) }
+
+fn Leg.period(self, id: Int) -> Period {
+  days = @beginning.weekdays
+  start: Start = match @beginning {
+    :following | :also_after | :after_a_wait =>
+      :after_period(Link { leader: id - 1 - Int(@leader) % (id - 1), wait: days })
+    :at_the_birth => :after_birth(days)
+    :in_winter | :in_spring | :in_summer => :fixed(from_due_date(days))
+  }
+
+  timing: Timing = match (start, @ending.length) {
+    (_, none) => :while_paid(start, 0)
+    (:after_period(link), some(length)) => :after_period(link, length)
+    (:after_birth(offset), some(length)) => :after_birth(offset, length)
+    (:fixed(first), some(length)) => :fixed(first, from_due_date(days + length - 1))
+  }
+
+  Period(id, @parent, timing, @portion.share, ends_by: @daycare.weekdays.map(from_due_date))
+}
+
+fn unpaid_of(worked: Outcome) -> List<Int> {
+  Parent.all.map(parent => worked.ledger.cost_of_parent(parent).unpaid)
+}
+
+fn days_flagged(worked: Outcome, issue: Issue) -> Int {
+  worked.findings.sum(it => if it.issue == issue { it.span.length() } else { 0 })
+}
+
+fn meet(one: Span, other: Span) -> Bool { one.start < other.end and other.start < one.end }
+
+fn is_no_worse(finding: Finding, now: Outcome, was: Outcome) -> Bool {
+  if days_flagged(now, finding.issue) > days_flagged(was, finding.issue) { return false }
+  :asked_twice(parent) = finding.issue else return true
+  own = now.placed.filter(it => it.parent == parent and not it.span.is_empty())
+  clashing = own.filter(it => meet(it.span, finding.span))
+  was.findings.any(known => {
+    known.issue == finding.issue
+      and known.span.length() >= finding.span.length()
+      and (meet(known.span, finding.span)
+        or clashing.all(it => not was.span_of(it.id).within(known.span).is_empty()))
+  })
+}
+
+// README.md's rule, tried on every length that all of one parent's allowances could pay for.
+fn length_by_the_rule(made: Plan, period: Period) -> Int? {
+  was = planned(made)
+  var faultless: Int? = none, fallback: Int? = none, least_unpaid = Int.max_value()
+  for length in 1..=(15 + 75 + 80) * 100 / period.share {
+    (changed, id) = made.with_period(period.stretched(-max_days).stretched(length - 1))
+    now = planned(changed)
+    span = now.span_of(id)
+    others = now.placed.filter(it => it.id != id and it.parent == period.parent)
+    if span.length() < length or others.any(it => not it.span.within(span).is_empty()) { continue }
+    if now.ledger.cost_of_period(id).unpaid > 0 { continue }
+    if was.placed.any(it => not it.span.is_empty() and now.span_of(it.id).is_empty()) { continue }
+
+    (unpaid, to_fix) = (unpaid_of(now), now.findings.filter(it => it.issue.must_be_fixed()))
+    if unpaid == [0, 0] and to_fix.is_empty() { faultless = length }
+    costs_pay = unpaid[0] > unpaid_of(was)[0] or unpaid[1] > unpaid_of(was)[1]
+    if costs_pay or not to_fix.all(it => is_no_worse(it, now, was)) { continue }
+    if unpaid.sum() <= least_unpaid { (fallback, least_unpaid) = (length, unpaid.sum()) }
+  }
+
+  if faultless is none { fallback } else { faultless }
+}
+
+// The form is for a new period, or for a saved one whose length and share may have been changed.
+test "fitting gives the length that its rule does, whatever length was in the form" (
+  weeks: FirstWeeks,
+  legs: Legs,
+  chosen: u8?,
+  added: Leg?,
+  portion: Portion?,
+  typed: Length,
+) {
+  set_time_limit(120s)
+  var made = plan_with([(:mother, :after_birth(0, weeks * 5), 100)])
+  for at, leg in legs { made.put_period(leg.period(at + 2)) }
+  var opened = made.periods[Int(chosen else 0) % made.periods.size]
+  if chosen is not none and added is some(leg) { opened = leg.period(made.periods.size + 1) }
+  if not opened.timing.can_stretch() { opened = made.periods[0] }
+
+  share = portion?.share else opened.share
+  entered = Period(opened.id, opened.parent, opened.timing, share, ends_by: opened.ends_by)
+  shortest = entered.stretched(-max_days)
+  expect longest_paid(made, shortest.stretched(typed - 1))
+    == length_by_the_rule(made, entered).map(length => shortest.stretched(length - 1))
 }
 
 test "a period that's offered for a gap closes it, and breaks no rule" (sketch: Sketch) {
