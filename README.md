@@ -9,6 +9,10 @@ It uses **a sample scheme**, which is modeled on Norway's but isn't the law. The
     stet test           # tests the rules and the page
     stet release        # writes the site to site/dist
 
+## Open questions
+
+- **When is an overlap "new" to Fit?** In a plan that already has one, Fit may move it along with the same periods, but won't trade it for an overlap with another period on other days, even a shorter one. Counting only the days would sometimes give a longer period.
+
 ## Using it
 
 A first visit shows an example family to play with. **Start your own** clears it. Once anything has been changed, that asks first, and so does opening a link.
@@ -26,6 +30,7 @@ The family's details are saved as they're typed, and each visit to a field is on
 
 - A saved plan or a link with one bad period is refused whole, and nothing on the page gets the rest back. A release from before followers and paid-days periods refuses a plan that has them. One from before latest last days opens a plan without them.
 - A plan's size has no limit. Step 3 works out 148 dates of birth at once, so it's slow for very many periods, or for dates that are decades apart. A dozen periods take a fraction of a second. With 150 periods, or a due date that's 70 years from a fixed period, it can stall for many seconds. Step 4 tries those dates too if a period would start after its latest last day, and with 150 paid-days periods that can take half a minute.
+- Pressing Fit can try every length. With a dozen periods that takes up to about half a second, and with 150 it can take ten seconds. The button is turned on or off between keys, so it can lag a moment behind the form. Pressing it when no length fits changes nothing.
 - The browser's own Print still prints a draft, with its Draft stamp. Only the page's buttons are off.
 - Days that a latest last day cuts off bring no warning on the slider, even if they're reserved days. "What moves" shows them.
 - The time between the end of all leave and a latest last day isn't flagged as a gap, so an early birth can end the leave months before daycare starts.
@@ -63,7 +68,6 @@ The brief leaves the scheme open, so those numbers and these rules are this page
 - A **follower** starts on the weekday after the last day of another period, of either parent's, plus a wait of 0 to 785 weekdays. Dragging it changes the wait. The timeline draws an arrow to it, and the form lists the other periods that a change would move.
 - Leave until the birth can't be followed, and no period can follow itself, even through others. So a period that has followers can't become leave until the birth.
 - When a period is removed, each one that followed it takes over its start, and keeps its own length or paid-days ending. If that would put a fixed last day after 2099, it ends on 31 Dec 2099.
-- **Fit to the paid days left** pushes a period's followers along, and may shorten paid-days periods and followers that have a latest last day, but stops before that would cost pay, make a parent's periods overlap, or leave a period with no days. It gives a period no length beyond its own latest last day.
 - **Add a period** suggests following the period that ends last, unless that's leave until the birth, or ends before this parent may start. Then it suggests one that's tied to the birth. A mother's first period is still suggested as leave until the birth.
 
 ### Periods that last as long as the paid days
@@ -83,6 +87,15 @@ The brief leaves the scheme open, so those numbers and these rules are this page
 - Pulling back the end of a bar that's been cut short counts from the end that's drawn, so the period gets the length that the bar then shows.
 - Until the birth is entered, the papers mark a period that has a latest last day, and all that follow from it, "May change with the birth". One that would be marked "Fixed dates" without it keeps that mark.
 - Until then, they also list a period that's **on standby**: by the due date it would start after its latest last day, but some birth from 18 weeks early to 3 weeks late would give it days. That's so that each employer is told of every period that could still keep a parent from work. It reads "Up to 31 Jul 2028, if the birth leaves room", is charged "No days yet", and changes no total, deadline or day of return. If a parent has no other leave, they still get their notices, whose deadline and day of return go by the last weekday that each such period may have. After the birth, a period with no days is left out.
+
+### Fit to the paid days left
+
+Fit changes a period's length, and the length or last day that was in the form makes no difference, even if it's blank or wrong. The period's followers and any paid-days periods make way, which can shorten those and any follower that has a latest last day.
+
+- It keeps within 785 weekdays and the period's latest last day, and stops before that parent's next period that doesn't make way. It never gives a length that leaves part of this period unpaid, or takes every day from a period that has days in the saved plan.
+- Of the other lengths, it gives the longest that leaves nothing unpaid and nothing to fix, even if some shorter ones don't.
+- If there's none, it looks at those that leave neither parent with more unpaid leave than the saved plan, and nothing to fix that's new or has more days. It takes the one with the least unpaid leave, and on a tie the longest. If there's none of those either, the button is off.
+- Days to fix are counted in all, for each kind and parent. An overlap also has to be one that the saved plan has, on some of the same days or between the same periods, and no longer than it was.
 
 ## What's proved
 
@@ -134,6 +147,9 @@ The proofs of where these periods start and stop take three things as given: whi
 - Entering the due date or the birth changes nothing else in the plan, and fixed periods keep their days. The dates are refused just when they're too far apart.
 - No code in the page, including the form, can make a period that's outside the limits above.
 
+**Fit** (suggestions.stet)
+- **A length that Fit gives leaves neither parent with more unpaid leave than the saved plan, and takes all the days from no period.** It adds no days to any kind of thing to fix, and a plan with nothing to fix still has nothing. That's checked on every call, for each length that's tried, and the proof is that the check is enough. Which length it gives, and that it gives one when it can, are only tested.
+
 ### Where the proofs stop
 
 - Like all claims in Stet, they're about calls that return, so they don't rule out a panic.
@@ -142,7 +158,7 @@ The proofs of where these periods start and stop take three things as given: whi
   - which days a period has: the methods of `Span`, `Placed.covers` and `Placed.misses_its_cutoff`
   - what a period asks for: `Period.place`, and `Timing.span`, `start`, `link` and `kept_back`
   - a period's limits, and who may follow whom: `may_ask_for`, `may_end_by` and `are_linked`
-  - which warnings are gaps or overlaps, and how many days they have: `Issue.is_gap_or_overlap` and `days_with`
+  - which warnings are gaps or overlaps, and how many days each kind of finding has: `Issue.is_gap_or_overlap` and `days_with`
 
 ## What's checked at run time
 
@@ -155,7 +171,7 @@ A saved plan or a link is checked as it's read. It needs periods within their li
 - That the form, a saved plan and a link accept what's valid, and that a plan reads back as it was saved.
 - That a gap or an overlap on new days is blamed on the date that's tried, that one that moves with the birth isn't, and the runs of dates on the slider.
 - That today's date is the device's own, and that the plan and the papers' figures stay the same as the days pass.
-- The suggestions. Fitting a period and filling a gap are tried on generated plans, but those have no followers, paid-days periods or latest last days. Fitting has a few written cases with them, and REVIEWS.md has some that it gets wrong.
+- The suggestions. Fit's limits, its choice of length and which overlaps are new are compared with a slow model that tries every length, on generated plans with followers, paid-days periods and latest last days. Filling a gap is tried on generated plans without those.
 - All that the page shows and does, including the form, dragging, Undo, saving, two tabs at once, links, the Draft stamp and what's printed. Page tests read back the figures and measure the timeline's bars. For generated plans, they add up the printed application and compare each notice with it.
 
 ## The code

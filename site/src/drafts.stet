@@ -127,6 +127,13 @@ pub fn Draft.read(self, plan: Plan, seen: Period) -> Reading {
   :mistaken("Another period follows this one, and leave until the birth can’t be followed.")
 }
 
+// The period that Fit starts from. It has one day, whatever length or last day is in the form.
+pub fn Draft.to_fit(self, plan: Plan, seen: Period) -> Period? {
+  last = @first.map(first => calendar.date_of(weekday_from(first)))
+  :valid(period) = Draft { ..self, length: Count.of(1), last }.read(plan, seen) else return none
+  if period.timing.can_stretch() { period } else { none }
+}
+
 fn Draft.period(self) -> Period {
   if @kind == :until_birth and @parent != :mother {
     refuse("Only the mother has leave before the birth.")

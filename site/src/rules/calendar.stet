@@ -73,6 +73,8 @@ pub fn Span.within(self, other: Span) -> Span {
   Span { start: max(@start, other.start), end: min(@end, other.end) }
 }
 
+pub fn Span.meets(self, other: Span) -> Bool { not @within(other).is_empty() }
+
 pub fn Span.holds(self, other: Span) -> Bool {
   other.is_empty() or (@start <= other.start and other.end <= @end)
 }

@@ -75,7 +75,7 @@ pub fn is_also_in(finding: Finding, worked: Outcome, other: Outcome) -> Bool {
     and not has_grown(finding.issue, worked, other)
 }
 
-fn has_grown(issue: Issue, worked: Outcome, other: Outcome) -> Bool {
+pub fn has_grown(issue: Issue, worked: Outcome, other: Outcome) -> Bool {
   days_with(worked, issue) > days_with(other, issue)
 }
 

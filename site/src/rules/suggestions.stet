@@ -1,6 +1,6 @@
 // Periods that the page offers, so that parents needn't count days themselves.
-import ./calendar { Span, days_a_week }
-import ./changes { days_with, pay_lost }
+import ./calendar { Span, days_a_week, plan_days, weekday_from }
+import ./changes { days_with, has_grown, pay_lost }
 import ./checks { Finding, keeps_to_the_scheme }
 import ./leave_days { extent }
 import ./outcome { Outcome, work_out }
@@ -74,50 +74,87 @@ spec fn harms_nobody(was: Outcome, now: Outcome) -> Bool {
     and if keeps_to_the_scheme(was.placed, was.terms) { keeps_to_the_scheme(now.placed, now.terms) }
 }
 
-// Gives the period as many days as it can have without anyone losing pay by it, up to the parent's
-// next period or its own latest last day. Its own followers and paid-days periods make way, as long
-// as that leaves no more overlaps or periods with no days. It's none if not even one day would be
-// paid.
+// The longest length that leaves nothing unpaid and nothing to fix, or else the harmless one with
+// the least unpaid leave. A follower can pass over another period, so a length that does harm says
+// nothing of the longer ones.
 pub fn longest_paid(plan: Plan, period: Period) -> Period? {
   claim if result is some(fitted) {
     harms_nobody(work_out(plan, plan.birth()), work_out(plan.with_period(fitted).0, plan.birth()))
   }
 
-  (changed, id) = plan.with_period(period)
-  (placed, moving) = (changed.placed(), changed.moving_with(id))
-  own = placed.first_where(it => it.id == id) else panic("it's just been put in")
-  span = own.span
-  later = placed.filter(
-    it => it.parent == period.parent
-      and not moving.has(it.id)
-      and not it.lasts_while_paid()
-      and not it.span.is_empty()
-      and it.span.end > span.start
-  )
-  var limits = later.map(it => it.span.start)
-  if own.cutoff is some(cutoff) { limits.push(cutoff) }
-  room = (limits.map(day => day - span.start).min() else max_days).clamp(0, max_days)
-  var others = changed
-  others.remove_period(id)
-  without = work_out(others, plan.birth())
+  saved = work_out(plan, plan.birth())
+  var best: Period? = none, least_unpaid = 0
+  for candidate in paid_lengths(plan, period) {
+    invariant if best is some(fitted) {
+      harms_nobody(saved, work_out(plan.with_period(fitted).0, plan.birth()))
+    }
 
-  // A longer period seldom does less harm, so a binary search finds the last one that fits. Where a
-  // follower can jump over another period, it still finds one that fits, but maybe not the longest.
-  candidates = List.filled_by(room, index => period.stretched(index + 1 - own.full_length))
+    now = harmless_outcome(plan, saved, candidate) else continue
+    unpaid = now.ledger.charges.sum(charge => charge.unpaid)
+    if unpaid == 0 and now.problem_count() == 0 { return candidate }
+    if best is none or unpaid < least_unpaid { (best, least_unpaid) = (candidate, unpaid) }
+  }
 
-  fitting = candidates.partition_point(it => {
-    now = work_out(plan.with_period(it).0, plan.birth())
-    now.ledger.cost_of_period(id).unpaid == 0
-      and unpaid(now) <= unpaid(without)
-      and clashes(now) <= clashes(without)
-  })
-
-  candidates[..fitting].last()
+  best
 }
 
-fn unpaid(worked: Outcome) -> Int { worked.ledger.charges.sum(charge => charge.unpaid) }
+// The period at each length that keeps to Fit's limits and is paid in full, the longest first. No
+// day depends on those after it, so trying it at its longest shows where it has to stop. Its
+// followers and paid-days periods have made way by then.
+pub fn paid_lengths(plan: Plan, period: Period) -> List<Period> {
+  shortest = period.stretched(-max_days)
+  most = if period.timing is :fixed(first, _) {
+    min(plan_days.end - weekday_from(first), max_days)
+  } else {
+    max_days
+  }
 
-fn clashes(worked: Outcome) -> Int {
-  worked.findings.filter(it => it.issue is :asked_twice(_)).sum(it => it.span.length())
-    + worked.placed.count(it => it.gets_no_days())
+  (changed, id) = plan.with_period(shortest.stretched(most - 1))
+  worked = work_out(changed, plan.birth())
+  span = worked.span_of(id)
+  in_the_way =
+    worked.placed.filter(it => it.parent == period.parent and it.id != id and it.span.meets(span))
+  unpaid = worked.ledger.charges.filter(it => it.leave.period_id == id and it.unpaid > 0)
+  stops = in_the_way.map(it => max(it.span.start, span.start)) + unpaid.map(it => it.leave.day)
+  end = stops.min() else span.end
+  List.filled_by(end - span.start, days => shortest.stretched(days)).reversed()
+}
+
+// How the plan works out with this period in it, unless that's worse for anyone than `saved`.
+pub fn harmless_outcome(plan: Plan, saved: Outcome, period: Period) -> Outcome? {
+  claim if result is some(worked) {
+    worked == work_out(plan.with_period(period).0, plan.birth()) and harms_nobody(saved, worked)
+  }
+
+  now = work_out(plan.with_period(period).0, plan.birth())
+  if saved.placed.any(it => not it.span.is_empty() and now.span_of(it.id).is_empty()) {
+    return none
+  }
+
+  if Parent.all.any(
+    parent => now.ledger.cost_of_parent(parent).unpaid > saved.ledger.cost_of_parent(parent).unpaid
+  ) {
+    return none
+  }
+
+  if now.findings.any(it => it.issue.must_be_fixed() and is_worse(it, now, saved)) { return none }
+  prove every finding in now.findings {
+    if finding.issue.must_be_fixed() { saved.findings.any(it => it.issue == finding.issue) }
+  }
+
+  prove now.problem_count() == 0 or saved.problem_count() > 0
+  now
+}
+
+// Whether it's new or has more days. An overlap is one of the saved plan's if it has some of the
+// same days, or is between the same periods.
+fn is_worse(finding: Finding, now: Outcome, saved: Outcome) -> Bool {
+  known = saved.findings.filter(it => it.issue == finding.issue)
+  if known.is_empty() or has_grown(finding.issue, now, saved) { return true }
+  :asked_twice(parent) = finding.issue else return false
+  periods = now.placed.filter(it => it.parent == parent and it.span.meets(finding.span))
+  not known.any(
+    was => was.span.length() >= finding.span.length()
+      and (was.span.meets(finding.span) or periods.all(it => saved.span_of(it.id).meets(was.span)))
+  )
 }

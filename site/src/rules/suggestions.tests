@@ -2,7 +2,7 @@ import ./fixtures {
   Sketch, after, autumn_plan, date, daycare_plan, due_date, fixed, handover_plan, paid_after,
   paid_from_birth, plan_with, relay_plan, ending_by, planned, rows, winter_plan,
 }
-import ./calendar { PlanDate, date_of, weekday_from }
+import ./calendar { PlanDate, date_of }
 import ./checks { Issue }
 import ./periods { Length, Start, Timing }
 import ./scheme { Share }
@@ -119,7 +119,7 @@ fn with_last_period(timing: Timing, last: Str) -> Plan {
 
 test "fitting leaves a day for a paid-days period at the end of a chain" {
   worked = after_fitting(with_first_weeks(with_last_period(paid_after(3), "2028-07-31")))
-  expect worked.span_of(2).length() == 143 and rows(worked)[2] == "18 Jul 2028, 1 shared day"
+  expect worked.span_of(2).length() == 144 and rows(worked)[2] == "18 Jul 2028, 1 shared day"
 }
 
 test "a period that has no days in the saved plan doesn't hold fitting back" {
@@ -140,6 +140,46 @@ test "fitting gives up if even a day would cost the other parent pay" {
   made =
     autumn_plan([(:mother, :after_birth(0, 100), 100), (:partner, after(2, 130, wait: 20), 100)])
   expect longest_paid(made, Period(unsaved_id, :mother, after(2, 20), 100)) is none
+}
+
+test "fitting may move an overlap that the plan has, but not trade it for another" {
+  // The partner's two followers overlap by a week wherever they go.
+  var made = autumn_plan([
+    (:mother, :after_birth(0, 100), 100), (:partner, after(2, 10), 100),
+    (:partner, after(2, 5), 100),
+  ])
+  expect after_fitting(made).span_of(2).length() == 155
+
+  // This follower overlaps one fixed week. At the longest lengths it would overlap the other.
+  made = autumn_plan([
+    (:mother, :after_birth(0, 100), 100),
+    (:partner, after(2, 20), 100),
+    (:partner, fixed("2028-02-07", "2028-02-11"), 100),
+    (:partner, fixed("2028-04-24", "2028-04-28"), 100),
+    (:partner, fixed("2027-09-14", "2027-09-14"), 100),
+  ])
+  expect after_fitting(made).span_of(3).last_date() == date("2028-04-21")
+}
+
+test "fitting stops where a period starts once the paid-days period before it has made way" {
+  made = autumn_plan([
+    (:mother, :after_birth(0, 30), 100),
+    (:partner, paid_from_birth(kept_back: 10), 100),
+    (:mother, after(3, 1), 100),
+  ])
+  for typed in [1, 30, 785] {
+    expect longest_paid(made, Period(2, :mother, :after_birth(0, typed), 100))?.timing
+      == Timing.after_birth(0, 110)
+  }
+}
+
+test "fitting stops at 785 weekdays, and at the end of 2099" {
+  var made = plan_with([(:mother, fixed("2027-03-15", "2027-03-15"), 1)])
+  expect made.span_with(longest_paid(made, made.periods[0]) else panic("Fit is off")).length()
+    == 785
+  made = plan_with([(:mother, fixed("2099-10-01", "2099-10-01"), 100)])
+  made.set_dates(date("2099-10-01"), none)
+  expect fitted(made) == fixed("2099-10-01", "2099-12-31")
 }
 
 fn suggested(made: Plan, parent: Parent) -> Timing {

@@ -8,7 +8,7 @@ import ../rules/outcome { work_out }
 import ../rules/periods { Period }
 import ../rules/plan { unsaved_id }
 import ../rules/scheme { Parent }
-import ../rules/suggestions { longest_paid }
+import ../rules/suggestions { harmless_outcome, longest_paid, paid_lengths }
 import ../state
 import ../words
 import ./parts { CostChips, severity }
@@ -36,16 +36,34 @@ pub view Editor() {
 view PeriodForm(period: Period, on.done) {
   var draft = Draft.of(period, state.current)
   live reading = @draft.read(state.current, period)
-  live fitted = if @reading is :valid(entered) and entered.timing.can_stretch() {
-    longest_paid(state.current, entered)
-  } else {
-    none
-  }
+  live to_fit = @draft.to_fit(state.current, period)
+  var can_fit = true
 
   // Once another tab has changed the period, saving adds a new one, which has no followers.
   live saved_id = state.current.revision(period, period).id
 
-  fn fit() { @draft = Draft.of(@fitted else return, state.current) }
+  // There can be hundreds of lengths to rule out, so this lets keys in before each. The button
+  // stays as it was until the answer is known.
+  task look_for_a_fit {
+    restart on @to_fit, state.current
+
+    await sleep(0ms)
+    lengths = if @to_fit is some(entered) { paid_lengths(state.current, entered) } else { [] }
+    for candidate in lengths {
+      await sleep(0ms)
+      if harmless_outcome(state.current, state.planned, candidate) is not none {
+        @can_fit = true
+        return
+      }
+    }
+
+    @can_fit = false
+  }
+
+  fn fit() {
+    fitted = longest_paid(state.current, @to_fit else return) else return
+    @draft = Draft.of(fitted, state.current)
+  }
 
   fn save() {
     (typed, seen) = (copy @draft, copy period)
@@ -76,7 +94,7 @@ view PeriodForm(period: Period, on.done) {
     </div>
     <footer>
       if @draft.kind != :until_birth and not @draft.is_paid() {
-        <button type="button" class="ghost fit" disabled={@fitted is none} on.click={fit()}>
+        <button type="button" class="ghost fit" disabled={not @can_fit} on.click={fit()}>
           <Icon name={icons.arrow_right_to_line}/>"Fit to the paid days left"
         </button>
       }

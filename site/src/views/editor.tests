@@ -3,7 +3,8 @@ import json
 import test_tabs { BrowserTab, css, open_tab }
 import ../pages { open_example, open_plan }
 import ../rules/fixtures {
-  autumn_plan, daycare_plan, due_date, fixed, handover_plan, plan_with, relay_plan,
+  autumn_plan, daycare_plan, due_date, fixed, handover_plan, plan_with, relay_plan, after,
+  winter_plan,
 }
 import ../rules/periods { Timing }
 import ../rules/plan { example, read_plan }
@@ -76,6 +77,43 @@ test "a period is fitted to the days that are left" {
   expect tab.texts(css(".allowance .left")).all(left => left == "0 days left")
   tab.click("Add a period for Ingrid")
   expect tab.is_disabled("Fit to the paid days left")
+}
+
+const fit = "Fit to the paid days left"
+
+test "Fit gives the same length whatever was in the form, even if that couldn't be saved" {
+  tab = open_plan(winter_plan())
+  tab.click("Change Kari’s period 15 Sep 2027 – 14 Mar 2028")
+  match each("26", "5", "0", "many", "2027-01-01", "") {
+    "2027-01-01" => {
+      tab.click("Fixed dates")
+      tab.type("Last day", "2027-01-01")
+    }
+    weeks => tab.type("Weeks of leave", weeks)
+  }
+
+  tab.click(fit)
+  tab.click("Save period")
+  expect tab.texts(css(".periods strong"))[1..]
+    == ["15 Sep 2027 – 4 Apr 2028", "21 Feb – 3 Mar 2028", "5 Apr – 18 Jul 2028"]
+  expect tab.texts(css(".allowance .left")).last() == "0 days left"
+  expect tab.is_visible("Nothing to fix")
+}
+
+test "Fit is off while every length would do harm, and follows the form and the saved plan" {
+  tab = open_plan(autumn_plan([
+    (:mother, :after_birth(0, 100), 100),
+    (:partner, after(2, 130, wait: 20), 100),
+  ]))
+  tab.click("Add a period for Kari")
+  tab.type("Period to follow", "Kari, full leave, 15 Sep 2027 – 1 Feb 2028")
+  expect tab.is_disabled(fit)
+  tab.click("20%")
+  expect tab.is_disabled(fit)
+  open_tab("/").click("Remove Siv’s period 1 Mar – 29 Aug 2028")
+  expect tab.is_enabled(fit)
+  tab.type("Weeks to wait", "many")
+  expect tab.is_disabled(fit)
 }
 
 test "a gap is filled from the list of checks" {
