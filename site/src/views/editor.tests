@@ -352,3 +352,37 @@ test "a form that saves after another tab has removed its period keeps the lates
   tab.click("Save period")
   expect tab.has_text(css(".periods.tone-partner"), "ending by 31 Jul 2028")
 }
+
+// Types over the latest last day's month, day and year in turn, as far as the digits go.
+fn type_keys(tab: BrowserTab, digits: Str) {
+  tab.focus("Period to follow")
+  tab.focus("Latest last day")
+  for digit in digits.chars { tab.press("{digit}") }
+}
+
+const edit_daycare = "Change Siv’s period 29 Mar – 25 Jul 2028"
+const not_a_date = "The latest last day isn’t a whole, real date. Put it right, or clear all of it."
+const wrong_year = "Give a year from 2000 to 2099."
+
+test "a mistyped latest last day stops the form until it's put right or cleared" {
+  tab = open_plan(daycare_plan())
+  tab.click(edit_daycare)
+  (digits, reason) = each(("06", not_a_date), ("063028", wrong_year))
+  type_keys(tab, digits)
+  tab.click("50%")
+  expect tab.is_disabled("Save period") and tab.texts(css(".preview")) == [reason]
+  expect read_plan(tab.stored(:local, "plan") else "") == daycare_plan()
+
+  if each(true, false) {
+    type_keys(tab, "06302028")
+    tab.click("Save period")
+    expect tab.texts(css(".periods.tone-partner :is(strong, .cost)"))
+      == ["29 Mar – 30 Jun 2028", "34 reserved days"]
+  } else {
+    tab.focus("Latest last day")
+    for key in ["backspace", "right", "backspace", "right", "backspace"] { tab.press(key) }
+    tab.click("Save period")
+    expect tab.texts(css(".periods.tone-partner .timing"))
+      == ["17 weeks, after Kari’s period 15 Sep 2027 – 28 Mar 2028 · 50% leave"]
+  }
+}
