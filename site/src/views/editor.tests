@@ -3,8 +3,8 @@ import json
 import test_tabs { BrowserTab, css, open_tab }
 import ../pages { open_example, open_plan }
 import ../rules/fixtures {
-  autumn_plan, daycare_plan, due_date, fixed, handover_plan, plan_with, relay_plan, after,
-  winter_plan,
+  autumn_plan, date, daycare_plan, due_date, ending_by, fixed, handover_plan, plan_with, relay_plan,
+  after, winter_plan,
 }
 import ../rules/periods { Timing }
 import ../rules/plan { example, read_plan }
@@ -355,7 +355,7 @@ test "a form that saves after another tab has removed its period keeps the lates
 
 // Types over the latest last day's month, day and year in turn, as far as the digits go.
 fn type_keys(tab: BrowserTab, digits: Str) {
-  tab.focus("Period to follow")
+  tab.focus("Cancel")
   tab.focus("Latest last day")
   for digit in digits.chars { tab.press("{digit}") }
 }
@@ -385,4 +385,41 @@ test "a mistyped latest last day stops the form until it's put right or cleared"
     expect tab.texts(css(".periods.tone-partner .timing"))
       == ["17 weeks, after Kari’s period 15 Sep 2027 – 28 Mar 2028 · 50% leave"]
   }
+}
+
+// The buttons and fields are found on the page, so that one that's added later is tried too.
+test "whatever else is pressed or typed, the form saves the latest last day as typed, or nothing" {
+  set_time_limit(120s)
+  var saved = autumn_plan([(:mother, :after_birth(0, 140), 100)])
+  if each(true, false) { saved = ending_by(saved, 2, "2028-07-31") }
+  (digits, meant) = each(
+    ("06302028", some(date("2028-06-30"))),
+    ("06312028", none),
+    ("063028", none),
+    ("063020288", none),
+    ("0", none),
+  )
+  tab = open_plan(saved)
+  tab.click("Change Kari’s period 15 Sep 2027 – 28 Mar 2028")
+  type_keys(tab, digits)
+  labels = tab.texts(css("dialog button[type=button]")).filter(label => label != "Cancel")
+
+  // Going back through them leaves "Until the birth" again, and ends with a period to save.
+  for label in labels + labels.reversed() {
+    button = css("dialog button", text: label)
+    if tab.count(button) > 0 and tab.is_enabled(button) { tab.click(button) }
+    if tab.is_visible("Latest last day") and meant is none { expect tab.is_disabled("Save period") }
+  }
+
+  for field in ["Weeks after the birth", "Weeks of leave", "Leave as a share of each day"] {
+    tab.type(field, "10")
+  }
+
+  if meant is none {
+    expect tab.is_disabled("Save period") and tab.count(css(".preview .danger")) == 1
+  }
+
+  tab.press("enter")
+  now = read_plan(tab.stored(:local, "plan") else "") else panic("no plan is saved")
+  if meant is none { expect now == saved } else { expect now.periods[1].ends_by == meant }
 }
