@@ -81,6 +81,7 @@ The brief leaves the scheme open, so those numbers and these rules are this page
 ### A latest last day
 
 - Any period but leave until the birth can have a **latest last day**, from 2000 to 2099. A period that would go on past it ends on it, or on the Friday before if it's a weekend. It keeps the length that was typed, and gets it back when there's room. The list of periods adds "ending by 31 Jul 2028".
+- While the date in the form is unfinished, doesn't exist or has another year, the form says so and won't save, whatever else is pressed, until it's put right or cleared. Leave until the birth is saved without one, and the form still has what was typed if another timing is chosen again.
 - The date stays put when the birth moves, when the period is dragged, and when the one that it follows is removed. That can leave it beside a fixed last day, so the form offers it there too, and the earlier of the two counts.
 - The days that are cut off aren't leave and cost nothing. Followers count from the real end.
 - A period that would start after the date has no days, and its followers count from where it would have started. That's nothing to fix, even for a paid-days period. The timeline draws a dashed mark there, which can be dragged.
@@ -172,7 +173,7 @@ A saved plan or a link is checked as it's read. It needs periods within their li
 - That a gap or an overlap on new days is blamed on the date that's tried, that one that moves with the birth isn't, and the runs of dates on the slider.
 - That today's date is the device's own, and that the plan and the papers' figures stay the same as the days pass.
 - The suggestions. Fit's limits, its choice of length and which overlaps are new are compared with a slow model that tries every length, on generated plans with followers, paid-days periods and latest last days. Filling a gap is tried on generated plans without those.
-- All that the page shows and does, including the form, dragging, Undo, saving, two tabs at once, links, the Draft stamp and what's printed. Page tests read back the figures and measure the timeline's bars. For generated plans, they add up the printed application and compare each notice with it.
+- All that the page shows and does, including the form, a mistyped latest last day, dragging, Undo, saving, two tabs at once, links, the Draft stamp and what's printed. Page tests read back the figures and measure the timeline's bars. For generated plans, they add up the printed application and compare each notice with it.
 
 ## The code
 

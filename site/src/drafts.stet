@@ -22,6 +22,9 @@ pub table paid_hint(kind: Kind) -> Str {
 // A number of weekdays, as it's typed.
 pub data Count { weeks: Text, days: Text }
 
+// What's in a date field that may be left blank. A mistyped date, such as 31 June, isn't a blank.
+pub type DateEntry = blank | mistyped | date(Date)
+
 // Only the fields that `kind` and `lasts_while_paid` use are read.
 pub data Draft {
   id: Int,
@@ -36,7 +39,7 @@ pub data Draft {
   last: Date?,
   lasts_while_paid: Bool,
   kept_back: Text,
-  ends_by: Date?,
+  ends_by: DateEntry,
   share: Text,
 }
 
@@ -76,7 +79,7 @@ pub fn Draft.of(period: Period, plan: Plan) -> Draft {
     last: calendar.date_of(span.start + length - 1),
     lasts_while_paid: period.timing is :while_paid(_, _),
     kept_back: "{period.timing.kept_back() else 0}",
-    ends_by: period.ends_by,
+    ends_by: if period.ends_by is some(latest) { :date(latest) } else { :blank },
     share: "{period.share}",
   }
 
@@ -146,7 +149,12 @@ fn Draft.period(self) -> Period {
 
 fn Draft.latest_last_day(self, timing: Timing) -> PlanDate? {
   if timing is :until_birth(_) { return none }
-  date_from(try @ends_by)
+  match @ends_by {
+    :blank => none
+    :mistyped =>
+      refuse("The latest last day isn’t a whole, real date. Put it right, or clear all of it.")
+    :date(latest) => date_from(latest)
+  }
 }
 
 fn Draft.percentage(self) -> Share? { Share.of(try @share.trim().to_int()) }

@@ -154,14 +154,14 @@ test "the latest last day and the typed length outlast a change of kind, even if
   draft.switch_to(:fixed, made)
   expect draft.period()
     == Period(3, :partner, fixed("2028-03-29", "2028-07-25"), 100, ends_by: date("2028-07-16"))
-  draft.ends_by = date(each("1999-12-31", "2100-01-01"))
+  draft.ends_by = :date(date(each("1999-12-31", "2100-01-01")))
   draft.switch_to(:after_birth, made)
   expect draft.timing() == :after_birth(140, 85)
   expect mistake_in(draft) == "Give a year from 2000 to 2099."
 }
 
 test "leave until the birth is saved without the latest last day, which the form still remembers" {
-  var draft = Draft { ..draft_of(:after_birth(0, 5)), ends_by: date("2028-07-31") }
+  var draft = Draft { ..draft_of(:after_birth(0, 5)), ends_by: :date(date("2028-07-31")) }
   draft.switch_to(:until_birth, Plan(due_date))
   expect draft.period().ends_by is none
   draft.switch_to(:after_birth, Plan(due_date))

@@ -6,6 +6,7 @@ h2 { font: 600 1.35rem var(--font-heading) }
 .kinds { display: grid; gap: 0.35rem }
 .pair { display: grid; grid-template-columns: repeat(auto-fill, minmax(13rem, 1fr)); gap: 1rem }
 
+.pair[hidden] { display: none }
 .pair > .segmented, .pair > small { align-self: end }
 .leader { grid-column: 1 / -1; min-width: 0 }
 .leader select { width: 100%; min-width: 0 }

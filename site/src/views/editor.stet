@@ -1,8 +1,10 @@
 // The form for a period. It shows what the period would cost before it's saved.
+import browser
 import icons { Icon }
+import time { Date }
 import widgets/dialog { AlertDialog }
 import ../advice
-import ../drafts { Count, Draft, Kind, paid_hint }
+import ../drafts { Count, DateEntry, Draft, Kind, paid_hint }
 import ../rules/changes { costs_more_in, movement }
 import ../rules/outcome { work_out }
 import ../rules/periods { Period }
@@ -84,7 +86,11 @@ view PeriodForm(period: Period, on.done) {
     }
     <Choices draft={edit @draft}/>
     <StartFields draft={edit @draft} saved_id={@saved_id}/>
-    if @draft.kind != :until_birth { <EndFields draft={edit @draft}/> }
+    // This is only hidden, since a mistyped date couldn't be put back in a new field.
+    <div class="pair" hidden={@draft.kind == :until_birth}>
+      if @draft.kind != :until_birth { <EndFields draft={edit @draft}/> }
+      <EndsByField entry={edit @draft.ends_by} is_off={@draft.kind == :until_birth}/>
+    </div>
     <ShareField share={edit @draft.share}/>
     <div class="preview" role="status">
       match @reading {
@@ -158,40 +164,67 @@ view StartFields(edit draft: Draft, saved_id: Int) {
 }
 
 view EndFields(edit draft: Draft) {
-  <div class="pair">
-    <div class="segmented" role="group" aria-label="How it ends">
-      <button
-        type="button"
-        aria-pressed={not @draft.is_paid()}
-        on.click={@draft.switch_ending(false, state.current)}
-      >
-        if @draft.kind == :fixed { "Until a set day" } else { "For a set length" }
-      </button>
-      <button
-        type="button"
-        aria-pressed={@draft.is_paid()}
-        on.click={@draft.switch_ending(true, state.current)}
-      >
-        "As long as the paid days last"
-      </button>
-    </div>
-    if @draft.is_paid() {
-      <label>
-        "Shared days to keep back" <input inputmode="numeric" value={edit @draft.kept_back}/>
-      </label>
-    } else if @draft.kind == :fixed {
-      <label>"Last day" <input type="date" value={edit @draft.last}/></label>
-    } else {
-      <CountField legend="Lasts for" label="of leave" count={edit @draft.length}/>
-    }
-    <label>
-      "Latest last day"
-      <input type="date" aria-describedby="ends-by-hint" value={edit @draft.ends_by}/>
-    </label>
-    <small id="ends-by-hint" class="muted">
-      "Optional. The period never goes past this day, whenever the baby comes."
-    </small>
+  <div class="segmented" role="group" aria-label="How it ends">
+    <button
+      type="button"
+      aria-pressed={not @draft.is_paid()}
+      on.click={@draft.switch_ending(false, state.current)}
+    >
+      if @draft.kind == :fixed { "Until a set day" } else { "For a set length" }
+    </button>
+    <button
+      type="button"
+      aria-pressed={@draft.is_paid()}
+      on.click={@draft.switch_ending(true, state.current)}
+    >
+      "As long as the paid days last"
+    </button>
   </div>
+  if @draft.is_paid() {
+    <label>
+      "Shared days to keep back" <input inputmode="numeric" value={edit @draft.kept_back}/>
+    </label>
+  } else if @draft.kind == :fixed {
+    <label>"Last day" <input type="date" value={edit @draft.last}/></label>
+  } else {
+    <CountField legend="Lasts for" label="of leave" count={edit @draft.length}/>
+  }
+}
+
+// A tied field would give none for a mistyped date, and wipe it at the next click. So the browser
+// keeps what's typed, and is asked what that is.
+view EndsByField(edit entry: DateEntry, is_off: Bool) {
+  fn start(field: HTMLInputElement) {
+    if @entry is :date(latest) { field.value = "{latest}" }
+  }
+
+  fn read(handle: EventHandle) {
+    field = browser.event_of(handle)?.target?.as<HTMLInputElement>() else panic("a field sent it")
+    @entry = if Date.parse(field.value) is some(latest) {
+      :date(latest)
+    } else if field.value.is_empty() and not field.validity.bad_input {
+      :blank
+    } else {
+      :mistyped
+    }
+  }
+
+  <label>
+    "Latest last day"
+    // Between a blank and a mistyped date, the field's value stays empty, and no input is reported.
+    <input
+      type="date"
+      aria-describedby="ends-by-hint"
+      disabled={is_off}
+      on.mount={start(element)}
+      on.input={read(event.handle)}
+      on.keyup={read(event.handle)}
+      on.blur={read(event.handle)}
+    />
+  </label>
+  <small id="ends-by-hint" class="muted">
+    "Optional. The period never goes past this day, whenever the baby comes."
+  </small>
 }
 
 view LeaderField(edit leader: Int?, saved_id: Int) {

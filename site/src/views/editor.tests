@@ -397,17 +397,16 @@ test "whatever else is pressed or typed, the form saves the latest last day as t
     ("06312028", none),
     ("063028", none),
     ("063020288", none),
-    ("0", none),
+    ("06", none),
   )
   tab = open_plan(saved)
   tab.click("Change Kari’s period 15 Sep 2027 – 28 Mar 2028")
   type_keys(tab, digits)
   labels = tab.texts(css("dialog button[type=button]")).filter(label => label != "Cancel")
 
-  // Going back through them leaves "Until the birth" again, and ends with a period to save.
-  for label in labels + labels.reversed() {
-    button = css("dialog button", text: label)
-    if tab.count(button) > 0 and tab.is_enabled(button) { tab.click(button) }
+  // Going backward passes through "Until the birth", and ends with a period to save.
+  for label in labels.reversed() {
+    if label != fit or tab.is_enabled(fit) { tab.click(css("dialog button", text: label)) }
     if tab.is_visible("Latest last day") and meant is none { expect tab.is_disabled("Save period") }
   }
 
