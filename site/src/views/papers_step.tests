@@ -456,7 +456,36 @@ test "an employer is told of a period that only has days if the baby is early" {
   expect tab.is_enabled("Copy as text") and not tab.is_visible("Draft")
 }
 
-test "that period's long row stays on the paper in a narrow window" {
+fn left_out_warning(name: Str, start: Str, last: Str) -> Text {
+  "{name}’s period is left out of the papers, since it would start on {start}, after its latest last day, {last}."
+}
+
+test "a period that's left out for its latest last day is warned of, but not on any paper" {
+  tab = open_papers(daycare_plan(last: "2027-07-31"))
+  for paper in ["Application", "Havbruk"] {
+    choose(tab, paper)
+    expect tab.texts(css(".left-out")) == [left_out_warning("Siv", "29 Mar 2028", "31 Jul 2027")]
+    expect tab.is_enabled("Print or save as PDF") and not tab.is_visible("Draft")
+  }
+
+  tab.click("Copy as text")
+  copied = tab.copied() else panic("nothing was copied")
+  expect copied.contains("To Havbruk") and not copied.contains("31 Jul")
+  tab.set_printing(true)
+  expect tab.is_visible("To Havbruk") and not tab.screen().contains("31 Jul")
+}
+
+test "a period on standby gets that warning only once the birth has left it out" {
+  var saved = daycare_plan(last: "2028-03-24"), device = noon_on("2027-10-01")
+  expect open_papers(saved).count(css(".left-out")) == 0
+  saved.set_dates(date("2027-09-15"), date("2027-09-15"))
+  with Clock = edit device {
+    expect open_papers(saved).texts(css(".left-out"))
+      == [left_out_warning("Siv", "29 Mar 2028", "24 Mar 2028")]
+  }
+}
+
+test "a standby period's long row stays on the paper in a narrow window" {
   tab = open_papers(daycare_plan(last: "2028-03-24"))
   tab.resize(1060, 900)
   choose(tab, each("Application", "Biblioteket"))
