@@ -4,8 +4,8 @@ import test_tabs { BrowserTab, css, wait }
 import ../pages { open_plan, table_rows }
 import ../rules/calendar { add_days }
 import ../rules/fixtures {
-  Sketch, date, daycare_plan, daycare_plan_with_rest, due_date, fixed, fixed_daycare_plan,
-  handover_plan, paid_after, plan_with, relay_plan, september_plan,
+  Sketch, after, date, daycare_plan, daycare_plan_with_rest, due_date, ending_by, fixed,
+  fixed_daycare_plan, handover_plan, paid_after, plan_with, relay_plan, september_plan,
 }
 import ../rules/periods { Period }
 import ../rules/plan { Job, Plan, example }
@@ -483,6 +483,39 @@ test "a period on standby gets that warning only once the birth has left it out"
     expect open_papers(saved).texts(css(".left-out"))
       == [left_out_warning("Siv", "29 Mar 2028", "24 Mar 2028")]
   }
+}
+
+// In weeks after the due date. The periods below start from 28 to 45 weeks after it.
+type LatestWeek = Int where 0 <= it <= 50
+type BirthShift = Int where -126 <= it <= 21
+
+test "each period is either a row of the application or warned of beside it" (
+  weeks: (LatestWeek, LatestWeek, LatestWeek),
+  weekday: u8,
+  shift: BirthShift?,
+) {
+  set_time_limit(120s)
+  var saved = daycare_plan()
+  saved.add_period(:mother, after(3, 5), 50)
+  saved.add_period(:partner, fixed("2028-06-05", "2028-06-09"), 20)
+  for at, week in [weeks.0, weeks.1, weeks.2] {
+    saved = ending_by(saved, at + 3, "{add_days(saved.due, week * 7 + Int(weekday) % 7)}")
+  }
+
+  // Leave until an early birth has no days either, for a reason of its own.
+  saved.remove_period(1)
+  if shift is some(days) { saved.set_dates(copy saved.due, add_days(saved.due, days)) }
+  tab = open_plan(saved)
+  tab.click("Apply")
+  listed = cells(tab, ".applied").map(row => "{row[0]} {row[2]}")
+  missing = saved.periods.filter(it => not listed.has("{words.name(saved, it.parent)} {it.share}%"))
+  expect tab.texts(css(".left-out")) == missing.map(
+    it => left_out_warning(
+      words.name(saved, it.parent),
+      words.date(saved.span_of(it.id).first_date()),
+      words.date(it.ends_by else panic("only a latest last day leaves these out")),
+    )
+  )
 }
 
 test "a standby period's long row stays on the paper in a narrow window" {
