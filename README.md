@@ -88,6 +88,7 @@ The brief leaves the scheme open, so those numbers and these rules are this page
 - Pulling back the end of a bar that's been cut short counts from the end that's drawn, so the period gets the length that the bar then shows.
 - Until the birth is entered, the papers mark a period that has a latest last day, and all that follow from it, "May change with the birth". One that would be marked "Fixed dates" without it keeps that mark.
 - Until then, they also list a period that's **on standby**: by the due date it would start after its latest last day, but some birth from 18 weeks early to 3 weeks late would give it days. That's so that each employer is told of every period that could still keep a parent from work. It reads "Up to 31 Jul 2028, if the birth leaves room", is charged "No days yet", and changes no total, deadline or day of return. If a parent has no other leave, they still get their notices, whose deadline and day of return go by the last weekday that each such period may have. After the birth, a period with no days is left out.
+- Whenever the papers leave out a period because it would start after its latest last day, before or after the birth, there's a warning beside them. It says whose period it is, when it would start, and its latest last day. It holds nothing back, and is neither printed nor copied. A period on standby gets none.
 
 ### Fit to the paid days left
 
@@ -138,6 +139,7 @@ The proofs of where these periods start and stop take three things as given: whi
 - Each job of a parent who has days of leave, or a period on standby, has one notice, and no other job has any. **It has all of that parent's periods that the application has, and none of the other's.** It's due 4 weeks before their first day of leave, and has them back on the weekday after their last. Leave that has no days yet counts for neither, unless they have no other. Then both go by the last weekday that each period on standby may have. The hours left at work are right to the nearest hundredth.
 - A notice counts as late just when its first day of leave is less than 4 weeks off or has passed, and as one to warn of just when it's late and that day hasn't passed.
 - **Papers that are ready tell each employer of every period that could still keep that parent from work,** on whatever date the baby comes. For a period with a latest last day, that's any date from 18 weeks early to 3 weeks late, which are all that the page takes. The notice lists the period, but not every date that it could fall on.
+- **Papers that are ready leave no period out unremarked,** except leave until a birth that came before it could start. The periods to warn of are just those that would start after their latest last day and aren't in the papers. That the page shows each warning, with the right name and dates, is only tested.
 - **The papers are held back just when** the date of birth is later than today, a name is blank, a parent who gets notices has a job with no employer, or there's something to fix. Warnings never hold them back. So papers that are ready never have a birth that's still to come.
 
 **Editing** (periods.stet and plan.stet)

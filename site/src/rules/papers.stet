@@ -5,7 +5,10 @@ import ./checks { keeps_to_the_scheme }
 import ./leave_days { extent }
 import ./outcome { work_out }
 import ./periods { Period, Placed, span_in }
-import ./plan { Hours, Job, Plan, is_possible_birth, most_days_early, most_days_late }
+import ./plan {
+  Hours, Job, Plan, a_latest_last_day_cuts_just_the_days_after_it, is_possible_birth,
+  most_days_early, most_days_late,
+}
 import ./scheme { Parent, Share, Terms, notice_weeks, whole_day }
 
 // `leave` runs from the parent's first day of leave to their last. If they only have periods on
@@ -76,6 +79,23 @@ pub fn applied_for(plan: Plan) -> List<Period> {
 }
 
 fn has_days(period: Period, placed: [Placed]) -> Bool { not span_in(placed, period.id).is_empty() }
+
+// The periods that the papers leave out because they would start after their latest last day.
+pub fn left_out(plan: Plan) -> List<Period> {
+  spec planned = plan.placed()
+  claim every period in result { plan.periods.has(period) }
+  claim every period in plan.periods {
+    start = falls_on(span_in(planned, period.id).start)
+    is_too_late = period.ends_by is some(latest) and start > latest.day_number()
+    result.has(period) == (is_too_late and not belongs_in_the_papers(period, plan, planned))
+  }
+
+  (placed, applied) = (plan.placed(), applied_for(plan))
+  plan.periods.filter(
+    period => not applied.has(period)
+      and placed.any(it => it.id == period.id and it.misses_its_cutoff())
+  )
+}
 
 pub table Certainty | label: Str {
   final             | "Final"
@@ -307,6 +327,24 @@ proof fn a_period_that_may_get_days_belongs(plan: Plan, at: Int, born: Date) {
     prove has_days_if_born(own.id, plan, shift)
     prove is_on_standby(own, plan)
   }
+}
+
+// Papers that are ready drop no period without a word, but for leave until a birth that came first.
+pub proof fn ready_papers_account_for_every_period(plan: Plan, at: Int, today: Date) {
+  require obstacles(plan, today).is_empty() and 0 <= at < plan.periods.size
+  require applied_for(plan) returns _ and left_out(plan) returns _ and on_standby(plan) returns _
+
+  spec period = plan.periods[at]
+  claim applied_for(plan).has(period)
+    or left_out(plan).has(period)
+    or (period.timing is :until_birth(_) and plan.born is not none)
+
+  worked = work_out(plan, plan.birth())
+  prove keeps_to_the_scheme(worked.placed, worked.terms)
+  own = plan.placed()[at]
+  prove span_in(plan.placed(), period.id) == own.span and not own.is_starved()
+  a_latest_last_day_cuts_just_the_days_after_it(plan, at, plan.birth(), own.span.start)
+  prove applied_for(plan).has(period) == belongs_in_the_papers(period, plan, plan.placed())
 }
 
 // The papers say "was born" whenever the plan has a date of birth.

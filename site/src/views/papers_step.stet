@@ -3,6 +3,7 @@ import icons { Icon }
 import time { Date }
 import widgets/tabs { Tabs }
 import ../rules/papers { Notice, Obstacle }
+import ../rules/periods { Period }
 import ../sharing
 import ../state
 import ../words
@@ -21,12 +22,14 @@ pub view PapersStep() {
   live selected = if @chosen <= @notices.size { @chosen } else { 0 }
   live open_notice = @notices.get(@selected - 1)
   live obstacles = papers.obstacles(state.current, @today)
+  live left_out = papers.left_out(state.current)
   live is_draft = not @obstacles.is_empty()
 
   <div class="desk">
     <section class="panel no-print">
       <h2>"Your papers"</h2>
       <Readiness obstacles={@obstacles} today={@today}/>
+      for period in @left_out { <LeftOutWarning period={period}/> }
       for index, notice in @notices key index {
         if notice.is_urgent(@today) { <LateWarning notice={notice}/> }
       }
@@ -81,6 +84,16 @@ view PaperName(notice: Notice?, today: Date) {
       <small>"From you both"</small>
     }
   </span>
+}
+
+view LeftOutWarning(period: Period) {
+  start = state.planned.span_of(period.id).first_date()
+  latest = period.ends_by else panic("it's left out for its latest last day")
+
+  <p class="alert warning left-out">
+    "{words.name(state.current, period.parent)}’s period is left out of the papers, since it would "
+    "start on {words.date(start)}, after its latest last day, {words.date(latest)}."
+  </p>
 }
 
 view LateWarning(notice: Notice) {
