@@ -53,6 +53,24 @@ test "removing a job leaves the other one as it was" {
   expect tab.value(css(".tone-partner .employer input")) == "Bryggen Fagskole"
 }
 
+test "a double click removes one job, which comes back, and two clicks remove two" {
+  tab = open_family()
+  tab.double_click("Remove Partner’s job 1")
+  expect tab.count(css(".tone-partner .job")) == 1
+  expect tab.value(css(".tone-partner .employer input")) == "Bryggen Fagskole"
+  tab.click("Bring it back")
+  tab.click("Apply")
+  expect tab.texts(css(".paper-name strong"))[2..] == ["Nordlys Arkitekter", "Bryggen Fagskole"]
+
+  tab.click("Your family")
+  for _ in 0..2 {
+    wait(1s)
+    tab.click("Remove Partner’s job 1")
+  }
+
+  expect tab.count(css(".tone-partner .job")) == 0
+}
+
 test "hours that make no sense aren't saved" {
   tab = open_family()
   tab.type(css(".tone-mother [inputmode=decimal]"), each("0", "169", "lots"))
