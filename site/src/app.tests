@@ -1,6 +1,8 @@
-import test_tabs { css, open_tab }
+import json
+import test_tabs { BrowserTab, css, open_tab, wait }
 import ./pages { open_plan }
-import ./rules/fixtures { plan_with }
+import ./rules/fixtures { due_date, plan_with }
+import ./rules/plan { Job, example }
 
 with test_tabs
 
@@ -50,6 +52,50 @@ test "a family that takes each suggestion uses every day, and ends with papers t
   tab.click("Apply")
   expect tab.texts(css(".paper-name strong")) == ["Application", "Havbruk AS"]
   expect tab.is_enabled("Print or save as PDF")
+}
+
+// The buttons are found on the page, so that one that's added later is tried too. Some of the jobs
+// are just alike, so what a row holds can't be what tells it from the next.
+test "a double click or tap on any Remove button does what one click does, and can be taken back" {
+  set_time_limit(120s)
+  var saved = example(due_date)
+  saved.mother.jobs = [Job {}, Job {}, Job {}]
+  tab = open_plan(saved)
+  tab.click(each("Your family", "Plan the leave"))
+  is_touch = each(false, true)
+  labels = tab.screen()
+    .lines()
+    .flat_map(line => line.split('[').list())
+    .filter(it => it.starts_with("Remove "))
+    .map(it => "{it.cut(']').0}")
+  expect labels.size >= 5 and labels.size == tab.count(css("[data-tip=Remove]"))
+
+  for label in labels {
+    tab.click(label)
+    after_one = tab.stored(:local, "plan")
+    tab.click("Bring it back")
+    wait(1s)
+    if is_touch { double_tap(tab, label) } else { tab.double_click(label) }
+    expect tab.stored(:local, "plan") == after_one
+    wait(1s)
+    tab.click("Bring it back")
+    expect tab.stored(:local, "plan") == json.encode(saved)
+    wait(1s)
+  }
+}
+
+// The second tap lands on whatever has come under the finger.
+fn double_tap(tab: BrowserTab, target: Str) {
+  tab.focus(target)
+  (box, page) = (tab.bounding_box(target), tab.bounding_box(css("html")))
+  for _ in 0..2 {
+    tab.finger_down(
+      css("html"),
+      box.x - page.x + box.width / 2.0,
+      box.y - page.y + box.height / 2.0,
+    )
+    tab.finger_up()
+  }
 }
 
 test "every step fits a phone, even with a long name" {
