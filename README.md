@@ -24,7 +24,7 @@ A first visit shows an example family to play with. **Start your own** clears it
 
 The toolbar has Undo, Redo, and a link that carries a copy of the plan to the other parent.
 
-The family's details are saved as they're typed, and each visit to a field is one step for Undo. A date or a number of hours that's refused leaves what the field had before. A period is only saved by **Save period**, and a click outside its form doesn't close it.
+The family's details are saved as they're typed, and each visit to a field is one step for Undo. A date or a number of hours that's refused leaves what the field had before. A period is only saved by **Save period**, and a click outside its form doesn't close it. A double click on a Remove button removes just that job or period.
 
 ### Limits
 
@@ -175,7 +175,7 @@ A saved plan or a link is checked as it's read. It needs periods within their li
 - That a gap or an overlap on new days is blamed on the date that's tried, that one that moves with the birth isn't, and the runs of dates on the slider.
 - That today's date is the device's own, and that the plan and the papers' figures stay the same as the days pass.
 - The suggestions. Fit's limits, its choice of length and which overlaps are new are compared with a slow model that tries every length, on generated plans with followers, paid-days periods and latest last days. Filling a gap is tried on generated plans without those.
-- All that the page shows and does, including the form, a mistyped latest last day, dragging, Undo, saving, two tabs at once, links, the Draft stamp and what's printed. Page tests read back the figures and measure the timeline's bars. For generated plans, they add up the printed application and compare each notice with it.
+- All that the page shows and does, including the form, a mistyped latest last day, double clicks, dragging, Undo, saving, two tabs at once, links, the Draft stamp and what's printed. Page tests read back the figures and measure the timeline's bars. For generated plans, they add up the printed application and compare each notice with it.
 
 ## The code
 

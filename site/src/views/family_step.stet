@@ -134,7 +134,10 @@ view JobFields(parent: Parent, index: Int, job: Job) {
       hours={job.hours}
       on.enter={save_job(parent, index, Job { ..job, hours: value }, "hours")}
     />
+    // Jobs have no ids, so the next one takes this row when one is removed. The key gives it a new
+    // button, and Stet drops the rest of a double click that lands on a new control.
     <button
+      key={state.current.person(parent).jobs.size}
       class="ghost icon small"
       aria-label="Remove {@title}"
       data-tip="Remove"
