@@ -142,6 +142,13 @@ test "fitting gives up if even a day would cost the other parent pay" {
   expect longest_paid(made, Period(unsaved_id, :mother, after(2, 20), 100)) is none
 }
 
+test "fitting keeps a day that costs no more pay than it does in the saved plan" {
+  expect fitted(plan_with([
+    (:partner, :after_birth(1, 1), 1), (:partner, :after_birth(2, 158), 98),
+    (:partner, :after_birth(0, 1), 16),
+  ])) == Timing.after_birth(1, 1)
+}
+
 test "fitting may move an overlap that the plan has, but not trade it for another" {
   // The partner's two followers overlap by a week wherever they go.
   var made = autumn_plan([
@@ -214,11 +221,11 @@ fn does_no_harm(others: Plan, period: Period) -> Bool {
   })
 }
 
-test "a fitted period does no harm, and one more day would" (sketch: Sketch) {
+test "a new period that's fitted does no harm, and one more day would" (sketch: Sketch) {
   var others = sketch.plan()
   period = others.periods.first_where(it => it.timing is not :until_birth(_)) else return
   others.remove_period(period.id)
-  match longest_paid(sketch.plan(), period) {
+  match longest_paid(others, period) {
     none => expect not does_no_harm(others, period.stretched(-max_days))
     some(longest) => {
       expect does_no_harm(others, longest)
@@ -317,11 +324,12 @@ fn is_no_worse(finding: Finding, now: Outcome, was: Outcome) -> Bool {
   })
 }
 
-// README.md's rule, tried on every length that all of one parent's allowances could pay for.
+// README.md's rule, tried on every length that one parent's allowances could pay for together.
 fn length_by_the_rule(made: Plan, period: Period) -> Int? {
   was = planned(made)
   var faultless: Int? = none, fallback: Int? = none, least_unpaid = Int.max_value()
-  for length in 1..=(15 + 75 + 80) * 100 / period.share {
+  granted = was.terms.granted
+  for length in 1..=min((granted.total() - granted.partner) / period.share, 785) {
     (changed, id) = made.with_period(period.stretched(-max_days).stretched(length - 1))
     now = planned(changed)
     span = now.span_of(id)
@@ -361,6 +369,14 @@ test "fitting gives the length that its rule does, whatever length was in the fo
   shortest = entered.stretched(-max_days)
   expect longest_paid(made, shortest.stretched(typed - 1))
     == length_by_the_rule(made, entered).map(length => shortest.stretched(length - 1))
+}
+
+test "so it does at any share and rate, and for any birth" (sketch: Sketch) {
+  set_time_limit(120s)
+  made = sketch.plan()
+  period = made.periods.first_where(it => it.timing.can_stretch()) else return
+  expect longest_paid(made, period).map(it => made.span_with(it).length())
+    == length_by_the_rule(made, period)
 }
 
 test "a period that's offered for a gap closes it, and breaks no rule" (sketch: Sketch) {

@@ -84,14 +84,16 @@ const fit = "Fit to the paid days left"
 test "Fit gives the same length whatever was in the form, even if that couldn't be saved" {
   tab = open_plan(winter_plan())
   tab.click("Change Kari’s period 15 Sep 2027 – 14 Mar 2028")
-  match each("26", "5", "0", "many", "2027-01-01", "") {
-    "2027-01-01" => {
-      tab.click("Fixed dates")
-      tab.type("Last day", "2027-01-01")
-    }
-    weeks => tab.type("Weeks of leave", weeks)
-  }
-
+  (timing, field, typed) = each(
+    ("Tied to the birth", "Weeks of leave", "26"),
+    ("Tied to the birth", "Weeks of leave", "5"),
+    ("Tied to the birth", "Weeks of leave", "0"),
+    ("Tied to the birth", "Weeks of leave", "many"),
+    ("Tied to the birth", "Weeks of leave", ""),
+    ("Fixed dates", "Last day", "2027-01-01"),
+  )
+  tab.click(timing)
+  tab.type(field, typed)
   tab.click(fit)
   tab.click("Save period")
   expect tab.texts(css(".periods strong"))[1..]
@@ -387,7 +389,16 @@ test "a mistyped latest last day stops the form until it's put right or cleared"
   }
 }
 
-// The buttons and fields are found on the page, so that one that's added later is tried too.
+test "a mistyped latest last day doesn't hold back leave until the birth" {
+  tab = open_plan(autumn_plan([(:mother, :after_birth(0, 140), 100)]))
+  tab.click("Change Kari’s period 15 Sep 2027 – 28 Mar 2028")
+  type_keys(tab, "06312028")
+  tab.click("Until the birth")
+  tab.click("Save period")
+  expect saved_periods(tab)[1].1 == :until_birth(15)
+}
+
+// The buttons are found on the page, so that one that's added later is tried too.
 test "whatever else is pressed or typed, the form saves the latest last day as typed, or nothing" {
   set_time_limit(120s)
   var saved = autumn_plan([(:mother, :after_birth(0, 140), 100)])
