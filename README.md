@@ -30,7 +30,7 @@ The family's details are saved as they're typed, and each visit to a field is on
 
 - A saved plan or a link with one bad period is refused whole, and nothing on the page gets the rest back. A release from before followers and paid-days periods refuses a plan that has them. One from before latest last days opens a plan without them.
 - A plan's size has no limit. Step 3 works out 148 dates of birth at once, so it's slow for very many periods, or for dates that are decades apart. A dozen periods take a fraction of a second. With 150 periods, or a due date that's 70 years from a fixed period, it can stall for many seconds. Step 4 tries those dates too if a period would start after its latest last day, and with 150 paid-days periods that can take half a minute.
-- Pressing Fit can try every length. With a dozen periods that takes up to about half a second, and with 150 it can take ten seconds. The button is turned on or off between keys, so it can lag a moment behind the form. Pressing it when no length fits changes nothing.
+- Pressing Fit can try every length. With a dozen periods that takes up to about half a second, and with 150, or with dates that are decades apart, it can take ten seconds. The button is turned on or off between keys, so it can lag a moment behind the form. Pressing it when no length fits changes nothing.
 - The browser's own Print still prints a draft, with its Draft stamp. Only the page's buttons are off.
 - Days that a latest last day cuts off bring no warning on the slider, even if they're reserved days. "What moves" shows them.
 - The time between the end of all leave and a latest last day isn't flagged as a gap, so an early birth can end the leave months before daycare starts.
@@ -81,7 +81,7 @@ The brief leaves the scheme open, so those numbers and these rules are this page
 ### A latest last day
 
 - Any period but leave until the birth can have a **latest last day**, from 2000 to 2099. A period that would go on past it ends on it, or on the Friday before if it's a weekend. It keeps the length that was typed, and gets it back when there's room. The list of periods adds "ending by 31 Jul 2028".
-- While the date in the form is unfinished, doesn't exist or has another year, the form says so and won't save, whatever else is pressed, until it's put right or cleared. Leave until the birth is saved without one, and the form still has what was typed if another timing is chosen again.
+- While the date in the form is unfinished, doesn't exist or is outside those years, the form says so and won't save, whatever else is pressed, until it's put right or cleared. Leave until the birth is saved without one, and the form still has what was typed if another timing is chosen again.
 - The date stays put when the birth moves, when the period is dragged, and when the one that it follows is removed. That can leave it beside a fixed last day, so the form offers it there too, and the earlier of the two counts.
 - The days that are cut off aren't leave and cost nothing. Followers count from the real end.
 - A period that would start after the date has no days, and its followers count from where it would have started. That's nothing to fix, even for a paid-days period. The timeline draws a dashed mark there, which can be dragged.
