@@ -5,9 +5,13 @@ import ./rules/fixtures { due_date }
 import ./rules/plan { Plan, example }
 
 pub fn open_plan(saved: Plan, zone: Str = "UTC") -> BrowserTab {
+  open_saved_text(json.encode(saved), zone: zone)
+}
+
+pub fn open_saved_text(text: Str, zone: Str = "UTC") -> BrowserTab {
   tab = open_blank_tab()
   tab.set_time_zone(zone)
-  tab.store(:local, "plan", json.encode(saved))
+  tab.store(:local, "plan", text)
   tab.visit("/")
   tab
 }

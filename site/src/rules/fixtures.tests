@@ -116,6 +116,36 @@ pub fn winter_plan(
   ])
 }
 
+// Each kind of start comes both with a set end and as long as the paid days last. Together the
+// periods use up every allowance.
+pub fn every_timing_plan() -> Plan {
+  made = autumn_plan([
+    (:mother, :after_birth(0, 60), 100),
+    (:partner, :after_birth(5, 10), 50),
+    (:mother, :while_paid(:after_birth(60), 41), 100),
+    (:partner, after(4, 20, wait: 3), 100),
+    (:partner, fixed("2028-04-01", "2028-04-30"), 100),
+    (:partner, paid_from("2028-05-06", kept_back: 1), 80),
+    (:mother, paid_after(7, wait: 2), 100),
+  ])
+  ending_by(made, 7, "2028-07-30")
+}
+
+// The text that the page saves for that plan. People have such texts, so it must never change.
+pub const every_timing_text = `{"due":"2027-09-15","rate":"full",`
+  + `"mother":{"name":"Kari Lund","jobs":[{"employer":"Havbruk","title":"","hours":37.50}]},`
+  + `"partner":{"name":"Siv Lund","jobs":[{"employer":"Biblioteket","title":"","hours":37.50}]},`
+  + `"periods":[{"id":1,"parent":"mother","timing":{"until_birth":15},"share":100},`
+  + `{"id":2,"parent":"mother","timing":{"after_birth":[0,60]},"share":100},`
+  + `{"id":3,"parent":"partner","timing":{"after_birth":[5,10]},"share":50},`
+  + `{"id":4,"parent":"mother","timing":{"while_paid":[{"after_birth":60},41]},"share":100},`
+  + `{"id":5,"parent":"partner","timing":{"after_period":[{"leader":4,"wait":3},20]},"share":100},`
+  + `{"id":6,"parent":"partner","timing":{"fixed":["2028-04-01","2028-04-30"]},"share":100},`
+  + `{"id":7,"parent":"partner","timing":{"while_paid":[{"fixed":"2028-05-06"},1]},"share":80,`
+  + `"ends_by":"2028-07-30"},`
+  + `{"id":8,"parent":"mother","timing":{"while_paid":[{"after_period":{"leader":7,"wait":2}},0]},`
+  + `"share":100}],"is_example":false,"next_id":9}`
+
 pub fn planned(made: Plan) -> Outcome { work_out(made, made.birth()) }
 
 // The dates and the charges of each period after the leave until the birth.

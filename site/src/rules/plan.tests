@@ -1,11 +1,16 @@
 import ./fixtures {
-  after, date, dates, due_date, fixed, paid_after, planned, rows, saved_with_dates,
-  saved_with_next_id,
+  after, date, dates, due_date, every_timing_plan, every_timing_text, fixed, paid_after, planned,
+  rows, saved_with_dates, saved_with_next_id,
 }
 
 test "a plan reads back as it was saved" {
   plan = example(due_date)
   expect json.decode<Plan>(json.encode(plan)) == plan
+}
+
+test "each kind of timing is saved as the text that it always has been" {
+  expect json.encode(every_timing_plan()) == every_timing_text
+  expect read_plan(every_timing_text) == every_timing_plan()
 }
 
 test "a plan that was saved before periods could follow each other still opens" {

@@ -118,6 +118,33 @@ test "Fit is off while every length would do harm, and follows the form and the 
   expect tab.is_disabled(fit)
 }
 
+test "Fit goes by the rate of pay and the real birth" {
+  var saved = autumn_plan([(:mother, :after_birth(0, 140), 100), (:partner, after(2, 100), 100)])
+  saved.rate = :reduced
+  saved.set_dates(copy saved.due, date("2027-09-22"))
+  tab = open_plan(saved)
+  tab.click("Change Kari’s period 22 Sep 2027 – 4 Apr 2028")
+  tab.click(fit)
+  expect (tab.value("Weeks of leave"), tab.value("Days of leave")) == ("37", "1")
+  expect tab.texts(css(".preview .cost")) == ["95 reserved days", "91 shared days"]
+  tab.click("Save period")
+  expect tab.texts(css(".periods strong"))[1..]
+    == ["22 Sep 2027 – 7 Jun 2028", "8 Jun – 25 Oct 2028"]
+  expect tab.texts(css(".allowance .left")) == List<Text>.filled(4, "0 days left")
+}
+
+test "Fit starts fixed dates on the Monday if their first day is on a weekend" {
+  tab = open_plan(autumn_plan([
+    (:mother, :after_birth(0, 140), 100),
+    (:partner, fixed("2028-04-01", "2028-04-30"), 60),
+  ]))
+  tab.click("Change Siv’s period 3 – 28 Apr 2028")
+  tab.click(fit)
+  expect (tab.value("First day"), tab.value("Last day")) == ("2028-04-03", "2028-10-27")
+  expect tab.texts(css(".preview strong, .preview .cost"))
+    == ["3 Apr – 27 Oct 2028", "75 reserved days", "15 shared days"]
+}
+
 test "a gap is filled from the list of checks" {
   tab = open_example()
   tab.click("Remove Ingrid’s period 7 Jun – 19 Nov 2027")

@@ -4,8 +4,9 @@ import test_tabs { BrowserTab, css, wait }
 import ../pages { open_plan, table_rows }
 import ../rules/calendar { add_days }
 import ../rules/fixtures {
-  Sketch, after, date, daycare_plan, daycare_plan_with_rest, due_date, ending_by, fixed,
-  fixed_daycare_plan, handover_plan, paid_after, plan_with, relay_plan, september_plan,
+  Sketch, after, autumn_plan, paid_from_birth, date, daycare_plan, daycare_plan_with_rest, due_date,
+  ending_by, fixed, fixed_daycare_plan, handover_plan, paid_after, plan_with, relay_plan,
+  september_plan,
 }
 import ../rules/periods { Period }
 import ../rules/plan { Job, Plan, example }
@@ -483,6 +484,73 @@ test "a period on standby gets that warning only once the birth has left it out"
     expect open_papers(saved).texts(css(".left-out"))
       == [left_out_warning("Siv", "29 Mar 2028", "24 Mar 2028")]
   }
+}
+
+test "a notice that only has periods on standby goes by the first and the last of their dates" {
+  var saved = autumn_plan([(:mother, :after_birth(0, 140), 100)])
+  saved.add_period(:partner, after(2, 10), 100, ends_by: date("2028-02-27"))
+  saved.add_period(:partner, after(3, 10), 50, ends_by: date("2028-03-24"))
+  tab = open_papers(saved)
+  expect tab.is_enabled("Print or save as PDF") and tab.count(css(".alert.warning")) == 0
+  expect tab.texts(css(".paper-name small")).last() == "From Siv, by 28 Jan 2028"
+  choose(tab, "Biblioteket")
+  expect cells(tab, ".away").map(row => row[0]) == [
+    "Up to 27 Feb 2028, if the birth leaves room",
+    "Up to 24 Mar 2028, if the birth leaves room",
+  ]
+  expect tab.has_text(css(".closing"), "usual hours on Monday 27 March 2028.")
+}
+
+// Only the mother's leave from the birth has any days. Each of the other four lacks them for a
+// reason of its own.
+fn empty_periods_plan() -> Plan {
+  var made = autumn_plan([(:mother, paid_from_birth(), 100), (:mother, paid_after(2), 100)])
+  made.put_period(Period(1, :mother, :until_birth(0), 100))
+  for last in ["2028-04-14", "2027-07-31"] {
+    made.add_period(:partner, after(2, 20), 100, ends_by: date(last))
+  }
+
+  made
+}
+
+test "a period with no days is listed, warned of or to be fixed, by why it has none" {
+  tab = open_plan(empty_periods_plan())
+  expect tab.texts(css(".periods strong")).count(it => it == "No days") == 4
+  expect tab.count(css(".bar.no-days")) == 3
+  expect tab.texts(css(".finding.must-fix .when")) == ["Kari’s, which would start on 19 Apr 2028"]
+  tab.click("Apply")
+  expect tab.is_visible("Draft")
+    and cells(tab, ".applied").map(row => row[1]) == [
+      "From 15 Sep 2027, if the baby hasn’t come Ends at the birth",
+      "15 Sep 2027 – 18 Apr 2028 May change with the birth",
+      "Up to 14 Apr 2028, if the birth leaves room May change with the birth",
+    ]
+  expect tab.texts(css(".alert.warning")) == [left_out_warning("Siv", "19 Apr 2028", "31 Jul 2027")]
+  expect tab.texts(css(".paper-name small")).last() == "From Siv, by 17 Mar 2028"
+}
+
+test "after the birth, no period without days is listed, and those that start too late are warned of" {
+  var saved = empty_periods_plan(), device = noon_on("2027-10-01")
+  saved.set_dates(copy saved.due, date("2027-09-15"))
+  with Clock = edit device {
+    tab = open_papers(saved)
+    expect tab.is_visible("Draft")
+    expect cells(tab, ".applied").map(row => row[1]) == ["15 Sep 2027 – 18 Apr 2028 Final"]
+    expect tab.texts(css(".paper-name strong")) == ["Application", "Havbruk"]
+    expect tab.texts(css(".alert.warning"))
+      == ["14 Apr 2028", "31 Jul 2027"].map(last => left_out_warning("Siv", "19 Apr 2028", last))
+  }
+}
+
+test "a notice gives one hour of work in the singular" {
+  var saved = autumn_plan([(:mother, :after_birth(0, 140), 100), (:partner, after(2, 20), 50)])
+  saved.partner.jobs.push(Job { employer: "Koret", hours: 2 })
+  tab = open_papers(saved)
+  expect tab.is_visible("Look at 1 warning first")
+  choose(tab, "Koret")
+  tab.click("Copy as text")
+  expect (tab.copied() else "").lines().filter(line => line.starts_with("- "))
+    == ["- 29 Mar – 25 Apr 2028: 50% leave. Work: 1 hour a week. Moves with the birth."]
 }
 
 // In weeks after the due date. The periods below start from 28 to 45 weeks after it.

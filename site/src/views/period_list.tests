@@ -1,6 +1,6 @@
 import test_tabs { css }
 import ../pages { open_example, open_plan }
-import ../rules/fixtures { plan_with, relay_plan }
+import ../rules/fixtures { every_timing_plan, plan_with, relay_plan }
 
 with test_tabs
 
@@ -43,4 +43,30 @@ test "a follower says which period it follows, and takes over its start when tha
     == "4 weeks, after Kari’s period 15 Sep 2027 – 1 Feb 2028 · full leave"
   tab.click("Undo")
   expect tab.texts(css(".periods .timing")) == timings and tab.is_disabled("Undo")
+}
+
+test "each kind of start is listed and charged, with a set end and with the paid days" {
+  tab = open_plan(every_timing_plan())
+  expect tab.texts(css(".periods :is(strong, .cost)"))[2..] == [
+    "15 Sep – 7 Dec 2027", "60 reserved days",
+    "8 Dec 2027 – 21 Feb 2028", "15 reserved days", "39 shared days",
+    "2 Aug – 1 Sep 2028", "23 shared days",
+    "22 Sep – 5 Oct 2027", "5 reserved days",
+    "25 Feb – 23 Mar 2028", "20 reserved days",
+    "3 – 28 Apr 2028", "20 reserved days",
+    "8 May – 28 Jul 2028", "30 reserved days", "18 shared days",
+  ]
+  expect tab.texts(css(".periods .timing")) == [
+    "From 3 weeks before the due date until the birth · full leave",
+    "12 weeks from the birth · full leave",
+    "As long as the paid days last, from 12 weeks after the birth, keeping back 41 shared days · full leave",
+    "As long as the paid days last, from 2 days after Siv’s period 8 May – 28 Jul 2028 · full leave",
+    "2 weeks, from 1 week after the birth · 50% leave",
+    "4 weeks, from 3 days after Kari’s period 8 Dec 2027 – 21 Feb 2028 · full leave",
+    "4 weeks on fixed dates · full leave",
+    "As long as the paid days last, from 6 May 2028, keeping back 1 shared day, ending by 30 Jul 2028 · 80% leave",
+  ]
+  expect tab.texts(css(".allowance .left")) == List<Text>.filled(4, "0 days left")
+  tab.click("Apply")
+  expect tab.is_enabled("Print or save as PDF")
 }

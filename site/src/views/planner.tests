@@ -1,6 +1,8 @@
 import test_tabs { BrowserTab, css, wait }
-import ../pages { days_across, open_example, open_plan }
-import ../rules/fixtures { after, daycare_plan, handover_plan, paid_after, relay_plan }
+import ../pages { days_across, open_example, open_plan, open_saved_text }
+import ../rules/fixtures {
+  after, daycare_plan, every_timing_text, handover_plan, paid_after, relay_plan,
+}
 
 with test_tabs
 
@@ -74,6 +76,23 @@ test "a run of arrow keys on one bar is undone in one step" {
   tab.press("right")
   tab.press("ctrl+z")
   expect tab.texts(last_dates) == ["31 Jan – 24 Mar 2028"] and tab.is_disabled("Undo")
+}
+
+test "an arrow key moves each kind of start, and Undo gives back the very text that was saved" {
+  tab = open_saved_text(every_timing_text)
+  for id in [3, 5, 6, 7] { tab.press_in(css("[data-period='{id}'] .grip"), "right") }
+  expect tab.texts(css(".periods strong"))[3..] == [
+    "2 Aug – 1 Sep 2028",
+    "23 Sep – 6 Oct 2027",
+    "28 Feb – 24 Mar 2028",
+    "4 Apr – 1 May 2028",
+    "9 May – 28 Jul 2028",
+  ]
+  expect tab.has_text(css(".periods.tone-partner"), "4 weeks, from 4 days after Kari’s period")
+  expect tab.texts(css(".periods.tone-partner li:last-child .cost"))
+    == ["30 reserved days", "17.2 shared days"]
+  for _ in 0..4 { tab.click("Undo") }
+  expect tab.stored(:local, "plan") == every_timing_text
 }
 
 test "the followers move while an end is dragged, and dragging a follower changes its wait" {
