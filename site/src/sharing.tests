@@ -1,8 +1,6 @@
 import test_tabs { BrowserTab, css, open_blank_tab, open_tab }
 import ./pages { open_example, open_plan }
-import ./rules/fixtures {
-  date, daycare_plan, relay_plan, saved_with_dates, saved_with_next_id, september_plan,
-}
+import ./rules/fixtures { date, daycare_plan, overdue_leave_plan, relay_plan, saved_with_dates, saved_with_next_id }
 
 with test_tabs
 
@@ -25,7 +23,7 @@ test "a link opens the plan on another device, once" {
 }
 
 test "a link opens with a date of birth that's still to come" {
-  var saved = september_plan()
+  var saved = overdue_leave_plan()
   saved.set_dates(copy saved.due, date("2027-09-20"))
   phone = open_tab(link_from(open_plan(saved)), browser: "phone")
   phone.click("Your family")

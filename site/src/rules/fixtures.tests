@@ -39,33 +39,38 @@ pub fn plan_with(requests: [(Parent, Timing, Share)]) -> Plan {
   made
 }
 
-// It's due on a Wednesday, and the mother has leave from then until the birth, as period 2.
-pub fn september_plan() -> Plan {
-  var made = plan_with([
-    (:mother, fixed("2027-08-25", "2027-09-14"), 100),
-    (:mother, :until_birth(0), 100),
-    (:mother, :after_birth(0, 75), 100),
-  ])
-  made.set_dates(date("2027-09-15"), none)
-  made.mother = Person { name: "Kari Lund", jobs: [Job { employer: "Havbruk" }] }
-  made.partner.name = "Siv Lund"
-  made
-}
-
-// It's due on Wednesday, September 15, 2027. Period 1 is the mother's last 3 weeks before that, and
-// these are 2, 3 and so on.
-pub fn autumn_plan(requests: [(Parent, Timing, Share)]) -> Plan {
-  var made = plan_with([(:mother, :until_birth(15), 100)])
-  for (parent, timing, share) in requests { made.add_period(parent, timing, share) }
+// Kari and Siv, whose baby is due on Wednesday, September 15, 2027. The plans below are all theirs.
+fn family_with(requests: [(Parent, Timing, Share)]) -> Plan {
+  var made = plan_with(requests)
   made.set_dates(date("2027-09-15"), none)
   made.mother = Person { name: "Kari Lund", jobs: [Job { employer: "Havbruk" }] }
   made.partner = Person { name: "Siv Lund", jobs: [Job { employer: "Biblioteket" }] }
   made
 }
 
+// Period 1 is the mother's leave from 3 weeks before the due date until the birth, and these are 2,
+// 3 and so on.
+pub fn pregnancy_leave_and(requests: [(Parent, Timing, Share)]) -> Plan {
+  var made = family_with([(:mother, :until_birth(15), 100)])
+  for (parent, timing, share) in requests { made.add_period(parent, timing, share) }
+  made
+}
+
+// The mother's period 2 runs from the due date until the birth, so it only has days if the baby is
+// overdue. The partner takes no leave, and has named no employer.
+pub fn overdue_leave_plan() -> Plan {
+  var made = family_with([
+    (:mother, fixed("2027-08-25", "2027-09-14"), 100),
+    (:mother, :until_birth(0), 100),
+    (:mother, :after_birth(0, 75), 100),
+  ])
+  made.partner.jobs = [Job {}]
+  made
+}
+
 // The mother stays home until her days are used, and then the partner takes over.
 pub fn handover_plan(kept_back: KeptBack = 0, partners_share: Share = 100) -> Plan {
-  autumn_plan([
+  pregnancy_leave_and([
     (:mother, paid_from_birth(kept_back: kept_back), 100),
     (:partner, paid_after(2), partners_share),
   ])
@@ -73,7 +78,7 @@ pub fn handover_plan(kept_back: KeptBack = 0, partners_share: Share = 100) -> Pl
 
 // The mother has 20 weeks, the partner follows for 10, and after 2 more the mother has another 4.
 pub fn relay_plan() -> Plan {
-  autumn_plan([
+  pregnancy_leave_and([
     (:mother, :after_birth(0, 100), 100),
     (:partner, after(2, 50), 100),
     (:mother, after(3, 20, wait: 10), 100),
@@ -87,7 +92,7 @@ pub fn ending_by(made: Plan, id: Int, last: Str) -> Plan {
 
 // The mother has 28 weeks, and the partner follows for 17, but not past `last`.
 pub fn daycare_plan(last: Str = "2028-07-31") -> Plan {
-  made = autumn_plan([(:mother, :after_birth(0, 140), 100), (:partner, after(2, 85), 100)])
+  made = pregnancy_leave_and([(:mother, :after_birth(0, 140), 100), (:partner, after(2, 85), 100)])
   ending_by(made, 3, last)
 }
 
@@ -104,12 +109,12 @@ pub fn fixed_daycare_plan(last: Str) -> Plan {
 }
 
 // The mother has 26 weeks, and the partner follows her, but also has a break on fixed dates.
-pub fn winter_plan(
+pub fn partners_break_plan(
   follower: Length = 75,
   first: Str = "2028-02-21",
   last: Str = "2028-03-03",
 ) -> Plan {
-  autumn_plan([
+  pregnancy_leave_and([
     (:mother, :after_birth(0, 130), 100),
     (:partner, after(2, follower), 100),
     (:partner, fixed(first, last), 100),
@@ -119,7 +124,7 @@ pub fn winter_plan(
 // Each kind of start comes both with a set end and as long as the paid days last. Together the
 // periods use up every allowance.
 pub fn every_timing_plan() -> Plan {
-  made = autumn_plan([
+  made = pregnancy_leave_and([
     (:mother, :after_birth(0, 60), 100),
     (:partner, :after_birth(5, 10), 50),
     (:mother, :while_paid(:after_birth(60), 41), 100),

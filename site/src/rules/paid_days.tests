@@ -1,7 +1,7 @@
 import ./checks { Finding }
 import ./fixtures {
-  after, autumn_plan, date, dates, fixed, handover_plan, paid_after, paid_from, paid_from_birth,
-  planned, rows,
+  after, date, dates, fixed, handover_plan, paid_after, paid_from, paid_from_birth, planned,
+  pregnancy_leave_and, rows,
 }
 import ./outcome { work_out }
 import ./periods { Period }
@@ -46,7 +46,7 @@ test "days that are kept back go to a later period, and never hold back a parent
 }
 
 test "when both draw on the pool, the mother is first on its last day" {
-  worked = planned(autumn_plan([
+  worked = planned(pregnancy_leave_and([
     (:mother, :after_birth(0, 75), 100), (:mother, paid_after(2), 70),
     (:partner, paid_after(2), 70),
   ]))
@@ -87,7 +87,7 @@ test "a period with no days has to be fixed, by keeping days back all the way to
 }
 
 test "the followers of a period with no days count from where it would have started" {
-  made = autumn_plan([
+  made = pregnancy_leave_and([
     (:mother, paid_from_birth(), 100),
     (:mother, paid_after(2, wait: 5), 100),
     (:partner, after(3, 5, wait: 1), 100),
@@ -96,7 +96,8 @@ test "the followers of a period with no days count from where it would have star
 }
 
 test "a period ends at 785 weekdays or the third birthday, and gets no days if it starts too early" {
-  var made = autumn_plan([(:mother, paid_from("2027-07-01"), 1), (:partner, paid_from_birth(), 1)])
+  var made =
+    pregnancy_leave_and([(:mother, paid_from("2027-07-01"), 1), (:partner, paid_from_birth(), 1)])
   made.remove_period(1)
   expect made.span_of(2).length() == 785 and made.span_of(3) == dates("2027-09-15", "2030-09-13")
   made.put_period(Period(3, :partner, paid_from("2027-09-14"), 1))
@@ -105,7 +106,7 @@ test "a period ends at 785 weekdays or the third birthday, and gets no days if i
 
 test "of two paid-days periods, the later takes over, and on the same start the first added wins" {
   later = (Parent.mother, paid_from("2028-01-03"), 50)
-  worked = planned(autumn_plan([
+  worked = planned(pregnancy_leave_and([
     later,
     (:mother, paid_from_birth(), 100),
     (:mother, paid_from_birth(), 80),
@@ -120,9 +121,11 @@ test "of two paid-days periods, the later takes over, and on the same start the 
 test "a period doesn't give way to one that can't be paid, or that its own follower would stop" {
   first = (Parent.mother, paid_from_birth(), 100)
   whole: List<Text> = ["15 Sep 2027 – 18 Apr 2028, 75 reserved days, 80 shared days", "No days"]
-  expect rows(planned(autumn_plan([first, (:mother, paid_from("2028-01-03", kept_back: 77), 100)])))
-    == whole
-  worked = planned(autumn_plan([
+  expect rows(planned(pregnancy_leave_and([
+    first,
+    (:mother, paid_from("2028-01-03", kept_back: 77), 100),
+  ]))) == whole
+  worked = planned(pregnancy_leave_and([
     first,
     (:mother, paid_from("2028-01-03"), 100),
     (:mother, after(2, 1), 100),
@@ -132,7 +135,7 @@ test "a period doesn't give way to one that can't be paid, or that its own follo
 
 test "the partner doesn't give way if the mother, in following, would take the day's pay" {
   // On February 10, the pool has just one day more than the partner's second period keeps back.
-  worked = planned(autumn_plan([
+  worked = planned(pregnancy_leave_and([
     (:mother, :after_birth(0, 30), 100),
     (:partner, :while_paid(:after_birth(30), 0), 100),
     (:partner, paid_from("2028-02-10", kept_back: 78), 100),
@@ -145,7 +148,7 @@ test "the partner doesn't give way if the mother, in following, would take the d
 
 test "a period stays ended, even if the follower that this starts leaves enough for its day" {
   // If the partner went on, so would the mother's 70%, and the pool couldn't pay for both.
-  worked = planned(autumn_plan([
+  worked = planned(pregnancy_leave_and([
     (:mother, :after_birth(0, 75), 100), (:mother, paid_after(2), 70),
     (:partner, paid_after(2), 70), (:mother, after(4, 1), 10),
   ]))

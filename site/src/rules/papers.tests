@@ -1,6 +1,6 @@
 import ./fixtures {
-  after, autumn_plan, date, daycare_plan, daycare_plan_with_rest, due_date, ending_by, fixed,
-  fixed_daycare_plan, paid_from, plan_with, september_plan,
+  after, date, daycare_plan, daycare_plan_with_rest, due_date, ending_by, fixed, fixed_daycare_plan,
+  overdue_leave_plan, paid_from, plan_with, pregnancy_leave_and,
 }
 import ./periods { Timing }
 import ./plan { example }
@@ -32,7 +32,7 @@ test "leave that has no days yet goes before either parent's leave that starts o
 }
 
 test "leave that has no days yet sets no deadline or day of return, and makes no notice alone" {
-  var plan = september_plan()
+  var plan = overdue_leave_plan()
   plan.remove_period(3)
   plan.remove_period(1)
   expect notices(plan) == [] and obstacles(plan, today) == [:problems(1)]
@@ -128,8 +128,9 @@ test "a period with no days by the due date is listed just if some birth would g
 
 test "so is one that only a late birth makes room for" {
   // The partner's paid days last until May 10, and each day of waiting for the baby takes one.
-  var plan =
-    autumn_plan([(:mother, :after_birth(0, 30), 100), (:partner, paid_from("2027-10-07"), 100)])
+  var plan = pregnancy_leave_and([
+    (:mother, :after_birth(0, 30), 100), (:partner, paid_from("2027-10-07"), 100),
+  ])
   plan.add_period(:mother, after(3, 5), 100, ends_by: date(each("2028-05-10", "2028-04-20")))
   expect plan.span_of(4).is_empty() and listed(plan) == [1, 2, 3, 4]
   expect listed(ending_by(plan, 4, "2028-04-19")) == [1, 2, 3]

@@ -1,7 +1,4 @@
-import ./fixtures {
-  Sketch, after, autumn_plan, date, daycare_plan, due_date, fixed, handover_plan, paid_after,
-  paid_from_birth, plan_with, relay_plan, ending_by, planned, rows, winter_plan,
-}
+import ./fixtures { Sketch, after, date, daycare_plan, due_date, ending_by, fixed, handover_plan, paid_after, paid_from_birth, partners_break_plan, plan_with, planned, pregnancy_leave_and, relay_plan, rows }
 import ./calendar { PlanDate, date_of }
 import ./checks { Issue }
 import ./periods { Length, Start, Timing }
@@ -65,7 +62,7 @@ fn after_fitting(made: Plan) -> Outcome {
 }
 
 test "fitting goes on past the lengths at which a follower would meet a fixed period" {
-  made = winter_plan()
+  made = partners_break_plan()
   worked = after_fitting(made)
   expect rows(worked)[..2] == [
     "15 Sep 2027 – 4 Apr 2028, 75 reserved days, 70 shared days",
@@ -77,7 +74,7 @@ test "fitting goes on past the lengths at which a follower would meet a fixed pe
       == Timing.after_birth(0, 145)
   }
 
-  expect rows(after_fitting(winter_plan(first: "2028-01-31", last: "2028-02-04")))[0]
+  expect rows(after_fitting(partners_break_plan(first: "2028-01-31", last: "2028-02-04")))[0]
     == "15 Sep 2027 – 11 Apr 2028, 75 reserved days, 75 shared days"
 }
 
@@ -94,7 +91,7 @@ fn with_first_weeks(take made: Plan) -> Plan {
 }
 
 test "fitting leaves a follower a day, and clear of a fixed period" {
-  var made = autumn_plan([(:mother, :after_birth(0, 100), 100), (:partner, after(2, 40), 100)])
+  var made = pregnancy_leave_and([(:mother, :after_birth(0, 100), 100), (:partner, after(2, 40), 100)])
   made = with_first_weeks(made)
   expect rows(after_fitting(ending_by(made, 3, "2028-03-31")))[..2] == [
     "15 Sep 2027 – 30 Mar 2028, 75 reserved days, 67 shared days",
@@ -109,7 +106,7 @@ test "fitting leaves a follower a day, and clear of a fixed period" {
 
 // The mother has 28 weeks, the partner follows for 15, and then she has a last period.
 fn with_last_period(timing: Timing, last: Str) -> Plan {
-  made = autumn_plan([
+  made = pregnancy_leave_and([
     (:mother, :after_birth(0, 140), 100),
     (:partner, after(2, 75), 100),
     (:mother, timing, 100),
@@ -129,7 +126,7 @@ test "a period that has no days in the saved plan doesn't hold fitting back" {
 }
 
 test "if every length leaves unpaid days, fitting leaves the fewest, and makes no overlap" {
-  made = winter_plan(follower: 130)
+  made = partners_break_plan(follower: 130)
   worked = after_fitting(made)
   expect [planned(made), worked].map(it => it.ledger.cost_of_parent(:partner).unpaid)
     == [4000, 3300]
@@ -138,7 +135,7 @@ test "if every length leaves unpaid days, fitting leaves the fewest, and makes n
 
 test "fitting gives up if even a day would cost the other parent pay" {
   made =
-    autumn_plan([(:mother, :after_birth(0, 100), 100), (:partner, after(2, 130, wait: 20), 100)])
+    pregnancy_leave_and([(:mother, :after_birth(0, 100), 100), (:partner, after(2, 130, wait: 20), 100)])
   expect longest_paid(made, Period(unsaved_id, :mother, after(2, 20), 100)) is none
 }
 
@@ -151,14 +148,14 @@ test "fitting keeps a day that costs no more pay than it does in the saved plan"
 
 test "fitting may move an overlap that the plan has, but not trade it for another" {
   // The partner's two followers overlap by a week wherever they go.
-  var made = autumn_plan([
+  var made = pregnancy_leave_and([
     (:mother, :after_birth(0, 100), 100), (:partner, after(2, 10), 100),
     (:partner, after(2, 5), 100),
   ])
   expect after_fitting(made).span_of(2).length() == 155
 
   // This follower overlaps one fixed week. At the longest lengths it would overlap the other.
-  made = autumn_plan([
+  made = pregnancy_leave_and([
     (:mother, :after_birth(0, 100), 100),
     (:partner, after(2, 20), 100),
     (:partner, fixed("2028-02-07", "2028-02-11"), 100),
@@ -169,7 +166,7 @@ test "fitting may move an overlap that the plan has, but not trade it for anothe
 }
 
 test "fitting stops where a period starts once the paid-days period before it has made way" {
-  made = autumn_plan([
+  made = pregnancy_leave_and([
     (:mother, :after_birth(0, 30), 100),
     (:partner, paid_from_birth(kept_back: 10), 100),
     (:mother, after(3, 1), 100),
@@ -200,7 +197,7 @@ test "a new period follows the one that ends last, where that's allowed" {
   expect suggested(starved, :mother) == after(3, 20)
 
   // Leave until the birth can't be followed, and the partner can't start before the birth.
-  expect suggested(autumn_plan([]), :mother) == :after_birth(0, 75)
+  expect suggested(pregnancy_leave_and([]), :mother) == :after_birth(0, 75)
   early = plan_with([(:mother, fixed("2027-05-17", "2027-05-21"), 100)])
   expect suggested(early, :partner) == :after_birth(0, 75)
 }

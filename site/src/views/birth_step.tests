@@ -1,9 +1,6 @@
 import test_tabs { BrowserTab, css }
 import ../pages { days_across, open_example, open_plan }
-import ../rules/fixtures {
-  autumn_plan, date, daycare_plan, daycare_plan_with_rest, fixed, handover_plan, paid_after,
-  plan_with, relay_plan,
-}
+import ../rules/fixtures { date, daycare_plan, daycare_plan_with_rest, fixed, handover_plan, paid_after, plan_with, pregnancy_leave_and, relay_plan }
 import ../rules/periods { Period }
 
 with test_tabs
@@ -228,7 +225,7 @@ test "a follower of fixed dates stays put, and takes them over when that period 
 
 test "a date is only blamed for a period with no days if the plan gives it some" {
   (weeks, novelty) = each((30, "Caused by this date"), (31, "Already in your plan"))
-  tab = open_plan(autumn_plan([
+  tab = open_plan(pregnancy_leave_and([
     (:mother, :after_birth(0, weeks * 5), 100),
     (:mother, paid_after(2), 100),
   ]))

@@ -2,10 +2,7 @@ import codec
 import json
 import test_tabs { BrowserTab, css, open_tab }
 import ../pages { open_example, open_plan }
-import ../rules/fixtures {
-  autumn_plan, date, daycare_plan, due_date, ending_by, fixed, handover_plan, plan_with, relay_plan,
-  after, winter_plan,
-}
+import ../rules/fixtures { after, date, daycare_plan, due_date, ending_by, fixed, handover_plan, partners_break_plan, plan_with, pregnancy_leave_and, relay_plan }
 import ../rules/periods { Timing }
 import ../rules/plan { example, read_plan }
 
@@ -82,7 +79,7 @@ test "a period is fitted to the days that are left" {
 const fit = "Fit to the paid days left"
 
 test "Fit gives the same length whatever was in the form, even if that couldn't be saved" {
-  tab = open_plan(winter_plan())
+  tab = open_plan(partners_break_plan())
   tab.click("Change Kari’s period 15 Sep 2027 – 14 Mar 2028")
   (timing, field, typed) = each(
     ("Tied to the birth", "Weeks of leave", "26"),
@@ -103,7 +100,7 @@ test "Fit gives the same length whatever was in the form, even if that couldn't 
 }
 
 test "Fit is off while every length would do harm, and follows the form and the saved plan" {
-  tab = open_plan(autumn_plan([
+  tab = open_plan(pregnancy_leave_and([
     (:mother, :after_birth(0, 100), 100),
     (:partner, after(2, 130, wait: 20), 100),
   ]))
@@ -119,7 +116,7 @@ test "Fit is off while every length would do harm, and follows the form and the 
 }
 
 test "Fit goes by the rate of pay and the real birth" {
-  var saved = autumn_plan([(:mother, :after_birth(0, 140), 100), (:partner, after(2, 100), 100)])
+  var saved = pregnancy_leave_and([(:mother, :after_birth(0, 140), 100), (:partner, after(2, 100), 100)])
   saved.rate = :reduced
   saved.set_dates(copy saved.due, date("2027-09-22"))
   tab = open_plan(saved)
@@ -134,7 +131,7 @@ test "Fit goes by the rate of pay and the real birth" {
 }
 
 test "Fit starts fixed dates on the Monday if their first day is on a weekend" {
-  tab = open_plan(autumn_plan([
+  tab = open_plan(pregnancy_leave_and([
     (:mother, :after_birth(0, 140), 100),
     (:partner, fixed("2028-04-01", "2028-04-30"), 60),
   ]))
@@ -304,7 +301,7 @@ test "two tabs can't make two periods follow each other" {
 }
 
 test "a handover is entered without counting any days" {
-  tab = open_plan(autumn_plan([]))
+  tab = open_plan(pregnancy_leave_and([]))
   tab.click("Add a period for Kari")
   tab.click("As long as the paid days last")
   expect tab.value("Shared days to keep back") == "0"
@@ -342,7 +339,7 @@ test "a period that gets no days is warned of, and can be saved, to be fixed" {
 }
 
 test "a period is given a latest last day, which can't be after 2099" {
-  tab = open_plan(autumn_plan([(:mother, :after_birth(0, 140), 100)]))
+  tab = open_plan(pregnancy_leave_and([(:mother, :after_birth(0, 140), 100)]))
   tab.click("Add a period for Siv")
   tab.type("Weeks of leave", "17")
   tab.type("Latest last day", "2100-01-01")
@@ -417,7 +414,7 @@ test "a mistyped latest last day stops the form until it's put right or cleared"
 }
 
 test "a mistyped latest last day doesn't hold back leave until the birth" {
-  tab = open_plan(autumn_plan([(:mother, :after_birth(0, 140), 100)]))
+  tab = open_plan(pregnancy_leave_and([(:mother, :after_birth(0, 140), 100)]))
   tab.click("Change Kari’s period 15 Sep 2027 – 28 Mar 2028")
   type_keys(tab, "06312028")
   tab.click("Until the birth")
@@ -428,7 +425,7 @@ test "a mistyped latest last day doesn't hold back leave until the birth" {
 // The buttons are found on the page, so that one that's added later is tried too.
 test "whatever else is pressed or typed, the form saves the latest last day as typed, or nothing" {
   set_time_limit(120s)
-  var saved = autumn_plan([(:mother, :after_birth(0, 140), 100)])
+  var saved = pregnancy_leave_and([(:mother, :after_birth(0, 140), 100)])
   if each(true, false) { saved = ending_by(saved, 2, "2028-07-31") }
   (digits, meant) = each(
     ("06302028", some(date("2028-06-30"))),

@@ -3,11 +3,7 @@ import json
 import test_tabs { BrowserTab, css, wait }
 import ../pages { open_plan, table_rows }
 import ../rules/calendar { add_days }
-import ../rules/fixtures {
-  Sketch, after, autumn_plan, paid_from_birth, date, daycare_plan, daycare_plan_with_rest, due_date,
-  ending_by, fixed, fixed_daycare_plan, handover_plan, paid_after, plan_with, relay_plan,
-  september_plan,
-}
+import ../rules/fixtures { Sketch, after, date, daycare_plan, daycare_plan_with_rest, due_date, ending_by, fixed, fixed_daycare_plan, handover_plan, overdue_leave_plan, paid_after, paid_from_birth, plan_with, pregnancy_leave_and, relay_plan }
 import ../rules/periods { Period }
 import ../rules/plan { Job, Plan, example }
 import ../rules/scheme { Parent, Share }
@@ -158,7 +154,7 @@ test "both parents sign the application, and only its sender signs a notice" {
 }
 
 test "leave from the due date until the birth is in the papers before it has any days" {
-  tab = open_papers(september_plan())
+  tab = open_papers(overdue_leave_plan())
   expect table_rows(tab, ".applied") == [
     "Kari | 25 Aug – 14 Sep 2027 Fixed dates | 100% | 15 pre-birth days",
     "Kari | From 15 Sep 2027, if the baby hasn’t come Ends at the birth | 100% | No days yet",
@@ -182,7 +178,7 @@ test "leave from the due date until the birth is in the papers before it has any
 }
 
 test "leave from a due date on a Saturday starts on Monday, and is first in each of her notices" {
-  var saved = september_plan()
+  var saved = overdue_leave_plan()
   saved.set_dates(date("2027-09-18"), none)
   for id in [1, 2] { saved.remove_period(id) }
   saved.add_period(:mother, :until_birth(0), 60)
@@ -261,7 +257,7 @@ test "a period with no days left isn't applied for, and keeps the papers as draf
 }
 
 fn born_on(day: Str) -> Plan {
-  var made = september_plan()
+  var made = overdue_leave_plan()
   made.set_dates(copy made.due, date(day))
   made
 }
@@ -312,7 +308,7 @@ test "the papers are drafts until the date of birth has come where the device is
 }
 
 test "a birth that's switched on in March for September is taken, and holds the papers back" {
-  tab = open_plan(september_plan())
+  tab = open_plan(overdue_leave_plan())
   tab.click("Your family")
   tab.click("The baby has been born")
   tab.type("Date of birth", "2027-09-20")
@@ -350,7 +346,7 @@ test "a notice is said to be late after its deadline, and is warned of until the
   )
   var device = noon_on(today)
   with Clock = edit device {
-    tab = open_papers(september_plan())
+    tab = open_papers(overdue_leave_plan())
     expect tab.texts(css(".paper-name small"))[1..] == ["From Kari, {deadline}"]
     for paper in ["Application", "Havbruk"] {
       choose(tab, paper)
@@ -367,7 +363,7 @@ test "a notice is said to be late after its deadline, and is warned of until the
 }
 
 test "a late notice is warned of while it's a draft with no employer" {
-  var saved = september_plan(), device = noon_on("2027-08-01")
+  var saved = overdue_leave_plan(), device = noon_on("2027-08-01")
   saved.mother.jobs[0].employer = " "
   with Clock = edit device {
     expect open_papers(saved)
@@ -487,7 +483,7 @@ test "a period on standby gets that warning only once the birth has left it out"
 }
 
 test "a notice that only has periods on standby goes by the first and the last of their dates" {
-  var saved = autumn_plan([(:mother, :after_birth(0, 140), 100)])
+  var saved = pregnancy_leave_and([(:mother, :after_birth(0, 140), 100)])
   saved.add_period(:partner, after(2, 10), 100, ends_by: date("2028-02-27"))
   saved.add_period(:partner, after(3, 10), 50, ends_by: date("2028-03-24"))
   tab = open_papers(saved)
@@ -504,7 +500,7 @@ test "a notice that only has periods on standby goes by the first and the last o
 // Only the mother's leave from the birth has any days. Each of the other four lacks them for a
 // reason of its own.
 fn empty_periods_plan() -> Plan {
-  var made = autumn_plan([(:mother, paid_from_birth(), 100), (:mother, paid_after(2), 100)])
+  var made = pregnancy_leave_and([(:mother, paid_from_birth(), 100), (:mother, paid_after(2), 100)])
   made.put_period(Period(1, :mother, :until_birth(0), 100))
   for last in ["2028-04-14", "2027-07-31"] {
     made.add_period(:partner, after(2, 20), 100, ends_by: date(last))
@@ -543,7 +539,7 @@ test "after the birth, no period without days is listed, and those that start to
 }
 
 test "a notice gives one hour of work in the singular" {
-  var saved = autumn_plan([(:mother, :after_birth(0, 140), 100), (:partner, after(2, 20), 50)])
+  var saved = pregnancy_leave_and([(:mother, :after_birth(0, 140), 100), (:partner, after(2, 20), 50)])
   saved.partner.jobs.push(Job { employer: "Koret", hours: 2 })
   tab = open_papers(saved)
   expect tab.is_visible("Look at 1 warning first")
