@@ -2,7 +2,7 @@
 import json
 import test_tabs { BrowserTab, css, open_blank_tab }
 import ./rules/fixtures { due_date }
-import ./rules/plan { Plan, example }
+import ./rules/plan { Plan, example, read_plan }
 
 pub fn open_plan(saved: Plan, zone: Str = "UTC") -> BrowserTab {
   open_saved_text(json.encode(saved), zone: zone)
@@ -18,6 +18,11 @@ pub fn open_saved_text(text: Str, zone: Str = "UTC") -> BrowserTab {
 
 pub fn open_example() -> BrowserTab { open_plan(example(due_date)) }
 
+pub fn saved_plan(tab: BrowserTab) -> Plan {
+  text = tab.stored(:local, "plan") else panic("no plan is saved")
+  read_plan(text) else panic("the saved plan can't be read")
+}
+
 // Measures where things are drawn on a timeline that's `axis_days` wide, in weekdays from its left.
 pub fn days_across(tab: BrowserTab, selector: Str, axis_days: Int) -> List<(Int, Int)> {
   track = tab.bounding_box(css(".track"))
@@ -29,13 +34,15 @@ pub fn days_across(tab: BrowserTab, selector: Str, axis_days: Int) -> List<(Int,
 
 fn nearest(days: F64) -> Int { days.round().to_int() else panic("a box has a finite size") }
 
+// The text of each cell in a table's body, row by row.
+pub fn table_cells(tab: BrowserTab, selector: Str) -> List<List<Text>> {
+  width = tab.count(css("{selector} thead th"))
+  var rows = List<List<Text>>()
+  for cells in tab.texts(css("{selector} tbody :is(th, td)")).chunks(width) { rows.push(cells) }
+  rows
+}
+
 // Each row of a table, with a bar between its cells.
 pub fn table_rows(tab: BrowserTab, selector: Str) -> List<Text> {
-  width = tab.count(css("{selector} thead th"))
-  var rows = List<Text>()
-  for cells in tab.texts(css("{selector} tbody :is(th, td)")).chunks(width) {
-    rows.push(cells.join(" | "))
-  }
-
-  rows
+  table_cells(tab, selector).map(cells => cells.join(" | "))
 }

@@ -1,10 +1,13 @@
 import codec
 import json
 import test_tabs { BrowserTab, css, open_tab }
-import ../pages { open_example, open_plan }
-import ../rules/fixtures { after, date, daycare_plan, due_date, ending_by, fixed, handover_plan, partners_break_plan, plan_with, pregnancy_leave_and, relay_plan }
+import ../pages { open_example, open_plan, saved_plan }
+import ../rules/fixtures {
+  after, date, daycare_plan, due_date, ending_by, fixed, handover_plan, partners_break_plan,
+  plan_with, pregnancy_leave_and, relay_plan,
+}
 import ../rules/periods { Timing }
-import ../rules/plan { example, read_plan }
+import ../rules/plan { example }
 
 with test_tabs
 
@@ -116,7 +119,8 @@ test "Fit is off while every length would do harm, and follows the form and the 
 }
 
 test "Fit goes by the rate of pay and the real birth" {
-  var saved = pregnancy_leave_and([(:mother, :after_birth(0, 140), 100), (:partner, after(2, 100), 100)])
+  var saved =
+    pregnancy_leave_and([(:mother, :after_birth(0, 140), 100), (:partner, after(2, 100), 100)])
   saved.rate = :reduced
   saved.set_dates(copy saved.due, date("2027-09-22"))
   tab = open_plan(saved)
@@ -215,8 +219,7 @@ test "whatever another tab does to the period, saving the form keeps that and ad
 }
 
 fn saved_periods(tab: BrowserTab) -> List<(Parent, Timing, Int)> {
-  saved = read_plan(tab.stored(:local, "plan") else "") else panic("no plan is saved")
-  saved.periods.map(it => (it.parent, it.timing, Int(it.share)))
+  saved_plan(tab).periods.map(it => (it.parent, it.timing, Int(it.share)))
 }
 
 test "a stray click beside the form doesn't lose what's been typed in it" {
@@ -256,7 +259,7 @@ test "the form shows where the followers go, and one Undo takes them back" {
   tab.click("Save period")
   expect tab.texts(css(".periods strong"))[2..] == ["3 – 30 May 2028", "9 Feb – 18 Apr 2028"]
   tab.click("Undo")
-  expect read_plan(tab.stored(:local, "plan") else "") == relay_plan()
+  expect saved_plan(tab) == relay_plan()
 }
 
 test "a period can't follow its own followers, or leave them following leave until the birth" {
@@ -313,7 +316,7 @@ test "a handover is entered without counting any days" {
   expect tab.texts(css(".preview strong, .preview .cost"))
     == ["19 Apr – 1 Aug 2028", "75 reserved days"]
   tab.click("Save period")
-  expect read_plan(tab.stored(:local, "plan") else "") == handover_plan()
+  expect saved_plan(tab) == handover_plan()
 
   tab.click("Change Kari’s period 15 Sep 2027 – 18 Apr 2028")
   tab.type("Shared days to keep back", "200")
@@ -346,7 +349,7 @@ test "a period is given a latest last day, which can't be after 2099" {
   expect tab.is_visible("Give a year from 2000 to 2099.") and tab.is_disabled("Save period")
   tab.type("Latest last day", "2028-07-31")
   tab.click("Save period")
-  expect read_plan(tab.stored(:local, "plan") else "") == daycare_plan()
+  expect saved_plan(tab) == daycare_plan()
   expect tab.texts(css(".periods.tone-partner :is(strong, .timing, .cost)")) == [
     "29 Mar – 25 Jul 2028",
     "17 weeks, after Kari’s period 15 Sep 2027 – 28 Mar 2028, ending by 31 Jul 2028 · full leave",
@@ -397,7 +400,7 @@ test "a mistyped latest last day stops the form until it's put right or cleared"
   type_keys(tab, digits)
   tab.click("50%")
   expect tab.is_disabled("Save period") and tab.texts(css(".preview")) == [reason]
-  expect read_plan(tab.stored(:local, "plan") else "") == daycare_plan()
+  expect saved_plan(tab) == daycare_plan()
 
   if each(true, false) {
     type_keys(tab, "06302028")
@@ -454,6 +457,6 @@ test "whatever else is pressed or typed, the form saves the latest last day as t
   }
 
   tab.press("enter")
-  now = read_plan(tab.stored(:local, "plan") else "") else panic("no plan is saved")
+  now = saved_plan(tab)
   if meant is none { expect now == saved } else { expect now.periods[1].ends_by == meant }
 }

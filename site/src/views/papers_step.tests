@@ -1,9 +1,13 @@
 import clock { FakeClock }
 import json
 import test_tabs { BrowserTab, css, wait }
-import ../pages { open_plan, table_rows }
+import ../pages { open_plan, table_cells, table_rows }
 import ../rules/calendar { add_days }
-import ../rules/fixtures { Sketch, after, date, daycare_plan, daycare_plan_with_rest, due_date, ending_by, fixed, fixed_daycare_plan, handover_plan, overdue_leave_plan, paid_after, paid_from_birth, plan_with, pregnancy_leave_and, relay_plan }
+import ../rules/fixtures {
+  Sketch, after, date, daycare_plan, daycare_plan_with_rest, due_date, ending_by, fixed,
+  fixed_daycare_plan, handover_plan, overdue_leave_plan, paid_after, paid_from_birth, plan_with,
+  pregnancy_leave_and, relay_plan,
+}
 import ../rules/periods { Period }
 import ../rules/plan { Job, Plan, example }
 import ../rules/scheme { Parent, Share }
@@ -197,7 +201,7 @@ test "leave from a due date on a Saturday starts on Monday, and is first in each
 
 test "a follower is marked as the period that it follows is" {
   tab = open_papers(relay_plan())
-  expect cells(tab, ".applied")[2..].map(row => row[1])
+  expect table_cells(tab, ".applied")[2..].map(row => row[1])
     == ["2 Feb – 11 Apr 2028 Moves with the birth", "26 Apr – 23 May 2028 Moves with the birth"]
   tab.close()
 
@@ -205,9 +209,9 @@ test "a follower is marked as the period that it follows is" {
   saved.put_period(Period(3, :partner, fixed("2028-02-02", "2028-04-11"), 100))
   saved.add_period(:partner, fixtures.after(4, 5), 100)
   pinned = open_papers(saved)
-  expect cells(pinned, ".applied")[3][1] == "26 Apr – 23 May 2028 Fixed dates"
+  expect table_cells(pinned, ".applied")[3][1] == "26 Apr – 23 May 2028 Fixed dates"
   choose(pinned, "Biblioteket")
-  expect cells(pinned, ".away").map(row => row[1]) == ["Fixed dates", "Fixed dates"]
+  expect table_cells(pinned, ".away").map(row => row[1]) == ["Fixed dates", "Fixed dates"]
   expect pinned.texts(css(".closing"))
     == ["I plan to be back at my usual hours on Wednesday 31 May 2028."]
 }
@@ -237,7 +241,7 @@ test "a paid-days period, and all that follow from it, may change until the birt
 
   var born = handover_plan()
   born.set_dates(copy born.due, date("2027-09-01"))
-  expect cells(open_papers(born), ".applied")[1..].map(row => row[1])
+  expect table_cells(open_papers(born), ".applied")[1..].map(row => row[1])
     == ["1 Sep 2027 – 4 Apr 2028 Final", "5 Apr – 18 Jul 2028 Final"]
 }
 
@@ -246,7 +250,7 @@ test "a period with no days left isn't applied for, and keeps the papers as draf
   saved.add_period(:mother, paid_after(3), 100)
   tab = open_papers(saved)
   expect tab.is_visible("Draft") and tab.texts(css(".remedy")) == ["Fix 1 problem in the plan"]
-  expect cells(tab, ".applied").size == 3
+  expect table_cells(tab, ".applied").size == 3
   tab.close()
 
   saved.put_period(Period(3, :partner, paid_after(2, kept_back: 10), 100))
@@ -274,10 +278,10 @@ test "after the birth, leave from the due date is an ordinary row if it has days
     late.close()
 
     on_time = open_papers(born_on("2027-09-15"))
-    expect cells(on_time, ".applied").map(row => row[1])
+    expect table_cells(on_time, ".applied").map(row => row[1])
       == ["25 Aug – 14 Sep 2027 Final", "15 Sep – 28 Dec 2027 Final"]
     choose(on_time, "Havbruk")
-    expect cells(on_time, ".away").map(row => row[0])
+    expect table_cells(on_time, ".away").map(row => row[0])
       == ["25 Aug – 14 Sep 2027", "15 Sep – 28 Dec 2027"]
   }
 }
@@ -429,7 +433,7 @@ test "a period that the real birth has pushed past its latest last day is left o
   saved.set_dates(date("2027-09-15"), date("2027-09-29"))
   with Clock = edit device {
     tab = open_papers(saved)
-    expect cells(tab, ".applied").map(row => row[1]) == [
+    expect table_cells(tab, ".applied").map(row => row[1]) == [
       "25 Aug – 28 Sep 2027 Final",
       "29 Sep 2027 – 11 Apr 2028 Final",
       "12 Apr – 31 Jul 2028 Final",
@@ -490,7 +494,7 @@ test "a notice that only has periods on standby goes by the first and the last o
   expect tab.is_enabled("Print or save as PDF") and tab.count(css(".alert.warning")) == 0
   expect tab.texts(css(".paper-name small")).last() == "From Siv, by 28 Jan 2028"
   choose(tab, "Biblioteket")
-  expect cells(tab, ".away").map(row => row[0]) == [
+  expect table_cells(tab, ".away").map(row => row[0]) == [
     "Up to 27 Feb 2028, if the birth leaves room",
     "Up to 24 Mar 2028, if the birth leaves room",
   ]
@@ -516,7 +520,7 @@ test "a period with no days is listed, warned of or to be fixed, by why it has n
   expect tab.texts(css(".finding.must-fix .when")) == ["Kari’s, which would start on 19 Apr 2028"]
   tab.click("Apply")
   expect tab.is_visible("Draft")
-    and cells(tab, ".applied").map(row => row[1]) == [
+    and table_cells(tab, ".applied").map(row => row[1]) == [
       "From 15 Sep 2027, if the baby hasn’t come Ends at the birth",
       "15 Sep 2027 – 18 Apr 2028 May change with the birth",
       "Up to 14 Apr 2028, if the birth leaves room May change with the birth",
@@ -531,7 +535,7 @@ test "after the birth, no period without days is listed, and those that start to
   with Clock = edit device {
     tab = open_papers(saved)
     expect tab.is_visible("Draft")
-    expect cells(tab, ".applied").map(row => row[1]) == ["15 Sep 2027 – 18 Apr 2028 Final"]
+    expect table_cells(tab, ".applied").map(row => row[1]) == ["15 Sep 2027 – 18 Apr 2028 Final"]
     expect tab.texts(css(".paper-name strong")) == ["Application", "Havbruk"]
     expect tab.texts(css(".alert.warning"))
       == ["14 Apr 2028", "31 Jul 2027"].map(last => left_out_warning("Siv", "19 Apr 2028", last))
@@ -539,7 +543,8 @@ test "after the birth, no period without days is listed, and those that start to
 }
 
 test "a notice gives one hour of work in the singular" {
-  var saved = pregnancy_leave_and([(:mother, :after_birth(0, 140), 100), (:partner, after(2, 20), 50)])
+  var saved =
+    pregnancy_leave_and([(:mother, :after_birth(0, 140), 100), (:partner, after(2, 20), 50)])
   saved.partner.jobs.push(Job { employer: "Koret", hours: 2 })
   tab = open_papers(saved)
   expect tab.is_visible("Look at 1 warning first")
@@ -571,7 +576,7 @@ test "each period is either a row of the application or warned of beside it" (
   if shift is some(days) { saved.set_dates(copy saved.due, add_days(saved.due, days)) }
   tab = open_plan(saved)
   tab.click("Apply")
-  listed = cells(tab, ".applied").map(row => "{row[0]} {row[2]}")
+  listed = table_cells(tab, ".applied").map(row => "{row[0]} {row[2]}")
   missing = saved.periods.filter(it => not listed.has("{words.name(saved, it.parent)} {it.share}%"))
   expect tab.texts(css(".left-out")) == missing.map(
     it => left_out_warning(
@@ -597,10 +602,6 @@ fn hundredths(text: Str) -> Int {
   (Days.read(text.cut(' ').0) else panic("that isn't a number")).units
 }
 
-fn cells(tab: BrowserTab, selector: Str) -> List<List<Text>> {
-  table_rows(tab, selector).map(row => row.split_text(" | ").list().map(cell => "{cell}"))
-}
-
 test "what's printed for any plan adds up, and each notice agrees with the application" (
   sketch: Sketch,
   overdue_share: Share?,
@@ -614,7 +615,7 @@ test "what's printed for any plan adds up, and each notice agrees with the appli
 
   tab = open_plan(saved)
   tab.click("Apply")
-  (rows, totals) = (cells(tab, ".applied"), cells(tab, ".totals"))
+  (rows, totals) = (table_cells(tab, ".applied"), table_cells(tab, ".totals"))
   expect totals.size == 4
   for total in totals {
     expect hundredths(total[1]) == total[2..].sum(cell => hundredths(cell))
@@ -629,7 +630,8 @@ test "what's printed for any plan adds up, and each notice agrees with the appli
       == totals.sum(total => hundredths(total[2 + column]))
 
     choose(tab, "The {parent.name}’s firm")
-    expect cells(tab, ".away").map(row => row[..3].join(" ")) == own.map(row => row[1..3].join(" "))
+    expect table_cells(tab, ".away").map(row => row[..3].join(" "))
+      == own.map(row => row[1..3].join(" "))
   }
 }
 
