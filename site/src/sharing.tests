@@ -1,6 +1,8 @@
 import test_tabs { BrowserTab, css, open_blank_tab, open_tab }
 import ./pages { open_example, open_plan }
-import ./rules/fixtures { date, daycare_plan, overdue_leave_plan, relay_plan, saved_with_dates, saved_with_next_id }
+import ./rules/fixtures {
+  date, daycare_plan, overdue_leave_plan, relay_plan, saved_with_dates, saved_with_next_id,
+}
 
 with test_tabs
 

@@ -44,7 +44,7 @@ test "no period can follow leave until the birth, itself or a missing period" {
     == [false, false, true]
 }
 
-test "a saved plan with such a follower is refused whole" {
+test "a saved plan is refused whole if a period follows one that it may not, or waits too long" {
   text = json.encode(relay_plan())
   expect read_plan(text) == relay_plan()
   for leader in [1, 3, 4, 5] {

@@ -214,7 +214,7 @@ test "the charges and the flags agree with the model" (
 }
 
 // These births are from February 24 to March 4, 2028, so one is on a leap day.
-test "they agree on leave that crosses the third birthday, whichever day that is" {
+test "leave that crosses the third birthday agrees with the model, whichever day that is" {
   born = plus(due_date, each(262..272))
   request = Request {
     parent: each(Parent.mother, Parent.partner),
@@ -324,7 +324,11 @@ test "followers and paid-days periods agree with the model" (legs: Legs, rate: R
   expect_legs_agree(legs.map(leg => Leg { ..leg, daycare: :not_yet }), rate, shift)
 }
 
-test "so do periods that have a latest last day" (legs: Legs, rate: Rate, shift: Shift) {
+test "periods that have a latest last day agree with the model" (
+  legs: Legs,
+  rate: Rate,
+  shift: Shift,
+) {
   set_time_limit(120s)
   expect_legs_agree(legs, rate, shift)
 }

@@ -18,7 +18,7 @@ test "the mother stays home until her days are used, and then the partner takes 
     == [dates("2027-09-15", "2028-06-14"), dates("2028-06-15", "2028-10-25")]
 }
 
-test "the ends are worked out afresh for each birth" {
+test "the ends of paid-days periods are worked out afresh for each birth" {
   made = handover_plan()
   late = work_out(made, date("2027-09-22"))
   expect late.ledger.cost_of_period(1).paid.shared == 500
@@ -57,7 +57,7 @@ test "when both draw on the pool, the mother is first on its last day" {
   expect worked.ledger.left.shared == 30
 }
 
-test "a period ends for good at another of the parent's" {
+test "a paid-days period ends for good at another of the parent's periods" {
   var made = handover_plan()
   made.add_period(:mother, fixed("2028-03-06", "2028-03-17"), 100)
   expect rows(planned(made)) == [
@@ -69,7 +69,7 @@ test "a period ends for good at another of the parent's" {
     == [Finding { issue: :both_home, span: dates("2028-03-06", "2028-03-17") }]
 }
 
-test "a period with no days has to be fixed, by keeping days back all the way to it" {
+test "a paid-days period with no days has to be fixed, by keeping days back all the way to it" {
   var made = handover_plan()
   made.add_period(:mother, paid_after(3), 100)
   starved = Finding { issue: :no_days(:mother, 4), span: dates("2028-08-02", "2028-08-02") }
@@ -95,7 +95,7 @@ test "the followers of a period with no days count from where it would have star
   expect rows(planned(made))[1..] == ["No days", "27 Apr – 3 May 2028, 5 reserved days"]
 }
 
-test "a period ends at 785 weekdays or the third birthday, and gets no days if it starts too early" {
+test "paid days end at 785 weekdays or the third birthday, and a start that's too early gets none" {
   var made =
     pregnancy_leave_and([(:mother, paid_from("2027-07-01"), 1), (:partner, paid_from_birth(), 1)])
   made.remove_period(1)
@@ -118,7 +118,7 @@ test "of two paid-days periods, the later takes over, and on the same start the 
   ]
 }
 
-test "a period doesn't give way to one that can't be paid, or that its own follower would stop" {
+test "a paid-days period doesn't give way to one that can't be paid, or that its follower stops" {
   first = (Parent.mother, paid_from_birth(), 100)
   whole: List<Text> = ["15 Sep 2027 – 18 Apr 2028, 75 reserved days, 80 shared days", "No days"]
   expect rows(planned(pregnancy_leave_and([
@@ -146,7 +146,7 @@ test "the partner doesn't give way if the mother, in following, would take the d
     == ["27 Oct 2027 – 30 May 2028, 75 reserved days, 80 shared days", "No days"]
 }
 
-test "a period stays ended, even if the follower that this starts leaves enough for its day" {
+test "a paid-days period stays ended, even if the follower that starts leaves enough for its day" {
   // If the partner went on, so would the mother's 70%, and the pool couldn't pay for both.
   worked = planned(pregnancy_leave_and([
     (:mother, :after_birth(0, 75), 100), (:mother, paid_after(2), 70),

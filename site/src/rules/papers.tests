@@ -126,7 +126,7 @@ test "a period with no days by the due date is listed just if some birth would g
   }
 }
 
-test "so is one that only a late birth makes room for" {
+test "a period is on standby if only a late birth makes room for it" {
   // The partner's paid days last until May 10, and each day of waiting for the baby takes one.
   var plan = pregnancy_leave_and([
     (:mother, :after_birth(0, 30), 100), (:partner, paid_from("2027-10-07"), 100),
@@ -136,7 +136,7 @@ test "so is one that only a late birth makes room for" {
   expect listed(ending_by(plan, 4, "2028-04-19")) == [1, 2, 3]
 }
 
-test "such a period alone makes a notice, which needs an employer, until the birth is entered" {
+test "a standby period alone makes a notice, which needs an employer, until the birth is entered" {
   var plan = daycare_plan(last: "2028-03-26")
   expect obstacles(plan, today) == []
   expect notices(plan)[1..].map(it => (it.job.employer, it.hand_in_by(), it.back_on()))
@@ -147,7 +147,7 @@ test "such a period alone makes a notice, which needs an employer, until the bir
   expect listed(plan) == [1, 2] and obstacles(plan, date("2027-10-01")) == []
 }
 
-test "beside other leave, it sets no deadline or day of return" {
+test "beside other leave, a standby period sets no deadline or day of return" {
   plan = ending_by(daycare_plan_with_rest(), 4, "2028-07-25")
   hers = notices(plan)[0]
   expect hers.periods.map(period => period.id) == [1, 2, 4]

@@ -44,14 +44,14 @@ test "a latest last day cuts off the days that a late birth pushes past it, and 
     == "12 Apr – 8 Aug 2028, 75 reserved days, 5 shared days, 5 unpaid days"
 }
 
-test "on a weekend it ends the period on the Friday, and an early birth gives the length back" {
+test "a latest last day on a weekend cuts to the Friday, and an early birth gives the length back" {
   made = daycare_plan(last: each("2028-07-14", "2028-07-15", "2028-07-16"))
   expect rows(planned(made))[1] == "29 Mar – 14 Jul 2028, 75 reserved days, 3 shared days"
   expect planned(made).ledger.left.shared == 1200
   expect work_out(made, date("2027-09-01")).span_of(3) == dates("2028-03-15", "2028-07-11")
 }
 
-test "it stops a paid-days period, and a follower counts from there and uses the days" {
+test "a latest last day stops a paid-days period, whose follower starts there and uses the days" {
   made = ending_by(handover_plan(), 2, "2028-02-29")
   expect rows(planned(made)) == [
     "15 Sep 2027 – 29 Feb 2028, 75 reserved days, 45 shared days",
@@ -62,7 +62,7 @@ test "it stops a paid-days period, and a follower counts from there and uses the
   expect both.ledger.left.shared == 2200
 }
 
-test "a period that would start after it has no days, and that's nothing to fix" {
+test "a period that would start after its latest last day has no days, and that's nothing to fix" {
   var made = daycare_plan_with_rest()
   expect rows(planned(made))[2] == "26 – 31 Jul 2028, 4 shared days"
   late = work_out(made, date("2027-09-29"))
@@ -80,14 +80,14 @@ test "a paid-days period that starts in time and can't be paid is still somethin
   expect made.span_of(4).is_empty() and planned(made).problem_count() == problems
 }
 
-test "days that are cut off don't stop a paid-days period" {
+test "days that a latest last day cuts off one period don't stop a paid-days period" {
   var made = handover_plan()
   timing = each(fixed("2028-03-06", "2028-03-17"), paid_from("2028-03-06"))
   made.add_period(:mother, timing, 100, ends_by: date("2028-03-05"))
   expect rows(planned(made)) == rows(planned(handover_plan())) + ["No days"]
 }
 
-test "the date and the typed length outlast the period that's followed" {
+test "a follower keeps its latest last day and its typed length when its leader is removed" {
   var tied = daycare_plan(), pinned = fixed_daycare_plan("2027-12-31")
   tied.remove_period(2)
   expect tied.period(3)
@@ -97,7 +97,7 @@ test "the date and the typed length outlast the period that's followed" {
   expect pinned.span_of(3) == dates("2027-09-15", "2027-12-31")
 }
 
-test "a saved plan keeps the date, unless it's out of range or on leave until the birth" {
+test "a saved latest last day is read, unless it's out of range or on leave until the birth" {
   text = json.encode(daycare_plan())
   expect read_plan(text) == daycare_plan()
   expect read_plan(text.replace(`"next_id":4`, `"next_id":9000000000`)) == daycare_plan()

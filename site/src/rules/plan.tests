@@ -26,7 +26,7 @@ test "a plan that was saved before periods could follow each other still opens" 
   ]
 }
 
-test "so does one from before latest last days, with the same dates and charges" {
+test "a plan that was saved before latest last days opens with the same dates and charges" {
   text = `{"due":"2027-09-15","rate":"full","mother":{},"partner":{},"periods":[`
     + `{"id":1,"parent":"mother","timing":{"until_birth":15},"share":100},`
     + `{"id":2,"parent":"mother","timing":{"while_paid":[{"after_birth":0},20]},"share":100},`

@@ -1,4 +1,7 @@
-import ./fixtures { Sketch, after, date, daycare_plan, due_date, ending_by, fixed, handover_plan, paid_after, paid_from_birth, partners_break_plan, plan_with, planned, pregnancy_leave_and, relay_plan, rows }
+import ./fixtures {
+  Sketch, after, date, daycare_plan, due_date, ending_by, fixed, handover_plan, paid_after,
+  paid_from_birth, partners_break_plan, plan_with, planned, pregnancy_leave_and, relay_plan, rows,
+}
 import ./calendar { PlanDate, date_of }
 import ./checks { Issue }
 import ./periods { Length, Start, Timing }
@@ -91,7 +94,8 @@ fn with_first_weeks(take made: Plan) -> Plan {
 }
 
 test "fitting leaves a follower a day, and clear of a fixed period" {
-  var made = pregnancy_leave_and([(:mother, :after_birth(0, 100), 100), (:partner, after(2, 40), 100)])
+  var made =
+    pregnancy_leave_and([(:mother, :after_birth(0, 100), 100), (:partner, after(2, 40), 100)])
   made = with_first_weeks(made)
   expect rows(after_fitting(ending_by(made, 3, "2028-03-31")))[..2] == [
     "15 Sep 2027 – 30 Mar 2028, 75 reserved days, 67 shared days",
@@ -134,8 +138,10 @@ test "if every length leaves unpaid days, fitting leaves the fewest, and makes n
 }
 
 test "fitting gives up if even a day would cost the other parent pay" {
-  made =
-    pregnancy_leave_and([(:mother, :after_birth(0, 100), 100), (:partner, after(2, 130, wait: 20), 100)])
+  made = pregnancy_leave_and([
+    (:mother, :after_birth(0, 100), 100),
+    (:partner, after(2, 130, wait: 20), 100),
+  ])
   expect longest_paid(made, Period(unsaved_id, :mother, after(2, 20), 100)) is none
 }
 
@@ -368,7 +374,9 @@ test "fitting gives the length that its rule does, whatever length was in the fo
     == length_by_the_rule(made, entered).map(length => shortest.stretched(length - 1))
 }
 
-test "so it does at any share and rate, and for any birth" (sketch: Sketch) {
+test "fitting gives the length that its rule does at any share and rate, and for any birth" (
+  sketch: Sketch,
+) {
   set_time_limit(120s)
   made = sketch.plan()
   period = made.periods.first_where(it => it.timing.can_stretch()) else return

@@ -1,6 +1,9 @@
 import test_tabs { BrowserTab, css }
 import ../pages { days_across, open_example, open_plan }
-import ../rules/fixtures { date, daycare_plan, daycare_plan_with_rest, fixed, handover_plan, paid_after, plan_with, pregnancy_leave_and, relay_plan }
+import ../rules/fixtures {
+  date, daycare_plan, daycare_plan_with_rest, fixed, handover_plan, paid_after, plan_with,
+  pregnancy_leave_and, relay_plan,
+}
 import ../rules/periods { Period }
 
 with test_tabs

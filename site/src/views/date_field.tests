@@ -7,7 +7,7 @@ with test_tabs
 const taken: List<Text> = ["2027-06-02", "2027-06-16"]
 const refused: List<Text> = ["", "2028-06-02"]
 
-test "a field gives the last date typed, or if that's refused, the date that it started with" {
+test "a date field gives the last date typed, or if that's refused, the one that it started with" {
   set_time_limit(120s)
   (step, field) = each(
     ("Your family", "Due date"),

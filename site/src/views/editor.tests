@@ -360,7 +360,7 @@ test "a period is given a latest last day, which can't be after 2099" {
   expect not tab.is_visible("Latest last day")
 }
 
-test "a period that's cut short still has its length in the form, and the day can be cleared" {
+test "a cut period still has its length in the form, and its latest last day can be cleared" {
   tab = open_plan(daycare_plan(last: "2028-07-16"))
   tab.click("Change Siv’s period 29 Mar – 14 Jul 2028")
   expect ["Weeks of leave", "Days of leave", "Latest last day"].map(it => tab.value(it))

@@ -42,7 +42,7 @@ test "each finding about one parent names that parent" {
   expect tab.is_visible("3 to fix")
 }
 
-test "a plan with nothing to flag says so" {
+test "the checks say when a plan has nothing to flag" {
   tab = open_plan(plan_with([(:mother, :after_birth(0, 30), 100)]))
   expect tab.is_visible("Nothing to fix")
   expect tab.is_visible("There are no overlaps or gaps, and every day of leave is paid.")

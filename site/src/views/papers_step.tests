@@ -419,7 +419,7 @@ test "the papers say that a period with a latest last day may change with the bi
   }
 }
 
-test "a follower of fixed dates is still marked so, and its notice goes by its latest last day" {
+test "a follower of fixed dates is marked as fixed, and its notice goes by its latest last day" {
   tab = open_papers(fixed_daycare_plan("2028-06-30"))
   expect table_rows(tab, ".applied").last()
     == "Siv | 29 Mar – 30 Jun 2028 Fixed dates | 100% | 68 reserved days"
@@ -476,7 +476,7 @@ test "a period that's left out for its latest last day is warned of, but not on 
   expect tab.is_visible("To Havbruk") and not tab.screen().contains("31 Jul")
 }
 
-test "a period on standby gets that warning only once the birth has left it out" {
+test "a period on standby is only warned of once the birth has left it out" {
   var saved = daycare_plan(last: "2028-03-24"), device = noon_on("2027-10-01")
   expect open_papers(saved).count(css(".left-out")) == 0
   saved.set_dates(date("2027-09-15"), date("2027-09-15"))
@@ -529,7 +529,7 @@ test "a period with no days is listed, warned of or to be fixed, by why it has n
   expect tab.texts(css(".paper-name small")).last() == "From Siv, by 17 Mar 2028"
 }
 
-test "after the birth, no period without days is listed, and those that start too late are warned of" {
+test "after the birth, no empty period is listed, and those that start too late are warned of" {
   var saved = empty_periods_plan(), device = noon_on("2027-10-01")
   saved.set_dates(copy saved.due, date("2027-09-15"))
   with Clock = edit device {
