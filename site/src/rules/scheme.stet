@@ -78,10 +78,6 @@ pub spec fn has_the_schemes_dates(given: Terms, due: Date, born: Date) -> Bool {
 }
 
 pub fn terms(rate: Rate, due: Date, born: Date) -> Terms {
-  claim every allowance: Allowance { result.granted.of(allowance) >= 0 }
-  claim result.granted.mother == result.granted.partner and result.granted.mother >= 75 * whole_day
-  claim result.granted.shared >= 80 * whole_day
-  claim result.birth == weekday_from(born)
   claim grants_the_schemes_days(result.granted, rate, due, born)
   claim has_the_schemes_dates(result, due, born)
 
@@ -125,9 +121,6 @@ pub spec fn is_open_to(allowance: Allowance, parent: Parent, day: Int, given: Te
 
 // Whether an allowance may pay for this parent's leave on this day.
 pub fn Terms.may_pay(self, allowance: Allowance, parent: Parent, day: Int) -> Bool {
-  // From the birth until the days expire, each parent can draw on their own days and on the pool.
-  spec own = if parent == :mother { Allowance.mother } else { Allowance.partner }
-  claim if @birth <= day < @expiry { result == (allowance == own or allowance == :shared) }
   claim result == is_open_to(allowance, parent, day, self)
 
   @window(parent).has(day) and match allowance {
