@@ -25,7 +25,7 @@ pub data Count { weeks: Text, days: Text }
 // What's in a date field that may be left blank. A mistyped date, such as 31 June, isn't a blank.
 pub type DateEntry = blank | mistyped | date(Date)
 
-// Only the fields that `kind` and `lasts_while_paid` use are read.
+// Only the fields that `kind` and `chose_paid_days` use are read.
 pub data Draft {
   id: Int,
   parent: Parent,
@@ -37,7 +37,8 @@ pub data Draft {
   wait: Count,
   first: Date?,
   last: Date?,
-  lasts_while_paid: Bool,
+  // This is remembered, but has no effect, while the kind is leave until the birth.
+  chose_paid_days: Bool,
   kept_back: Text,
   ends_by: DateEntry,
   share: Text,
@@ -77,7 +78,7 @@ pub fn Draft.of(period: Period, plan: Plan) -> Draft {
     wait: Count.of(0),
     first: span.first_date(),
     last: calendar.date_of(span.start + length - 1),
-    lasts_while_paid: period.timing is :while_paid(_, _),
+    chose_paid_days: period.timing is :while_paid(_, _),
     kept_back: "{period.timing.kept_back() else 0}",
     ends_by: if period.ends_by is some(latest) { :date(latest) } else { :blank },
     share: "{period.share}",
@@ -102,12 +103,12 @@ pub fn Draft.switch_to(edit self, kind: Kind, plan: Plan) {
 }
 
 // A period that's given a length again gets that of its paid days.
-pub fn Draft.switch_ending(edit self, lasts_while_paid: Bool, plan: Plan) {
-  if @is_paid() { @refill(plan) }
-  @lasts_while_paid = lasts_while_paid
+pub fn Draft.switch_ending(edit self, chose_paid_days: Bool, plan: Plan) {
+  if @lasts_while_paid() { @refill(plan) }
+  @chose_paid_days = chose_paid_days
 }
 
-pub fn Draft.is_paid(self) -> Bool { @lasts_while_paid and @kind != :until_birth }
+pub fn Draft.lasts_while_paid(self) -> Bool { @chose_paid_days and @kind != :until_birth }
 
 // Fills in the fields that aren't in use, if those that are make sense.
 fn Draft.refill(edit self, plan: Plan) {
@@ -162,9 +163,9 @@ fn Draft.percentage(self) -> Share? { Share.of(try @share.trim().to_int()) }
 fn Draft.timing(self) -> Timing {
   match @kind {
     :until_birth => :until_birth(offset_of(@lead))
-    :after_birth if @is_paid() => @while_paid(:after_birth(offset_of(@offset)))
-    :after_period if @is_paid() => @while_paid(:after_period(@link()))
-    :fixed if @is_paid() =>
+    :after_birth if @lasts_while_paid() => @while_paid(:after_birth(offset_of(@offset)))
+    :after_period if @lasts_while_paid() => @while_paid(:after_period(@link()))
+    :fixed if @lasts_while_paid() =>
       @while_paid(:fixed(date_from(@first else refuse("Give the first day."))))
     :after_birth => :after_birth(offset_of(@offset), length_of(@length.weekdays()))
     :after_period => :after_period(@link(), length_of(@length.weekdays()))

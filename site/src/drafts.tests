@@ -1,7 +1,7 @@
 import json
 import ./rules/fixtures {
   after, date, daycare_plan, due_date, fixed, handover_plan, paid_after, paid_from, relay_plan,
-  saved_with_dates,
+  saved_with_dates, span_with,
 }
 
 fn draft_of(timing: Timing) -> Draft { Draft.of(Period(1, :mother, timing, 60), Plan(due_date)) }
@@ -90,7 +90,7 @@ test "a follower reads back as it was opened, and keeps its days when it's pinne
   expect draft.period() == period
   expect mistake_in(Draft { ..draft, wait: Count.of(786) }) == "Wait three years at most."
   draft.switch_to(:fixed, relay_plan())
-  expect relay_plan().span_with(draft.period()) == relay_plan().span_with(period)
+  expect span_with(relay_plan(), draft.period()) == span_with(relay_plan(), period)
 }
 
 test "a period that's made to follow starts with no wait, after the one that ends nearest" {

@@ -103,13 +103,10 @@ pub fn summary(plan: Plan, asked: Period, span: Span) -> Text {
 }
 
 // Such as "from 2 weeks after Kari’s period 7 – 18 Jun 2027".
-pub fn after(plan: Plan, placed: [Placed], link: Link) -> Text {
-  leader = if placed.first_where(it => it.id == link.leader) is some(found) {
-    period(plan, found)
-  } else {
-    "another period"
-  }
-
+fn after(plan: Plan, placed: [Placed], link: Link) -> Text {
+  found =
+    placed.first_where(it => it.id == link.leader) else panic("no period in a plan follows nothing")
+  leader = period(plan, found)
   if link.wait == 0 { "after {leader}" } else { "from {length(link.wait)} after {leader}" }
 }
 

@@ -153,6 +153,12 @@ pub const every_timing_text = `{"due":"2027-09-15","rate":"full",`
 
 pub fn planned(made: Plan) -> Outcome { work_out(made, made.birth()) }
 
+// The days that the period would have if it were put in the plan.
+pub fn span_with(made: Plan, period: Period) -> Span {
+  (changed, id) = made.with_period(period)
+  changed.span_of(id)
+}
+
 // The dates and the charges of each period after the leave until the birth.
 pub fn rows(worked: Outcome) -> List<Text> {
   worked.placed[1..].map(period => {

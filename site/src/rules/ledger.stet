@@ -29,7 +29,7 @@ pub spec fn charges_each_day_once(ledger: Ledger, periods: [Placed]) -> Bool {
 }
 
 // Whatever has gone from an allowance is in the charges, and none is overdrawn.
-pub spec fn balances(ledger: Ledger, granted: Amounts) -> Bool {
+pub spec fn accounts_for_the_grant(ledger: Ledger, granted: Amounts) -> Bool {
   has_no_debt(ledger.left)
     and ledger.left.before_birth + ledger.charges.sum(it => it.paid.before_birth)
       == granted.before_birth
@@ -94,7 +94,7 @@ pub spec fn pays_from_whats_left(charges: [Charge], periods: [Placed], terms: Te
 pub fn charge_all(periods: [Placed], terms: Terms) -> Ledger {
   proved require has_no_debt(terms.granted)
   claim charges_each_day_once(result, periods)
-  claim balances(result, terms.granted)
+  claim accounts_for_the_grant(result, terms.granted)
   claim every charge in result.charges { spares_the_other_parent(charge) }
   claim every charge in result.charges { wastes_nothing(charge, terms, result.left) }
   claim every charge in result.charges { keeps_to_open_allowances(charge, terms) }

@@ -6,7 +6,7 @@ import ./checks {
 }
 import ./following { followers_keep_their_wait }
 import ./ledger {
-  Ledger, balances, charge_all, charges_each_day_once, keeps_to_open_allowances,
+  Ledger, accounts_for_the_grant, charge_all, charges_each_day_once, keeps_to_open_allowances,
   pays_earlier_days_first, pays_from_whats_left, spares_the_other_parent, wastes_nothing,
 }
 import ./paid_days { are_paid_in_full, keeps_the_requests, last_just_while_paid }
@@ -22,7 +22,7 @@ pub type Outcome {
   pub readonly ledger: Ledger,
   pub readonly findings: List<Finding>,
 }
-  claim balances(@ledger, @terms.granted)
+  claim accounts_for_the_grant(@ledger, @terms.granted)
   claim flags_lost_pay(@findings, @ledger)
   claim checks.are_whole_runs(@findings)
   claim (@findings.count(it => it.issue.must_be_fixed()) == 0)

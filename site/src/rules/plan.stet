@@ -271,12 +271,6 @@ pub fn Plan.with_period(self, period: Period) -> (Plan, Int) {
   (changed, id)
 }
 
-// The days that the period would have in this plan.
-pub fn Plan.span_with(self, period: Period) -> Span {
-  (changed, id) = @with_period(period)
-  changed.span_of(id)
-}
-
 // Each period that followed this one takes over its start.
 pub fn Plan.remove_period(edit self, id: Int) {
   claim every period in @periods { period.id != id }

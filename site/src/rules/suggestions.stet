@@ -54,8 +54,7 @@ pub fn gap_filler(worked: Outcome, finding: Finding) -> Period? {
     else => return none
   }
 
-  is_taken =
-    worked.placed.any(it => it.parent == parent and not it.span.within(finding.span).is_empty())
+  is_taken = worked.placed.any(it => it.parent == parent and it.span.meets(finding.span))
   if is_taken { none } else { tied_period(worked, parent, finding.span) }
 }
 

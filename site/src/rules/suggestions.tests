@@ -1,6 +1,7 @@
 import ./fixtures {
   Sketch, after, date, daycare_plan, due_date, ending_by, fixed, handover_plan, paid_after,
   paid_from_birth, partners_break_plan, plan_with, planned, pregnancy_leave_and, relay_plan, rows,
+  span_with,
 }
 import ./calendar { PlanDate, date_of }
 import ./checks { Issue }
@@ -185,7 +186,7 @@ test "fitting stops where a period starts once the paid-days period before it ha
 
 test "fitting stops at 785 weekdays, and at the end of 2099" {
   var made = plan_with([(:mother, fixed("2027-03-15", "2027-03-15"), 1)])
-  expect made.span_with(longest_paid(made, made.periods[0]) else panic("Fit is off")).length()
+  expect span_with(made, longest_paid(made, made.periods[0]) else panic("Fit is off")).length()
     == 785
   made = plan_with([(:mother, fixed("2099-10-01", "2099-10-01"), 100)])
   made.set_dates(date("2099-10-01"), none)
@@ -232,7 +233,7 @@ test "a new period that's fitted does no harm, and one more day would" (sketch: 
     none => expect not does_no_harm(others, period.stretched(-max_days))
     some(longest) => {
       expect does_no_harm(others, longest)
-      expect others.span_with(longest).length() == max_days
+      expect span_with(others, longest).length() == max_days
         or not does_no_harm(others, longest.stretched(1))
     }
   }
@@ -380,7 +381,7 @@ test "fitting gives the length that its rule does at any share and rate, and for
   set_time_limit(120s)
   made = sketch.plan()
   period = made.periods.first_where(it => it.timing.can_stretch()) else return
-  expect longest_paid(made, period).map(it => made.span_with(it).length())
+  expect longest_paid(made, period).map(it => span_with(made, it).length())
     == length_by_the_rule(made, period)
 }
 
@@ -390,7 +391,7 @@ test "a period that's offered for a gap closes it, and breaks no rule" (sketch: 
   for finding in was.findings {
     filler = gap_filler(was, finding) else continue
     now = work_out(made.with_period(filler).0, made.birth())
-    expect made.span_with(filler) == finding.span
+    expect span_with(made, filler) == finding.span
     expect now.findings.filter(it => it.issue == finding.issue)
       == was.findings.filter(it => it.issue == finding.issue and it != finding)
     expect now.problem_count() <= was.problem_count()

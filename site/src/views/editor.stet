@@ -99,7 +99,7 @@ view PeriodForm(period: Period, on.done) {
       }
     </div>
     <footer>
-      if @draft.kind != :until_birth and not @draft.is_paid() {
+      if @draft.kind != :until_birth and not @draft.lasts_while_paid() {
         <button type="button" class="ghost fit" disabled={not @can_fit} on.click={fit()}>
           <Icon name={icons.arrow_right_to_line}/>"Fit to the paid days left"
         </button>
@@ -136,7 +136,7 @@ view Choices(edit draft: Draft) {
       }
     </div>
     <small class="muted">
-      {if @draft.is_paid() { paid_hint(@draft.kind) } else { @draft.kind.hint }}
+      {if @draft.lasts_while_paid() { paid_hint(@draft.kind) } else { @draft.kind.hint }}
     </small>
   </div>
 }
@@ -167,20 +167,20 @@ view EndFields(edit draft: Draft) {
   <div class="segmented" role="group" aria-label="How it ends">
     <button
       type="button"
-      aria-pressed={not @draft.is_paid()}
+      aria-pressed={not @draft.lasts_while_paid()}
       on.click={@draft.switch_ending(false, state.current)}
     >
       if @draft.kind == :fixed { "Until a set day" } else { "For a set length" }
     </button>
     <button
       type="button"
-      aria-pressed={@draft.is_paid()}
+      aria-pressed={@draft.lasts_while_paid()}
       on.click={@draft.switch_ending(true, state.current)}
     >
       "As long as the paid days last"
     </button>
   </div>
-  if @draft.is_paid() {
+  if @draft.lasts_while_paid() {
     <label>
       "Shared days to keep back" <input inputmode="numeric" value={edit @draft.kept_back}/>
     </label>

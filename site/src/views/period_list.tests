@@ -1,4 +1,4 @@
-import test_tabs { css }
+import test_tabs { css, open_tab }
 import ../pages { open_example, open_plan }
 import ../rules/fixtures { every_timing_plan, plan_with, relay_plan }
 
@@ -69,4 +69,15 @@ test "each kind of start is listed and charged, with a set end and with the paid
   expect tab.texts(css(".allowance .left")) == List<Text>.filled(4, "0 days left")
   tab.click("Apply")
   expect tab.is_enabled("Print or save as PDF")
+}
+
+test "a follower's row is redrawn when its leader goes, here, in another tab or with the plan" {
+  tab = open_plan(relay_plan())
+  remove = "Remove Kari’s period 15 Sep 2027 – 1 Feb 2028"
+  if each(true, false) { tab.click(remove) } else { open_tab("/").click(remove) }
+  expect tab.texts(css(".periods.tone-partner .timing")) == ["10 weeks from the birth · full leave"]
+  other = open_tab("/")
+  other.click("Start over")
+  other.click("Clear the plan")
+  expect tab.texts(css(".periods .muted")) == List<Text>.filled(2, "No leave is planned yet.")
 }
