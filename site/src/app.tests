@@ -1,7 +1,7 @@
 import json
 import test_tabs { BrowserTab, css, open_tab, wait }
 import ./pages { open_plan }
-import ./rules/fixtures { due_date, plan_with }
+import ./rules/fixtures { due_date, plan_with, tied }
 import ./rules/plan { Job, example }
 
 with test_tabs
@@ -18,9 +18,7 @@ test "a first visit shows the example's allowances, and says that the scheme is 
 }
 
 test "the allowances show fractions of a day" {
-  tab = open_plan(plan_with([
-    (:partner, :after_birth(0, 108), 70), (:mother, :after_birth(0, 3), 25),
-  ]))
+  tab = open_plan(plan_with([(:partner, tied(0, 108), 70), (:mother, tied(0, 3), 25)]))
   expect tab.texts(css(".allowance .left"))
     == ["15 days lost", "74.25 days left", "0 days left", "79.4 days left"]
   expect tab.attribute(css(".tone-mother .meter div"), "style") == "width: 1%;"

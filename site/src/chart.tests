@@ -1,4 +1,4 @@
-import ./rules/fixtures { dates, due_date, fixed, plan_with }
+import ./rules/fixtures { dates, due_date, fixed, plan_with, tied }
 import ./rules/outcome { work_out }
 
 test "the axis has whole months, and names each year once" {
@@ -16,18 +16,15 @@ test "a period that's decades away doesn't crowd the axis" {
 
 test "only periods that overlap go in different rows" {
   made = plan_with([
-    (:mother, :after_birth(10, 5), 100), (:mother, :after_birth(0, 10), 100),
-    (:mother, :after_birth(9, 2), 100),
+    (:mother, tied(10, 5), 100), (:mother, tied(0, 10), 100),
+    (:mother, tied(9, 2), 100),
   ])
   chosen = rows(work_out(made, due_date).placed)
   expect [1, 2, 3].map(id => chosen[id]) == [0, 0, 1]
 }
 
 test "stripes change partway through a split day, and skip the days of another period" {
-  worked = work_out(
-    plan_with([(:mother, :after_birth(0, 100), 80), (:mother, :after_birth(10, 1), 100)]),
-    due_date,
-  )
+  worked = work_out(plan_with([(:mother, tied(0, 100), 80), (:mother, tied(10, 1), 100)]), due_date)
 
   // After 8 + 1 days, 66 are left, and those last for 82.5 days at 80%.
   expect stripes(worked.ledger, worked.placed[0]) == [

@@ -1,7 +1,9 @@
 // A period while it's in the form, where any field may be blank or wrong.
 import time { Date }
 import ./rules/calendar { PlanDate, Span, days_a_week, weekday_from }
-import ./rules/periods { KeptBack, Length, Link, Offset, Period, Start, Timing, max_days, span_in }
+import ./rules/periods {
+  Ending, KeptBack, Length, Link, Offset, Period, Start, Timing, max_days, span_in,
+}
 import ./rules/plan { Plan }
 import ./rules/scheme { Parent, Share, before_birth_weeks }
 
@@ -59,7 +61,7 @@ pub fn Draft.of(period: Period, plan: Plan) -> Draft {
     changed.leaders_for(id, placed).min_by(it => (span_in(placed, it.id).end - span.start).abs())
 
   // A latest last day doesn't change the length that was typed.
-  asked = if period.timing is :while_paid(_, _) {
+  asked = if period.timing.lasts_while_paid() {
     span
   } else {
     period.timing.span(plan.due, plan.birth())
@@ -78,21 +80,21 @@ pub fn Draft.of(period: Period, plan: Plan) -> Draft {
     wait: Count.of(0),
     first: span.first_date(),
     last: calendar.date_of(span.start + length - 1),
-    chose_paid_days: period.timing is :while_paid(_, _),
+    chose_paid_days: period.timing.lasts_while_paid(),
     kept_back: "{period.timing.kept_back() else 0}",
     ends_by: if period.ends_by is some(latest) { :date(latest) } else { :blank },
     share: "{period.share}",
   }
 
   match period.timing {
-    :after_birth(_, _) | :while_paid(:after_birth(_), _) => {}
-    :while_paid(:fixed(first), _) => (draft.kind, draft.first) = (:fixed, first)
-    :after_period(link, _) | :while_paid(:after_period(link), _) =>
-      (draft.kind, draft.leader, draft.wait) = (:after_period, link.leader, Count.of(link.wait))
     :until_birth(before_due) => (draft.kind, draft.lead) = (:until_birth, Count.of(before_due))
-    :fixed(first, last) => (draft.kind, draft.first, draft.last) = (:fixed, first, last)
+    :from(:after_birth(_), _) => {}
+    :from(:fixed(first), _) => (draft.kind, draft.first) = (:fixed, first)
+    :from(:after_period(link), _) =>
+      (draft.kind, draft.leader, draft.wait) = (:after_period, link.leader, Count.of(link.wait))
   }
 
+  if period.timing is :from(_, :last_day(last)) { draft.last = last }
   draft
 }
 
@@ -161,29 +163,33 @@ fn Draft.latest_last_day(self, timing: Timing) -> PlanDate? {
 fn Draft.percentage(self) -> Share? { Share.of(try @share.trim().to_int()) }
 
 fn Draft.timing(self) -> Timing {
+  start = @start() else return :until_birth(offset_of(@lead))
+  :from(start, @ending(start))
+}
+
+// This is none for leave until the birth.
+fn Draft.start(self) -> Start? {
   match @kind {
-    :until_birth => :until_birth(offset_of(@lead))
-    :after_birth if @lasts_while_paid() => @while_paid(:after_birth(offset_of(@offset)))
-    :after_period if @lasts_while_paid() => @while_paid(:after_period(@link()))
-    :fixed if @lasts_while_paid() =>
-      @while_paid(:fixed(date_from(@first else refuse("Give the first day."))))
-    :after_birth => :after_birth(offset_of(@offset), length_of(@length.weekdays()))
-    :after_period => :after_period(@link(), length_of(@length.weekdays()))
-    :fixed => {
-      (first, last) = (date_from(@first), date_from(@last))
-      if last < first { refuse("The last day can’t be before the first.") }
-      _ = length_of(Span.between(first, last).length())
-      :fixed(first, last)
-    }
+    :until_birth => none
+    :after_birth => Start.after_birth(offset_of(@offset))
+    :after_period => Start.after_period(@link())
+    :fixed if @first is none and @lasts_while_paid() => refuse("Give the first day.")
+    :fixed => Start.fixed(date_from(@first))
   }
 }
 
-fn Draft.while_paid(self, start: Start) -> Timing {
-  days = if @kept_back.is_blank() { some(0) } else { @kept_back.trim().to_int() }
-  if days is some(number) and KeptBack.of(number) is some(kept_back) {
-    return :while_paid(start, kept_back)
-  }
+fn Draft.ending(self, start: Start) -> Ending {
+  if @lasts_while_paid() { return :while_paid(@days_kept_back()) }
+  :fixed(first) = start else return :length(length_of(@length.weekdays()))
+  last = date_from(@last)
+  if last < first { refuse("The last day can’t be before the first.") }
+  _ = length_of(Span.between(first, last).length())
+  :last_day(last)
+}
 
+fn Draft.days_kept_back(self) -> KeptBack {
+  days = if @kept_back.is_blank() { some(0) } else { @kept_back.trim().to_int() }
+  if days is some(number) and KeptBack.of(number) is some(kept_back) { return kept_back }
   refuse("Keep back a whole number of days, from 0 to 999.")
 }
 

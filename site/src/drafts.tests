@@ -1,7 +1,7 @@
 import json
 import ./rules/fixtures {
-  after, date, daycare_plan, due_date, fixed, handover_plan, paid_after, paid_from, relay_plan,
-  saved_with_dates, span_with,
+  after, date, daycare_plan, due_date, fixed, handover_plan, paid_after, paid_from, paid_from_birth,
+  relay_plan, saved_with_dates, span_with, tied,
 }
 
 fn draft_of(timing: Timing) -> Draft { Draft.of(Period(1, :mother, timing, 60), Plan(due_date)) }
@@ -12,26 +12,22 @@ fn mistake_in(draft: Draft) -> Text {
 }
 
 test "a period that's opened and saved is unchanged" (offset: Offset, length: Length) {
-  for timing in [
-    Timing.after_birth(offset, length),
-    :until_birth(offset),
-    fixed("2027-07-03", "2027-08-01"),
-  ] {
+  for timing in [tied(offset, length), :until_birth(offset), fixed("2027-07-03", "2027-08-01")] {
     expect draft_of(timing).period() == Period(1, :mother, timing, 60)
   }
 }
 
 test "a period keeps its days when it's pinned, and when it's tied again" {
-  var draft = draft_of(:after_birth(7, 5))
+  var draft = draft_of(tied(7, 5))
   draft.length = Count { weeks: "2", days: "" }
   draft.switch_to(:fixed, Plan(due_date))
   expect draft.period().timing == fixed("2027-06-16", "2027-06-29")
   draft.switch_to(:after_birth, Plan(due_date))
-  expect draft.period() == Period(1, :mother, :after_birth(7, 10), 60)
+  expect draft.period() == Period(1, :mother, tied(7, 10), 60)
 }
 
 test "wrong numbers are explained" {
-  draft = draft_of(:after_birth(0, 5))
+  draft = draft_of(tied(0, 5))
   for share in ["", "0", "101", "12.5"] {
     expect mistake_in(Draft { ..draft, share }) == "Give a whole percentage from 1 to 100."
   }
@@ -64,11 +60,11 @@ expect mistake_in(Draft { ..draft_of(:until_birth(5)), parent: :partner })
   == "Only the mother has leave before the birth."
 
 test "the form and a saved plan take the same dates" {
-  typed_over = Period(1, :mother, :after_birth(0, 5), 60)
+  typed_over = Period(1, :mother, tied(0, 5), 60)
   for first in date("2027-06-03").through(date("2027-06-08")) {
     for days in [-3, -2, -1, 0, 1, 2, 1097, 1098, 1099, 1100, 1101] {
       last = calendar.add_days(first, days)
-      typed = Draft { ..draft_of(:after_birth(0, 5)), kind: :fixed, first, last }
+      typed = Draft { ..draft_of(tied(0, 5)), kind: :fixed, first, last }
       saved = json.try_decode<Plan>(saved_with_dates("{first}", "{last}"))
       expect (typed.read(Plan(due_date), typed_over) is :valid(_)) == (saved is not none)
     }
@@ -104,7 +100,7 @@ test "a paid-days period that's opened and saved is unchanged" (
   kept_back: KeptBack,
 ) {
   for timing in [
-    Timing.while_paid(:after_birth(offset), kept_back),
+    paid_from_birth(kept_back: kept_back, offset: offset),
     paid_from("2027-10-02", kept_back: kept_back),
     paid_after(2, kept_back: kept_back, wait: offset),
   ] {
@@ -135,7 +131,7 @@ test "a paid-days period keeps its ending when it's pinned, and its days when it
 
 test "a period with a latest last day is unchanged when it's opened and saved" (length: Length) {
   for timing in [
-    Timing.after_birth(140, length),
+    tied(140, length),
     after(2, length),
     fixed("2028-03-29", "2028-07-25"),
     paid_after(2),
@@ -156,12 +152,12 @@ test "the latest last day and the typed length outlast a change of kind, even if
     == Period(3, :partner, fixed("2028-03-29", "2028-07-25"), 100, ends_by: date("2028-07-16"))
   draft.ends_by = :date(date(each("1999-12-31", "2100-01-01")))
   draft.switch_to(:after_birth, made)
-  expect draft.timing() == :after_birth(140, 85)
+  expect draft.timing() == tied(140, 85)
   expect mistake_in(draft) == "Give a year from 2000 to 2099."
 }
 
 test "leave until the birth is saved without the latest last day, which the form still remembers" {
-  var draft = Draft { ..draft_of(:after_birth(0, 5)), ends_by: :date(date("2028-07-31")) }
+  var draft = Draft { ..draft_of(tied(0, 5)), ends_by: :date(date("2028-07-31")) }
   draft.switch_to(:until_birth, Plan(due_date))
   expect draft.period().ends_by is none
   draft.switch_to(:after_birth, Plan(due_date))

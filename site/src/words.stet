@@ -119,12 +119,11 @@ fn start_and_length(plan: Plan, placed: [Placed], when: Timing) -> Text {
   match when {
     :until_birth(0) => "From the due date until the birth"
     :until_birth(lead) => "From {length(lead)} before the due date until the birth"
-    :after_birth(0, weekdays) => "{length(weekdays)} from the birth"
-    :after_birth(offset, weekdays) => "{length(weekdays)}, from {length(offset)} after the birth"
-    :fixed(first, last) => "{length(Span.between(first, last).length())} on fixed dates"
-    :after_period(link, weekdays) => "{length(weekdays)}, {after(plan, placed, link)}"
-    :while_paid(from, 0) => "As long as the paid days last, {start(plan, placed, from)}"
-    :while_paid(from, kept_back) => "As long as the paid days last, {start(plan, placed, from)}, keeping back {kept_back.with_noun("shared day", "shared days")}"
+    :from(:after_birth(0), :length(weekdays)) => "{length(weekdays)} from the birth"
+    :from(from, :length(weekdays)) => "{length(weekdays)}, {start(plan, placed, from)}"
+    :from(_, :last_day(_)) => "{length(when.span(plan.due, plan.birth()).length())} on fixed dates"
+    :from(from, :while_paid(0)) => "As long as the paid days last, {start(plan, placed, from)}"
+    :from(from, :while_paid(kept_back)) => "As long as the paid days last, {start(plan, placed, from)}, keeping back {kept_back.with_noun("shared day", "shared days")}"
   }
 }
 

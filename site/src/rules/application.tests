@@ -1,10 +1,10 @@
-import ./fixtures { date, dates, due_date, plan_with }
+import ./fixtures { date, dates, due_date, plan_with, tied }
 import ./scheme { Amounts }
 
 test "the figures go by the real birth, and include fractions and unpaid days" {
   var made = plan_with([
-    (:partner, :after_birth(110, 300), 60),
-    (:mother, :after_birth(0, 109), 70),
+    (:partner, tied(110, 300), 60),
+    (:mother, tied(0, 109), 70),
     (:mother, :until_birth(5), 100),
   ])
   made.set_dates(due_date, date("2027-05-31"))
@@ -20,6 +20,6 @@ test "the figures go by the real birth, and include fractions and unpaid days" {
 }
 
 test "a day that two periods ask for is in just one of their rows" {
-  made = plan_with([(:mother, :after_birth(0, 10), 50), (:mother, :after_birth(5, 10), 80)])
+  made = plan_with([(:mother, tied(0, 10), 50), (:mother, tied(5, 10), 80)])
   expect figures(made).rows.map(row => row.cost.total()) == [250, 800]
 }

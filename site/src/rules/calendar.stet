@@ -42,6 +42,15 @@ pub fn date_of(weekday: Int) -> Date {
   Date.from_day_number(day_number_of(weekday))
 }
 
+pub fn plan_date_of(weekday: Int) -> PlanDate? {
+  claim match result {
+    some(date) => weekday_from(date) == weekday and weekday_after(date) == weekday + 1
+    none => not plan_days.has(weekday)
+  }
+
+  PlanDate.of(date_of(weekday))
+}
+
 pub fn add_days(date: Date, days: Int) -> Date {
   date.plus_days(days) else panic("a plan's dates are far from the calendar's ends")
 }

@@ -1,6 +1,6 @@
 import ../advice
 import ./calendar { add_days }
-import ./fixtures { Sketch, date, due_date, plan_with }
+import ./fixtures { Sketch, date, due_date, plan_with, tied }
 import ./plan { example }
 
 test "each way that a period can change has its name" {
@@ -23,7 +23,7 @@ test "a fixed handover only holds for a birth on the due Monday or the weekend b
 }
 
 test "a plan that's all tied to the birth holds for any date, with the overlap that it chose" {
-  tied = plan_with([(:mother, :after_birth(0, 100), 100), (:partner, :after_birth(90, 50), 100)])
+  tied = plan_with([(:mother, tied(0, 100), 100), (:partner, tied(90, 50), 100)])
   expect outlook(tied).map(run => run.verdict) == [:holds]
 }
 

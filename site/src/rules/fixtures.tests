@@ -14,22 +14,27 @@ pub fn date(text: Str) -> Date { Date.parse(text) else panic("that isn't a date"
 pub const due_date = date("2027-06-07")
 
 pub fn dates(first: Str, last: Str) -> Span { Span.between(date(first), date(last)) }
-pub fn fixed(first: Str, last: Str) -> Timing { :fixed(date(first), date(last)) }
 
-pub fn after(leader: Int, length: Length, wait: Offset = 0) -> Timing {
-  :after_period(Link { leader, wait }, length)
+pub fn tied(offset: Offset, length: Length) -> Timing {
+  :from(:after_birth(offset), :length(length))
 }
 
-pub fn paid_from_birth(kept_back: KeptBack = 0) -> Timing {
-  :while_paid(:after_birth(0), kept_back)
+pub fn fixed(first: Str, last: Str) -> Timing { :from(:fixed(date(first)), :last_day(date(last))) }
+
+pub fn after(leader: Int, length: Length, wait: Offset = 0) -> Timing {
+  :from(:after_period(Link { leader, wait }), :length(length))
+}
+
+pub fn paid_from_birth(kept_back: KeptBack = 0, offset: Offset = 0) -> Timing {
+  :from(:after_birth(offset), :while_paid(kept_back))
 }
 
 pub fn paid_from(first: Str, kept_back: KeptBack = 0) -> Timing {
-  :while_paid(:fixed(date(first)), kept_back)
+  :from(:fixed(date(first)), :while_paid(kept_back))
 }
 
 pub fn paid_after(leader: Int, kept_back: KeptBack = 0, wait: Offset = 0) -> Timing {
-  :while_paid(:after_period(Link { leader, wait }), kept_back)
+  :from(:after_period(Link { leader, wait }), :while_paid(kept_back))
 }
 
 // The periods get the ids 1, 2, 3 and so on.
@@ -62,7 +67,7 @@ pub fn overdue_leave_plan() -> Plan {
   var made = family_with([
     (:mother, fixed("2027-08-25", "2027-09-14"), 100),
     (:mother, :until_birth(0), 100),
-    (:mother, :after_birth(0, 75), 100),
+    (:mother, tied(0, 75), 100),
   ])
   made.partner.jobs = [Job {}]
   made
@@ -79,7 +84,7 @@ pub fn handover_plan(kept_back: KeptBack = 0, partners_share: Share = 100) -> Pl
 // The mother has 20 weeks, the partner follows for 10, and after 2 more the mother has another 4.
 pub fn relay_plan() -> Plan {
   pregnancy_leave_and([
-    (:mother, :after_birth(0, 100), 100),
+    (:mother, tied(0, 100), 100),
     (:partner, after(2, 50), 100),
     (:mother, after(3, 20, wait: 10), 100),
   ])
@@ -92,7 +97,7 @@ pub fn ending_by(made: Plan, id: Int, last: Str) -> Plan {
 
 // The mother has 28 weeks, and the partner follows for 17, but not past `last`.
 pub fn daycare_plan(last: Str = "2028-07-31") -> Plan {
-  made = pregnancy_leave_and([(:mother, :after_birth(0, 140), 100), (:partner, after(2, 85), 100)])
+  made = pregnancy_leave_and([(:mother, tied(0, 140), 100), (:partner, after(2, 85), 100)])
   ending_by(made, 3, last)
 }
 
@@ -115,7 +120,7 @@ pub fn partners_break_plan(
   last: Str = "2028-03-03",
 ) -> Plan {
   pregnancy_leave_and([
-    (:mother, :after_birth(0, 130), 100),
+    (:mother, tied(0, 130), 100),
     (:partner, after(2, follower), 100),
     (:partner, fixed(first, last), 100),
   ])
@@ -125,9 +130,9 @@ pub fn partners_break_plan(
 // periods use up every allowance.
 pub fn every_timing_plan() -> Plan {
   made = pregnancy_leave_and([
-    (:mother, :after_birth(0, 60), 100),
-    (:partner, :after_birth(5, 10), 50),
-    (:mother, :while_paid(:after_birth(60), 41), 100),
+    (:mother, tied(0, 60), 100),
+    (:partner, tied(5, 10), 50),
+    (:mother, paid_from_birth(kept_back: 41, offset: 60), 100),
     (:partner, after(4, 20, wait: 3), 100),
     (:partner, fixed("2028-04-01", "2028-04-30"), 100),
     (:partner, paid_from("2028-05-06", kept_back: 1), 80),
@@ -194,7 +199,10 @@ pub fn Sketch.plan(self) -> Plan {
 
 fn Wish.timing(self) -> Timing {
   first = weekday_from(due_date) + @start
-  if @is_fixed { return :fixed(date_of(first), date_of(first + @days - 1)) }
+  if @is_fixed {
+    return :from(:fixed(date_of(first)), :last_day(date_of(first + @days - 1)))
+  }
+
   if @start < 0 and @parent == :mother { return :until_birth(-@start) }
-  :after_birth(max(@start, 0), @days)
+  tied(max(@start, 0), @days)
 }

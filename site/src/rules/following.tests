@@ -1,6 +1,7 @@
 import json
 import ./fixtures {
-  after, date, dates, fixed, handover_plan, paid_after, paid_from, plan_with, relay_plan,
+  after, date, dates, fixed, handover_plan, paid_after, paid_from, paid_from_birth, plan_with,
+  relay_plan, tied,
 }
 import ./periods { Timing }
 import ./plan { Plan, read_plan }
@@ -18,7 +19,7 @@ test "a follower starts its wait after the period that it follows, and moves wit
 }
 
 test "a period can follow one that was added after it" {
-  var made = plan_with(List.filled(3, (:mother, :after_birth(0, 5), 100)))
+  var made = plan_with(List.filled(3, (:mother, tied(0, 5), 100)))
   for id in [1, 2] {
     made.put_period(Period(id, :partner, after(id + 1, 5, wait: 1), 100))
   }
@@ -66,7 +67,7 @@ test "periods that are numbered afresh follow the same periods" {
 // untouched.
 fn heirs_of(removed: Timing) -> List<Timing> {
   var made = plan_with([
-    (:mother, :after_birth(0, 30), 100),
+    (:mother, tied(0, 30), 100),
     (:partner, removed, 100),
     (:mother, after(2, 10, wait: 4), 50),
     (:partner, after(2, 1), 100),
@@ -78,7 +79,7 @@ fn heirs_of(removed: Timing) -> List<Timing> {
 }
 
 test heirs_of {
-  :after_birth(40, 5)                   => [:after_birth(40, 10), :after_birth(40, 1)]
+  tied(40, 5)                           => [tied(40, 10), tied(40, 1)]
   after(1, 5, wait: 3)                  => [after(1, 10, wait: 3), after(1, 1, wait: 3)]
 
   paid_from("2027-09-06", kept_back: 9) => [fixed("2027-09-06", "2027-09-17"), fixed("2027-09-06", "2027-09-06")]
@@ -95,5 +96,5 @@ test "a follower that lasts as long as the paid days still does when it takes ov
   made.remove_period(3)
   expect made.period(4)?.timing == paid_after(2, kept_back: 7)
   made.remove_period(2)
-  expect made.period(4)?.timing == Timing.while_paid(:after_birth(0), 7)
+  expect made.period(4)?.timing == paid_from_birth(kept_back: 7)
 }

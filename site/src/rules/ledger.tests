@@ -1,4 +1,4 @@
-import ./fixtures { date, due_date, fixed }
+import ./fixtures { date, due_date, fixed, tied }
 import ./periods { Period, Timing }
 import ./scheme { Share }
 
@@ -13,7 +13,7 @@ fn ledger_of(requests: [(Parent, Timing, Share)], born: Str = "2027-06-07") -> L
 }
 
 test "a parent uses their own days, then the pool, and then goes unpaid" {
-  ledger = ledger_of([(:partner, :after_birth(0, 200), 100)])
+  ledger = ledger_of([(:partner, tied(0, 200), 100)])
   expect ledger.cost_of_period(0)
     == Cost { paid: Amounts { partner: 7500, shared: 8000 }, unpaid: 4500 }
   expect ledger.left == Amounts { before_birth: 1500, mother: 7500 }
@@ -21,13 +21,12 @@ test "a parent uses their own days, then the pool, and then goes unpaid" {
 
 test "the day on which an allowance runs out is split" {
   // 107 days at 70% come to 74.9 days.
-  ledger = ledger_of([(:mother, :after_birth(0, 108), 70)])
+  ledger = ledger_of([(:mother, tied(0, 108), 70)])
   expect ledger.charges[107].paid == Amounts { mother: 10, shared: 60 }
 }
 
 test "the pool goes to the earlier days, and not to the period that was entered first" {
-  ledger =
-    ledger_of([(:partner, :after_birth(145, 100), 100), (:mother, :after_birth(0, 145), 100)])
+  ledger = ledger_of([(:partner, tied(145, 100), 100), (:mother, tied(0, 145), 100)])
   expect ledger.cost_of_parent(:mother) == Cost { paid: Amounts { mother: 7500, shared: 7000 } }
   expect ledger.cost_of_parent(:partner)
     == Cost { paid: Amounts { partner: 7500, shared: 1000 }, unpaid: 1500 }

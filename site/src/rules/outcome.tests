@@ -3,7 +3,7 @@
 // again.
 import ./calendar
 import ./checks { Issue }
-import ./fixtures { due_date }
+import ./fixtures { due_date, tied }
 import ./periods { KeptBack, Link, Offset, Timing }
 import ./scheme { Parent, Rate, Share }
 
@@ -38,8 +38,8 @@ fn Request.first(self, due: Date) -> Date { plus(due, @edge.after_due + @start) 
 fn Request.timing(self, due: Date) -> Timing {
   match @kind {
     :until_birth => :until_birth(@start)
-    :after_birth => :after_birth(@offset(), @days)
-    :fixed => :fixed(@first(due), plus(@first(due), @days))
+    :after_birth => tied(@offset(), @days)
+    :fixed => :from(:fixed(@first(due)), :last_day(plus(@first(due), @days)))
   }
 }
 
@@ -284,15 +284,15 @@ fn Leg.link(self, position: Int) -> Link? {
 }
 
 fn Leg.timing(self, position: Int) -> Timing {
-  match (@link(position), @ending.kept_back) {
-    (some(link), some(kept_back)) => :while_paid(:after_period(link), kept_back)
-    (some(link), none) => :after_period(link, @ending.length)
-    (none, some(kept_back)) if @beginning == :on_a_date => :while_paid(:fixed(handover), kept_back)
-    (none, some(kept_back)) => :while_paid(:after_birth(@beginning.weekdays), kept_back)
-    (none, none) if @beginning == :on_a_date =>
-      :fixed(handover, later(handover, @ending.length - 1))
-    (none, none) => :after_birth(@beginning.weekdays, @ending.length)
+  start: periods.Start = match @link(position) {
+    some(link) => :after_period(link)
+    none if @beginning == :on_a_date => :fixed(handover)
+    none => :after_birth(@beginning.weekdays)
   }
+
+  if @ending.kept_back is some(kept_back) { return :from(start, :while_paid(kept_back)) }
+  :fixed(first) = start else return :from(start, :length(@ending.length))
+  :from(start, :last_day(later(first, @ending.length - 1)))
 }
 
 fn Leg.latest(self) -> calendar.PlanDate? { plus(due_date, try @daycare.after_due) }

@@ -1,7 +1,7 @@
 import ./checks { Finding }
 import ./fixtures {
   after, date, dates, fixed, handover_plan, paid_after, paid_from, paid_from_birth, planned,
-  pregnancy_leave_and, rows,
+  pregnancy_leave_and, rows, tied,
 }
 import ./outcome { work_out }
 import ./periods { Period }
@@ -47,7 +47,7 @@ test "days that are kept back go to a later period, and never hold back a parent
 
 test "when both draw on the pool, the mother is first on its last day" {
   worked = planned(pregnancy_leave_and([
-    (:mother, :after_birth(0, 75), 100), (:mother, paid_after(2), 70),
+    (:mother, tied(0, 75), 100), (:mother, paid_after(2), 70),
     (:partner, paid_after(2), 70),
   ]))
   expect rows(worked)[1..] == [
@@ -136,11 +136,11 @@ test "a paid-days period doesn't give way to one that can't be paid, or that its
 test "the partner doesn't give way if the mother, in following, would take the day's pay" {
   // On February 10, the pool has just one day more than the partner's second period keeps back.
   worked = planned(pregnancy_leave_and([
-    (:mother, :after_birth(0, 30), 100),
-    (:partner, :while_paid(:after_birth(30), 0), 100),
+    (:mother, tied(0, 30), 100),
+    (:partner, paid_from_birth(offset: 30), 100),
     (:partner, paid_from("2028-02-10", kept_back: 78), 100),
     (:mother, after(3, 50), 100),
-    (:mother, :after_birth(30, 45), 100),
+    (:mother, tied(30, 45), 100),
   ]))
   expect rows(worked)[1..3]
     == ["27 Oct 2027 – 30 May 2028, 75 reserved days, 80 shared days", "No days"]
@@ -149,7 +149,7 @@ test "the partner doesn't give way if the mother, in following, would take the d
 test "a paid-days period stays ended, even if the follower that starts leaves enough for its day" {
   // If the partner went on, so would the mother's 70%, and the pool couldn't pay for both.
   worked = planned(pregnancy_leave_and([
-    (:mother, :after_birth(0, 75), 100), (:mother, paid_after(2), 70),
+    (:mother, tied(0, 75), 100), (:mother, paid_after(2), 70),
     (:partner, paid_after(2), 70), (:mother, after(4, 1), 10),
   ]))
   expect rows(worked)[1..] == [

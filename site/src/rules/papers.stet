@@ -109,7 +109,7 @@ pub table Certainty | label: Str {
 pub fn certainty(plan: Plan, period: Period) -> Certainty {
   if plan.born is not none { return :final }
   chain = plan.chain(period)
-  if chain.any(it => it.timing is :while_paid(_, _)) { return :may_change }
+  if chain.any(it => it.timing.lasts_while_paid()) { return :may_change }
   match chain[chain.size - 1].timing.start() {
     none => :ends_at_birth
     some(:fixed(_)) => :fixed

@@ -1,6 +1,6 @@
 import ./fixtures {
   after, date, daycare_plan, daycare_plan_with_rest, due_date, ending_by, fixed, fixed_daycare_plan,
-  overdue_leave_plan, paid_from, plan_with, pregnancy_leave_and,
+  overdue_leave_plan, paid_from, plan_with, pregnancy_leave_and, tied,
 }
 import ./periods { Timing }
 import ./plan { example }
@@ -23,7 +23,7 @@ test "leave that an early birth has dropped isn't applied for" {
 
 test "leave that has no days yet goes before either parent's leave that starts on its day" {
   plan = plan_with([
-    (:partner, :after_birth(0, 10), 100),
+    (:partner, tied(0, 10), 100),
     (:mother, fixed("2027-06-05", "2027-06-07"), 100),
     (:mother, :until_birth(0), 100),
     (:mother, fixed("2027-06-04", "2027-06-04"), 100),
@@ -39,7 +39,7 @@ test "leave that has no days yet sets no deadline or day of return, and makes no
 
   var earlier = copy plan, later = plan
   earlier.add_period(:mother, fixed("2027-08-25", "2027-08-27"), 100)
-  later.add_period(:mother, :after_birth(5, 5), 100)
+  later.add_period(:mother, tied(5, 5), 100)
   expect (notices(earlier) + notices(later)).map(it => (it.hand_in_by(), it.back_on()))
     == [(date("2027-07-28"), date("2027-08-30")), (date("2027-08-25"), date("2027-09-29"))]
 }
@@ -48,7 +48,7 @@ expect hours_at_work(Job { hours: 37.5 }, 60) == 15
 expect hours_at_work(Job { hours: 37.5 }, 33) == 25.13
 
 test "only a parent who takes leave has to name an employer" {
-  plan = plan_with([(:mother, :after_birth(0, 29), 100)])
+  plan = plan_with([(:mother, tied(0, 29), 100)])
   expect obstacles(plan, today)
     == [:no_name(:mother), :no_employer(:mother), :no_name(:partner), :problems(1)]
 }
@@ -61,8 +61,8 @@ fn obstacles_after_adding(parent: Parent, timing: Timing, share: Share) -> List<
 
 test obstacles_after_adding {
   // One day that breaks the scheme holds the papers back.
-  :mother, :after_birth(169, 1), 1                => [:problems(1)]
-  :partner, :after_birth(9, 1), 1                 => [:problems(1)]
+  :mother, tied(169, 1), 1                        => [:problems(1)]
+  :partner, tied(9, 1), 1                         => [:problems(1)]
   :mother, fixed("2027-03-12", "2027-03-12"), 1   => [:problems(1)]
   :partner, fixed("2027-06-04", "2027-06-04"), 1  => [:problems(1)]
   :mother, fixed("2030-06-07", "2030-06-07"), 1   => [:problems(1)]
@@ -71,7 +71,7 @@ test obstacles_after_adding {
   // The first and last days of the scheme don't, and nor do gaps, both at home or unpaid days.
   :mother, fixed("2027-03-15", "2027-03-15"), 100 => []
   :mother, fixed("2030-06-06", "2030-06-06"), 50  => []
-  :mother, :after_birth(170, 100), 100            => []
+  :mother, tied(170, 100), 100                    => []
 }
 
 test "papers that were ready are drafts again if the real birth makes periods overlap" {
@@ -97,7 +97,7 @@ test "spaces aren't a name, and a second job needs its employer too" {
 }
 
 test "a notice runs to the parent's last day, even if that's in a period that starts earlier" {
-  plan = plan_with([(:partner, :after_birth(10, 5), 100), (:partner, :after_birth(5, 20), 50)])
+  plan = plan_with([(:partner, tied(10, 5), 100), (:partner, tied(5, 20), 50)])
   expect notices(plan).map(it => (it.parent, it.hand_in_by(), it.back_on()))
     == [(Parent.partner, date("2027-05-17"), date("2027-07-12"))]
 }
@@ -128,9 +128,8 @@ test "a period with no days by the due date is listed just if some birth would g
 
 test "a period is on standby if only a late birth makes room for it" {
   // The partner's paid days last until May 10, and each day of waiting for the baby takes one.
-  var plan = pregnancy_leave_and([
-    (:mother, :after_birth(0, 30), 100), (:partner, paid_from("2027-10-07"), 100),
-  ])
+  var plan =
+    pregnancy_leave_and([(:mother, tied(0, 30), 100), (:partner, paid_from("2027-10-07"), 100)])
   plan.add_period(:mother, after(3, 5), 100, ends_by: date(each("2028-05-10", "2028-04-20")))
   expect plan.span_of(4).is_empty() and listed(plan) == [1, 2, 3, 4]
   expect listed(ending_by(plan, 4, "2028-04-19")) == [1, 2, 3]

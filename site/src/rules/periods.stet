@@ -2,9 +2,11 @@
 import json { Json }
 import time { Date }
 import ./calendar {
-  PlanDate, Span, date_of, last_plan_date, plan_days, weekday_after, weekday_from,
+  PlanDate, Span, last_plan_date, plan_date_of, plan_days, weekday_after, weekday_from,
 }
 import ./scheme { Parent, Share }
+
+part saved_timing
 
 // The scheme's three years never have more weekdays than this.
 pub const max_days = 785
@@ -19,24 +21,15 @@ pub type KeptBack = Int where 0 <= it <= 999
 pub data Link { leader: Int, wait: Offset }
 
 // Offsets, waits and lengths are in weekdays.
-pub type Timing =
-  | until_birth(before_due: Offset)
-  | after_birth(offset: Offset, length: Length)
-  | fixed(first: PlanDate, last: PlanDate)
-  | after_period(link: Link, length: Length)
-  | while_paid(start: Start, kept_back: KeptBack)
-
-// How any period but leave until the birth starts.
 pub type Start = after_birth(offset: Offset) | fixed(first: PlanDate) | after_period(link: Link)
+pub type Ending = length(Length) | last_day(PlanDate) | while_paid(kept_back: KeptBack)
+
+// Not every ending goes with every start. `is_valid` says which do.
+pub type Timing = until_birth(before_due: Offset) | from(start: Start, ending: Ending)
 
 pub fn Timing.start(self) -> Start? {
-  match self {
-    :until_birth(_) => none
-    :after_birth(offset, _) => Start.after_birth(offset)
-    :fixed(first, _) => Start.fixed(first)
-    :after_period(link, _) => Start.after_period(link)
-    :while_paid(start, _) => start
-  }
+  :from(start, _) = self else return none
+  start
 }
 
 pub fn Timing.link(self) -> Link? {
@@ -46,11 +39,32 @@ pub fn Timing.link(self) -> Link? {
 
 // This is none unless the period lasts as long as the paid days.
 pub fn Timing.kept_back(self) -> KeptBack? {
-  :while_paid(_, kept_back) = self else return none
+  :from(_, :while_paid(kept_back)) = self else return none
   kept_back
 }
 
-pub fn Timing.can_stretch(self) -> Bool { self is not :until_birth(_) | :while_paid(_, _) }
+pub fn Timing.lasts_while_paid(self) -> Bool { @kept_back() is not none }
+
+// The weekdays that were typed. Leave until the birth and paid-days periods have no set length.
+pub fn Timing.length(self) -> Int? {
+  match self {
+    :from(_, :length(length)) => length
+    :from(:fixed(first), :last_day(last)) => Span.between(first, last).length()
+    else => none
+  }
+}
+
+pub fn Timing.can_stretch(self) -> Bool { @length() is not none }
+
+// A fixed first day has a last day in place of a length, and no other start does. The two dates are
+// in order, and have from one weekday to three years of them.
+pub fn Timing.is_valid(self) -> Bool {
+  match self {
+    :from(:fixed(first), :last_day(last)) => 1 <= Span.between(first, last).length() <= max_days
+    :from(:fixed(_), :length(_)) | :from(_, :last_day(_)) => false
+    else => true
+  }
+}
 
 fn Start.day(self, born: Date) -> Int {
   match self {
@@ -60,22 +74,25 @@ fn Start.day(self, born: Date) -> Int {
   }
 }
 
-// No fixed date is after 2099, so a length that would pass that is cut short.
-fn Start.lasting(self, length: Length) -> Timing {
-  claim result.is_valid() and result.start() == self
-
+// The weekday after the last, for a period that starts on `first`.
+fn Ending.day(self, first: Int) -> Int {
   match self {
-    :after_birth(offset) => :after_birth(offset, length)
-    :after_period(link) => :after_period(link, length)
-    :fixed(first) =>
-      :fixed(first, PlanDate.of(date_of(weekday_from(first) + length - 1)) else last_plan_date)
+    :length(length) => first + length
+    :last_day(last) => weekday_after(last)
+    :while_paid(_) => first + max_days
   }
 }
 
-// Fixed dates are in order, and have from one weekday to three years of them.
-pub fn Timing.is_valid(self) -> Bool {
-  :fixed(first, last) = self else return true
-  1 <= Span.between(first, last).length() <= max_days
+// This is none if it would take a fixed last day after 2099.
+pub fn Start.lasting(self, length: Length) -> Timing? {
+  claim if result is some(timing) {
+    timing.is_valid() and timing.start() == self and timing.length() == length
+  } else {
+    self is :fixed(first) and weekday_from(first) + length > plan_days.end
+  }
+
+  :fixed(first) = self else return Timing.from(self, :length(length))
+  Timing.from(self, :last_day(try plan_date_of(weekday_from(first) + length - 1)))
 }
 
 pub fn may_ask_for(parent: Parent, timing: Timing) -> Bool {
@@ -125,12 +142,12 @@ pub spec fn takes_over(was: Period, removed: Period, now: Period) -> Bool {
     and now.ends_by == was.ends_by
     and now.timing.start() == removed.timing.start()
     and now.timing.kept_back() == was.timing.kept_back()
-    and if was.timing is :after_period(_, length) {
+    and if was.timing is :from(_, :length(length)) {
       match now.timing {
-        :after_birth(_, kept) | :after_period(_, kept) => kept == length
-        :fixed(first, last) =>
+        :from(_, :length(kept)) => kept == length
+        :from(:fixed(first), :last_day(last)) =>
           Span.between(first, last).end == min(weekday_from(first) + length, plan_days.end)
-        :until_birth(_) | :while_paid(_, _) => false
+        else => false
       }
     }
 }
@@ -141,29 +158,21 @@ pub fn Period.without(self, removed: Period) -> Period {
 
   if not @follows(removed.id) { return self }
   start = removed.timing.start() else panic("leave until the birth has no followers")
-  match @timing {
-    :after_period(_, length) => Period { ..self, timing: start.lasting(length) }
-    :while_paid(_, kept_back) => Period { ..self, timing: :while_paid(start, kept_back) }
-    else => self
+  timing: Timing = match @timing {
+    :from(_, :length(length)) => start.lasting(length) else :from(start, :last_day(last_plan_date))
+    :from(_, ending) => :from(start, ending)
+    :until_birth(_) => @timing
   }
+
+  Period { ..self, timing }
 }
 
 // The same period under a new id, in a plan where those that had `old_ids` are now 1, 2, 3 and so
 // on.
 pub fn Period.renumbered(self, id: Int, old_ids: [Int]) -> Period {
-  timing: Timing = match @timing {
-    :after_period(link, length) => :after_period(link.renumbered(old_ids), length)
-    :while_paid(:after_period(link), kept_back) =>
-      :while_paid(:after_period(link.renumbered(old_ids)), kept_back)
-    else => @timing
-  }
-
-  Period { ..self, id, timing }
-}
-
-fn Link.renumbered(self, old_ids: [Int]) -> Link {
-  at = old_ids.find(@leader) else panic("no period in a plan follows nothing")
-  Link { ..self, leader: at + 1 }
+  :from(:after_period(link), ending) = @timing else return @with_id(id)
+  at = old_ids.find(link.leader) else panic("no period in a plan follows nothing")
+  Period { ..self, id, timing: :from(:after_period(Link { ..link, leader: at + 1 }), ending) }
 }
 
 // A period with the days that it falls on.
@@ -226,16 +235,15 @@ pub fn span_in(placed: [Placed], id: Int) -> Span {
 // it follows ended at the birth, and a paid-days period at its longest. `Plan.place` goes on from
 // there.
 pub fn Timing.span(self, due: Date, born: Date) -> Span {
-  birth = weekday_from(born)
   match self {
-    :until_birth(before_due) => Span { start: weekday_from(due) - before_due, end: birth }
-    :after_birth(offset, length) => Span { start: birth + offset, end: birth + offset + length }
-    :fixed(first, last) => Span.between(first, last)
-    :after_period(link, length) => Span {
-      start: birth + link.wait,
-      end: birth + link.wait + length,
+    :until_birth(before_due) => Span {
+      start: weekday_from(due) - before_due,
+      end: weekday_from(born),
     }
-    :while_paid(start, _) => Span { start: start.day(born), end: start.day(born) + max_days }
+    :from(start, ending) => {
+      first = start.day(born)
+      Span { start: first, end: ending.day(first) }
+    }
   }
 }
 
@@ -245,70 +253,57 @@ pub spec fn differs_only_in_days(period: Period, other: Period) -> Bool {
     and period.parent == other.parent
     and period.share == other.share
     and period.ends_by == other.ends_by
-    and match period.timing {
-      :until_birth(_) => other.timing is :until_birth(_)
-      :after_birth(_, _) => other.timing is :after_birth(_, _)
-      :fixed(_, _) => other.timing is :fixed(_, _)
-      :after_period(link, _) => other.timing is :after_period(_, _) and other.follows(link.leader)
-      :while_paid(start, kept_back) => other.timing.kept_back() == kept_back and match start {
-        :after_birth(_) => other.timing.start() is some(:after_birth(_))
-        :fixed(_) => other.timing.start() is some(:fixed(_))
-        :after_period(link) => other.follows(link.leader)
-      }
+    and other.timing.kept_back() == period.timing.kept_back()
+    and match period.timing.start() {
+      none => other.timing is :until_birth(_)
+      some(:after_birth(_)) => other.timing is :from(:after_birth(_), _)
+      some(:fixed(_)) => other.timing is :from(:fixed(_), _)
+      some(:after_period(link)) => other.follows(link.leader)
     }
 }
 
 // Moves the period by so many weekdays, as far as it can go. For a follower, that changes its wait.
+// Fixed dates stay as they are if either would leave the years that a plan can have.
 pub fn Period.moved(self, days: Int) -> Period {
   claim differs_only_in_days(self, result)
 
   timing: Timing = match @timing {
     :until_birth(before_due) => :until_birth((before_due - days).clamp(0, max_days))
-    :after_birth(offset, length) => :after_birth((offset + days).clamp(0, max_days), length)
-    :fixed(first, last) => fixed_on(Span.between(first, last).shifted(days)) else @timing
-    :after_period(link, length) => :after_period(link.moved(days), length)
-    :while_paid(start, kept_back) => :while_paid(start.moved(days), kept_back)
+    :from(start, ending) =>
+      :from(start.moved(days) else return self, ending.moved(days) else return self)
   }
 
   Period { ..self, timing }
 }
 
-fn Start.moved(self, days: Int) -> Start {
+fn Start.moved(self, days: Int) -> Start? {
   match self {
-    :after_birth(offset) => :after_birth((offset + days).clamp(0, max_days))
-    :fixed(first) => :fixed(PlanDate.of(date_of(weekday_from(first) + days)) else first)
-    :after_period(link) => :after_period(link.moved(days))
+    :after_birth(offset) => Start.after_birth((offset + days).clamp(0, max_days))
+    :fixed(first) => Start.fixed(try plan_date_of(weekday_from(first) + days))
+    :after_period(link) =>
+      Start.after_period(Link { ..link, wait: (link.wait + days).clamp(0, max_days) })
   }
 }
 
-fn Link.moved(self, days: Int) -> Link { Link { ..self, wait: (@wait + days).clamp(0, max_days) } }
+fn Ending.moved(self, days: Int) -> Ending? {
+  :last_day(last) = self else return self
+  Ending.last_day(try plan_date_of(weekday_after(last) - 1 + days))
+}
 
 // Moves the end by so many weekdays, as far as it can go. Only a length or a last day can move.
 pub fn Period.stretched(self, days: Int) -> Period {
   claim differs_only_in_days(self, result)
 
-  timing: Timing = match @timing {
-    :until_birth(_) | :while_paid(_, _) => @timing
-    :after_birth(offset, length) => :after_birth(offset, (length + days).clamp(1, max_days))
-    :fixed(first, last) => {
-      span = Span.between(first, last)
-      length = (span.length() + days).clamp(1, max_days)
-      fixed_on(Span { start: span.start, end: span.start + length }) else @timing
-    }
-    :after_period(link, length) => :after_period(link, (length + days).clamp(1, max_days))
-  }
-
-  Period { ..self, timing }
+  length = @timing.length() else return self
+  @with_length((length + days).clamp(1, max_days)) else self
 }
 
-fn fixed_on(span: Span) -> Timing? {
-  claim match result {
-    some(:fixed(first, last)) => Span.between(first, last) == span
-    some(_) => false
-    none => not plan_days.has(span.start) or not plan_days.has(span.end - 1)
-  }
-
-  :fixed(try PlanDate.of(span.first_date()), try PlanDate.of(span.last_date()))
+// The period from the same weekday, with this length. As in a move, a fixed first day that's on a
+// weekend becomes the Monday. It's none for leave until the birth, or a last day after 2099.
+pub fn Period.with_length(self, length: Length) -> Period? {
+  typed = try @timing.start()
+  start = try typed.moved(0)
+  Period { ..self, timing: try start.lasting(length) }
 }
 
 pub fn Period.place(self, due: Date, born: Date) -> Placed {
@@ -336,12 +331,10 @@ pub proof fn only_tied_periods_move(period: Period, due: Date, planned: Date, tr
   spec now = period.timing.span(due, tried)
   spec shift = weekday_from(tried) - weekday_from(planned)
   claim match period.timing {
-    :after_birth(_, _) | :after_period(_, _) =>
-      now.start == was.start + shift and now.end == was.end + shift
     :until_birth(_) => now.start == was.start and now.end == weekday_from(tried)
-    :fixed(first, last) => now == was and now == Span.between(first, last)
-    :while_paid(:fixed(first), _) => now == was and now.start == weekday_from(first)
-    :while_paid(_, _) => now.start == was.start + shift
+    :from(:fixed(first), :last_day(last)) => now == was and now == Span.between(first, last)
+    :from(:fixed(first), _) => now == was and now.start == weekday_from(first)
+    :from(_, _) => now.start == was.start + shift and now.end == was.end + shift
   }
 
   // Only a latest last day changes that, and only at the end.
@@ -358,7 +351,7 @@ pub proof fn the_birth_divides_leave(
   due: Date,
   born: Date,
 ) {
-  spec tied = Timing.after_birth(offset, length).span(due, born)
+  spec tied = Timing.from(:after_birth(offset), :length(length)).span(due, born)
   claim tied.start >= weekday_from(born)
   claim tied.within(Timing.until_birth(lead).span(due, born)).is_empty()
 }
@@ -367,11 +360,11 @@ pub proof fn the_birth_divides_leave(
 pub spec fn has_room(timing: Timing, start: Int, end: Int, due: Date, born: Date) -> Bool {
   match timing {
     :until_birth(_) => 0 <= weekday_from(due) - start <= 785
-    :after_birth(_, _) | :after_period(_, _) =>
-      0 <= start - weekday_from(born) <= 785 and 1 <= end - start <= 785
-    :fixed(_, _) => plan_days.start <= start and end <= plan_days.end and 1 <= end - start <= 785
-    :while_paid(:fixed(_), _) => plan_days.start <= start < plan_days.end
-    :while_paid(_, _) => 0 <= start - weekday_from(born) <= 785
+    :from(_, :length(_)) => 0 <= start - weekday_from(born) <= 785 and 1 <= end - start <= 785
+    :from(_, :last_day(_)) =>
+      plan_days.start <= start and end <= plan_days.end and 1 <= end - start <= 785
+    :from(:fixed(_), :while_paid(_)) => plan_days.start <= start < plan_days.end
+    :from(_, :while_paid(_)) => 0 <= start - weekday_from(born) <= 785
   }
 }
 
@@ -403,7 +396,7 @@ pub proof fn stretching_keeps_the_start(period: Period, days: Int, due: Date, bo
   spec now = period.stretched(days).timing.span(due, born)
   claim now.start == was.start
   claim min(days, 0) <= now.end - was.end <= max(days, 0)
-  claim if period.timing is :until_birth(_) | :while_paid(_, _) {
+  claim if period.timing is :until_birth(_) | :from(_, :while_paid(_)) {
     period.stretched(days) == period
   } else if has_room(period.timing, was.start, was.end + days, due, born) {
     now.end == was.end + days

@@ -1,20 +1,20 @@
 import json
 import ./fixtures {
   after, date, dates, daycare_plan, daycare_plan_with_rest, due_date, ending_by, fixed,
-  fixed_daycare_plan, handover_plan, paid_after, paid_from, planned, rows,
+  fixed_daycare_plan, handover_plan, paid_after, paid_from, planned, rows, tied,
 }
 import ./outcome { work_out }
 import ./plan { read_plan }
 
 test "a period tied to the birth follows it, and keeps its length" {
-  timing = Timing.after_birth(5, 10)
+  timing = tied(5, 10)
   expect timing.span(due_date, due_date) == dates("2027-06-14", "2027-06-25")
   expect timing.span(due_date, date("2027-05-26")) == dates("2027-06-02", "2027-06-15")
 }
 
 test "after a birth on a weekend, leave starts on the Monday" {
   born = date(each("2027-05-29", "2027-05-30"))
-  expect Timing.after_birth(0, 5).span(due_date, born) == dates("2027-05-31", "2027-06-04")
+  expect tied(0, 5).span(due_date, born) == dates("2027-05-31", "2027-06-04")
 }
 
 test "fixed dates stay put" {
@@ -88,10 +88,9 @@ test "days that a latest last day cuts off one period don't stop a paid-days per
 }
 
 test "a follower keeps its latest last day and its typed length when its leader is removed" {
-  var tied = daycare_plan(), pinned = fixed_daycare_plan("2027-12-31")
-  tied.remove_period(2)
-  expect tied.period(3)
-    == Period(3, :partner, :after_birth(0, 85), 100, ends_by: date("2028-07-31"))
+  var moving = daycare_plan(), pinned = fixed_daycare_plan("2027-12-31")
+  moving.remove_period(2)
+  expect moving.period(3) == Period(3, :partner, tied(0, 85), 100, ends_by: date("2028-07-31"))
   pinned.remove_period(2)
   expect pinned.period(3)?.timing == fixed("2027-09-15", "2028-01-11")
   expect pinned.span_of(3) == dates("2027-09-15", "2027-12-31")

@@ -125,14 +125,14 @@ pub proof fn fixed_dates_stay_put(plan: Plan, at: Int, born: Date) {
 
   spec span = span_in(plan.place(born), plan.periods[at].id)
   claim match plan.periods[at].timing {
-    :fixed(first, last) => if plan.periods[at].ends_by is some(latest) {
+    :from(:fixed(first), :last_day(last)) => if plan.periods[at].ends_by is some(latest) {
       span.start == calendar.weekday_from(first)
         and span.end
           == max(min(calendar.weekday_after(last), calendar.weekday_after(latest)), span.start)
     } else {
       span == Span.between(first, last)
     }
-    :while_paid(:fixed(first), _) => span.start == calendar.weekday_from(first)
+    :from(:fixed(first), _) => span.start == calendar.weekday_from(first)
     else => true
   }
 
@@ -153,7 +153,7 @@ pub proof fn a_latest_last_day_cuts_just_the_days_after_it(
   spec asked = period.timing.span(plan.due, born)
   spec is_after = period.ends_by is some(latest) and falls_on(day) > latest.day_number()
   claim not (span.has(day) and is_after)
-  claim if period.timing is not :while_paid(_, _) and not is_after {
+  claim if period.timing is not :from(_, :while_paid(_)) and not is_after {
     span.has(day) == (0 <= day - span.start < asked.end - asked.start)
   }
 
@@ -320,14 +320,14 @@ pub fn example(due: PlanDate) -> Plan {
   }
 
   plan.add_period(:mother, :until_birth(15), 100)
-  plan.add_period(:mother, :after_birth(0, 120), 100)
-  plan.add_period(:mother, :after_birth(120, 50), 60)
-  plan.add_period(:partner, :after_birth(0, 10), 100)
-  plan.add_period(:partner, :after_birth(120, 50), 40)
+  plan.add_period(:mother, :from(:after_birth(0), :length(120)), 100)
+  plan.add_period(:mother, :from(:after_birth(120), :length(50)), 60)
+  plan.add_period(:partner, :from(:after_birth(0), :length(10)), 100)
+  plan.add_period(:partner, :from(:after_birth(120), :length(50)), 40)
   handover = calendar.weekday_from(due) + 170
   plan.add_period(
     :partner,
-    :fixed(calendar.date_of(handover), calendar.date_of(handover + 39)),
+    :from(:fixed(calendar.date_of(handover)), :last_day(calendar.date_of(handover + 39))),
     100,
   )
   plan

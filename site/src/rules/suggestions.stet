@@ -29,12 +29,8 @@ pub fn next_period(plan: Plan, worked: Outcome, parent: Parent) -> Period {
   last = plan.leaders_for(unsaved_id, worked.placed)
     .last_where(it => worked.span_of(it.id).end == end and not worked.span_of(it.id).is_empty())
   if last is some(leader) and end >= worked.terms.window(parent).start {
-    return Period(
-      unsaved_id,
-      parent,
-      :after_period(Link { leader: leader.id, wait: 0 }, length),
-      whole_day,
-    )
+    link = Link { leader: leader.id, wait: 0 }
+    return Period(unsaved_id, parent, :from(:after_period(link), :length(length)), whole_day)
   }
 
   start = max(end, worked.terms.birth)
@@ -43,7 +39,8 @@ pub fn next_period(plan: Plan, worked: Outcome, parent: Parent) -> Period {
 
 fn tied_period(worked: Outcome, parent: Parent, span: Span) -> Period {
   offset = (span.start - worked.terms.birth).clamp(0, max_days)
-  Period(unsaved_id, parent, :after_birth(offset, span.length().clamp(1, max_days)), whole_day)
+  length = span.length().clamp(1, max_days)
+  Period(unsaved_id, parent, :from(:after_birth(offset), :length(length)), whole_day)
 }
 
 // A period that would close this gap, if it's one that a new period can close.
@@ -102,7 +99,7 @@ pub fn longest_paid(plan: Plan, period: Period) -> Period? {
 // followers and paid-days periods have made way by then.
 pub fn paid_lengths(plan: Plan, period: Period) -> List<Period> {
   shortest = period.stretched(-max_days)
-  most = if period.timing is :fixed(first, _) {
+  most = if period.timing is :from(:fixed(first), _) {
     min(plan_days.end - weekday_from(first), max_days)
   } else {
     max_days

@@ -1,7 +1,7 @@
 import ./fixtures {
   Sketch, after, date, daycare_plan, due_date, ending_by, fixed, handover_plan, paid_after,
   paid_from_birth, partners_break_plan, plan_with, planned, pregnancy_leave_and, relay_plan, rows,
-  span_with,
+  span_with, tied,
 }
 import ./calendar { PlanDate, date_of }
 import ./checks { Issue }
@@ -12,40 +12,32 @@ fn fitted(plan: Plan) -> Timing? { longest_paid(plan, plan.periods[0])?.timing }
 
 test "part-time leave is fitted to the last day that's paid in full" {
   // 155 days last for 221.4 days at 70%.
-  expect fitted(plan_with([(:mother, :after_birth(0, each(1, 400)), 70)]))
-    == Timing.after_birth(0, 221)
+  expect fitted(plan_with([(:mother, tied(0, each(1, 400)), 70)])) == tied(0, 221)
 }
 
 test "fitting leaves the shared days that the other parent needs later" {
-  plan = plan_with([
-    (:mother, fixed("2027-06-07", "2027-06-07"), 100),
-    (:partner, :after_birth(200, 100), 100),
-  ])
+  plan =
+    plan_with([(:mother, fixed("2027-06-07", "2027-06-07"), 100), (:partner, tied(200, 100), 100)])
   expect fitted(plan) == fixed("2027-06-07", "2027-12-03")
 }
 
 test "fitting stops at the parent's next period, and gives up if nothing is left" {
-  expect fitted(plan_with([
-    (:mother, :after_birth(0, 5), 100), (:mother, :after_birth(42, 5), 100),
-  ])) == Timing.after_birth(0, 42)
-  expect fitted(plan_with([
-    (:mother, :after_birth(155, 5), 100), (:mother, :after_birth(0, 155), 100),
-  ])) is none
+  expect fitted(plan_with([(:mother, tied(0, 5), 100), (:mother, tied(42, 5), 100)])) == tied(0, 42)
+  expect fitted(plan_with([(:mother, tied(155, 5), 100), (:mother, tied(0, 155), 100)])) is none
 }
 
 test "fitting pushes the followers along, but leaves them their pay and clear of other periods" {
   var made = relay_plan()
-  expect longest_paid(made, made.periods[1])?.timing == Timing.after_birth(0, 135)
+  expect longest_paid(made, made.periods[1])?.timing == tied(0, 135)
   made.add_period(:partner, fixed("2028-04-19", "2028-10-31"), 1)
-  expect longest_paid(made, made.periods[1])?.timing == Timing.after_birth(0, 105)
+  expect longest_paid(made, made.periods[1])?.timing == tied(0, 105)
 }
 
 test "fitting can shorten a paid-days period, but leaves it a day" {
-  expect fitted(plan_with([(:mother, :after_birth(0, 5), 100), (:mother, paid_after(1), 100)]))
-    == Timing.after_birth(0, 154)
-  expect fitted(plan_with([
-    (:mother, :after_birth(100, 5), 100), (:mother, paid_from_birth(), 100),
-  ])) == Timing.after_birth(100, 55)
+  expect fitted(plan_with([(:mother, tied(0, 5), 100), (:mother, paid_after(1), 100)]))
+    == tied(0, 154)
+  expect fitted(plan_with([(:mother, tied(100, 5), 100), (:mother, paid_from_birth(), 100)]))
+    == tied(100, 55)
 }
 
 test "fitting goes up to the period's latest last day, if the paid days last that long" {
@@ -57,7 +49,7 @@ test "fitting goes up to the period's latest last day, if the paid days last tha
 
 test "fitting doesn't push a follower past its latest last day" {
   made = daycare_plan(last: "2028-04-05")
-  expect longest_paid(made, made.periods[1])?.timing == Timing.after_birth(0, 145)
+  expect longest_paid(made, made.periods[1])?.timing == tied(0, 145)
 }
 
 // How the plan works out once its second period has been fitted.
@@ -74,8 +66,7 @@ test "fitting goes on past the lengths at which a follower would meet a fixed pe
   ]
   expect worked.ledger.left.shared == 0 and worked.problem_count() == 0
   for typed in [25, 145] {
-    expect longest_paid(made, Period(2, :mother, :after_birth(0, typed), 100))?.timing
-      == Timing.after_birth(0, 145)
+    expect longest_paid(made, Period(2, :mother, tied(0, typed), 100))?.timing == tied(0, 145)
   }
 
   expect rows(after_fitting(partners_break_plan(first: "2028-01-31", last: "2028-02-04")))[0]
@@ -90,13 +81,12 @@ test "fitting the mother's only period leaves its follower's pay" {
 }
 
 fn with_first_weeks(take made: Plan) -> Plan {
-  made.add_period(:partner, :after_birth(0, 10), 100)
+  made.add_period(:partner, tied(0, 10), 100)
   made
 }
 
 test "fitting leaves a follower a day, and clear of a fixed period" {
-  var made =
-    pregnancy_leave_and([(:mother, :after_birth(0, 100), 100), (:partner, after(2, 40), 100)])
+  var made = pregnancy_leave_and([(:mother, tied(0, 100), 100), (:partner, after(2, 40), 100)])
   made = with_first_weeks(made)
   expect rows(after_fitting(ending_by(made, 3, "2028-03-31")))[..2] == [
     "15 Sep 2027 – 30 Mar 2028, 75 reserved days, 67 shared days",
@@ -112,7 +102,7 @@ test "fitting leaves a follower a day, and clear of a fixed period" {
 // The mother has 28 weeks, the partner follows for 15, and then she has a last period.
 fn with_last_period(timing: Timing, last: Str) -> Plan {
   made = pregnancy_leave_and([
-    (:mother, :after_birth(0, 140), 100),
+    (:mother, tied(0, 140), 100),
     (:partner, after(2, 75), 100),
     (:mother, timing, 100),
   ])
@@ -139,31 +129,29 @@ test "if every length leaves unpaid days, fitting leaves the fewest, and makes n
 }
 
 test "fitting gives up if even a day would cost the other parent pay" {
-  made = pregnancy_leave_and([
-    (:mother, :after_birth(0, 100), 100),
-    (:partner, after(2, 130, wait: 20), 100),
-  ])
+  made =
+    pregnancy_leave_and([(:mother, tied(0, 100), 100), (:partner, after(2, 130, wait: 20), 100)])
   expect longest_paid(made, Period(unsaved_id, :mother, after(2, 20), 100)) is none
 }
 
 test "fitting keeps a day that costs no more pay than it does in the saved plan" {
   expect fitted(plan_with([
-    (:partner, :after_birth(1, 1), 1), (:partner, :after_birth(2, 158), 98),
-    (:partner, :after_birth(0, 1), 16),
-  ])) == Timing.after_birth(1, 1)
+    (:partner, tied(1, 1), 1), (:partner, tied(2, 158), 98),
+    (:partner, tied(0, 1), 16),
+  ])) == tied(1, 1)
 }
 
 test "fitting may move an overlap that the plan has, but not trade it for another" {
   // The partner's two followers overlap by a week wherever they go.
   var made = pregnancy_leave_and([
-    (:mother, :after_birth(0, 100), 100), (:partner, after(2, 10), 100),
+    (:mother, tied(0, 100), 100), (:partner, after(2, 10), 100),
     (:partner, after(2, 5), 100),
   ])
   expect after_fitting(made).span_of(2).length() == 155
 
   // This follower overlaps one fixed week. At the longest lengths it would overlap the other.
   made = pregnancy_leave_and([
-    (:mother, :after_birth(0, 100), 100),
+    (:mother, tied(0, 100), 100),
     (:partner, after(2, 20), 100),
     (:partner, fixed("2028-02-07", "2028-02-11"), 100),
     (:partner, fixed("2028-04-24", "2028-04-28"), 100),
@@ -174,13 +162,12 @@ test "fitting may move an overlap that the plan has, but not trade it for anothe
 
 test "fitting stops where a period starts once the paid-days period before it has made way" {
   made = pregnancy_leave_and([
-    (:mother, :after_birth(0, 30), 100),
+    (:mother, tied(0, 30), 100),
     (:partner, paid_from_birth(kept_back: 10), 100),
     (:mother, after(3, 1), 100),
   ])
   for typed in [1, 30, 785] {
-    expect longest_paid(made, Period(2, :mother, :after_birth(0, typed), 100))?.timing
-      == Timing.after_birth(0, 110)
+    expect longest_paid(made, Period(2, :mother, tied(0, typed), 100))?.timing == tied(0, 110)
   }
 }
 
@@ -204,13 +191,13 @@ test "a new period follows the one that ends last, where that's allowed" {
   expect suggested(starved, :mother) == after(3, 20)
 
   // Leave until the birth can't be followed, and the partner can't start before the birth.
-  expect suggested(pregnancy_leave_and([]), :mother) == :after_birth(0, 75)
+  expect suggested(pregnancy_leave_and([]), :mother) == tied(0, 75)
   early = plan_with([(:mother, fixed("2027-05-17", "2027-05-21"), 100)])
-  expect suggested(early, :partner) == :after_birth(0, 75)
+  expect suggested(early, :partner) == tied(0, 75)
 }
 
 test "a recovery at part time isn't filled with a second period" {
-  worked = work_out(plan_with([(:mother, :after_birth(0, 30), 50)]), due_date)
+  worked = work_out(plan_with([(:mother, tied(0, 30), 50)]), due_date)
   expect gap_filler(worked, worked.findings[0]) is none
 }
 
@@ -296,10 +283,9 @@ fn Leg.period(self, id: Int) -> Period {
   }
 
   timing: Timing = match (start, @ending.length) {
-    (_, none) => :while_paid(start, 0)
-    (:after_period(link), some(length)) => :after_period(link, length)
-    (:after_birth(offset), some(length)) => :after_birth(offset, length)
-    (:fixed(first), some(length)) => :fixed(first, from_due_date(days + length - 1))
+    (_, none) => :from(start, :while_paid(0))
+    (:fixed(_), some(length)) => :from(start, :last_day(from_due_date(days + length - 1)))
+    (_, some(length)) => :from(start, :length(length))
   }
 
   Period(id, @parent, timing, @portion.share, ends_by: @daycare.weekdays.map(from_due_date))
@@ -362,7 +348,7 @@ test "fitting gives the length that its rule does, whatever length was in the fo
   typed: Length,
 ) {
   set_time_limit(120s)
-  var made = plan_with([(:mother, :after_birth(0, weeks * 5), 100)])
+  var made = plan_with([(:mother, tied(0, weeks * 5), 100)])
   for at, leg in legs { made.put_period(leg.period(at + 2)) }
   var opened = made.periods[Int(chosen else 0) % made.periods.size]
   if chosen is not none and added is some(leg) { opened = leg.period(made.periods.size + 1) }

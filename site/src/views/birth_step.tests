@@ -2,7 +2,7 @@ import test_tabs { BrowserTab, css }
 import ../pages { days_across, open_example, open_plan }
 import ../rules/fixtures {
   date, daycare_plan, daycare_plan_with_rest, fixed, handover_plan, paid_after, plan_with,
-  pregnancy_leave_and, relay_plan,
+  pregnancy_leave_and, relay_plan, tied,
 }
 import ../rules/periods { Period }
 
@@ -103,7 +103,7 @@ test "a due date that's mistyped by decades can still be tried" {
 
 test "an overlap that an early birth undoes is said to have gone" {
   tab = open_plan(plan_with([
-    (:mother, :after_birth(0, 30), 100),
+    (:mother, tied(0, 30), 100),
     (:partner, fixed("2027-07-12", "2027-07-30"), 100),
   ]))
   tab.click("If the baby is early")
@@ -116,7 +116,7 @@ test "an overlap that an early birth undoes is said to have gone" {
 test "a late birth opens a gap after the mother's fixed leave" {
   tab = open_plan(plan_with([
     (:mother, fixed("2027-05-17", "2027-06-04"), 100),
-    (:mother, :after_birth(0, 30), 100),
+    (:mother, tied(0, 30), 100),
   ]))
   tab.click("If the baby is early")
   tab.click("1 week late")
@@ -128,9 +128,7 @@ test "a late birth opens a gap after the mother's fixed leave" {
 
 test "a date that costs more pay on the same days is something new to look at" {
   // The pool pays for three of the mother's first days, and a baby that's late takes more of it.
-  tab = open_plan(plan_with([
-    (:mother, :until_birth(18), 90), (:mother, :after_birth(0, 160), 100),
-  ]))
+  tab = open_plan(plan_with([(:mother, :until_birth(18), 90), (:mother, tied(0, 160), 100)]))
   expect tab.texts(css(".cost.tone-unpaid")) == ["7.7 unpaid days"]
   tab.click("If the baby is early")
   tab.type("Days from the due date", "2")
@@ -140,7 +138,7 @@ test "a date that costs more pay on the same days is something new to look at" {
 
 test "a gap that a date makes shorter isn't blamed on that date" {
   tab = open_plan(plan_with([
-    (:mother, :after_birth(0, 30), 100),
+    (:mother, tied(0, 30), 100),
     (:partner, fixed("2027-08-16", "2027-08-20"), 100),
   ]))
   tab.click("If the baby is early")
@@ -160,9 +158,9 @@ fn blame(tab: BrowserTab) -> List<Text> {
 test "a gap that a date makes shorter isn't blamed on it, even if the date opens others" {
   var saved = plan_with([
     (:mother, :until_birth(15), 100),
-    (:mother, :after_birth(0, 75), 100),
-    (:mother, :after_birth(103, 20), 100),
-    (:mother, :after_birth(143, 20), 100),
+    (:mother, tied(0, 75), 100),
+    (:mother, tied(103, 20), 100),
+    (:mother, tied(143, 20), 100),
     (:partner, fixed("2028-01-10", "2028-02-04"), 100),
     (:partner, fixed("2028-03-06", "2028-03-31"), 100),
   ])
@@ -184,8 +182,8 @@ test "a gap that a date makes shorter isn't blamed on it, even if the date opens
 
 test "the slider warns of a date that has a gap both where it was and where the birth moves it" {
   tab = open_plan(plan_with([
-    (:mother, :after_birth(0, 60), 100),
-    (:mother, :after_birth(62, 3), 100),
+    (:mother, tied(0, 60), 100),
+    (:mother, tied(62, 3), 100),
     (:partner, fixed("2027-09-01", "2027-09-24"), 100),
   ]))
   expect tab.texts(css(".finding .when")).first() == "30 – 31 Aug 2027 · 2 days"
@@ -229,7 +227,7 @@ test "a follower of fixed dates stays put, and takes them over when that period 
 test "a date is only blamed for a period with no days if the plan gives it some" {
   (weeks, novelty) = each((30, "Caused by this date"), (31, "Already in your plan"))
   tab = open_plan(pregnancy_leave_and([
-    (:mother, :after_birth(0, weeks * 5), 100),
+    (:mother, tied(0, weeks * 5), 100),
     (:mother, paid_after(2), 100),
   ]))
   tab.click("If the baby is early")

@@ -4,7 +4,7 @@ import test_tabs { BrowserTab, css, open_tab }
 import ../pages { open_example, open_plan, saved_plan }
 import ../rules/fixtures {
   after, date, daycare_plan, due_date, ending_by, fixed, handover_plan, partners_break_plan,
-  plan_with, pregnancy_leave_and, relay_plan,
+  plan_with, pregnancy_leave_and, relay_plan, tied,
 }
 import ../rules/periods { Timing }
 import ../rules/plan { example }
@@ -104,7 +104,7 @@ test "Fit gives the same length whatever was in the form, even if that couldn't 
 
 test "Fit is off while every length would do harm, and follows the form and the saved plan" {
   tab = open_plan(pregnancy_leave_and([
-    (:mother, :after_birth(0, 100), 100),
+    (:mother, tied(0, 100), 100),
     (:partner, after(2, 130, wait: 20), 100),
   ]))
   tab.click("Add a period for Kari")
@@ -119,8 +119,7 @@ test "Fit is off while every length would do harm, and follows the form and the 
 }
 
 test "Fit goes by the rate of pay and the real birth" {
-  var saved =
-    pregnancy_leave_and([(:mother, :after_birth(0, 140), 100), (:partner, after(2, 100), 100)])
+  var saved = pregnancy_leave_and([(:mother, tied(0, 140), 100), (:partner, after(2, 100), 100)])
   saved.rate = :reduced
   saved.set_dates(copy saved.due, date("2027-09-22"))
   tab = open_plan(saved)
@@ -136,7 +135,7 @@ test "Fit goes by the rate of pay and the real birth" {
 
 test "Fit starts fixed dates on the Monday if their first day is on a weekend" {
   tab = open_plan(pregnancy_leave_and([
-    (:mother, :after_birth(0, 140), 100),
+    (:mother, tied(0, 140), 100),
     (:partner, fixed("2028-04-01", "2028-04-30"), 60),
   ]))
   tab.click("Change Siv’s period 3 – 28 Apr 2028")
@@ -159,9 +158,9 @@ test "a gap is filled from the list of checks" {
 
 test "the form warns when the other parent would lose more of the same day's pay" {
   tab = open_plan(plan_with([
-    (:mother, :after_birth(0, 154), 100),
-    (:mother, :after_birth(154, 1), 20),
-    (:partner, :after_birth(155, 76), 100),
+    (:mother, tied(0, 154), 100),
+    (:mother, tied(154, 1), 20),
+    (:partner, tied(155, 76), 100),
   ]))
   tab.click("Change Mother’s period 7 Jan 2028")
   tab.click("80%")
@@ -288,9 +287,7 @@ test "a form can't follow a period that another tab has removed" {
 }
 
 test "two tabs can't make two periods follow each other" {
-  tab = open_plan(plan_with([
-    (:mother, :after_birth(0, 30), 100), (:partner, :after_birth(30, 5), 100),
-  ]))
+  tab = open_plan(plan_with([(:mother, tied(0, 30), 100), (:partner, tied(30, 5), 100)]))
   other = open_tab("/")
   tab.click("Change Mother’s period 7 Jun – 16 Jul 2027")
   other.click("Change Partner’s period 19 – 23 Jul 2027")
@@ -342,7 +339,7 @@ test "a period that gets no days is warned of, and can be saved, to be fixed" {
 }
 
 test "a period is given a latest last day, which can't be after 2099" {
-  tab = open_plan(pregnancy_leave_and([(:mother, :after_birth(0, 140), 100)]))
+  tab = open_plan(pregnancy_leave_and([(:mother, tied(0, 140), 100)]))
   tab.click("Add a period for Siv")
   tab.type("Weeks of leave", "17")
   tab.type("Latest last day", "2100-01-01")
@@ -417,7 +414,7 @@ test "a mistyped latest last day stops the form until it's put right or cleared"
 }
 
 test "a mistyped latest last day doesn't hold back leave until the birth" {
-  tab = open_plan(pregnancy_leave_and([(:mother, :after_birth(0, 140), 100)]))
+  tab = open_plan(pregnancy_leave_and([(:mother, tied(0, 140), 100)]))
   tab.click("Change Kari’s period 15 Sep 2027 – 28 Mar 2028")
   type_keys(tab, "06312028")
   tab.click("Until the birth")
@@ -428,7 +425,7 @@ test "a mistyped latest last day doesn't hold back leave until the birth" {
 // The buttons are found on the page, so that one that's added later is tried too.
 test "whatever else is pressed or typed, the form saves the latest last day as typed, or nothing" {
   set_time_limit(120s)
-  var saved = pregnancy_leave_and([(:mother, :after_birth(0, 140), 100)])
+  var saved = pregnancy_leave_and([(:mother, tied(0, 140), 100)])
   if each(true, false) { saved = ending_by(saved, 2, "2028-07-31") }
   (digits, meant) = each(
     ("06302028", some(date("2028-06-30"))),

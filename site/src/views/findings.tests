@@ -1,15 +1,15 @@
 import test_tabs { css }
 import ../pages { days_across, open_plan }
-import ../rules/fixtures { fixed, plan_with }
+import ../rules/fixtures { fixed, plan_with, tied }
 
 with test_tabs
 
 test "overlaps and gaps are listed, and marked over their days" {
   tab = open_plan(plan_with([
-    (:mother, :after_birth(0, 40), 100),
-    (:mother, :after_birth(38, 7), 50),
-    (:partner, :after_birth(0, 10), 100),
-    (:partner, :after_birth(51, 20), 100),
+    (:mother, tied(0, 40), 100),
+    (:mother, tied(38, 7), 50),
+    (:partner, tied(0, 10), 100),
+    (:partner, tied(51, 20), 100),
   ]))
   expect tab.texts(css(".finding strong")) == [
     "Overlap: Mother has two periods at once",
@@ -43,7 +43,7 @@ test "each finding about one parent names that parent" {
 }
 
 test "the checks say when a plan has nothing to flag" {
-  tab = open_plan(plan_with([(:mother, :after_birth(0, 30), 100)]))
+  tab = open_plan(plan_with([(:mother, tied(0, 30), 100)]))
   expect tab.is_visible("Nothing to fix")
   expect tab.is_visible("There are no overlaps or gaps, and every day of leave is paid.")
 }

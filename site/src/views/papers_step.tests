@@ -6,7 +6,7 @@ import ../rules/calendar { add_days }
 import ../rules/fixtures {
   Sketch, after, date, daycare_plan, daycare_plan_with_rest, due_date, ending_by, fixed,
   fixed_daycare_plan, handover_plan, overdue_leave_plan, paid_after, paid_from_birth, plan_with,
-  pregnancy_leave_and, relay_plan,
+  pregnancy_leave_and, relay_plan, tied,
 }
 import ../rules/periods { Period }
 import ../rules/plan { Job, Plan, example }
@@ -44,7 +44,7 @@ test "the application has every period of both parents, and the totals" {
 }
 
 test "the papers are drafts until the details are given and the problems are fixed" {
-  tab = open_papers(plan_with([(:mother, :after_birth(0, 29), 100)]))
+  tab = open_papers(plan_with([(:mother, tied(0, 29), 100)]))
   expect tab.is_disabled("Print or save as PDF") and tab.is_visible("Draft")
   expect tab.texts(css(".remedy")) == [
     "Give the mother’s name",
@@ -58,9 +58,7 @@ test "the papers are drafts until the details are given and the problems are fix
 
 test "a long application is printed whole, and without the rest of the page" {
   var long = example(due_date)
-  for index in 0..120 {
-    long.add_period(:partner, :after_birth(210 + index * 2, 1), 100)
-  }
+  for index in 0..120 { long.add_period(:partner, tied(210 + index * 2, 1), 100) }
 
   tab = open_plan(long)
   tab.click("Apply")
@@ -130,7 +128,7 @@ test "the application gives the parents, their jobs, both dates and the rate" {
 
 test "unpaid days are in the application, and don't hold it back" {
   var saved = example(due_date)
-  saved.add_period(:partner, :after_birth(210, 15), 75)
+  saved.add_period(:partner, tied(210, 15), 75)
   tab = open_papers(saved)
   expect table_rows(tab, ".applied").last()
     == "Jonas | 27 Mar – 14 Apr 2028 Moves with the birth | 75% | 5 reserved days, 5 shared days, 1.25 unpaid days"
@@ -142,7 +140,7 @@ test "unpaid days are in the application, and don't hold it back" {
 
 test "one parent's problem keeps the other's notice a draft too" {
   var saved = example(due_date)
-  saved.add_period(:mother, :after_birth(784, 1), 100)
+  saved.add_period(:mother, tied(784, 1), 100)
   tab = open_papers(saved)
   choose(tab, "Bryggen Fagskole")
   expect tab.is_visible("To Bryggen Fagskole") and tab.is_visible("Draft")
@@ -487,7 +485,7 @@ test "a period on standby is only warned of once the birth has left it out" {
 }
 
 test "a notice that only has periods on standby goes by the first and the last of their dates" {
-  var saved = pregnancy_leave_and([(:mother, :after_birth(0, 140), 100)])
+  var saved = pregnancy_leave_and([(:mother, tied(0, 140), 100)])
   saved.add_period(:partner, after(2, 10), 100, ends_by: date("2028-02-27"))
   saved.add_period(:partner, after(3, 10), 50, ends_by: date("2028-03-24"))
   tab = open_papers(saved)
@@ -543,8 +541,7 @@ test "after the birth, no empty period is listed, and those that start too late 
 }
 
 test "a notice gives one hour of work in the singular" {
-  var saved =
-    pregnancy_leave_and([(:mother, :after_birth(0, 140), 100), (:partner, after(2, 20), 50)])
+  var saved = pregnancy_leave_and([(:mother, tied(0, 140), 100), (:partner, after(2, 20), 50)])
   saved.partner.jobs.push(Job { employer: "Koret", hours: 2 })
   tab = open_papers(saved)
   expect tab.is_visible("Look at 1 warning first")
@@ -609,7 +606,7 @@ test "what's printed for any plan adds up, and each notice agrees with the appli
   var saved = sketch.plan()
   if overdue_share is some(share) { saved.add_period(:mother, :until_birth(0), share) }
   for parent in Parent.all {
-    saved.add_period(parent, :after_birth(0, 1), 5)
+    saved.add_period(parent, tied(0, 1), 5)
     saved.person(parent).jobs[0].employer = "The {parent.name}’s firm"
   }
 

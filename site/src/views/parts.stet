@@ -26,7 +26,7 @@ pub view TimingIcon(timing: Timing) {
     some(:after_period(_)) => <Icon name={icons.corner_down_right}/>
     else => <Icon name={icons.link}/>
   }
-  if timing is :while_paid(_, _) { <Icon name={icons.hourglass} class="while-paid"/> }
+  if timing.lasts_while_paid() { <Icon name={icons.hourglass} class="while-paid"/> }
 }
 
 // How many days each allowance pays for.

@@ -1,6 +1,6 @@
 import test_tabs { css, open_tab }
 import ../pages { open_example, open_plan }
-import ../rules/fixtures { every_timing_plan, plan_with, relay_plan }
+import ../rules/fixtures { every_timing_plan, plan_with, relay_plan, tied }
 
 with test_tabs
 
@@ -21,9 +21,7 @@ test "each period is listed with its dates and its charges" {
 }
 
 test "periods are listed by date, and a parent may have none" {
-  tab = open_plan(plan_with([
-    (:mother, :after_birth(5, 1), 50), (:mother, :after_birth(0, 1), 100),
-  ]))
+  tab = open_plan(plan_with([(:mother, tied(5, 1), 50), (:mother, tied(0, 1), 100)]))
   expect tab.texts(css(".periods strong")) == ["7 Jun 2027", "14 Jun 2027"]
   expect tab.texts(css(".periods .cost")) == ["1 reserved day", "0.5 reserved days"]
   expect tab.has_text(css(".periods.tone-partner"), "No leave is planned yet.")

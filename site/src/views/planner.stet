@@ -131,7 +131,8 @@ fn nudge(period: Period, key: KeyEvent) {
 
 fn describe(period: Period, worked: Outcome) -> Text {
   summary = words.summary(state.current, period, worked.span_of(period.id))
-  is_plain = period.timing is not :after_period(_, _) | :while_paid(_, _) and period.ends_by is none
+  is_plain =
+    period.timing.link() is none and not period.timing.lasts_while_paid() and period.ends_by is none
   if is_plain { return summary }
   "{summary}. {words.timing(state.current, worked.placed, period)}"
 }

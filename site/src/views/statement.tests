@@ -1,15 +1,15 @@
 import test_tabs { css }
 import ../pages { open_plan, table_rows }
-import ../rules/fixtures { plan_with }
+import ../rules/fixtures { plan_with, tied }
 
 with test_tabs
 
 test "the statement has each parent's day once, and shows a day that's split" {
   tab = open_plan(plan_with([
     (:mother, :until_birth(1), 100),
-    (:mother, :after_birth(0, 1), 50),
-    (:mother, :after_birth(0, 1), 80),
-    (:partner, :after_birth(0, 222), 70),
+    (:mother, tied(0, 1), 50),
+    (:mother, tied(0, 1), 80),
+    (:partner, tied(0, 222), 70),
   ]))
   tab.click("Day by day")
   expect table_rows(tab, ".statement")[..3] == [

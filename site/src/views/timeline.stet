@@ -147,7 +147,7 @@ pub view Legend(has_outlines: Bool = false) {
     if state.current.periods.any(it => it.timing.link() is not none) {
       <li><Icon name={icons.corner_down_right}/>"After another period"</li>
     }
-    if state.current.periods.any(it => it.timing is :while_paid(_, _)) {
+    if state.current.periods.any(it => it.timing.lasts_while_paid()) {
       <li><Icon name={icons.hourglass}/>"As long as the paid days last"</li>
     }
     <li><i class="swatch tone-unpaid"></i>"Unpaid"</li>
