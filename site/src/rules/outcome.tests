@@ -4,7 +4,8 @@
 import ./calendar
 import ./checks { Issue }
 import ./fixtures { due_date, tied }
-import ./periods { KeptBack, Link, Offset, Timing }
+import ./legs { Leg, Menu }
+import ./periods { Period, Timing }
 import ./scheme { Parent, Rate, Share }
 
 type Kind = until_birth | after_birth | fixed
@@ -230,73 +231,37 @@ test "leave that crosses the third birthday agrees with the model, whichever day
   expect 0 < dates.count(date => has_turned_three(born, date)) < dates.size
 }
 
-// These have few values, so that periods often start together and run out on the same day.
-table Beginning  | weekdays: Offset {
-  at_birth       | 0
-  weeks_later    | 75
-  on_a_date      | 0
-  straight_after | 0
-  right_after    | 0
-  after_a_wait   | 3
-}
+// This is 75 weekdays after the due date.
+const handover = fixtures.date("2027-09-20")
 
-table Ending   | length: Days | kept_back: KeptBack? {
-  short        | 2            | none
-  long         | 75           | none
-  all_paid     | 1            | 0
-  all_but_one  | 1            | 1
-  all_but_many | 1            | 79
-}
-
-table Portion | share: Share {
-  whole       | 100
-  most        | 70
-  some_of     | 30
-}
-
-// The latest last day, in days after the due date. The first two are either side of `handover`.
-table Daycare   | after_due: Int? {
-  not_yet       | none
-  never_needed  | none
-  on_a_sunday   | 104
-  on_a_monday   | 105
-  on_a_saturday | 215
-  the_next_year | 320
-}
-
-// `leader` picks one of the periods before this one.
-data Leg {
-  parent: Parent,
-  beginning: Beginning,
-  leader: u8,
-  ending: Ending,
-  portion: Portion,
-  daycare: Daycare,
+// These periods often start together, and run out on the same day. The first two of the latest last
+// days are on either side of `handover`, and the third is a Saturday.
+const menu = Menu {
+  beginnings: [
+    :after_birth(0),
+    :after_birth(75),
+    :on(handover),
+    :following(0),
+    :following(0),
+    :following(3),
+  ],
+  endings: [:length(2), :length(75), :while_paid(0), :while_paid(1), :while_paid(79)],
+  shares: [100, 70, 30],
+  latest_last_days: [
+    none,
+    none,
+    fixtures.date("2027-09-19"),
+    handover,
+    fixtures.date("2028-01-08"),
+    fixtures.date("2028-04-22"),
+  ],
 }
 
 type Legs = List<Leg> where 1 <= it.size <= 6
 
-const handover = plus(due_date, 105)
-
-fn Leg.link(self, position: Int) -> Link? {
-  if position == 0 or @beginning is :at_birth | :weeks_later | :on_a_date { return none }
-  Link { leader: Int(@leader) % position + 1, wait: @beginning.weekdays }
+fn is_too_late(period: Period, date: Date) -> Bool {
+  period.ends_by is some(latest) and date > latest
 }
-
-fn Leg.timing(self, position: Int) -> Timing {
-  start: periods.Start = match @link(position) {
-    some(link) => :after_period(link)
-    none if @beginning == :on_a_date => :fixed(handover)
-    none => :after_birth(@beginning.weekdays)
-  }
-
-  if @ending.kept_back is some(kept_back) { return :from(start, :while_paid(kept_back)) }
-  :fixed(first) = start else return :from(start, :length(@ending.length))
-  :from(start, :last_day(later(first, @ending.length - 1)))
-}
-
-fn Leg.latest(self) -> calendar.PlanDate? { plus(due_date, try @daycare.after_due) }
-fn Leg.is_too_late(self, date: Date) -> Bool { @latest() is some(latest) and date > latest }
 
 // The weekday that's `count` after the first one from `date`.
 fn later(date: Date, count: Int) -> Date { weekdays(date, plus(date, count * 2 + 7))[count] }
@@ -321,7 +286,7 @@ fn Spell.can_be_paid(
 
 test "followers and paid-days periods agree with the model" (legs: Legs, rate: Rate, shift: Shift) {
   set_time_limit(120s)
-  expect_legs_agree(legs.map(leg => Leg { ..leg, daycare: :not_yet }), rate, shift)
+  expect_legs_agree(Menu { ..menu, latest_last_days: [none] }, legs, rate, shift)
 }
 
 test "periods that have a latest last day agree with the model" (
@@ -330,49 +295,47 @@ test "periods that have a latest last day agree with the model" (
   shift: Shift,
 ) {
   set_time_limit(120s)
-  expect_legs_agree(legs, rate, shift)
+  expect_legs_agree(menu, legs, rate, shift)
 }
 
 // The model only takes the number of a paid-days period's days from the rules, and then checks
 // that the period could have its last day, and couldn't have the next.
-fn expect_legs_agree(legs: [Leg], rate: Rate, shift: Shift) {
+fn expect_legs_agree(choices: Menu, legs: [Leg], rate: Rate, shift: Shift) {
   var plan = Plan(due_date)
   plan.rate = rate
-  for at, leg in legs {
-    plan.add_period(leg.parent, leg.timing(at), leg.portion.share, ends_by: leg.latest())
-  }
-
+  for at, leg in legs { plan.put_period(choices.period(leg, at + 1)) }
   born = plus(due_date, shift)
   worked = work_out(plan, born)
 
   var spells = List<Spell>()
-  for at, leg in legs {
-    from = match leg.link(at) {
-      some(link) => spells[link.leader - 1].next_day()
-      none => if leg.beginning == :on_a_date { handover } else { born }
+  for at, period in plan.periods {
+    :from(start, ending) = period.timing else panic("no leg is leave until the birth")
+    first = match start {
+      :after_birth(offset) => later(born, offset)
+      :fixed(day) => later(day, 0)
+      :after_period(link) => later(spells[link.leader - 1].next_day(), link.wait)
     }
 
-    first = later(from, leg.beginning.weekdays)
-    count = if leg.ending.kept_back is none {
-      leg.ending.length
-    } else {
-      worked.placed[at].span.length()
+    count = match ending {
+      :length(length) => length
+      :last_day(last) => weekdays(first, last).size
+      :while_paid(_) => worked.placed[at].span.length()
     }
 
-    dates = weekdays(first, plus(later(first, count), -1)).filter(it => not leg.is_too_late(it))
-    spells.push(Spell { parent: leg.parent, share: leg.portion.share, first, dates })
+    dates = weekdays(first, plus(later(first, count), -1)).filter(it => not is_too_late(period, it))
+    spells.push(Spell { parent: period.parent, share: period.share, first, dates })
     expect worked.placed[at].span.first_date() == first
   }
 
   var books = model(spells, rate, due_date, born)
   for at, spell in spells {
-    kept_back = legs[at].ending.kept_back else continue
+    :from(_, :while_paid(kept_back)) = plan.periods[at].timing else continue
     others = spells[..at] + spells[at + 1..]
     taken = Set.of(others.filter(it => it.parent == spell.parent).flat_map(it => it.dates))
     expect spell.dates.size <= 785 and not spell.dates.any(date => taken.has(date))
     match spell.dates.last() {
       some(last) => expect spell.can_be_paid(last, kept_back, books, rate, born)
-      none => if not legs[at].is_too_late(spell.first) {
+      none => if not is_too_late(plan.periods[at], spell.first) {
         books.flags.add((spell.first, :no_days(spell.parent, at + 1)))
       }
     }
@@ -385,7 +348,7 @@ fn expect_legs_agree(legs: [Leg], rate: Rate, shift: Shift) {
       and mothers.any(it => it.next_day() == stop)
       and not spell.can_be_paid(stop, kept_back + 1, books, rate, born)
     expect spell.dates.size == 785
-      or legs[at].is_too_late(stop)
+      or is_too_late(plan.periods[at], stop)
       or taken.has(stop)
       or is_close_call
       or not spell.can_be_paid(stop, kept_back, books, rate, born)

@@ -3,10 +3,9 @@ import ./fixtures {
   paid_from_birth, partners_break_plan, plan_with, planned, pregnancy_leave_and, relay_plan, rows,
   span_with, tied,
 }
-import ./calendar { PlanDate, date_of }
 import ./checks { Issue }
-import ./periods { Length, Start, Timing }
-import ./scheme { Share }
+import ./legs { Leg, Menu }
+import ./periods { Length, Timing }
 
 fn fitted(plan: Plan) -> Timing? { longest_paid(plan, plan.periods[0])?.timing }
 
@@ -226,70 +225,19 @@ test "a new period that's fitted does no harm, and one more day would" (sketch: 
   }
 }
 
-// These have few values, so that followers often meet fixed periods and latest last days.
-table Beginning | weekdays: Int {
-  following     | 0
-  also_after    | 0
-  after_a_wait  | 10
-  at_the_birth  | 0
-  in_winter     | 100
-  in_spring     | 150
-  in_summer     | 190
-}
-
-table Ending | length: Length? {
-  two_weeks  | 10
-  eight      | 40
-  fifteen    | 75
-  half_year  | 130
-  while_paid | none
-}
-
-table Daycare | weekdays: Int? {
-  not_yet     | none
-  never       | none
-  by_easter   | 140
-  by_autumn   | 225
-}
-
-table Portion | share: Share {
-  whole       | 100
-  whole_again | 100
-  most        | 70
-}
-
-// `leader` counts back from the period before this one.
-data Leg {
-  parent: Parent,
-  beginning: Beginning,
-  leader: u8,
-  ending: Ending,
-  daycare: Daycare,
-  portion: Portion,
+// These followers often meet fixed periods and latest last days.
+const menu = Menu {
+  beginnings: [
+    :following(0), :following(0), :following(10), :after_birth(0),
+    :on(date("2027-10-25")), :on(date("2028-01-03")), :on(date("2028-02-28")),
+  ],
+  endings: [:length(10), :length(40), :length(75), :length(130), :while_paid(0)],
+  shares: [100, 100, 70],
+  latest_last_days: [none, none, date("2027-12-20"), date("2028-04-17")],
 }
 
 type Legs = List<Leg> where 1 <= it.size <= 4
 type FirstWeeks = Int where 4 <= it <= 34
-
-fn from_due_date(weekdays: Int) -> PlanDate { date_of(weekday_from(due_date) + weekdays) }
-
-fn Leg.period(self, id: Int) -> Period {
-  days = @beginning.weekdays
-  start: Start = match @beginning {
-    :following | :also_after | :after_a_wait =>
-      :after_period(Link { leader: id - 1 - Int(@leader) % (id - 1), wait: days })
-    :at_the_birth => :after_birth(days)
-    :in_winter | :in_spring | :in_summer => :fixed(from_due_date(days))
-  }
-
-  timing: Timing = match (start, @ending.length) {
-    (_, none) => :from(start, :while_paid(0))
-    (:fixed(_), some(length)) => :from(start, :last_day(from_due_date(days + length - 1)))
-    (_, some(length)) => :from(start, :length(length))
-  }
-
-  Period(id, @parent, timing, @portion.share, ends_by: @daycare.weekdays.map(from_due_date))
-}
 
 fn unpaid_of(worked: Outcome) -> List<Int> {
   Parent.all.map(parent => worked.ledger.cost_of_parent(parent).unpaid)
@@ -344,17 +292,17 @@ test "fitting gives the length that its rule does, whatever length was in the fo
   legs: Legs,
   chosen: u8?,
   added: Leg?,
-  portion: Portion?,
+  new_share: u8?,
   typed: Length,
 ) {
   set_time_limit(120s)
   var made = plan_with([(:mother, tied(0, weeks * 5), 100)])
-  for at, leg in legs { made.put_period(leg.period(at + 2)) }
+  for at, leg in legs { made.put_period(menu.period(leg, at + 2)) }
   var opened = made.periods[Int(chosen else 0) % made.periods.size]
-  if chosen is not none and added is some(leg) { opened = leg.period(made.periods.size + 1) }
+  if chosen is not none and added is some(leg) { opened = menu.period(leg, made.periods.size + 1) }
   if not opened.timing.can_stretch() { opened = made.periods[0] }
 
-  share = portion?.share else opened.share
+  share = new_share.map(number => menu.share(number)) else opened.share
   entered = Period(opened.id, opened.parent, opened.timing, share, ends_by: opened.ends_by)
   shortest = entered.stretched(-max_days)
   expect longest_paid(made, shortest.stretched(typed - 1))
