@@ -44,6 +44,12 @@ pub fn movement(was: Span, now: Span) -> Movement {
 // The same days can be flagged for a lack of pay, and yet lose more of it.
 pub fn costs_more_in(finding: Finding, worked: Outcome, other: Outcome) -> Bool {
   :out_of_days(parent) = finding.issue else return false
+  loses_more_pay(parent, worked, other)
+}
+
+pub fn loses_more_pay(parent: Parent, worked: Outcome, other: Outcome) -> Bool {
+  claim result == (pay_lost(worked, parent) > pay_lost(other, parent))
+
   worked.ledger.cost_of_parent(parent).unpaid > other.ledger.cost_of_parent(parent).unpaid
 }
 

@@ -10,7 +10,7 @@ import ./ledger {
   pays_earlier_days_first, pays_from_whats_left, spares_the_other_parent, wastes_nothing,
 }
 import ./paid_days { are_paid_in_full, keeps_the_requests, last_just_while_paid }
-import ./periods { Placed, span_in }
+import ./periods { Period, Placed, span_in }
 import ./plan { Plan, a_latest_last_day_cuts_just_the_days_after_it }
 import ./scheme { Terms }
 
@@ -59,6 +59,15 @@ pub fn work_out(plan: Plan, born: Date) -> Outcome {
   findings = check(placed, terms, ledger)
   proof checks.only_breaches_must_be_fixed(findings, placed, terms, ledger)
   Outcome { born, terms, placed, ledger, findings }
+}
+
+// How the plan would work out with this period put in, and the id that the period would have.
+pub fn work_out_with(plan: Plan, period: Period) -> (Outcome, Int) {
+  claim result.0 == work_out(plan.with_period(period).0, plan.birth())
+  claim result.1 == plan.with_period(period).1
+
+  (changed, id) = plan.with_period(period)
+  (work_out(changed, plan.birth()), id)
 }
 
 // Whenever the baby comes, no day is charged for a period after its latest last day.

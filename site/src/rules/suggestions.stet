@@ -1,9 +1,9 @@
 // Periods that the page offers, so that parents needn't count days themselves.
 import ./calendar { Span, days_a_week, plan_days, weekday_from }
-import ./changes { days_with, has_grown, pay_lost }
+import ./changes { days_with, has_grown, loses_more_pay, pay_lost }
 import ./checks { Finding, keeps_to_the_scheme }
 import ./leave_days { extent }
-import ./outcome { Outcome, work_out }
+import ./outcome { Outcome, work_out, work_out_with }
 import ./periods { Link, Period, Timing, max_days }
 import ./plan { Plan, unsaved_id }
 import ./scheme { Parent, before_birth_weeks, whole_day }
@@ -105,8 +105,7 @@ pub fn paid_lengths(plan: Plan, period: Period) -> List<Period> {
     max_days
   }
 
-  (changed, id) = plan.with_period(shortest.stretched(most - 1))
-  worked = work_out(changed, plan.birth())
+  (worked, id) = work_out_with(plan, shortest.stretched(most - 1))
   span = worked.span_of(id)
   in_the_way =
     worked.placed.filter(it => it.parent == period.parent and it.id != id and it.span.meets(span))
@@ -122,17 +121,12 @@ pub fn harmless_outcome(plan: Plan, saved: Outcome, period: Period) -> Outcome? 
     worked == work_out(plan.with_period(period).0, plan.birth()) and harms_nobody(saved, worked)
   }
 
-  now = work_out(plan.with_period(period).0, plan.birth())
+  (now, _) = work_out_with(plan, period)
   if saved.placed.any(it => not it.span.is_empty() and now.span_of(it.id).is_empty()) {
     return none
   }
 
-  if Parent.all.any(
-    parent => now.ledger.cost_of_parent(parent).unpaid > saved.ledger.cost_of_parent(parent).unpaid
-  ) {
-    return none
-  }
-
+  if Parent.all.any(parent => loses_more_pay(parent, now, saved)) { return none }
   if now.findings.any(it => it.issue.must_be_fixed() and is_worse(it, now, saved)) { return none }
   prove every finding in now.findings {
     if finding.issue.must_be_fixed() { saved.findings.any(it => it.issue == finding.issue) }

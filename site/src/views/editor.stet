@@ -6,7 +6,7 @@ import widgets/dialog { AlertDialog }
 import ../advice
 import ../drafts { Count, DateEntry, Draft, Kind, paid_hint }
 import ../rules/changes { costs_more_in, movement }
-import ../rules/outcome { work_out }
+import ../rules/outcome { work_out_with }
 import ../rules/periods { Period }
 import ../rules/plan { unsaved_id }
 import ../rules/scheme { Parent }
@@ -285,19 +285,19 @@ view ShareField(edit share: Text) {
 }
 
 view Preview(period: Period) {
-  live saved = state.current.with_period(period)
-  live worked = work_out(@saved.0, @saved.0.birth())
+  live tried = work_out_with(state.current, period)
+  (worked, id) = @tried
 
-  <strong>{words.dates(@worked.span_of(@saved.1))}</strong>
-  <CostChips cost={@worked.ledger.cost_of_period(@saved.1)}/>
-  for other in @worked.placed if other.id != @saved.1 {
+  <strong>{words.dates(worked.span_of(id))}</strong>
+  <CostChips cost={worked.ledger.cost_of_period(id)}/>
+  for other in worked.placed if other.id != id {
     was = state.planned.placed.first_where(it => it.id == other.id) else continue
     if movement(was.span, other.span) == :stays { continue }
     <p class="knock-on">"{words.period(state.current, was)} becomes: {words.dates(other.span)}"</p>
   }
-  for index, finding in @worked.findings key index {
+  for index, finding in worked.findings key index {
     is_known = state.planned.findings.has(finding)
-    if is_known and not costs_more_in(finding, @worked, state.planned) { continue }
+    if is_known and not costs_more_in(finding, worked, state.planned) { continue }
     <p class="caused {severity(finding.issue)}">{advice.summary(state.current, finding)}</p>
   }
 }

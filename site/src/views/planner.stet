@@ -4,7 +4,7 @@ import page
 import extra/sortable/dragging
 import ../chart { Axis }
 import ../grips { Grip }
-import ../rules/outcome { Outcome, work_out }
+import ../rules/outcome { Outcome, work_out_with }
 import ../rules/periods { Period }
 import ../state
 import ../words
@@ -23,7 +23,7 @@ pub view Planner() {
   live axis = Axis.around([state.planned])
   live dragged = if @held is some(hold) { hold.period() } else { none }
   live shown = if @dragged is some(period) {
-    work_out(state.current.with_period(period).0, state.current.birth())
+    work_out_with(state.current, period).0
   } else {
     state.planned
   }
