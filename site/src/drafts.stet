@@ -2,7 +2,7 @@
 import time { Date }
 import ./rules/calendar { PlanDate, Span, days_a_week, weekday_from }
 import ./rules/periods {
-  Ending, KeptBack, Length, Link, Offset, Period, Start, Timing, max_days, span_in,
+  Ending, KeptBack, Length, Link, Offset, Period, Start, Timing, max_days, may_ask_for, span_in,
 }
 import ./rules/plan { Plan }
 import ./rules/scheme { Parent, Share, before_birth_weeks }
@@ -133,11 +133,14 @@ pub fn Draft.read(self, plan: Plan, seen: Period) -> Reading {
   :mistaken("Another period follows this one, and leave until the birth can’t be followed.")
 }
 
-// The period that Fit starts from. It has one day, whatever length or last day is in the form.
+// The period to give Fit, if the form has one that it can take. Fit chooses the length, so the
+// form's isn't read, and may be blank or wrong. A single day stands in for it.
 pub fn Draft.to_fit(self, plan: Plan, seen: Period) -> Period? {
-  last = @first.map(first => calendar.date_of(weekday_from(first)))
-  :valid(period) = Draft { ..self, length: Count.of(1), last }.read(plan, seen) else return none
-  if period.timing.can_stretch() { period } else { none }
+  if @lasts_while_paid() { return none }
+  start = try (@start() catch _ { none })
+  entered = @period_with(try start.lasting(1)) catch _ { return none }
+  revised = plan.revision(seen, entered)
+  if plan.can_take(revised) { revised } else { none }
 }
 
 fn Draft.period(self) -> Period {
@@ -145,7 +148,12 @@ fn Draft.period(self) -> Period {
     refuse("Only the mother has leave before the birth.")
   }
 
-  timing = @timing()
+  @period_with(@timing())
+}
+
+fn Draft.period_with(self, timing: Timing) -> Period {
+  proved require may_ask_for(@parent, timing)
+
   share = @percentage() else refuse("Give a whole percentage from 1 to 100.")
   Period(@id, @parent, timing, share, ends_by: @latest_last_day(timing))
 }

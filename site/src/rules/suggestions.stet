@@ -1,9 +1,8 @@
 // Periods that the page offers, so that parents needn't count days themselves.
-import ./calendar { Span, days_a_week, plan_days, weekday_from }
-import ./changes { days_with, has_grown, loses_more_pay, pay_lost }
-import ./checks { Finding, keeps_to_the_scheme }
+import ./calendar { Span, days_a_week }
+import ./checks { Finding }
 import ./leave_days { extent }
-import ./outcome { Outcome, work_out, work_out_with }
+import ./outcome { Outcome }
 import ./periods { Link, Period, Timing, max_days }
 import ./plan { Plan, unsaved_id }
 import ./scheme { Parent, before_birth_weeks, whole_day }
@@ -53,98 +52,4 @@ pub fn gap_filler(worked: Outcome, finding: Finding) -> Period? {
 
   is_taken = worked.placed.any(it => it.parent == parent and it.span.meets(finding.span))
   if is_taken { none } else { tied_period(worked, parent, finding.span) }
-}
-
-// Going from `was` to `now` costs neither parent pay, takes all the days from no period, and adds
-// no days to any kind of thing to fix.
-spec fn harms_nobody(was: Outcome, now: Outcome) -> Bool {
-  (every parent: Parent { pay_lost(now, parent) <= pay_lost(was, parent) })
-    and (every period in was.placed {
-      period.span.is_empty() or not now.span_of(period.id).is_empty()
-    })
-    and (every finding in now.findings {
-      if finding.issue.must_be_fixed() {
-        days_with(now, finding.issue) <= days_with(was, finding.issue)
-      }
-    })
-    and if keeps_to_the_scheme(was.placed, was.terms) { keeps_to_the_scheme(now.placed, now.terms) }
-}
-
-// The longest length that leaves nothing unpaid and nothing to fix, or else the harmless one with
-// the least unpaid leave. A follower can pass over another period, so a length that does harm says
-// nothing of the longer ones.
-pub fn longest_paid(plan: Plan, period: Period) -> Period? {
-  claim if result is some(fitted) {
-    harms_nobody(work_out(plan, plan.birth()), work_out(plan.with_period(fitted).0, plan.birth()))
-  }
-
-  saved = work_out(plan, plan.birth())
-  var best: Period? = none, least_unpaid = 0
-  for candidate in paid_lengths(plan, period) {
-    invariant if best is some(fitted) {
-      harms_nobody(saved, work_out(plan.with_period(fitted).0, plan.birth()))
-    }
-
-    now = harmless_outcome(plan, saved, candidate) else continue
-    unpaid = now.ledger.charges.sum(charge => charge.unpaid)
-    if unpaid == 0 and now.problem_count() == 0 { return candidate }
-    if best is none or unpaid < least_unpaid { (best, least_unpaid) = (candidate, unpaid) }
-  }
-
-  best
-}
-
-// The period at each length that keeps to Fit's limits and is paid in full, the longest first. No
-// day depends on those after it, so trying it at its longest shows where it has to stop. Its
-// followers and paid-days periods have made way by then.
-pub fn paid_lengths(plan: Plan, period: Period) -> List<Period> {
-  shortest = period.stretched(-max_days)
-  most = if period.timing is :from(:fixed(first), _) {
-    min(plan_days.end - weekday_from(first), max_days)
-  } else {
-    max_days
-  }
-
-  (worked, id) = work_out_with(plan, shortest.stretched(most - 1))
-  span = worked.span_of(id)
-  in_the_way =
-    worked.placed.filter(it => it.parent == period.parent and it.id != id and it.span.meets(span))
-  unpaid = worked.ledger.charges.filter(it => it.leave.period_id == id and it.unpaid > 0)
-  stops = in_the_way.map(it => max(it.span.start, span.start)) + unpaid.map(it => it.leave.day)
-  end = stops.min() else span.end
-  List.filled_by(end - span.start, days => shortest.stretched(days)).reversed()
-}
-
-// How the plan works out with this period in it, unless that's worse for anyone than `saved`.
-pub fn harmless_outcome(plan: Plan, saved: Outcome, period: Period) -> Outcome? {
-  claim if result is some(worked) {
-    worked == work_out(plan.with_period(period).0, plan.birth()) and harms_nobody(saved, worked)
-  }
-
-  (now, _) = work_out_with(plan, period)
-  if saved.placed.any(it => not it.span.is_empty() and now.span_of(it.id).is_empty()) {
-    return none
-  }
-
-  if Parent.all.any(parent => loses_more_pay(parent, now, saved)) { return none }
-  if now.findings.any(it => it.issue.must_be_fixed() and is_worse(it, now, saved)) { return none }
-  prove every finding in now.findings {
-    if finding.issue.must_be_fixed() { saved.findings.any(it => it.issue == finding.issue) }
-  }
-
-  prove now.problem_count() == 0 or saved.problem_count() > 0
-  now
-}
-
-// Whether it's new or has more days. An overlap is one of the saved plan's if it has some of the
-// same days, or is between the same periods.
-fn is_worse(finding: Finding, now: Outcome, saved: Outcome) -> Bool {
-  known = saved.findings.filter(it => it.issue == finding.issue)
-  if known.is_empty() or has_grown(finding.issue, now, saved) { return true }
-  :asked_twice(parent) = finding.issue else return false
-  periods = now.placed.filter(it => it.parent == parent and it.span.meets(finding.span))
-  not known.any(
-    was => was.span.length() >= finding.span.length()
-      and (was.span.meets(finding.span) or periods.all(it => saved.span_of(it.id).meets(was.span)))
-  )
 }

@@ -6,11 +6,11 @@ import widgets/dialog { AlertDialog }
 import ../advice
 import ../drafts { Count, DateEntry, Draft, Kind, paid_hint }
 import ../rules/changes { costs_more_in, movement }
+import ../rules/fit { FitSearch, fitted_period }
 import ../rules/outcome { work_out_with }
 import ../rules/periods { Period }
 import ../rules/plan { unsaved_id }
 import ../rules/scheme { Parent }
-import ../rules/suggestions { harmless_outcome, longest_paid, paid_lengths }
 import ../state
 import ../words
 import ./parts { CostChips, severity }
@@ -50,20 +50,22 @@ view PeriodForm(period: Period, on.done) {
     restart on @to_fit, state.current
 
     await sleep(0ms)
-    lengths = if @to_fit is some(entered) { paid_lengths(state.current, entered) } else { [] }
-    for candidate in lengths {
-      await sleep(0ms)
-      if harmless_outcome(state.current, state.planned, candidate) is not none {
-        @can_fit = true
-        return
-      }
+    entered = @to_fit else {
+      @can_fit = false
+      return
     }
 
-    @can_fit = false
+    var search = FitSearch(state.current, state.planned, entered)
+    while search.best is none and not search.is_over() {
+      await sleep(0ms)
+      search.try_next()
+    }
+
+    @can_fit = search.best is not none
   }
 
   fn fit() {
-    fitted = longest_paid(state.current, @to_fit else return) else return
+    fitted = fitted_period(state.current, @to_fit else return) else return
     @draft = Draft.of(fitted, state.current)
   }
 

@@ -12,6 +12,7 @@ import ../rules/plan { example }
 with test_tabs
 
 const edit_last = "Change Jonas’s period 31 Jan – 24 Mar 2028"
+const fit_button = "Fit to the paid days left"
 
 test "a new period follows the others, and is priced before it's saved" {
   tab = open_example()
@@ -71,15 +72,13 @@ test "a period can be saved after another tab has removed it, and that tab's oth
 test "a period is fitted to the days that are left" {
   tab = open_example()
   tab.click(edit_last)
-  tab.click("Fit to the paid days left")
+  tab.click(fit_button)
   expect tab.value("Last day") == "2028-04-07"
   tab.click("Save period")
   expect tab.texts(css(".allowance .left")).all(left => left == "0 days left")
   tab.click("Add a period for Ingrid")
-  expect tab.is_disabled("Fit to the paid days left")
+  expect tab.is_disabled(fit_button)
 }
-
-const fit = "Fit to the paid days left"
 
 test "Fit gives the same length whatever was in the form, even if that couldn't be saved" {
   tab = open_plan(partners_break_plan())
@@ -94,7 +93,7 @@ test "Fit gives the same length whatever was in the form, even if that couldn't 
   )
   tab.click(timing)
   tab.type(field, typed)
-  tab.click(fit)
+  tab.click(fit_button)
   tab.click("Save period")
   expect tab.texts(css(".periods strong"))[1..]
     == ["15 Sep 2027 – 4 Apr 2028", "21 Feb – 3 Mar 2028", "5 Apr – 18 Jul 2028"]
@@ -109,13 +108,13 @@ test "Fit is off while every length would do harm, and follows the form and the 
   ]))
   tab.click("Add a period for Kari")
   tab.type("Period to follow", "Kari, full leave, 15 Sep 2027 – 1 Feb 2028")
-  expect tab.is_disabled(fit)
+  expect tab.is_disabled(fit_button)
   tab.click("20%")
-  expect tab.is_disabled(fit)
+  expect tab.is_disabled(fit_button)
   open_tab("/").click("Remove Siv’s period 1 Mar – 29 Aug 2028")
-  expect tab.is_enabled(fit)
+  expect tab.is_enabled(fit_button)
   tab.type("Weeks to wait", "many")
-  expect tab.is_disabled(fit)
+  expect tab.is_disabled(fit_button)
 }
 
 test "Fit goes by the rate of pay and the real birth" {
@@ -124,7 +123,7 @@ test "Fit goes by the rate of pay and the real birth" {
   saved.set_dates(copy saved.due, date("2027-09-22"))
   tab = open_plan(saved)
   tab.click("Change Kari’s period 22 Sep 2027 – 4 Apr 2028")
-  tab.click(fit)
+  tab.click(fit_button)
   expect (tab.value("Weeks of leave"), tab.value("Days of leave")) == ("37", "1")
   expect tab.texts(css(".preview .cost")) == ["95 reserved days", "91 shared days"]
   tab.click("Save period")
@@ -139,7 +138,7 @@ test "Fit starts fixed dates on the Monday if their first day is on a weekend" {
     (:partner, fixed("2028-04-01", "2028-04-30"), 60),
   ]))
   tab.click("Change Siv’s period 3 – 28 Apr 2028")
-  tab.click(fit)
+  tab.click(fit_button)
   expect (tab.value("First day"), tab.value("Last day")) == ("2028-04-03", "2028-10-27")
   expect tab.texts(css(".preview strong, .preview .cost"))
     == ["3 Apr – 27 Oct 2028", "75 reserved days", "15 shared days"]
@@ -304,8 +303,7 @@ test "a handover is entered without counting any days" {
   tab = open_plan(pregnancy_leave_and([]))
   tab.click("Add a period for Kari")
   tab.click("As long as the paid days last")
-  expect tab.value("Shared days to keep back") == "0"
-    and not tab.is_visible("Fit to the paid days left")
+  expect tab.value("Shared days to keep back") == "0" and not tab.is_visible(fit_button)
   tab.click("Save period")
   tab.click("Add a period for Siv")
   tab.click("After another period")
@@ -441,7 +439,10 @@ test "whatever else is pressed or typed, the form saves the latest last day as t
 
   // Going backward passes through "Until the birth", and ends with a period to save.
   for label in labels.reversed() {
-    if label != fit or tab.is_enabled(fit) { tab.click(css("dialog button", text: label)) }
+    if label != fit_button or tab.is_enabled(fit_button) {
+      tab.click(css("dialog button", text: label))
+    }
+
     if tab.is_visible("Latest last day") and meant is none { expect tab.is_disabled("Save period") }
   }
 
