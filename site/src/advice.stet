@@ -10,7 +10,7 @@ pub fn headline(plan: Plan, issue: Issue) -> Text {
     :too_early(parent) => "{words.name(plan, parent)} starts too early"
     :too_late(parent) => "{words.name(plan, parent)} finishes too late"
     :short_recovery => "{words.name(plan, :mother)} needs full leave after the birth"
-    :no_days(_, _) => "No days are left for this period"
+    :starved(_, _) => "No days are left for this period"
     :out_of_days(parent) => "{words.name(plan, parent)} runs out of paid days"
     :both_home => "Overlap: you’re both at home"
     :nobody_home => "Gap: nobody is on leave"
@@ -28,7 +28,7 @@ pub fn explanation(issue: Issue) -> Text {
     :too_early(:partner) => "A partner’s leave can’t start before the birth."
     :too_late(_) => "Leave has to end before the child turns {years_to_use}."
     :short_recovery => "The first {recovery_weeks} weeks are set aside for the mother to recover."
-    :no_days(_, _) => "Its first day can’t be paid, or another period has it. Keep days back in an earlier period, or change or remove this one."
+    :starved(_, _) => "Its first day can’t be paid, or another period has it. Keep days back in an earlier period, or change or remove this one."
     :out_of_days(_) => "What the allowances can’t cover goes in the application as unpaid leave."
     :both_home => "That’s allowed, but each of you is charged, so the days go faster."
     :nobody_home => "That’s allowed, if you have vacation or other care for these days."
@@ -40,7 +40,7 @@ pub fn explanation(issue: Issue) -> Text {
 
 // The headline and the days, on one line.
 pub fn summary(plan: Plan, finding: Finding) -> Text {
-  if finding.issue is :no_days(_, _) {
+  if finding.issue is :starved(_, _) {
     return "{headline(plan, finding.issue)}: {when(plan, finding)}"
   }
 
@@ -48,7 +48,7 @@ pub fn summary(plan: Plan, finding: Finding) -> Text {
 }
 
 pub fn when(plan: Plan, finding: Finding) -> Text {
-  if finding.issue is :no_days(parent, _) {
+  if finding.issue is :starved(parent, _) {
     return "{words.name(plan, parent)}’s, which would start on {words.dates(finding.span)}"
   }
 

@@ -60,9 +60,14 @@ pub fn Axis.ticks(self) -> List<Tick> {
   ticks
 }
 
-// A period that gets no days is still drawn where it would have started, so that it can be moved.
+// Such a period has no days, but gets a dashed mark where it would have started, so that it can be
+// moved. Empty leave until the birth isn't drawn at all.
+pub fn is_dashed(period: Placed) -> Bool {
+  period.why_empty() is some(:misses_its_cutoff | :starved)
+}
+
 pub fn footprint(period: Placed) -> Span {
-  if not period.gets_no_days() { return period.span }
+  if not is_dashed(period) { return period.span }
   Span { start: period.span.start, end: period.span.start + 1 }
 }
 

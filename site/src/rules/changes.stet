@@ -55,7 +55,7 @@ pub fn loses_more_pay(parent: Parent, worked: Outcome, other: Outcome) -> Bool {
 
 // Whether `other` has this finding of `worked`'s too, on the same dates or moved with the birth.
 // Part of a longer gap or overlap on the same dates always counts. Any other part counts unless
-// `worked` has more such days in all. A period with no days counts wherever it would start.
+// `worked` has more such days in all. A starved period counts wherever it would start.
 pub fn is_also_in(finding: Finding, worked: Outcome, other: Outcome) -> Bool {
   claim if result and finding.issue is :out_of_days(parent) {
     pay_lost(worked, parent) <= pay_lost(other, parent)
@@ -69,7 +69,7 @@ pub fn is_also_in(finding: Finding, worked: Outcome, other: Outcome) -> Bool {
     result
   }
 
-  if finding.issue is :no_days(_, _) { return other.findings.any(it => it.issue == finding.issue) }
+  if finding.issue is :starved(_, _) { return other.findings.any(it => it.issue == finding.issue) }
   if costs_more_in(finding, worked, other) { return false }
   moved = Finding { ..finding, span: finding.span.shifted(other.terms.birth - worked.terms.birth) }
   if other.findings.has(finding) or other.findings.has(moved) { return true }

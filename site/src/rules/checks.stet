@@ -11,14 +11,14 @@ pub type Issue =
   | too_early(Parent)
   | too_late(Parent)
   | short_recovery
-  | no_days(parent: Parent, period_id: Int)
+  | starved(parent: Parent, period_id: Int)
   | out_of_days(Parent)
   | both_home
   | nobody_home
   | partly_covered
   | stops_before_birth
 
-// Every issue but `no_days`, which is about a period and not about any of its days.
+// Every issue but `starved`, which is about a period and not about any of its days.
 const all_issues: List<Issue> = [
   :asked_twice(:mother), :asked_twice(:partner), :too_early(:mother), :too_early(:partner),
   :too_late(:mother), :too_late(:partner), :short_recovery, :out_of_days(:mother),
@@ -27,14 +27,14 @@ const all_issues: List<Issue> = [
 
 // These break the scheme's rules. A family may have chosen any of the others on purpose.
 pub fn Issue.must_be_fixed(self) -> Bool {
-  self is :asked_twice(_) | :too_early(_) | :too_late(_) | :short_recovery | :no_days(_, _)
+  self is :asked_twice(_) | :too_early(_) | :too_late(_) | :short_recovery | :starved(_, _)
 }
 
 pub fn Issue.is_gap_or_overlap(self) -> Bool {
   self is :asked_twice(_) | :both_home | :nobody_home | :partly_covered | :stops_before_birth
 }
 
-// An unbroken run of days that have the same issue. For `no_days`, it's the day on which the period
+// An unbroken run of days that have the same issue. For `starved`, it's the day on which the period
 // would have started.
 pub data Finding { issue: Issue, span: Span }
 
@@ -64,7 +64,7 @@ fn Facts.has(self, issue: Issue, day: Int) -> Bool {
     :too_early(parent) => day < @terms.window(parent).start and share_on(@periods, parent, day) > 0
     :too_late(parent) => day >= @terms.expiry and share_on(@periods, parent, day) > 0
     :short_recovery => @terms.recovery.has(day) and share_on(@periods, :mother, day) < whole_day
-    :no_days(_, _) => false
+    :starved(_, _) => false
     :out_of_days(parent) => @terms.window(parent).has(day) and @unpaid.has((parent, day))
     :both_home => cover_on(@periods, day) > whole_day
     :nobody_home => @needs_cover(day) and cover_on(@periods, day) == 0
@@ -168,10 +168,10 @@ pub spec fn flags_lost_pay(findings: [Finding], ledger: Ledger) -> Bool {
 }
 
 // A paid-days period that gets no days is flagged where it would have started, unless that's after
-// its latest last day. No other is.
-pub spec fn flags_periods_without_days(findings: [Finding], periods: [Placed]) -> Bool {
+// its latest last day. No other period is flagged as starved.
+pub spec fn flags_starved_periods(findings: [Finding], periods: [Placed]) -> Bool {
   every parent: Parent, id: Int, day: Int {
-    is_flagged(findings, :no_days(parent, id), day) == any period in periods {
+    is_flagged(findings, :starved(parent, id), day) == any period in periods {
       period.parent == parent
         and period.id == id
         and period.kept_back is not none
@@ -208,7 +208,7 @@ pub proof fn only_breaches_must_be_fixed(
 ) {
   require flags_overlaps_and_gaps(findings, periods, terms)
   require flags_why_pay_is_lost(findings, periods, terms, ledger)
-  require flags_periods_without_days(findings, periods)
+  require flags_starved_periods(findings, periods)
   require every finding in findings { not finding.span.is_empty() }
   claim (findings.count(it => it.issue.must_be_fixed()) == 0) == keeps_to_the_scheme(periods, terms)
 
@@ -219,18 +219,18 @@ pub proof fn only_breaches_must_be_fixed(
       :asked_twice(parent) | :too_early(parent) | :too_late(parent) => {
         prove breaks_the_scheme(periods, terms, parent, day)
       }
-      :no_days(parent, id) => { prove is_flagged(findings, :no_days(parent, id), day) }
+      :starved(parent, id) => { prove is_flagged(findings, :starved(parent, id), day) }
       else => { prove breaks_the_scheme(periods, terms, :mother, day) }
     }
-  } else if periods.first_where(it => it.is_starved()) is some(period) {
-    prove is_flagged(findings, :no_days(period.parent, period.id), period.span.start)
+  } else if periods.first_where(it => it.why_empty() == :starved) is some(period) {
+    prove is_flagged(findings, :starved(period.parent, period.id), period.span.start)
   }
 }
 
 pub fn check(periods: [Placed], terms: Terms, ledger: Ledger) -> List<Finding> {
   proved require not terms.recovery.is_empty() and terms.recovery.start == terms.birth
   proved require charges_each_day_once(ledger, periods) and have_own_ids(periods)
-  claim flags_periods_without_days(result, periods)
+  claim flags_starved_periods(result, periods)
   claim flags_overlaps_and_gaps(result, periods, terms)
   claim flags_why_pay_is_lost(result, periods, terms, ledger)
   claim flags_lost_pay(result, ledger)
@@ -251,7 +251,7 @@ pub fn check(periods: [Placed], terms: Terms, ledger: Ledger) -> List<Finding> {
     goes_unpaid(ledger, parent, day) == (days.has(day) and facts.unpaid.has((parent, day)))
   }
 
-  in_order(facts.findings(), without_days(periods))
+  in_order(facts.findings(), starved_findings(periods))
 }
 
 // What must be fixed comes first, and then the rest, each in the order of their days.
@@ -265,16 +265,16 @@ fn in_order(runs: [Finding], starved: [Finding]) -> List<Finding> {
   (runs + starved).sorted_by(it => (not it.issue.must_be_fixed(), it.span.start))
 }
 
-fn without_days(periods: [Placed]) -> List<Finding> {
+fn starved_findings(periods: [Placed]) -> List<Finding> {
   proved require have_own_ids(periods)
   claim are_whole_runs(result)
-  claim flags_periods_without_days(result, periods)
+  claim flags_starved_periods(result, periods)
   claim every finding in result {
-    finding.issue is :no_days(_, _) and not finding.span.is_empty()
+    finding.issue is :starved(_, _) and not finding.span.is_empty()
   }
 
-  periods.filter(it => it.is_starved()).map(it => Finding {
-    issue: :no_days(it.parent, it.id),
+  periods.filter(it => it.why_empty() == :starved).map(it => Finding {
+    issue: :starved(it.parent, it.id),
     span: Span { start: it.span.start, end: it.span.start + 1 },
   })
 }
@@ -282,7 +282,7 @@ fn without_days(periods: [Placed]) -> List<Finding> {
 fn Facts.findings(self) -> List<Finding> {
   claim are_whole_runs(result)
   claim every finding in result {
-    not finding.span.is_empty() and finding.issue is not :no_days(_, _)
+    not finding.span.is_empty() and finding.issue is not :starved(_, _)
   }
 
   claim every issue: Issue, day: Int {

@@ -48,7 +48,7 @@ pub fn work_out(plan: Plan, born: Date) -> Outcome {
   claim pays_earlier_days_first(result.ledger.charges, result.terms)
   claim flags_overlaps_and_gaps(result.findings, result.placed, result.terms)
   claim flags_why_pay_is_lost(result.findings, result.placed, result.terms, result.ledger)
-  claim checks.flags_periods_without_days(result.findings, result.placed)
+  claim checks.flags_starved_periods(result.findings, result.placed)
   claim flags_every_break(result.findings, result.placed, result.terms)
   claim every finding in result.findings { not finding.span.is_empty() }
 

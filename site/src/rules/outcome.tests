@@ -336,7 +336,7 @@ fn expect_legs_agree(choices: Menu, legs: [Leg], rate: Rate, shift: Shift) {
     match spell.dates.last() {
       some(last) => expect spell.can_be_paid(last, kept_back, books, rate, born)
       none => if not is_too_late(plan.periods[at], spell.first) {
-        books.flags.add((spell.first, :no_days(spell.parent, at + 1)))
+        books.flags.add((spell.first, :starved(spell.parent, at + 1)))
       }
     }
 

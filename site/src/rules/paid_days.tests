@@ -72,7 +72,7 @@ test "a paid-days period ends for good at another of the parent's periods" {
 test "a paid-days period with no days has to be fixed, by keeping days back all the way to it" {
   var made = handover_plan()
   made.add_period(:mother, paid_after(3), 100)
-  starved = Finding { issue: :no_days(:mother, 4), span: dates("2028-08-02", "2028-08-02") }
+  starved = Finding { issue: :starved(:mother, 4), span: dates("2028-08-02", "2028-08-02") }
   expect planned(made).findings == [starved] and planned(made).problem_count() == 1
   made.put_period(Period(2, :mother, paid_from_birth(kept_back: 10), 100))
   expect rows(planned(made)) == [

@@ -4,7 +4,7 @@ import ./calendar { Span, add_days, date_of, falls_on }
 import ./checks { keeps_to_the_scheme }
 import ./leave_days { extent }
 import ./outcome { work_out }
-import ./periods { Period, Placed, span_in }
+import ./periods { Period, Placed, is_cut_off, span_in }
 import ./plan {
   Hours, Job, Plan, a_latest_last_day_cuts_just_the_days_after_it, is_possible_birth,
   most_days_early, most_days_late,
@@ -23,7 +23,7 @@ spec fn has_days_if_born(id: Int, plan: Plan, shift: Int) -> Bool {
 // By the due date it would start after its latest last day, but another birth would give it days.
 spec fn is_on_standby(period: Placed, plan: Plan) -> Bool {
   plan.born is none
-    and period.misses_its_cutoff()
+    and is_cut_off(period, period.span.start)
     and any shift in -126..22 { has_days_if_born(period.id, plan, shift) }
 }
 
@@ -33,7 +33,7 @@ pub fn on_standby(plan: Plan) -> List<Placed> {
   claim every period in plan.placed() { result.has(period) or not is_on_standby(period, plan) }
 
   if plan.born is not none { return [] }
-  missed = plan.placed().filter(it => it.misses_its_cutoff())
+  missed = plan.placed().filter(it => it.why_empty() == :misses_its_cutoff)
   var hopeless = missed
   for shift in -most_days_early..most_days_late + 1 {
     invariant every it in hopeless {
@@ -93,7 +93,7 @@ pub fn left_out(plan: Plan) -> List<Period> {
   (placed, applied) = (plan.placed(), applied_for(plan))
   plan.periods.filter(
     period => not applied.has(period)
-      and placed.any(it => it.id == period.id and it.misses_its_cutoff())
+      and placed.any(it => it.id == period.id and it.why_empty() == :misses_its_cutoff)
   )
 }
 
@@ -312,7 +312,7 @@ proof fn each_job_is_told(plan: Plan, period: Period, job: Job) {
 
 proof fn a_period_that_may_get_days_belongs(plan: Plan, at: Int, born: Date) {
   require 0 <= at < plan.periods.size and on_standby(plan) returns _
-  require plan.placed() returns _ and not plan.placed()[at].is_starved()
+  require plan.placed() returns _ and plan.placed()[at].why_empty() != :starved
   require plan.born is none or born == plan.birth()
   require plan.periods[at].ends_by is none or is_possible_birth(plan.due, born)
   require not span_in(plan.place(born), plan.periods[at].id).is_empty()
@@ -321,7 +321,7 @@ proof fn a_period_that_may_get_days_belongs(plan: Plan, at: Int, born: Date) {
 
   own = plan.placed()[at]
   prove span_in(plan.placed(), own.id) == own.span
-  if plan.born is none and own.misses_its_cutoff() {
+  if plan.born is none and own.why_empty() == :misses_its_cutoff {
     shift = calendar.days_between(plan.due, born)
     prove add_days(plan.due, shift) == born
     prove has_days_if_born(own.id, plan, shift)
@@ -342,7 +342,7 @@ pub proof fn ready_papers_account_for_every_period(plan: Plan, at: Int, today: D
   worked = work_out(plan, plan.birth())
   prove keeps_to_the_scheme(worked.placed, worked.terms)
   own = plan.placed()[at]
-  prove span_in(plan.placed(), period.id) == own.span and not own.is_starved()
+  prove span_in(plan.placed(), period.id) == own.span and own.why_empty() != :starved
   a_latest_last_day_cuts_just_the_days_after_it(plan, at, plan.birth(), own.span.start)
   prove applied_for(plan).has(period) == belongs_in_the_papers(period, plan, plan.placed())
 }

@@ -212,14 +212,21 @@ pub fn Placed.span_from(self, start: Int) -> Span {
 
 pub fn Placed.lasts_while_paid(self) -> Bool { @kept_back is not none }
 pub fn Placed.days_cut_off(self) -> Int { @full_length - (@span.end - @span.start) }
-pub fn Placed.misses_its_cutoff(self) -> Bool { @cutoff is some(cutoff) and @span.start >= cutoff }
 
-// Leave until the birth can have no days too, but doesn't count here.
-pub fn Placed.gets_no_days(self) -> Bool { @is_starved() or @misses_its_cutoff() }
+// Why a period has no days.
+pub type WhyEmpty =
+  // It's leave until the birth, and the birth leaves it no time.
+  | birth_comes_first
+  // It would start after its latest last day.
+  | misses_its_cutoff
+  // It's a paid-days period that starts in time, but can't have even its first day.
+  | starved
 
-// It's a paid-days period that starts in time, and yet gets no days.
-pub fn Placed.is_starved(self) -> Bool {
-  @lasts_while_paid() and @span.is_empty() and not @misses_its_cutoff()
+// This is none if it has days.
+pub fn Placed.why_empty(self) -> WhyEmpty? {
+  if not @span.is_empty() { return none }
+  if @cutoff is some(cutoff) and @span.start >= cutoff { return :misses_its_cutoff }
+  if @lasts_while_paid() { :starved } else { :birth_comes_first }
 }
 
 pub fn Placed.covers(self, parent: Parent, day: Int) -> Bool {

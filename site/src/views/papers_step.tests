@@ -514,7 +514,7 @@ fn empty_periods_plan() -> Plan {
 test "a period with no days is listed, warned of or to be fixed, by why it has none" {
   tab = open_plan(empty_periods_plan())
   expect tab.texts(css(".periods strong")).count(it => it == "No days") == 4
-  expect tab.count(css(".bar.no-days")) == 3
+  expect tab.count(css(".bar.dashed")) == 3
   expect tab.texts(css(".finding.must-fix .when")) == ["Kari’s, which would start on 19 Apr 2028"]
   tab.click("Apply")
   expect tab.is_visible("Draft")

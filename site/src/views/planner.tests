@@ -113,7 +113,7 @@ test "a paid-days period can be moved but not stretched, even if it has no days"
   var saved = handover_plan()
   saved.add_period(:mother, paid_after(3), 100)
   tab = open_plan(saved)
-  expect tab.count(css(".end-grip")) == 0 and tab.count(css(".bar.no-days.starved")) == 1
+  expect tab.count(css(".end-grip")) == 0 and tab.count(css(".bar.dashed.starved")) == 1
   bar = css("[data-period='3'] .grip")
   expect tab.attribute(bar, "aria-label")
     == "Siv, full leave, 19 Apr – 1 Aug 2028. As long as the paid days last, after Kari’s period 15 Sep 2027 – 18 Apr 2028"
@@ -161,7 +161,7 @@ test "a period that would start after its latest last day has a mark, which can 
   tab = open_plan(saved)
   bar = css("[data-period='3'] .grip")
   tab.press_in(bar, "right")
-  expect tab.count(css(".bar.no-days:not(.starved)")) == 1 and tab.count(css(".arrow")) == 2
+  expect tab.count(css(".bar.dashed:not(.starved)")) == 1 and tab.count(css(".arrow")) == 2
   expect tab.count(css("[data-period='3'] .end-grip")) == 0 and tab.is_visible("Nothing to fix")
   expect tab.texts(partners_row)[0] == "No days"
   tab.press_in(bar, "left")

@@ -46,8 +46,8 @@
   transition: left var(--glide), width var(--glide), top var(--glide);
 }
 
-.bar.no-days { min-width: 0.9rem }
-.no-days .face { border: 1.5px dashed var(--muted-foreground); background: none }
+.bar.dashed { min-width: 0.9rem }
+.dashed .face { border: 1.5px dashed var(--muted-foreground); background: none }
 .starved .face { border-color: var(--destructive) }
 
 .face {

@@ -93,8 +93,8 @@ view Lane(worked: Outcome, axis: Axis, parent: Parent, outlines: [Placed], contr
     for period in @periods {
       <div
         class="bar"
-        class.no-days={period.gets_no_days()}
-        class.starved={period.is_starved()}
+        class.dashed={chart.is_dashed(period)}
+        class.starved={period.why_empty() == :starved}
         data-period="{period.id}"
         style.left="{axis.left(period.span.start)}%"
         style.width="{axis.width(period.span)}%"
