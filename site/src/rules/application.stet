@@ -3,8 +3,8 @@ import ./calendar { Span }
 import ./checks { keeps_to_the_scheme }
 import ./leave_days { LeaveDay, is_on_leave, was_requested }
 import ./ledger { Charge, Cost, charges_each_day_once, is_sum_of }
+import ./listing { applied_for, belongs_in_the_papers, on_standby }
 import ./outcome { Outcome, work_out }
-import ./papers { applied_for, belongs_in_the_papers, on_standby }
 import ./periods { Period, Placed, span_in }
 import ./plan { Plan }
 import ./scheme { Allowance, Parent }

@@ -14,15 +14,16 @@ pub data Menu {
   latest_last_days: List<PlanDate?>,
 }
 
-// What's drawn for one period. `leader` counts back from the period before this one, and each of the
-// other numbers picks from a list in a Menu.
+// What's drawn for one period. `leader` counts back from the period before this one, and each of
+// the other numbers picks from a list in a Menu.
 pub data Leg { parent: Parent, beginning: u8, leader: u8, ending: u8, share: u8, latest: u8 }
 
 fn pick<T: Copy>(choices: [T], number: u8) -> T { choices[Int(number) % choices.size] }
 
 pub fn Menu.share(self, number: u8) -> Share { pick(@shares, number) }
 
-// This is for a plan whose periods so far have the ids 1, 2, 3 and so on, up to the one before `id`.
+// This is for a plan whose periods so far have the ids 1, 2, 3 and so on, up to the one before
+// `id`.
 pub fn Menu.period(self, leg: Leg, id: Int) -> Period {
   start: Start = match pick(@beginnings, leg.beginning) {
     :after_birth(offset) => :after_birth(offset)
@@ -32,7 +33,8 @@ pub fn Menu.period(self, leg: Leg, id: Int) -> Period {
   }
 
   timing: Timing = match (start, pick(@endings, leg.ending)) {
-    (:fixed(first), :length(length)) => :from(start, :last_day(date_of(weekday_from(first) + length - 1)))
+    (:fixed(first), :length(length)) =>
+      :from(start, :last_day(date_of(weekday_from(first) + length - 1)))
     (_, ending) => :from(start, ending)
   }
 

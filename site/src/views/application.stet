@@ -2,7 +2,7 @@
 import fields { Fields }
 import extra/data_table { column }
 import ../rules/application { Row, Total, figures }
-import ../rules/papers { certainty }
+import ../rules/certainty { certainty }
 import ../rules/scheme { Parent }
 import ../state
 import ../words

@@ -1,7 +1,8 @@
 // The notice to one employer. It says nothing of the other parent, or of any other job.
 import fields { Fields }
 import extra/data_table { column }
-import ../rules/papers { Notice, certainty, hours_at_work }
+import ../rules/certainty { certainty }
+import ../rules/notices { Notice, hours_at_work }
 import ../rules/scheme { whole_day }
 import ../state
 import ../words

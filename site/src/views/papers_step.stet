@@ -2,7 +2,9 @@
 import icons { Icon }
 import time { Date }
 import widgets/tabs { Tabs }
-import ../rules/papers { Notice, Obstacle }
+import ../rules/listing
+import ../rules/notices { Notice }
+import ../rules/obstacles { Obstacle }
 import ../rules/periods { Period }
 import ../sharing
 import ../state
@@ -18,11 +20,11 @@ pub view PapersStep() {
   // The date on the device, in its own time zone, as the step is opened.
   var today = time.date(Clock.now() + 1m * Window.utc_offset_minutes())
 
-  live notices = papers.notices(state.current)
+  live notices = notices.notices(state.current)
   live selected = if @chosen <= @notices.size { @chosen } else { 0 }
   live open_notice = @notices.get(@selected - 1)
-  live obstacles = papers.obstacles(state.current, @today)
-  live left_out = papers.left_out(state.current)
+  live obstacles = obstacles.obstacles(state.current, @today)
+  live left_out = listing.left_out(state.current)
   live is_draft = not @obstacles.is_empty()
 
   <div class="desk">
