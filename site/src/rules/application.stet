@@ -1,17 +1,17 @@
 // The figures in the application: a row for each period, and the totals for each allowance.
-import ./calendar { Span }
 import ./checks { keeps_to_the_scheme }
 import ./leave_days { LeaveDay, is_on_leave, was_requested }
 import ./ledger { Charge, Cost, charges_each_day_once, is_sum_of }
-import ./listing { applied_for, belongs_in_the_papers, on_standby }
+import ./listing { Entry, Listing, belongs_in_the_papers }
 import ./outcome { Outcome, work_out }
 import ./periods { Period, Placed, span_in }
 import ./plan { Plan }
 import ./scheme { Allowance, Parent }
+import ./standby { on_standby }
 
 part proofs/application
 
-pub data Row { period: Period, span: Span, cost: Cost }
+pub data Row { entry: Entry, cost: Cost }
 
 // What each parent takes of one allowance, in hundredths of a day.
 pub data Total { allowance: Allowance, granted: Int, mother: Int, partner: Int, unused: Int }
@@ -25,18 +25,18 @@ pub spec fn charges_for(period: Period, charges: [Charge]) -> [Charge] {
 // Each period that belongs in the papers has one row, with its dates, and there are no other rows.
 pub spec fn lists_the_periods(rows: [Row], plan: Plan, placed: [Placed]) -> Bool {
   is_permutation(
-    rows.map(row => row.period),
+    rows.map(row => row.entry.period),
     plan.periods.filter(it => belongs_in_the_papers(it, plan, placed)),
-  ) and every row in rows { row.span == span_in(placed, row.period.id) }
+  ) and every row in rows { row.entry.span == span_in(placed, row.entry.period.id) }
 }
 
 // This day's charge is counted in just one row, which has its parent, its date and its share.
 pub spec fn has_one_row(leave: LeaveDay, rows: [Row]) -> Bool {
-  rows.count(row => row.period.id == leave.period_id) == 1 and every row in rows {
-    if row.period.id == leave.period_id {
-      row.period.parent == leave.parent
-        and row.period.share == leave.share
-        and row.span.has(leave.day)
+  rows.count(row => row.entry.period.id == leave.period_id) == 1 and every row in rows {
+    if row.entry.period.id == leave.period_id {
+      row.entry.period.parent == leave.parent
+        and row.entry.period.share == leave.share
+        and row.entry.span.has(leave.day)
     }
   }
 }
@@ -52,7 +52,7 @@ pub spec fn rows_add_up(rows: [Row], charges: [Charge]) -> Bool {
 pub spec fn costs_its_days_times_its_share(row: Row) -> Bool {
   paid = row.cost.paid
   paid.before_birth + paid.mother + paid.partner + paid.shared + row.cost.unpaid
-    == (row.span.end - row.span.start) * row.period.share
+    == (row.entry.span.end - row.entry.span.start) * row.entry.period.share
 }
 
 pub spec fn spent(charges: [Charge], parent: Parent, allowance: Allowance) -> Int {
@@ -68,13 +68,14 @@ pub spec fn accounts_for(total: Total, worked: Outcome) -> Bool {
 }
 
 // This works the plan out itself, so that a date that's only being tried can't get into it.
-pub fn figures(plan: Plan) -> Figures {
+pub fn figures(listing: Listing) -> Figures {
+  spec plan = listing.plan
   spec planned = work_out(plan, plan.birth())
-  claim result.rows.map(row => row.period) == applied_for(plan)
+  claim result.rows.map(row => row.entry) == listing.entries
   claim lists_the_periods(result.rows, plan, planned.placed)
   claim every charge in planned.ledger.charges { has_one_row(charge.leave, result.rows) }
   claim every row in result.rows {
-    is_sum_of(row.cost, charges_for(row.period, planned.ledger.charges))
+    is_sum_of(row.cost, charges_for(row.entry.period, planned.ledger.charges))
   }
 
   claim rows_add_up(result.rows, planned.ledger.charges)
@@ -86,14 +87,13 @@ pub fn figures(plan: Plan) -> Figures {
     == [Allowance.before_birth, :mother, :partner, :shared]
   claim every total in result.totals { accounts_for(total, planned) }
 
-  worked = work_out(plan, plan.birth())
-  rows = applied_for(plan).map(period => Row {
-    period,
-    span: worked.span_of(period.id),
-    cost: worked.ledger.cost_of_period(period.id),
-  })
+  worked = work_out(listing.plan, listing.plan.birth())
+  rows =
+    listing.entries.map(entry => Row { entry, cost: worked.ledger.cost_of_period(entry.period.id) })
 
-  prove rows.map(row => row.period) == applied_for(plan)
+  prove rows.map(row => row.entry) == listing.entries
+  prove rows.map(row => row.entry.period) == listing.entries.map(it => it.period)
+  prove worked.placed == plan.placed()
   prove places_the_plan(worked.placed, plan)
   prove lists_the_periods(rows, plan, worked.placed)
   prove every charge in worked.ledger.charges { has_one_row(charge.leave, rows) } by {

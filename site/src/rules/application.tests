@@ -8,8 +8,8 @@ test "the figures go by the real birth, and include fractions and unpaid days" {
     (:mother, :until_birth(5), 100),
   ])
   made.set_dates(due_date, date("2027-05-31"))
-  applied = figures(made)
-  expect applied.rows.map(row => (row.period.id, row.span))
+  applied = figures(Listing(made))
+  expect applied.rows.map(row => (row.entry.period.id, row.entry.span))
     == [(2, dates("2027-05-31", "2027-10-28")), (1, dates("2027-11-01", "2028-12-22"))]
   expect applied.rows.map(row => row.cost) == [
     Cost { paid: Amounts { mother: 7500, shared: 130 } },
@@ -21,5 +21,5 @@ test "the figures go by the real birth, and include fractions and unpaid days" {
 
 test "a day that two periods ask for is in just one of their rows" {
   made = plan_with([(:mother, tied(0, 10), 50), (:mother, tied(5, 10), 80)])
-  expect figures(made).rows.map(row => row.cost.total()) == [250, 800]
+  expect figures(Listing(made)).rows.map(row => row.cost.total()) == [250, 800]
 }

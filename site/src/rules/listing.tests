@@ -6,10 +6,12 @@ import ./notices { notices }
 import ./plan { example }
 import ./scheme { Parent }
 
+fn listed(plan: Plan) -> List<Int> { Listing(plan).entries.map(it => it.period.id) }
+
 test "leave that an early birth has dropped isn't applied for" {
   var plan = example(due_date)
   plan.set_dates(due_date, date("2027-05-03"))
-  expect applied_for(plan).map(period => period.id) == [2, 4, 3, 5, 6]
+  expect listed(plan) == [2, 4, 3, 5, 6]
 }
 
 test "leave that has no days yet goes before either parent's leave that starts on its day" {
@@ -19,16 +21,14 @@ test "leave that has no days yet goes before either parent's leave that starts o
     (:mother, :until_birth(0), 100),
     (:mother, fixed("2027-06-04", "2027-06-04"), 100),
   ])
-  expect applied_for(plan).map(period => period.id) == [4, 3, 2, 1]
+  expect listed(plan) == [4, 3, 2, 1]
 }
-
-fn listed(plan: Plan) -> List<Int> { applied_for(plan).map(period => period.id) }
 
 test "a period with no days by the due date is listed just if some birth would give it one" {
   // The earliest birth is on May 12, and then the partner would start on November 24.
   expect listed(daycare_plan(last: "2027-11-24")) == [1, 2, 3]
   for plan in [daycare_plan(last: "2027-11-23"), fixed_daycare_plan("2028-03-28")] {
-    expect listed(plan) == [1, 2] and notices(plan).map(it => it.parent) == [Parent.mother]
+    expect listed(plan) == [1, 2] and notices(Listing(plan)).map(it => it.parent) == [Parent.mother]
   }
 }
 

@@ -1,15 +1,17 @@
 // What goes in the notices to employers, and when they're due.
 import time { Date }
-import ./calendar { Span, add_days, date_of, falls_on }
-import ./leave_days { extent }
-import ./listing { applied_for, belongs_in_the_papers, on_standby }
-import ./periods { Period, Placed }
+import ./calendar { Span, add_days, date_of, falls_on, weekday_after }
+import ./listing { Entry, Listing, an_empty_period_has_its_reason, belongs_in_the_papers }
+import ./periods { Placed }
 import ./plan { Hours, Job, Plan }
 import ./scheme { Parent, Share, notice_weeks, whole_day }
+import ./standby { on_standby }
+
+part proofs/notices
 
 // `leave` runs from the parent's first day of leave to their last. If they only have periods on
 // standby, it goes by the last day that each of those may have.
-pub data Notice { parent: Parent, job: Job, periods: List<Period>, leave: Span }
+pub data Notice { parent: Parent, job: Job, entries: List<Entry>, leave: Span }
 
 pub spec fn takes_leave(plan: Plan, parent: Parent) -> Bool {
   plan.placed().any(period => period.parent == parent and not period.span.is_empty())
@@ -25,7 +27,7 @@ pub spec fn has_just_its_parents_leave(notice: Notice, plan: Plan) -> Bool {
     it => it.parent == notice.parent and belongs_in_the_papers(it, plan, placed)
   )
   with_days = placed.filter(it => it.parent == notice.parent and not it.span.is_empty())
-  is_permutation(notice.periods, own)
+  is_permutation(notice.entries.map(it => it.period), own)
     and if with_days.is_empty() {
       spans_the_last_chances(notice.leave, notice.parent, on_standby(plan))
     } else {
@@ -45,7 +47,8 @@ spec fn spans_the_last_chances(leave: Span, parent: Parent, standby: [Placed]) -
 }
 
 // One notice for each job of each parent who has any days of leave, or a period on standby.
-pub fn notices(plan: Plan) -> List<Notice> {
+pub fn notices(listing: Listing) -> List<Notice> {
+  spec plan = listing.plan
   claim every parent: Parent {
     jobs = result.filter(it => it.parent == parent).map(it => it.job)
     if takes_leave(plan, parent) { jobs == plan.person(parent).jobs } else { jobs.is_empty() }
@@ -53,18 +56,13 @@ pub fn notices(plan: Plan) -> List<Notice> {
 
   claim every notice in result { has_just_its_parents_leave(notice, plan) }
 
-  (mothers, partners) = (notices_from(plan, :mother), notices_from(plan, :partner))
+  (mothers, partners) = (notices_from(listing, :mother), notices_from(listing, :partner))
   proof notices_part_by_parent(mothers, partners)
   mothers + partners
 }
 
-proof fn notices_part_by_parent(mothers: [Notice], partners: [Notice]) {
-  require mothers.all(it => it.parent == :mother) and partners.all(it => it.parent == :partner)
-  claim (mothers + partners).filter(it => it.parent == :mother) == mothers
-  claim (mothers + partners).filter(it => it.parent == :partner) == partners
-}
-
-pub fn notices_from(plan: Plan, parent: Parent) -> List<Notice> {
+pub fn notices_from(listing: Listing, parent: Parent) -> List<Notice> {
+  spec plan = listing.plan
   claim if takes_leave(plan, parent) {
     result.map(it => it.job) == plan.person(parent).jobs
   } else {
@@ -75,28 +73,31 @@ pub fn notices_from(plan: Plan, parent: Parent) -> List<Notice> {
     notice.parent == parent and has_just_its_parents_leave(notice, plan)
   }
 
-  with_days = plan.placed().filter(period => period.parent == parent and not period.span.is_empty())
-  leave = if with_days.is_empty() {
-    last_chances(on_standby(plan), parent)
-  } else {
-    extent(with_days)
+  entries = listing.entries.filter(it => it.period.parent == parent)
+  proof entries_match_the_periods(listing, parent, entries)
+  leave = whole_leave(entries) else return []
+  found = listing.plan.person(parent).jobs.map(job => Notice { parent, job, entries, leave })
+  prove every notice in found { has_just_its_parents_leave(notice, plan) } by {
+    the_leave_spans_the_periods(notice, plan)
   }
 
-  if leave.is_empty() { return [] }
-  periods = applied_for(plan).filter(period => period.parent == parent)
-  plan.person(parent).jobs.map(job => Notice { parent, job, periods, leave })
+  found
 }
 
-// The days that the parent's periods on standby would span, if each had just the last that it may.
-fn last_chances(standby: [Placed], parent: Parent) -> Span {
-  claim result.is_empty() == not standby.any(it => it.parent == parent)
-  claim result.is_empty() or spans_the_last_chances(result, parent, standby)
+// From the first day of leave to the last. If there are none yet, it goes by the last weekday that
+// each period on standby may have, and without those either, it's none.
+fn whole_leave(entries: [Entry]) -> Span? {
+  claim (result is none) == entries.all(it => it.reason == :if_overdue)
+  claim if result is some(leave) { spans_the_entries(leave, entries) }
 
-  cutoffs = standby
-    .filter(it => it.parent == parent)
-    .map(it => it.cutoff else panic("a period on standby has a latest last day"))
-  (some(first), some(last)) = (cutoffs.min(), cutoffs.max()) else return Span { start: 0, end: 0 }
-  Span { start: first - 1, end: last }
+  with_days = entries.filter(it => it.reason == :has_days).map(it => it.span)
+  spans = if with_days.is_empty() { entries.filter_map(it => last_chance(it)) } else { with_days }
+  Span { start: try spans.map(it => it.start).min(), end: try spans.map(it => it.end).max() }
+}
+
+fn last_chance(entry: Entry) -> Span? {
+  :on_standby(latest) = entry.reason else return none
+  Span { start: weekday_after(latest) - 1, end: weekday_after(latest) }
 }
 
 pub fn Notice.hand_in_by(self) -> Date {

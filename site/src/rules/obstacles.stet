@@ -2,14 +2,13 @@
 import time { Date }
 import ./calendar { add_days }
 import ./checks { keeps_to_the_scheme }
-import ./listing {
-  applied_for, belongs_in_the_papers, has_days_if_born, is_on_standby, left_out, on_standby,
-}
+import ./listing { Listing, belongs_in_the_papers }
 import ./notices { notices, notices_from, takes_leave }
 import ./outcome { work_out }
 import ./periods { Period, Placed, span_in }
 import ./plan { Job, Plan, a_latest_last_day_cuts_just_the_days_after_it, is_possible_birth }
 import ./scheme { Parent, Terms }
+import ./standby { has_days_if_born, is_on_standby, on_standby }
 
 part proofs/obstacles
 
@@ -21,7 +20,8 @@ pub spec fn lacks_an_employer(plan: Plan, parent: Parent) -> Bool {
 
 // The papers are drafts for as long as there are any of these. This works the plan out itself, so
 // that no caller can have it judged by a date that's only being tried.
-pub fn obstacles(plan: Plan, today: Date) -> List<Obstacle> {
+pub fn obstacles(listing: Listing, today: Date) -> List<Obstacle> {
+  spec plan = listing.plan
   claim result.has(:future_birth)
     == (plan.born is some(born) and born.day_number() > today.day_number())
   claim every parent: Parent {
@@ -32,14 +32,15 @@ pub fn obstacles(plan: Plan, today: Date) -> List<Obstacle> {
   spec worked = work_out(plan, plan.birth())
   claim result.any(it => it is :problems(_)) == not keeps_to_the_scheme(worked.placed, worked.terms)
 
-  var found = missing_details(plan, :mother) + missing_details(plan, :partner)
-  if plan.born is some(born) and born > today { found.push(:future_birth) }
-  problems = work_out(plan, plan.birth()).problem_count()
+  var found = missing_details(listing, :mother) + missing_details(listing, :partner)
+  if listing.plan.born is some(born) and born > today { found.push(:future_birth) }
+  problems = work_out(listing.plan, listing.plan.birth()).problem_count()
   if problems > 0 { found.push(:problems(problems)) }
   found
 }
 
-fn missing_details(plan: Plan, parent: Parent) -> List<Obstacle> {
+fn missing_details(listing: Listing, parent: Parent) -> List<Obstacle> {
+  spec plan = listing.plan
   claim every obstacle: Obstacle {
     result.has(obstacle) == match obstacle {
       :no_name(whose) => whose == parent and plan.person(parent).name.is_blank()
@@ -49,8 +50,8 @@ fn missing_details(plan: Plan, parent: Parent) -> List<Obstacle> {
   }
 
   var found = List<Obstacle>()
-  if plan.person(parent).name.is_blank() { found.push(:no_name(parent)) }
-  if notices_from(plan, parent).any(it => it.job.employer.is_blank()) {
+  if listing.plan.person(parent).name.is_blank() { found.push(:no_name(parent)) }
+  if notices_from(listing, parent).any(it => it.job.employer.is_blank()) {
     found.push(:no_employer(parent))
   }
 

@@ -7,14 +7,14 @@ const today = date("2027-07-01")
 
 test "only a parent who takes leave has to name an employer" {
   plan = plan_with([(:mother, tied(0, 29), 100)])
-  expect obstacles(plan, today)
+  expect obstacles(Listing(plan), today)
     == [:no_name(:mother), :no_employer(:mother), :no_name(:partner), :problems(1)]
 }
 
 fn obstacles_after_adding(parent: Parent, timing: Timing, share: Share) -> List<Obstacle> {
   var plan = example(due_date)
   plan.add_period(parent, timing, share)
-  obstacles(plan, today)
+  obstacles(Listing(plan), today)
 }
 
 test obstacles_after_adding {
@@ -34,22 +34,25 @@ test obstacles_after_adding {
 
 test "papers that were ready are drafts again if the real birth makes periods overlap" {
   var plan = example(due_date)
-  expect obstacles(plan, today) == []
+  expect obstacles(Listing(plan), today) == []
   plan.set_dates(due_date, date("2027-06-08"))
-  expect obstacles(plan, today) == [:problems(1)]
+  expect obstacles(Listing(plan), today) == [:problems(1)]
 }
 
 test "a birth holds the papers back until its day, and a due date never does" {
   var plan = example(due_date)
-  expect obstacles(plan, date("2027-06-04")) == []
+  expect obstacles(Listing(plan), date("2027-06-04")) == []
   plan.set_dates(due_date, date("2027-06-06"))
-  for day in ["1970-01-01", "2027-06-05"] { expect obstacles(plan, date(day)) == [:future_birth] }
-  for day in ["2027-06-06", "2400-01-01"] { expect obstacles(plan, date(day)) == [] }
+  for day in ["1970-01-01", "2027-06-05"] {
+    expect obstacles(Listing(plan), date(day)) == [:future_birth]
+  }
+
+  for day in ["2027-06-06", "2400-01-01"] { expect obstacles(Listing(plan), date(day)) == [] }
 }
 
 test "spaces aren't a name, and a second job needs its employer too" {
   var plan = example(due_date)
   plan.partner.name = "  "
   plan.partner.jobs[1].employer = " "
-  expect obstacles(plan, today) == [:no_name(:partner), :no_employer(:partner)]
+  expect obstacles(Listing(plan), today) == [:no_name(:partner), :no_employer(:partner)]
 }

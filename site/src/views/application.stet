@@ -3,6 +3,7 @@ import fields { Fields }
 import extra/data_table { column }
 import ../rules/application { Row, Total, figures }
 import ../rules/certainty { certainty }
+import ../rules/listing { Listing }
 import ../rules/scheme { Parent }
 import ../state
 import ../words
@@ -14,9 +15,9 @@ data AllowanceRow { name: Text, granted: Text, mother: Text, partner: Text, unus
 PeriodRow is Fields
 AllowanceRow is Fields
 
-pub view Application(is_draft: Bool) {
-  live applied = figures(state.current)
-  plan = state.current
+pub view Application(listing: Listing, is_draft: Bool) {
+  live applied = figures(listing)
+  plan = listing.plan
 
   <Paper title="Application for parental leave" is_draft={is_draft}>
     <dl class="facts">
@@ -74,17 +75,17 @@ view PeriodTable(periods: [Row]) {
 }
 
 fn period_row(row: Row) -> PeriodRow {
-  (period, parts) = (row.period, row.cost.parts())
+  (period, parts) = (row.entry.period, row.cost.parts())
   PeriodRow {
     id: period.id,
     parent: words.name(state.current, period.parent),
-    dates: listed_dates(period, row.span),
+    dates: listed_dates(row.entry),
     certainty: certainty(state.current, period).label,
     share: "{period.share}%",
-    charged: if row.span.is_empty() {
-      "No days yet"
-    } else {
+    charged: if row.entry.reason == :has_days {
       parts.map(((source, amount)) => words.part(source, amount)).join(", ")
+    } else {
+      "No days yet"
     },
   }
 }

@@ -58,21 +58,24 @@ fn opening(notice: Notice) -> Text {
 
 fn closing(notice: Notice) -> Text {
   back = "I plan to be back at my usual hours on {words.long_date(notice.back_on())}."
-  may_move = notice.periods.any(it => certainty(state.current, it) is not :final | :fixed)
+  may_move = notice.entries.any(it => certainty(state.current, it.period) is not :final | :fixed)
   if not may_move { return back }
   "{back} The dates that depend on the birth go by the due date, and I’ll confirm them once the baby is born."
 }
 
 fn rows(notice: Notice) -> List<Row> {
-  notice.periods.map(period => Row {
-    id: period.id,
-    dates: listed_dates(period, state.planned.span_of(period.id)),
-    certainty: certainty(state.current, period).label,
-    share: "{period.share}%",
-    work: if period.share == whole_day {
-      "None"
-    } else {
-      words.hours(hours_at_work(notice.job, period.share))
-    },
+  notice.entries.map(entry => {
+    period = entry.period
+    Row {
+      id: period.id,
+      dates: listed_dates(entry),
+      certainty: certainty(state.current, period).label,
+      share: "{period.share}%",
+      work: if period.share == whole_day {
+        "None"
+      } else {
+        words.hours(hours_at_work(notice.job, period.share))
+      },
+    }
   })
 }

@@ -1,6 +1,5 @@
 // What the application and the notices have in common.
-import ../rules/calendar { Span }
-import ../rules/periods { Period }
+import ../rules/listing { Entry }
 import ../words
 
 pub const sample_label = "Sample scheme · not an official NAV form"
@@ -30,10 +29,10 @@ pub fn or_blank(text: Str) -> Text {
   if text.is_blank() { "(not given)" } else { text.trim() }
 }
 
-// A period that's listed with no days is on standby, or runs from the due date until the birth.
-pub fn listed_dates(period: Period, span: Span) -> Text {
-  if not span.is_empty() { return words.dates(span) }
-  if period.ends_by is some(last) { return "Up to {words.date(last)}, if the birth leaves room" }
-
-  "From {words.date(span.first_date())}, if the baby hasn’t come"
+pub fn listed_dates(entry: Entry) -> Text {
+  match entry.reason {
+    :has_days => words.dates(entry.span)
+    :if_overdue => "From {words.date(entry.span.first_date())}, if the baby hasn’t come"
+    :on_standby(latest) => "Up to {words.date(latest)}, if the birth leaves room"
+  }
 }

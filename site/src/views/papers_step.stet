@@ -2,10 +2,9 @@
 import icons { Icon }
 import time { Date }
 import widgets/tabs { Tabs }
-import ../rules/listing
+import ../rules/listing { LeftOut, Listing }
 import ../rules/notices { Notice }
 import ../rules/obstacles { Obstacle }
-import ../rules/periods { Period }
 import ../sharing
 import ../state
 import ../words
@@ -20,18 +19,20 @@ pub view PapersStep() {
   // The date on the device, in its own time zone, as the step is opened.
   var today = time.date(Clock.now() + 1m * Window.utc_offset_minutes())
 
-  live notices = notices.notices(state.current)
+  live listing = Listing(state.current)
+  live notices = notices.notices(@listing)
   live selected = if @chosen <= @notices.size { @chosen } else { 0 }
   live open_notice = @notices.get(@selected - 1)
-  live obstacles = obstacles.obstacles(state.current, @today)
-  live left_out = listing.left_out(state.current)
+  live obstacles = obstacles.obstacles(@listing, @today)
   live is_draft = not @obstacles.is_empty()
 
   <div class="desk">
     <section class="panel no-print">
       <h2>"Your papers"</h2>
       <Readiness obstacles={@obstacles} today={@today}/>
-      for period in @left_out { <LeftOutWarning period={period}/> }
+      for left_out in @listing.left_out key left_out.period.id {
+        <LeftOutWarning left_out={left_out}/>
+      }
       for index, notice in @notices key index {
         if notice.is_urgent(@today) { <LateWarning notice={notice}/> }
       }
@@ -64,7 +65,7 @@ pub view PapersStep() {
       if @open_notice is some(notice) {
         <NoticePaper notice={notice} is_draft={@is_draft}/>
       } else {
-        <Application is_draft={@is_draft}/>
+        <Application listing={@listing} is_draft={@is_draft}/>
       }
     </tabs.Panel>
   </div>
@@ -88,13 +89,12 @@ view PaperName(notice: Notice?, today: Date) {
   </span>
 }
 
-view LeftOutWarning(period: Period) {
-  start = state.planned.span_of(period.id).first_date()
-  latest = period.ends_by else panic("it's left out for its latest last day")
+view LeftOutWarning(left_out: LeftOut) {
+  name = words.name(state.current, left_out.period.parent)
 
   <p class="alert warning left-out">
-    "{words.name(state.current, period.parent)}’s period is left out of the papers, since it would "
-    "start on {words.date(start)}, after its latest last day, {words.date(latest)}."
+    "{name}’s period is left out of the papers, since it would start on {words.date(left_out.start)}, "
+    "after its latest last day, {words.date(left_out.latest)}."
   </p>
 }
 

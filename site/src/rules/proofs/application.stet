@@ -45,7 +45,7 @@ proof fn a_charge_has_one_row(plan: Plan, placed: [Placed], rows: [Row], leave: 
     it => it.covers(leave.parent, leave.day) and it.id == id and it.share == leave.share
   ) is some(at) {
     period = plan.periods[at]
-    listed = rows.map(row => row.period)
+    listed = rows.map(row => row.entry.period)
     prove span_in(placed, period.id).has(leave.day)
     an_id_occurs_once(plan.periods, id)
     prove listed.count(it => it.id == id) == 1
@@ -60,11 +60,11 @@ proof fn a_figure_adds_up(
   of_charge: fn(Charge) -> Int,
 ) {
   require every charge in charges {
-    rows.count(row => row.period.id == charge.leave.period_id) == 1
+    rows.count(row => row.entry.period.id == charge.leave.period_id) == 1
   }
 
   require every row in rows {
-    of_row(row) == charges_for(row.period, charges).sum(of_charge)
+    of_row(row) == charges_for(row.entry.period, charges).sum(of_charge)
   }
 
   claim rows.sum(of_row) == charges.sum(of_charge)
@@ -72,7 +72,11 @@ proof fn a_figure_adds_up(
   sum_by_rows_or_columns(
     rows,
     charges,
-    (row, charge) => if row.period.id == charge.leave.period_id { of_charge(charge) } else { 0 },
+    (row, charge) => if row.entry.period.id == charge.leave.period_id {
+      of_charge(charge)
+    } else {
+      0
+    },
     of_row,
     of_charge,
   )
@@ -80,7 +84,7 @@ proof fn a_figure_adds_up(
 
 proof fn no_row_is_missed(rows: [Row], charges: [Charge]) {
   require every charge in charges { has_one_row(charge.leave, rows) }
-  require every row in rows { is_sum_of(row.cost, charges_for(row.period, charges)) }
+  require every row in rows { is_sum_of(row.cost, charges_for(row.entry.period, charges)) }
   claim rows_add_up(rows, charges)
 
   a_figure_adds_up(rows, charges, row => row.cost.unpaid, it => it.unpaid)
@@ -125,13 +129,13 @@ proof fn a_lone_period_costs_all_its_days(worked: Outcome, period: Placed, row: 
   require charges_each_day_once(worked.ledger, worked.placed)
   require worked.placed.has(period) and period.span.start <= period.span.end
   require every other in worked.placed { other.id != period.id or other == period }
-  require period.id == row.period.id
-    and period.span == row.span
-    and period.share == row.period.share
-  require is_sum_of(row.cost, charges_for(row.period, worked.ledger.charges))
+  require period.id == row.entry.period.id
+    and period.span == row.entry.span
+    and period.share == row.entry.period.share
+  require is_sum_of(row.cost, charges_for(row.entry.period, worked.ledger.charges))
   claim costs_its_days_times_its_share(row)
 
-  own = charges_for(row.period, worked.ledger.charges)
+  own = charges_for(row.entry.period, worked.ledger.charges)
   (start, end) = (period.span.start, period.span.end)
   prove every charge in own {
     period.covers(charge.leave.parent, charge.leave.day) and charge.leave.share == period.share
@@ -160,14 +164,14 @@ proof fn a_listed_period_costs_all_its_days(plan: Plan, worked: Outcome, rows: [
   require charges_each_day_once(worked.ledger, worked.placed)
   require places_the_plan(worked.placed, plan)
   require lists_the_periods(rows, plan, worked.placed) and rows.has(row)
-  require is_sum_of(row.cost, charges_for(row.period, worked.ledger.charges))
+  require is_sum_of(row.cost, charges_for(row.entry.period, worked.ledger.charges))
   claim costs_its_days_times_its_share(row)
 
-  prove rows.map(it => it.period).has(row.period)
-  prove plan.periods.has(row.period)
+  prove rows.map(it => it.entry.period).has(row.entry.period)
+  prove plan.periods.has(row.entry.period)
 
-  if plan.periods.find(row.period) is some(at) {
-    prove row.span == worked.placed[at].span and row.span.start <= row.span.end
+  if plan.periods.find(row.entry.period) is some(at) {
+    prove row.entry.span == worked.placed[at].span and row.entry.span.start <= row.entry.span.end
     a_lone_period_costs_all_its_days(worked, worked.placed[at], row)
   }
 }

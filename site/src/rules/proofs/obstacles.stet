@@ -5,20 +5,25 @@ part of obstacles
 // Until the birth has been entered, `born` is any date at all, or for a period that has a latest
 // last day, any that the page would take as the birth.
 pub proof fn ready_papers_tell_every_employer(
-  plan: Plan,
+  listing: Listing,
   period: Period,
   job: Job,
   born: Date,
   today: Date,
 ) {
-  require obstacles(plan, today).is_empty() and notices(plan) returns _
-  require on_standby(plan) returns _  // `notices` always calls it.
+  spec plan = listing.plan
+
+  require obstacles(listing, today).is_empty() and notices(listing) returns _
   require plan.periods.has(period) and plan.person(period.parent).jobs.has(job)
   require plan.born is none or born == plan.birth()
   require period.ends_by is none or is_possible_birth(plan.due, born)
   require not span_in(plan.place(born), period.id).is_empty()
-  claim notices(plan)
-    .any(it => it.parent == period.parent and it.job == job and it.periods.has(period))
+
+  claim notices(listing).any(
+    it => it.parent == period.parent
+      and it.job == job
+      and it.entries.any(own => own.period == period)
+  )
 
   worked = work_out(plan, plan.birth())
   prove keeps_to_the_scheme(worked.placed, worked.terms)
@@ -26,7 +31,7 @@ pub proof fn ready_papers_tell_every_employer(
 
   // Leave until the birth that has no days yet makes no notice, but the weeks of recovery do.
   the_mother_recovers(worked.placed, worked.terms)
-  each_job_is_told(plan, period, job)
+  each_job_is_told(listing, period, job)
 }
 
 proof fn the_mother_recovers(placed: [Placed], terms: Terms) {
@@ -36,16 +41,23 @@ proof fn the_mother_recovers(placed: [Placed], terms: Terms) {
   prove not checks.breaks_the_scheme(placed, terms, :mother, terms.birth)
 }
 
-proof fn each_job_is_told(plan: Plan, period: Period, job: Job) {
-  require notices(plan) returns _ and takes_leave(plan, period.parent)
+proof fn each_job_is_told(listing: Listing, period: Period, job: Job) {
+  spec plan = listing.plan
+
+  require notices(listing) returns _ and takes_leave(plan, period.parent)
   require plan.periods.has(period) and plan.person(period.parent).jobs.has(job)
   require belongs_in_the_papers(period, plan, plan.placed())
-  claim notices(plan)
-    .any(it => it.parent == period.parent and it.job == job and it.periods.has(period))
 
-  own = notices(plan).filter(it => it.parent == period.parent)
+  claim notices(listing).any(
+    it => it.parent == period.parent
+      and it.job == job
+      and it.entries.any(own => own.period == period)
+  )
+
+  own = notices(listing).filter(it => it.parent == period.parent)
   prove own.map(it => it.job).has(job)
-  prove every notice in own { notice.periods.has(period) }
+  prove every notice in own { notice.entries.map(it => it.period).has(period) }
+  prove every notice in own { notice.entries.any(it => it.period == period) }
 }
 
 proof fn a_period_that_may_get_days_belongs(plan: Plan, at: Int, born: Date) {
@@ -68,13 +80,14 @@ proof fn a_period_that_may_get_days_belongs(plan: Plan, at: Int, born: Date) {
 }
 
 // Papers that are ready drop no period without a word, but for leave until a birth that came first.
-pub proof fn ready_papers_account_for_every_period(plan: Plan, at: Int, today: Date) {
-  require obstacles(plan, today).is_empty() and 0 <= at < plan.periods.size
-  require applied_for(plan) returns _ and left_out(plan) returns _ and on_standby(plan) returns _
+pub proof fn ready_papers_account_for_every_period(listing: Listing, at: Int, today: Date) {
+  spec plan = listing.plan
+
+  require obstacles(listing, today).is_empty() and 0 <= at < plan.periods.size
 
   spec period = plan.periods[at]
-  claim applied_for(plan).has(period)
-    or left_out(plan).has(period)
+  claim listing.entries.any(it => it.period == period)
+    or listing.left_out.any(it => it.period == period)
     or (period.timing is :until_birth(_) and plan.born is not none)
 
   worked = work_out(plan, plan.birth())
@@ -82,11 +95,12 @@ pub proof fn ready_papers_account_for_every_period(plan: Plan, at: Int, today: D
   own = plan.placed()[at]
   prove span_in(plan.placed(), period.id) == own.span and own.why_empty() != :starved
   a_latest_last_day_cuts_just_the_days_after_it(plan, at, plan.birth(), own.span.start)
-  prove applied_for(plan).has(period) == belongs_in_the_papers(period, plan, plan.placed())
+  prove listing.entries.any(it => it.period == period)
+    == belongs_in_the_papers(period, plan, plan.placed())
 }
 
 // The papers say "was born" whenever the plan has a date of birth.
-pub proof fn ready_papers_have_no_birth_to_come(plan: Plan, today: Date) {
-  require obstacles(plan, today).is_empty()
-  claim plan.born is none or plan.birth() <= today
+pub proof fn ready_papers_have_no_birth_to_come(listing: Listing, today: Date) {
+  require obstacles(listing, today).is_empty()
+  claim listing.plan.born is none or listing.plan.birth() <= today
 }
