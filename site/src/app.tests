@@ -1,6 +1,6 @@
 import json
 import test_tabs { BrowserTab, css, open_tab, wait }
-import ./pages { open_plan }
+import ./pages { open_plan, table_rows }
 import ./rules/fixtures { due_date, plan_with, tied }
 import ./rules/plan { Job, example }
 
@@ -49,6 +49,45 @@ test "a family that takes each suggestion uses every day, and ends with papers t
   expect tab.texts(css(".allowance .left")) == List<Text>.filled(4, "0 days left")
   tab.click("Apply")
   expect tab.texts(css(".paper-name strong")) == ["Application", "Havbruk AS"]
+  expect tab.is_enabled("Print or save as PDF")
+}
+
+test "the example in README.md runs as it's shown" {
+  tab = open_tab("/")
+  tab.click("Start your own")
+  tab.type("Due date", "2027-09-15")
+  tab.type("Mother’s full name", "Kari Lund")
+  tab.type(css(".tone-mother .employer input"), "Havbruk")
+  tab.type("Partner’s full name", "Siv Lund")
+  tab.type(css(".tone-partner .employer input"), "Biblioteket")
+
+  tab.click("Plan the leave")
+  tab.click("Add a period for Kari")
+  tab.click("Save period")
+  tab.click("Add a period for Kari")
+  tab.type("Weeks of leave", "28")
+  tab.click("Save period")
+  tab.click("Add a period for Siv")
+  expect tab.value("Period to follow") == "2"
+  tab.click("Fit to the paid days left")
+  expect (tab.value("Weeks of leave"), tab.value("Days of leave")) == ("18", "0")
+  tab.click("Save period")
+  expect tab.texts(css(".allowance .left")) == List<Text>.filled(4, "0 days left")
+  expect tab.is_visible("Nothing to fix")
+
+  tab.click("If the baby is early")
+  expect tab.texts(css(".now")).first() == "25 – 31 Aug 2027"
+  expect tab.texts(css(".allowance .left")).first() == "10 days lost"
+  expect tab.texts(css(".movement"))[1..] == List<Text>.filled(2, "Moves 2 weeks earlier")
+
+  tab.click("Apply")
+  expect table_rows(tab, ".applied") == [
+    "Kari | 25 Aug – 14 Sep 2027 Ends at the birth | 100% | 15 pre-birth days",
+    "Kari | 15 Sep 2027 – 28 Mar 2028 Moves with the birth | 100% | 75 reserved days, 65 shared days",
+    "Siv | 29 Mar – 1 Aug 2028 Moves with the birth | 100% | 75 reserved days, 15 shared days",
+  ]
+  expect tab.texts(css(".paper-name small"))[1..]
+    == ["From Kari, by 28 Jul 2027", "From Siv, by 1 Mar 2028"]
   expect tab.is_enabled("Print or save as PDF")
 }
 
