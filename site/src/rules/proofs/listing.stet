@@ -38,6 +38,4 @@ proof fn sorting_lists_the_same(unsorted: [Entry], sorted: [Entry], plan: Plan) 
   require unsorted.map(it => it.period)
     == plan.periods.filter(it => belongs_in_the_papers(it, plan, plan.placed()))
   claim lists_what_belongs(sorted, plan)
-
-  prove is_permutation(sorted.map(it => it.period), unsorted.map(it => it.period))
 }

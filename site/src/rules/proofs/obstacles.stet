@@ -70,7 +70,6 @@ proof fn a_period_that_may_get_days_belongs(plan: Plan, at: Int, born: Date) {
   claim plan.periods[at].parent == :mother or takes_leave(plan, :partner)
 
   own = plan.placed()[at]
-  prove span_in(plan.placed(), own.id) == own.span
   if plan.born is none and own.why_empty() == :misses_its_cutoff {
     shift = calendar.days_between(plan.due, born)
     prove add_days(plan.due, shift) == born

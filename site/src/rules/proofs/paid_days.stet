@@ -192,6 +192,7 @@ proof fn a_reason_outlasts_an_end(today: Today, was: [Placed], now: [Placed], en
   if was[at].parent == :partner and not mother_takes_over(now, today.day) {
     the_mothers_day_stands(today, was, now, ended)
   } else if was[at].parent == :partner and at == ended {
+    // A follower of the mother's starts today, which may change what's left for the partner.
     an_end_keeps_its_reason(today, was, now, ended)
   }
 }
