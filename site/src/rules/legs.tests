@@ -22,8 +22,7 @@ fn pick<T: Copy>(choices: [T], number: u8) -> T { choices[Int(number) % choices.
 
 pub fn Menu.share(self, number: u8) -> Share { pick(@shares, number) }
 
-// This is for a plan whose periods so far have the ids 1, 2, 3 and so on, up to the one before
-// `id`.
+// The plan's earlier periods must have the ids from 1 to `id - 1`.
 pub fn Menu.period(self, leg: Leg, id: Int) -> Period {
   start: Start = match pick(@beginnings, leg.beginning) {
     :after_birth(offset) => :after_birth(offset)

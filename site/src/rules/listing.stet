@@ -32,6 +32,37 @@ pub type Listing {
   claim are_in_date_order(@entries)
   claim warns_of_those_too_late(@left_out, @plan)
 
+pub fn Listing.new(take plan: Plan) -> Listing {
+  claim result.plan == old plan
+
+  (placed, standby) = (plan.placed(), on_standby(plan))
+  var entries = List<Entry>(), left_out = List<LeftOut>()
+  for at, period in plan.periods {
+    invariant is_listed_so_far(entries, left_out, plan.periods[..at], plan)
+
+    proof an_empty_period_has_its_reason(plan, at)
+    span = placed[at].span
+    match (placed[at].why_empty(), period.ends_by) {
+      (none, _) => entries.push(Entry { period, span, reason: :has_days })
+      (some(:birth_comes_first), _) if plan.born is none =>
+        entries.push(Entry { period, span, reason: :if_overdue })
+      (some(:misses_its_cutoff), some(latest)) if standby.has(placed[at]) =>
+        entries.push(Entry { period, span, reason: :on_standby(latest) })
+      (some(:misses_its_cutoff), some(latest)) =>
+        left_out.push(LeftOut { period, start: span.first_date(), latest })
+
+      // Starved periods are flagged by the checks, and the rest are leave until an earlier birth.
+      else => {}
+    }
+  }
+
+  prove is_listed_so_far(entries, left_out, plan.periods, plan)
+  spec unsorted = entries
+  entries.sort_by(it => (it.span.start, it.reason == :has_days, Int(it.period.parent)))
+  proof sorting_lists_the_same(unsorted, entries, plan)
+  Listing { plan, entries, left_out }
+}
+
 // Leave from the due date until the birth has no days yet, but will have if the baby is late.
 pub spec fn belongs_in_the_papers(period: Period, plan: Plan, placed: [Placed]) -> Bool {
   not span_in(placed, period.id).is_empty()
@@ -82,36 +113,4 @@ pub spec fn warns_of_those_too_late(left_out: [LeftOut], plan: Plan) -> Bool {
 pub spec fn has_its_dates(left_out: LeftOut, plan: Plan) -> Bool {
   start = span_in(plan.placed(), left_out.period.id).start
   left_out.period.ends_by == left_out.latest and left_out.start.day_number() == falls_on(start)
-}
-
-pub fn Listing.new(take plan: Plan) -> Listing {
-  claim result.plan == old plan
-
-  (placed, standby) = (plan.placed(), on_standby(plan))
-  var entries = List<Entry>(), left_out = List<LeftOut>()
-  for at, period in plan.periods {
-    invariant is_listed_so_far(entries, left_out, plan.periods[..at], plan)
-
-    proof an_empty_period_has_its_reason(plan, at)
-    span = placed[at].span
-    match (placed[at].why_empty(), period.ends_by) {
-      (none, _) => entries.push(Entry { period, span, reason: :has_days })
-      (some(:birth_comes_first), _) if plan.born is none =>
-        entries.push(Entry { period, span, reason: :if_overdue })
-      (some(:misses_its_cutoff), some(latest)) if standby.has(placed[at]) =>
-        entries.push(Entry { period, span, reason: :on_standby(latest) })
-      (some(:misses_its_cutoff), some(latest)) =>
-        left_out.push(LeftOut { period, start: span.first_date(), latest })
-
-      // A starved period is something to fix, and one that the real birth came before needs no
-      // word.
-      else => {}
-    }
-  }
-
-  prove is_listed_so_far(entries, left_out, plan.periods, plan)
-  spec unsorted = entries
-  entries.sort_by(it => (it.span.start, it.reason == :has_days, Int(it.period.parent)))
-  proof sorting_lists_the_same(unsorted, entries, plan)
-  Listing { plan, entries, left_out }
 }
